@@ -1,0 +1,85 @@
+// Exact fractions. A verdict can turn on a tie, as when 2.675 is rounded to two places, and a
+// float would get that wrong.
+import big { Integer, power }
+
+pub type Ratio { pub readonly top: Integer, pub readonly bottom: Integer }
+  claim @bottom.value() > 0
+
+pub fn Ratio.whole(number: Int) -> Ratio {
+  claim result.top.value() == number and result.bottom.value() == 1
+
+  Ratio { top: Integer.from_int(number), bottom: Integer.from_int(1) }
+}
+
+pub fn Ratio.new(top: Int, bottom: Int) -> Ratio {
+  require bottom > 0
+  claim result.top.value() == top and result.bottom.value() == bottom
+
+  Ratio { top: Integer.from_int(top), bottom: Integer.from_int(bottom) }
+}
+
+// Returns digits × 10^shift ÷ 10^places, so that 4.2 million is `decimal(42, 1, shift: 6)`.
+pub fn Ratio.decimal(digits: Int, places: Size, shift: Size = 0) -> Ratio {
+  claim result.top.value() == digits * power(10, shift)
+  claim result.bottom.value() == power(10, places)
+
+  ten = Integer.from_int(10)
+  Ratio { top: Integer.from_int(digits).mul(ten.pow(shift)), bottom: ten.pow(places) }
+}
+
+// Returns -1, 0 or 1, as this is less than, equal to or more than the other.
+pub fn Ratio.compare(self, other: Ratio) -> Int {
+  spec gap = @top.value() * other.bottom.value() - other.top.value() * @bottom.value()
+  claim result == if gap < 0 { -1 } else if gap == 0 { 0 } else { 1 }
+
+  @top.mul(other.bottom).compare(other.top.mul(@bottom))
+}
+
+pub fn Ratio.sign(self) -> Int { @top.sign() }
+
+pub fn Ratio.negated(self) -> Ratio { Ratio { top: @top.neg(), bottom: @bottom } }
+
+pub fn Ratio.abs(self) -> Ratio { Ratio { top: @top.abs(), bottom: @bottom } }
+
+pub fn Ratio.plus(self, other: Ratio) -> Ratio {
+  claim result.top.value() * @bottom.value() * other.bottom.value()
+    == (@top.value() * other.bottom.value() + other.top.value() * @bottom.value())
+      * result.bottom.value()
+
+  // A column's cells share a denominator, which this keeps from growing as they're added up.
+  if @bottom.compare(other.bottom) == 0 {
+    return Ratio { top: @top.add(other.top), bottom: @bottom }
+  }
+
+  Ratio {
+    top: @top.mul(other.bottom).add(other.top.mul(@bottom)),
+    bottom: @bottom.mul(other.bottom),
+  }
+}
+
+pub fn Ratio.minus(self, other: Ratio) -> Ratio { @plus(other.negated()) }
+
+pub fn Ratio.times(self, factor: Int) -> Ratio {
+  Ratio { top: @top.mul(Integer.from_int(factor)), bottom: @bottom }
+}
+
+// Divides. Shares and growth mean nothing against a base of zero or less, so those give none.
+pub fn Ratio.over(self, base: Ratio) -> Ratio? {
+  claim (result is none) == (base.top.value() <= 0)
+  claim if result is some(quotient) {
+    quotient.top.value() == @top.value() * base.bottom.value()
+      and quotient.bottom.value() == @bottom.value() * base.top.value()
+  }
+
+  if base.top.compare(Integer.from_int(0)) <= 0 { return none }
+  Ratio { top: @top.mul(base.bottom), bottom: @bottom.mul(base.top) }
+}
+
+pub fn Ratio.rounded(self, rounding: Round) -> Integer {
+  @top.div_rounded(@bottom, rounding) else panic("the bottom is never zero")
+}
+
+// This is for sorting and for narrowing a search, and never for a verdict.
+pub fn Ratio.approximate(self) -> F64 {
+  @top.divide_to_float(@bottom) else panic("no table has a number that large")
+}
