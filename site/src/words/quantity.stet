@@ -1,0 +1,173 @@
+// An amount with the words round it that a correction might have to change, as in "fell by nearly
+// a third" or "an 8% rise".
+import ../numbers/precision { Hedge, Reading }
+import ./figure { Figure, Unit }
+import ./fraction { Fraction }
+import ./multiple { Multiple }
+import ./scanner { Scanner }
+import ./trend { Direction, Trend }
+
+pub type Amount = figure(Figure) | fraction(Fraction) | multiple(Multiple) | halved
+
+pub type Movement = before(trend: Trend, joint: Text) | after(trend: Trend)
+
+pub data Quantity {
+  amount: Amount,
+  hedge: Hedge = :plain,
+  hedge_words: Text = "",
+  movement: Movement? = none,
+  has_article: Bool = false,
+  // A correction ends in "of" where "half the homes" has to become "a third of the homes".
+  ends_in_of: Bool = false,
+}
+
+// A hedge's first entry has the words that a correction uses for it.
+const hedges: List<(Text, Hedge)> = entries(:about, "about,around,roughly,approximately,close to")
+  + entries(:nearly, "nearly,almost,just under,just below,just short of,slightly less than")
+  + entries(:just_over, "just over,just above,slightly more than,a little over,a little more than")
+  + entries(:more_than, "more than,over,well over,above,in excess of")
+  + entries(:at_least, "at least,no fewer than,no less than")
+  + entries(:less_than, "less than,fewer than,under,well under,below")
+  + entries(:at_most, "at most,up to,no more than")
+
+fn entries(hedge: Hedge, list: Str) -> List<(Text, Hedge)> {
+  list.split(',').list().map(words => ("{words}", hedge))
+}
+
+const spans_of_time: List<Text> = ["years", "months", "weeks", "days", "decades"]
+
+// A fraction is compared as a percentage, and a multiple as so many times.
+pub fn Quantity.unit(self) -> Unit {
+  match @amount {
+    :figure(written) => written.unit
+    :fraction(_) | :halved => :percent
+    :multiple(_) => :times
+  }
+}
+
+pub fn Quantity.direction(self) -> Direction? {
+  if @amount is :halved { return :down }
+  match try @movement {
+    :before(trend, _) | :after(trend) => trend.direction
+  }
+}
+
+pub fn Quantity.reading(self, rounded_zeros: Size) -> Reading {
+  match @amount {
+    :figure(written) => written.reading(@hedge, rounded_zeros)
+    :fraction(part) => part.reading(@hedge)
+    :multiple(word) => word.reading(@hedge)
+    :halved => fraction.half.reading(@hedge)
+  }
+}
+
+// Changes the hedge, and keeps the story's own words for it if it's the same one.
+pub fn Quantity.with_hedge(self, hedge: Hedge) -> Quantity {
+  if hedge == @hedge { return self }
+  Quantity { ..self, hedge, hedge_words: hedges.first_where(entry => entry.1 == hedge)?.0 else "" }
+}
+
+pub fn Quantity.toward(self, direction: Direction) -> Quantity {
+  movement: Movement = match @movement else return self {
+    :before(trend, joint) => :before(trend.toward(direction), joint)
+    :after(trend) => :after(trend.toward(direction))
+  }
+
+  Quantity { ..self, movement }
+}
+
+pub fn Quantity.text(self) -> Text {
+  var words: Text = match @amount {
+    :figure(written) => written.text()
+    :fraction(part) => part.text()
+    :multiple(word) => word.word
+    :halved => "halved"
+  }
+
+  if @hedge != :plain { words = "{@hedge_words} {words}" }
+  match @movement {
+    some(:before(trend, joint)) => words = "{trend.word}{joint}{words}"
+    some(:after(trend)) => words = "{words} {trend.word}"
+    none => {}
+  }
+
+  if @has_article { words = "{article_for(words)} {words}" }
+  if @ends_in_of { "{words} of" } else { words }
+}
+
+fn article_for(words: Str) -> Str {
+  first = words.trim_start_chars(ascii_set("$"))
+  digits = first.bytes.skip(0, ascii_set("0123456789"))
+  is_eleven_or_eighteen = digits % 3 == 2 and (first.starts_with("11") or first.starts_with("18"))
+  has_vowel_sound =
+    first.get(0) is some('a' | 'e' | 'i' | 'o' | '8') and not first.starts_with("one")
+  if has_vowel_sound or is_eleven_or_eighteen { "an" } else { "a" }
+}
+
+pub fn read(edit scanner: Scanner) -> Quantity? {
+  if scanner.attempt(it => read_moved(edit it)) is some(found) { return found }
+  if not (scanner.skip_any(["a", "an"]) and scanner.skip_space()) { return none }
+  found = try read_moved(edit scanner)
+
+  // The article only belongs to the claim where a new figure or word could change it.
+  match (found.amount, found.movement) {
+    (_, some(:before(trend, _))) if trend.role != :noun => none
+    (:figure(_), _) | (_, some(:before(_, _))) => Quantity { ..found, has_article: true }
+    else => none
+  }
+}
+
+fn read_moved(edit scanner: Scanner) -> Quantity? {
+  if scanner.attempt(it => read_with_trend_first(edit it)) is some(found) { return found }
+  found = try read_hedged(edit scanner)
+  if not found.can_move() { return found }
+  after = scanner.attempt(it => if it.skip_space() {
+    trend.read(edit it, [:noun, :comparison])
+  } else {
+    none
+  })
+
+  Quantity { ..found, movement: after.map(word => Movement.after(word)) }
+}
+
+fn read_with_trend_first(edit scanner: Scanner) -> Quantity? {
+  word = try trend.read(edit scanner, [:verb, :lead, :noun])
+  if not scanner.skip_space() { return none }
+  joint = scanner.read_entry([("by", " by "), ("of", " of ")]) else " "
+  _ = scanner.skip_space()
+  found = try read_hedged(edit scanner)
+
+  // "Rose over three years" doesn't say by how much.
+  is_period = found.hedge_words == "over" and scanner.is_before(spans_of_time)
+  if is_period or not found.can_move() { return none }
+  Quantity { ..found, movement: some(:before(word, joint)) }
+}
+
+fn Quantity.can_move(self) -> Bool {
+  match @amount {
+    :figure(written) => written.unit != :times and written.sign.is_empty()
+    :fraction(_) => true
+    :multiple(_) | :halved => false
+  }
+}
+
+fn read_hedged(edit scanner: Scanner) -> Quantity? {
+  (hedge_words, hedge) = hedges.first_where(entry => scanner.skip_words(entry.0))
+    else return Quantity { amount: try read_amount(edit scanner) }
+
+  if not scanner.skip_space() { return none }
+  Quantity { amount: try read_amount(edit scanner), hedge, hedge_words }
+}
+
+fn read_amount(edit scanner: Scanner) -> Amount? {
+  if scanner.skip_words("halved") { return :halved }
+  if multiple.read(edit scanner) is some(word) { return :multiple(word) }
+
+  // "Half a million" is a figure and "one in five" is a fraction, so the longer reading wins.
+  var as_fraction = Scanner(scanner.text, at: scanner.at)
+  part = as_fraction.attempt(it => fraction.read(edit it))
+  written = scanner.attempt(it => figure.read(edit it))
+  if as_fraction.at <= scanner.at { return :figure(try written) }
+  scanner.at = as_fraction.at
+  :fraction(try part)
+}
