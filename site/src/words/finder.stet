@@ -1,0 +1,126 @@
+// Finds the claims in a sentence, and passes over dates, ages, codes and turns of phrase.
+import ./figure { Figure }
+import ./quantity { Quantity }
+import ./rank { Rank }
+import ./scanner { Scanner, is_word_character }
+import ./sentences { Span }
+import ./wording { Wording }
+
+pub const months: List<Text> = [
+  "january", "february", "march", "april", "may", "june", "july", "august", "september", "october",
+  "november", "december", "jan", "feb", "aug", "sept", "oct", "nov", "dec",
+]
+
+// After one of these, a fraction is a part of something, unlike the one in "a third year".
+const after_fractions: List<Text> = [
+  "of", "the", "its", "their", "all", "as", "was", "were", "is", "are", "had", "have", "came",
+  "said", "in", "to", "and", "or",
+]
+
+const after_multiples: List<Text> = ["the", "its", "their", "that", "as", "what", "last"]
+const before_halves: List<Text> = ["first", "second", "last", "latter", "other"]
+const before_particles: List<Text> = ["make", "makes", "made", "making", "take", "takes", "took"]
+
+// A number such as 1987 is taken for a year, unless it's in `table_numbers`.
+pub fn find(sentence: Str, table_numbers: Set<Int>) -> List<Span> {
+  var found = List<Span>(), scanner = Scanner(sentence)
+  while not scanner.is_done() {
+    before = Scanner(sentence, at: scanner.at)
+    if can_start(before) and scanner.attempt(it => wording.read(edit it)) is some(said) {
+      if is_claim(said, before, scanner, table_numbers) {
+        found.push(Span { start: before.at, end: scanner.at })
+      }
+    } else {
+      scanner.at += scanner.rest().first_chars(1).size
+    }
+  }
+
+  found
+}
+
+// Nothing starts inside a word, or partway through "10:30", "COVID-19" or "2025-26".
+fn can_start(scanner: Scanner) -> Bool {
+  if scanner.rest()[0].is_space() { return false }
+  var before = scanner.text[..scanner.at]
+  previous = before.next_back() else return true
+  if is_word_character(previous) { return false }
+  if scanner.rest().starts_with("up ") { return not before_particles.has(scanner.previous_word()) }
+
+  earlier = before.next_back() else return true
+  match previous {
+    '.' | ',' | ':' | '/' => not (earlier.is_digit() and scanner.is_at_digit())
+    '-' | '–' if earlier.is_digit() => not is_year(before_dash(scanner))
+    '-' => not is_word_character(earlier)
+    else => true
+  }
+}
+
+fn before_dash(scanner: Scanner) -> Int {
+  before = scanner.text[..scanner.at].trim_suffix("-").trim_suffix("–")
+  before.last_bytes(4).to_int() else 0
+}
+
+pub fn is_year(number: Int) -> Bool { 1800 <= number <= 2100 }
+
+fn is_claim(said: Wording, before: Scanner, after: Scanner, table_numbers: Set<Int>) -> Bool {
+  match said {
+    :quantity(amount) => is_quantity(amount, before, after, table_numbers)
+    :rank(place) => is_rank(place, before)
+    // With a capital, "Rose" is likelier to be someone's name.
+    :trend(_) => before.rest()[0] is 'a'..='z'
+  }
+}
+
+fn is_quantity(said: Quantity, before: Scanner, after: Scanner, table_numbers: Set<Int>) -> Bool {
+  if runs_on(after) { return false }
+  is_bare = said.hedge == :plain and said.movement is none
+  match said.amount {
+    :figure(written) if looks_like_year(written) and said.movement is none => {
+      table_numbers.has(written.digits)
+    }
+    :figure(written) => not is_bare or is_figure(written, before, after)
+    :fraction(part) if part.form is :named(_, _) and is_bare => {
+      is_last = not after.rest().starts_with(" ") and not after.rest().starts_with("-")
+      (is_last or after.is_before(after_fractions))
+        and not before_halves.has(before.previous_word())
+    }
+    :multiple(word) if word.form is :noun | :adverb and is_bare => after.is_before(after_multiples)
+    else => true
+  }
+}
+
+// Whether the number goes on into a time, a date, a version or an age.
+fn runs_on(after: Scanner) -> Bool {
+  is_joined = after.rest().get(0) is some(':' | '/' | '.' | ',') and after.is_at_digit(ahead: 1)
+  is_joined or after.rest().starts_with("-year-old") or after.is_before(["a.m", "p.m", "am", "pm"])
+}
+
+fn looks_like_year(written: Figure) -> Bool {
+  is_year(written.digits) and written.text() == "{written.digits}"
+}
+
+fn is_figure(written: Figure, before: Scanner, after: Scanner) -> Bool {
+  if not written.ending.is_empty() or not written.currency.is_empty() { return true }
+
+  // "One" is far more often a pronoun than a count.
+  if written.is_spelled { return written.digits != 1 }
+  is_day = written.places == 0 and 1 <= written.digits <= 31
+  not (is_day and (is_after_month(before) or is_before_month(after)))
+}
+
+fn is_after_month(before: Scanner) -> Bool {
+  end = before.text[..before.at].trim_end().trim_suffix(".").size
+  months.has(Scanner(before.text, at: end).previous_word())
+}
+
+// The capital tells "12 May" from "12 may close".
+fn is_before_month(after: Scanner) -> Bool {
+  after.is_before(months) and after.rest().trim_start().get(0) is some('A'..='Z')
+}
+
+fn is_rank(place: Rank, before: Scanner) -> Bool {
+  :superlative(word, _) = place.form else return true
+  needs_article =
+    word is "most" | "least" | "best" | "worst" and place.place == 1 and not place.is_tied
+  not needs_article or before.previous_word() == "the"
+}

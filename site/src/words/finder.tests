@@ -1,0 +1,63 @@
+fn found(sentence: Str, table_numbers: [Int] = []) -> List<Text> {
+  find(sentence, Set.of(table_numbers)).map(span => "{span.of(sentence)}")
+}
+
+test "figures and phrases are found with the words that belong to them" {
+  expect found("Nearly half of the 4,210 filings, up 12%, cost $3.1 million.")
+    == ["Nearly half", "4,210", "up 12%", "$3.1 million"]
+
+  expect found("Rents more than doubled, and fell by a third in the second-highest area.")
+    == ["more than doubled", "fell by a third", "second-highest"]
+
+  expect found("It rose from 300 to 412, an 8 per cent rise, the steepest fall, ranked 3rd.")
+    == ["rose", "300", "412", "an 8 per cent rise", "steepest fall", "ranked 3rd"]
+
+  expect found("One in five got twice as much, or 10-15% of half a million.")
+    == ["One in five", "twice", "10", "15%", "half a million"]
+}
+
+test "dates, times, ages, codes and idioms aren't claims" {
+  sentence = each(
+    "On March 3, 2025, or 12 May, or Jan. 9, in 2025-26 and 2019–20.",
+    "A 24-year-old with COVID-19 left the A40 at 10:30 or 9 a.m. on 3/4/2026.",
+    "For a third year, in the first half of it, no one got a double bed twice.",
+    "Most people, at least, like Rose in the 1990s.",
+  )
+
+  expect found(sentence).is_empty()
+}
+
+test "a word isn't taken for a direction where it isn't one" {
+  expect found("They made up 40% of it.") == ["40%"]
+  expect found("It rose over three years.") == ["rose", "over three"]
+}
+
+test "a number that looks like a year is a claim if the table has it" {
+  expect found("There were 1987 cases in 2025.", table_numbers: [1987]) == ["1987"]
+}
+
+test "whatever is found can be read by itself" (picks: List<u8>) {
+  words = [
+    "a", "an", "nearly", "half", "third", "of", "rose", "by", "up", "to", "8", "1,204", "-", "%",
+    "£", "million", "in", "one", "ten", "joint", "highest", "fall", "ranked", "times", "é", "\n",
+    ".", "",
+  ]
+
+  sentence =
+    picks.map(pick => "{words[pick % words.size]}{if pick < 200 { " " } else { "" }}").join("")
+  for claim_words in found(sentence) { expect wording.parse(claim_words) is not none }
+}
+
+test "any text can be searched" (text: Text) {
+  for span in sentences.sentences(text) { _ = found(span.of(text)) }
+}
+
+test "a wording is written with the capitals of the words that it replaces" {
+  said = wording.parse("rose 12%") else panic("that's a claim")
+  expect said.text(replacing: "Fell 3%") == "Rose 12%"
+  expect said.text(replacing: "FELL 3%") == "ROSE 12%"
+  expect said.text(replacing: "US$4") == "rose 12%"
+  expect (wording.parse("more than doubled") else panic("so is that")).text(
+    replacing: "Nearly Doubled"
+  ) == "More Than Doubled"
+}
