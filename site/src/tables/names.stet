@@ -1,0 +1,98 @@
+// What can be told from the name of a row or a column.
+import unicode
+import ../words/finder
+import ../words/scanner { is_word_character }
+
+const period_words: List<Text> = [
+  "mar", "apr", "jun", "jul", "sep", "q1", "q2", "q3", "q4", "h1", "h2", "week", "before", "after",
+  "old", "new", "previous", "current", "last", "this", "then", "now", "start", "end",
+]
+
+const rate_words: List<Text> = [
+  "rate", "share", "per", "median", "average", "mean", "avg", "index", "ratio", "price", "score",
+  "rank",
+]
+
+const scales: List<(Text, Size)> = [
+  ("thousands", 3), ("thousand", 3), ("000s", 3), ("millions", 6), ("million", 6), ("billions", 9),
+  ("billion", 9), ("bn", 9),
+]
+
+// The words of a name or a sentence, in lower case and without punctuation.
+pub fn words(text: Str) -> List<Text> {
+  var spaced = ""
+  for character in unicode.lower(text).chars {
+    spaced.push_char(if is_word_character(character) { character } else { ' ' })
+  }
+
+  spaced.words().list().map(word => "{word}")
+}
+
+pub fn year_in(name: Str) -> Int? {
+  words(name)
+    .filter_map(word => word.trim_prefix("fy").to_int())
+    .first_where(n => finder.is_year(n))
+}
+
+fn is_period_word(word: Str) -> Bool {
+  year_in(word) is not none or finder.months.has(word) or period_words.has(word)
+}
+
+// Whether a row is a time, such as "2025" or "March", so that another row may be its past.
+pub fn is_period(name: Str) -> Bool {
+  all = words(name)
+  year_in(name) is not none or (all.any(word => is_period_word(word)) and topic(name).is_empty())
+}
+
+// What a column measures, without when: "filings" for "Filings 2025 (provisional)".
+pub fn topic(name: Str) -> Text {
+  asides = ["provisional", "revised", "final", "estimate", "year"]
+  words(name)
+    .filter(word => not (is_period_word(word) or asides.has(word) or word.to_int() is not none))
+    .join(" ")
+}
+
+// Whether a row sums up the others. "All Saints" doesn't, and "All districts" does.
+pub fn is_summary(name: Str) -> Bool {
+  all = words(name)
+  is_total(name) or all.last() is some("average" | "mean" | "median")
+}
+
+pub fn is_total(name: Str) -> Bool {
+  all = words(name)
+  is_all = all == ["all"] or (name.starts_with("All ") and name.get(4) is some('a'..='z'))
+  is_all or all.first() is some("total" | "totals" | "overall") or all.last() is some("total")
+}
+
+pub fn says_percent(heading: Str) -> Bool {
+  heading.has('%') or words(heading).any(word => word is "percent" | "percentage" | "pct" | "cent")
+}
+
+// Rates and averages can't be added up.
+pub fn says_rate(heading: Str) -> Bool {
+  words(heading) == ["year"] or words(heading).any(word => rate_words.has(word))
+}
+
+// The zeros that a heading such as "Budget (£m)" says its cells leave off. "Cases per million"
+// leaves off none, and "Height (m)" is in meters.
+pub fn scale(heading: Str) -> Size {
+  all = words(heading)
+  if all.has("per") { return 0 }
+  tight = heading.lower_ascii().replace(" ", "")
+  for sign in ["$", "£", "€"] {
+    if tight.contains("{sign}m") { return 6 }
+    if tight.contains("{sign}000") or tight.contains("{sign}'000") or tight.contains("{sign}k") {
+      return 3
+    }
+  }
+
+  scales.first_where(entry => all.has(entry.0))?.1 else 0
+}
+
+expect topic("Filings 2025 (provisional)") == "filings" and topic("FY2024-25") == ""
+expect is_period("2025-03") and is_period("March") and not is_period("New Haven")
+expect is_total("All districts") and is_total("Grand Total") and not is_total("All Saints")
+
+expect ["Budget (£m)", "Cost, $000", "Jobs (thousands)", "Height (m)", "Cases per million"].map(
+  name => scale(name)
+) == [6, 3, 3, 0, 0]

@@ -1,0 +1,147 @@
+// Reads a table from a CSV file, or from cells that were copied out of a spreadsheet.
+import csv
+import unicode
+import ../numbers/ratio { Ratio }
+import ./cell { Content }
+import ./names
+import ./table { Cell, Column, Row, Table }
+
+// Two tables have to fit in the browser's storage, beside the story.
+pub const max_bytes = 1_000_000
+
+pub type Unreadable = empty | too_large | malformed(line: Int) | long_row(name: Text) | no_numbers
+
+pub fn Unreadable.message(self) -> Text {
+  match self {
+    :empty => "A table needs a row of headings, and at least one row under it."
+    :too_large => "That table is over 1 MB. Cut it down to the rows that the story uses."
+    :malformed(line) => "Line {line} has a quotation mark or a line break out of place."
+    :long_row(name) => "The row “{name}” has more cells than there are headings. A number with a comma in it needs quotation marks."
+    :no_numbers => "No column has numbers in it. The first column should name the rows."
+  }
+}
+
+// A revision's rows are named by the same columns as the original's, if it still has them.
+pub fn read(text: Str, key_headings: [Text] = []) -> Table fails Unreadable {
+  grid = read_grid(text)
+  (headings, body) = (grid[0], grid[1..])
+  has_decimal_commas = body.any(row => row[1..].any(written => cell.has_decimal_comma(written)))
+  contents = body.map(row => row.map(written => cell.read(written, has_decimal_commas)))
+  kept = key_headings.filter_map(heading => headings.find(heading))
+  keys = if kept.size == key_headings.size > 0 { kept } else { choose_keys(body, contents) }
+
+  var rows = body.map(row => {
+    name = row_name(row, keys)
+    Row { name, cells: [], is_summary: names.is_summary(name) }
+  })
+
+  var columns = List<Column>()
+  for at, heading in headings {
+    if keys.has(at) { continue }
+    name: Text = if heading.is_empty() { "Column {at + 1}" } else { heading }
+    columns.push(
+      add_column(edit rows, name, body.map(row => row[at]), contents.map(row => row[at]))
+    )
+  }
+
+  if not columns.any(column => column.is_numeric) { fail Unreadable.no_numbers }
+  Table(keys.map(at => headings[at]), columns, rows)
+}
+
+// Returns rows of equal length, the headings first, without a title above them or notes below.
+fn read_grid(text: Str) -> List<List<Text>> fails Unreadable {
+  if text.size > max_bytes { fail Unreadable.too_large }
+  separator = csv.guess_separator(text)
+  repaired = csv.repair(text, separator, csv.Leniency { quotes: :allow_bare })
+  parsed = csv.rows(repaired, separator) catch e { fail Unreadable.malformed(e.line) }
+  lines =
+    parsed.map(row => row.map(written => "{unicode.trim(written)}")).filter(row => width(row) > 0)
+  first = lines.find_where(row => width(row) > 1) else fail Unreadable.empty
+  last =
+    lines.find_last_where(row => width(row) > 1 and not is_note(row[0])) else fail Unreadable.empty
+  if last <= first { fail Unreadable.empty }
+
+  columns = lines[first].size
+  lines[first..last + 1].map(row => {
+    if width(row) > columns { fail Unreadable.long_row(row[0]) }
+    List.filled_by(columns, at => row.get(at) else "")
+  })
+}
+
+fn is_note(text: Str) -> Bool {
+  ["source:", "sources:", "note:", "notes:", "*"].any(
+    start => text.lower_ascii().starts_with(start)
+  )
+}
+
+fn width(row: [Text]) -> Int {
+  (row.find_last_where(text => not text.is_empty()) else -1) + 1
+}
+
+// The first column names the rows, unless it's a code or a rank with a name beside it. If those
+// names repeat, as in a table with a row for each place and year, the next columns join in.
+fn choose_keys(body: [List<Text>], contents: [List<Content>]) -> List<Int> {
+  is_label = List.filled_by(body[0].size, at => {
+    contents.all(row => row[at] is not :number(_)) or body.all(row => names.is_period(row[at]))
+  })
+
+  has_codes = body.all(row => is_code(row[0])) and is_label[1] and is_label.size > 2
+  var keys: List<Int> = [if has_codes and are_distinct(body, [1]) { 1 } else { 0 }]
+  for next in keys[0] + 1..is_label.size - 1 {
+    if are_distinct(body, keys) or not is_label[next] { break }
+    keys.push(next)
+  }
+
+  keys
+}
+
+fn is_code(text: Str) -> Bool {
+  has_digit = text.bytes.any(byte => byte.is_digit())
+  text.is_empty() or (has_digit and not text.has(' ') and not names.is_period(text))
+}
+
+fn are_distinct(body: [List<Text>], keys: [Int]) -> Bool {
+  Set.of(body.map(row => row_name(row, keys))).size == body.size
+}
+
+fn row_name(row: [Text], keys: [Int]) -> Text {
+  name = keys.map(at => row[at]).filter(part => not part.is_empty()).join(", ")
+  if name.is_empty() { "Unnamed row" } else { name }
+}
+
+// Gives each row its cell of this column, and returns the column.
+fn add_column(edit rows: [Row], name: Str, texts: [Text], contents: [Content]) -> Column {
+  figures = contents.filter_map(content => if content is :number(written) { written } else { none })
+  places = figures.map(written => written.places).max() else 0
+  heading_scale = names.scale(name)
+  var sum: Ratio? = Ratio.whole(0), count = 0
+  for at, content in contents {
+    entry: table.Entry = match content {
+      :number(written) => {
+        scale = if written.scale > 0 { written.scale } else { heading_scale }
+        :number(Ratio.decimal(written.digits, places, shift: scale + places - written.places))
+      }
+      :blank => :blank
+      :words => :words
+    }
+
+    if not rows[at].is_summary {
+      if entry is :words { sum = none }
+      if entry is :number(value) { (sum, count) = (sum?.plus(value), count + 1) }
+    }
+
+    rows[at].cells.push(Cell { text: texts[at], entry })
+  }
+
+  is_percent = names.says_percent(name) or figures.any(written => written.unit == :percent)
+  Column {
+    name,
+    is_numeric: not figures.is_empty()
+      and figures.size >= contents.count(content => content is :words),
+    is_percent,
+    can_add: not is_percent and not names.says_rate(name),
+    currency: figures.first()?.currency else "",
+    sum,
+    count,
+  }
+}

@@ -1,0 +1,86 @@
+// A table whose rows and columns are known by name, so that a link still finds its cells when a
+// revision has put them in another order.
+import ../numbers/ratio { Ratio }
+import ./names
+
+pub type Entry = number(Ratio) | blank | words
+
+pub data Cell { text: Text, entry: Entry }
+
+pub fn Cell.number(self) -> Ratio? {
+  if @entry is :number(value) { value } else { none }
+}
+
+pub data Row { name: Text, cells: List<Cell>, is_summary: Bool }
+
+pub data Column {
+  name: Text,
+  is_numeric: Bool,
+  is_percent: Bool,
+  // Counts and sums of money can be added up, and rates can't.
+  can_add: Bool,
+  currency: Text,
+  // This adds up the rows that aren't summaries. It's none if one of them has words for a number.
+  sum: Ratio?,
+  // This is how many of those rows have a number.
+  count: Int,
+}
+
+pub type Axis = row | column
+
+// A row or a column that the revision has given another name.
+pub data Rename { axis: Axis, original: Text, revised: Text }
+
+pub type Unfound = missing(axis: Axis, name: Text) | repeated(axis: Axis, name: Text)
+
+pub type Table {
+  // These are the headings of the columns that name the rows, which `columns` leaves out.
+  pub readonly key_headings: List<Text>,
+  pub readonly columns: List<Column>,
+  pub readonly rows: List<Row>,
+  pub readonly total_row: Int?,
+  positions: Map<(Axis, Text), List<Int>>,
+}
+
+pub fn Table.new(
+  key_headings: List<Text>,
+  take columns: List<Column>,
+  take rows: List<Row>,
+) -> Table {
+  var positions = Map<(Axis, Text), List<Int>>()
+  for at, row in rows { positions.get_or_insert(key(:row, row.name), []).push(at) }
+  for at, column in columns {
+    positions.get_or_insert(key(:column, column.name), []).push(at)
+  }
+
+  // Several totals are subtotals, and none of them can be trusted to be the whole.
+  is_single = rows.count(row => names.is_total(row.name)) == 1
+  total_row = if is_single { rows.find_where(row => names.is_total(row.name)) } else { none }
+  Table { key_headings, columns, rows, total_row, positions }
+}
+
+fn key(axis: Axis, name: Str) -> (Axis, Text) { (axis, name.lower_ascii()) }
+
+// Fails if two have the name, since taking the first could check a claim against the wrong one.
+pub fn Table.find(self, axis: Axis, name: Str) -> Int {
+  found = @positions.get(key(axis, name)) else fail Unfound.missing(axis, name)
+  [only] = found else fail Unfound.repeated(axis, name)
+  only
+}
+
+pub fn Table.position(self, axis: Axis, name: Str) -> Int? {
+  @find(axis, name) catch _ { return none }
+}
+
+pub fn Table.has(self, axis: Axis, name: Str) -> Bool { @positions.has(key(axis, name)) }
+
+pub fn Table.names(self, axis: Axis) -> List<Text> {
+  if axis == :row { @rows.map(row => row.name) } else { @columns.map(column => column.name) }
+}
+
+// Lets a row or a column be found by its old name too.
+pub fn Table.follow(edit self, rename: Rename) {
+  if @has(rename.axis, rename.original) { return }
+  found = copy (@positions.get(key(rename.axis, rename.revised)) else return)
+  @positions[key(rename.axis, rename.original)] = found
+}
