@@ -35,7 +35,11 @@ pub fn Ratio.compare(self, other: Ratio) -> Int {
   @top.mul(other.bottom).compare(other.top.mul(@bottom))
 }
 
-pub fn Ratio.sign(self) -> Int { @top.sign() }
+pub fn Ratio.sign(self) -> Int {
+  claim result == if @top.value() < 0 { -1 } else if @top.value() == 0 { 0 } else { 1 }
+
+  @top.sign()
+}
 
 pub fn Ratio.negated(self) -> Ratio { Ratio { top: @top.neg(), bottom: @bottom } }
 
@@ -48,7 +52,7 @@ pub fn Ratio.plus(self, other: Ratio) -> Ratio {
 
   // A column's cells share a denominator, which this keeps from growing as they're added up.
   if @bottom.compare(other.bottom) == 0 {
-    return Ratio { top: @top.add(other.top), bottom: @bottom }
+    return Ratio { top: @top.add(other.top), bottom: copy @bottom }
   }
 
   Ratio {
@@ -57,7 +61,11 @@ pub fn Ratio.plus(self, other: Ratio) -> Ratio {
   }
 }
 
-pub fn Ratio.minus(self, other: Ratio) -> Ratio { @plus(other.negated()) }
+pub fn Ratio.minus(self, other: Ratio) -> Ratio {
+  claim result.sign() == @compare(other)
+
+  @plus(other.negated())
+}
 
 pub fn Ratio.times(self, factor: Int) -> Ratio {
   Ratio { top: @top.mul(Integer.from_int(factor)), bottom: @bottom }
