@@ -38,9 +38,12 @@ const scale_letters: List<(Text, Size)> = [
 const unit_words: List<(Text, Unit)> = [
   ("percentage points", :points), ("percentage point", :points), ("percentage-point", :points),
   ("percent", :percent), ("per cent", :percent), ("pct", :percent), ("times", :times),
+  ("fold", :times),
 ]
 
 pub fn Figure.value(self) -> Ratio { Ratio.decimal(@digits, @places, shift: @scale) }
+
+pub fn Figure.whole_digits(self) -> Int { "{@digits.abs()}".size - @places }
 
 // How many zeros a whole number ends in. Those may be exact, or may be rounding.
 pub fn Figure.trailing_zeros(self) -> Size {
@@ -76,7 +79,7 @@ pub fn Figure.text(self) -> Text {
   "{sign}{@currency}{@numeral()}{@ending}"
 }
 
-fn Figure.numeral(self) -> Text {
+pub fn Figure.numeral(self) -> Text {
   if @is_spelled and @places == 0 { return spelling.spell(@digits.abs()) }
   all = "{@digits.abs()}".pad_start(@places + 1, fill: '0')
   (whole, part) = (all[..all.size - @places], all[all.size - @places..])
