@@ -1,0 +1,63 @@
+// Finds the claims in a story's text, and keeps the editor's work when she changes that text.
+import ../tables/table { Table }
+import ../words/finder
+import ../words/sentences { Span }
+import ./story { Claim, Story }
+
+// A sentence that's unchanged keeps its claims and their links. Any other starts afresh, since a
+// new name or verb could make an old link the wrong one. So does a sentence that's there twice.
+pub fn rewrite(earlier: Story, text: Str, original: Table, is_late: Bool = false) -> Story {
+  claim result.characters() == text.bytes
+
+  known = claims_by_sentence(earlier)
+  numbers = year_like_numbers(original)
+  all = sentences.sentences(text)
+  copies = all.group_by(sentence => "{sentence.of(text)}")
+  var found = List<(Span, Claim)>()
+  for sentence in all {
+    words = sentence.of(text)
+    claims = if known.get(words) is some([kept]) and copies.get(words)?.size == 1 {
+      copy kept
+    } else {
+      finder.find(words, numbers).map(span => (span, Claim { is_late }))
+    }
+
+    for (span, it) in claims {
+      found.push((Span { start: sentence.start + span.start, end: sentence.start + span.end }, it))
+    }
+  }
+
+  Story(text, found)
+}
+
+// For each time that a sentence occurs, its claims and where they are within it.
+fn claims_by_sentence(story: Story) -> Map<Text, List<List<(Span, Claim)>>> {
+  (text, spans) = (story.text(), story.spans())
+  var found = Map<Text, List<List<(Span, Claim)>>>()
+  for sentence in sentences.sentences(text) {
+    var inside = List<(Span, Claim)>()
+    for index, span in spans {
+      if not (sentence.has(span.start) and span.end <= sentence.end) { continue }
+      within = Span { start: span.start - sentence.start, end: span.end - sentence.start }
+      inside.push((within, story.claims[index]))
+    }
+
+    found.get_or_insert(sentence.of(text), []).push(inside)
+  }
+
+  found
+}
+
+fn year_like_numbers(original: Table) -> Set<Int> {
+  var found = Set<Int>()
+  for row in original.rows {
+    for at, cell in row.cells {
+      number = cell.text.replace(",", "").to_int() else continue
+      if finder.is_year(number) and not original.columns[at].name.lower_ascii().contains("year") {
+        found.add(number)
+      }
+    }
+  }
+
+  found
+}

@@ -1,0 +1,57 @@
+import ../links/fixtures { table_of, towns }
+import ../links/verdict { Link }
+
+const link = Link { source: :row_count }
+
+fn fresh(text: Str) -> Story { rewrite(Story(), text, table_of(towns)) }
+
+fn confirmed(story: Story) -> List<Text> {
+  story.claims.filter(it => it.decision is :confirmed(_)).map(it => it.words)
+}
+
+fn all_confirmed(text: Str) -> Story {
+  var story = fresh(text)
+  for index in 0..story.claims.size { story.decide(index, :confirmed(link)) }
+  story
+}
+
+test "a correction changes its own claim, and not the same figure elsewhere" {
+  var story = fresh("Café  412, and 412.\n\n\t“412” again ")
+  story.accept(1, "1,398")
+  expect story.text() == "Café  412, and 1,398.\n\n\t“412” again "
+  expect story.spans().map(span => "{span.of(story.text())}") == ["412", "1,398", "412"]
+}
+
+test "a claim remembers its first words, until it has them again" {
+  var story = fresh("It had 412.")
+  story.accept(0, "398")
+  story.accept(0, "377")
+  expect story.claims[0].was == "412"
+  story.accept(0, "412")
+  expect story.claims[0].was is none
+}
+
+test "confirming all at once passes over a claim with several sources, or none" {
+  var story = fresh("It had 5, 6, 7 and 8.")
+  story.decide(3, :dismissed)
+  story.confirm_sole_sources([[link], [link, link], [], [link]], [0, 1, 2, 3])
+  expect confirmed(story) == ["5"]
+}
+
+test "only sentences that haven't changed keep their links, wherever they've moved" {
+  story = all_confirmed("Ash had 410. Elm had 352. Oak had 168.")
+  edited = rewrite(story, "A headline\nOak had 168. Yew had 352. Ash had 410.", table_of(towns))
+  expect edited.claims.map(it => it.words) == ["168", "352", "410"]
+  expect confirmed(edited) == ["168", "410"]
+}
+
+test "a sentence that has been copied doesn't lend its link to the copy" {
+  edited = rewrite(all_confirmed("It had 410."), "It had 410. It had 410.", table_of(towns))
+  expect edited.claims.size == 2 and confirmed(edited).is_empty()
+}
+
+test "a corrected claim survives an edit, even if the finder would pass over its new words" {
+  var story = all_confirmed("Ash lost two.")
+  story.accept(0, "one")
+  expect confirmed(rewrite(story, "Ash lost one. Sad.", table_of(towns))) == ["one"]
+}
