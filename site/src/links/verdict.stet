@@ -1,6 +1,7 @@
 // Whether a claim's words are true of its source.
 import ../numbers/ratio { Ratio }
 import ../tables/table { Table }
+import ../words/figure { Unit }
 import ../words/quantity { Quantity }
 import ../words/wording { Wording }
 import ./source { Problem, Source, Value }
@@ -38,6 +39,8 @@ pub fn judge(wording: Wording, link: Link, value: Value) -> Verdict {
     (:trend(verb), :change(from, to)) => {
       of(to.compare(from) == if verb.direction == :up { 1 } else { -1 })
     }
+    (:trend(verb), :amount(change)) =>
+      of(change.sign() == if verb.direction == :up { 1 } else { -1 })
     else => :unknown(:wrong_kind)
   }
 }
@@ -71,7 +74,12 @@ pub fn measure(said: Quantity, link: Link, value: Value) -> Ratio fails Problem 
     result.sign() == if said.direction() == :down { -to.compare(from) } else { to.compare(from) }
   }
 
-  signed: Ratio? = match (value, said.unit()) {
+  size = in_unit(value, said.unit())
+  if link.is_reversed != (said.direction() == :down) { size.negated() } else { size }
+}
+
+pub fn in_unit(value: Value, unit: Unit) -> Ratio fails Problem {
+  size: Ratio? = match (value, unit) {
     (:amount(number), _) => some(copy number)
     (:share(part, whole), :percent) => part.times(100).over(whole)
     (:share(part, whole), _) => part.over(whole)
@@ -81,8 +89,7 @@ pub fn measure(said: Quantity, link: Link, value: Value) -> Ratio fails Problem 
     (:standing(_), _) => fail Problem.wrong_kind
   }
 
-  size = signed else fail Problem.no_base
-  if link.is_reversed != (said.direction() == :down) { size.negated() } else { size }
+  size else fail Problem.no_base
 }
 
 // However it's hedged or rounded, "rose 12%" is never passed for a number that didn't rise, nor

@@ -13,6 +13,11 @@ const rate_words: List<Text> = [
   "rank",
 ]
 
+const change_words: List<Text> = [
+  "change", "growth", "difference", "increase", "rise", "gain", "fall", "decline", "loss", "lost",
+  "cut", "cuts",
+]
+
 const scales: List<(Text, Size)> = [
   ("thousands", 3), ("thousand", 3), ("000s", 3), ("millions", 6), ("million", 6), ("billions", 9),
   ("billion", 9), ("bn", 9),
@@ -67,6 +72,8 @@ pub fn is_total(name: Str) -> Bool {
 pub fn says_percent(heading: Str) -> Bool {
   heading.has('%') or words(heading).any(word => word is "percent" | "percentage" | "pct" | "cent")
 }
+
+pub fn says_change(heading: Str) -> Bool { words(heading).any(word => change_words.has(word)) }
 
 // Rates and averages can't be added up.
 pub fn says_rate(heading: Str) -> Bool {

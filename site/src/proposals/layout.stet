@@ -1,0 +1,108 @@
+// Which parts of a table it makes sense to compare or add up. Without this, any two columns could
+// be combined, and nearly every figure would match something by chance.
+import ../links/source { Term }
+import ../tables/names
+import ../tables/table { Column, Table }
+
+// Up to this many periods, any two are compared. Past it, each is compared with the next and the
+// last.
+const few_periods = 5
+
+pub type Layout {
+  pub readonly columns: List<Column>,
+  // These are the rows that aren't summaries, oldest first if they're periods.
+  pub readonly rows: List<Text>,
+  pub readonly are_rows_periods: Bool,
+  // Each of these has the columns that measure one thing at different times, oldest first.
+  series: List<List<Column>>,
+}
+
+pub fn Layout.of(source: Table) -> Layout {
+  columns = source.columns.filter(column => column.is_numeric)
+  rows = source.rows.filter(row => not row.is_summary).map(row => row.name)
+  are_rows_periods = rows.all(name => names.is_period(name) and not name.contains(", "))
+  series = columns
+    .group_by(column => names.topic(column.name))
+    .values()
+    .filter(group => group.size > 1)
+    .map(group => group.sorted_by(column => names.year_in(column.name) else 0))
+
+  Layout {
+    columns,
+    rows: if are_rows_periods { in_time_order(rows) } else { rows },
+    are_rows_periods,
+    series,
+  }
+}
+
+// A table may list its newest period first.
+fn in_time_order(periods: [Text]) -> List<Text> {
+  first = names.year_in(periods.first() else return [])
+  last = names.year_in(periods[periods.size - 1])
+  if (first else 0) > (last else 0) { periods.reversed() } else { periods.list() }
+}
+
+// Pairs of an earlier and a later column. In a small table with no dates, such as one of budget and
+// spending, any two will do.
+pub fn Layout.column_pairs(self) -> List<(Column, Column)> {
+  if @series.is_empty() and @columns.size <= 3 and not @are_rows_periods { return pairs(@columns) }
+  @series.flat_map(group => pairs(group))
+}
+
+pub fn Layout.row_pairs(self) -> List<(Text, Text)> {
+  if @are_rows_periods { pairs(@rows) } else { [] }
+}
+
+fn pairs<T: Copy + Owned>(periods: [T]) -> List<(T, T)> {
+  var found = List<(T, T)>()
+  for later in 0..periods.size {
+    is_open = periods.size <= few_periods or later == periods.size - 1
+    for earlier in (if is_open { 0 } else { max(0, later - 1) })..later {
+      found.push((periods[earlier], periods[later]))
+    }
+  }
+
+  found
+}
+
+// The sets of columns that a row might be added across: its years, or else its categories.
+pub fn Layout.sums_across(self) -> List<List<Text>> {
+  groups: List<List<Column>> = if @series.is_empty() { [@columns] } else { @series }
+  groups
+    .map(group => group.filter(column => column.can_add).map(column => column.name))
+    .filter(group => group.size > 1)
+}
+
+// Pairs of a part and its whole, such as evictions and households.
+pub fn Layout.parts_and_wholes(self) -> List<(Text, Text)> {
+  counts = @columns.filter(column => column.can_add)
+  counts.flat_map(part => {
+    counts.filter(whole => can_be_part_of(part, whole)).map(whole => (part.name, whole.name))
+  })
+}
+
+fn can_be_part_of(part: Column, whole: Column) -> Bool {
+  if names.topic(part.name) == names.topic(whole.name) or part.currency != whole.currency {
+    return false
+  }
+
+  if names.year_in(whole.name) is some(year)
+      and names.year_in(part.name) is some(other)
+      and year != other {
+    return false
+  }
+
+  part.sum is some(smaller) and whole.sum is some(larger) and smaller.compare(larger) < 0
+}
+
+// Whether a later column measures the same thing.
+pub fn Layout.is_past(self, column: Str) -> Bool {
+  @series.any(group => group[..group.size - 1].any(earlier => earlier.name == column))
+}
+
+// A column as a whole. Rates have no total unless the table gives one.
+pub fn overall(source: Table, column: Column) -> Term? {
+  if column.can_add { return :total(column.name) }
+  summary = source.total_row else source.rows.find_where(row => row.is_summary)
+  :cell(source.rows[try summary].name, column.name)
+}
