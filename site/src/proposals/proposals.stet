@@ -1,0 +1,185 @@
+// Finds every source that a claim's words are true of.
+import ../links/inputs
+import ../links/source { Measure, Move, Source, Term }
+import ../links/verdict { Link }
+import ../tables/names
+import ../tables/table { Table }
+import ../words/quantity { Quantity }
+import ../words/rank { End, Rank }
+import ../words/trend { Direction }
+import ../words/wording { Wording }
+import ./catalog { Entry }
+import ./context { Context, Passage }
+import ./layout { Layout }
+
+// In a longer table, calculations are only tried on the rows that the story names.
+pub const max_rows_tried = 100
+
+pub data Proposal { link: Link, is_anchored: Bool, score: Int }
+
+pub type Search { from: Table, shape: Layout, entries: List<Entry> }
+
+pub fn rows_named(from: Table, story: Str) -> List<Text> {
+  Passage(story).rows_named(Layout.of(from).rows)
+}
+
+pub fn Search.new(from: Table, named: [Text]) -> Search {
+  shape = Layout.of(from)
+  latest = if shape.are_rows_periods { shape.rows.last_items(1).list() } else { [] }
+  rows = if shape.rows.size <= max_rows_tried {
+    copy shape.rows
+  } else {
+    Set.of(named.list() + latest).keys()
+  }
+
+  Search { from, entries: catalog.catalog(from, shape, rows), shape }
+}
+
+// The likeliest comes first. A bare round figure is taken as exact if anything matches it exactly,
+// and otherwise as rounded, down to two digits.
+pub fn Search.propose(self, said: Wording, around: Context) -> List<Proposal> {
+  var zeros = usual_zeros(said), links = @links(said, around, zeros)
+  while links.is_empty() and zeros < most_zeros(said) {
+    zeros += 1
+    links = @links(said, around, zeros)
+  }
+
+  proposals = links.map(link => Proposal {
+    link,
+    is_anchored: around.anchors(link.source, @from, @shape),
+    score: around.score(link.source, @from, @shape),
+  })
+
+  proposals.sorted_by(proposal => -proposal.score)
+}
+
+// After a hedge, a figure's last zeros are rounding. But "about 100" doesn't mean 50 to 150, so one
+// that starts with a 1 or a 2 keeps a zero.
+pub fn usual_zeros(said: Wording) -> Size {
+  :quantity(Quantity { amount: :figure(written), hedge, .. }) = said else return 0
+  zeros = written.trailing_zeros()
+  if hedge == :plain or zeros == 0 { return 0 }
+  if written.reading(hedge, zeros).count.abs() < 3 { zeros - 1 } else { zeros }
+}
+
+fn most_zeros(said: Wording) -> Int {
+  :quantity(Quantity { amount: :figure(written), .. }) = said else return 0
+  min(written.trailing_zeros(), written.whole_digits() - 2)
+}
+
+fn Search.links(self, said: Wording, around: Context, rounded_zeros: Size) -> List<Link> {
+  sources = match said {
+    :quantity(amount) => @near(amount, rounded_zeros) + @comparisons(amount, around)
+    :rank(place) => @ranks(place, around)
+    :trend(_) => @trends(around)
+  }
+
+  Set.of(sources).keys().filter_map(found => {
+    ways = if can_reverse(said, found) { [false, true].list() } else { [false].list() }
+    ways
+      .map(is_reversed => Link { source: found, is_reversed, rounded_zeros })
+      .first_where(link => verdict.judge_in(@from, said, link) is :holds)
+  })
+}
+
+// A bare "12%" may be a fall, and "cut 40" may be a 40 in a column of cuts.
+pub fn can_reverse(said: Wording, found: Source) -> Bool {
+  :quantity(amount) = said else return false
+  if amount.unit() == :times
+      or (amount.amount is :figure(written) and not written.sign.is_empty()) {
+    return false
+  }
+
+  match amount.direction() {
+    none => is_change(found)
+    some(:down) => is_change(found) and found is :amount(_)
+    some(:up) => false
+  }
+}
+
+fn is_change(found: Source) -> Bool {
+  found is :change(_, _) or inputs.subjects(found).any(input => names.says_change(input.column))
+}
+
+// The catalog's sources that are within a step of the figure, on either side of zero.
+fn Search.near(self, amount: Quantity, rounded_zeros: Size) -> List<Source> {
+  reading = amount.reading(rounded_zeros)
+  step = reading.step.approximate()
+  size = F64(reading.count).abs() * step
+  reach = step * 1.001 + size * 1e-12
+  is_money = amount.amount is :figure(written) and not written.currency.is_empty()
+  unit = amount.unit()
+  @entries
+    .filter(entry => entry.unit == unit and (entry.size.abs() - size).abs() <= reach)
+    .map(entry => entry.source)
+    .filter(found => amount.direction() is none or is_change(found))
+    .filter(found => not (is_money and found is :row_count | :move_count(_)))
+}
+
+// One row against another that's named nearby, or against the whole, as in "twice Elm's rate".
+fn Search.comparisons(self, amount: Quantity, around: Context) -> List<Source> {
+  compares =
+    amount.unit() == :times or (amount.movement is some(:after(word)) and word.role == :comparison)
+  if not compares { return [] }
+  @shape.columns.flat_map(column => {
+    var others = around.in_paragraph.map(row => Term.cell(row, column.name))
+    others.push(
+      if column.can_add {
+        :average(column.name)
+      } else {
+        layout.overall(@from, column) else :average(column.name)
+      }
+    )
+    around.subjects.flat_map(row => {
+      own = Term.cell(row, column.name)
+      others.filter(other => other != own).map(other => Source.change(other, own))
+    })
+  })
+}
+
+// Some row is highest in every column, so a rank is only looked for in the rows it could be about.
+fn Search.ranks(self, place: Rank, around: Context) -> List<Source> {
+  ends: List<End> = if place.end is some(end) { [end] } else { End.all.list() }
+  var measures = List<Measure>()
+  if place.movement is none {
+    measures = @shape.columns.map(column => Measure.column(column.name))
+  }
+
+  for (earlier, later) in @shape.column_pairs() {
+    for direction in movements(place) {
+      move = Move { from: earlier.name, to: later.name, direction }
+      measures += [:percent_change(move), :difference(move)]
+    }
+  }
+
+  @subjects(around).flat_map(row => {
+    measures.flat_map(measure => ends.map(end => Source.rank(row, measure, end)))
+  })
+}
+
+fn movements(place: Rank) -> List<Direction> {
+  if place.movement is some(direction) { return [direction] }
+  is_about_speed =
+    place.form is :superlative("fastest" | "slowest" | "steepest" | "sharpest" | "most", _)
+  if is_about_speed { Direction.all.list() } else { [] }
+}
+
+fn Search.trends(self, around: Context) -> List<Source> {
+  rows = @subjects(around)
+  changes = catalog.changes(@from, @shape, rows).map(listing => listing.0)
+  stated = @shape.columns
+    .filter(column => names.says_change(column.name))
+    .flat_map(column => rows.map(row => Source.amount(:cell(row, column.name))))
+
+  // Once its sentence has named a row, a verb isn't about the whole table.
+  (changes + stated).filter(found => {
+    around.nearest is none
+      or inputs.subjects(found).any(input => input.row is some(row) and rows.has(row))
+  })
+}
+
+// A story about a run of years is about the last, unless it says otherwise.
+fn Search.subjects(self, around: Context) -> List<Text> {
+  if not @shape.are_rows_periods { return around.subjects }
+  Set.of(around.subjects + @shape.rows.last_items(1).list()).keys()
+}

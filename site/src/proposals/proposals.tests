@@ -1,0 +1,77 @@
+import ../links/fixtures { said, table_of, towns }
+import ../words/sentences { Span }
+
+// The claim is the part of the paragraph that's in square brackets.
+fn proposed(marked: Str, text: Str = towns) -> List<Proposal> {
+  story = marked.replace("[", "").replace("]", "")
+  span = Span { start: marked.cut('[').0.size, end: marked.cut(']').0.size - 1 }
+  sentence =
+    sentences.sentences(story).first_where(it => it.has(span.start)) else panic("it's in one")
+  from = table_of(text)
+  named = rows_named(from, story)
+  around = Context(story, span, sentence, Span { start: 0, end: story.size }, named)
+  Search(from, named).propose(said(span.of(story)), around)
+}
+
+fn sources(marked: Str, text: Str = towns) -> List<Source> {
+  proposed(marked, text: text).map(proposal => proposal.link.source)
+}
+
+fn cases(town: Str, year: Int) -> Term { :cell(town, "Cases {year}") }
+
+fn change(town: Str) -> Source { :change(cases(town, 2025), cases(town, 2026)) }
+
+test "a cell, a total, a share, a change and a rank are each proposed" {
+  expect sources("Elm had [352].") == [:amount(cases("Elm", 2026))]
+  expect sources("In 2026 there were [1,000].")[0] == :amount(:total("Cases 2026"))
+  expect sources("Ash had [41%] of them.") == [:share(cases("Ash", 2026), :total("Cases 2026"))]
+  expect sources("Cases [doubled] in Ash.") == [change("Ash")]
+  expect sources("Yew had the [steepest fall].")[0] is :rank("Yew", :percent_change(_), :top)
+}
+
+test "every source that fits is proposed, and the row that's named comes first" {
+  jobless = ["Elm", "Oak"].map(town => Source.amount(:cell(town, "Jobless (%)")))
+  expect sources("Elm's rate was [6.1%].") == jobless
+  expect sources("Oak did badly. Its rate was [6.1%].") == jobless.reversed()
+  expect sources("Unlike Elm, Oak had [6.1%].") == jobless.reversed()
+}
+
+test "a direction word rules out a change the other way, and a bare figure doesn't" {
+  expect sources("Cases [rose 12%].") == [change("Oak")]
+  expect sources("Cases [fell 12%].") == [change("Elm")]
+  expect proposed("Elm fell last year, by [12%].").map(it => it.link)
+    == [Link { source: change("Elm"), is_reversed: true }, Link { source: change("Oak") }]
+}
+
+test "a match in a row that the story doesn't name isn't anchored" {
+  expect proposed("She waited [70] days.").map(it => it.is_anchored) == [false]
+  expect proposed("Yew had [70].").map(it => it.is_anchored) == [true]
+  expect proposed("She has [four] children.").map(it => it.is_anchored) == [false]
+  expect proposed("There are [four] towns.").map(it => it.is_anchored) == [true]
+}
+
+test "a round figure is exact if it can be, and rounded if it must be" {
+  text = "Town,Homes\nAsh,12000\nElm,12040\nOak,45300"
+  expect proposed("[12,000]", text: text).map(it => it.link.rounded_zeros) == [0]
+  expect proposed("[45,000]", text: text).map(it => it.link.rounded_zeros) == [3]
+  expect proposed("[50,000]", text: text).is_empty()
+  expect sources("[about 12,000]", text: text).size == 2
+}
+
+test "one row is compared with another that's named beside it" {
+  expect sources("Elm had [five times] as many as Yew.")
+    == [:change(cases("Yew", 2026), cases("Elm", 2026))]
+}
+
+test "a story about a run of years is about the last of them" {
+  text = "Year,Visits\n2024,90\n2025,80\n2026,100"
+  expect sources("It's the [highest] on record.", text: text)
+    == [:rank("2026", :column("Visits"), :top)]
+  expect sources("Visits [rose 25%].", text: text)
+    == [:change(:cell("2025", "Visits"), :cell("2026", "Visits"))]
+}
+
+test "a verb by itself is about its subject" {
+  expect sources("In Elm, cases [fell].") == [change("Elm")]
+  expect sources("In Elm, cases [rose].").is_empty()
+}
