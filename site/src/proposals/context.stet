@@ -98,7 +98,7 @@ pub fn Context.score(self, found: Source, from: Table, shape: Layout) -> Int {
   } else if rows.is_empty() {
     if @nearest is none { 24 } else { 12 }
   } else {
-    if rows.any(row => @nearest == row) { 28 } else if @is_subject_implied { 22 } else { 20 }
+    if rows.any(row => @nearest == row) { 28 } else if @is_subject_implied { 26 } else { 20 }
   }
 
   columns = inputs.subjects(found).map(input => input.column)

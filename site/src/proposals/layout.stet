@@ -77,7 +77,9 @@ pub fn Layout.sums_across(self) -> List<List<Text>> {
 pub fn Layout.parts_and_wholes(self) -> List<(Text, Text)> {
   counts = @columns.filter(column => column.can_add)
   counts.flat_map(part => {
-    counts.filter(whole => can_be_part_of(part, whole)).map(whole => (part.name, whole.name))
+    counts
+      .filter(whole => can_be_part_of(part, whole) and @is_past(part.name) == @is_past(whole.name))
+      .map(whole => (part.name, whole.name))
   })
 }
 

@@ -1,0 +1,167 @@
+// Where each claim of a story stands.
+import ../links/corrections
+import ../links/drafts { Setting }
+import ../links/verdict { Link }
+import ../proposals/context { Context }
+import ../proposals/proposals { Proposal, Search }
+import ../tables/table { Table }
+import ../words/scanner { Scanner }
+import ../words/sentences { Span }
+import ../words/style { Style }
+import ../words/wording { Wording }
+import ./story { Claim, Decision, Story }
+
+pub table Status | label: Str           | is_open: Bool | is_wrong: Bool {
+  proposed       | "Proposed"           | true          | false
+  ambiguous      | "Choose a source"    | true          | false
+  unsourced      | "No source found"    | true          | false
+  holds          | "Holds"              | false         | false
+  loose          | "Holds, loosely"     | false         | false
+  broken         | "Broken"             | false         | true
+  unknown        | "Can't be checked"   | false         | true
+  dismissed      | "Not from the table" | false         | false
+}
+
+// A claim's words and their place. This doesn't change when the editor makes a decision, so the
+// search for sources isn't run again.
+pub data Mention { words: Text, span: Span, sentence: Span, paragraph: Span, is_late: Bool }
+
+pub fn mentions(of: Story) -> List<Mention> {
+  text = of.text()
+  (all_sentences, all_paragraphs) = (sentences.sentences(text), sentences.paragraphs(text))
+  var found = List<Mention>()
+  for index, span in of.spans() {
+    found.push(Mention {
+      words: of.claims[index].words,
+      span,
+      sentence: around(all_sentences, span),
+      paragraph: around(all_paragraphs, span),
+      is_late: of.claims[index].is_late,
+    })
+  }
+
+  found
+}
+
+// A saved story that was changed by hand might have a claim that's in no sentence.
+fn around(candidates: [Span], span: Span) -> Span {
+  candidates.first_where(outer => outer.has(span.start)) else span
+}
+
+// Each claim's possible sources. They're looked for in the table that the story was written from,
+// and in the revision too for words that were written after it came.
+pub fn propose(
+  text: Str,
+  all: [Mention],
+  rows: [Text],
+  original: Search,
+  revised: read Search?,
+) -> List<List<Proposal>> {
+  all.map(mention => {
+    said = wording.parse(mention.words) else return []
+    nearby = Context(text, mention.span, mention.sentence, mention.paragraph, rows)
+    var found = original.propose(said, nearby)
+    if mention.is_late and revised is some(search) {
+      found += search.propose(said, nearby)
+        .filter(late => not found.any(early => early.link.source == late.link.source))
+      found.sort_by(proposal => -proposal.score)
+    }
+
+    found
+  })
+}
+
+pub fn status(it: Claim, source_count: Int, in_table: Table) -> Status {
+  // A claim gets no verdict until it's confirmed, and one with several sources is waiting for that.
+  claim result.is_open == (it.decision is :open)
+  claim if it.decision is :open and source_count > 1 { result == :ambiguous }
+
+  match it.decision {
+    :dismissed => :dismissed
+    :open => if source_count == 0 {
+      :unsourced
+    } else if source_count == 1 {
+      :proposed
+    } else {
+      :ambiguous
+    }
+    :confirmed(link) => match verdict.judge_in(
+      in_table,
+      wording.parse(it.words) else return :unknown,
+      link,
+    ) {
+      :holds => :holds
+      :loose => :loose
+      :broken => :broken
+      :unknown(_) => :unknown
+    }
+  }
+}
+
+pub data Item {
+  key index: Int,
+  words: Text,
+  was: Text?,
+  sentence: Span,
+  status: Status,
+  link: Link?,
+  proposals: List<Proposal>,
+  corrections: List<Text>,
+}
+
+// Whether it has one possible source, in a row that the story names.
+pub fn Item.is_clear(self) -> Bool { @status == :proposed and @proposals[0].is_anchored }
+
+pub fn Item.needs_attention(self) -> Bool { @status.is_open or @status.is_wrong }
+
+// Judges each claim against the latest table.
+pub fn review(of: Story, all: [Mention], proposed: [List<Proposal>], latest: Table) -> List<Item> {
+  text = of.text()
+  style = Style.of(of.claims.filter_map(it => wording.parse(it.was else it.words)))
+  List.filled_by(of.claims.size, index => {
+    it = of.claims[index]
+    standing = status(it, proposed[index].size, latest)
+    link = if it.decision is :confirmed(chosen) { some(chosen) } else { none }
+    offers = if standing is :broken | :loose and link is some(chosen) {
+      corrections_for(it.words, chosen, latest, setting(text, all[index], style))
+    } else {
+      []
+    }
+
+    Item {
+      index,
+      words: it.words,
+      was: it.was,
+      sentence: all[index].sentence,
+      status: standing,
+      link,
+      proposals: proposed[index],
+      corrections: offers,
+    }
+  })
+}
+
+fn corrections_for(words: Str, link: Link, latest: Table, place: Setting) -> List<Text> {
+  value = link.source.value(latest) catch _ { panic("a claim with a verdict has a value") }
+  corrections.corrections(words, link, value, place)
+}
+
+fn setting(text: Str, mention: Mention, style: Style) -> Setting {
+  Setting {
+    style,
+    opens_sentence: mention.span.start == mention.sentence.start,
+    precedes_the: Scanner(text, at: mention.span.end).is_before(["the", "all", "its", "their"]),
+  }
+}
+
+// The sentences that have a broken claim in them.
+pub fn wrong_sentences(items: [Item]) -> List<Span> {
+  Set.of(items.filter(item => item.status == :broken).map(item => item.sentence)).keys()
+}
+
+// The first claim after this one that needs the editor, going round to the start if need be.
+pub fn next_needing_attention(items: [Item], after: Int) -> Int? {
+  waiting =
+    items.filter(item => item.needs_attention() and item.index != after).map(item => item.index)
+  waiting.first_where(index => index > after) else waiting.first()
+}
