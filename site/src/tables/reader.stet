@@ -9,10 +9,17 @@ import ./table { Cell, Column, Row, Table }
 // Two tables have to fit in the browser's storage, beside the story.
 pub const max_bytes = 1_000_000
 
-pub type Unreadable = empty | too_large | malformed(line: Int) | long_row(name: Text) | no_numbers
+pub type Unreadable =
+  | not_text
+  | empty
+  | too_large
+  | malformed(line: Int)
+  | long_row(name: Text)
+  | no_numbers
 
 pub fn Unreadable.message(self) -> Text {
   match self {
+    :not_text => "That isn't a CSV file. Save it as one, or copy its cells and paste them."
     :empty => "A table needs a row of headings, and at least one row under it."
     :too_large => "That table is over 1 MB. Cut it down to the rows that the story uses."
     :malformed(line) => "Line {line} has a quotation mark or a line break out of place."

@@ -1,0 +1,57 @@
+// The editor's work, which is saved in the browser, and all that follows from it.
+import json { Json }
+import storage
+import ./proposals/proposals { Search }
+import ./stories/editing
+import ./stories/review
+import ./stories/story { Story }
+import ./tables/reader
+import ./tables/table { Table }
+
+// A table's text, and the name of the file that it came from.
+pub data Sheet { name: Text = "", text: Text = "" }
+
+data Work { story: Story = Story(), original: Sheet = Sheet {} }
+Work is Json
+
+live saved = storage.slot("work", Work {})
+
+pub live story = @saved.value.story
+pub live text = @story.text()
+pub live original_sheet = @saved.value.original
+pub live original = read(@original_sheet.text, [])
+
+live mentions = review.mentions(@story)
+live named_rows = if @original is some(from) { proposals.rows_named(from, @text) } else { [] }
+live original_search = @original.map(from => Search(from, @named_rows))
+
+live proposed = if @original_search is some(search) {
+  review.propose(@text, @mentions, @named_rows, search, none)
+} else {
+  []
+}
+
+pub live items = if @original is some(latest) {
+  review.review(@story, @mentions, @proposed, latest)
+} else {
+  []
+}
+
+fn read(sheet: Str, key_headings: [Text]) -> Table? {
+  reader.read(sheet, key_headings: key_headings) catch _ { return none }
+}
+
+fn change(make_change: fn(edit Work)) {
+  var work = copy @saved.value
+  make_change(edit work)
+  @saved.set(work)
+}
+
+// Takes a new or edited story, and the table that it was written from.
+pub fn submit(story_text: Str, sheet: Sheet) fails reader.Unreadable {
+  from = reader.read(sheet.text)
+  change(work => {
+    work.story = editing.rewrite(work.story, story_text, from)
+    work.original = sheet
+  })
+}

@@ -1,0 +1,36 @@
+// The story, marked up as a proofreader would.
+import ../desk
+import ../stories/review { Item }
+import ../stories/typeset { Paragraph }
+
+pub view Proof() {
+  live paragraphs = typeset.paragraphs(desk.story)
+
+  <article class="proof prose" aria-label="The story">
+    for position, paragraph in @paragraphs key position {
+      if paragraph.is_headline {
+        <h2><Sentences paragraph={paragraph}/></h2>
+      } else {
+        <p><Sentences paragraph={paragraph}/></p>
+      }
+    }
+  </article>
+}
+
+view Sentences(paragraph: Paragraph) {
+  for position, sentence in paragraph.sentences key position {
+    {sentence.lead}
+    <span class="sentence">
+      for at, run in sentence.runs key at {
+        match run {
+          :text(words) => "{words}"
+          :mention(index) => if desk.items.get(index) is some(item) { <Mention item={item}/> }
+        }
+      }
+    </span>
+  }
+}
+
+view Mention(item: Item) {
+  <span class="mention {item.status.name}">{item.words}</span>
+}

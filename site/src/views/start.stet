@@ -1,0 +1,78 @@
+// The first screen, which takes a story and the table that it was written from.
+import icons { Icon }
+import ../desk { Sheet }
+import ../example/example
+import ./sheet_field { SheetField }
+
+pub view Start() {
+  <main class="start">
+    <header>
+      <div>
+        <h1>"The data changed. Which sentences are now wrong?"</h1>
+        <p>
+          "Pair each number in your story with the cells behind it. When a revised table comes in, "
+          "see what still holds, and fix the rest without touching another character."
+        </p>
+        <button
+          on.click={desk.submit(example.story, Sheet {
+            name: "evictions.csv",
+            text: example.original,
+          })}
+        >
+          "Try it on an example"<Icon name={icons.arrow_right}/>
+        </button>
+      </div>
+      <Specimen/>
+    </header>
+    <StoryForm/>
+    <p class="muted">"Nothing is uploaded. Your story and tables stay in this browser."</p>
+  </main>
+}
+
+view Specimen() {
+  <figure class="specimen" aria-hidden="true">
+    <p class="prose">
+      "Filings "
+      <span class="mention broken"><del>"doubled"</del>" "<ins>"nearly doubled"</ins></span>
+      " in Eastfield, as tenants across the city were pursued for "
+      <span class="mention holds">"$8.9 million"</span>"."
+    </p>
+    <dl>
+      <dt>"Eastfield, filings"</dt><dd>"318 → "<del>"655"</del>" "<ins>"598"</ins></dd>
+      <dt>"Unpaid rent, total"</dt><dd><del>"8,874,000"</del>" 8,921,000"</dd>
+    </dl>
+  </figure>
+}
+
+view StoryForm() {
+  var text = copy desk.text
+  var sheet = copy desk.original_sheet
+  var problem = ""
+
+  fn submit() {
+    if @text.is_blank() {
+      @problem = "Paste the story first."
+      return
+    }
+
+    desk.submit(@text, @sheet) catch unreadable { @problem = unreadable.message() }
+  }
+
+  <form class="story-form" on.submit={submit()}>
+    <div class="field">
+      <div class="field-heading"><label for="story">"The story"</label></div>
+      <textarea
+        id="story"
+        class="prose"
+        placeholder="Paste the story here, headline and all."
+        value={edit @text}
+        on.input={@problem = ""}
+      ></textarea>
+    </div>
+    <SheetField label="The table it was written from" sheet={edit @sheet} problem={edit @problem}/>
+    <footer>
+      if not @problem.is_empty() { <p class="danger" role="alert">{@problem}</p> }
+      <button class="primary">"Find the claims"</button>
+    </footer>
+  </form>
+}

@@ -1,0 +1,42 @@
+/* The story, and the proofreader's marks on it. Each status has a line of its own as well as a color. */
+
+.prose { font: 1.15rem/1.75 var(--serif) }
+
+.proof {
+  max-width: 42rem;
+  margin: 0 auto;
+  padding: 2rem clamp(1.25rem, 4vw, 2.75rem) 4rem;
+  overflow-wrap: anywhere;
+}
+
+.proof h2 {
+  margin: 0 0 1.1rem;
+  font: 700 1.9rem/1.3 var(--serif);
+  letter-spacing: -0.01em;
+}
+
+.proof p { margin: 0 0 0.9em }
+
+.proposed { --mark: var(--primary-text); --wash: var(--selected); --line: dashed }
+.ambiguous { --mark: var(--warning); --wash: light-dark(#fdeeb8, #40350f); --line: dashed }
+.unsourced { --mark: var(--muted-foreground); --wash: var(--secondary); --line: dotted }
+.holds, .loose { --mark: var(--success); --wash: var(--success-soft); --line: solid }
+.broken { --mark: var(--destructive); --wash: var(--destructive-soft); --line: solid }
+.unknown { --mark: var(--destructive); --wash: var(--destructive-soft); --line: dotted }
+.dismissed { --mark: var(--input); --wash: transparent; --line: dotted }
+
+.mention {
+  padding: 0.05em 0.12em 0;
+  border-bottom: 2px var(--line) var(--mark);
+  border-radius: 3px 3px 0 0;
+  background: var(--wash);
+  -webkit-box-decoration-break: clone;
+  box-decoration-break: clone;
+}
+
+.mention.loose { border-bottom-style: double; border-bottom-width: 3px }
+.mention.dismissed { border-bottom-width: 1px }
+
+del { text-decoration: line-through 1.5px var(--destructive) }
+ins { color: var(--destructive); font-weight: 600; text-decoration: none }
+.mention ins { font-style: italic }
