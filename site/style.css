@@ -1,6 +1,8 @@
 @import "stet/look";
 @import "./styles/marks.css";
+@import "./styles/panel.css";
 @import "./styles/start.css";
+@import "./styles/workspace.css";
 
 @palette { color: #2456b3; gray: warm; buttons: ink }
 
@@ -9,9 +11,17 @@
   --serif: Charter, "Bitstream Charter", "Iowan Old Style", Georgia, "Liberation Serif", serif;
   --desk: light-dark(#f4f1ea, #171614);
   --paper: light-dark(#fffefb, #201f1c);
+  --rule: light-dark(#dcd7cb, #3a3833);
 }
 
 body { background: var(--desk) }
+
+button:where(:not(.primary, .ghost, .plain, .link, .danger, [role="tab"], th *)) {
+  background: var(--paper);
+  box-shadow: inset 0 0 0 1px var(--rule);
+
+  &:hover { background: var(--accent) }
+}
 
 .app {
   display: flex;

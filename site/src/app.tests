@@ -1,5 +1,6 @@
 import test_tabs { css, open_tab, role }
 import ./example/example
+import ./pages { chosen, open_example, open_story, progress }
 
 with test_tabs
 
@@ -29,4 +30,57 @@ test "the table can come from a file" {
   tab.add_file("cases.csv", "text/csv", example.original.bytes)
   tab.drop_files(css(".story-form .drop-zone"), ["cases.csv"])
   expect tab.value("The table it was written from") == example.original
+}
+
+test "confirming the clear matches leaves each claim that has several sources, or none" {
+  tab = open_example()
+  expect progress(tab)[0] == "0 of 20 settled"
+  tab.click("Confirm 11 clear matches")
+  expect progress(tab)[0] == "11 of 20 settled"
+  expect tab.texts(css(".proof .ambiguous")) == [
+    "up 13 percent", "Nearly half", "highest", "jumped", "most", "about one in five", "236",
+    "steepest fall",
+  ]
+  expect tab.texts(css(".proof .unsourced")) == ["11"]
+  expect chosen(tab) == ["“up 13 percent”", "Choose a source"]
+}
+
+test "the editor chooses among sources, and can change her mind" {
+  tab = open_example()
+  tab.click("236: Choose a source")
+  expect tab.texts(css(".choice b")) == ["Millbrook: Evictions", "Riverside: Filings 2026"]
+  tab.click("Confirm Riverside: Filings 2026")
+  expect chosen(tab) == ["“steepest fall”", "Choose a source"]
+  tab.click("236: Holds")
+  expect tab.texts(css(".source b")) == ["Riverside: Filings 2026"]
+  tab.click("Change the source")
+  expect chosen(tab) == ["“236”", "Choose a source"]
+}
+
+test "a proposal shows its arithmetic" {
+  tab = open_example()
+  tab.click("Nearly half: Choose a source")
+  expect tab.texts(css(".choice small"))[0] == "1,759 ÷ 3,727 = 47.19…%"
+}
+
+test "a double click doesn't confirm the next claim too" {
+  tab = open_example()
+  tab.click("up 13 percent: Choose a source")
+  tab.double_click("Confirm All rows: Filings 2025 to Filings 2026")
+  expect progress(tab)[0] == "1 of 20 settled"
+}
+
+test "a match that may be chance isn't confirmed with the clear ones" {
+  tab = open_story("Ash had 410. She waited 352 days.", "Town,Cases\nAsh,410\nElm,352")
+  tab.click("Confirm 1 clear match")
+  expect chosen(tab) == ["“352”", "Proposed"]
+  tab.click("Not from the table")
+  expect progress(tab)[0] == "2 of 2 settled"
+}
+
+test "the work is still there after a reload" {
+  tab = open_example()
+  tab.click("Confirm 11 clear matches")
+  tab.reload()
+  expect progress(tab)[0] == "11 of 20 settled"
 }

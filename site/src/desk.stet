@@ -4,7 +4,7 @@ import storage
 import ./proposals/proposals { Search }
 import ./stories/editing
 import ./stories/review
-import ./stories/story { Story }
+import ./stories/story { Decision, Story }
 import ./tables/reader
 import ./tables/table { Table }
 
@@ -54,4 +54,12 @@ pub fn submit(story_text: Str, sheet: Sheet) fails reader.Unreadable {
     work.story = editing.rewrite(work.story, story_text, from)
     work.original = sheet
   })
+}
+
+pub fn decide(index: Int, decision: Decision) { change(work => work.story.decide(index, decision)) }
+
+pub fn confirm_clear_matches() {
+  sources = @items.map(item => item.proposals.map(proposal => proposal.link))
+  clear = @items.filter(item => item.is_clear()).map(item => item.index)
+  change(work => work.story.confirm_sole_sources(sources, clear))
 }

@@ -40,3 +40,7 @@
 del { text-decoration: line-through 1.5px var(--destructive) }
 ins { color: var(--destructive); font-weight: 600; text-decoration: none }
 .mention ins { font-style: italic }
+
+.mention[role="button"] { cursor: pointer }
+.mention[role="button"]:hover { background: color-mix(in srgb, var(--mark) 20%, var(--paper)) }
+.mention[aria-pressed="true"] { outline: 2px solid var(--foreground); outline-offset: 1px }

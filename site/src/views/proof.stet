@@ -1,5 +1,6 @@
 // The story, marked up as a proofreader would.
 import ../desk
+import ../selection
 import ../stories/review { Item }
 import ../stories/typeset { Paragraph }
 
@@ -31,6 +32,21 @@ view Sentences(paragraph: Paragraph) {
   }
 }
 
+// This isn't a <button>, since one can't break across lines with the text.
 view Mention(item: Item) {
-  <span class="mention {item.status.name}">{item.words}</span>
+  live is_selected = selection.item?.index == item.index
+
+  <span
+    id="claim-{item.index}"
+    class="mention {item.status.name}"
+    role="button"
+    tabindex="0"
+    aria-label="{item.words}: {item.status.label}"
+    aria-pressed={@is_selected}
+    on.click={selection.select(item.index)}
+    on.keydown.enter={selection.select(item.index)}
+    on.keydown.space.prevent={selection.select(item.index)}
+  >
+    "{item.words}"
+  </span>
 }

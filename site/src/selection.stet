@@ -1,0 +1,49 @@
+// The claim that the editor is looking at, and what she can do to it.
+import ./desk
+import ./links/source { Source }
+import ./links/verdict { Link }
+import ./stories/review
+
+var index: Int? = none
+
+// The proposal that the pointer or the focus is on.
+var previewed: Source? = none
+
+pub live item = if @index is some(at) { desk.items.get(at) } else { none }
+
+// The source whose cells the table lights up.
+pub live shown_source =
+  @previewed else @item?.link?.source else @item?.proposals.first()?.link.source
+
+pub fn select(chosen: Int?) {
+  (@index, @previewed) = (chosen, none)
+  if chosen is some(at) { Window.scroll_into_view("claim-{at}") }
+}
+
+pub fn preview(found: Source?) { @previewed = found }
+
+// Goes on to the next claim or back to the last, round the ends.
+pub fn step(by: Int) {
+  if desk.items.is_empty() { return }
+  from = @index else if by > 0 { -1 } else { 0 }
+  select((from + by).floor_mod(desk.items.size))
+}
+
+// Goes to the next claim that needs the editor, or to the overview if none does.
+pub fn advance() {
+  select(review.next_needing_attention(desk.items, @index else -1))
+}
+
+pub fn confirm(link: Link) {
+  desk.decide(@index else return, :confirmed(link))
+
+  // A claim that turns out to be broken stays in view.
+  if @item is some(now) and not now.needs_attention() { advance() }
+}
+
+pub fn dismiss() {
+  desk.decide(@index else return, :dismissed)
+  advance()
+}
+
+pub fn reopen() { desk.decide(@index else return, :open) }

@@ -1,0 +1,60 @@
+// The possible sources of a claim that hasn't been confirmed.
+import ../desk
+import ../links/explain
+import ../links/source { Source }
+import ../links/verdict { Link }
+import ../selection
+import ../stories/review { Item }
+import ../tables/table { Table }
+import ../words/wording { Wording }
+
+// More than this many are folded away at first.
+const usual_count = 5
+
+pub view Choices(item: Item, said: Wording) {
+  var shows_all = false
+  live shown = if @shows_all { item.proposals.size } else { min(usual_count, item.proposals.size) }
+
+  <p class="guidance">{guidance(item)}</p>
+  <ol class="choices">
+    for position in 0..@shown {
+      <li><Choice link={item.proposals[position].link} said={said}/></li>
+    }
+  </ol>
+  if @shown < item.proposals.size {
+    <button class="link" on.click={@shows_all = true}>"Show all {item.proposals.size}"</button>
+  }
+}
+
+fn guidance(item: Item) -> Text {
+  match item.proposals.size {
+    0 => "Nothing in the table matches this. It may come from somewhere else, or be a mistake."
+    1 if item.is_clear() => "One source matches."
+    1 => "One source matches, but the story doesn't name it here, so that may be chance."
+    else => "{item.proposals.size} sources match. Which one did the story mean?"
+  }
+}
+
+view Choice(link: Link, said: Wording) {
+  <button
+    class="plain choice"
+    aria-label="Confirm {explain.title(link.source)}"
+    on.click={selection.confirm(link)}
+    on.pointerenter={selection.preview(copy link.source)}
+    on.pointerleave={selection.preview(none)}
+    on.focus={selection.preview(copy link.source)}
+    on.blur={selection.preview(none)}
+  >
+    <span class="kind">{explain.kind(link.source)}</span>
+    <span class="what">
+      <b>{explain.title(link.source)}</b>
+      if desk.original is some(original) { <small>{working(link.source, said, original)}</small> }
+    </span>
+    <span class="verb">"Confirm"</span>
+  </button>
+}
+
+pub fn working(of: Source, said: Wording, in_table: Table) -> Text {
+  value = of.value(in_table) catch problem { return explain.problem(problem) }
+  explain.working(value, said)
+}

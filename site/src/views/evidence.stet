@@ -1,0 +1,17 @@
+// What's behind a confirmed claim.
+import ../desk
+import ../links/explain
+import ../links/verdict { Link }
+import ../words/wording { Wording }
+import ./choices { working }
+
+pub view Evidence(link: Link, said: Wording) {
+  <p class="source">
+    <span class="kind">{explain.kind(link.source)}</span><b>{explain.title(link.source)}</b>
+  </p>
+  <dl class="workings">
+    if desk.original is some(original) {
+      <div><dt>"Original"</dt><dd>{working(link.source, said, original)}</dd></div>
+    }
+  </dl>
+}

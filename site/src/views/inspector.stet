@@ -1,0 +1,61 @@
+// The panel for one claim: its possible sources, or its verdict.
+import icons { Icon }
+import ../desk
+import ../selection
+import ../stories/review { Item, Status }
+import ../words/wording
+import ./choices { Choices }
+import ./evidence { Evidence }
+
+pub view Inspector(item: Item) {
+  <header>
+    <h2 class="prose">"“{item.words}”"</h2>
+    <StatusBadge status={item.status}/>
+    <nav aria-label="Claims">
+      <button class="ghost icon small" aria-label="Previous claim" on.click={selection.step(-1)}>
+        <Icon name={icons.chevron_left}/>
+      </button>
+      <span class="muted">"{item.index + 1} of {desk.items.size}"</span>
+      <button class="ghost icon small" aria-label="Next claim" on.click={selection.step(1)}>
+        <Icon name={icons.chevron_right}/>
+      </button>
+      <button
+        class="ghost icon small"
+        aria-label="Back to the overview"
+        on.click={selection.select(none)}
+      >
+        <Icon name={icons.x}/>
+      </button>
+    </nav>
+  </header>
+  <Details key={item.index} item={item}/>
+}
+
+pub view StatusBadge(status: Status) {
+  <span class="verdict {status.name}">{status.label}</span>
+}
+
+view Details(item: Item) {
+  <div class="details">
+    if item.status == :dismissed {
+      <p class="guidance">
+        "You've said that this doesn't come from the table, so it isn't checked."
+      </p>
+    } else if wording.parse(item.words) is some(said) {
+      if item.link is some(link) {
+        <Evidence link={link} said={said}/>
+      } else {
+        <Choices item={item} said={said}/>
+      }
+    }
+  </div>
+  <footer>
+    if item.status.is_open {
+      <button class="small" on.click={selection.dismiss()}>"Not from the table"</button>
+    } else {
+      <button class="small" on.click={selection.reopen()}>
+        if item.link is none { "Check it after all" } else { "Change the source" }
+      </button>
+    }
+  </footer>
+}

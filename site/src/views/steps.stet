@@ -1,0 +1,49 @@
+// The steps of the job along the top, each with how far it has got and what to do next.
+import icons { Icon }
+import ../desk
+import ../selection
+
+pub view Steps() {
+  <ol class="steps">
+    <Linking/>
+  </ol>
+}
+
+view Step(number: Int, title: Str, progress: Str, is_done: Bool, children: view()) {
+  <li class.done={is_done}>
+    <span class="step-number">
+      if is_done { <Icon name={icons.check}/> } else { "{number}" }
+    </span>
+    <div><b>{title}</b><small role="status">{progress}</small></div>
+    children()
+  </li>
+}
+
+view Linking() {
+  live open = desk.items.count(item => item.status.is_open)
+  live clear = desk.items.count(item => item.is_clear())
+  live progress = if desk.items.is_empty() {
+    "No claims found"
+  } else {
+    "{desk.items.size - @open} of {desk.items.size} settled"
+  }
+
+  fn confirm_clear() {
+    desk.confirm_clear_matches()
+    go_to_first_open()
+  }
+
+  <Step number={1} title="Link the claims" progress={@progress} is_done={@open == 0}>
+    if @clear > 0 {
+      <button class="primary" on.click={confirm_clear()}>
+        "Confirm {@clear.with_noun("clear match", "clear matches")}"
+      </button>
+    } else if @open > 0 {
+      <button on.click={go_to_first_open()}>"Decide the other {@open}"</button>
+    }
+  </Step>
+}
+
+fn go_to_first_open() {
+  selection.select(desk.items.find_where(item => item.status.is_open))
+}

@@ -1,0 +1,83 @@
+/* The panel that shows one claim, or the overview. */
+
+.panel {
+  display: flex;
+  flex-direction: column;
+  height: 100%;
+  outline: none;
+}
+
+.panel > header, .panel > footer {
+  display: flex;
+  flex-wrap: wrap;
+  align-items: center;
+  gap: 0.25rem 0.6rem;
+  padding: 0.6rem 1.25rem;
+}
+
+.panel > header { padding-block: 0.75rem 0.25rem }
+.panel > header h2 { font: 700 1.35rem/1.3 var(--serif) }
+.panel > header nav { display: flex; align-items: center; gap: 0.1rem; margin-inline-start: auto }
+
+.details {
+  display: flex;
+  flex: 0 1 auto;
+  flex-direction: column;
+  gap: 0.6rem;
+  min-height: 0;
+  padding: 0.25rem 1.25rem;
+  overflow: auto;
+}
+
+.details > * { flex: none; margin: 0 }
+.details > .link { align-self: start }
+.guidance { color: var(--muted-foreground) }
+
+.verdict {
+  padding: 0.1rem 0.55rem;
+  border: 1px solid color-mix(in srgb, var(--mark) 40%, transparent);
+  border-radius: 1rem;
+  background: var(--wash);
+  color: var(--mark);
+  font-size: 0.8rem;
+  font-weight: 600;
+  white-space: nowrap;
+}
+
+.verdict.dismissed { color: var(--muted-foreground) }
+
+.choices { display: grid; gap: 0.35rem; padding: 0; list-style: none }
+.choices li { margin: 0 }
+
+button.choice {
+  display: flex;
+  align-items: center;
+  gap: 0.75rem;
+  width: 100%;
+  padding: 0.4rem 0.75rem;
+  border: 1px solid var(--rule);
+  border-radius: var(--radius);
+  background: var(--paper);
+  text-align: start;
+}
+
+button.choice:hover { border-color: var(--primary-text) }
+.choice .what { display: grid; flex: 1; min-width: 0 }
+.choice b { font-weight: 600 }
+.choice small { color: var(--muted-foreground); font-size: 0.85rem; font-variant-numeric: tabular-nums }
+.choice .verb { color: var(--primary-text); font-weight: 600; white-space: nowrap }
+
+.kind {
+  flex: none;
+  width: 4.2rem;
+  color: var(--muted-foreground);
+  font-size: 0.7rem;
+  font-weight: 700;
+  letter-spacing: 0.07em;
+  text-transform: uppercase;
+}
+
+.source, .workings > div { display: flex; align-items: baseline; gap: 0.75rem }
+.workings { display: grid; gap: 0.15rem; font-variant-numeric: tabular-nums }
+.workings dt { flex: none; width: 4.2rem; color: var(--muted-foreground); font-size: inherit }
+.workings dd { margin: 0 }
