@@ -1,6 +1,7 @@
 @import "stet/look";
 @import "./styles/marks.css";
 @import "./styles/panel.css";
+@import "./styles/sheet.css";
 @import "./styles/start.css";
 @import "./styles/workspace.css";
 

@@ -1,4 +1,4 @@
-import test_tabs { css, open_tab, role }
+import test_tabs { becomes_true, css, open_tab, role }
 import ./example/example
 import ./pages { chosen, open_example, open_story, progress }
 
@@ -83,4 +83,25 @@ test "the work is still there after a reload" {
   tab.click("Confirm 11 clear matches")
   tab.reload()
   expect progress(tab)[0] == "11 of 20 settled"
+}
+
+test "the table lights up the cells behind a claim, and those of a proposal that's pointed at" {
+  tab = open_example()
+  expect tab.count(css(".cell")) == 40 and tab.count(css(".subject")) == 0
+  tab.click("doubled: Proposed")
+  expect tab.texts(css(".subject")) == ["318", "655"]
+  tab.click("about one in five: Choose a source")
+  expect tab.texts(css(".subject")) == ["731"]
+  expect tab.texts(css(".backdrop")) == ["655", "731", "512", "602", "301", "236", "243", "447"]
+  tab.hover("Confirm Evictions: Harborside out of All rows")
+  expect tab.texts(css(".subject")) == ["322"]
+}
+
+test "a long table scrolls to the claim's row" {
+  rows = List.filled_by(400, n => "Ward {n},{5000 + n}")
+  tab = open_story("Ward 350 had 5,350.", "Ward,Cases\n{rows.join("\n")}")
+  expect not tab.overflows_horizontally(css("#cells"))
+  expect tab.count(css(".cell", text: "5350")) == 0
+  tab.click("5,350: Proposed")
+  expect becomes_true(2s, () => tab.texts(css(".subject")) == ["5350"])
 }

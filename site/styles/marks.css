@@ -17,7 +17,7 @@
 
 .proof p { margin: 0 0 0.9em }
 
-.proposed { --mark: var(--primary-text); --wash: var(--selected); --line: dashed }
+.proposed { --mark: var(--primary-text); --wash: light-dark(#e2ecfd, #1f2c45); --line: dashed }
 .ambiguous { --mark: var(--warning); --wash: light-dark(#fdeeb8, #40350f); --line: dashed }
 .unsourced { --mark: var(--muted-foreground); --wash: var(--secondary); --line: dotted }
 .holds, .loose { --mark: var(--success); --wash: var(--success-soft); --line: solid }

@@ -16,7 +16,7 @@
 }
 
 .panel > header { padding-block: 0.75rem 0.25rem }
-.panel > header h2 { font: 700 1.35rem/1.3 var(--serif) }
+.panel > header h2 { margin: 0; font: 700 1.35rem/1.3 var(--serif) }
 .panel > header nav { display: flex; align-items: center; gap: 0.1rem; margin-inline-start: auto }
 
 .details {
@@ -62,7 +62,16 @@ button.choice {
 }
 
 button.choice:hover { border-color: var(--primary-text) }
-.choice .what { display: grid; flex: 1; min-width: 0 }
+.choice .what {
+  display: flex;
+  flex: 1;
+  flex-wrap: wrap;
+  align-items: baseline;
+  justify-content: space-between;
+  gap: 0 1rem;
+  min-width: 0;
+}
+
 .choice b { font-weight: 600 }
 .choice small { color: var(--muted-foreground); font-size: 0.85rem; font-variant-numeric: tabular-nums }
 .choice .verb { color: var(--primary-text); font-weight: 600; white-space: nowrap }
