@@ -1,5 +1,6 @@
 // Pairs the numbers in a news story with the table behind them.
 import icons { Icon }
+import widgets/toasts
 import ./desk
 import ./views/start { Start }
 import ./views/workspace { Workspace }
@@ -10,5 +11,6 @@ view Page() {
       <span class="brand"><Icon name={icons.newspaper}/>"The Story and Its Table"</span>
     </header>
     if desk.original is none { <Start/> } else { <Workspace/> }
+    <toasts.ToastList/>
   </div>
 }

@@ -6,12 +6,13 @@ import ./stories/editing
 import ./stories/review
 import ./stories/story { Decision, Story }
 import ./tables/reader
+import ./tables/revision
 import ./tables/table { Table }
 
 // A table's text, and the name of the file that it came from.
 pub data Sheet { name: Text = "", text: Text = "" }
 
-data Work { story: Story = Story(), original: Sheet = Sheet {} }
+data Work { story: Story = Story(), original: Sheet = Sheet {}, revised: Sheet = Sheet {} }
 Work is Json
 
 live saved = storage.slot("work", Work {})
@@ -20,19 +21,50 @@ pub live story = @saved.value.story
 pub live text = @story.text()
 pub live original_sheet = @saved.value.original
 pub live original = read(@original_sheet.text, [])
+pub live revised_sheet = @saved.value.revised
 
-live mentions = review.mentions(@story)
-live named_rows = if @original is some(from) { proposals.rows_named(from, @text) } else { [] }
-live original_search = @original.map(from => Search(from, @named_rows))
+pub live revised = if @original is some(first) {
+  read(@revised_sheet.text, first.key_headings)
+} else {
+  none
+}
 
-live proposed = if @original_search is some(search) {
-  review.propose(@text, @mentions, @named_rows, search, none)
+// Claims are judged against this table.
+pub live latest = @revised else @original
+
+pub live former_texts = if @original is some(first) and @revised is some(second) {
+  revision.former_texts(first, second)
 } else {
   []
 }
 
-pub live items = if @original is some(latest) {
-  review.review(@story, @mentions, @proposed, latest)
+live mentions = review.mentions(@story)
+
+live named_rows = Set.of([@original, @revised].flat_map(each => if each is some(from) {
+  proposals.rows_named(from, @text)
+} else {
+  []
+})).keys()
+
+live original_search = @original.map(from => Search(from, @named_rows))
+
+// The revision is only searched once there are words that may have been written from it.
+live has_late_words = @mentions.any(mention => mention.is_late)
+
+live revised_search = if @has_late_words {
+  @revised.map(from => Search(from, @named_rows))
+} else {
+  none
+}
+
+live proposed = if @original_search is some(search) {
+  review.propose(@text, @mentions, @named_rows, search, @revised_search)
+} else {
+  []
+}
+
+pub live items = if @latest is some(newest) {
+  review.review(@story, @mentions, @proposed, newest)
 } else {
   []
 }
@@ -51,9 +83,15 @@ fn change(make_change: fn(edit Work)) {
 pub fn submit(story_text: Str, sheet: Sheet) fails reader.Unreadable {
   from = reader.read(sheet.text)
   change(work => {
-    work.story = editing.rewrite(work.story, story_text, from)
+    work.story =
+      editing.rewrite(work.story, story_text, from, is_late: not work.revised.text.is_empty())
     work.original = sheet
   })
+}
+
+pub fn revise(sheet: Sheet) fails reader.Unreadable {
+  _ = reader.read(sheet.text, key_headings: @original?.key_headings else [])
+  change(work => work.revised = sheet)
 }
 
 pub fn decide(index: Int, decision: Decision) { change(work => work.story.decide(index, decision)) }

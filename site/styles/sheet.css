@@ -32,3 +32,6 @@
 .sheet td:has(.backdrop) { background: color-mix(in srgb, var(--primary-text) 7%, var(--paper)) }
 .sheet td:has(.subject) { background: color-mix(in srgb, var(--primary-text) 20%, var(--paper)) }
 .sheet .subject { font-weight: 700 }
+.sheet del { color: var(--muted-foreground); font-size: 0.9em; text-decoration-thickness: 1px }
+.sheet del + .cell { color: var(--destructive); font-weight: 600 }
+.sheet .alert { flex: none; margin: 0.25rem 1.25rem; padding: 0.4rem 0.75rem }

@@ -45,3 +45,21 @@
 }
 
 .done .step-number { border-color: var(--success); background: var(--success); color: var(--paper) }
+
+.workspace.drop-zone { position: relative; gap: 0; padding: 0; border: 0 }
+
+.workspace.dropping::after {
+  content: "Drop the revised table";
+  position: absolute;
+  z-index: 10;
+  inset: 0.75rem;
+  display: grid;
+  place-items: center;
+  border: 2px dashed var(--foreground);
+  border-radius: 12px;
+  background: color-mix(in srgb, var(--paper) 88%, transparent);
+  font: 700 2rem var(--serif);
+  pointer-events: none;
+}
+
+dialog.roomy { width: min(44rem, 100vw - 2rem); max-width: none }

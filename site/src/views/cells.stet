@@ -12,8 +12,9 @@ Line is fields.Fields
 // Some cells of one column, by position.
 data Lit { row: Int?, column: Int }
 
-pub view Cells(shown: Table) {
-  live columns = columns_of(shown)
+// `former` has what the original said in each cell that a revision has changed.
+pub view Cells(shown: Table, former: List<List<Text?>>) {
+  live columns = columns_of(shown, former)
   live lines =
     List.filled_by(shown.rows.size, at => Line { position: at, name: shown.rows[at].name })
   live grid = data_table.table(@lines, line => "{line.position}", @columns, is_paged: false)
@@ -33,6 +34,7 @@ pub view Cells(shown: Table) {
   <data_table.Table id="cells" table={@grid} label="The table" cards={false} class="pin-first">
     view cell(line, field) {
       if field.to_int() is some(column) {
+        if former_text(former, line.position, column) is some(was) { <del>{was}</del>" " }
         <span
           id="cell-{line.position}-{column}"
           class="cell"
@@ -48,18 +50,22 @@ pub view Cells(shown: Table) {
   </data_table.Table>
 }
 
-fn columns_of(shown: Table) -> List<data_table.Column> {
+fn columns_of(shown: Table, former: [List<Text?>]) -> List<data_table.Column> {
   heading = shown.key_headings.join(", ")
   room = width(heading, shown.rows.map(row => row.name))
   var columns: List<data_table.Column> = [
     data_table.column("name", heading, sortable: false, width: room),
   ]
   for at, column in shown.columns {
+    texts = List.filled_by(
+      shown.rows.size,
+      row => "{former_text(former, row, at) else ""}{shown.rows[row].cells[at].text}",
+    )
     columns.push(
       data_table.column(
         "{at}",
         column.name,
-        width: width(column.name, shown.rows.map(row => row.cells[at].text)),
+        width: width(column.name, texts),
         numeric: column.is_numeric,
         has_data: false,
       )
@@ -73,6 +79,10 @@ fn columns_of(shown: Table) -> List<data_table.Column> {
 fn width(heading: Str, texts: [Text]) -> data_table.Width {
   longest = texts.map(text => text.char_count() * 8).max() else 0
   (max(longest, heading.char_count() * 13 / 2) + 28).clamp(64, 320)
+}
+
+fn former_text(former: [List<Text?>], row: Int, column: Int) -> Text? {
+  try (try former.get(row)).get(column)
 }
 
 fn locate(shown: Table, wanted: [Input]) -> List<Lit> {

@@ -48,10 +48,19 @@ view Choice(link: Link, said: Wording) {
     <span class="kind">{explain.kind(link.source)}</span>
     <span class="what">
       <b>{explain.title(link.source)}</b>
-      if desk.original is some(original) { <small>{working(link.source, said, original)}</small> }
+      <small>{where_it_matches(link, said)}</small>
     </span>
     <span class="verb">"Confirm"</span>
   </button>
+}
+
+fn where_it_matches(link: Link, said: Wording) -> Text {
+  original = desk.original else return ""
+  if desk.revised is some(revised) and verdict.judge_in(original, said, link) is not :holds {
+    return "{working(link.source, said, revised)}, as revised"
+  }
+
+  working(link.source, said, original)
 }
 
 pub fn working(of: Source, said: Wording, in_table: Table) -> Text {

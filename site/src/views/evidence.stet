@@ -13,5 +13,8 @@ pub view Evidence(link: Link, said: Wording) {
     if desk.original is some(original) {
       <div><dt>"Original"</dt><dd>{working(link.source, said, original)}</dd></div>
     }
+    if desk.revised is some(revised) {
+      <div><dt>"Revised"</dt><dd>{working(link.source, said, revised)}</dd></div>
+    }
   </dl>
 }

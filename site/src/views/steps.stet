@@ -1,11 +1,14 @@
 // The steps of the job along the top, each with how far it has got and what to do next.
 import icons { Icon }
 import ../desk
+import ../example/example
 import ../selection
+import ./revising { RevisionDialog }
 
 pub view Steps() {
   <ol class="steps">
     <Linking/>
+    <Revising/>
   </ol>
 }
 
@@ -46,4 +49,26 @@ view Linking() {
 
 fn go_to_first_open() {
   selection.select(desk.items.find_where(item => item.status.is_open))
+}
+
+view Revising() {
+  var is_asking = false
+  live changed = desk.former_texts.sum(row => row.count(text => text is not none))
+  live is_done = desk.revised is not none
+  live progress: Text = if @is_done {
+    "{@changed.with_noun("cell", "cells")} changed"
+  } else {
+    "Drop it anywhere"
+  }
+
+  <Step number={2} title="Add the new table" progress={@progress} is_done={@is_done}>
+    if @is_done {
+      <button on.click={@is_asking = true}>"Replace it"</button>
+    } else if desk.original_sheet.text == example.original {
+      <button on.click={revising.use_example()}>"Use the example's"</button>
+    } else {
+      <button on.click={@is_asking = true}>"Paste or choose"</button>
+    }
+    if @is_asking { <RevisionDialog on.close={@is_asking = false}/> }
+  </Step>
 }

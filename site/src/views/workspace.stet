@@ -1,10 +1,11 @@
 // The main screen, with the story beside the table and the panel for one claim.
+import uploads
 import extra/panes { Pane, Panes }
-import ../desk
 import ../selection
-import ./cells { Cells }
 import ./inspector { Inspector }
 import ./proof { Proof }
+import ./revising
+import ./sheet { Sheet }
 import ./steps { Steps }
 
 const side_by_side = [
@@ -18,14 +19,14 @@ const stacked = [
 ]
 
 pub view Workspace() {
-  <main class="workspace">
+  <uploads.DropZone class="workspace" role="main" on.files={revising.take_dropped(value)}>
     <Steps/>
     <Panes class="desk" panes={side_by_side}>
       view pane(index) {
         if index == 0 { <div class="page"><Proof/></div> } else { <Sources/> }
       }
     </Panes>
-  </main>
+  </uploads.DropZone>
 }
 
 view Sources() {
@@ -34,13 +35,6 @@ view Sources() {
       if index == 0 { <Panel/> } else { <Sheet/> }
     }
   </Panes>
-}
-
-view Sheet() {
-  <section class="sheet" aria-label="Table">
-    <header><h2>"Original table"</h2><span class="muted">{desk.original_sheet.name}</span></header>
-    if desk.original is some(shown) { <Cells key={desk.original_sheet.text} shown={shown}/> }
-  </section>
 }
 
 view Panel() {

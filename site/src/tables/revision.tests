@@ -1,0 +1,13 @@
+import ./reader { read }
+
+test "cells are compared by name and by value, wherever they've moved" {
+  original = read("Town,A,B\nAsh,1204,2\nElm,3,4")
+  revised = read("Town,B,A\nOak,9,9\nElm,5,3\nAsh,n/a,\"1,204.0\"")
+  expect former_texts(original, revised) == [[none, none], ["4", none], ["2", none]]
+}
+
+test "a total row that wasn't updated is noticed, and a rate's isn't" {
+  original = read("Town,N,Rate\nAsh,5,2\nElm,3,4\nTotal,8,3")
+  expect stale_totals(original, read("Town,N,Rate\nAsh,6,2\nElm,3,4\nTotal,8,3")) == ["N"]
+  expect stale_totals(original, read("Town,N,Rate\nAsh,6,2\nElm,3,4\nTotal,9,3")).is_empty()
+}
