@@ -9,8 +9,8 @@ pub fn open_example() -> BrowserTab {
 
 pub fn open_story(text: Str, cells: Str) -> BrowserTab {
   tab = open_tab("/")
-  tab.type("The story", text)
-  tab.type("The table it was written from", cells)
+  tab.paste("The story", text)
+  tab.paste("The table it was written from", cells)
   tab.click("Find the claims")
   tab
 }
@@ -40,6 +40,6 @@ pub fn link_example() -> BrowserTab {
 
 pub fn paste_revision(tab: BrowserTab, cells: Str) {
   tab.click(if tab.is_visible("Replace it") { "Replace it" } else { "Paste or choose" })
-  tab.type("The revised table", cells)
+  tab.paste("The revised table", cells)
   tab.click("Check the story")
 }
