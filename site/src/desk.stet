@@ -101,3 +101,14 @@ pub fn confirm_clear_matches() {
   clear = @items.filter(item => item.is_clear()).map(item => item.index)
   change(work => work.story.confirm_sole_sources(sources, clear))
 }
+
+pub fn accept(index: Int, correction: Str) { change(work => work.story.accept(index, correction)) }
+
+pub fn accept_all() {
+  broken = @items.filter(item => item.status == :broken)
+  change(
+    work => for item in broken {
+      if item.corrections.first() is some(best) { work.story.accept(item.index, best) }
+    }
+  )
+}

@@ -47,3 +47,8 @@ pub fn dismiss() {
 }
 
 pub fn reopen() { desk.decide(@index else return, :open) }
+
+pub fn accept(correction: Str) {
+  desk.accept(@index else return, correction)
+  advance()
+}

@@ -44,3 +44,17 @@ ins { color: var(--destructive); font-weight: 600; text-decoration: none }
 .mention[role="button"] { cursor: pointer }
 .mention[role="button"]:hover { background: color-mix(in srgb, var(--mark) 20%, var(--paper)) }
 .mention[aria-pressed="true"] { outline: 2px solid var(--foreground); outline-offset: 1px }
+.mention.corrected { font-weight: 700 }
+
+/* A correction that's only on offer mustn't be copied with the story. */
+.proof ins { user-select: none }
+
+.sentence.wrong { background: color-mix(in srgb, var(--destructive) 6%, transparent) }
+.proof :is(p, h2) { position: relative }
+
+.proof :is(p, h2):has(.wrong)::before {
+  content: "";
+  position: absolute;
+  inset: 0.35em auto 0.35em -0.9rem;
+  border-inline-start: 3px solid var(--destructive);
+}

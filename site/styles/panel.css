@@ -90,3 +90,44 @@ button.choice:hover { border-color: var(--primary-text) }
 .workings { display: grid; gap: 0.15rem; font-variant-numeric: tabular-nums }
 .workings dt { flex: none; width: 4.2rem; color: var(--muted-foreground); font-size: inherit }
 .workings dd { margin: 0 }
+
+.offers { display: flex; flex-wrap: wrap; align-items: center; gap: 0.5rem 0.75rem }
+button.offer { height: auto; padding: 0.35rem 0.9rem; font: 600 1.1rem var(--serif) }
+
+.panel > header .end { margin-inline-start: auto }
+.details h3 { margin-top: 0.4rem; font-size: 0.9rem }
+.details > :last-child { margin-bottom: 0.4rem }
+
+.tally, .wrong-sentences, .changes { display: grid; gap: 0.35rem; padding: 0; list-style: none }
+:is(.tally, .wrong-sentences, .changes) li { margin: 0 }
+
+.tally button {
+  display: grid;
+  grid-template-columns: 1.6rem 8.5rem 1fr;
+  justify-items: start;
+  align-items: center;
+  gap: 0.5rem;
+  width: 100%;
+  padding-block: 0.3rem;
+  text-align: start;
+}
+
+.tally b { justify-self: end; font: 700 1.15rem var(--serif) }
+.tally.brief, .changes { display: flex; flex-wrap: wrap; column-gap: 1rem }
+.tally.brief button { display: flex; gap: 0.35rem; padding: 0 }
+.tally.brief .muted { display: none }
+
+:is(.wrong-sentences, .changes) button {
+  display: block;
+  width: 100%;
+  padding: 0.35rem 0.75rem;
+  border-radius: 0 var(--radius) var(--radius) 0;
+  border-inline-start: 3px solid var(--destructive);
+  background: var(--paper);
+  font: 1rem/1.4 var(--serif);
+  text-align: start;
+}
+
+.changes { gap: 0.35rem }
+.changes button { border-color: var(--success) }
+.changes del { color: var(--muted-foreground); text-decoration-color: currentColor }

@@ -13,7 +13,7 @@
 .sheet > header h2 { margin: 0; font-size: 0.9rem }
 .sheet #cells {
   min-height: 0;
-  margin: 0 0.5rem;
+  margin: 0 1.25rem;
   padding: 0;
   border: 0;
   border-radius: 0;

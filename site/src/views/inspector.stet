@@ -6,11 +6,13 @@ import ../stories/review { Item, Status }
 import ../words/wording
 import ./choices { Choices }
 import ./evidence { Evidence }
+import ./offers { Offers }
 
 pub view Inspector(item: Item) {
   <header>
     <h2 class="prose">"“{item.words}”"</h2>
     <StatusBadge status={item.status}/>
+    if item.was is some(was) { <span class="muted">"was “{was}”"</span> }
     <nav aria-label="Claims">
       <button class="ghost icon small" aria-label="Previous claim" on.click={selection.step(-1)}>
         <Icon name={icons.chevron_left}/>
@@ -48,6 +50,7 @@ view Details(item: Item) {
         <Choices item={item} said={said}/>
       }
     }
+    if item.status is :broken | :loose { <Offers item={item}/> }
   </div>
   <footer>
     if item.status.is_open {

@@ -19,9 +19,11 @@ pub view Proof() {
 }
 
 view Sentences(paragraph: Paragraph) {
+  live wrong = review.wrong_sentences(desk.items)
+
   for position, sentence in paragraph.sentences key position {
     {sentence.lead}
-    <span class="sentence">
+    <span class="sentence" class.wrong={@wrong.has(sentence.span)}>
       for at, run in sentence.runs key at {
         match run {
           :text(words) => "{words}"
@@ -39,6 +41,7 @@ view Mention(item: Item) {
   <span
     id="claim-{item.index}"
     class="mention {item.status.name}"
+    class.corrected={item.was is not none}
     role="button"
     tabindex="0"
     aria-label="{item.words}: {item.status.label}"
@@ -47,6 +50,12 @@ view Mention(item: Item) {
     on.keydown.enter={selection.select(item.index)}
     on.keydown.space.prevent={selection.select(item.index)}
   >
-    "{item.words}"
+    <Marked item={item}/>
   </span>
+}
+
+// A broken claim is struck out, with its best correction beside it.
+pub view Marked(item: Item) {
+  if item.status != :broken { "{item.words}" } else { <del>{item.words}</del> }
+  if item.status == :broken and item.corrections.first() is some(best) { <ins>" {best}"</ins> }
 }

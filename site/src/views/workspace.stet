@@ -3,6 +3,7 @@ import uploads
 import extra/panes { Pane, Panes }
 import ../selection
 import ./inspector { Inspector }
+import ./overview { Overview }
 import ./proof { Proof }
 import ./revising
 import ./sheet { Sheet }
@@ -38,7 +39,7 @@ view Sources() {
 }
 
 view Panel() {
-  <section class="panel" aria-label="The chosen claim" tabindex="-1">
-    if selection.item is some(item) { <Inspector item={item}/> }
+  <section class="panel" aria-label="Claims" tabindex="-1">
+    if selection.item is some(item) { <Inspector item={item}/> } else { <Overview/> }
   </section>
 }

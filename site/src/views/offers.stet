@@ -1,0 +1,27 @@
+// The corrections on offer for a claim that's broken or loose.
+import ../selection
+import ../stories/review { Item }
+
+pub view Offers(item: Item) {
+  if item.corrections.is_empty() {
+    <p class="alert danger">
+      "No change to these words alone can make the sentence true. It needs rewriting."
+    </p>
+  } else {
+    <div class="offers">
+      <span class="kind">
+        if item.status == :loose { "Closer" } else { "Accept" }
+      </span>
+      for position, words in item.corrections key words {
+        <button
+          class="offer"
+          class.primary={position == 0 and item.status == :broken}
+          aria-label="Accept “{words}”"
+          on.click={selection.accept(words)}
+        >
+          "{words}"
+        </button>
+      }
+    </div>
+  }
+}
