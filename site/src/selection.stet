@@ -34,8 +34,10 @@ pub fn advance() {
   select(review.next_needing_attention(desk.items, @index else -1))
 }
 
+pub fn relink(link: Link) { desk.decide(@index else return, :confirmed(link)) }
+
 pub fn confirm(link: Link) {
-  desk.decide(@index else return, :confirmed(link))
+  relink(link)
 
   // A claim that turns out to be broken stays in view.
   if @item is some(now) and not now.needs_attention() { advance() }

@@ -131,3 +131,43 @@ button.offer { height: auto; padding: 0.35rem 0.9rem; font: 600 1.1rem var(--ser
 .changes { gap: 0.35rem }
 .changes button { border-color: var(--success) }
 .changes del { color: var(--muted-foreground); text-decoration-color: currentColor }
+
+.details > .gauge { position: relative; height: 2.9rem; margin-inline-start: 4.95rem }
+.gauge::before { content: ""; position: absolute; inset: 50% 0 auto; border-top: 1px solid var(--input) }
+
+.band {
+  position: absolute;
+  top: calc(50% - 0.45rem);
+  min-width: 4px;
+  height: 0.95rem;
+  border-inline: 1px solid var(--success);
+  background: color-mix(in srgb, var(--success) 25%, transparent);
+}
+
+.point {
+  position: absolute;
+  top: 50%;
+  width: 0.7rem;
+  height: 0.7rem;
+  border: 2px solid;
+  border-radius: 50%;
+  background: var(--paper);
+  color: var(--success);
+  translate: -50% -50%;
+}
+
+.point.outside { color: var(--destructive) }
+.point.is-revised { background: currentColor }
+.point small { position: absolute; bottom: 0.65rem; left: 50%; color: inherit; font-size: 0.75rem; line-height: 1.2; translate: -50% }
+.point.is-revised small { top: 0.65rem; bottom: auto; font-weight: 600 }
+
+.details > .precision {
+  display: flex;
+  flex-wrap: wrap;
+  align-items: center;
+  gap: 0.25rem 0.75rem;
+  margin: -0.4rem 0 0 4.95rem;
+  color: var(--muted-foreground);
+}
+
+.precision select { width: auto }

@@ -77,8 +77,8 @@ fn columns_of(shown: Table, former: [List<Text?>]) -> List<data_table.Column> {
 
 // Only the rows in view are drawn, so the browser can't size a column to its longest cell.
 fn width(heading: Str, texts: [Text]) -> data_table.Width {
-  longest = texts.map(text => text.char_count() * 8).max() else 0
-  (max(longest, heading.char_count() * 13 / 2) + 28).clamp(64, 320)
+  longest = texts.map(text => text.char_count() * 15 / 2).max() else 0
+  (max(longest, heading.char_count() * 6) + 26).clamp(64, 320)
 }
 
 fn former_text(former: [List<Text?>], row: Int, column: Int) -> Text? {

@@ -4,6 +4,7 @@ import ../links/explain
 import ../links/verdict { Link }
 import ../words/wording { Wording }
 import ./choices { working }
+import ./gauge { Gauge }
 
 pub view Evidence(link: Link, said: Wording) {
   <p class="source">
@@ -17,4 +18,5 @@ pub view Evidence(link: Link, said: Wording) {
       <div><dt>"Revised"</dt><dd>{working(link.source, said, revised)}</dd></div>
     }
   </dl>
+  if said is :quantity(amount) { <Gauge link={link} said={amount}/> }
 }

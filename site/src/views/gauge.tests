@@ -1,0 +1,40 @@
+import test_tabs { css }
+import ../pages { chosen, link_example, open_story, paste_revision }
+
+with test_tabs
+
+test "the gauge shows the range that the words allow, and where each value falls" {
+  tab = link_example()
+  tab.click("Use the example's")
+  tab.click("Nearly half: Broken")
+  expect tab.texts(css(".precision")) == ["As written, it holds between 45% and 50%."]
+
+  // The line runs from 45% to the revised 51.096%, over the middle 70% of its length.
+  expect tab.attribute(css(".band"), "style") == "left: 15%; right: 27.6%;"
+  expect tab.attribute(css(".point:not(.outside)"), "style") == "left: 40.2%;"
+  expect tab.attribute(css(".point.is-revised.outside"), "style") == "left: 85%;"
+  tab.click("fell 18 percent: Broken")
+  expect tab.texts(css(".precision"))
+    == ["As written, it holds for a fall between 17.5% and 18.5%."]
+  tab.click("$8.9 million: Holds")
+  expect tab.texts(css(".precision")) == ["As written, it holds between 8,850,000 and 8,950,000."]
+}
+
+test "the editor can say that a figure's zeros are rounding" {
+  tab = open_story("Ash had 12,000.", "Town,N\nAsh,12000\nElm,5000")
+  tab.click("Confirm 1 clear match")
+  paste_revision(tab, "Town,N\nAsh,12040\nElm,5000")
+  tab.click("12,000: Broken")
+  tab.type("Rounding", "To the nearest 100")
+  expect chosen(tab) == ["“12,000”", "Holds"]
+  expect tab.texts(css(".precision span")) == ["As written, it holds between 11,950 and 12,050."]
+}
+
+test "a bound that's still true but far off holds loosely, and has a closer wording" {
+  tab = open_story("Ash had more than 5,000.", "Town,N\nAsh,5200\nElm,2000")
+  tab.click("Confirm 1 clear match")
+  paste_revision(tab, "Town,N\nAsh,9300\nElm,2000")
+  tab.click("more than 5,000: Holds, loosely")
+  expect tab.texts(css(".precision span")) == ["As written, it holds above 5,000."]
+  expect tab.texts(css(".offer")) == ["more than 9,000", "9,300"]
+}
