@@ -1,16 +1,31 @@
 // Pairs the numbers in a news story with the table behind them.
 import icons { Icon }
+import widgets/dialog
 import widgets/toasts
+import widgets/tooltips
 import ./desk
-import ./views/start { Start }
+import ./selection
+import ./views/start { Editor, Start }
+import ./views/toolbar { Toolbar }
 import ./views/workspace { Workspace }
 
 view Page() {
   <div class="app">
     <header class="masthead">
-      <span class="brand"><Icon name={icons.newspaper}/>"The Story and Its Table"</span>
+      <span class="brand">
+        <Icon name={icons.newspaper}/><span>"The Story and Its Table"</span>
+      </span>
+      if not selection.is_editing { <Toolbar/> }
     </header>
-    if desk.original is none { <Start/> } else { <Workspace/> }
+    if selection.is_editing {
+      <Editor/>
+    } else if desk.original is none {
+      <Start/>
+    } else {
+      <Workspace/>
+    }
+    <dialog.ConfirmDialog/>
     <toasts.ToastList/>
+    <tooltips.Tooltips/>
   </div>
 }

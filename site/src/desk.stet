@@ -1,6 +1,7 @@
 // The editor's work, which is saved in the browser, and all that follows from it.
 import json { Json }
 import storage
+import extra/undo
 import ./proposals/proposals { Search }
 import ./stories/editing
 import ./stories/review
@@ -15,7 +16,13 @@ pub data Sheet { name: Text = "", text: Text = "" }
 data Work { story: Story = Story(), original: Sheet = Sheet {}, revised: Sheet = Sheet {} }
 Work is Json
 
-live saved = storage.slot("work", Work {})
+live saved = storage.slot("work", Work {}, on.outside_change: @history.clear())
+
+// This is cleared when another tab saves, or Undo would erase that tab's work.
+var history = undo.History<Work>.new(max_steps: 200)
+
+pub live can_undo = @history.can_undo()
+pub live can_redo = @history.can_redo()
 
 pub live story = @saved.value.story
 pub live text = @story.text()
@@ -69,15 +76,29 @@ pub live items = if @latest is some(newest) {
   []
 }
 
+pub live is_finished = @revised is not none and not @items.any(item => item.needs_attention())
+
 fn read(sheet: Str, key_headings: [Text]) -> Table? {
   reader.read(sheet, key_headings: key_headings) catch _ { return none }
 }
 
 fn change(make_change: fn(edit Work)) {
   var work = copy @saved.value
-  make_change(edit work)
+  @history.change(edit work, it => make_change(edit it))
   @saved.set(work)
 }
+
+pub fn go_back() {
+  var work = copy @saved.value
+  if @history.undo(edit work) { @saved.set(work) }
+}
+
+pub fn go_forward() {
+  var work = copy @saved.value
+  if @history.redo(edit work) { @saved.set(work) }
+}
+
+pub fn clear() { change(work => work = Work {}) }
 
 // Takes a new or edited story, and the table that it was written from.
 pub fn submit(story_text: Str, sheet: Sheet) fails reader.Unreadable {

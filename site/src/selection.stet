@@ -3,11 +3,14 @@ import ./desk
 import ./links/source { Source }
 import ./links/verdict { Link }
 import ./stories/review
+import ./stories/story { Claim }
 
 var index: Int? = none
 
 // The proposal that the pointer or the focus is on.
 var previewed: Source? = none
+
+pub var is_editing = false
 
 pub live item = if @index is some(at) { desk.items.get(at) } else { none }
 
@@ -54,3 +57,26 @@ pub fn accept(correction: Str) {
   desk.accept(@index else return, correction)
   advance()
 }
+
+pub fn undo() {
+  before = copy desk.story.claims
+  desk.go_back()
+  show_what_changed(before)
+}
+
+pub fn redo() {
+  before = copy desk.story.claims
+  desk.go_forward()
+  show_what_changed(before)
+}
+
+// A step that changed one claim selects it, and any other goes to the overview.
+fn show_what_changed(before: [Claim]) {
+  now = desk.story.claims
+  changed = List.filled_by(now.size, at => at).filter(at => before.get(at) != now[at])
+  select(if now.size == before.size and changed is [only] { only } else { none })
+}
+
+pub fn start_editing() { @is_editing = true }
+
+pub fn stop_editing() { @is_editing = false }

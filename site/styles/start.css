@@ -94,3 +94,7 @@
   .start > header, .story-form { grid-template-columns: minmax(0, 1fr) }
   .specimen { margin: 0 0.25rem }
 }
+
+.editing { gap: 1rem }
+.editing h1 { font-size: 1.8rem }
+.editing .field textarea { height: max(12rem, 100dvh - 21rem) }

@@ -60,5 +60,6 @@ view Details(item: Item) {
         if item.link is none { "Check it after all" } else { "Change the source" }
       </button>
     }
+    <button class="small" on.click={selection.start_editing()}>"Rewrite the sentence"</button>
   </footer>
 }

@@ -2,6 +2,7 @@
 import icons { Icon }
 import ../desk { Sheet }
 import ../example/example
+import ../selection
 import ./sheet_field { SheetField }
 
 pub view Start() {
@@ -24,7 +25,7 @@ pub view Start() {
       </div>
       <Specimen/>
     </header>
-    <StoryForm/>
+    <StoryForm action_label="Find the claims"/>
     <p class="muted">"Nothing is uploaded. Your story and tables stay in this browser."</p>
   </main>
 }
@@ -44,7 +45,27 @@ view Specimen() {
   </figure>
 }
 
-view StoryForm() {
+pub view Editor() {
+  task put_caret_after_claim {
+    end = desk.story.spans().get(selection.item?.index else -1)?.end else 0
+    Window.focus("story")
+    Window.place_caret("story", desk.text[..end])
+  }
+
+  <main class="start editing">
+    <hgroup>
+      <h1>"Edit the story"</h1>
+      <p>
+        "A sentence that you leave alone keeps its links. One that you change is searched afresh."
+      </p>
+    </hgroup>
+    <StoryForm action_label="Save">
+      <button type="button" on.click={selection.stop_editing()}>"Cancel"</button>
+    </StoryForm>
+  </main>
+}
+
+view StoryForm(action_label: Str, children: view()) {
   var text = copy desk.text
   var sheet = copy desk.original_sheet
   var problem = ""
@@ -55,7 +76,13 @@ view StoryForm() {
       return
     }
 
-    desk.submit(@text, @sheet) catch unreadable { @problem = unreadable.message() }
+    desk.submit(@text, @sheet) catch unreadable {
+      @problem = unreadable.message()
+      return
+    }
+
+    selection.stop_editing()
+    selection.select(none)
   }
 
   <form class="story-form" on.submit={submit()}>
@@ -72,7 +99,8 @@ view StoryForm() {
     <SheetField label="The table it was written from" sheet={edit @sheet} problem={edit @problem}/>
     <footer>
       if not @problem.is_empty() { <p class="danger" role="alert">{@problem}</p> }
-      <button class="primary">"Find the claims"</button>
+      children()
+      <button class="primary">{action_label}</button>
     </footer>
   </form>
 }

@@ -1,6 +1,5 @@
 // The steps of the job along the top, each with how far it has got and what to do next.
 import icons { Icon }
-import widgets/toasts
 import ../desk
 import ../example/example
 import ../selection
@@ -78,7 +77,6 @@ view Revising() {
 view Correcting() {
   live wrong = desk.items.count(item => item.status.is_wrong)
   live open = desk.items.count(item => item.status.is_open)
-  live is_done = desk.revised is not none and @wrong == 0 and @open == 0
   live progress: Text = if @wrong > 0 {
     "{@wrong.with_noun("claim", "claims")} to fix"
   } else if desk.revised is none {
@@ -89,28 +87,11 @@ view Correcting() {
     "Nothing to fix"
   }
 
-  <Step number={3} title="Correct the story" progress={@progress} is_done={@is_done}>
+  <Step number={3} title="Correct the story" progress={@progress} is_done={desk.is_finished}>
     if desk.items.find_where(item => item.status.is_wrong) is some(first) {
-      <button on.click={selection.select(first)}>"Go through them"</button>
+      <button class.primary={@open == 0} on.click={selection.select(first)}>
+        "Go through them"
+      </button>
     }
-    <button class.primary={@is_done} on.click={copy_story()}>
-      <Icon name={icons.clipboard}/>"Copy story"
-    </button>
   </Step>
-}
-
-action copy_story() {
-  restart if running
-
-  waiting = desk.items.count(item => item.needs_attention())
-  if not await Clipboard.write(desk.text) {
-    toasts.show("This browser wouldn't copy the story.", kind: :error)
-  } else if waiting > 0 {
-    toasts.show(
-      "Copied, with {waiting.with_noun("claim", "claims")} still broken or unchecked.",
-      kind: :warning,
-    )
-  } else {
-    toasts.show("Copied.", kind: :success)
-  }
 }
