@@ -5,12 +5,13 @@ import widgets/toasts
 import widgets/tooltips
 import ./desk
 import ./selection
+import ./views/keys
 import ./views/start { Editor, Start }
 import ./views/toolbar { Toolbar }
 import ./views/workspace { Workspace }
 
 view Page() {
-  <div class="app">
+  <div class="app" on.keydown={keys.press(event)}>
     <header class="masthead">
       <span class="brand">
         <Icon name={icons.newspaper}/><span>"The Story and Its Table"</span>
@@ -24,6 +25,7 @@ view Page() {
     } else {
       <Workspace/>
     }
+    <keys.Help/>
     <dialog.ConfirmDialog/>
     <toasts.ToastList/>
     <tooltips.Tooltips/>

@@ -7,18 +7,20 @@ import ../selection
 import ../stories/review { Item }
 import ../tables/table { Table }
 import ../words/wording { Wording }
-
-// More than this many are folded away at first.
-const usual_count = 5
+import ./keys
 
 pub view Choices(item: Item, said: Wording) {
   var shows_all = false
-  live shown = if @shows_all { item.proposals.size } else { min(usual_count, item.proposals.size) }
+  live shown = if @shows_all {
+    item.proposals.size
+  } else {
+    min(keys.numbered, item.proposals.size)
+  }
 
   <p class="guidance">{guidance(item)}</p>
   <ol class="choices">
     for position in 0..@shown {
-      <li><Choice link={item.proposals[position].link} said={said}/></li>
+      <li><Choice link={item.proposals[position].link} said={said} number={position + 1}/></li>
     }
   </ol>
   if @shown < item.proposals.size {
@@ -35,7 +37,7 @@ fn guidance(item: Item) -> Text {
   }
 }
 
-view Choice(link: Link, said: Wording) {
+view Choice(link: Link, said: Wording, number: Int) {
   <button
     class="plain choice"
     aria-label="Confirm {explain.title(link.source)}"
@@ -51,6 +53,7 @@ view Choice(link: Link, said: Wording) {
       <small>{where_it_matches(link, said)}</small>
     </span>
     <span class="verb">"Confirm"</span>
+    if number <= keys.numbered { <kbd class="wide-only">"{number}"</kbd> }
   </button>
 }
 

@@ -4,6 +4,7 @@ import widgets/dialog
 import widgets/toasts
 import ../desk
 import ../selection
+import ./keys
 
 pub view Toolbar() {
   <button
@@ -25,6 +26,14 @@ pub view Toolbar() {
     <Icon name={icons.redo_2}/>
   </button>
   if desk.original is not none {
+    <button
+      class="ghost icon wide-only"
+      aria-label="Keyboard shortcuts"
+      data-tip="Keyboard shortcuts"
+      on.click={keys.show_help()}
+    >
+      <Icon name={icons.keyboard}/>
+    </button>
     <button class="ghost" aria-label="New story" on.click={start_over()}>
       <Icon name={icons.file_plus}/><span class="wide-only">"New story"</span>
     </button>
