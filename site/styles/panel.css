@@ -171,3 +171,19 @@ button.offer { height: auto; padding: 0.35rem 0.9rem; font: 600 1.1rem var(--ser
 }
 
 .precision select { width: auto }
+
+.builder { max-width: none }
+.builder blockquote { margin: 0; color: inherit; font-size: 1.05rem; line-height: 1.5 }
+.picker { display: grid; grid-template-columns: repeat(auto-fit, minmax(12rem, 1fr)); gap: 0.75rem }
+
+.outcome {
+  display: flex;
+  flex-wrap: wrap;
+  align-items: center;
+  gap: 0.25rem 1rem;
+  padding: 0.6rem 0.75rem;
+  border-radius: var(--radius);
+  background: var(--desk);
+}
+
+.outcome .verdict { margin-inline-start: auto }

@@ -4,6 +4,7 @@ import ../desk
 import ../selection
 import ../stories/review { Item, Status }
 import ../words/wording
+import ./builder { Builder }
 import ./choices { Choices }
 import ./evidence { Evidence }
 import ./offers { Offers }
@@ -38,6 +39,8 @@ pub view StatusBadge(status: Status) {
 }
 
 view Details(item: Item) {
+  var is_building = false
+
   <div class="details">
     if item.status == :dismissed {
       <p class="guidance">
@@ -54,6 +57,7 @@ view Details(item: Item) {
   </div>
   <footer>
     if item.status.is_open {
+      <button class="small" on.click={@is_building = true}>"Link by hand"</button>
       <button class="small" on.click={selection.dismiss()}>"Not from the table"</button>
     } else {
       <button class="small" on.click={selection.reopen()}>
@@ -62,4 +66,7 @@ view Details(item: Item) {
     }
     <button class="small" on.click={selection.start_editing()}>"Rewrite the sentence"</button>
   </footer>
+  if @is_building and wording.parse(item.words) is some(said) and desk.latest is some(latest) {
+    <Builder item={item} said={said} latest={latest} on.close={@is_building = false}/>
+  }
 }

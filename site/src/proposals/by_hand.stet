@@ -1,0 +1,74 @@
+// A source that the editor puts together herself, when none of the proposals is the one.
+import ../links/source { Measure, Move, Source, Term }
+import ../links/verdict { Link }
+import ../tables/table { Table }
+import ../words/rank { End }
+import ../words/wording { Wording }
+import ./proposals
+
+pub table Kind | label: Str                 | first: Str | second: Str {
+  amount       | "A cell, total or average" | "Number"   | ""
+  proportion   | "A proportion, in percent" | "Number"   | ""
+  share        | "A share or a ratio"       | "Part"     | "Whole"
+  change       | "A change or a difference" | "From"     | "To"
+  rank         | "A rank in a column"       | "Cell"     | ""
+  change_rank  | "A rank by percent change" | "From"     | "To"
+}
+
+pub fn kinds(said: Wording) -> List<Kind> {
+  match said {
+    :rank(place) => if place.movement is none {
+      [:rank, :change_rank]
+    } else {
+      [:change_rank, :rank]
+    }
+    :trend(_) => [:change]
+    :quantity(amount) => match amount.unit() {
+      :percent if amount.direction() is none => [:share, :change, :amount, :proportion]
+      :plain if amount.direction() is none => [:amount, :change, :share]
+      else => [:change, :share, :amount]
+    }
+  }
+}
+
+pub type Rows = one(Text) | total | average
+
+pub data Pick { rows: Rows, column: Text }
+
+pub data Recipe { kind: Kind, first: Pick, second: Pick, end: End }
+
+pub fn Recipe.source(self, said: Wording) -> Source? {
+  match @kind {
+    :amount => :amount(term(@first))
+    :proportion => :proportion(term(@first))
+    :share => :share(term(@first), term(@second))
+    :change => :change(term(@first), term(@second))
+    :rank | :change_rank => {
+      :one(row) = @first.rows else return none
+      :rank(row, @measure(said), @end)
+    }
+  }
+}
+
+fn Recipe.measure(self, said: Wording) -> Measure {
+  if @kind == :rank { return :column(@first.column) }
+  direction = if said is :rank(place) { place.movement else :up } else { :up }
+  :percent_change(Move { from: @first.column, to: @second.column, direction })
+}
+
+fn term(pick: Pick) -> Term {
+  match pick.rows {
+    :one(row) => :cell(row, pick.column)
+    :total => :total(pick.column)
+    :average => :average(pick.column)
+  }
+}
+
+// Words that give no direction are taken to mean the one in the table that they were written from.
+pub fn link(found: Source, said: Wording, original: Table) -> Link {
+  plain = Link { source: found, rounded_zeros: proposals.usual_zeros(said) }
+  :quantity(amount) = said else return plain
+  if not proposals.can_reverse(said, found) { return plain }
+  size = verdict.measure(amount, plain, found.value(original)) catch _ { return plain }
+  Link { ..plain, is_reversed: size.sign() < 0 }
+}
