@@ -8,12 +8,18 @@ import ./stories/review
 import ./stories/story { Decision, Story }
 import ./tables/reader
 import ./tables/revision
-import ./tables/table { Table }
+import ./tables/table { Rename, Table }
 
 // A table's text, and the name of the file that it came from.
 pub data Sheet { name: Text = "", text: Text = "" }
 
-data Work { story: Story = Story(), original: Sheet = Sheet {}, revised: Sheet = Sheet {} }
+data Work {
+  story: Story = Story(),
+  original: Sheet = Sheet {},
+  revised: Sheet = Sheet {},
+  renames: List<Rename> = [],
+}
+
 Work is Json
 
 live saved = storage.slot("work", Work {}, on.outside_change: @history.clear())
@@ -30,11 +36,8 @@ pub live original_sheet = @saved.value.original
 pub live original = read(@original_sheet.text, [])
 pub live revised_sheet = @saved.value.revised
 
-pub live revised = if @original is some(first) {
-  read(@revised_sheet.text, first.key_headings)
-} else {
-  none
-}
+pub live renames = @saved.value.renames
+pub live revised = if @original is some(first) { read_revision(first) } else { none }
 
 // Claims are judged against this table.
 pub live latest = @revised else @original
@@ -82,6 +85,12 @@ fn read(sheet: Str, key_headings: [Text]) -> Table? {
   reader.read(sheet, key_headings: key_headings) catch _ { return none }
 }
 
+fn read_revision(first: Table) -> Table? {
+  var second = try read(@revised_sheet.text, first.key_headings)
+  for each in @renames { second.follow(each) }
+  second
+}
+
 fn change(make_change: fn(edit Work)) {
   var work = copy @saved.value
   @history.change(edit work, it => make_change(edit it))
@@ -111,9 +120,18 @@ pub fn submit(story_text: Str, sheet: Sheet) fails reader.Unreadable {
 }
 
 pub fn revise(sheet: Sheet) fails reader.Unreadable {
-  _ = reader.read(sheet.text, key_headings: @original?.key_headings else [])
-  change(work => work.revised = sheet)
+  second = reader.read(sheet.text, key_headings: @original?.key_headings else [])
+  change(work => {
+    work.revised = sheet
+
+    // A new name that this revision doesn't use mustn't come back to life in a later one.
+    work.renames.retain(
+      each => second.has(each.axis, each.revised) and not second.has(each.axis, each.original)
+    )
+  })
 }
+
+pub fn rename(renamed: Rename) { change(work => work.renames.push(renamed)) }
 
 pub fn decide(index: Int, decision: Decision) { change(work => work.story.decide(index, decision)) }
 

@@ -187,3 +187,6 @@ button.offer { height: auto; padding: 0.35rem 0.9rem; font: 600 1.1rem var(--ser
 }
 
 .outcome .verdict { margin-inline-start: auto }
+
+form.renaming { display: flex; flex-flow: row wrap; align-items: center; gap: 0.5rem; max-width: none }
+.renaming select { width: auto; max-width: 100% }

@@ -17,6 +17,12 @@ fn counterparts(original: Table, revised: Table, axis: table.Axis) -> List<(Int,
     .filter_map(name => (try revised.position(axis, name), try original.position(axis, name)))
 }
 
+// The revision's rows or columns that answer to none of the original's.
+pub fn new_names(original: Table, revised: Table, axis: table.Axis) -> List<Text> {
+  taken = Set.of(counterparts(original, revised, axis).map(pair => pair.0))
+  revised.names(axis).filter(name => revised.position(axis, name) is some(at) and not taken.has(at))
+}
+
 // "1204" and "1,204.0" are the same number.
 fn are_same(before: table.Cell, after: table.Cell) -> Bool {
   if before.entry is :number(was) and after.entry is :number(now) { return was.compare(now) == 0 }

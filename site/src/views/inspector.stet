@@ -8,6 +8,7 @@ import ./builder { Builder }
 import ./choices { Choices }
 import ./evidence { Evidence }
 import ./offers { Offers }
+import ./renaming { Renaming }
 
 pub view Inspector(item: Item) {
   <header>
@@ -53,6 +54,7 @@ view Details(item: Item) {
         <Choices item={item} said={said}/>
       }
     }
+    if item.status == :unknown and item.link is some(link) { <Renaming link={link}/> }
     if item.status is :broken | :loose { <Offers item={item}/> }
   </div>
   <footer>

@@ -18,6 +18,9 @@ pub view Sheet() {
         if @is_revised { "Revised table" } else { "Original table" }
       </h2>
       <span class="muted">{@sheet.name}</span>
+      for at, each in desk.renames key at {
+        <span class="badge">"“{each.original}” is now “{each.revised}”"</span>
+      }
     </header>
     if not @stale.is_empty() {
       <p class="alert warning" role="alert">
