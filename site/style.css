@@ -4,6 +4,7 @@
 @import "./styles/sheet.css";
 @import "./styles/start.css";
 @import "./styles/workspace.css";
+@import "./styles/phone.css";
 
 @palette { color: #2456b3; gray: warm; buttons: ink }
 

@@ -1,6 +1,6 @@
 import test_tabs { becomes_true, css, open_tab, role }
 import ./example/example
-import ./pages { chosen, open_example, open_story, progress }
+import ./pages { chosen, open_example, open_story, paste_revision, progress }
 
 with test_tabs
 
@@ -104,4 +104,15 @@ test "a long table scrolls to the claim's row" {
   expect tab.count(css(".cell", text: "5350")) == 0
   tab.click("5,350: Proposed")
   expect becomes_true(2s, () => tab.texts(css(".subject")) == ["5350"])
+}
+
+test "no run of random steps breaks the page" {
+  set_time_limit(120s)
+  tab = open_story(
+    "Ash doubled to 410, the highest. Elm fell 12%, to about 350.",
+    "Town,2025,2026\nAsh,200,410\nElm,400,352",
+  )
+  tab.click(css(".steps .primary"))
+  paste_revision(tab, "Town,2025,Final\nAsh,200,310\nElm,400,452")
+  tab.run_random_steps(120)
 }

@@ -13,7 +13,7 @@ Line is fields.Fields
 data Lit { row: Int?, column: Int }
 
 // `former` has what the original said in each cell that a revision has changed.
-pub view Cells(shown: Table, former: List<List<Text?>>) {
+pub view Cells(shown: Table, former: List<List<Text?>>, follows_claim: Bool) {
   live columns = columns_of(shown, former)
   live lines =
     List.filled_by(shown.rows.size, at => Line { position: at, name: shown.rows[at].name })
@@ -22,6 +22,7 @@ pub view Cells(shown: Table, former: List<List<Text?>>) {
   live backdrop = locate(shown, selection.shown_source.map(found => inputs.backdrop(found)) else [])
 
   task scroll_to_subject {
+    run while follows_claim
     restart on @subjects
 
     lit = @subjects.first() else return

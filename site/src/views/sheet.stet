@@ -3,7 +3,8 @@ import ../desk
 import ../tables/revision
 import ./cells { Cells }
 
-pub view Sheet() {
+// Where the page itself scrolls, following the claim would pull the story out of view.
+pub view Sheet(follows_claim: Bool = true) {
   live is_revised = desk.revised is not none
   live sheet = if @is_revised { desk.revised_sheet } else { desk.original_sheet }
   live stale = if desk.original is some(first) and desk.revised is some(second) {
@@ -28,7 +29,12 @@ pub view Sheet() {
       </p>
     }
     if desk.latest is some(shown) {
-      <Cells key={@sheet.text} shown={shown} former={desk.former_texts}/>
+      <Cells
+        key={@sheet.text}
+        shown={shown}
+        former={desk.former_texts}
+        follows_claim={follows_claim}
+      />
     }
   </section>
 }

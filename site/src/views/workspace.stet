@@ -9,6 +9,8 @@ import ./revising
 import ./sheet { Sheet }
 import ./steps { Steps }
 
+const narrow = "(max-width: 50rem)"
+
 const side_by_side = [
   Pane { label: "Story", least: 320 },
   Pane { label: "Sources", size: 740, least: 420 },
@@ -20,14 +22,36 @@ const stacked = [
 ]
 
 pub view Workspace() {
+  var is_narrow = Window.matches_media(narrow)
+
+  task follow_width {
+    loop {
+      await Window.wait_for(["resize"])
+      @is_narrow = Window.matches_media(narrow)
+    }
+  }
+
   <uploads.DropZone class="workspace" role="main" on.files={revising.take_dropped(value)}>
     <Steps/>
-    <Panes class="desk" panes={side_by_side}>
-      view pane(index) {
-        if index == 0 { <div class="page"><Proof/></div> } else { <Sources/> }
-      }
-    </Panes>
+    if @is_narrow { <Column/> } else { <Desk/> }
   </uploads.DropZone>
+}
+
+view Desk() {
+  <Panes class="desk" panes={side_by_side}>
+    view pane(index) {
+      if index == 0 { <div class="page"><Proof/></div> } else { <Sources/> }
+    }
+  </Panes>
+}
+
+// On a phone, the chosen claim's panel stays at the bottom of the screen.
+view Column() {
+  <div class="column" class.has-claim={selection.item is not none}>
+    <div class="page"><Proof/></div>
+    <Panel/>
+    <Sheet follows_claim={false}/>
+  </div>
 }
 
 view Sources() {
