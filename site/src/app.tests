@@ -93,7 +93,7 @@ test "the table lights up the cells behind a claim, and those of a proposal that
   tab.click("about one in five: Choose a source")
   expect tab.texts(css(".subject")) == ["731"]
   expect tab.texts(css(".backdrop")) == ["655", "731", "512", "602", "301", "236", "243", "447"]
-  tab.hover("Confirm Evictions: Harborside out of All rows")
+  tab.hover("Confirm Harborside: share of all Evictions")
   expect tab.texts(css(".subject")) == ["322"]
 }
 

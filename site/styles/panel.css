@@ -190,3 +190,19 @@ button.offer { height: auto; padding: 0.35rem 0.9rem; font: 600 1.1rem var(--ser
 
 form.renaming { display: flex; flex-flow: row wrap; align-items: center; gap: 0.5rem; max-width: none }
 .renaming select { width: auto; max-width: 100% }
+
+.matches { padding: 0; list-style: none }
+.matches li { margin: 0; border-top: 1px solid var(--rule) }
+
+.matches button {
+  display: grid;
+  grid-template-columns: minmax(6rem, 10.5rem) auto 1fr;
+  align-items: baseline;
+  gap: 0.5rem;
+  width: 100%;
+  padding-block: 0.2rem;
+  text-align: start;
+}
+
+.matches button:hover { background: var(--paper) }
+.matches .prose { font-size: 1rem; font-weight: 600; line-height: 1.4 }

@@ -28,7 +28,8 @@
   .proof { padding-block: 1.25rem 1rem; font-size: 1.05rem }
   .proof h2 { font-size: 1.5rem }
   .panel > header, .panel > footer, .details { padding-inline: 0.75rem }
-  .choice .kind { display: none }
+  .choice .kind, .matches .kind { display: none }
+  .matches button { grid-template-columns: 7rem 1fr }
   .details > :is(.gauge, .precision) { margin-inline-start: 0 }
   .tally button { grid-template-columns: 1.6rem 1fr; row-gap: 0 }
   .tally .muted { grid-column: 2 }

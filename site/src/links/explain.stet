@@ -24,6 +24,7 @@ pub fn title(of: Source) -> Text {
   match of {
     :amount(term) => name(term)
     :proportion(term) => "{name(term)}, in percent"
+    :share(:cell(row, column), :total(same)) if column == same => "{row}: share of all {column}"
     :share(part, whole) => match (parts(part), parts(whole)) {
       ((row, column), (same, other)) if row == same => "{row}: {column} out of {other}"
       ((row, column), (other, same)) if column == same => "{column}: {row} out of {other}"

@@ -6,7 +6,7 @@ fn worked(words: Str, of: Source) -> Text { working(of.value(table_of(towns)), s
 
 test "a title says each name once" {
   expect title(ash_change) == "Ash: Cases 2025 to Cases 2026"
-  expect title(:share(:cell("Ash", "Cases"), :total("Cases"))) == "Cases: Ash out of All rows"
+  expect title(:share(:cell("Ash", "Cases"), :total("Cases"))) == "Ash: share of all Cases"
   expect title(:rank("Ash", :column("Cases"), :bottom)) == "Ash: Cases, from the bottom"
 }
 

@@ -52,7 +52,7 @@ test "the likeliest source for each of the example's claims is the real one" {
     "11 | none",
     "most | Harborside: Filings 2026, from the top",
     "731 | Harborside: Filings 2026",
-    "about one in five | Filings 2026: Harborside out of All rows",
+    "about one in five | Harborside: share of all Filings 2026",
     "236 | Millbrook: Evictions",
     "steepest fall | Old Town: percentage fall, Filings 2025 to Filings 2026, from the top",
     "down 23 percent | Old Town: Filings 2025 to Filings 2026",

@@ -5,7 +5,7 @@ with test_tabs
 
 test "the gauge shows the range that the words allow, and where each value falls" {
   tab = link_example()
-  tab.click("Use the example's")
+  tab.click("Use the example")
   tab.click("Nearly half: Broken")
   expect tab.texts(css(".precision")) == ["As written, it holds between 45% and 50%."]
 

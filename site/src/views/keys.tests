@@ -14,7 +14,7 @@ test "a story can be linked and corrected from the keyboard" {
   expect tab.texts(css(".source b")) == ["Millbrook: Filings 2025 to Filings 2026"]
   expect progress(tab)[0] == "3 of 20 settled"
 
-  tab.click("Use the example's")
+  tab.click("Use the example")
   tab.press("n")
   expect chosen(tab) == ["“3,727”", "Broken"]
   tab.press("x")

@@ -1,6 +1,7 @@
 // What the panel shows when no claim is chosen: the sentences that are wrong, and what's left to
 // do.
 import ../desk
+import ../links/explain
 import ../selection
 import ../stories/review { Item, Status }
 import ../stories/typeset
@@ -28,6 +29,7 @@ pub view Overview() {
         for sentence in @wrong key sentence.start { <li><WrongSentence sentence={sentence}/></li> }
       </ol>
     }
+    <ClearMatches/>
     <Changes/>
   </div>
 }
@@ -90,6 +92,32 @@ view WrongSentence(sentence: Span) {
       }
     }
   </button>
+}
+
+// These are what "Confirm the clear matches" would confirm, so that she can read them first.
+view ClearMatches() {
+  live clear = desk.items.filter(item => item.is_clear())
+
+  if not @clear.is_empty() {
+    <h3>"Clear matches"</h3>
+    <ul class="matches">
+      for item in @clear {
+        source = item.proposals[0].link.source
+        <li>
+          <button
+            class="plain"
+            on.click={selection.select(item.index)}
+            on.pointerenter={selection.preview(copy source)}
+            on.pointerleave={selection.preview(none)}
+          >
+            <span class="prose">{item.words}</span>
+            <span class="kind">{explain.kind(source)}</span>
+            <span>{explain.title(source)}</span>
+          </button>
+        </li>
+      }
+    </ul>
+  }
 }
 
 view Changes() {

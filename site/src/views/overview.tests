@@ -9,7 +9,7 @@ fn heading(tab: test_tabs.BrowserTab) -> List<Text> { tab.texts(css(".panel h2")
 test "the overview lists exactly the sentences that have become wrong" {
   tab = link_example()
   expect heading(tab) == ["Ready for the new table"]
-  tab.click("Use the example's")
+  tab.click("Use the example")
   expect heading(tab) == ["7 sentences are wrong"] and progress(tab)[2] == "9 claims to fix"
   expect tab.texts(css(".tally b")) == ["10", "9", "1"]
   wrong: List<Text> = [
@@ -27,7 +27,7 @@ test "the overview lists exactly the sentences that have become wrong" {
 
 test "accepting a correction changes those characters alone, and goes on to the next" {
   tab = link_example()
-  tab.click("Use the example's")
+  tab.click("Use the example")
   tab.click("Go through them")
   tab.click("Accept “increased by 88 percent”")
   expect chosen(tab) == ["“3,727”", "Broken"]
@@ -38,7 +38,7 @@ test "accepting a correction changes those characters alone, and goes on to the 
 
 test "accepting every correction leaves a story that holds" {
   tab = link_example()
-  tab.click("Use the example's")
+  tab.click("Use the example")
   tab.click("Accept all 9 corrections")
   expect heading(tab) == ["Every linked claim holds"] and progress(tab)[2] == "Nothing to fix"
   expect tab.texts(css(".changes li"))[..2] == ["doubled nearly doubled", "3,727 3,787"]
@@ -70,7 +70,7 @@ test "odd spacing, accents and a repeated figure come through untouched" {
 
 test "a revision gives no all-clear while claims are unconfirmed" {
   tab = open_example()
-  tab.click("Use the example's")
+  tab.click("Use the example")
   expect heading(tab) == ["20 claims haven't been checked"]
     and progress(tab)[2] == "20 still unchecked"
 }
@@ -91,4 +91,13 @@ test "a sentence that no figure can mend says so" {
   paste_revision(tab, "Town,2025,2026\nAsh,400,380\nElm,900,700")
   tab.click("5%: Broken")
   expect tab.has_text(css(".panel"), "It needs rewriting.") and tab.count(css(".offer")) == 0
+}
+
+test "the clear matches are listed before they're confirmed" {
+  tab = open_story("Ash had 410, or 82%. She waited 90 days.", "Town,N\nAsh,410\nElm,90")
+  expect tab.texts(css(".matches span:not(.kind)"))
+    == ["410", "Ash: N", "82%", "Ash: share of all N"]
+  tab.click("Confirm 2 clear matches")
+  tab.click("Back to the overview")
+  expect tab.count(css(".matches")) == 0 and heading(tab) == ["1 claim to settle"]
 }

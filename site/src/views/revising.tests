@@ -6,7 +6,7 @@ with test_tabs
 test "a revision marks each claim as holding or broken" {
   tab = link_example()
   expect tab.count(css(".proof .holds")) == 19
-  tab.click("Use the example's")
+  tab.click("Use the example")
   expect progress(tab)[1] == "14 cells changed"
   expect tab.texts(css(".proof .holds")) == [
     "$8.9 million", "eight", "jumped", "318", "most", "731", "about one in five", "236",

@@ -43,7 +43,7 @@ view Linking() {
         "Confirm {@clear.with_noun("clear match", "clear matches")}"
       </button>
     } else if @open > 0 {
-      <button on.click={go_to_first_open()}>"Decide the other {@open}"</button>
+      <button on.click={go_to_first_open()}>"Settle {@open.with_noun("claim", "claims")}"</button>
     }
   </Step>
 }
@@ -56,6 +56,7 @@ view Revising() {
   var is_asking = false
   live changed = desk.former_texts.sum(row => row.count(text => text is not none))
   live is_done = desk.revised is not none
+  live is_next = not desk.items.any(item => item.needs_attention())
   live progress: Text = if @is_done {
     "{@changed.with_noun("cell", "cells")} changed"
   } else {
@@ -66,9 +67,9 @@ view Revising() {
     if @is_done {
       <button on.click={@is_asking = true}>"Replace it"</button>
     } else if desk.original_sheet.text == example.original {
-      <button on.click={revising.use_example()}>"Use the example's"</button>
+      <button class.primary={@is_next} on.click={revising.use_example()}>"Use the example"</button>
     } else {
-      <button on.click={@is_asking = true}>"Paste or choose"</button>
+      <button class.primary={@is_next} on.click={@is_asking = true}>"Paste or choose"</button>
     }
     if @is_asking { <RevisionDialog on.close={@is_asking = false}/> }
   </Step>

@@ -6,7 +6,7 @@ with test_tabs
 
 test "Undo takes back a correction and shows its claim, and Redo makes it again" {
   tab = link_example()
-  tab.click("Use the example's")
+  tab.click("Use the example")
   tab.click("655: Broken")
   tab.click("Accept “598”")
   tab.click("Undo")
@@ -19,7 +19,7 @@ test "Undo takes back a correction and shows its claim, and Redo makes it again"
 
 test "Undo takes back a revision that was the wrong file" {
   tab = link_example()
-  tab.click("Use the example's")
+  tab.click("Use the example")
   tab.click("Undo")
   expect progress(tab) == ["20 of 20 settled", "Drop it anywhere", "Waiting for the new table"]
 }

@@ -10,7 +10,7 @@ test "on a phone nothing is cut off, and the chosen claim isn't hidden by its pa
   expect not tab.overflows_horizontally(css("html"))
   tab.click("Try it on an example")
   tab.click("Confirm 11 clear matches")
-  tab.click("Use the example's")
+  tab.click("Use the example")
   tab.click(css("#claim-19"))
   wait(1s)
   expect not tab.overflows_horizontally(css("html"))
@@ -21,7 +21,7 @@ test "on a phone nothing is cut off, and the chosen claim isn't hidden by its pa
 test "the example's table fits its pane on a laptop" {
   tab = link_example()
   tab.resize(1280, 800)
-  tab.click("Use the example's")
+  tab.click("Use the example")
   expect not tab.overflows_horizontally(css("#cells"))
 }
 
