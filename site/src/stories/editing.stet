@@ -1,4 +1,5 @@
 // Finds the claims in a story's text, and keeps the editor's work when she changes that text.
+import ../tables/names
 import ../tables/table { Table }
 import ../words/finder
 import ../words/sentences { Span }
@@ -10,7 +11,7 @@ pub fn rewrite(earlier: Story, text: Str, original: Table, is_late: Bool = false
   claim result.characters() == text.bytes
 
   known = claims_by_sentence(earlier)
-  numbers = year_like_numbers(original)
+  hints = finder.Hints { numbers: year_like_numbers(original), labels: numbered_labels(original) }
   all = sentences.sentences(text)
   copies = all.group_by(sentence => "{sentence.of(text)}")
   var found = List<(Span, Claim)>()
@@ -19,7 +20,7 @@ pub fn rewrite(earlier: Story, text: Str, original: Table, is_late: Bool = false
     claims = if known.get(words) is some([kept]) and copies.get(words)?.size == 1 {
       copy kept
     } else {
-      finder.find(words, numbers).map(span => (span, Claim { is_late }))
+      finder.find(words, hints).map(span => (span, Claim { is_late }))
     }
 
     for (span, it) in claims {
@@ -56,6 +57,19 @@ fn year_like_numbers(original: Table) -> Set<Int> {
       if finder.is_year(number) and not original.columns[at].name.lower_ascii().contains("year") {
         found.add(number)
       }
+    }
+  }
+
+  found
+}
+
+// Each word of a name that has a number after it, with that number.
+fn numbered_labels(original: Table) -> Set<Text> {
+  var found = Set<Text>()
+  for name in original.names(:row) + original.names(:column) {
+    words = names.words(name)
+    for at in 1..words.size {
+      if words[at].to_int() is not none { found.add("{words[at - 1]} {words[at]}") }
     }
   }
 

@@ -55,3 +55,8 @@ test "a corrected claim survives an edit, even if the finder would pass over its
   story.accept(0, "one")
   expect confirmed(rewrite(story, "Ash lost one. Sad.", table_of(towns))) == ["one"]
 }
+
+test "the table's names and numbers help to find the claims" {
+  story = rewrite(Story(), "Ward 3 had 1987 in 2026.", table_of("Ward,N\nWard 3,1987\nWard 4,5"))
+  expect story.claims.map(it => it.words) == ["1987"]
+}

@@ -21,13 +21,16 @@ const after_multiples: List<Text> = ["the", "its", "their", "that", "as", "what"
 const before_halves: List<Text> = ["first", "second", "last", "latter", "other"]
 const before_particles: List<Text> = ["make", "makes", "made", "making", "take", "takes", "took"]
 
-// A number such as 1987 is taken for a year, unless it's in `table_numbers`.
-pub fn find(sentence: Str, table_numbers: Set<Int>) -> List<Span> {
+// What the table can tell the finder. A number such as 1987 is a year unless it's in `numbers`, and
+// the 3 of "Ward 3" is a claim unless "ward 3" is in `labels`.
+pub data Hints { numbers: Set<Int> = Set(), labels: Set<Text> = Set() }
+
+pub fn find(sentence: Str, hints: Hints) -> List<Span> {
   var found = List<Span>(), scanner = Scanner(sentence)
   while not scanner.is_done() {
     before = Scanner(sentence, at: scanner.at)
     if can_start(before) and scanner.attempt(it => wording.read(edit it)) is some(said) {
-      if is_claim(said, before, scanner, table_numbers) {
+      if is_claim(said, before, scanner, hints) {
         found.push(Span { start: before.at, end: scanner.at })
       }
     } else {
@@ -62,22 +65,24 @@ fn before_dash(scanner: Scanner) -> Int {
 
 pub fn is_year(number: Int) -> Bool { 1800 <= number <= 2100 }
 
-fn is_claim(said: Wording, before: Scanner, after: Scanner, table_numbers: Set<Int>) -> Bool {
+fn is_claim(said: Wording, before: Scanner, after: Scanner, hints: Hints) -> Bool {
   match said {
-    :quantity(amount) => is_quantity(amount, before, after, table_numbers)
+    :quantity(amount) => is_quantity(amount, before, after, hints)
     :rank(place) => is_rank(place, before)
     // With a capital, "Rose" is likelier to be someone's name.
     :trend(_) => before.rest()[0] is 'a'..='z'
   }
 }
 
-fn is_quantity(said: Quantity, before: Scanner, after: Scanner, table_numbers: Set<Int>) -> Bool {
+fn is_quantity(said: Quantity, before: Scanner, after: Scanner, hints: Hints) -> Bool {
   if runs_on(after) { return false }
   is_bare = said.hedge == :plain and said.movement is none
   match said.amount {
     :figure(written) if looks_like_year(written) and said.movement is none => {
-      table_numbers.has(written.digits)
+      hints.numbers.has(written.digits)
     }
+    :figure(written) if is_bare and hints.labels.has("{before.previous_word()} {written.text()}") =>
+      false
     :figure(written) => not is_bare or is_figure(written, before, after)
     :fraction(part) if part.form is :named(_, _) and is_bare => {
       is_last = not after.rest().starts_with(" ") and not after.rest().starts_with("-")
@@ -104,6 +109,7 @@ fn is_figure(written: Figure, before: Scanner, after: Scanner) -> Bool {
 
   // "One" is far more often a pronoun than a count.
   if written.is_spelled { return written.digits != 1 }
+  if before.text[..before.at].ends_with("No. ") { return false }
   is_day = written.places == 0 and 1 <= written.digits <= 31
   not (is_day and (is_after_month(before) or is_before_month(after)))
 }
@@ -120,6 +126,8 @@ fn is_before_month(after: Scanner) -> Bool {
 
 fn is_rank(place: Rank, before: Scanner) -> Bool {
   :superlative(word, _) = place.form else return true
+  lead = before.text[..before.at].last_bytes(11).lower_ascii()
+  if lead.ends_with("one of the ") or lead.ends_with("among the ") { return false }
   needs_article =
     word is "most" | "least" | "best" | "worst" and place.place == 1 and not place.is_tied
   not needs_article or before.previous_word() == "the"

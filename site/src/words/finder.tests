@@ -1,5 +1,5 @@
-fn found(sentence: Str, table_numbers: [Int] = []) -> List<Text> {
-  find(sentence, Set.of(table_numbers)).map(span => "{span.of(sentence)}")
+fn found(sentence: Str, hints: Hints = Hints {}) -> List<Text> {
+  find(sentence, hints).map(span => "{span.of(sentence)}")
 }
 
 test "figures and phrases are found with the words that belong to them" {
@@ -21,6 +21,7 @@ test "dates, times, ages, codes and idioms aren't claims" {
     "On March 3, 2025, or 12 May, or Jan. 9, in 2025-26 and 2019–20.",
     "A 24-year-old with COVID-19 left the A40 at 10:30 or 9 a.m. on 3/4/2026.",
     "For a third year, in the first half of it, no one got a double bed twice.",
+    "It is No. 1, and one of the highest.",
     "Most people, at least, like Rose in the 1990s.",
   )
 
@@ -33,7 +34,8 @@ test "a word isn't taken for a direction where it isn't one" {
 }
 
 test "a number that looks like a year is a claim if the table has it" {
-  expect found("There were 1987 cases in 2025.", table_numbers: [1987]) == ["1987"]
+  expect found("There were 1987 cases in 2025.", hints: Hints { numbers: Set.of([1987]) })
+    == ["1987"]
 }
 
 test "whatever is found can be read by itself" (picks: List<u8>) {
@@ -60,4 +62,9 @@ test "a wording is written with the capitals of the words that it replaces" {
   expect (wording.parse("more than doubled") else panic("so is that")).text(
     replacing: "Nearly Doubled"
   ) == "More Than Doubled"
+}
+
+test "a number that's part of a row's name isn't a claim" {
+  hints = Hints { labels: Set.of(["ward 3"].map(label => "{label}")) }
+  expect found("Ward 3 had 3, and came second.", hints: hints) == ["3", "came second"]
 }

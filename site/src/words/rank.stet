@@ -27,7 +27,7 @@ const superlatives: List<(Text, End?)> = entries(
   + entries(:bottom, "lowest smallest fewest least slowest shortest cheapest")
   + entries(none, "best worst")
 
-const rank_verbs: List<Text> = ["ranked", "ranks", "ranking", "placed"]
+const rank_verbs: List<Text> = ["ranked", "ranks", "ranking", "placed", "came", "finished"]
 const tie_words: List<Text> = ["joint", "equal"]
 
 fn entries(end: End?, words: Str) -> List<(Text, End?)> {

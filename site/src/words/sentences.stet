@@ -65,6 +65,7 @@ fn is_abbreviation(text: Str, end: Int) -> Bool {
   before = Scanner(text, at: end - 1)
   word = before.previous_word()
   is_unit = end - 2 - word.size >= 0 and text[end - 2 - word.size].is_digit()
+  if text[..end].ends_with("No.") { return Scanner(text, at: end).is_at_digit(ahead: 1) }
   not is_unit and (word.size == 1 or abbreviations.has(word))
 }
 
