@@ -52,6 +52,7 @@ test "a small value isn't written as zero" {
 test "a fraction becomes the nearest fraction, or a percentage" {
   expect offers("Nearly half", percent(52)) == ["More than half", "52%"]
   expect offers("nearly half", percent(32)) == ["nearly a third", "32%"]
+  expect offers("two-thirds", percent(56)) == ["more than half", "56%"]
   expect offers("one in five", percent(14)) == ["one in seven", "14%"]
   expect offers("half", percent(25), setting: Setting { precedes_the: true })
     == ["a quarter of", "25% of"]

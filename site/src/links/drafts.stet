@@ -133,9 +133,8 @@ fn Drafter.fractions(self, said: Quantity, part: Fraction) -> List<List<Quantity
     }
   }
 
-  (top, bottom) =
-    choices.min_by(((top, bottom)) => (F64(top) / F64(bottom) - share).abs()) else return []
-  [@hedged(aimed, :fraction(Fraction { ..part, top, bottom })) + @hedged(aimed, :fraction(part))]
+  choices.sort_by(((top, bottom)) => (F64(top) / F64(bottom) - share).abs())
+  [choices.flat_map(((top, bottom)) => @hedged(aimed, :fraction(Fraction { ..part, top, bottom })))]
 }
 
 fn Drafter.percentages(self, said: Quantity) -> List<List<Quantity>> {

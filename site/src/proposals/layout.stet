@@ -45,7 +45,11 @@ fn in_time_order(periods: [Text]) -> List<Text> {
 // Pairs of an earlier and a later column. In a small table with no dates, such as one of budget and
 // spending, any two will do.
 pub fn Layout.column_pairs(self) -> List<(Column, Column)> {
-  if @series.is_empty() and @columns.size <= 3 and not @are_rows_periods { return pairs(@columns) }
+  if @series.is_empty() and @columns.size <= 3 and not @are_rows_periods {
+    return pairs(@columns)
+      .filter(((one, other)) => one.can_add == other.can_add and one.currency == other.currency)
+  }
+
   @series.flat_map(group => pairs(group))
 }
 
@@ -67,7 +71,13 @@ fn pairs<T: Copy + Owned>(periods: [T]) -> List<(T, T)> {
 
 // The sets of columns that a row might be added across: its years, or else its categories.
 pub fn Layout.sums_across(self) -> List<List<Text>> {
-  groups: List<List<Column>> = if @series.is_empty() { [@columns] } else { @series }
+  categories = @columns.filter(column => not names.is_total(column.name))
+  groups = if @series.is_empty() {
+    categories.group_by(column => column.currency).values()
+  } else {
+    copy @series
+  }
+
   groups
     .map(group => group.filter(column => column.can_add).map(column => column.name))
     .filter(group => group.size > 1)

@@ -35,36 +35,43 @@ pub fn Search.new(from: Table, named: [Text]) -> Search {
   Search { from, entries: catalog.catalog(from, shape, rows), shape }
 }
 
-// The likeliest comes first. A bare round figure is taken as exact if anything matches it exactly,
-// and otherwise as rounded, down to two digits.
+// The likeliest comes first. A round figure is read more and more roundly, until it matches
+// something that the story names.
 pub fn Search.propose(self, said: Wording, around: Context) -> List<Proposal> {
-  var zeros = usual_zeros(said), links = @links(said, around, zeros)
-  while links.is_empty() and zeros < most_zeros(said) {
-    zeros += 1
-    links = @links(said, around, zeros)
+  var found = List<Proposal>(), seen = Set<Source>()
+  for zeros in usual_zeros(said)..=max(usual_zeros(said), most_zeros(said)) {
+    for link in @links(said, around, zeros) {
+      if seen.has(link.source) { continue }
+      seen.add(link.source)
+      found.push(Proposal {
+        is_anchored: around.anchors(link.source, @from, @shape),
+        score: around.score(link.source, @from, @shape) - (if link.is_reversed { 2 } else { 0 }),
+        link,
+      })
+    }
+
+    if found.any(proposal => proposal.is_anchored) { break }
   }
 
-  proposals = links.map(link => Proposal {
-    link,
-    is_anchored: around.anchors(link.source, @from, @shape),
-    score: around.score(link.source, @from, @shape),
-  })
-
-  proposals.sorted_by(proposal => -proposal.score)
+  found.sorted_by(proposal => -proposal.score)
 }
 
-// After a hedge, a figure's last zeros are rounding. But "about 100" doesn't mean 50 to 150, so one
-// that starts with a 1 or a 2 keeps a zero.
+// A bare figure is exact, and after a hedge its last zeros are rounding. But "about 100" doesn't
+// mean 50 to 150, nor "nearly 40%" 35%, nor "just under 500" 450, so those keep a zero.
 pub fn usual_zeros(said: Wording) -> Size {
-  :quantity(Quantity { amount: :figure(written), hedge, .. }) = said else return 0
+  :quantity(Quantity { amount: :figure(written), hedge, hedge_words, .. }) = said else return 0
   zeros = written.trailing_zeros()
   if hedge == :plain or zeros == 0 { return 0 }
-  if written.reading(hedge, zeros).count.abs() < 3 { zeros - 1 } else { zeros }
+  is_tight = written.unit == :percent or hedge_words.starts_with("just")
+  if is_tight or written.reading(hedge, zeros).count.abs() < 3 { zeros - 1 } else { zeros }
 }
 
-fn most_zeros(said: Wording) -> Int {
-  :quantity(Quantity { amount: :figure(written), .. }) = said else return 0
-  min(written.trailing_zeros(), written.whole_digits() - 2)
+// A bare figure keeps two digits, and a hedged one may keep one, unless that's a 1.
+fn most_zeros(said: Wording) -> Size {
+  :quantity(Quantity { amount: :figure(written), hedge, .. }) = said else return 0
+  zeros = written.trailing_zeros()
+  count = written.reading(hedge, zeros).count.abs()
+  if zeros > 0 and count < (if hedge == :plain { 10 } else { 2 }) { zeros - 1 } else { zeros }
 }
 
 fn Search.links(self, said: Wording, around: Context, rounded_zeros: Size) -> List<Link> {

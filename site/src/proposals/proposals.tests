@@ -52,7 +52,8 @@ test "a match in a row that the story doesn't name isn't anchored" {
 
 test "a round figure is exact if it can be, and rounded if it must be" {
   text = "Town,Homes\nAsh,12000\nElm,12040\nOak,45300"
-  expect proposed("[12,000]", text: text).map(it => it.link.rounded_zeros) == [0]
+  expect proposed("Ash has [12,000]", text: text).map(it => it.link.rounded_zeros) == [0]
+  expect proposed("[12,000]", text: text).map(it => it.link.rounded_zeros) == [0, 2]
   expect proposed("[45,000]", text: text).map(it => it.link.rounded_zeros) == [3]
   expect proposed("[50,000]", text: text).is_empty()
   expect sources("[about 12,000]", text: text).size == 2
@@ -74,4 +75,23 @@ test "a story about a run of years is about the last of them" {
 test "a verb by itself is about its subject" {
   expect sources("In Elm, cases [fell].") == [change("Elm")]
   expect sources("In Elm, cases [rose].").is_empty()
+}
+
+test "an exact match in a row that isn't named doesn't hide a rounded one in a row that is" {
+  text = "Town,Homes\nAsh,12000\nElm,12040\nOak,45300"
+  expect sources("Elm has [12,000].", text: text)
+    == ["Elm", "Ash"].map(town => Source.amount(:cell(town, "Homes")))
+}
+
+test "a hedged percentage is held to its last digit, unless only a rounder reading matches" {
+  text = "Town,Turnout (%)\nAsh,39.6\nElm,68.2"
+  expect proposed("Ash had [nearly 40%].", text: text)[0].link.rounded_zeros == 0
+  expect proposed("Elm had [nearly 70%].", text: text)[0].link.rounded_zeros == 1
+}
+
+test "votes are added across candidates, and turnout is left out of it" {
+  text = "Ward,Rivera,Chen,Voted\nAsh,4100,5200,39.6\nElm,9623,8777,51\nTotal,13723,13977,46.5"
+  expect sources("Elm cast [18,400].", text: text) == [:amount(:across("Elm", ["Rivera", "Chen"]))]
+  expect sources("In Elm she won [52.3%].", text: text)[0]
+    is :share(:cell("Elm", "Rivera"), :across(_, _))
 }

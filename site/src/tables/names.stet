@@ -10,13 +10,15 @@ const period_words: List<Text> = [
 
 const rate_words: List<Text> = [
   "rate", "share", "per", "median", "average", "mean", "avg", "index", "ratio", "price", "score",
-  "rank",
+  "rank", "turnout",
 ]
 
 const change_words: List<Text> = [
   "change", "growth", "difference", "increase", "rise", "gain", "fall", "decline", "loss", "lost",
   "cut", "cuts",
 ]
+
+const currencies: List<Text> = ["$", "£", "€"]
 
 const scales: List<(Text, Size)> = [
   ("thousands", 3), ("thousand", 3), ("000s", 3), ("millions", 6), ("million", 6), ("billions", 9),
@@ -80,13 +82,15 @@ pub fn says_rate(heading: Str) -> Bool {
   words(heading) == ["year"] or words(heading).any(word => rate_words.has(word))
 }
 
+pub fn currency(heading: Str) -> Text? { currencies.first_where(sign => heading.contains(sign)) }
+
 // The zeros that a heading such as "Budget (£m)" says its cells leave off. "Cases per million"
 // leaves off none, and "Height (m)" is in meters.
 pub fn scale(heading: Str) -> Size {
   all = words(heading)
   if all.has("per") { return 0 }
   tight = heading.lower_ascii().replace(" ", "")
-  for sign in ["$", "£", "€"] {
+  for sign in currencies {
     if tight.contains("{sign}m") { return 6 }
     if tight.contains("{sign}000") or tight.contains("{sign}'000") or tight.contains("{sign}k") {
       return 3

@@ -146,9 +146,16 @@ fn add_column(edit rows: [Row], name: Str, texts: [Text], contents: [Content]) -
     is_numeric: not figures.is_empty()
       and figures.size >= contents.count(content => content is :words),
     is_percent,
-    can_add: not is_percent and not names.says_rate(name),
-    currency: figures.first()?.currency else "",
+    can_add: not is_percent and not names.says_rate(name) and not has_rate_for_total(rows),
+    currency: names.currency(name) else figures.first()?.currency else "",
     sum,
     count,
   }
+}
+
+// In the column that was added last, a total that's less than one of its parts has to be a rate.
+fn has_rate_for_total(rows: [Row]) -> Bool {
+  total = rows.last_where(row => names.is_total(row.name))?.cells.last()?.number() else return false
+  parts = rows.filter_map(row => row.cells.last()?.number())
+  parts.all(part => part.sign() >= 0) and parts.any(part => part.compare(total) > 0)
 }
