@@ -19,7 +19,7 @@ pub type Unreadable =
 
 pub fn Unreadable.message(self) -> Text {
   match self {
-    :not_text => "That isn't a CSV file. Save it as one, or copy its cells and paste them."
+    :not_text => "That can't be read as a CSV or .xlsx file. Copy its cells and paste them."
     :empty => "A table needs a row of headings, and at least one row under it."
     :too_large => "That table is over 1 MB. Cut it down to the rows that the story uses."
     :malformed(line) => "Line {line} has a quotation mark or a line break out of place."

@@ -1,4 +1,4 @@
-import test_tabs { css }
+import test_tabs { becomes_true, css }
 import ../pages { chosen, link_example, open_story, paste_revision, progress }
 
 with test_tabs
@@ -63,4 +63,18 @@ test "a total row that wasn't updated gets a warning" {
   tab = open_story("There were 415.", "Town,N\nAsh,410\nElm,5\nTotal,415")
   paste_revision(tab, "Town,N\nAsh,400\nElm,5\nTotal,415")
   expect tab.has_text(css(".sheet .alert"), "The total row no longer adds up for N.")
+}
+
+const workbook_file: [u8] = embed "../workbooks/sample.xlsx"
+
+test "the revision can be an Excel workbook, unless it's damaged" {
+  tab = open_story("Ash had 410, a rate of 9.4%.", "Town,N,Rate\nAsh,410,9.4%\nElm,90,7%")
+  tab.click("Confirm 2 clear matches")
+  tab.add_file("cut.xlsx", "application/zip", workbook_file[..900])
+  tab.drop_files(css(".proof"), ["cut.xlsx"])
+  expect becomes_true(5s, () => tab.has_text(css("body"), "cut.xlsx wasn't used."))
+  tab.add_file("new.xlsx", "application/zip", workbook_file)
+  tab.drop_files(css(".proof"), ["new.xlsx"])
+  expect becomes_true(5s, () => progress(tab)[1] == "1 cell changed")
+  expect tab.texts(css(".wrong-sentences li")) == ["Ash had 410 398, a rate of 9.4%."]
 }

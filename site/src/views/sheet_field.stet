@@ -4,11 +4,14 @@ import uploads
 import ../desk { Sheet }
 import ../tables/files
 import ../tables/reader { Unreadable }
+import ../workbooks/workbook
+import ../workbooks/zip
 
 pub fn read_file(file: File) -> Sheet fails Unreadable {
   if Files.size(file) > reader.max_bytes { fail Unreadable.too_large }
   bytes = await Files.read_bytes(file) else fail Unreadable.not_text
-  Sheet { name: Files.name(file), text: files.text_of(bytes) }
+  text = if zip.is_zip(bytes) { await workbook.to_csv(bytes) } else { files.text_of(bytes) }
+  Sheet { name: Files.name(file), text }
 }
 
 pub view SheetField(label: Str, edit sheet: Sheet, edit problem: Text) {
@@ -37,7 +40,7 @@ pub view SheetField(label: Str, edit sheet: Sheet, edit problem: Text) {
       class="cells"
       wrap="off"
       spellcheck="false"
-      placeholder="Copy the cells from your spreadsheet and paste them here, or drop a CSV file.\n\nThe first row has the headings, and the first column names the rows."
+      placeholder="Copy the cells from your spreadsheet and paste them here, or drop a CSV or Excel file.\n\nThe first row has the headings, and the first column names the rows."
       value={@sheet.text}
       on.input={(@sheet, @problem) = (Sheet { text: value }, "")}
     ></textarea>
