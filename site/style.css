@@ -25,8 +25,12 @@ button:where(:not(.primary, .ghost, .plain, .link, .danger, [role="tab"], th *))
   &:hover { background: var(--accent) }
 }
 
-.app {
+.app.drop-zone {
   display: flex;
+  gap: 0;
+  padding: 0;
+  border: 0;
+  background: none;
   flex-direction: column;
   min-height: 100dvh;
 }

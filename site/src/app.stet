@@ -1,17 +1,26 @@
 // Pairs the numbers in a news story with the table behind them.
 import icons { Icon }
+import uploads
 import widgets/dialog
 import widgets/toasts
 import widgets/tooltips
 import ./desk
 import ./selection
 import ./views/keys
+import ./views/revising
 import ./views/start { Editor, Start }
 import ./views/toolbar { Toolbar }
 import ./views/workspace { Workspace }
 
 view Page() {
-  <div class="app" on.keydown={keys.press(event)}>
+  live is_working = desk.original is not none and not selection.is_editing
+
+  // The whole page takes files, or one that missed its mark would open in the page's place.
+  <uploads.DropZone
+    class="app"
+    on.files={if @is_working { revising.take_dropped(value) }}
+    on.keydown={if @is_working { keys.press(event) }}
+  >
     <header class="masthead">
       <span class="brand">
         <Icon name={icons.newspaper}/><span>"The Story and Its Table"</span>
@@ -29,5 +38,5 @@ view Page() {
     <dialog.ConfirmDialog/>
     <toasts.ToastList/>
     <tooltips.Tooltips/>
-  </div>
+  </uploads.DropZone>
 }

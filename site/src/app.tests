@@ -116,3 +116,12 @@ test "no run of random steps breaks the page" {
   paste_revision(tab, "Town,2025,Final\nAsh,200,310\nElm,400,452")
   tab.run_random_steps(120)
 }
+
+test "a browser that can't save still lets the editor work, and says so" {
+  tab = open_tab("/")
+  tab.set_storage_full(true)
+  tab.click("Try it on an example")
+  tab.click("Confirm 11 clear matches")
+  expect progress(tab)[0] == "11 of 20 settled"
+  expect tab.has_text(css("body"), "saved")
+}

@@ -3,6 +3,7 @@
 .workspace {
   display: flex;
   flex: 1;
+  position: relative;
   flex-direction: column;
   min-height: 0;
 }
@@ -46,9 +47,7 @@
 
 .done .step-number { border-color: var(--success); background: var(--success); color: var(--paper) }
 
-.workspace.drop-zone { position: relative; gap: 0; padding: 0; border: 0 }
-
-.workspace.dropping::after {
+.app.dropping:not(:has(dialog)) .workspace::after {
   content: "Drop the revised table";
   position: absolute;
   z-index: 10;

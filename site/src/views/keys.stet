@@ -1,7 +1,6 @@
 // Keyboard shortcuts, for going through a story without the mouse.
 import widgets/dialog
 import widgets/shortcuts { Command }
-import ../desk
 import ../selection
 
 // This many of a claim's proposals or corrections have a number key.
@@ -32,7 +31,6 @@ const unlisted: List<Command<Action>> = [
 ]
 
 pub fn press(key: KeyEvent) {
-  if selection.is_editing or desk.original is none { return }
   match @listener.press(key, commands + unlisted) else return {
     :next => selection.step(1)
     :previous => selection.step(-1)

@@ -44,7 +44,7 @@ test "a file that's dropped on the page is the revision, unless it can't be read
   tab.click("Confirm 1 clear match")
   tab.add_file("new.csv", "text/csv", "Town,N\nElm,5\nAsh,398".bytes)
   tab.add_file("notes.txt", "text/plain", "Call me".bytes)
-  tab.drop_files(css(".proof"), ["new.csv"])
+  tab.drop_files(css(".masthead .brand"), ["new.csv"])
   expect tab.count(css(".proof .broken")) == 1
   tab.drop_files(css(".proof"), ["notes.txt"])
   expect tab.has_text(css(".toast"), "notes.txt wasn't used.")
@@ -77,4 +77,14 @@ test "the revision can be an Excel workbook, unless it's damaged" {
   tab.drop_files(css(".proof"), ["new.xlsx"])
   expect becomes_true(5s, () => progress(tab)[1] == "1 cell changed")
   expect tab.texts(css(".wrong-sentences li")) == ["Ash had 410 398, a rate of 9.4%."]
+}
+
+test "a file that's dropped in the dialog waits there to be checked" {
+  tab = open_story("Ash had 410.", "Town,N\nAsh,410\nElm,5")
+  tab.add_file("new.csv", "text/csv", "Town,N\nAsh,398".bytes)
+  tab.click("Paste or choose")
+  tab.drop_files("The revised table", ["new.csv"])
+  expect tab.value("The revised table") == "Town,N\nAsh,398"
+  tab.click("Cancel")
+  expect progress(tab)[1] == "Drop it anywhere"
 }

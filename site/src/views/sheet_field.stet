@@ -35,6 +35,7 @@ pub view SheetField(label: Str, edit sheet: Sheet, edit problem: Text) {
         <Icon name={icons.upload}/>"Choose a file"
       </uploads.FileButton>
     </div>
+    // Excel copies a picture of the cells along with their text, which mustn't be taken for a file.
     <textarea
       id="sheet"
       class="cells"
@@ -43,6 +44,7 @@ pub view SheetField(label: Str, edit sheet: Sheet, edit problem: Text) {
       placeholder="Copy the cells from your spreadsheet and paste them here, or drop a CSV or Excel file.\n\nThe first row has the headings, and the first column names the rows."
       value={@sheet.text}
       on.input={(@sheet, @problem) = (Sheet { text: value }, "")}
+      on.paste={event.stop_propagation()}
     ></textarea>
   </uploads.DropZone>
 }

@@ -94,6 +94,7 @@ view StoryForm(action_label: Str, children: view()) {
         placeholder="Paste the story here, headline and all."
         value={edit @text}
         on.input={@problem = ""}
+        on.paste={event.stop_propagation()}
       ></textarea>
     </div>
     <SheetField label="The table it was written from" sheet={edit @sheet} problem={edit @problem}/>

@@ -1,11 +1,9 @@
 // The main screen, with the story beside the table and the panel for one claim.
-import uploads
 import extra/panes { Pane, Panes }
 import ../selection
 import ./inspector { Inspector }
 import ./overview { Overview }
 import ./proof { Proof }
-import ./revising
 import ./sheet { Sheet }
 import ./steps { Steps }
 
@@ -31,10 +29,10 @@ pub view Workspace() {
     }
   }
 
-  <uploads.DropZone class="workspace" role="main" on.files={revising.take_dropped(value)}>
+  <main class="workspace">
     <Steps/>
     if @is_narrow { <Column/> } else { <Desk/> }
-  </uploads.DropZone>
+  </main>
 }
 
 view Desk() {
