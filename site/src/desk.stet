@@ -120,7 +120,9 @@ pub fn submit(story_text: Str, sheet: Sheet) fails reader.Unreadable {
 }
 
 pub fn revise(sheet: Sheet) fails reader.Unreadable {
-  second = reader.read(sheet.text, key_headings: @original?.key_headings else [])
+  // The story may have been cleared while the file was being read.
+  key_headings = copy (@original?.key_headings else return)
+  second = reader.read(sheet.text, key_headings: key_headings)
   change(work => {
     work.revised = sheet
 
@@ -144,10 +146,6 @@ pub fn confirm_clear_matches() {
 pub fn accept(index: Int, correction: Str) { change(work => work.story.accept(index, correction)) }
 
 pub fn accept_all() {
-  broken = @items.filter(item => item.status == :broken)
-  change(
-    work => for item in broken {
-      if item.corrections.first() is some(best) { work.story.accept(item.index, best) }
-    }
-  )
+  routine = @items.filter(item => item.is_routine())
+  change(work => for item in routine { work.story.accept(item.index, item.corrections[0]) })
 }

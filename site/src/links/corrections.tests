@@ -91,3 +91,8 @@ test "a figure or a fraction always has a correction" (top: u32, bottom: u16, ze
     each("412", "$4.20m", "nearly 5,000", "more than 30%", "at most six", "nearly half", "1 in 10")
   expect not offers(words, amount(top, bottom: Int(bottom) + 1), zeros: zeros % 4).is_empty()
 }
+
+test "a change by half takes no of, whatever follows it" {
+  expect offers("fell by half", from_100(75), setting: Setting { precedes_the: true })[0]
+    == "fell by a quarter"
+}

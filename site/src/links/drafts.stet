@@ -48,7 +48,9 @@ fn Drafter.quantities(self, said: Quantity) -> List<List<Quantity>> {
   match said.amount {
     :figure(written) => @figures(said, written)
     :fraction(part) => {
-      model = Quantity { ..said, ends_in_of: said.ends_in_of or @setting.precedes_the }
+      // "Fell by half the next year" isn't half of anything.
+      needs_of = @setting.precedes_the and said.movement is none
+      model = Quantity { ..said, ends_in_of: said.ends_in_of or needs_of }
       @fractions(model, part) + @percentages(model)
     }
     :multiple(word) => @multiples(said, word)

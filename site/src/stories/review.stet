@@ -107,10 +107,17 @@ pub data Item {
   link: Link?,
   proposals: List<Proposal>,
   corrections: List<Text>,
+  is_quoted: Bool,
 }
 
 // Whether it has one possible source, in a row that the story names.
 pub fn Item.is_clear(self) -> Bool { @status == :proposed and @proposals[0].is_anchored }
+
+// Whether its correction can be accepted with all the others. One in a quotation would put words in
+// someone's mouth.
+pub fn Item.is_routine(self) -> Bool {
+  @status == :broken and not @corrections.is_empty() and not @is_quoted
+}
 
 pub fn Item.needs_attention(self) -> Bool { @status.is_open or @status.is_wrong }
 
@@ -137,6 +144,7 @@ pub fn review(of: Story, all: [Mention], proposed: [List<Proposal>], latest: Tab
       link,
       proposals: proposed[index],
       corrections: offers,
+      is_quoted: sentences.is_in_quotation(text[all[index].paragraph.start..all[index].span.start]),
     }
   })
 }

@@ -3,6 +3,11 @@ import ../selection
 import ../stories/review { Item }
 
 pub view Offers(item: Item) {
+  if item.is_quoted {
+    <p class="alert warning">
+      "This is inside a quotation. Correcting it changes what someone said."
+    </p>
+  }
   if item.corrections.is_empty() {
     <p class="alert danger">
       "No change to these words alone can make the sentence true. It needs rewriting."

@@ -11,14 +11,13 @@ import ./proof { Marked }
 
 pub view Overview() {
   live wrong = review.wrong_sentences(desk.items)
-  live fixable =
-    desk.items.count(item => item.status == :broken and not item.corrections.is_empty())
+  live fixable = desk.items.count(item => item.is_routine())
 
   <header>
     <h2 class="prose">{headline(desk.items, is_revised: desk.revised is not none)}</h2>
     if @fixable > 1 {
       <button class="small end" on.click={desk.accept_all()}>
-        "Accept all {@fixable} corrections"
+        "Accept {@fixable} corrections"
       </button>
     }
   </header>

@@ -39,7 +39,7 @@ test "accepting a correction changes those characters alone, and goes on to the 
 test "accepting every correction leaves a story that holds" {
   tab = link_example()
   tab.click("Use the example")
-  tab.click("Accept all 9 corrections")
+  tab.click("Accept 9 corrections")
   expect heading(tab) == ["Every linked claim holds"] and progress(tab)[2] == "Nothing to fix"
   expect tab.texts(css(".changes li"))[..2] == ["doubled nearly doubled", "3,727 3,787"]
   tab.click("Copy story")
@@ -100,4 +100,15 @@ test "the clear matches are listed before they're confirmed" {
   tab.click("Confirm 2 clear matches")
   tab.click("Back to the overview")
   expect tab.count(css(".matches")) == 0 and heading(tab) == ["1 claim to settle"]
+}
+
+test "accepting several corrections leaves a quotation alone" {
+  tab = open_story("Ash had 410. Elm had 90. “Ash had 410,” she said.", "Town,N\nAsh,410\nElm,90")
+  tab.click("Confirm 3 clear matches")
+  paste_revision(tab, "Town,N\nAsh,398\nElm,95")
+  tab.click("Accept 2 corrections")
+  tab.click("Copy story")
+  expect tab.copied() == "Ash had 398. Elm had 95. “Ash had 410,” she said."
+  tab.click("Go through them")
+  expect tab.has_text(css(".panel"), "This is inside a quotation.")
 }
