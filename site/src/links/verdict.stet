@@ -50,6 +50,12 @@ fn of(is_true: Bool) -> Verdict {
 }
 
 fn judge_quantity(said: Quantity, link: Link, value: Value) -> Verdict {
+  // A figure for a cell or a total is broken exactly when its reading doesn't hold.
+  claim if value is :amount(number) and said.direction() is none and not link.is_reversed {
+    (result is :broken) == not said.reading(link.rounded_zeros).holds(number)
+      and result is not :unknown(_)
+  }
+
   size = measure(said, link, value) catch problem { return :unknown(problem) }
   reading = said.reading(link.rounded_zeros)
 

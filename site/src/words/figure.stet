@@ -1,5 +1,6 @@
 // A number as a story writes it, such as "$4.20 million" or "twelve per cent". It keeps its
 // precision and its style, so that another number can be written in the same way.
+import big { power }
 import ../numbers/precision { Hedge, Reading }
 import ../numbers/ratio { Ratio }
 import ./scanner { Scanner }
@@ -41,8 +42,6 @@ const unit_words: List<(Text, Unit)> = [
   ("fold", :times),
 ]
 
-pub fn Figure.value(self) -> Ratio { Ratio.decimal(@digits, @places, shift: @scale) }
-
 pub fn Figure.whole_digits(self) -> Int { "{@digits.abs()}".size - @places }
 
 // How many zeros a whole number ends in. Those may be exact, or may be rounding.
@@ -59,8 +58,21 @@ pub fn Figure.trailing_zeros(self) -> Size {
 
 // What the figure asserts, if up to `rounded_zeros` of its last zeros are only rounding.
 pub fn Figure.reading(self, hedge: Hedge, rounded_zeros: Size) -> Reading {
+  // A step is one in the last digit that's written, unless zeros are said to be rounding.
+  claim if rounded_zeros == 0 or @places > 0 {
+    result.count == @digits and result.step.top.value() == power(10, @scale)
+  }
+
+  claim result.hedge == hedge and result.step.bottom.value() == power(10, @places)
+
+  // Rounding never changes the number that was written.
+  claim result.count * result.step.top.value() == @digits * power(10, @scale)
+
   var zeros: Size = 0, count = @digits
   while zeros < rounded_zeros and @places == 0 and count != 0 and count % 10 == 0 {
+    invariant count * power(10, @scale + zeros) == @digits * power(10, @scale)
+    invariant if rounded_zeros == 0 or @places > 0 { zeros == 0 and count == @digits }
+
     zeros += 1
     count /= 10
   }
