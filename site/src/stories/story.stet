@@ -47,6 +47,7 @@ pub fn Story.new(text: Str = "", found: [(Span, Claim)] = []) -> Story {
 
   var claims = List<Claim>(), at: Size = 0
   for (span, it) in found {
+    // The claims so far spell out the text up to here.
     invariant at <= text.size and joined(claims) == text.bytes[..at]
 
     claims.push(Claim { ..it, before: text[at..span.start], words: text[span.start..span.end] })

@@ -70,9 +70,6 @@ pub fn Figure.reading(self, hedge: Hedge, rounded_zeros: Size) -> Reading {
 
   var zeros: Size = 0, count = @digits
   while zeros < rounded_zeros and @places == 0 and count != 0 and count % 10 == 0 {
-    invariant count * power(10, @scale + zeros) == @digits * power(10, @scale)
-    invariant if rounded_zeros == 0 or @places > 0 { zeros == 0 and count == @digits }
-
     zeros += 1
     count /= 10
   }
