@@ -40,8 +40,18 @@ fn without_group_spaces(text: Str, space: Str) -> Text {
   joined
 }
 
+// One cell with a typo, such as "12,04", mustn't change how all the others are read.
+pub fn uses_decimal_commas(texts: [Text]) -> Bool {
+  texts.count(text => has_decimal_comma(text)) > texts.count(text => looks_english(text))
+}
+
+fn looks_english(text: Str) -> Bool {
+  written = figure.parse(text) else return false
+  written.has_commas or written.places is not 0 | 3
+}
+
 // Whether the cell could only be a number with a decimal comma, such as "4,5" or "1.204,50".
-pub fn has_decimal_comma(text: Str) -> Bool {
+fn has_decimal_comma(text: Str) -> Bool {
   (whole, some(part)) = text.trim().trim_suffix("%").trim_end().cut_last(',') else return false
   is_number = whole.replace(".", "").to_int() is not none and part.parse_digits(10) is not none
   is_number and (part.size != 3 or whole.has('.'))

@@ -32,7 +32,7 @@ pub fn Unreadable.message(self) -> Text {
 pub fn read(text: Str, key_headings: [Text] = []) -> Table fails Unreadable {
   grid = read_grid(text)
   (headings, body) = (grid[0], grid[1..])
-  has_decimal_commas = body.any(row => row[1..].any(written => cell.has_decimal_comma(written)))
+  has_decimal_commas = cell.uses_decimal_commas(body.flat_map(row => row[1..].list()))
   contents = body.map(row => row.map(written => cell.read(written, has_decimal_commas)))
   kept = key_headings.filter_map(heading => headings.find(heading))
   keys = if kept.size == key_headings.size > 0 { kept } else { choose_keys(body, contents) }

@@ -55,3 +55,8 @@ test "any grid is read or refused" (grid: List<List<u8>>) {
   found = read(text) catch _ { return }
   expect found.rows.all(row => row.cells.size == found.columns.size)
 }
+
+test "a misplaced comma spoils its own cell, and no other" {
+  found = read("Town\tN\nAsh\t1,204\nElm\t12,04")
+  expect number(found, "Ash", "N") == 1204.0 and number(found, "Elm", "N") is none
+}

@@ -17,6 +17,25 @@ fn counterparts(original: Table, revised: Table, axis: table.Axis) -> List<(Int,
     .filter_map(name => (try revised.position(axis, name), try original.position(axis, name)))
 }
 
+// How much changed, as in "2 cells changed, 1 row added".
+pub fn summary(original: Table, revised: Table, former: [List<Text?>]) -> Text {
+  changed = former.sum(row => row.count(text => text is not none))
+  var parts: List<Text> = ["{changed.with_noun("cell", "cells")} changed"]
+  for axis in table.Axis.all {
+    added = new_names(original, revised, axis).size
+    gone = original.names(axis).count(name => not revised.has(axis, name))
+    if added > 0 {
+      parts.push("{added.with_noun(axis.name, "{axis.name}s")} added")
+    }
+
+    if gone > 0 {
+      parts.push("{gone.with_noun(axis.name, "{axis.name}s")} gone")
+    }
+  }
+
+  parts.join(", ")
+}
+
 // The revision's rows or columns that answer to none of the original's.
 pub fn new_names(original: Table, revised: Table, axis: table.Axis) -> List<Text> {
   taken = Set.of(counterparts(original, revised, axis).map(pair => pair.0))

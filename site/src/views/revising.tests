@@ -88,3 +88,11 @@ test "a file that's dropped in the dialog waits there to be checked" {
   tab.click("Cancel")
   expect progress(tab)[1] == "Drop it anywhere"
 }
+
+test "rows that come and go are counted, since they can break a claim with no cell changed" {
+  tab = open_story("Ash was highest.", "Town,N\nAsh,410\nElm,5")
+  tab.click("Confirm 1 clear match")
+  paste_revision(tab, "Town,N\nAsh,410\nOak,500\nYew,1")
+  expect progress(tab)[1] == "0 cells changed, 2 rows added, 1 row gone"
+  expect tab.texts(css(".wrong-sentences li")) == ["Ash was highest second-highest."]
+}

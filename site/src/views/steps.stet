@@ -3,6 +3,7 @@ import icons { Icon }
 import ../desk
 import ../example/example
 import ../selection
+import ../tables/revision
 import ./revising { RevisionDialog }
 
 pub view Steps() {
@@ -54,11 +55,10 @@ fn go_to_first_open() {
 
 view Revising() {
   var is_asking = false
-  live changed = desk.former_texts.sum(row => row.count(text => text is not none))
   live is_done = desk.revised is not none
   live is_next = not desk.items.any(item => item.needs_attention())
-  live progress: Text = if @is_done {
-    "{@changed.with_noun("cell", "cells")} changed"
+  live progress: Text = if desk.original is some(first) and desk.revised is some(second) {
+    revision.summary(first, second, desk.former_texts)
   } else {
     "Drop it anywhere"
   }
