@@ -35,7 +35,6 @@ pub live text = @story.text()
 pub live original_sheet = @saved.value.original
 pub live original = read(@original_sheet.text, [])
 pub live revised_sheet = @saved.value.revised
-
 pub live renames = @saved.value.renames
 pub live revised = if @original is some(first) { read_revision(first) } else { none }
 
@@ -50,12 +49,7 @@ pub live former_texts = if @original is some(first) and @revised is some(second)
 
 live mentions = review.mentions(@story)
 
-live named_rows = Set.of([@original, @revised].flat_map(each => if each is some(from) {
-  proposals.rows_named(from, @text)
-} else {
-  []
-})).keys()
-
+live named_rows = Set.of(rows_named(@original) + rows_named(@revised)).keys()
 live original_search = @original.map(from => Search(from, @named_rows))
 
 // The revision is only searched once there are words that may have been written from it.
@@ -90,6 +84,8 @@ fn read_revision(first: Table) -> Table? {
   for each in @renames { second.follow(each) }
   second
 }
+
+fn rows_named(from: read Table?) -> List<Text> { proposals.rows_named(from else return [], @text) }
 
 fn change(make_change: fn(edit Work)) {
   var work = copy @saved.value
@@ -145,7 +141,7 @@ pub fn confirm_clear_matches() {
 
 pub fn accept(index: Int, correction: Str) { change(work => work.story.accept(index, correction)) }
 
-pub fn accept_all() {
+pub fn accept_routine_corrections() {
   routine = @items.filter(item => item.is_routine())
   change(work => for item in routine { work.story.accept(item.index, item.corrections[0]) })
 }

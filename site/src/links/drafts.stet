@@ -84,39 +84,48 @@ fn Drafter.hedged(self, said: Quantity, amount: Amount) -> List<Quantity> {
 
 fn is_half(amount: Amount) -> Bool { amount is :fraction(part) and part.text() == "half" }
 
-// The first draft keeps the figure's precision, unless that would leave too little of the number.
-// A round figure also gets a second, with one more digit.
+// A round figure gets a second draft, with one more digit.
 fn Drafter.figures(self, said: Quantity, written: Figure) -> List<List<Quantity>> {
   (aimed, size) = @aim(said) else return []
-  zeros = min(@link.rounded_zeros, written.trailing_zeros())
-  least = if zeros > 0 { 3 } else if written.unit == :times { 2 } else { 1 }
-  var extra = 0
-  while size.sign() != 0 and extra < zeros + max_extra_places {
-    count = digits_at(written, size, zeros - extra, :half_up)?.1 else break
-    if count.abs() >= least or (extra == zeros and count != 0 and least == 3) { break }
-    extra += 1
-  }
-
-  is_round = zeros > extra or (written.scale > 0 and written.places == 0 and extra == 0)
-  levels = if is_round { [zeros - extra, zeros - extra - 1].list() } else { [zeros - extra].list() }
-  levels.map(level => {
-    nearest = [Round.half_up, :floor, :ceiling].filter_map(
-      rounding => digits_at(written, size, level, rounding)
-    )
-    ways = nearest.flat_map(((digits, _)) => {
-      places = written.places + max(0, -level)
-      @hedged(
-        aimed,
-        :figure(@setting.style.rewrite(written, digits, places, @setting.opens_sentence)),
-      )
-    })
-
-    ways.sorted_by(way => way.hedge != said.hedge)
-  })
+  level = first_level(written, size, min(@link.rounded_zeros, written.trailing_zeros()))
+  is_round = level > 0 or (level == 0 and written.scale > 0 and written.places == 0)
+  levels: List<Int> = if is_round { [level, level - 1] } else { [level] }
+  levels.map(each => @figures_at(aimed, written, size, each))
 }
 
-// Rounds a value to `level` digits short of the figure's last one, or past it if that's negative.
-// Returns the digits to write, and the number of steps that they stand for.
+// A level is how many digits short of the figure's last one a draft is rounded, or how many past it
+// if it's negative. The first keeps the figure's precision, unless that leaves too little of the
+// number, as "about 1,000" does for 700, or "0 million" for 310,000.
+fn first_level(written: Figure, size: Ratio, rounded_zeros: Size) -> Int {
+  if size.sign() == 0 { return rounded_zeros }
+  for level in reverse -max_extra_places..=rounded_zeros {
+    fewest_steps = if level > 0 { 3 } else if written.unit == :times { 2 } else { 1 }
+    (_, steps) = digits_at(written, size, level, :half_up) else return level
+    if steps.abs() >= fewest_steps { return level }
+  }
+
+  rounded_zeros
+}
+
+// "More than" needs the number below the value, and "less than" the one above.
+fn Drafter.figures_at(
+  self,
+  said: Quantity,
+  written: Figure,
+  size: Ratio,
+  level: Int,
+) -> List<Quantity> {
+  places = written.places + max(0, -level)
+  ways = [Round.half_up, :floor, :ceiling].flat_map(rounding => {
+    (digits, _) = digits_at(written, size, level, rounding) else return []
+    figure = @setting.style.rewrite(written, digits, places, @setting.opens_sentence)
+    @hedged(said, :figure(figure))
+  })
+
+  ways.sorted_by(way => way.hedge != said.hedge)
+}
+
+// The digits to write for a value at this level, and the number of steps that they stand for.
 fn digits_at(written: Figure, size: Ratio, level: Int, rounding: Round) -> (Int, Int)? {
   step = Ratio.decimal(1, written.places + max(0, -level), shift: written.scale + max(0, level))
   count = try in_steps(size, step).rounded(rounding).to_int()

@@ -16,7 +16,7 @@ pub view Overview() {
   <header>
     <h2 class="prose">{headline(desk.items, is_revised: desk.revised is not none)}</h2>
     if @fixable > 1 {
-      <button class="small end" on.click={desk.accept_all()}>
+      <button class="small end" on.click={desk.accept_routine_corrections()}>
         "Accept {@fixable} corrections"
       </button>
     }
