@@ -125,3 +125,14 @@ test "a browser that can't save still lets the editor work, and says so" {
   expect progress(tab)[0] == "11 of 20 settled"
   expect tab.has_text(css("body"), "saved")
 }
+
+test "a long list of sources is folded, and can be opened" {
+  tab = open_story(
+    "It was 70.",
+    "Ward,N\n{List.filled_by(7, n => "Ward {n},70").join("\n")}\nLast,1",
+  )
+  tab.click("70: Choose a source")
+  expect tab.count(css(".choice")) == 5
+  tab.click("Show all 7")
+  expect tab.count(css(".choice")) == 7
+}

@@ -40,3 +40,12 @@ test "the shortcuts are listed" {
   tab.press("?")
   expect tab.has_text(css("dialog"), "Next claim that needs you")
 }
+
+test "a key that's held down settles one claim" {
+  tab = open_example()
+  tab.press("j")
+  tab.key_down("1")
+  tab.key_repeat("1")
+  tab.key_up("1")
+  expect progress(tab)[0] == "1 of 20 settled"
+}

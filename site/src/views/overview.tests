@@ -112,3 +112,24 @@ test "accepting several corrections leaves a quotation alone" {
   tab.click("Go through them")
   expect tab.has_text(css(".panel"), "This is inside a quotation.")
 }
+
+test "a correction fits its place in the sentence" {
+  tab = open_story(
+    "12 schools shut in Ash. Elm has half the pupils.",
+    "Town,Shut,Pupils\nAsh,12,300\nElm,5,500\nOak,2,200",
+  )
+  tab.click("12: Proposed")
+  tab.press("1")
+  tab.click("Confirm Elm: share of all Pupils")
+  paste_revision(tab, "Town,Shut,Pupils\nAsh,8,750\nElm,1,250")
+  expect tab.texts(css(".wrong-sentences ins")) == ["Eight", "a quarter of"]
+}
+
+test "the last step isn't ticked until there has been a revision, and all of it holds" {
+  tab = link_example()
+  expect tab.count(css(".steps .done")) == 1
+  tab.click("Use the example")
+  expect tab.count(css(".steps .done")) == 2
+  tab.click("Accept 9 corrections")
+  expect tab.count(css(".steps .done")) == 3
+}

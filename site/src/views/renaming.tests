@@ -24,3 +24,14 @@ test "a row that has simply gone can't be checked, and doesn't count as fixed" {
   tab.click("410: Can't be checked")
   expect tab.count(css(".renaming")) == 0 and progress(tab)[2] == "1 claim to fix"
 }
+
+test "a new name is forgotten once a revision goes back to the old one" {
+  tab = open_story("Ash had 410.", "Town,Draft\nAsh,410\nElm,90")
+  tab.click("Confirm 1 clear match")
+  paste_revision(tab, "Town,Final\nAsh,410\nElm,90")
+  tab.click("Go through them")
+  tab.click("Yes, it's the same column")
+  expect tab.count(css(".sheet .badge")) == 1
+  paste_revision(tab, "Town,Draft,Final\nAsh,410,7\nElm,90,8")
+  expect tab.count(css(".sheet .badge")) == 0 and tab.is_visible("410: Holds")
+}
