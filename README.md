@@ -14,15 +14,15 @@ It's written in Stet, whose pages are experimental. It has only been tried in Ch
 2. **Link the claims.** The page marks figures and phrases such as *nearly half*, *doubled*, *fell* and *highest*, and proposes the cell, total, average, share, change, rank or count behind each. Confirm the clear matches at once, and choose for the rest. You can also link a claim by hand, or say that it isn't from the table.
 3. **Drop in the new table.** Each linked claim holds or is broken, and a broken one has corrections in the story's own style. Accept them, and copy the story.
 
-Undo takes back any step until the page is reloaded, and `?` lists the keys.
+Undo works until the page is reloaded or another tab saves, and `?` lists the keys.
 
 ## The rules it keeps
 
 **A figure is judged at the precision in which it was written.** "$4.2 million" holds from 4,150,000 to just under 4,250,000, and "$4.20 million" over a tenth of that range. The arithmetic is exact, and a tie rounds away from zero.
 
 - Proved: a figure's step is one in its last digit, unless its last zeros are taken as rounding. A plain figure holds for just the values within half a step of it, and each hedge (*about*, *nearly*, *more than* and the others) for just its own range. Two different plain figures of one precision never both hold.
-- Proved: "rose 12%" is never passed for a change between two numbers that isn't a rise, nor "fell 12%" for one that isn't a fall. A rank holds only if its place and its tie are right, and no row is first while another in the ranking beats it.
-- Only tested: reading the figure from the story's characters, reading the table, and working out the value that the figure is compared with.
+- Proved: "rose 12%" is never passed for a change between two numbers that isn't a rise, nor "fell 12%" for one that isn't a fall. A rank holds only if its words give both the place and the tie that were worked out.
+- Only tested: reading the figure from the story's characters, reading the table, and working out the value that the figure is compared with. The .xlsx reader has been tested on workbooks made by hand, and not on any saved by Excel.
 
 **A number with several possible sources stays unconfirmed until the editor chooses one.**
 

@@ -43,7 +43,7 @@ ins { color: var(--destructive); font-weight: 600; text-decoration: none }
 
 .mention[role="button"] { cursor: pointer }
 .mention[role="button"]:hover { background: color-mix(in srgb, var(--mark) 20%, var(--paper)) }
-.mention[aria-pressed="true"] { outline: 2px solid var(--foreground); outline-offset: 1px }
+.mention[aria-pressed="true"] { outline: 2px solid var(--foreground); outline-offset: -1px }
 .mention.corrected { font-weight: 700 }
 
 /* A correction that's only on offer mustn't be copied with the story. */

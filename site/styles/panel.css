@@ -206,3 +206,6 @@ form.renaming { display: flex; flex-flow: row wrap; align-items: center; gap: 0.
 
 .matches button:hover { background: var(--paper) }
 .matches .prose { font-size: 1rem; font-weight: 600; line-height: 1.4 }
+
+.remedy { display: grid; gap: 0.5rem; padding: 0.25rem 1.25rem }
+.remedy .alert { margin: 0; padding: 0.4rem 0.75rem }

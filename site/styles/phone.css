@@ -27,7 +27,7 @@
   .steps > li { min-height: 3.25rem; padding: 0.25rem 0.75rem }
   .proof { padding-block: 1.25rem 1rem; font-size: 1.05rem }
   .proof h2 { font-size: 1.5rem }
-  .panel > header, .panel > footer, .details { padding-inline: 0.75rem }
+  .panel > header, .panel > footer, .details, .remedy { padding-inline: 0.75rem }
   .choice .kind, .matches .kind { display: none }
   .matches button { grid-template-columns: 7rem 1fr }
   .details > :is(.gauge, .precision) { margin-inline-start: 0 }

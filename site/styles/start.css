@@ -86,7 +86,7 @@
 }
 
 .field textarea.prose { font-size: 1.05rem; line-height: 1.5 }
-.field textarea.cells { font: 0.85rem/1.6 var(--font-mono, monospace); white-space: pre; tab-size: 16 }
+.field textarea.cells { font: 0.85rem/1.6 var(--font-mono, monospace); white-space: pre; tab-size: 16; text-overflow: clip }
 .field textarea::placeholder { white-space: pre-wrap }
 .field.dropping textarea { outline: 2px dashed var(--ring) }
 

@@ -18,6 +18,7 @@ pub view Cells(shown: Table, former: List<List<Text?>>, follows_claim: Bool) {
   live lines =
     List.filled_by(shown.rows.size, at => Line { position: at, name: shown.rows[at].name })
   live grid = data_table.table(@lines, line => "{line.position}", @columns, is_paged: false)
+  live total_width = @columns.sum(column => Int(column.width else 0))
   live subjects = locate(shown, selection.shown_source.map(found => inputs.subjects(found)) else [])
   live backdrop = locate(shown, selection.shown_source.map(found => inputs.backdrop(found)) else [])
 
@@ -32,7 +33,14 @@ pub view Cells(shown: Table, former: List<List<Text?>>, follows_claim: Bool) {
     Window.scroll_into_view("cell-{row}-{lit.column}")
   }
 
-  <data_table.Table id="cells" table={@grid} label="The table" cards={false} class="pin-first">
+  <data_table.Table
+    id="cells"
+    table={@grid}
+    label="The table"
+    cards={false}
+    class="pin-first"
+    style.max-width="{@total_width + 40}px"
+  >
     view cell(line, field) {
       if field.to_int() is some(column) {
         if former_text(former, line.position, column) is some(was) { <del>{was}</del>" " }

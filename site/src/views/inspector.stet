@@ -55,8 +55,10 @@ view Details(item: Item) {
       }
     }
     if item.status == :unknown and item.link is some(link) { <Renaming link={link}/> }
-    if item.status is :broken | :loose { <Offers item={item}/> }
   </div>
+
+  // The corrections are outside the part that scrolls, so that a short window never hides them.
+  if item.status is :broken | :loose { <div class="remedy"><Offers item={item}/></div> }
   <footer>
     if item.status.is_open {
       <button class="small" on.click={@is_building = true}>"Link by hand"</button>

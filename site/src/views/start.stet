@@ -48,8 +48,8 @@ view Specimen() {
 pub view Editor() {
   task put_caret_after_claim {
     end = desk.story.spans().get(selection.item?.index else -1)?.end else 0
-    Window.focus("story")
     Window.place_caret("story", desk.text[..end])
+    Window.focus("story")
   }
 
   <main class="start editing">

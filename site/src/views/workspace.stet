@@ -10,12 +10,12 @@ import ./steps { Steps }
 const narrow = "(max-width: 50rem)"
 
 const side_by_side = [
-  Pane { label: "Story", least: 320 },
-  Pane { label: "Sources", size: 740, least: 420 },
+  Pane { label: "Story", least: 380 },
+  Pane { label: "Sources", size: 740, least: 400 },
 ]
 
 const stacked = [
-  Pane { label: "Claim", least: 180 },
+  Pane { label: "Claim", least: 320 },
   Pane { label: "Table", size: 316, least: 120 },
 ]
 

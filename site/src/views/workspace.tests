@@ -1,5 +1,5 @@
 import test_tabs { css, open_blank_tab, wait }
-import ../pages { link_example, open_story }
+import ../pages { link_example, open_story, paste_revision }
 
 with test_tabs
 
@@ -35,4 +35,15 @@ test "a wide table scrolls sideways to the claim's column" {
   wait(1s)
   (cell, pane) = (tab.bounding_box(css(".subject")), tab.bounding_box(css("#cells")))
   expect pane.x <= cell.x and cell.x + cell.width <= pane.x + pane.width
+}
+
+test "a short window doesn't hide the corrections" {
+  tab = open_story("Ash had about 5,000.", "Town,N\nAsh,5100\nElm,900")
+  tab.resize(1000, 640)
+  tab.click("Confirm 1 clear match")
+  paste_revision(tab, "Town,N\nAsh,6400\nElm,900")
+  tab.click("Go through them")
+  (offer, footer) =
+    (tab.bounding_box("Accept “about 6,000”"), tab.bounding_box(css(".panel > footer")))
+  expect offer.y + offer.height <= footer.y and footer.y < tab.bounding_box(css(".sheet")).y
 }
