@@ -43,3 +43,36 @@ pub fn paste_revision(tab: BrowserTab, cells: Str) {
   tab.paste("The revised table", cells)
   tab.click("Check the story")
 }
+
+// A table of three towns, any of whose cells for 2026 can be revised.
+pub fn cases(ashby: Int = 412, elmton: Int = 352, oakham: Int = 91) -> Text {
+  "Town,Cases 2025,Cases 2026\nAshby,300,{ashby}\nElmton,520,{elmton}\nOakham,77,{oakham}"
+}
+
+// Opens a story, and links each claim to its likeliest source.
+pub fn link_story(text: Str, cells: Str) -> BrowserTab {
+  tab = open_story(text, cells)
+  for index in 0..tab.count(css(".proof .mention")) {
+    tab.click(css("#claim-{index}"))
+    tab.press("1")
+  }
+
+  tab
+}
+
+// Each claim's words and its status.
+pub fn verdicts(tab: BrowserTab) -> List<Text> {
+  List.filled_by(tab.count(css(".proof .mention")), index => {
+    tab.attribute(css("#claim-{index}"), "aria-label") else panic("a claim has a label")
+  })
+}
+
+pub fn accept(tab: BrowserTab, words: Str, correction: Str) {
+  tab.click("{words}: Broken")
+  tab.click("Accept “{correction}”")
+}
+
+pub fn copied_story(tab: BrowserTab) -> Text {
+  tab.click("Copy story")
+  tab.copied() else panic("the story was copied")
+}

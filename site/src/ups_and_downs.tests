@@ -1,0 +1,41 @@
+// Sentences with "up to", "up from" and the like, as the editor meets them on the page.
+import test_tabs
+import ./pages { accept, cases, copied_story, link_story, paste_revision, verdicts }
+
+with test_tabs
+
+test "a figure that was reached is broken by a smaller one" {
+  tab = link_story("Cases in Ashby went up to 412.", cases())
+  paste_revision(tab, cases(ashby: 405))
+  expect verdicts(tab) == ["412: Broken"]
+  accept(tab, "412", "405")
+  expect copied_story(tab) == "Cases in Ashby went up to 405."
+}
+
+test "what the cases add up to is their total" {
+  tab = link_story("The towns' cases add up to 855.", cases())
+  paste_revision(tab, cases(ashby: 405))
+  expect verdicts(tab) == ["855: Broken"]
+  accept(tab, "855", "848")
+  expect copied_story(tab) == "The towns' cases add up to 848."
+}
+
+fn jobless(may: Str) -> Text { "Month,Jobless rate (%)\nApril 2026,4.1\nMay 2026,{may}" }
+
+test "a rate that was reached holds for whatever rounds to it" {
+  tab = link_story("The jobless rate ticked up to 4.3 percent in May.", jobless("4.3"))
+  paste_revision(tab, jobless(each("4.34", "4.25")))
+  expect verdicts(tab) == ["4.3 percent: Holds"]
+  paste_revision(tab, jobless("4.24"))
+  expect verdicts(tab) == ["4.3 percent: Broken"]
+  accept(tab, "4.3 percent", "4.2 percent")
+  expect copied_story(tab) == "The jobless rate ticked up to 4.2 percent in May."
+}
+
+test "a backlog of up to some figure is a ceiling" {
+  tab = link_story("Ashby faces a backlog of up to 412 cases.", cases())
+  paste_revision(tab, cases(ashby: 405))
+  expect verdicts(tab) == ["up to 412: Holds, loosely"]
+  paste_revision(tab, cases(ashby: 413))
+  expect verdicts(tab) == ["up to 412: Broken"]
+}
