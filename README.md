@@ -44,9 +44,10 @@ Undo works until the page is reloaded or another tab saves, and `?` lists the ke
 | half; about half; nearly half | 47.5% to 52.5%; 45% to 55%; 45% up to 50% |
 | a quarter; one in five | 22.5% to 27.5%; 18% to 22% |
 | doubled; nearly doubled | 1.9 to 2.1 times; 1.75 up to 2 |
-| more than, at least, under, up to | Any value on that side. One that's a step or more away "holds loosely", and is offered closer words |
+| more than, at least, under, at most; "by" or "of" and then up to | Any value on that side. One that's a step or more away "holds loosely", and is offered closer words |
 | highest | First place alone. A tie is "joint-highest" |
 
+- "Up to" is a ceiling only straight after "by" or "of", as in "waits of up to 18 weeks". Anywhere else, the figure is proposed, judged and corrected as if those two words weren't there. So a real ceiling such as "can hold up to 500" is called broken for 480, and "rose up to 12%" is read as "rose 12%", a change and not a level.
 - A link names its rows and columns, so a revision may reorder them. If one is missing, repeated or unreadable, the claim "can't be checked", and the page asks whether it was renamed.
 - A table's own total row is its total, and the page warns if a revision leaves that row stale. Sums and ranks skip blanks and rows named like "Total" or "Average". A summary row with another name, such as "England", is counted as an ordinary row.
 - A sentence that you rewrite loses its links, and the others keep theirs.

@@ -33,6 +33,14 @@ test "a word isn't taken for a direction where it isn't one" {
   expect found("It rose over three years.") == ["rose", "over three"]
 }
 
+test "up to is only part of a figure where it's a ceiling" {
+  expect found("Waits of up to 18 weeks rose by up to 12%, a rise of\nup to 3.")
+    == ["up to 18", "rose by up to 12%", "a rise of\nup to 3"]
+
+  expect found("Up to 18 had an up to 12% rise, with stand-by up to 3.") == ["18", "12% rise", "3"]
+  expect found("It was open up to 3 March, and up to 2025.").is_empty()
+}
+
 test "a number that looks like a year is a claim if the table has it" {
   expect found("There were 1987 cases in 2025.", hints: Hints { numbers: Set.of([1987]) })
     == ["1987"]

@@ -133,7 +133,7 @@ fn read_moved(edit scanner: Scanner) -> Quantity? {
 fn read_with_trend_first(edit scanner: Scanner) -> Quantity? {
   word = try trend.read(edit scanner, [:verb, :lead, :noun])
   if not scanner.skip_space() { return none }
-  joint = scanner.read_entry([("by", " by "), ("of", " of ")]) else " "
+  joint = scanner.read_entry([("by", " by "), ("of", " of "), ("up to", " up to ")]) else " "
   _ = scanner.skip_space()
   found = try read_hedged(edit scanner)
 
@@ -151,10 +151,16 @@ fn Quantity.can_move(self) -> Bool {
   }
 }
 
+// Whether an "up to" that began here would be a ceiling. Anywhere else it may be a number that was
+// reached, so its figure is read as if the words weren't there.
+pub fn allows_ceiling(scanner: Scanner) -> Bool { scanner.is_after(["by", "of"]) }
+
 fn read_hedged(edit scanner: Scanner) -> Quantity? {
+  start = Scanner(scanner.text, at: scanner.at)
   (hedge_words, hedge) = hedges.first_where(entry => scanner.skip_words(entry.0))
     else return Quantity { amount: try read_amount(edit scanner) }
 
+  if hedge_words == "up to" and not allows_ceiling(start) { return none }
   if not scanner.skip_space() { return none }
   Quantity { amount: try read_amount(edit scanner), hedge, hedge_words }
 }

@@ -1,9 +1,8 @@
 import ../numbers/ratio { Ratio }
+import ./wording
 
 fn quantity(text: Str) -> Quantity {
-  var scanner = Scanner(text)
-  found = read(edit scanner) else panic("{text} is a quantity")
-  if not scanner.is_done() { panic("only part of {text} was read") }
+  some(:quantity(found)) = wording.parse(text) else panic("{text} is a quantity")
   found
 }
 
@@ -35,6 +34,8 @@ test "a phrase is written back as it was read" {
     "an 8% rise",
     "a drop of 412",
     "up to 40",
+    "rose by up to 12%",
+    "rose up to 12%",
     "up 3 percentage points",
     "12% higher",
     "an 11,000 increase",

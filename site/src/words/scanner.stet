@@ -85,6 +85,21 @@ pub fn Scanner.is_before(self, choices: [Text]) -> Bool {
   ahead.skip_space() and ahead.skip_any(choices)
 }
 
+// Whether one of these words and then a space has just gone by. The end of a longer word doesn't
+// count, even after a hyphen.
+pub fn Scanner.is_after(self, choices: [Text]) -> Bool {
+  var before = @text[..@at].trim_end()
+  while spaces.first_where(space => before.ends_with(space)) is some(space) {
+    before = before.trim_suffix(space).trim_end()
+  }
+
+  before.size < @at and choices.any(word => {
+    if not before.last_bytes(word.size).equals_no_case_ascii(word) { return false }
+    var earlier = before[..before.size - word.size]
+    earlier.next_back() is not some(last) or not (is_word_character(last) or last == '-')
+  })
+}
+
 // The word before this place, in lower case, if only spaces come between.
 pub fn Scanner.previous_word(self) -> Text {
   before = @text[..@at].trim_end()

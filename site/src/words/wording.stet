@@ -14,7 +14,9 @@ pub fn read(edit scanner: Scanner) -> Wording? {
 
 // Reads a text that's one claim and nothing more.
 pub fn parse(words: Str) -> Wording? {
-  var scanner = Scanner(words)
+  // A claim only begins with "up to" where that's a ceiling, as it is after "of".
+  placed = "of {words}"
+  var scanner = Scanner(placed, at: placed.size - words.size)
   found = try read(edit scanner)
   if scanner.is_done() { return found }
   if found is :quantity(amount) and scanner.rest().equals_no_case_ascii(" of") {
