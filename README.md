@@ -50,6 +50,7 @@ Undo works until the page is reloaded or another tab saves, and `?` lists the ke
 - "Up to" is a ceiling only straight after "by" or "of", as in "waits of up to 18 weeks". Anywhere else, the figure is proposed, judged and corrected as if those two words weren't there. So a real ceiling such as "can hold up to 500" is called broken for 480, and "rose up to 12%" is read as "rose 12%", a change and not a level.
 - A link names its rows and columns, so a revision may reorder them. If one is missing, repeated or unreadable, the claim "can't be checked", and the page asks whether it was renamed.
 - A table's own total row is its total, and the page warns if a revision leaves that row stale. Sums and ranks skip blanks and rows named like "Total" or "Average". A summary row with another name, such as "England", is counted as an ordinary row.
+- Work that was saved when every "up to" was a ceiling opens with its text and links, and is judged by today's rule. The last zeros of such a figure become exact, unless the original table only matches them as rounding.
 - A sentence that you rewrite loses its links, and the others keep theirs.
 - A figure inside a quotation is never corrected in bulk.
 - In a table of over 100 rows, every cell is searched, but calculations only for the rows that the story names.

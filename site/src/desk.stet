@@ -6,6 +6,7 @@ import ./proposals/proposals { Search }
 import ./stories/editing
 import ./stories/review
 import ./stories/story { Decision, Story }
+import ./stories/upgrading
 import ./tables/reader
 import ./tables/revision
 import ./tables/table { Rename, Table }
@@ -18,11 +19,14 @@ data Work {
   original: Sheet = Sheet {},
   revised: Sheet = Sheet {},
   renames: List<Rename> = [],
+  // It's false in work that was saved while every "up to" was a ceiling.
+  is_upgraded: Bool = false,
 }
 
 Work is Json
 
 live saved = storage.slot("work", Work {}, on.outside_change: @history.clear())
+live current = upgraded(@saved.value)
 
 // This is cleared when another tab saves, or Undo would erase that tab's work.
 var history = undo.History<Work>.new(max_steps: 200)
@@ -30,12 +34,12 @@ var history = undo.History<Work>.new(max_steps: 200)
 pub live can_undo = @history.can_undo()
 pub live can_redo = @history.can_redo()
 
-pub live story = @saved.value.story
+pub live story = @current.story
 pub live text = @story.text()
-pub live original_sheet = @saved.value.original
+pub live original_sheet = @current.original
 pub live original = read(@original_sheet.text, [])
-pub live revised_sheet = @saved.value.revised
-pub live renames = @saved.value.renames
+pub live revised_sheet = @current.revised
+pub live renames = @current.renames
 pub live revised = if @original is some(first) { read_revision(first) } else { none }
 
 // Claims are judged against this table.
@@ -75,6 +79,13 @@ pub live items = if @latest is some(newest) {
 
 pub live is_finished = @revised is not none and not @items.any(item => item.needs_attention())
 
+fn upgraded(work: Work) -> Work {
+  if work.is_upgraded { return work }
+  var now = Work { ..work, is_upgraded: true }
+  if read(work.original.text, []) is some(from) { now.story = upgrading.upgrade(work.story, from) }
+  now
+}
+
 fn read(sheet: Str, key_headings: [Text]) -> Table? {
   reader.read(sheet, key_headings: key_headings) catch _ { return none }
 }
@@ -88,18 +99,18 @@ fn read_revision(first: Table) -> Table? {
 fn rows_named(from: read Table?) -> List<Text> { proposals.rows_named(from else return [], @text) }
 
 fn change(make_change: fn(edit Work)) {
-  var work = copy @saved.value
+  var work = copy @current
   @history.change(edit work, it => make_change(edit it))
   @saved.set(work)
 }
 
 pub fn go_back() {
-  var work = copy @saved.value
+  var work = copy @current
   if @history.undo(edit work) { @saved.set(work) }
 }
 
 pub fn go_forward() {
-  var work = copy @saved.value
+  var work = copy @current
   if @history.redo(edit work) { @saved.set(work) }
 }
 

@@ -1,5 +1,5 @@
 // Sentences with "up to", "up from" and the like, as the editor meets them on the page.
-import test_tabs
+import test_tabs { open_tab }
 import ./pages { accept, cases, copied_story, link_story, paste_revision, verdicts }
 
 with test_tabs
@@ -38,4 +38,34 @@ test "a backlog of up to some figure is a ceiling" {
   expect verdicts(tab) == ["up to 412: Holds, loosely"]
   paste_revision(tab, cases(ashby: 413))
   expect verdicts(tab) == ["up to 412: Broken"]
+}
+
+// This is what the page saved when it read every "up to" as a ceiling.
+const earlier_work: Str = embed "earlier_work.json"
+
+fn open_earlier_work() -> test_tabs.BrowserTab {
+  tab = open_tab("/")
+  tab.store(:local, "work", earlier_work)
+  tab.reload()
+  tab
+}
+
+test "saved work keeps its text and links, and is judged by today's rules" {
+  tab = open_earlier_work()
+  text = "Cases in Ashby went up to 400. Elmton had 352, down from 520. Oakham faces a backlog of up to 91."
+  expect copied_story(tab) == text
+  paste_revision(tab, cases(ashby: 390, oakham: 80))
+  expect verdicts(tab) == ["400: Broken", "352: Holds", "520: Holds", "up to 91: Holds, loosely"]
+  accept(tab, "400", "390")
+  tab.reload()
+  expect copied_story(tab) == text.replace("400", "390")
+}
+
+test "a rounding that the editor chooses is still there after a reload" {
+  tab = link_story("Cases in Ashby rose up to 100.", cases(ashby: 400))
+  paste_revision(tab, cases(ashby: 390))
+  tab.click("rose up to 100: Broken")
+  tab.type("Rounding", "To the nearest 100")
+  tab.reload()
+  expect verdicts(tab) == ["rose up to 100: Holds"]
 }

@@ -67,7 +67,7 @@ pub fn usual_zeros(said: Wording) -> Size {
 }
 
 // A bare figure keeps two digits, and a hedged one may keep one, unless that's a 1.
-fn most_zeros(said: Wording) -> Size {
+pub fn most_zeros(said: Wording) -> Size {
   :quantity(Quantity { amount: :figure(written), hedge, .. }) = said else return 0
   zeros = written.trailing_zeros()
   count = written.reading(hedge, zeros).count.abs()
