@@ -1,13 +1,13 @@
 // Sentences with "up to", "up from" and the like, as the editor meets them on the page.
-import test_tabs { open_tab }
-import ./pages { accept, cases, copied_story, link_story, paste_revision, verdicts }
+import test_tabs { css, open_tab }
+import ./pages { accept, cases, copied_story, link_story, open_story, paste_revision, verdicts }
 
 with test_tabs
 
 test "a figure that was reached is broken by a smaller one" {
   tab = link_story("Cases in Ashby went up to 412.", cases())
   paste_revision(tab, cases(ashby: 405))
-  expect verdicts(tab) == ["412: Broken"]
+  expect verdicts(tab) == ["up: Holds", "412: Broken"]
   accept(tab, "412", "405")
   expect copied_story(tab) == "Cases in Ashby went up to 405."
 }
@@ -25,9 +25,9 @@ fn jobless(may: Str) -> Text { "Month,Jobless rate (%)\nApril 2026,4.1\nMay 2026
 test "a rate that was reached holds for whatever rounds to it" {
   tab = link_story("The jobless rate ticked up to 4.3 percent in May.", jobless("4.3"))
   paste_revision(tab, jobless(each("4.34", "4.25")))
-  expect verdicts(tab) == ["4.3 percent: Holds"]
+  expect verdicts(tab) == ["up: Holds", "4.3 percent: Holds"]
   paste_revision(tab, jobless("4.24"))
-  expect verdicts(tab) == ["4.3 percent: Broken"]
+  expect verdicts(tab) == ["up: Holds", "4.3 percent: Broken"]
   accept(tab, "4.3 percent", "4.2 percent")
   expect copied_story(tab) == "The jobless rate ticked up to 4.2 percent in May."
 }
@@ -38,6 +38,48 @@ test "a backlog of up to some figure is a ceiling" {
   expect verdicts(tab) == ["up to 412: Holds, loosely"]
   paste_revision(tab, cases(ashby: 413))
   expect verdicts(tab) == ["up to 412: Broken"]
+}
+
+test "went up to becomes went down to" {
+  tab = link_story("Cases in Ashby went up to 412.", cases())
+  paste_revision(tab, cases(ashby: 250))
+  expect verdicts(tab) == ["up: Broken", "412: Broken"]
+  accept(tab, "up", "down")
+  accept(tab, "412", "250")
+  expect copied_story(tab) == "Cases in Ashby went down to 250."
+}
+
+test "up from becomes down from" {
+  tab = link_story("Ashby had 412 cases, up from 300.", cases())
+  paste_revision(tab, cases(ashby: 250))
+  expect verdicts(tab) == ["412: Broken", "up: Broken", "300: Holds"]
+  accept(tab, "412", "250")
+  accept(tab, "up", "down")
+  expect copied_story(tab) == "Ashby had 250 cases, down from 300."
+  expect tab.texts(css(".panel h2")) == ["Every linked claim holds"]
+}
+
+test "up has no correction if the number didn't move" {
+  tab = link_story("Ashby had 412 cases, up from 300.", cases())
+  paste_revision(tab, cases(ashby: 300))
+  accept(tab, "412", "300")
+  expect verdicts(tab) == ["300: Holds", "up: Broken", "300: Holds"]
+  expect tab.has_text(css(".panel"), "It needs rewriting.") and tab.count(css(".offer")) == 0
+  tab.click("Back to the overview")
+  expect tab.texts(css(".wrong-sentences li")) == ["Ashby had 300 cases, up from 300."]
+}
+
+test "down is corrected along with the figures" {
+  tab = link_story("Cases in Elmton were down from 520 to 352.", cases())
+  paste_revision(tab, cases(elmton: 600))
+  tab.click("Accept 2 corrections")
+  expect copied_story(tab) == "Cases in Elmton were up from 520 to 600."
+}
+
+test "up stays unconfirmed if several changes fit" {
+  tab = open_story("Oakham had 91, up from 77. Ashby and Oakham were up from last year.", cases())
+  tab.click("Confirm 3 clear matches")
+  expect verdicts(tab) == ["91: Holds", "up: Holds", "77: Holds", "up: Choose a source"]
 }
 
 // This is what the page saved when it read every "up to" as a ceiling.
