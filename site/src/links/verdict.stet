@@ -28,9 +28,17 @@ pub fn judge(wording: Wording, link: Link, value: Value) -> Verdict {
     (result is :holds) == (said.place == real.place and said.is_tied == real.is_tied)
   }
 
-  // "Rose" holds only for a number that went up, and "fell" for one that went down.
+  // "Rose" and "up" hold only for a number that went up, and "fell" and "down" for one that went
+  // down. Otherwise they're broken.
   claim if wording is :trend(verb) and value is :change(from, to) {
     (result is :holds) == (to.compare(from) == if verb.direction == :up { 1 } else { -1 })
+      and result is :holds | :broken
+  }
+
+  // The same goes for a cell that has the change in it.
+  claim if wording is :trend(verb) and value is :amount(change) {
+    (result is :holds) == (change.sign() == if verb.direction == :up { 1 } else { -1 })
+      and result is :holds | :broken
   }
 
   match (wording, value) {

@@ -79,3 +79,52 @@ test "a ceiling holds for any number that isn't over it" (space: u8, ashby: u16)
   revised = 301 + ashby % 200
   expect last_claim("Ashby {words}.", revised).status.is_wrong == (revised > 400)
 }
+
+// What accepting all the corrections makes of a story.
+fn corrected(text: Str, original: Str, revised: Str) -> Story {
+  var story = linked(text, original)
+  for item in reviewed(story, original, revised) {
+    if item.is_routine() { story.accept(item.index, item.corrections[0]) }
+  }
+
+  story
+}
+
+const verbs: List<Text> = [
+  "go", "goes", "going", "gone", "went", "edge", "edges", "edged", "edging", "tick", "ticks",
+  "ticked", "ticking", "inch", "inches", "inched", "inching", "creep", "creeps", "crept", "creeped",
+  "creeping", "move", "moves", "moved", "moving",
+]
+
+// Ways to say truly that Ashby went from 300 cases to this many.
+fn accounts(ashby: Int, verb: Str, gap: Str) -> List<Text> {
+  (way, capital) = if ashby > 300 { ("up", "Up") } else { ("down", "Down") }
+  [
+    "Ashby had {ashby} cases, {way}{gap}from 300.",
+    "Ashby had {ashby} ({way}{gap}from last year).",
+    "Ashby's cases were {way}{gap}from 300 to {ashby}.",
+    "Ashby's cases {verb}{gap}{way}{gap}to {ashby}.",
+    "Ashby's cases {verb} {way} from 300.",
+    "Ashby's cases {if ashby > 300 { "rose" } else { "fell" }} to {ashby}.",
+    "Ashby had {ashby}. {capital}{gap}from 300, it is.",
+    "Ashby's cases {verb} {way} to {ashby}.".upper_ascii(),
+  ]
+}
+
+test "a corrected sentence says which way the number really went, or is still wrong" (
+  shape: u8,
+  verb: u8,
+  space: u8,
+  step: i8,
+) {
+  written = each(412, 188)
+  (word, gap) = (one_of(verbs, verb), one_of(spaces, space))
+  text = one_of(accounts(written, word, gap), shape)
+  revised = each(300 + Int(step), 300)
+  story = corrected(text, cases(written), cases(revised))
+  wrong = review.wrong_sentences(reviewed(story, cases(written), cases(revised)))
+  expect wrong.is_empty() == (revised != 300)
+  if revised != 300 {
+    expect story.text() == one_of(accounts(revised, word, gap), shape)
+  }
+}
