@@ -21,8 +21,8 @@ Undo works until the page is reloaded or another tab saves, and `?` lists the ke
 **A figure is judged at the precision in which it was written.** "$4.2 million" holds from 4,150,000 to just under 4,250,000, and "$4.20 million" over a tenth of that range. The arithmetic is exact, and a tie rounds away from zero.
 
 - Proved: a figure's step is one in its last digit, unless its last zeros are taken as rounding. A plain figure holds for just the values within half a step of it, and each hedge (*about*, *nearly*, *more than* and the others) for just its own range. Two different plain figures of one precision never both hold.
-- Proved: "rose 12%" is never passed for a change between two numbers that isn't a rise, nor "fell 12%" for one that isn't a fall. A rank holds only if its words give both the place and the tie that were worked out.
-- Only tested: reading the figure from the story's characters, reading the table, and working out the value that the figure is compared with. The .xlsx reader has been tested on workbooks made by hand, and not on any saved by Excel.
+- Proved: a linked "up" or "rose" holds if its number rose, and is broken otherwise, and the same goes for "down" or "fell" and a fall. "Rose 12%" is never passed for a change between two numbers that isn't a rise, nor "fell 12%" for one that isn't a fall, unless the figure is zero. A rank holds only if its words give both the place and the tie that were worked out.
+- Only tested: reading the figure from the story's characters, telling which "up to" is a ceiling and which "up" or "down" is a claim, reading the table, and working out the value that the figure is compared with. The .xlsx reader has been tested on workbooks made by hand, and not on any saved by Excel.
 
 **A number with several possible sources stays unconfirmed until the editor chooses one.**
 
@@ -48,9 +48,10 @@ Undo works until the page is reloaded or another tab saves, and `?` lists the ke
 | highest | First place alone. A tie is "joint-highest" |
 
 - "Up to" is a ceiling only straight after "by" or "of", as in "waits of up to 18 weeks". Anywhere else, the figure is proposed, judged and corrected as if those two words weren't there. So a real ceiling such as "can hold up to 500" is called broken for 480, and "rose up to 12%" is read as "rose 12%", a change and not a level.
+- "Up" or "down" is a claim of its own, like "rose" or "fell", straight before "from", or straight before "to" and straight after a form of go, edge, tick, inch, creep or move. If the number went the other way, its correction is the opposite word, and if the number didn't move, it's broken and has none. "Up 13 percent" and "down by 50" are single claims. The rule goes by the words alone, so it marks "stepped down from", and doesn't check the direction in "shot up to", "was down to" or "went up sharply to".
 - A link names its rows and columns, so a revision may reorder them. If one is missing, repeated or unreadable, the claim "can't be checked", and the page asks whether it was renamed.
 - A table's own total row is its total, and the page warns if a revision leaves that row stale. Sums and ranks skip blanks and rows named like "Total" or "Average". A summary row with another name, such as "England", is counted as an ordinary row.
-- Work that was saved when every "up to" was a ceiling opens with its text and links, and is judged by today's rule. The last zeros of such a figure become exact, unless the original table only matches them as rounding.
+- Work that was saved when every "up to" was a ceiling opens with its text and links, and is judged by today's rule. The last zeros of such a figure become exact, unless the original table only matches them as rounding. An "up" or a "down" that wasn't a claim then becomes one, and waits to be confirmed.
 - A sentence that you rewrite loses its links, and the others keep theirs.
 - A figure inside a quotation is never corrected in bulk.
 - In a table of over 100 rows, every cell is searched, but calculations only for the rows that the story names.

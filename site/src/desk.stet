@@ -19,7 +19,7 @@ data Work {
   original: Sheet = Sheet {},
   revised: Sheet = Sheet {},
   renames: List<Rename> = [],
-  // It's false in work that was saved while every "up to" was a ceiling.
+  // It's false in work that was saved before the rules for "up to" and "up from".
   is_upgraded: Bool = false,
 }
 

@@ -97,7 +97,15 @@ test "saved work keeps its text and links, and is judged by today's rules" {
   text = "Cases in Ashby went up to 400. Elmton had 352, down from 520. Oakham faces a backlog of up to 91."
   expect copied_story(tab) == text
   paste_revision(tab, cases(ashby: 390, oakham: 80))
-  expect verdicts(tab) == ["400: Broken", "352: Holds", "520: Holds", "up to 91: Holds, loosely"]
+  expect verdicts(tab) == [
+    "up: Proposed",
+    "400: Broken",
+    "352: Holds",
+    "down: Proposed",
+    "520: Holds",
+    "up to 91: Holds, loosely",
+  ]
+
   accept(tab, "400", "390")
   tab.reload()
   expect copied_story(tab) == text.replace("400", "390")

@@ -2,6 +2,7 @@
 import ../links/verdict { Link }
 import ../proposals/proposals
 import ../tables/table { Table }
+import ../words/finder
 import ../words/quantity
 import ../words/scanner { Scanner }
 import ../words/sentences { Span }
@@ -18,7 +19,20 @@ pub fn upgrade(earlier: Story, original: Table) -> Story {
     found.push(without_false_ceiling(earlier.claims[index], mention, text, original))
   }
 
-  Story(text, found)
+  for sentence in sentences.sentences(text) { add_directions(edit found, sentence, text) }
+  Story(text, found.sorted_by(entry => entry.0.start))
+}
+
+// An "up" or a "down" by itself used not to be a claim. It's left for the editor to confirm.
+fn add_directions(edit found: List<(Span, Claim)>, sentence: Span, text: Str) {
+  is_late = found.any(((span, it)) => sentence.has(span.start) and it.is_late)
+  for within in finder.find(sentence.of(text), finder.Hints {}) {
+    span = Span { start: sentence.start + within.start, end: sentence.start + within.end }
+    is_direction = wording.parse(span.of(text)) is some(:trend(word)) and word.role == :adverb
+    if is_direction and not found.any(((other, _)) => other.has(span.start)) {
+      found.push((span, Claim { is_late }))
+    }
+  }
 }
 
 // Every "up to" used to be a ceiling, and part of its figure's claim.

@@ -50,3 +50,17 @@ test "a corrected claim's first words lose their up to as well" {
   expect story.claims
     == [Claim { before: "It had up to ", words: "413", was: "412", decision: :dismissed }]
 }
+
+test "an up or a down that wasn't a claim becomes one, and is open" {
+  it = Claim { decision: linked("Ash", 0), is_late: true }
+  story = upgraded("It went [up to 5], down from [9]. It was up from then.", it: it)
+  expect story.claims.map(one => (one.words, one.decision is :open, one.is_late)) == [
+    ("up", true, true), ("5", false, true), ("down", true, true), ("9", false, true),
+    ("up", true, false),
+  ]
+}
+
+test "upgrading a story a second time adds no claim" {
+  story = upgraded("It went [up to 5], down from [9].")
+  expect upgrade(story, table_of(homes)).claims == story.claims
+}

@@ -21,6 +21,13 @@ const after_multiples: List<Text> = ["the", "its", "their", "that", "as", "what"
 const before_halves: List<Text> = ["first", "second", "last", "latter", "other"]
 const before_particles: List<Text> = ["make", "makes", "made", "making", "take", "takes", "took"]
 
+// After one of these, the "up" of "up to" says which way a number went.
+const verbs_of_motion: List<Text> = [
+  "go", "goes", "going", "gone", "went", "edge", "edges", "edged", "edging", "tick", "ticks",
+  "ticked", "ticking", "inch", "inches", "inched", "inching", "creep", "creeps", "crept", "creeped",
+  "creeping", "move", "moves", "moved", "moving",
+]
+
 // What the table can tell the finder. A number such as 1987 is a year unless it's in `numbers`, and
 // the 3 of "Ward 3" is a claim unless "ward 3" is in `labels`.
 pub data Hints { numbers: Set<Int> = Set(), labels: Set<Text> = Set() }
@@ -29,7 +36,8 @@ pub fn find(sentence: Str, hints: Hints) -> List<Span> {
   var found = List<Span>(), scanner = Scanner(sentence)
   while not scanner.is_done() {
     before = Scanner(sentence, at: scanner.at)
-    if can_start(before) and scanner.attempt(it => wording.read(edit it)) is some(said) {
+    is_start = can_start(before) or is_direction(before)
+    if is_start and scanner.attempt(it => wording.read(edit it)) is some(said) {
       if is_claim(said, before, scanner, hints) {
         found.push(Span { start: before.at, end: scanner.at })
       }
@@ -69,9 +77,17 @@ fn is_claim(said: Wording, before: Scanner, after: Scanner, hints: Hints) -> Boo
   match said {
     :quantity(amount) => is_quantity(amount, before, after, hints)
     :rank(place) => is_rank(place, before)
+    :trend(word) if word.role == :adverb => is_direction(before)
     // With a capital, "Rose" is likelier to be someone's name.
     :trend(_) => before.rest()[0] is 'a'..='z'
   }
+}
+
+// Whether an "up" or a "down" that's a claim by itself comes next.
+fn is_direction(before: Scanner) -> Bool {
+  var after = Scanner(before.text, at: before.at)
+  if not after.skip_any(["up", "down"]) or before.is_inside_word() { return false }
+  after.is_before(["from"]) or (after.is_before(["to"]) and before.is_after(verbs_of_motion))
 }
 
 fn is_quantity(said: Quantity, before: Scanner, after: Scanner, hints: Hints) -> Bool {

@@ -41,6 +41,17 @@ test "up to is only part of a figure where it's a ceiling" {
   expect found("It was open up to 3 March, and up to 2025.").is_empty()
 }
 
+test "up and down are claims before from, and before to after a verb of motion" {
+  expect found("Down from 9, it crept up to 12 in 2026–up from 3.")
+    == ["Down", "9", "up", "12", "up", "3"]
+
+  expect found("It went up 13 percent to 9, and down by 50 from 70.")
+    == ["up 13 percent", "9", "down by 50", "70"]
+
+  expect found("The runner-up from Ash had a setup from Elm, and went down the hill.").is_empty()
+  expect found("They add up to 855, are down to 3, and forgo up to 5.") == ["855", "3", "5"]
+}
+
 test "a number that looks like a year is a claim if the table has it" {
   expect found("There were 1987 cases in 2025.", hints: Hints { numbers: Set.of([1987]) })
     == ["1987"]

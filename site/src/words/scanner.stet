@@ -85,8 +85,7 @@ pub fn Scanner.is_before(self, choices: [Text]) -> Bool {
   ahead.skip_space() and ahead.skip_any(choices)
 }
 
-// Whether one of these words and then a space has just gone by. The end of a longer word doesn't
-// count, even after a hyphen.
+// Whether one of these words and then a space has just gone by.
 pub fn Scanner.is_after(self, choices: [Text]) -> Bool {
   var before = @text[..@at].trim_end()
   while spaces.first_where(space => before.ends_with(space)) is some(space) {
@@ -94,10 +93,15 @@ pub fn Scanner.is_after(self, choices: [Text]) -> Bool {
   }
 
   before.size < @at and choices.any(word => {
-    if not before.last_bytes(word.size).equals_no_case_ascii(word) { return false }
-    var earlier = before[..before.size - word.size]
-    earlier.next_back() is not some(last) or not (is_word_character(last) or last == '-')
+    before.last_bytes(word.size).equals_no_case_ascii(word)
+      and not Scanner(@text, at: before.size - word.size).is_inside_word()
   })
+}
+
+// Whether a word runs up to this place, as in "setup" or "runner-up".
+pub fn Scanner.is_inside_word(self) -> Bool {
+  var before = @text[..@at].trim_suffix("-")
+  before.next_back() is some(last) and is_word_character(last)
 }
 
 // The word before this place, in lower case, if only spaces come between.

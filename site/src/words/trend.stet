@@ -7,9 +7,9 @@ pub fn Direction.opposite(self) -> Direction {
   if self == :up { :down } else { :up }
 }
 
-// A `verb` is in the past tense, and can stand alone as a claim. A `lead` only counts before a
-// number, a `noun` before or after one, and a `comparison` after one.
-pub type Role = verb | lead | noun | comparison
+// A `verb` is in the past tense, and can stand alone as a claim, as an `adverb` can in "up from". A
+// `lead` only counts before a number, a `noun` before or after one, and a `comparison` after one.
+pub type Role = verb | adverb | lead | noun | comparison
 
 pub data Trend { word: Text, direction: Direction, role: Role, opposite: Text }
 
@@ -18,6 +18,7 @@ const all: List<Trend> = pairs(:verb, "rose/fell risen/fallen increased/decrease
   + pairs(:verb, "grown/shrunk climbed/dropped increased/declined")
   + pairs(:verb, "jumped/dropped surged/dropped soared/dropped spiked/dropped")
   + pairs(:verb, "increased/plunged increased/plummeted increased/slumped increased/dipped")
+  + pairs(:adverb, "up/down")
   + pairs(:lead, "up/down rising/falling rises/falls increasing/decreasing growing/shrinking")
   + pairs(:lead, "climbing/dropping raised/cut raised/reduced")
   + pairs(:noun, "rise/fall increase/decrease jump/drop increase/decline gain/loss")

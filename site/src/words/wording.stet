@@ -9,7 +9,7 @@ pub type Wording = quantity(Quantity) | rank(Rank) | trend(Trend)
 pub fn read(edit scanner: Scanner) -> Wording? {
   if scanner.attempt(it => rank.read(edit it)) is some(found) { return :rank(found) }
   if scanner.attempt(it => quantity.read(edit it)) is some(found) { return :quantity(found) }
-  :trend(try trend.read(edit scanner, [:verb]))
+  :trend(try trend.read(edit scanner, [:verb, :adverb]))
 }
 
 // Reads a text that's one claim and nothing more.
