@@ -113,6 +113,20 @@ test "accepting several corrections leaves a quotation alone" {
   expect tab.has_text(css(".panel"), "This is inside a quotation.")
 }
 
+test "a quotation in straight single marks is left alone too, and an apostrophe isn't one" {
+  quotation = "'It's clear that Ashby had 412 cases,' she said."
+  tab = pages.link_story(
+    "{quotation} The towns' leaders say Elmton had 352. Oakham's count was 91.",
+    pages.cases(),
+  )
+  paste_revision(tab, pages.cases(ashby: 405, elmton: 360, oakham: 95))
+  tab.click("Accept 2 corrections")
+  expect pages.copied_story(tab)
+    == "{quotation} The towns' leaders say Elmton had 360. Oakham's count was 95."
+  tab.click("412: Broken")
+  expect tab.has_text(css(".panel"), "This is inside a quotation.")
+}
+
 test "a correction fits its place in the sentence" {
   tab = open_story(
     "12 schools shut in Ash. Elm has half the pupils.",
