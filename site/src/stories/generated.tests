@@ -1,6 +1,7 @@
 // Stories that are put together from parts, so that what's true of them is known without reading
 // them. Each goes through the finder, the search and the review, as it does on the page.
 import ../links/fixtures { table_of }
+import ../links/verdict { Link }
 import ../proposals/proposals { Search }
 import ./editing
 import ./review { Item }
@@ -80,14 +81,10 @@ test "a ceiling holds for any number that isn't over it" (space: u8, ashby: u16)
   expect last_claim("Ashby {words}.", revised).status.is_wrong == (revised > 400)
 }
 
-// What accepting all the corrections makes of a story.
-fn corrected(text: Str, original: Str, revised: Str) -> Story {
-  var story = linked(text, original)
+fn accept_all(edit story: Story, original: Str, revised: Str) {
   for item in reviewed(story, original, revised) {
     if item.is_routine() { story.accept(item.index, item.corrections[0]) }
   }
-
-  story
 }
 
 const verbs: List<Text> = [
@@ -121,10 +118,63 @@ test "a corrected sentence says which way the number really went, or is still wr
   (word, gap) = (one_of(verbs, verb), one_of(spaces, space))
   text = one_of(accounts(written, word, gap), shape)
   revised = each(300 + Int(step), 300)
-  story = corrected(text, cases(written), cases(revised))
+  var story = linked(text, cases(written))
+  accept_all(edit story, cases(written), cases(revised))
   wrong = review.wrong_sentences(reviewed(story, cases(written), cases(revised)))
   expect wrong.is_empty() == (revised != 300)
   if revised != 300 {
     expect story.text() == one_of(accounts(revised, word, gap), shape)
   }
+}
+
+table Marks    | open: Str | close: Str | apostrophe: Str {
+  single       | "'"       | "'"        | "'"
+  double       | "\""      | "\""       | "'"
+  curly_single | "‘"       | "’"        | "’"
+  curly_double | "“"       | "”"        | "’"
+  half_curled  | "‘"       | "'"        | "'"
+}
+
+// A "#" is a figure, and a "^" is an apostrophe.
+const remarks: List<Text> = [
+  "Ashby had # cases", "# were in Ashby", "It^s clear that Ashby had #", "The towns^ worst was #",
+  "Ashby^s # is the towns^ worst", "The U.S.^s worst is #", "It^s bad. Ashby had # there",
+]
+
+// The remark goes in place of each "~", between the marks "<" and ">". An "=" is a figure that's
+// outside them.
+const frames: List<Text> = [
+  "<~,> she said of =.", "She said of =: <~.>", "She said:<~!> So = it is.", "<~>, she said of =.",
+  "It was = (<~?>), she said.", "<…~—> she said of =.", "<~ now> and = aren^t the towns^ view.",
+  "<~,> she said of =, <and ~.>", "<~.\n<~,> she said of =.", "<~.\n~,> she said of =.",
+  "The towns^ leaders say it^s =.", "The U.S.^s = isn^t Ashby^s.",
+]
+
+data Passage { marks: Marks, frame: u8, remark: u8, ends_paragraph: Bool }
+
+fn Passage.text(self, outside: Int) -> Text {
+  words = one_of(frames, @frame)
+    .replace("~", one_of(remarks, @remark))
+    .replace("<", @marks.open)
+    .replace(">", @marks.close)
+    .replace("^", @marks.apostrophe)
+    .replace("#", "412")
+    .replace("=", "{outside}")
+
+  "{words}{if @ends_paragraph { "\n\n" } else { " " }}"
+}
+
+test "accepting all the corrections changes every figure outside a quotation, and none inside" (
+  passages: List<Passage>,
+) {
+  few = passages[..min(passages.size, 4)]
+  original = cases(412)
+  var story = editing.rewrite(Story(), few.map(it => it.text(412)).join(""), table_of(original))
+  for index in 0..story.claims.size {
+    if story.claims[index].words != "412" { continue }
+    story.decide(index, :confirmed(Link { source: :amount(:cell("Ashby", "Cases 2026")) }))
+  }
+
+  accept_all(edit story, original, cases(405))
+  expect story.text() == few.map(it => it.text(405)).join("")
 }
