@@ -33,7 +33,7 @@ Undo works until the page is reloaded or another tab saves, and `?` lists the ke
 
 - Proved: cutting a story into claims loses no character. Accepting replaces the one claim's characters, and leaves the text before and after them, the other claims and its own link as they were. Confirming or dismissing a claim never changes the text.
 - Checked on every call: a correction is only offered if its characters, read afresh, hold for the table.
-- Only tested: that there is a correction to offer, that it's in the story's style, and what's shown, saved and copied.
+- Only tested: that there is a correction to offer, that it's in the story's style, that quotations are found and left out of bulk corrections, and what's shown, saved and copied.
 
 ## What it decides where the brief is silent
 
@@ -53,7 +53,8 @@ Undo works until the page is reloaded or another tab saves, and `?` lists the ke
 - A table's own total row is its total, and the page warns if a revision leaves that row stale. Sums and ranks skip blanks and rows named like "Total" or "Average". A summary row with another name, such as "England", is counted as an ordinary row.
 - Work that was saved when every "up to" was a ceiling opens with its text and links, and is judged by today's rule. The last zeros of such a figure become exact, unless the original table only matches them as rounding. An "up" or a "down" that wasn't a claim then becomes one, and waits to be confirmed.
 - A sentence that you rewrite loses its links, and the others keep theirs.
-- A figure inside a quotation is never corrected in bulk.
+- A claim inside a quotation gets a warning, and is never corrected in bulk. The marks may be single or double, and straight or curly. An apostrophe inside a word ("it's") neither opens nor closes a quotation, and one at the end of a word ("the towns' leaders") doesn't open one.
+- If the marks leave doubt, the longer quotation is taken, so a figure just outside one may get the warning too. A quotation runs past a word's last apostrophe if a closing mark comes before the next quotation opens, and one that's never closed, as after "the '90s", runs to the end of its paragraph. Speech with no opening mark isn't seen as a quotation.
 - In a table of over 100 rows, every cell is searched, but calculations only for the rows that the story names.
 - It reads English. Words that it doesn't mark, such as "a majority" or "hundreds", aren't checked, and nor is the grammar round a correction.
 

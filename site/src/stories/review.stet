@@ -5,6 +5,7 @@ import ../links/verdict { Link }
 import ../proposals/context { Context }
 import ../proposals/proposals { Proposal, Search }
 import ../tables/table { Table }
+import ../words/quotations
 import ../words/scanner { Scanner }
 import ../words/sentences { Span }
 import ../words/style { Style }
@@ -124,6 +125,7 @@ pub fn Item.needs_attention(self) -> Bool { @status.is_open or @status.is_wrong 
 // Judges each claim against the latest table.
 pub fn review(of: Story, all: [Mention], proposed: [List<Proposal>], latest: Table) -> List<Item> {
   text = of.text()
+  quoted = quotations.find(text)
   style = Style.of(of.claims.filter_map(it => wording.parse(it.was else it.words)))
   List.filled_by(of.claims.size, index => {
     it = of.claims[index]
@@ -144,7 +146,7 @@ pub fn review(of: Story, all: [Mention], proposed: [List<Proposal>], latest: Tab
       link,
       proposals: proposed[index],
       corrections: offers,
-      is_quoted: sentences.is_in_quotation(text[all[index].paragraph.start..all[index].span.start]),
+      is_quoted: quoted.any(quotation => quotation.has(all[index].span.start)),
     }
   })
 }

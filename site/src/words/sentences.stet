@@ -69,15 +69,6 @@ fn is_abbreviation(text: Str, end: Int) -> Bool {
   not is_unit and (word.size == 1 or abbreviations.has(word))
 }
 
-// Whether a quotation is open at the end of this much of a paragraph.
-pub fn is_in_quotation(lead: Str) -> Bool {
-  has_open_single = lead.cut_last_text("‘").1 is some(rest) and not rest.contains("’ ")
-  lead.count("“") > lead.count("”") or lead.count("\"") % 2 == 1 or has_open_single
-}
-
-expect ["He said “about ", "\"Yes,\" he said, \"", "‘It’s "].all(lead => is_in_quotation(lead))
-expect not ["“Yes,” he said of ", "‘Yes,’ said the city’s "].any(lead => is_in_quotation(lead))
-
 fn split(text: Str) -> List<Text> { sentences(text).map(span => "{span.of(text)}") }
 
 expect split("Rents rise\n\nIt was 4.5%. Dr. Ng of the U.S. Army said “no.” 12 left at £3m. Why?\n")
