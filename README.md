@@ -44,7 +44,7 @@ Undo works until the page is reloaded or another tab saves, and `?` lists the ke
 | half; about half; nearly half | 47.5% to 52.5%; 45% to 55%; 45% up to 50% |
 | a quarter; one in five | 22.5% to 27.5%; 18% to 22% |
 | doubled; nearly doubled | 1.9 to 2.1 times; 1.75 up to 2 |
-| more than, at least, under, at most; "by" or "of" and then up to | Any value on that side. One that's a step or more away "holds loosely", and is offered closer words |
+| more than, at least, under, at most; by up to, of up to | Any value on that side. One that's a step or more away "holds loosely", and is offered closer words |
 | highest | First place alone. A tie is "joint-highest" |
 
 - "Up to" is a ceiling only straight after "by" or "of", as in "waits of up to 18 weeks". Anywhere else, the figure is proposed, judged and corrected as if those two words weren't there. So a real ceiling such as "can hold up to 500" is called broken for 480, and "rose up to 12%" is read as "rose 12%", a change and not a level.
@@ -54,7 +54,7 @@ Undo works until the page is reloaded or another tab saves, and `?` lists the ke
 - Work that was saved when every "up to" was a ceiling opens with its text and links, and is judged by today's rule. The last zeros of such a figure become exact, unless the original table only matches them as rounding. An "up" or a "down" that wasn't a claim then becomes one, and waits to be confirmed.
 - A sentence that you rewrite loses its links, and the others keep theirs.
 - A claim inside a quotation gets a warning, and is never corrected in bulk. The marks may be single or double, and straight or curly. An apostrophe inside a word ("it's") neither opens nor closes a quotation, and one at the end of a word ("the towns' leaders") doesn't open one.
-- If the marks leave doubt, the longer quotation is taken, so a figure just outside one may get the warning too. A quotation runs past a word's last apostrophe if a closing mark comes before the next quotation opens, and one that's never closed, as after "the '90s", runs to the end of its paragraph. Speech with no opening mark isn't seen as a quotation.
+- If the marks leave doubt, the longer quotation is taken, so a figure just outside one may get the warning too. A quotation runs past the apostrophe of "the towns'" if a closing mark comes before the next quotation opens. One that's never closed runs to the end of its paragraph, and the mark in "the '90s" counts as opening one. Speech with no opening mark isn't seen as a quotation.
 - In a table of over 100 rows, every cell is searched, but calculations only for the rows that the story names.
 - It reads English. Words that it doesn't mark, such as "a majority" or "hundreds", aren't checked, and nor is the grammar round a correction.
 
@@ -65,10 +65,10 @@ In site/src, desk.stet and selection.stet have the state, and views/ draws it. T
 | | |
 |-|-|
 | numbers/ | Exact fractions, and when a written number is true of a value |
-| words/ | Finding, reading and writing figures and phrases |
+| words/ | Finding, reading and writing figures and phrases, and finding quotations |
 | tables/, workbooks/ | Reading tables |
 | links/ | Sources, verdicts and corrections |
 | proposals/ | The search for sources |
-| stories/ | A story's claims, and where each stands |
+| stories/ | A story's claims, where each stands, and upgrading one that was saved earlier |
 
 It uses Stet's look, data_table, panes, uploads, undo, dialog, toasts, tooltips, shortcuts and icons. It leaves diff_view, since each struck-out claim has to be a control with its own verdict, and combobox, since a plain select already picks a row by typing. The table doesn't sort, because data_table can't sort columns that are made as the page runs.
