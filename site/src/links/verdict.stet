@@ -1,5 +1,5 @@
 // Whether a claim's words are true of its source.
-import ../numbers/ratio { Ratio }
+import ../numbers/ratio { Exact, Ratio }
 import ../tables/table { Table }
 import ../words/figure { Unit }
 import ../words/quantity { Quantity }
@@ -18,6 +18,9 @@ pub data Link {
 pub type Verdict = holds | loose | broken | unknown(Problem)
 
 pub fn judge_in(in_table: Table, wording: Wording, link: Link) -> Verdict {
+  claim if link.source.value(in_table) returns value { result == judge(wording, link, value) }
+  claim if link.source.value(in_table) fails problem { result == :unknown(problem) }
+
   value = link.source.value(in_table) catch problem { return :unknown(problem) }
   judge(wording, link, value)
 }
@@ -39,6 +42,26 @@ pub fn judge(wording: Wording, link: Link, value: Value) -> Verdict {
   claim if wording is :trend(verb) and value is :amount(change) {
     (result is :holds) == (change.sign() == if verb.direction == :up { 1 } else { -1 })
       and result is :holds | :broken
+  }
+
+  // A figure is judged by its reading, whether it gives a cell, a total, a share or a change.
+  claim if wording is :quantity(said) and measure(said, link, value) returns size {
+    reading = said.reading(link.rounded_zeros)
+    is_wrong_way = is_movement(said, link, value) and reading.count != 0 and size.sign() <= 0
+    (result is :holds) == (reading.fits(size) and not is_wrong_way)
+      and (result is :broken) == (not reading.holds(size) or is_wrong_way)
+      and result is not :unknown(_)
+  }
+
+  // Words that have nothing to be compared with are never passed.
+  claim match wording {
+    :quantity(said) => (result is :unknown(_)) == (size_in(value, said.unit()) is none)
+    :rank(_) => if value is :standing(_) {
+      result is :holds | :broken
+    } else {
+      result is :unknown(_)
+    }
+    :trend(_) => (result is :unknown(_)) == (value is :share(_, _) | :standing(_))
   }
 
   match (wording, value) {
@@ -74,6 +97,11 @@ fn judge_quantity(said: Quantity, link: Link, value: Value) -> Verdict {
 
 // Whether the words give the size of a move one way, so that they can't take a minus sign.
 pub fn is_movement(said: Quantity, link: Link, value: Value) -> Bool {
+  claim if said.direction() is not none or link.is_reversed { result }
+  claim if said.direction() is none and not link.is_reversed and value is not :change(_, _) {
+    not result
+  }
+
   is_signed = said.amount is :figure(written) and not written.sign.is_empty()
   is_change = value is :change(_, _) and said.unit() != :times and not is_signed
   said.direction() is not none or link.is_reversed or is_change
@@ -81,6 +109,12 @@ pub fn is_movement(said: Quantity, link: Link, value: Value) -> Bool {
 
 // The number that the words ought to give. It's negative if they have the direction wrong.
 pub fn measure(said: Quantity, link: Link, value: Value) -> Ratio fails Problem {
+  spec way = if link.is_reversed != (said.direction() == :down) { -1 } else { 1 }
+  claim match size_in(value, said.unit()) {
+    some(size) => succeeds and result.equals(size.times(way))
+    none => fails
+  }
+
   claim if succeeds
       and value is :change(from, to)
       and said.unit() != :times
@@ -92,18 +126,61 @@ pub fn measure(said: Quantity, link: Link, value: Value) -> Ratio fails Problem 
   if link.is_reversed != (said.direction() == :down) { size.negated() } else { size }
 }
 
+// What a value comes to in a unit. There's no share of zero or less, nor any growth from it.
+spec fn size_in(value: Value, unit: Unit) -> Exact? {
+  match value {
+    :amount(number) => number.exact()
+    :share(part, whole) => {
+      if whole.exact().top <= 0 { return none }
+      part.exact().over(whole.exact()).times(if unit == :percent { 100 } else { 1 })
+    }
+    :change(from, to) => {
+      rise = to.exact().minus(from.exact())
+      if unit is :plain | :points { return rise }
+      if from.exact().top <= 0 { return none }
+      if unit == :times {
+        to.exact().over(from.exact())
+      } else {
+        rise.over(from.exact()).times(100)
+      }
+    }
+    :standing(_) => none
+  }
+}
+
 pub fn in_unit(value: Value, unit: Unit) -> Ratio fails Problem {
+  claim match size_in(value, unit) {
+    some(size) => succeeds and result.equals(size)
+    none => fails
+  }
+
+  claim if succeeds and value is :change(from, to) and unit != :times {
+    result.sign() == to.compare(from)
+  }
+
   size: Ratio? = match (value, unit) {
     (:amount(number), _) => some(copy number)
-    (:share(part, whole), :percent) => part.times(100).over(whole)
+    (:share(part, whole), :percent) => percent_of(part, whole)
     (:share(part, whole), _) => part.over(whole)
-    (:change(from, to), :percent) => to.minus(from).times(100).over(from)
+    (:change(from, to), :percent) => percent_of(to.minus(from), from)
     (:change(from, to), :times) => to.over(from)
     (:change(from, to), _) => some(to.minus(from))
     (:standing(_), _) => fail Problem.wrong_kind
   }
 
   size else fail Problem.no_base
+}
+
+fn percent_of(part: Ratio, whole: Ratio) -> Ratio? {
+  claim (result is none) == (whole.exact().top <= 0)
+  claim if result is some(percent) { percent.sign() == part.sign() }
+  claim every same: Exact {
+    if result is some(percent) and part.equals(same) {
+      percent.equals(same.over(whole.exact()).times(100))
+    }
+  }
+
+  part.times(100).over(whole)
 }
 
 // However it's hedged or rounded, "rose 12%" is never passed for a number that didn't rise, nor
@@ -115,4 +192,24 @@ pub proof fn direction_matters(said: Quantity, link: Link, from: Ratio, to: Rati
   spec is_passed = judge(:quantity(said), link, :change(from, to)) is :holds | :loose
   claim if is_passed and said.direction() == :up { to.compare(from) > 0 }
   claim if is_passed and said.direction() == :down { to.compare(from) < 0 }
+}
+
+// A plain percentage is never passed for a share that's more than half a step from it, nor called
+// broken for one that's nearer.
+pub proof fn a_share_is_held_to_its_last_digit(
+  said: Quantity,
+  link: Link,
+  part: Ratio,
+  whole: Ratio,
+) {
+  require said.unit() == :percent and said.hedge == :plain and said.direction() is none
+  require not link.is_reversed and whole.sign() > 0
+
+  spec percent = part.exact().times(100).over(whole.exact())
+  claim if judge(:quantity(said), link, :share(part, whole)) returns found
+      and said.reading(link.rounded_zeros) returns reading {
+    steps_off = percent.over(reading.step.exact()).minus(Exact { top: reading.count })
+    (if 2 * steps_off.top.abs() > steps_off.bottom { found is :broken })
+      and (if 2 * steps_off.top.abs() < steps_off.bottom { found is :holds })
+  }
 }

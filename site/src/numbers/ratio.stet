@@ -5,6 +5,29 @@ import big { Integer, power }
 pub type Ratio { pub readonly top: Integer, pub readonly bottom: Integer }
   claim @bottom.value() > 0
 
+// A fraction as a claim works it out, by the schoolbook's rules and with none of the code below.
+pub spec data Exact { top: Int, bottom: Int = 1 }
+
+pub spec fn Ratio.exact(self) -> Exact { Exact { top: @top.value(), bottom: @bottom.value() } }
+
+pub spec fn Ratio.equals(self, wanted: Exact) -> Bool {
+  wanted.bottom > 0 and @top.value() * wanted.bottom == wanted.top * @bottom.value()
+}
+
+pub spec fn Exact.plus(self, other: Exact) -> Exact {
+  Exact { top: @top * other.bottom + other.top * @bottom, bottom: @bottom * other.bottom }
+}
+
+pub spec fn Exact.minus(self, other: Exact) -> Exact { @plus(other.times(-1)) }
+
+pub spec fn Exact.times(self, factor: Int) -> Exact {
+  Exact { top: @top * factor, bottom: @bottom }
+}
+
+pub spec fn Exact.over(self, base: Exact) -> Exact {
+  Exact { top: @top * base.bottom, bottom: @bottom * base.top }
+}
+
 pub fn Ratio.whole(number: Int) -> Ratio {
   claim result.top.value() == number and result.bottom.value() == 1
 
@@ -62,6 +85,7 @@ pub fn Ratio.plus(self, other: Ratio) -> Ratio {
 }
 
 pub fn Ratio.minus(self, other: Ratio) -> Ratio {
+  claim result.equals(@exact().minus(other.exact()))
   claim result.sign() == @compare(other)
 
   @plus(other.negated())

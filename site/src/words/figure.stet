@@ -63,6 +63,9 @@ pub fn Figure.reading(self, hedge: Hedge, rounded_zeros: Size) -> Reading {
     result.count == @digits and result.step.top.value() == power(10, @scale)
   }
 
+  // No more zeros are taken as rounding than were said to be.
+  claim result.step.top.value() <= power(10, @scale + rounded_zeros)
+
   claim result.hedge == hedge and result.step.bottom.value() == power(10, @places)
 
   // Rounding never changes the number that was written.

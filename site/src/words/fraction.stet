@@ -1,6 +1,6 @@
 // Parts of a whole in words: "half", "two-thirds", "one in five".
 import ../numbers/precision { Hedge, Reading }
-import ../numbers/ratio { Ratio }
+import ../numbers/ratio { Exact, Ratio }
 import ./figure
 import ./scanner { Scanner }
 import ./spelling
@@ -27,6 +27,11 @@ pub const half = Fraction { top: 1, bottom: 2, form: :named("-", false) }
 // A fraction has no last digit, so its step is a fifth of its smallest part: "about a quarter" is
 // 22.5% to 27.5%. A bare "half" is held tighter, since 54% is plainly a majority.
 pub fn Fraction.reading(self, hedge: Hedge) -> Reading {
+  // It stands for its own percentage, and its step is at most a fifth of one part.
+  claim result.hedge == hedge
+  claim result.step.equals(Exact { top: 100 * @top, bottom: @bottom * result.count })
+  claim result.count >= 5 * @top
+
   steps_in_part = if @bottom == 2 and hedge == :plain { 10 } else { 5 }
   Reading { hedge, count: @top * steps_in_part, step: Ratio(100, @bottom * steps_in_part) }
 }

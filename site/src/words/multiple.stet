@@ -30,6 +30,10 @@ fn fold(times: Int) -> Multiple {
 // Nobody would call a rise of 50% "doubled", so these are held tighter than a whole number is:
 // "doubled" is 1.9 to 2.1 times, and "roughly doubled" is 1.75 to 2.25.
 pub fn Multiple.reading(self, hedge: Hedge) -> Reading {
+  // It stands for its own number of times.
+  claim result.hedge == hedge
+  claim result.count * result.step.top.value() == @times * result.step.bottom.value()
+
   steps_in_one = if hedge.is_bound() { 1 } else if hedge == :plain { 5 } else { 2 }
   Reading { hedge, count: @times * steps_in_one, step: Ratio(1, steps_in_one) }
 }

@@ -53,6 +53,9 @@ pub fn Quantity.direction(self) -> Direction? {
 }
 
 pub fn Quantity.reading(self, rounded_zeros: Size) -> Reading {
+  claim result.hedge == @hedge
+  claim if @amount is :figure(written) { result == written.reading(@hedge, rounded_zeros) }
+
   match @amount {
     :figure(written) => written.reading(@hedge, rounded_zeros)
     :fraction(part) => part.reading(@hedge)
