@@ -1,7 +1,7 @@
 // The cells and calculations that can be behind a claim. They name their rows and columns, so one
 // source can be worked out in the original table and in each revision.
-import ../numbers/ratio { Ratio }
-import ../tables/table { Axis, Table }
+import ../numbers/ratio { Exact, Ratio, exact_sum }
+import ../tables/table { Axis, Table, has_words, numbers_in }
 import ../words/rank { End }
 import ../words/trend { Direction }
 
@@ -46,7 +46,68 @@ pub type Problem =
   | did_not_move(row: Text, direction: Direction)
   | wrong_kind
 
+// The number where a row meets the column of this name.
+spec fn number_in(in_table: Table, row: Int, column: Str) -> Ratio? {
+  cell = try (try in_table.rows.get(row)).cells.get(try in_table.position(:column, column))
+  if cell.entry is :number(value) { value } else { none }
+}
+
+// The numbers that a column's sum is made of. One typo leaves it with none.
+spec fn addends(in_table: Table, column: Str) -> [Ratio] {
+  at = in_table.position(:column, column) else return []
+  if has_words(in_table.rows, at) { [] } else { numbers_in(in_table.rows, at) }
+}
+
+spec fn Term.exact(self, in_table: Table) -> Exact? {
+  match self {
+    :cell(row, column) =>
+      (try number_in(in_table, try in_table.position(:row, row), column)).exact()
+    :total(column) => {
+      if in_table.total_row is some(row) { return (try number_in(in_table, row, column)).exact() }
+      all = addends(in_table, column)
+      if all.size == 0 { none } else { exact_sum(all) }
+    }
+    :average(column) => {
+      all = addends(in_table, column)
+      if all.size == 0 { none } else { exact_sum(all).over(Exact { top: all.size }) }
+    }
+    :across(row, columns) => sum_across(in_table, row, columns)
+  }
+}
+
+spec fn sum_across(in_table: Table, row: Str, columns: [Text]) -> Exact? {
+  claim every column in columns {
+    result is none
+      or (in_table.position(:row, row) is some(at) and number_in(in_table, at, column) is not none)
+  }
+
+  last = columns.last() else return Exact { top: 0 }
+  number = try number_in(in_table, try in_table.position(:row, row), last)
+  (try sum_across(in_table, row, columns[..columns.size - 1])).plus(number.exact())
+}
+
+spec fn Term.comes_to(self, number: Ratio, in_table: Table) -> Bool {
+  @exact(in_table) is some(wanted) and number.equals(wanted)
+}
+
 pub fn Source.value(self, in_table: Table) -> Value fails Problem {
+  // Each number is its own term's, so a part is never taken for the whole, nor a start for an end.
+  claim if succeeds {
+    match self {
+      :amount(term) => result is :amount(number) and term.comes_to(number, in_table)
+      :proportion(term) => result is :amount(number)
+        and term.exact(in_table) is some(wanted)
+        and number.equals(wanted.times(100))
+      :share(part, whole) => result is :share(top, bottom)
+        and part.comes_to(top, in_table)
+        and whole.comes_to(bottom, in_table)
+      :change(from, to) => result is :change(start, end)
+        and from.comes_to(start, in_table)
+        and to.comes_to(end, in_table)
+      else => true
+    }
+  }
+
   match self {
     :amount(term) => :amount(term.value(in_table))
     :proportion(term) => :amount(term.value(in_table).times(100))
@@ -59,6 +120,8 @@ pub fn Source.value(self, in_table: Table) -> Value fails Problem {
 }
 
 pub fn Term.value(self, in_table: Table) -> Ratio fails Problem {
+  claim if succeeds { @comes_to(result, in_table) } else { @exact(in_table) is none }
+
   match self {
     :cell(row, column) => number_at(in_table, find(in_table, :row, row), column)
     :total(column) => match in_table.total_row {
@@ -71,7 +134,9 @@ pub fn Term.value(self, in_table: Table) -> Ratio fails Problem {
     }
     :across(row, columns) => {
       var sum = Ratio.whole(0)
-      for column in columns {
+      for at, column in columns {
+        invariant sum_across(in_table, row, columns[..at]) is some(wanted) and sum.equals(wanted)
+
         sum = sum.plus(number_at(in_table, find(in_table, :row, row), column))
       }
 
@@ -81,17 +146,24 @@ pub fn Term.value(self, in_table: Table) -> Ratio fails Problem {
 }
 
 fn find(in_table: Table, axis: Axis, name: Str) -> Int fails Problem {
+  claim in_table.position(axis, name) == if succeeds { some(result) } else { none }
+
   in_table.find(axis, name) catch unfound {
     fail if unfound is :missing(_, _) { Problem.missing(axis, name) } else { :repeated(axis, name) }
   }
 }
 
 fn number_at(in_table: Table, row: Int, column: Str) -> Ratio fails Problem {
+  claim number_in(in_table, row, column) == if succeeds { some(result) } else { none }
+
   in_table.rows[row].cells[find(in_table, :column, column)].number()
     else fail Problem.no_number(in_table.rows[row].name, column)
 }
 
 fn sum_of(in_table: Table, name: Str) -> Ratio fails Problem {
+  claim succeeds == (addends(in_table, name).size > 0)
+  claim if succeeds { result.equals(exact_sum(addends(in_table, name))) }
+
   column = in_table.columns[find(in_table, :column, name)]
   if column.count == 0 { fail Problem.cannot_add(name) }
   column.sum else fail Problem.cannot_add(name)

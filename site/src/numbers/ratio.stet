@@ -28,6 +28,26 @@ pub spec fn Exact.over(self, base: Exact) -> Exact {
   Exact { top: @top * base.bottom, bottom: @bottom * base.top }
 }
 
+pub spec fn exact_sum(values: [Ratio]) -> Exact {
+  claim result.bottom > 0
+
+  last = values.last() else return Exact { top: 0 }
+  exact_sum(values[..values.size - 1]).plus(last.exact())
+}
+
+pub fn sum(values: [Ratio]) -> Ratio {
+  claim result.equals(exact_sum(values))
+
+  var total = Ratio.whole(0)
+  for at, value in values {
+    invariant total.equals(exact_sum(values[..at]))
+
+    total = total.plus(value)
+  }
+
+  total
+}
+
 pub fn Ratio.whole(number: Int) -> Ratio {
   claim result.top.value() == number and result.bottom.value() == 1
 
@@ -72,6 +92,9 @@ pub fn Ratio.plus(self, other: Ratio) -> Ratio {
   claim result.top.value() * @bottom.value() * other.bottom.value()
     == (@top.value() * other.bottom.value() + other.top.value() * @bottom.value())
       * result.bottom.value()
+  claim every same: Exact {
+    if @equals(same) { result.equals(same.plus(other.exact())) }
+  }
 
   // A column's cells share a denominator, which this keeps from growing as they're added up.
   if @bottom.compare(other.bottom) == 0 {

@@ -121,7 +121,6 @@ fn add_column(edit rows: [Row], name: Str, texts: [Text], contents: [Content]) -
   figures = contents.filter_map(content => if content is :number(written) { written } else { none })
   places = figures.map(written => written.places).max() else 0
   heading_scale = names.scale(name)
-  var sum: Ratio? = Ratio.whole(0), count = 0
   for at, content in contents {
     entry: table.Entry = match content {
       :number(written) => {
@@ -130,11 +129,6 @@ fn add_column(edit rows: [Row], name: Str, texts: [Text], contents: [Content]) -
       }
       :blank => :blank
       :words => :words
-    }
-
-    if not rows[at].is_summary {
-      if entry is :words { sum = none }
-      if entry is :number(value) { (sum, count) = (sum?.plus(value), count + 1) }
     }
 
     rows[at].cells.push(Cell { text: texts[at], entry })
@@ -148,8 +142,6 @@ fn add_column(edit rows: [Row], name: Str, texts: [Text], contents: [Content]) -
     is_percent,
     can_add: not is_percent and not names.says_rate(name) and not has_rate_for_total(rows),
     currency: names.currency(name) else figures.first()?.currency else "",
-    sum,
-    count,
   }
 }
 

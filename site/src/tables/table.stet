@@ -1,6 +1,6 @@
 // A table whose rows and columns are known by name, so that a link still finds its cells when a
 // revision has put them in another order.
-import ../numbers/ratio { Ratio }
+import ../numbers/ratio { Ratio, exact_sum }
 import ./names
 
 pub type Entry = number(Ratio) | blank | words
@@ -20,10 +20,51 @@ pub data Column {
   // Counts and sums of money can be added up, and rates can't.
   can_add: Bool,
   currency: Text,
-  // This adds up the rows that aren't summaries. It's none if one of them has words for a number.
-  sum: Ratio?,
-  // This is how many of those rows have a number.
-  count: Int,
+  // The table works out these two, from the rows that aren't summaries. The sum is none if one of
+  // them has words for a number, and the count is how many have a number.
+  sum: Ratio? = none,
+  count: Int = 0,
+}
+
+// The numbers in a column, apart from its summaries.
+pub spec fn numbers_in(rows: [Row], column: Int) -> [Ratio] {
+  rows.flat_map(row => {
+    if not row.is_summary and row.cells.get(column)?.entry is some(:number(value)) {
+      [value]
+    } else {
+      []
+    }
+  })
+}
+
+pub spec fn has_words(rows: [Row], column: Int) -> Bool {
+  any row in rows {
+    not row.is_summary and row.cells.get(column)?.entry is some(:words)
+  }
+}
+
+spec fn Column.adds_up(self, rows: [Row], at: Int) -> Bool {
+  @count == numbers_in(rows, at).size and match @sum {
+    some(sum) => not has_words(rows, at) and sum.equals(exact_sum(numbers_in(rows, at)))
+    none => has_words(rows, at)
+  }
+}
+
+fn Column.add_up(edit self, rows: [Row], at: Int) {
+  claim @adds_up(rows, at)
+
+  var numbers = List<Ratio>(), is_readable = true
+  for row in rows {
+    if row.is_summary { continue }
+    match row.cells[at].entry {
+      :number(value) => numbers.push(value)
+      :words => is_readable = false
+      :blank => {}
+    }
+  }
+
+  @sum = if is_readable { ratio.sum(numbers) } else { none }
+  @count = numbers.size
 }
 
 pub type Axis = row | column
@@ -41,12 +82,15 @@ pub type Table {
   pub readonly total_row: Int?,
   positions: Map<(Axis, Text), List<Int>>,
 }
+  claim every at, column in @columns { column.adds_up(@rows, at) }
 
 pub fn Table.new(
   key_headings: List<Text>,
   take columns: List<Column>,
   take rows: List<Row>,
 ) -> Table {
+  for at, edit column in columns { column.add_up(rows, at) }
+
   var positions = Map<(Axis, Text), List<Int>>()
   for at, row in rows { positions.get_or_insert(key(:row, row.name), []).push(at) }
   for at, column in columns {
