@@ -4,6 +4,7 @@ import ../numbers/ratio { Exact, Ratio, exact_sum }
 import ../tables/table { Axis, Table, has_words, numbers_in }
 import ../words/rank { End }
 import ../words/trend { Direction }
+import ./ranking
 
 pub type Term =
   | cell(row: Text, column: Text)
@@ -15,6 +16,13 @@ pub type Term =
 pub data Move { from: Text, to: Text, direction: Direction }
 
 pub type Measure = column(Text) | percent_change(Move) | difference(Move)
+
+pub fn Measure.columns(self) -> List<Text> {
+  match self {
+    :column(name) => [name]
+    :percent_change(move) | :difference(move) => [move.from, move.to]
+  }
+}
 
 pub type Source =
   | amount(Term)
@@ -47,7 +55,7 @@ pub type Problem =
   | wrong_kind
 
 // The number where a row meets the column of this name.
-spec fn number_in(in_table: Table, row: Int, column: Str) -> Ratio? {
+pub spec fn number_in(in_table: Table, row: Int, column: Str) -> Ratio? {
   cell = try (try in_table.rows.get(row)).cells.get(try in_table.position(:column, column))
   if cell.entry is :number(value) { value } else { none }
 }
@@ -91,6 +99,16 @@ spec fn Term.comes_to(self, number: Ratio, in_table: Table) -> Bool {
 }
 
 pub fn Source.value(self, in_table: Table) -> Value fails Problem {
+  // It has a value whenever the table has the numbers for one.
+  claim succeeds == match self {
+    :amount(term) | :proportion(term) => term.exact(in_table) is not none
+    :share(one, other) | :change(one, other) =>
+      one.exact(in_table) is not none and other.exact(in_table) is not none
+    :rank(row, measure, _) => ranking.can_rank(in_table, row, measure)
+    :row_count => true
+    :move_count(move) => ranking.is_readable(in_table, :difference(move))
+  }
+
   // Each number is its own term's, so a part is never taken for the whole, nor a start for an end.
   claim if succeeds {
     match self {
@@ -104,7 +122,12 @@ pub fn Source.value(self, in_table: Table) -> Value fails Problem {
       :change(from, to) => result is :change(start, end)
         and from.comes_to(start, in_table)
         and to.comes_to(end, in_table)
-      else => true
+      :rank(row, measure, end) =>
+        result is :standing(real) and ranking.is_standing(real, in_table, row, measure, end)
+      :row_count => result is :amount(number)
+        and number.equals(Exact { top: in_table.rows.count(row => not row.is_summary) })
+      :move_count(move) => result is :amount(number)
+        and number.equals(Exact { top: ranking.ranked_count(in_table, :difference(move)) })
     }
   }
 
@@ -113,9 +136,9 @@ pub fn Source.value(self, in_table: Table) -> Value fails Problem {
     :proportion(term) => :amount(term.value(in_table).times(100))
     :share(part, whole) => :share(part.value(in_table), whole.value(in_table))
     :change(from, to) => :change(from.value(in_table), to.value(in_table))
-    :rank(row, measure, end) => :standing(standing(in_table, row, measure, end))
+    :rank(row, measure, end) => :standing(ranking.standing(in_table, row, measure, end))
     :row_count => :amount(Ratio.whole(in_table.rows.count(row => not row.is_summary)))
-    :move_count(move) => :amount(Ratio.whole(scores(in_table, :difference(move)).size))
+    :move_count(move) => :amount(Ratio.whole(ranking.count_moves(in_table, move)))
   }
 }
 
@@ -145,7 +168,7 @@ pub fn Term.value(self, in_table: Table) -> Ratio fails Problem {
   }
 }
 
-fn find(in_table: Table, axis: Axis, name: Str) -> Int fails Problem {
+pub fn find(in_table: Table, axis: Axis, name: Str) -> Int fails Problem {
   claim in_table.position(axis, name) == if succeeds { some(result) } else { none }
 
   in_table.find(axis, name) catch unfound {
@@ -153,7 +176,7 @@ fn find(in_table: Table, axis: Axis, name: Str) -> Int fails Problem {
   }
 }
 
-fn number_at(in_table: Table, row: Int, column: Str) -> Ratio fails Problem {
+pub fn number_at(in_table: Table, row: Int, column: Str) -> Ratio fails Problem {
   claim number_in(in_table, row, column) == if succeeds { some(result) } else { none }
 
   in_table.rows[row].cells[find(in_table, :column, column)].number()
@@ -167,77 +190,4 @@ fn sum_of(in_table: Table, name: Str) -> Ratio fails Problem {
   column = in_table.columns[find(in_table, :column, name)]
   if column.count == 0 { fail Problem.cannot_add(name) }
   column.sum else fail Problem.cannot_add(name)
-}
-
-data Score { row: Int, value: Ratio }
-
-// The rows that take part in a ranking. A blank leaves a row out, but a typo stops the ranking,
-// since that row might have been first.
-fn scores(in_table: Table, measure: Measure) -> List<Score> fails Problem {
-  columns = measure.columns().map(name => find(in_table, :column, name))
-  var found = List<Score>()
-  for at, row in in_table.rows {
-    if row.is_summary { continue }
-    if columns.first_where(column => row.cells[column].entry is :words) is some(column) {
-      fail Problem.no_number(row.name, in_table.columns[column].name)
-    }
-
-    numbers = columns.filter_map(column => row.cells[column].number())
-    if numbers.size == columns.size and measure.score(numbers) is some(value) {
-      found.push(Score { row: at, value })
-    }
-  }
-
-  found
-}
-
-pub fn Measure.columns(self) -> List<Text> {
-  match self {
-    :column(name) => [name]
-    :percent_change(move) | :difference(move) => [move.from, move.to]
-  }
-}
-
-fn Measure.score(self, numbers: [Ratio]) -> Ratio? {
-  match self {
-    :column(_) => numbers[0]
-    :difference(move) => move.distance(numbers[0], numbers[1])
-    :percent_change(move) => (try move.distance(numbers[0], numbers[1])).over(numbers[0])
-  }
-}
-
-// How far a row moved in this direction, if it did.
-fn Move.distance(self, from: Ratio, to: Ratio) -> Ratio? {
-  gone = if @direction == :up { to.minus(from) } else { from.minus(to) }
-  if gone.sign() > 0 { gone } else { none }
-}
-
-fn standing(in_table: Table, row: Str, measure: Measure, end: End) -> Standing fails Problem {
-  at = find(in_table, :row, row)
-  for column in measure.columns() { _ = number_at(in_table, at, column) }
-  all = scores(in_table, measure)
-  own = all.find_where(score => score.row == at) else fail match measure {
-    :column(_) => Problem.wrong_kind
-    :percent_change(move) | :difference(move) => :did_not_move(row, move.direction)
-  }
-
-  values = all.map(score => if end == :top { score.value } else { score.value.negated() })
-  (place, is_tied) = place_among(values, own)
-  var leader = own
-  for other, value in values {
-    if value.compare(values[leader]) > 0 { leader = other }
-  }
-
-  Standing { place, out_of: all.size, is_tied, leader: in_table.rows[all[leader].row].name }
-}
-
-// A value's place, counted from the largest, and whether another value shares it.
-fn place_among(values: [Ratio], own: Int) -> (Int, Bool) {
-  require 0 <= own < values.size
-
-  // Nothing is called the highest while another row beats it.
-  claim (result.0 == 1) == every value in values { value.compare(values[own]) <= 0 }
-
-  ahead = values.count(value => value.compare(values[own]) > 0)
-  (ahead + 1, values.count(value => value.compare(values[own]) == 0) > 1)
 }

@@ -23,7 +23,7 @@ test "totals, averages, counts and ranks match plain arithmetic" (first: i8, oth
   expect is_same(amount(:amount(:average("N")), from), tenths.sum(), 10 * tenths.size)
   expect is_same(amount(:row_count, from), cells.size, 1)
 
-  lowest = standing(from, "Town 0", :column("N"), :bottom)
+  lowest = ranking.standing(from, "Town 0", :column("N"), :bottom)
   expect lowest.place == (tenths.sorted().find(tenths[0]) else -1) + 1
   expect lowest.is_tied == tenths[1..].has(tenths[0]) and lowest.out_of == tenths.size
 }
@@ -34,5 +34,5 @@ test "a column that's all blank has no total" {
 
 test "a change is ranked against where it started, so a fall to zero is the steepest" {
   falls = Measure.percent_change(Move { from: "A", to: "B", direction: :down })
-  expect standing(table_of("Town,A,B\nAsh,100,10\nElm,5,0"), "Elm", falls, :top).place == 1
+  expect ranking.standing(table_of("Town,A,B\nAsh,100,10\nElm,5,0"), "Elm", falls, :top).place == 1
 }

@@ -28,6 +28,8 @@ pub spec fn Exact.over(self, base: Exact) -> Exact {
   Exact { top: @top * base.bottom, bottom: @bottom * base.top }
 }
 
+pub spec fn Exact.is_above(self, other: Exact) -> Bool { @top * other.bottom > other.top * @bottom }
+
 pub spec fn exact_sum(values: [Ratio]) -> Exact {
   claim result.bottom > 0
 
@@ -78,6 +80,23 @@ pub fn Ratio.compare(self, other: Ratio) -> Int {
   @top.mul(other.bottom).compare(other.top.mul(@bottom))
 }
 
+// How a number is written as a fraction makes no difference to its order.
+pub proof fn order_is_kept(
+  first: Ratio,
+  same_as_first: Exact,
+  second: Ratio,
+  same_as_second: Exact,
+) {
+  require first.equals(same_as_first) and second.equals(same_as_second)
+  claim first.exact().is_above(second.exact()) == same_as_first.is_above(same_as_second)
+
+  spec (a, b, c, d) = (first.exact(), second.exact(), same_as_first, same_as_second)
+  multiply_both_sides(a.top * c.bottom, c.top * a.bottom, b.bottom * d.bottom)
+  multiply_both_sides(b.top * d.bottom, d.top * b.bottom, a.bottom * c.bottom)
+  scaling_keeps_order(a.top * b.bottom, b.top * a.bottom, c.bottom * d.bottom)
+  scaling_keeps_order(c.top * d.bottom, d.top * c.bottom, a.bottom * b.bottom)
+}
+
 pub fn Ratio.sign(self) -> Int {
   claim result == if @top.value() < 0 { -1 } else if @top.value() == 0 { 0 } else { 1 }
 
@@ -124,6 +143,10 @@ pub fn Ratio.over(self, base: Ratio) -> Ratio? {
   claim if result is some(quotient) {
     quotient.top.value() == @top.value() * base.bottom.value()
       and quotient.bottom.value() == @bottom.value() * base.top.value()
+  }
+
+  claim every same: Exact {
+    if result is some(quotient) and @equals(same) { quotient.equals(same.over(base.exact())) }
   }
 
   if base.top.compare(Integer.from_int(0)) <= 0 { return none }
