@@ -5,7 +5,7 @@ import ./source { Value }
 import ./verdict { Link }
 
 // Whether these very characters, read afresh, are true of the value.
-fn is_true(words: Str, link: Link, value: Value) -> Bool {
+pub fn is_true(words: Str, link: Link, value: Value) -> Bool {
   wording.parse(words) is some(said) and verdict.judge(said, link, value) is :holds
 }
 

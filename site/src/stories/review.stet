@@ -1,7 +1,7 @@
 // Where each claim of a story stands.
 import ../links/corrections
 import ../links/drafts { Setting }
-import ../links/verdict { Link }
+import ../links/verdict { Link, Verdict }
 import ../proposals/context { Context }
 import ../proposals/proposals { Proposal, Search }
 import ../tables/table { Table }
@@ -28,6 +28,11 @@ pub table Status | label: Str           | is_open: Bool | is_wrong: Bool {
 pub data Mention { words: Text, span: Span, sentence: Span, paragraph: Span, is_late: Bool }
 
 pub fn mentions(of: Story) -> List<Mention> {
+  claim result.size == of.claims.size
+  claim every index, mention in result {
+    of.has_claim_at(index, mention.span) and mention.words == of.claims[index].words
+  }
+
   text = of.text()
   (all_sentences, all_paragraphs) = (sentences.sentences(text), sentences.paragraphs(text))
   var found = List<Mention>()
@@ -72,10 +77,28 @@ pub fn propose(
   })
 }
 
+// Whether the editor is told this only of a claim with that verdict, and of every such claim.
+spec fn Status.reports(self, found: Verdict) -> Bool {
+  (@label == "Holds") == (found is :holds)
+    and (@label == "Holds, loosely") == (found is :loose)
+    and (@label == "Broken") == (found is :broken)
+    and @is_wrong == (found is :broken | :unknown(_))
+}
+
 pub fn status(it: Claim, source_count: Int, in_table: Table) -> Status {
   // A claim gets no verdict until it's confirmed, and one with several sources is waiting for that.
   claim result.is_open == (it.decision is :open)
   claim if it.decision is :open and source_count > 1 { result == :ambiguous }
+  claim (result == :proposed) == (it.decision is :open and source_count == 1)
+  claim (result == :dismissed) == (it.decision is :dismissed)
+
+  // A confirmed claim is marked with the verdict on its own words and link.
+  claim if it.decision is :confirmed(link) {
+    match wording.parse(it.words) {
+      some(said) => result.reports(verdict.judge_in(in_table, said, link))
+      none => result == :unknown
+    }
+  }
 
   match it.decision {
     :dismissed => :dismissed
@@ -122,9 +145,37 @@ pub fn Item.is_routine(self) -> Bool {
 
 pub fn Item.needs_attention(self) -> Bool { @status.is_open or @status.is_wrong }
 
+// Whether an item says of a claim just what's so in this table.
+pub spec fn Item.describes(self, of: Story, index: Int, latest: Table) -> Bool {
+  it = of.claims.get(index) else return false
+  @index == index
+    and @words == it.words
+    and @status == status(it, @proposals.size, latest)
+    and @link == (if it.decision is :confirmed(link) { some(link) } else { none })
+    and (every offered in @corrections { would_hold(offered, @link, latest) })
+    and @is_quoted == is_in_quotation(of, index)
+}
+
+pub spec fn would_hold(words: Str, link: Link?, latest: Table) -> Bool {
+  link is some(chosen)
+    and chosen.source.value(latest) returns value
+    and corrections.is_true(words, chosen, value)
+}
+
+pub spec fn is_in_quotation(of: Story, index: Int) -> Bool {
+  0 <= index < of.claims.size and any quotation in quotations.find(of.text()) {
+    quotation.start <= of.head(index).size < quotation.end
+  }
+}
+
 // Judges each claim against the latest table.
 pub fn review(of: Story, all: [Mention], proposed: [List<Proposal>], latest: Table) -> List<Item> {
-  text = of.text()
+  claim result.size == of.claims.size
+  claim every index, item in result {
+    item.describes(of, index, latest) and item.proposals == proposed.get(index)
+  }
+
+  (text, spans) = (of.text(), of.spans())
   quoted = quotations.find(text)
   style = Style.of(of.claims.filter_map(it => wording.parse(it.was else it.words)))
   List.filled_by(of.claims.size, index => {
@@ -146,12 +197,14 @@ pub fn review(of: Story, all: [Mention], proposed: [List<Proposal>], latest: Tab
       link,
       proposals: proposed[index],
       corrections: offers,
-      is_quoted: quoted.any(quotation => quotation.has(all[index].span.start)),
+      is_quoted: quoted.any(quotation => quotation.has(spans[index].start)),
     }
   })
 }
 
 fn corrections_for(words: Str, link: Link, latest: Table, place: Setting) -> List<Text> {
+  claim every offered in result { would_hold(offered, link, latest) }
+
   value = link.source.value(latest) catch _ { panic("a claim with a verdict has a value") }
   corrections.corrections(words, link, value, place)
 }
@@ -166,6 +219,11 @@ fn setting(text: Str, mention: Mention, style: Style) -> Setting {
 
 // The sentences that have a broken claim in them.
 pub fn wrong_sentences(items: [Item]) -> List<Span> {
+  claim every item in items { item.status != :broken or result.has(item.sentence) }
+  claim every sentence in result {
+    any item in items { item.status == :broken and item.sentence == sentence }
+  }
+
   Set.of(items.filter(item => item.status == :broken).map(item => item.sentence)).keys()
 }
 

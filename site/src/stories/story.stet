@@ -59,8 +59,14 @@ pub fn Story.new(text: Str = "", found: [(Span, Claim)] = []) -> Story {
 
 // Where each claim is in the text.
 pub fn Story.spans(self) -> List<Span> {
+  claim result.size == @claims.size
+  claim every index, span in result { @has_claim_at(index, span) }
+
   var found = List<Span>(), at: Size = 0
-  for it in @claims {
+  for index, it in @claims {
+    invariant found.size == index and at == joined(@claims[..index]).size
+    invariant every done, span in found { @has_claim_at(done, span) }
+
     start = at + it.before.size
     at = start + it.words.size
     found.push(Span { start, end: at })
@@ -69,7 +75,13 @@ pub fn Story.spans(self) -> List<Span> {
   found
 }
 
-spec fn Story.head(self, index: Int) -> [u8] {
+pub spec fn Story.has_claim_at(self, index: Int, span: Span) -> Bool {
+  0 <= index < @claims.size
+    and span.start == @head(index).size
+    and span.end == span.start + @claims[index].words.size
+}
+
+pub spec fn Story.head(self, index: Int) -> [u8] {
   require 0 <= index < @claims.size
 
   joined(@claims[..index]) + @claims[index].before.bytes

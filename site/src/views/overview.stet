@@ -35,6 +35,10 @@ pub view Overview() {
 
 // Nothing here may sound like an all-clear while a claim hasn't been checked.
 fn headline(items: [Item], is_revised: Bool) -> Text {
+  claim if result is "Every linked claim holds" | "Ready for the new table" {
+    every item in items { item.status is :holds | :loose | :dismissed }
+  }
+
   wrong = review.wrong_sentences(items).size
   unchecked = items.count(item => item.status.is_open or item.status == :unknown)
   if wrong > 0 {
