@@ -3,12 +3,19 @@ import ../tables/names
 import ../tables/table { Table }
 import ../words/finder
 import ../words/sentences { Span }
-import ./story { Claim, Story }
+import ./story { Claim, Decision, Story }
+
+pub spec fn is_inherited(decision: Decision, earlier: Story) -> Bool {
+  decision is :open or any it in earlier.claims { it.decision == decision }
+}
 
 // A sentence that's unchanged keeps its claims and their links. Any other starts afresh, since a
 // new name or verb could make an old link the wrong one. So does a sentence that's there twice.
 pub fn rewrite(earlier: Story, text: Str, original: Table, is_late: Bool = false) -> Story {
   claim result.characters() == text.bytes
+
+  // It settles nothing that the editor hadn't.
+  claim every it in result.claims { is_inherited(it.decision, earlier) }
 
   known = claims_by_sentence(earlier)
   hints = finder.Hints { numbers: year_like_numbers(original), labels: numbered_labels(original) }
@@ -33,6 +40,12 @@ pub fn rewrite(earlier: Story, text: Str, original: Table, is_late: Bool = false
 
 // For each time that a sentence occurs, its claims and where they are within it.
 fn claims_by_sentence(story: Story) -> Map<Text, List<List<(Span, Claim)>>> {
+  claim every _, copies in result {
+    every claims in copies {
+      every entry in claims { is_inherited(entry.1.decision, story) }
+    }
+  }
+
   (text, spans) = (story.text(), story.spans())
   var found = Map<Text, List<List<(Span, Claim)>>>()
   for sentence in sentences.sentences(text) {

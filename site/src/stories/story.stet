@@ -45,8 +45,21 @@ pub fn Story.new(text: Str = "", found: [(Span, Claim)] = []) -> Story {
   // No character is lost, added or moved.
   claim result.characters() == text.bytes
 
+  // Each claim is at its span, and has the decision that came with it.
+  claim result.claims.size == found.size
+  claim every index, entry in found {
+    result.has_claim_at(index, entry.0) and result.claims[index].decision == entry.1.decision
+  }
+
   var claims = List<Claim>(), at: Size = 0
-  for (span, it) in found {
+  for index, (span, it) in found {
+    invariant claims.size == index
+    invariant every done, made in claims {
+      made.decision == found[done].1.decision
+        and found[done].0.start == joined(claims[..done]).size + made.before.size
+        and found[done].0.end == found[done].0.start + made.words.size
+    }
+
     // The claims so far spell out the text up to here.
     invariant at <= text.size and joined(claims) == text.bytes[..at]
 
@@ -79,6 +92,12 @@ pub spec fn Story.has_claim_at(self, index: Int, span: Span) -> Bool {
   0 <= index < @claims.size
     and span.start == @head(index).size
     and span.end == span.start + @claims[index].words.size
+}
+
+pub spec fn Story.end_of(self, index: Int) -> Int {
+  require 0 <= index < @claims.size
+
+  @head(index).size + @claims[index].words.size
 }
 
 pub spec fn Story.head(self, index: Int) -> [u8] {

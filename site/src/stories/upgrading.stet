@@ -8,35 +8,77 @@ import ../words/scanner { Scanner }
 import ../words/sentences { Span }
 import ../words/wording
 import ./review { Mention }
-import ./story { Claim, Story }
+import ./story { Claim, Decision, Story }
+
+// It's the same decision, though a link may take fewer zeros as rounding.
+spec fn is_kept(was: Decision, now: Decision) -> Bool {
+  if was is :confirmed(before) and now is :confirmed(after) {
+    after.source == before.source
+      and after.is_reversed == before.is_reversed
+      and after.rounded_zeros <= before.rounded_zeros
+  } else {
+    now == was
+  }
+}
+
+// Whether the story has a claim that ends at this place in the text, and keeps this decision.
+spec fn keeps(story: Story, end: Int, decision: Decision) -> Bool {
+  any at, it in story.claims { story.end_of(at) == end and is_kept(decision, it.decision) }
+}
+
+// Whether this decision comes from a claim of the story that ends at this place.
+spec fn had(story: Story, end: Int, decision: Decision) -> Bool {
+  any at, it in story.claims { story.end_of(at) == end and is_kept(it.decision, decision) }
+}
+
+pub spec fn is_upgrade(earlier: Story, now: Story) -> Bool {
+  // The text is the same, each claim keeps its place and its link, and any other claim is open.
+  now.characters() == earlier.characters()
+    and (every at, it in earlier.claims { keeps(now, earlier.end_of(at), it.decision) })
+    and every at, it in now.claims {
+      it.decision is :open or had(earlier, now.end_of(at), it.decision)
+    }
+}
 
 pub fn upgrade(earlier: Story, original: Table) -> Story {
-  claim result.characters() == earlier.characters()
+  claim is_upgrade(earlier, result)
 
   text = earlier.text()
   var found = List<(Span, Claim)>()
   for index, mention in review.mentions(earlier) {
+    invariant found.size == index
+    invariant every at, entry in found {
+      entry.0.end == earlier.end_of(at) and is_kept(earlier.claims[at].decision, entry.1.decision)
+    }
+
     found.push(without_false_ceiling(earlier.claims[index], mention, text, original))
   }
 
-  for sentence in sentences.sentences(text) { add_directions(edit found, sentence, text) }
+  add_directions(edit found, text)
   Story(text, found.sorted_by(entry => entry.0.start))
 }
 
 // An "up" or a "down" by itself used not to be a claim. It's left for the editor to confirm.
-fn add_directions(edit found: List<(Span, Claim)>, sentence: Span, text: Str) {
-  is_late = found.any(((span, it)) => sentence.has(span.start) and it.is_late)
-  for within in finder.find(sentence.of(text), finder.Hints {}) {
-    span = Span { start: sentence.start + within.start, end: sentence.start + within.end }
-    is_direction = wording.parse(span.of(text)) is some(:trend(word)) and word.role == :adverb
-    if is_direction and not found.any(((other, _)) => other.has(span.start)) {
-      found.push((span, Claim { is_late }))
+fn add_directions(edit found: List<(Span, Claim)>, text: Str) {
+  claim (old found).is_prefix_of(found)
+  claim every at in (old found).size..found.size { found[at].1.decision is :open }
+
+  for sentence in sentences.sentences(text) {
+    is_late = found.any(((span, it)) => sentence.has(span.start) and it.is_late)
+    for within in finder.find(sentence.of(text), finder.Hints {}) {
+      span = Span { start: sentence.start + within.start, end: sentence.start + within.end }
+      is_direction = wording.parse(span.of(text)) is some(:trend(word)) and word.role == :adverb
+      if is_direction and not found.any(((other, _)) => other.has(span.start)) {
+        found.push((span, Claim { is_late }))
+      }
     }
   }
 }
 
 // Every "up to" used to be a ceiling, and part of its figure's claim.
 fn without_false_ceiling(it: Claim, mention: Mention, text: Str, original: Table) -> (Span, Claim) {
+  claim result.0.end == mention.span.end and is_kept(it.decision, result.1.decision)
+
   (span, sentence) = (mention.span, mention.sentence)
   up_to = find_up_to(it.words) else return (span, it)
   place = Scanner(text[sentence.start..], at: span.start + up_to.start - sentence.start)
@@ -74,6 +116,8 @@ fn as_claim(words: Str) -> Text {
 
 // A ceiling's last zeros were taken as rounding. A plain figure's are exact if they can be.
 fn needed_zeros(words: Str, link: Link, original: Table) -> Size {
+  claim result <= link.rounded_zeros
+
   said = wording.parse(words) else return 0
   for rounded_zeros in 0..=min(link.rounded_zeros, proposals.most_zeros(said)) {
     if verdict.judge_in(original, said, Link { ..link, rounded_zeros }) is :holds {

@@ -1,5 +1,4 @@
 import ../links/fixtures { table_of }
-import ./story { Decision }
 
 const homes = "Town,Homes\nAsh,12000\nElm,11960"
 
@@ -8,7 +7,7 @@ fn linked(town: Str, rounded_zeros: Size) -> Decision {
 }
 
 // The earlier page's claims are the parts of the text that are in square brackets.
-fn upgraded(marked: Str, it: Claim = Claim {}) -> Story {
+fn marked_story(marked: Str, it: Claim = Claim {}) -> Story {
   var text = "", found = List<(Span, Claim)>()
   for part in marked.split(']') {
     (before, words) = part.cut('[')
@@ -17,8 +16,12 @@ fn upgraded(marked: Str, it: Claim = Claim {}) -> Story {
     if words is not none { found.push((Span { start, end: text.size }, it)) }
   }
 
-  story = upgrade(Story(text, found), table_of(homes))
-  expect story.text() == text
+  Story(text, found)
+}
+
+fn upgraded(marked: Str, it: Claim = Claim {}) -> Story {
+  story = upgrade(marked_story(marked, it: it), table_of(homes))
+  expect story.text() == marked.replace("[", "").replace("]", "")
   story
 }
 
@@ -63,4 +66,35 @@ test "an up or a down that wasn't a claim becomes one, and is open" {
 test "upgrading a story a second time adds no claim" {
   story = upgraded("It went [up to 5], down from [9].")
   expect upgrade(story, table_of(homes)).claims == story.claims
+}
+
+// Each has what the earlier page marked, and the words of its claims today. Those that end in a "+"
+// are new.
+const passages: List<(Text, Text)> = [
+  ("It went [up to 12,000]. ", "up+|12,000"),
+  ("It had [12,000], up from [9]. ", "12,000|up+|9"),
+  ("Waits of [up to 18] weeks.\n", "up to 18"),
+  ("It [rose up to 12%]. ", "rose up to 12%"),
+  ("Café: [an up to 8% rise], ", "8% rise"),
+  ("it was down from then. ", "down+"),
+]
+
+test "an upgrade leaves each link on its own figure, and each new claim open" (picks: List<u8>) {
+  chosen = picks.map(pick => passages[pick % passages.size])
+  var earlier = marked_story(chosen.map(passage => passage.0).join(""))
+  for index in 0..earlier.claims.size { earlier.decide(index, linked("Town {index}", 0)) }
+
+  var wanted = List<(Text, Decision)>(), link_count = 0
+  for passage in chosen {
+    for words in passage.1.split('|') {
+      if words.ends_with("+") {
+        wanted.push((words.trim_suffix("+"), :open))
+      } else {
+        wanted.push((words, linked("Town {link_count}", 0)))
+        link_count += 1
+      }
+    }
+  }
+
+  expect upgrade(earlier, table_of(homes)).claims.map(it => (it.words, it.decision)) == wanted
 }
