@@ -3,6 +3,7 @@ import json { Json }
 import storage
 import extra/undo
 import ./proposals/proposals { Search }
+import ./stories/bulk
 import ./stories/editing
 import ./stories/review
 import ./stories/story { Decision, Story }
@@ -145,14 +146,13 @@ pub fn rename(renamed: Rename) { change(work => work.renames.push(renamed)) }
 pub fn decide(index: Int, decision: Decision) { change(work => work.story.decide(index, decision)) }
 
 pub fn confirm_clear_matches() {
-  sources = @items.map(item => item.proposals.map(proposal => proposal.link))
-  clear = @items.filter(item => item.is_clear()).map(item => item.index)
-  change(work => work.story.confirm_sole_sources(sources, clear))
+  shown = copy @items
+  change(work => bulk.confirm_clear_matches(edit work.story, shown))
 }
 
 pub fn accept(index: Int, correction: Str) { change(work => work.story.accept(index, correction)) }
 
 pub fn accept_routine_corrections() {
-  routine = @items.filter(item => item.is_routine())
-  change(work => for item in routine { work.story.accept(item.index, item.corrections[0]) })
+  newest = copy (@latest else return)
+  change(work => bulk.accept_routine_corrections(edit work.story, newest))
 }

@@ -3,6 +3,7 @@
 import ../links/fixtures { table_of }
 import ../links/verdict { Link }
 import ../proposals/proposals { Search }
+import ./bulk
 import ./editing
 import ./review { Item }
 import ./story { Story }
@@ -81,12 +82,6 @@ test "a ceiling holds for any number that isn't over it" (space: u8, ashby: u16)
   expect last_claim("Ashby {words}.", revised).status.is_wrong == (revised > 400)
 }
 
-fn accept_all(edit story: Story, original: Str, revised: Str) {
-  for item in reviewed(story, original, revised) {
-    if item.is_routine() { story.accept(item.index, item.corrections[0]) }
-  }
-}
-
 const verbs: List<Text> = [
   "go", "goes", "going", "gone", "went", "edge", "edges", "edged", "edging", "tick", "ticks",
   "ticked", "ticking", "inch", "inches", "inched", "inching", "creep", "creeps", "crept", "creeped",
@@ -119,7 +114,7 @@ test "a corrected sentence says which way the number really went, or is still wr
   text = one_of(accounts(written, word, gap), shape)
   revised = each(300 + Int(step), 300)
   var story = linked(text, cases(written))
-  accept_all(edit story, cases(written), cases(revised))
+  bulk.accept_routine_corrections(edit story, table_of(cases(revised)))
   wrong = review.wrong_sentences(reviewed(story, cases(written), cases(revised)))
   expect wrong.is_empty() == (revised != 300)
   if revised != 300 {
@@ -175,6 +170,6 @@ test "accepting all the corrections changes every figure outside a quotation, an
     story.decide(index, :confirmed(Link { source: :amount(:cell("Ashby", "Cases 2026")) }))
   }
 
-  accept_all(edit story, original, cases(405))
+  bulk.accept_routine_corrections(edit story, table_of(cases(405)))
   expect story.text() == few.map(it => it.text(405)).join("")
 }

@@ -157,6 +157,8 @@ pub spec fn Item.describes(self, of: Story, index: Int, latest: Table) -> Bool {
 }
 
 pub spec fn would_hold(words: Str, link: Link?, latest: Table) -> Bool {
+  opaque
+
   link is some(chosen)
     and chosen.source.value(latest) returns value
     and corrections.is_true(words, chosen, value)

@@ -130,6 +130,9 @@ pub fn Story.accept(edit self, index: Int, correction: Str) {
     and @claims[index].decision == (old @claims)[index].decision
   claim every other in 0..@claims.size { other == index or @claims[other] == (old @claims)[other] }
 
+  claim @ending == old @ending and @claims[index].before == (old @claims)[index].before
+  claim @claims[index].words == correction
+
   edit it = @claims[index]
   first = it.was else it.words
   it.was = if first == correction { none } else { copy first }
@@ -153,7 +156,7 @@ pub fn Story.confirm_sole_sources(edit self, sources: [List<Link>], chosen: [Int
   claim @claims.size == old @claims.size
   claim every index in 0..@claims.size {
     if chosen.has(index) and (old @claims)[index].decision is :open and sources[index].size == 1 {
-      @claims[index].decision == :confirmed(sources[index][0])
+      @claims[index] == Claim { ..(old @claims)[index], decision: :confirmed(sources[index][0]) }
     } else {
       @claims[index] == (old @claims)[index]
     }

@@ -1,0 +1,85 @@
+// What the editor can do to many claims at once, without looking at each.
+import ../proposals/proposals { Proposal }
+import ../tables/table { Table }
+import ./review { Item }
+import ./story { Claim, Story }
+
+// An open claim is confirmed if it has just one possible source, and the story names that. Every
+// other claim is left as it was.
+pub spec fn confirms_only_sole_sources(was: Story, now: Story, items: [Item]) -> Bool {
+  now.ending == was.ending
+    and now.claims.size == was.claims.size
+    and every index, it in was.claims {
+      now.claims[index]
+        == if it.decision is :open
+            and items.get(index) is some(item)
+            and item.status == :proposed
+            and item.proposals is [only]
+            and only.is_anchored {
+              Claim { ..it, decision: :confirmed(only.link) }
+            } else {
+              it
+            }
+    }
+}
+
+pub fn confirm_clear_matches(edit of: Story, items: [Item]) {
+  require items.size == of.claims.size
+  claim confirms_only_sole_sources(old of, of, items)
+  claim of.characters() == (old of).characters()
+
+  sources = items.map(item => item.proposals.map(proposal => proposal.link))
+  clear = List.filled_by(items.size, index => index).filter(index => items[index].is_clear())
+  of.confirm_sole_sources(sources, clear)
+}
+
+// The text between the claims is untouched, and so is each link. A claim only gets new words if it
+// was broken and outside any quotation, and those words hold.
+pub spec fn corrects_only_broken_claims(was: Story, now: Story, latest: Table) -> Bool {
+  now.ending == was.ending
+    and now.claims.size == was.claims.size
+    and every index, it in was.claims {
+      now.claims[index] == it or is_fair_correction(was, index, now.claims[index], latest)
+    }
+}
+
+spec fn is_fair_correction(was: Story, index: Int, now: Claim, latest: Table) -> Bool {
+  it = was.claims.get(index) else return false
+  now.before == it.before
+    and now.decision == it.decision
+    and not review.is_in_quotation(was, index)
+    and it.decision is :confirmed(link)
+    and review.status(it, 0, latest) == :broken
+    and review.would_hold(now.words, link, latest)
+}
+
+// This judges the story for itself, so that it can't be handed verdicts that are out of date.
+pub fn accept_routine_corrections(edit of: Story, latest: Table) {
+  claim corrects_only_broken_claims(old of, of, latest)
+
+  // Each claim that's counted on the button does get its first correction.
+  claim every index, item in judged(old of, latest) {
+    if item.is_routine() { of.claims.get(index)?.words == item.corrections[0] }
+  }
+
+  items = judged(of, latest)
+  for index, item in items {
+    invariant corrects_only_broken_claims(old of, of, latest)
+    invariant every later in index..items.size { of.claims[later] == (old of).claims[later] }
+    invariant every done in 0..index {
+      if items[done].is_routine() { of.claims[done].words == items[done].corrections[0] }
+    }
+
+    if not item.is_routine() { continue }
+    prove item.describes(old of, index, latest)
+    prove review.would_hold(item.corrections[0], item.link, latest)
+    of.accept(index, item.corrections[0])
+    prove review.would_hold(of.claims[index].words, item.link, latest)
+    prove is_fair_correction(old of, index, of.claims[index], latest)
+  }
+}
+
+// A verdict doesn't depend on the proposals, so none are looked for.
+fn judged(of: Story, latest: Table) -> List<Item> {
+  review.review(of, review.mentions(of), List.filled(of.claims.size, List<Proposal>()), latest)
+}
