@@ -6,11 +6,38 @@ import widgets/toasts
 import widgets/tooltips
 import ./desk
 import ./selection
+import ./stories/work
+import ./views/builder
+import ./views/choices
+import ./views/gauge
 import ./views/keys
+import ./views/offers
+import ./views/overview
 import ./views/revising
 import ./views/start { Editor, Start }
+import ./views/steps
 import ./views/toolbar { Toolbar }
 import ./views/workspace { Workspace }
+
+// These cover every handler, including any that's added later. All that's saved is a change by one
+// of Work's methods, or a step of Undo or Redo.
+claim never uses Storage.set except [desk.change, desk.go_back, desk.go_forward]
+
+// A link is only chosen by the controls that offer one: a source's button or its number key, the
+// dialog for linking by hand, and the rounding of a claim that's confirmed already.
+claim never uses work.Work.confirm except [
+  choices.Choice,
+  keys.choose,
+  builder.Builder,
+  gauge.Rounding,
+]
+
+// A single correction is only accepted by its button or its number key.
+claim never uses work.Work.accept except [offers.Offers, keys.choose]
+
+// Nothing is done in bulk but by the two views that have a button for it.
+claim never uses work.Work.confirm_clear_matches except [steps.Linking]
+claim never uses work.Work.accept_routine_corrections except [overview.Overview]
 
 view Page() {
   live is_working = desk.original is not none and not selection.is_editing

@@ -1,4 +1,4 @@
-import test_tabs { becomes_true, css, open_tab, role }
+import test_tabs { becomes_true, css, open_tab, role, wait }
 import ./example/example
 import ./pages { chosen, open_example, open_story, paste_revision, progress }
 
@@ -135,4 +135,25 @@ test "a long list of sources is folded, and can be opened" {
   expect tab.count(css(".choice")) == 5
   tab.click("Show all 7")
   expect tab.count(css(".choice")) == 7
+}
+
+// The page's claims name the views that may confirm, and not what sets them off.
+test "looking at a claim's sources, in any way, confirms none of them" {
+  tab = open_story("Ashby had 412. It was 300.", pages.cases(elmton: 300))
+  for index in 0..2 {
+    tab.click(css("#claim-{index}"))
+    tab.hover(css("li:first-child > .choice"))
+    tab.press("tab")
+    tab.click("Link by hand")
+    tab.type("Number: row", "Elmton")
+    wait(1m)
+    tab.click("Cancel")
+  }
+
+  for key in ["j", "k", "n", "3", "escape", "1"] { tab.press(key) }
+  paste_revision(tab, pages.cases(ashby: 405))
+  tab.click("Edit story")
+  tab.click("Save")
+  tab.reload()
+  expect pages.verdicts(tab) == ["412: Proposed", "300: Choose a source"]
 }

@@ -1,33 +1,16 @@
 // The editor's work, which is saved in the browser, and all that follows from it.
-import json { Json }
 import storage
 import extra/undo
+import ./links/verdict { Link }
 import ./proposals/proposals { Search }
-import ./stories/bulk
-import ./stories/editing
 import ./stories/review
-import ./stories/story { Decision, Story }
-import ./stories/upgrading
+import ./stories/work { Sheet, Work }
 import ./tables/reader
 import ./tables/revision
 import ./tables/table { Rename, Table }
 
-// A table's text, and the name of the file that it came from.
-pub data Sheet { name: Text = "", text: Text = "" }
-
-data Work {
-  story: Story = Story(),
-  original: Sheet = Sheet {},
-  revised: Sheet = Sheet {},
-  renames: List<Rename> = [],
-  // It's false in work that was saved before the rules for "up to" and "up from".
-  is_upgraded: Bool = false,
-}
-
-Work is Json
-
-live saved = storage.slot("work", Work {}, on.outside_change: @history.clear())
-live current = upgraded(@saved.value)
+live saved = storage.slot("work", Work(), on.outside_change: @history.clear())
+live current = @saved.value.upgraded()
 
 // This is cleared when another tab saves, or Undo would erase that tab's work.
 var history = undo.History<Work>.new(max_steps: 200)
@@ -80,13 +63,6 @@ pub live items = if @latest is some(newest) {
 
 pub live is_finished = @revised is not none and not @items.any(item => item.needs_attention())
 
-fn upgraded(work: Work) -> Work {
-  if work.is_upgraded { return work }
-  var now = Work { ..work, is_upgraded: true }
-  if read(work.original.text, []) is some(from) { now.story = upgrading.upgrade(work.story, from) }
-  now
-}
-
 fn read(sheet: Str, key_headings: [Text]) -> Table? {
   reader.read(sheet, key_headings: key_headings) catch _ { return none }
 }
@@ -115,44 +91,37 @@ pub fn go_forward() {
   if @history.redo(edit work) { @saved.set(work) }
 }
 
-pub fn clear() { change(work => work = Work {}) }
+pub fn clear() { change(work => work = Work()) }
 
 // Takes a new or edited story, and the table that it was written from.
 pub fn submit(story_text: Str, sheet: Sheet) fails reader.Unreadable {
   from = reader.read(sheet.text)
-  change(work => {
-    work.story =
-      editing.rewrite(work.story, story_text, from, is_late: not work.revised.text.is_empty())
-    work.original = sheet
-  })
+  change(work => work.submit(story_text, sheet, from))
 }
 
 pub fn revise(sheet: Sheet) fails reader.Unreadable {
   // The story may have been cleared while the file was being read.
   key_headings = copy (@original?.key_headings else return)
   second = reader.read(sheet.text, key_headings: key_headings)
-  change(work => {
-    work.revised = sheet
-
-    // A new name that this revision doesn't use mustn't come back to life in a later one.
-    work.renames.retain(
-      each => second.has(each.axis, each.revised) and not second.has(each.axis, each.original)
-    )
-  })
+  change(work => work.revise(sheet, second))
 }
 
-pub fn rename(renamed: Rename) { change(work => work.renames.push(renamed)) }
+pub fn rename(renamed: Rename) { change(work => work.rename(renamed)) }
 
-pub fn decide(index: Int, decision: Decision) { change(work => work.story.decide(index, decision)) }
+pub fn confirm(index: Int, link: Link) { change(work => work.confirm(index, link)) }
+
+pub fn dismiss(index: Int) { change(work => work.dismiss(index)) }
+
+pub fn reopen(index: Int) { change(work => work.reopen(index)) }
 
 pub fn confirm_clear_matches() {
   shown = copy @items
-  change(work => bulk.confirm_clear_matches(edit work.story, shown))
+  change(work => work.confirm_clear_matches(shown))
 }
 
-pub fn accept(index: Int, correction: Str) { change(work => work.story.accept(index, correction)) }
+pub fn accept(index: Int, correction: Str) { change(work => work.accept(index, correction)) }
 
 pub fn accept_routine_corrections() {
   newest = copy (@latest else return)
-  change(work => bulk.accept_routine_corrections(edit work.story, newest))
+  change(work => work.accept_routine_corrections(newest))
 }

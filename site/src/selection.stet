@@ -37,7 +37,7 @@ pub fn advance() {
   select(review.next_needing_attention(desk.items, @index else -1))
 }
 
-pub fn relink(link: Link) { desk.decide(@index else return, :confirmed(link)) }
+pub fn relink(link: Link) { desk.confirm(@index else return, link) }
 
 pub fn confirm(link: Link) {
   relink(link)
@@ -47,11 +47,11 @@ pub fn confirm(link: Link) {
 }
 
 pub fn dismiss() {
-  desk.decide(@index else return, :dismissed)
+  desk.dismiss(@index else return)
   advance()
 }
 
-pub fn reopen() { desk.decide(@index else return, :open) }
+pub fn reopen() { desk.reopen(@index else return) }
 
 pub fn accept(correction: Str) {
   desk.accept(@index else return, correction)

@@ -106,7 +106,7 @@ pub spec fn Story.head(self, index: Int) -> [u8] {
   joined(@claims[..index]) + @claims[index].before.bytes
 }
 
-spec fn Story.tail(self, index: Int) -> [u8] {
+pub spec fn Story.tail(self, index: Int) -> [u8] {
   require 0 <= index < @claims.size
 
   joined(@claims[index + 1..]) + @ending.bytes

@@ -1,7 +1,8 @@
 // Bringing in a revised table.
 import widgets/dialog
 import widgets/toasts
-import ../desk { Sheet }
+import ../desk
+import ../stories/work { Sheet }
 import ../example/example
 import ../selection
 import ../tables/reader { Unreadable }

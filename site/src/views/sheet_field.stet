@@ -1,7 +1,7 @@
 // The ways to bring in a table: paste its cells, drop its file or choose one.
 import icons { Icon }
 import uploads
-import ../desk { Sheet }
+import ../stories/work { Sheet }
 import ../tables/files
 import ../tables/reader { Unreadable }
 import ../workbooks/workbook

@@ -1,6 +1,7 @@
 // The first screen, which takes a story and the table that it was written from.
 import icons { Icon }
-import ../desk { Sheet }
+import ../desk
+import ../stories/work { Sheet }
 import ../example/example
 import ../selection
 import ./sheet_field { SheetField }

@@ -1,0 +1,107 @@
+// All that's saved of the editor's work. Other files can't write its fields, so a handler can only
+// change it by these methods, and the type's claims cover any that's added later.
+import json { Json }
+import ../links/verdict { Link }
+import ../tables/reader
+import ../tables/table { Rename, Table }
+import ./bulk
+import ./editing
+import ./review { Item }
+import ./story { Claim, Story }
+import ./upgrading
+
+// A table's text, and the name of the file that it came from.
+pub data Sheet { name: Text = "", text: Text = "" }
+
+pub type Work {
+  pub readonly story: Story = Story(),
+  pub readonly original: Sheet = Sheet {},
+  pub readonly revised: Sheet = Sheet {},
+  pub readonly renames: List<Rename> = [],
+  // It's false in work that was saved before the rules for "up to" and "up from".
+  is_upgraded: Bool = false,
+}
+  // Only the editor's choice and a sole source confirm a claim. Rewriting keeps the links of the
+  // sentences that it leaves, and has its own claim.
+  claim every method except [confirm, confirm_clear_matches, submit] {
+    @story.claims.size == (old self).story.claims.size and every index, it in @story.claims {
+      it.decision is not :confirmed(_) or it.decision == (old self).story.claims[index].decision
+    }
+  }
+  // Only a correction and her own rewriting change the text.
+  claim every method except [accept, accept_routine_corrections, submit] {
+    @story.characters() == (old self).story.characters()
+  }
+
+pub Work is Json
+
+pub fn Work.new() -> Work {
+  claim result.story.claims.is_empty()
+
+  Work {}
+}
+
+pub fn Work.upgraded(self) -> Work {
+  claim result.story == @story or (not @is_upgraded and upgrading.is_upgrade(@story, result.story))
+  claim result.original == @original and result.revised == @revised and result.renames == @renames
+
+  if @is_upgraded { return self }
+  var now = Work { ..self, is_upgraded: true }
+  from = reader.read(@original.text) catch _ { return now }
+  now.story = upgrading.upgrade(@story, from)
+  now
+}
+
+// Takes a new or edited story, and the sheet that the table was read from.
+pub fn Work.submit(edit self, text: Str, sheet: Sheet, from: Table) {
+  claim @story.characters() == text.bytes
+  claim every it in @story.claims { editing.is_inherited(it.decision, old @story) }
+
+  @story = editing.rewrite(@story, text, from, is_late: not @revised.text.is_empty())
+  @original = sheet
+}
+
+pub fn Work.revise(edit self, sheet: Sheet, second: Table) {
+  claim @story == old @story and @revised == sheet
+
+  @revised = sheet
+
+  // A new name that this revision doesn't use mustn't come back to life in a later one.
+  @renames.retain(
+    each => second.has(each.axis, each.revised) and not second.has(each.axis, each.original)
+  )
+}
+
+pub fn Work.rename(edit self, renamed: Rename) { @renames.push(renamed) }
+
+pub fn Work.confirm(edit self, index: Int, link: Link) {
+  claim @story.claims == (old @story.claims).with_item_at(index, Claim {
+    ..(old @story.claims)[index],
+    decision: :confirmed(link),
+  })
+
+  @story.decide(index, :confirmed(link))
+}
+
+pub fn Work.dismiss(edit self, index: Int) { @story.decide(index, :dismissed) }
+
+pub fn Work.reopen(edit self, index: Int) { @story.decide(index, :open) }
+
+pub fn Work.confirm_clear_matches(edit self, items: [Item]) {
+  claim bulk.confirms_only_sole_sources(old @story, @story, items)
+
+  bulk.confirm_clear_matches(edit @story, items)
+}
+
+pub fn Work.accept(edit self, index: Int, correction: Str) {
+  claim @story.characters()
+    == (old @story).head(index) + correction.bytes + (old @story).tail(index)
+
+  @story.accept(index, correction)
+}
+
+pub fn Work.accept_routine_corrections(edit self, latest: Table) {
+  claim bulk.corrects_only_broken_claims(old @story, @story, latest)
+
+  bulk.accept_routine_corrections(edit @story, latest)
+}
