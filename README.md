@@ -39,7 +39,7 @@ Undo works until the page is reloaded or another tab saves, and `?` lists the ke
 
 | Words | Hold for |
 |-|-|
-| 12,000 | Exactly that, to the last zero. If that matches nothing that the story names, it's tried as rounded. A claim's panel shows its rounding, and lets you change it |
+| 12,000 | Exactly that, if its source is. It's also tried as rounded, down to two digits, so 12,040 is a possible source too. A claim's panel shows its rounding, and lets you change it |
 | about 5,000; nearly 5,000 | 4,500 to 5,500; 4,500 up to 5,000. A hedged percentage, or a figure such as "about 100", keeps one more digit |
 | half; about half; nearly half | 47.5% to 52.5%; 45% to 55%; 45% up to 50% |
 | a quarter; one in five | 22.5% to 27.5%; 18% to 22% |

@@ -102,7 +102,7 @@ test "a long table scrolls to the claim's row" {
   tab = open_story("Ward 350 had 5,350.", "Ward,Cases\n{rows.join("\n")}")
   expect not tab.overflows_horizontally(css("#cells"))
   expect tab.count(css(".cell", text: "5350")) == 0
-  tab.click("5,350: Proposed")
+  tab.click("5,350: Choose a source")
   expect becomes_true(2s, () => tab.texts(css(".subject")) == ["5350"])
 }
 
@@ -156,4 +156,14 @@ test "looking at a claim's sources, in any way, confirms none of them" {
   tab.click("Save")
   tab.reload()
   expect pages.verdicts(tab) == ["412: Proposed", "300: Choose a source"]
+}
+
+test "a figure that's exact for one cell and rounded for another waits for the editor" {
+  tab = open_story(
+    "Ash has 12,000 homes.",
+    "Town,Homes 2025,Homes 2026\nAsh,12000,12040\nElm,70,90",
+  )
+  expect pages.verdicts(tab) == ["12,000: Choose a source"]
+  tab.click("12,000: Choose a source")
+  expect tab.texts(css(".choice b"))[..2] == ["Ash: Homes 2025", "Ash: Homes 2026"]
 }

@@ -15,6 +15,10 @@ import ./layout { Layout }
 // In a longer table, calculations are only tried on the rows that the story names.
 pub const max_rows_tried = 100
 
+// This is more than any score. Once a figure has matched something that the story names, what only
+// matches it more roundly comes after all the rest.
+const rounder_handicap = 100
+
 pub data Proposal { link: Link, is_anchored: Bool, score: Int }
 
 pub type Search { from: Table, shape: Layout, entries: List<Entry> }
@@ -35,22 +39,73 @@ pub fn Search.new(from: Table, named: [Text]) -> Search {
   Search { from, entries: catalog.catalog(from, shape, rows), shape }
 }
 
-// The likeliest comes first. A round figure is read more and more roundly, until it matches
-// something that the story names.
+// Whether each of these candidates that the words are true of has been proposed.
+spec fn Search.covers(
+  self,
+  found: [Proposal],
+  candidates: [Source],
+  said: Wording,
+  zeros: Size,
+) -> Bool {
+  every wanted in candidates {
+    @link_to(wanted, said, zeros) is none
+      or any proposal in found { proposal.link.source == wanted }
+  }
+}
+
+spec fn Search.all_hold(self, found: [Proposal], said: Wording) -> Bool {
+  every proposal in found { verdict.judge_in(@from, said, proposal.link) is :holds }
+}
+
+spec fn are_distinct(found: [Proposal]) -> Bool {
+  every later in 0..found.size {
+    every earlier in 0..later { found[earlier].link.source != found[later].link.source }
+  }
+}
+
+// The likeliest comes first. A round figure is tried at every rounding that it may have, since an
+// exact match doesn't show that the story didn't mean another.
 pub fn Search.propose(self, said: Wording, around: Context) -> List<Proposal> {
+  // No candidate is left out because another has matched.
+  claim every zeros in usual_zeros(said)..=max(usual_zeros(said), most_zeros(said)) {
+    @covers(result, @candidates(said, around, zeros), said, zeros)
+  }
+
+  claim @all_hold(result, said) and are_distinct(result)
+
+  fewest = usual_zeros(said)
   var found = List<Proposal>(), seen = Set<Source>()
-  for zeros in usual_zeros(said)..=max(usual_zeros(said), most_zeros(said)) {
-    for link in @links(said, around, zeros) {
-      if seen.has(link.source) { continue }
-      seen.add(link.source)
+  for zeros in fewest..max(fewest, most_zeros(said)) + 1 {
+    invariant @all_hold(found, said) and are_distinct(found)
+    invariant every it: Source {
+      seen.has(it) == any proposal in found { proposal.link.source == it }
+    }
+
+    invariant every done in fewest..zeros {
+      @covers(found, @candidates(said, around, done), said, done)
+    }
+
+    spec before = found
+    handicap = if found.any(proposal => proposal.is_anchored) { rounder_handicap } else { 0 }
+    candidates = @candidates(said, around, zeros)
+    for at, candidate in candidates {
+      invariant @all_hold(found, said) and are_distinct(found) and before.is_prefix_of(found)
+      invariant every it: Source {
+        seen.has(it) == any proposal in found { proposal.link.source == it }
+      }
+
+      invariant @covers(found, candidates[..at], said, zeros)
+
+      if seen.has(candidate) { continue }
+      link = @link_to(candidate, said, zeros) else continue
+      seen.add(candidate)
+      score = around.score(candidate, @from, @shape) - (if link.is_reversed { 2 } else { 0 })
       found.push(Proposal {
-        is_anchored: around.anchors(link.source, @from, @shape),
-        score: around.score(link.source, @from, @shape) - (if link.is_reversed { 2 } else { 0 }),
+        is_anchored: around.anchors(candidate, @from, @shape),
+        score: score - handicap,
         link,
       })
     }
-
-    if found.any(proposal => proposal.is_anchored) { break }
   }
 
   found.sorted_by(proposal => -proposal.score)
@@ -74,19 +129,30 @@ pub fn most_zeros(said: Wording) -> Size {
   if zeros > 0 and count < (if hedge == :plain { 10 } else { 2 }) { zeros - 1 } else { zeros }
 }
 
-fn Search.links(self, said: Wording, around: Context, rounded_zeros: Size) -> List<Link> {
-  sources = match said {
+// The sources that are worth judging.
+fn Search.candidates(self, said: Wording, around: Context, rounded_zeros: Size) -> List<Source> {
+  match said {
     :quantity(amount) => @near(amount, rounded_zeros) + @comparisons(amount, around)
     :rank(place) => @ranks(place, around)
     :trend(_) => @trends(around)
   }
+}
 
-  Set.of(sources).keys().filter_map(found => {
-    ways = if can_reverse(said, found) { [false, true].list() } else { [false].list() }
-    ways
-      .map(is_reversed => Link { source: found, is_reversed, rounded_zeros })
-      .first_where(link => verdict.judge_in(@from, said, link) is :holds)
-  })
+// The link by which the words hold for this source, if there is one.
+fn Search.link_to(self, found: Source, said: Wording, rounded_zeros: Size) -> Link? {
+  spec plain = Link { source: found, rounded_zeros }
+  claim if result is some(link) {
+    link.source == found and verdict.judge_in(@from, said, link) is :holds
+  } else {
+    verdict.judge_in(@from, said, plain) is not :holds
+      and not (can_reverse(said, found)
+        and verdict.judge_in(@from, said, Link { ..plain, is_reversed: true }) is :holds)
+  }
+
+  ways = if can_reverse(said, found) { [false, true].list() } else { [false].list() }
+  ways
+    .map(is_reversed => Link { source: found, is_reversed, rounded_zeros })
+    .first_where(link => verdict.judge_in(@from, said, link) is :holds)
 }
 
 // A bare "12%" may be a fall, and "cut 40" may be a 40 in a column of cuts.

@@ -52,7 +52,7 @@ test "a match in a row that the story doesn't name isn't anchored" {
 
 test "a round figure is exact if it can be, and rounded if it must be" {
   text = "Town,Homes\nAsh,12000\nElm,12040\nOak,45300"
-  expect proposed("Ash has [12,000]", text: text).map(it => it.link.rounded_zeros) == [0]
+  expect proposed("Ash has [12,000]", text: text).map(it => it.link.rounded_zeros) == [0, 2]
   expect proposed("[12,000]", text: text).map(it => it.link.rounded_zeros) == [0, 2]
   expect proposed("[45,000]", text: text).map(it => it.link.rounded_zeros) == [3]
   expect proposed("[50,000]", text: text).is_empty()
