@@ -55,7 +55,7 @@ Undo works until the page is reloaded or another tab saves, and `?` lists the ke
 - A sentence that you rewrite loses its links, and the others keep theirs.
 - A claim inside a quotation gets a warning, and is never corrected in bulk. The marks may be single or double, and straight or curly. An apostrophe inside a word ("it's") neither opens nor closes a quotation, and one at the end of a word ("the towns' leaders") doesn't open one.
 - If the marks leave doubt, the longer quotation is taken, so a figure just outside one may get the warning too. A quotation runs past the apostrophe of "the towns'" if a closing mark comes before the next quotation opens. One that's never closed runs to the end of its paragraph, and the mark in "the '90s" counts as opening one. Speech with no opening mark isn't seen as a quotation.
-- In a table of over 100 rows, every cell is searched, but calculations only for the rows that the story names.
+- In a table of over 100 rows and 2,000 numbers, every cell is searched, but calculations only for the rows that the story names. A figure's one match there may not be its only source, so the page says that, and doesn't confirm it in bulk.
 - It reads English. Words that it doesn't mark, such as "a majority" or "hundreds", aren't checked, and nor is the grammar round a correction.
 
 ## The code

@@ -167,3 +167,28 @@ test "a figure that's exact for one cell and rounded for another waits for the e
   tab.click("12,000: Choose a source")
   expect tab.texts(css(".choice b"))[..2] == ["Ash: Homes 2025", "Ash: Homes 2026"]
 }
+
+// Ward 7 has 777 cases, and those of the last ward rose by this many.
+fn wards(count: Int, last_rise: Int) -> Text {
+  others = List.filled_by(count - 2, n => "Ward {n + 8},3,3").join("\n")
+  "Ward,2025,2026\nWard 7,900,777\n{others}\nLast,1,{1 + last_rise}"
+}
+
+test "a calculation in a row that isn't named is a second source, past the hundredth row too" {
+  expect pages.verdicts(open_story("Ward 7 had 777.", wards(150, 777))) == ["777: Choose a source"]
+}
+
+test "a sole source is confirmed in bulk if the whole table was searched" {
+  tab = open_story("Ward 7 had 777.", wards(1000, 5))
+  tab.click("Confirm 1 clear match")
+  expect pages.verdicts(tab) == ["777: Holds"]
+}
+
+test "in a table that's too long to search in full, a figure's one match waits for the editor" {
+  tab = open_story("Ward 7 had 777.", wards(1001, 777))
+  expect tab.count(css(".matches")) == 0
+  tab.click("Settle 1 claim")
+  expect tab.has_text(css(".guidance"), "there may be others")
+  tab.press("1")
+  expect pages.verdicts(tab) == ["777: Holds"]
+}

@@ -12,32 +12,45 @@ import ./catalog { Entry }
 import ./context { Context, Passage }
 import ./layout { Layout }
 
-// In a longer table, calculations are only tried on the rows that the story names.
-pub const max_rows_tried = 100
+// In a table that's over both of these, calculations are only tried on the rows that the story
+// names, since trying them all would hold up the page.
+const max_rows_tried = 100
+const max_numbers_tried = 2000
 
 // This is more than any score. Once a figure has matched something that the story names, what only
 // matches it more roundly comes after all the rest.
 const rounder_handicap = 100
 
-pub data Proposal { link: Link, is_anchored: Bool, score: Int }
+pub data Proposal {
+  link: Link,
+  is_anchored: Bool,
+  score: Int,
+  // The search passed over some rows, so there may be sources that it didn't find.
+  may_have_rivals: Bool = false,
+}
 
-pub type Search { from: Table, shape: Layout, entries: List<Entry> }
+pub type Search { from: Table, shape: Layout, entries: List<Entry>, is_partial: Bool }
 
 pub fn rows_named(from: Table, story: Str) -> List<Text> {
   Passage(story).rows_named(Layout.of(from).rows)
 }
 
 pub fn Search.new(from: Table, named: [Text]) -> Search {
+  // Every row's calculations are listed, unless it's marked as partial.
+  claim result.from == from and result.shape == Layout.of(from)
+  claim result.is_partial
+    or identical(result.entries, catalog.catalog(from, result.shape, result.shape.rows))
+
   shape = Layout.of(from)
   latest = if shape.are_rows_periods { shape.rows.last_items(1).list() } else { [] }
-  rows = if shape.rows.size <= max_rows_tried {
-    copy shape.rows
-  } else {
-    Set.of(named.list() + latest).keys()
-  }
-
-  Search { from, entries: catalog.catalog(from, shape, rows), shape }
+  is_partial =
+    shape.rows.size > max_rows_tried and shape.rows.size * shape.columns.size > max_numbers_tried
+  rows = if is_partial { Set.of(named.list() + latest).keys() } else { copy shape.rows }
+  Search { from, entries: catalog.catalog(from, shape, rows), shape, is_partial }
 }
+
+// A rank or a verb is only ever looked for in the rows that it's about.
+pub fn Search.may_miss(self, said: Wording) -> Bool { @is_partial and said is :quantity(_) }
 
 // Whether each of these candidates that the words are true of has been proposed.
 spec fn Search.covers(

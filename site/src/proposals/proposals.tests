@@ -97,7 +97,8 @@ test "votes are added across candidates, and turnout is left out of it" {
 }
 
 test "in a long table, calculations are tried on the rows that the story names" {
-  text = "Ward,2025,2026\n{List.filled_by(150, n => "Ward {n},{100 + n},{200 + 2 * n}").join("\n")}"
+  text =
+    "Ward,2025,2026\n{List.filled_by(1500, n => "Ward {n},{100 + n},{200 + 2 * n}").join("\n")}"
   expect sources("Ward 7 [doubled].", text: text) == [
     :change(:cell("Ward 7", "2025"), :cell("Ward 7", "2026")),
     :change(:total("2025"), :total("2026")),

@@ -4,8 +4,8 @@ import ../tables/table { Table }
 import ./review { Item }
 import ./story { Claim, Story }
 
-// An open claim is confirmed if it has just one possible source, and the story names that. Every
-// other claim is left as it was.
+// An open claim is confirmed if a full search found it just one source, and the story names that.
+// Every other claim is left as it was.
 pub spec fn confirms_only_sole_sources(was: Story, now: Story, items: [Item]) -> Bool {
   now.ending == was.ending
     and now.claims.size == was.claims.size
@@ -15,7 +15,8 @@ pub spec fn confirms_only_sole_sources(was: Story, now: Story, items: [Item]) ->
             and items.get(index) is some(item)
             and item.status == :proposed
             and item.proposals is [only]
-            and only.is_anchored {
+            and only.is_anchored
+            and not only.may_have_rivals {
               Claim { ..it, decision: :confirmed(only.link) }
             } else {
               it

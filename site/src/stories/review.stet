@@ -66,15 +66,36 @@ pub fn propose(
   all.map(mention => {
     said = wording.parse(mention.words) else return []
     nearby = Context(text, mention.span, mention.sentence, mention.paragraph, rows)
-    var found = original.propose(said, nearby)
-    if mention.is_late and revised is some(search) {
-      found += search.propose(said, nearby)
-        .filter(late => not found.any(early => early.link.source == late.link.source))
-      found.sort_by(proposal => -proposal.score)
-    }
-
-    found
+    sources_of(said, nearby, original, if mention.is_late { revised } else { none })
   })
+}
+
+spec fn keeps_all(found: [Proposal], search: Search, said: Wording, nearby: Context) -> Bool {
+  (every wanted in search.propose(said, nearby) {
+    any it in found { it.link.source == wanted.link.source }
+  }) and every it in found { it.may_have_rivals or not search.may_miss(said) }
+}
+
+fn sources_of(
+  said: Wording,
+  nearby: Context,
+  original: Search,
+  revised: read Search?,
+) -> List<Proposal> {
+  // No source that either search finds is dropped, and if either passed over rows, each one says
+  // so.
+  claim keeps_all(result, original, said, nearby)
+  claim if revised is some(search) { keeps_all(result, search, said, nearby) }
+
+  var found = original.propose(said, nearby), may_have_rivals = original.may_miss(said)
+  if revised is some(search) {
+    found += search.propose(said, nearby)
+      .filter(late => not found.any(early => early.link.source == late.link.source))
+    found.sort_by(proposal => -proposal.score)
+    if search.may_miss(said) { may_have_rivals = true }
+  }
+
+  found.map(proposal => Proposal { ..proposal, may_have_rivals })
 }
 
 // Whether the editor is told this only of a claim with that verdict, and of every such claim.
@@ -134,8 +155,10 @@ pub data Item {
   is_quoted: Bool,
 }
 
-// Whether it has one possible source, in a row that the story names.
-pub fn Item.is_clear(self) -> Bool { @status == :proposed and @proposals[0].is_anchored }
+// Whether it's known to have just one possible source, in a row that the story names.
+pub fn Item.is_clear(self) -> Bool {
+  @status == :proposed and @proposals[0].is_anchored and not @proposals[0].may_have_rivals
+}
 
 // Whether its correction can be accepted with all the others. One in a quotation would put words in
 // someone's mouth.
