@@ -49,9 +49,12 @@ fn claims_by_sentence(story: Story) -> Map<Text, List<List<(Span, Claim)>>> {
   (text, spans) = (story.text(), story.spans())
   var found = Map<Text, List<List<(Span, Claim)>>>()
   for sentence in sentences.sentences(text) {
+    // A correction can shorten a wrapped line until it seems to end, in the middle of a claim.
+    if spans.any(span => span.crosses(sentence.start) or span.crosses(sentence.end)) { continue }
+
     var inside = List<(Span, Claim)>()
     for index, span in spans {
-      if not (sentence.has(span.start) and span.end <= sentence.end) { continue }
+      if not sentence.has(span.start) { continue }
       within = Span { start: span.start - sentence.start, end: span.end - sentence.start }
       inside.push((within, story.claims[index]))
     }

@@ -1,5 +1,6 @@
 import ../links/fixtures { table_of, towns }
 import ../links/verdict { Link }
+import ./typeset
 
 const link = Link { source: :row_count }
 
@@ -59,4 +60,30 @@ test "a corrected claim survives an edit, even if the finder would pass over its
 test "the table's names and numbers help to find the claims" {
   story = rewrite(Story(), "Ward 3 had 1987 in 2026.", table_of("Ward,N\nWard 3,1987\nWard 4,5"))
   expect story.claims.map(it => it.words) == ["1987"]
+}
+
+// The correction leaves the first line too short to look wrapped, so the sentence ends inside a
+// claim.
+fn with_a_split_claim() -> Story {
+  var story = all_confirmed("Ash had 1,000 cases in the year, and that was nearly\nhalf of them.")
+  story.accept(0, "98")
+  story
+}
+
+test "a claim that a correction has split across two lines isn't lost in an edit" {
+  story = with_a_split_claim()
+  edited = rewrite(story, "{story.text()} Sad.", table_of(towns))
+  expect edited.claims.map(it => it.words) == ["98", "half"] and confirmed(edited).is_empty()
+}
+
+test "a claim that a correction has split across two lines is drawn once" {
+  story = with_a_split_claim()
+  runs =
+    typeset.paragraphs(story).flat_map(paragraph => paragraph.sentences).flat_map(it => it.runs)
+  drawn = runs.map(run => match run {
+    :text(words) => words
+    :mention(index) => story.claims[index].words
+  })
+
+  expect drawn.join("") == story.text()
 }

@@ -32,6 +32,8 @@ pub fn paragraphs(of: Story) -> List<Paragraph> {
 pub fn runs(text: Str, claims: [Span], sentence: Span) -> List<Run> {
   var found = List<Run>(), at = sentence.start
   for index, span in claims {
+    // A claim that began in the sentence before has been drawn there, whole.
+    if span.crosses(sentence.start) { at = span.end }
     if not sentence.has(span.start) { continue }
     found += [:text(text[at..span.start]), :mention(index)]
     at = span.end

@@ -8,6 +8,8 @@ pub fn Span.of(self, text: Str) -> Str { text[@start..@end] }
 
 pub fn Span.has(self, at: Int) -> Bool { @start <= at < @end }
 
+pub fn Span.crosses(self, at: Int) -> Bool { @start < at < @end }
+
 const abbreviations: List<Text> = [
   "mr", "mrs", "ms", "dr", "prof", "st", "mt", "gov", "sen", "rep", "gen", "lt", "sgt", "rev", "vs",
   "jan", "feb", "aug", "sept", "oct", "nov", "dec",
