@@ -89,18 +89,56 @@ pub fn Table.new(
   take columns: List<Column>,
   take rows: List<Row>,
 ) -> Table {
+  // A name finds the one row or column that has it, and nothing if there are none or several.
+  claim every name: Text {
+    finds(result.position(:row, name), result.rows.map(row => row.name), name)
+      and finds(result.position(:column, name), result.columns.map(column => column.name), name)
+  }
+
   for at, edit column in columns { column.add_up(rows, at) }
 
   var positions = Map<(Axis, Text), List<Int>>()
-  for at, row in rows { positions.get_or_insert(key(:row, row.name), []).push(at) }
-  for at, column in columns {
-    positions.get_or_insert(key(:column, column.name), []).push(at)
-  }
+  list_names(edit positions, :row, rows.map(row => row.name))
+  list_names(edit positions, :column, columns.map(column => column.name))
 
   // Several totals are subtotals, and none of them can be trusted to be the whole.
   is_single = rows.count(row => names.is_total(row.name)) == 1
   total_row = if is_single { rows.find_where(row => names.is_total(row.name)) } else { none }
   Table { key_headings, columns, rows, total_row, positions }
+}
+
+// Where a name is among the first `count` names.
+spec fn places(all: [Text], count: Int, lower: Str) -> [Int] {
+  require 0 <= count <= all.size
+
+  range_list(0, count).filter(at => all[at].lower_ascii() == lower)
+}
+
+spec fn finds(found: Int?, all: [Text], name: Str) -> Bool {
+  found == if places(all, all.size, name.lower_ascii()) is [only] { some(only) } else { none }
+}
+
+fn list_names(edit positions: Map<(Axis, Text), List<Int>>, axis: Axis, all: [Text]) {
+  proved require every lower: Text { not positions.has((axis, lower)) }
+  claim every lower: Text {
+    (positions.get((axis, lower)) else []) == places(all, all.size, lower)
+  }
+
+  claim every other: (Axis, Text) {
+    other.0 == axis or positions.get(other) == (old positions).get(other)
+  }
+
+  for at, name in all {
+    invariant every lower: Text {
+      (positions.get((axis, lower)) else []) == places(all, at, lower)
+    }
+
+    invariant every other: (Axis, Text) {
+      other.0 == axis or positions.get(other) == (old positions).get(other)
+    }
+
+    positions.get_or_insert(key(axis, name), []).push(at)
+  }
 }
 
 fn key(axis: Axis, name: Str) -> (Axis, Text) { (axis, name.lower_ascii()) }
@@ -124,6 +162,11 @@ pub fn Table.names(self, axis: Axis) -> List<Text> {
 
 // Lets a row or a column be found by its old name too.
 pub fn Table.follow(edit self, rename: Rename) {
+  // A name that the table has never comes to mean another row or column.
+  claim every axis: Axis, name: Text {
+    not (old self).has(axis, name) or @position(axis, name) == (old self).position(axis, name)
+  }
+
   if @has(rename.axis, rename.original) { return }
   found = copy (@positions.get(key(rename.axis, rename.revised)) else return)
   @positions[key(rename.axis, rename.original)] = found
