@@ -96,7 +96,6 @@ fn scores(in_table: Table, measure: Measure) -> List<Ratio?> fails Problem {
   var found = List<Ratio?>()
   for at, row in in_table.rows {
     invariant found.size == at
-    invariant every done, score in found { is_score(score, score_in(in_table, done, measure)) }
 
     if not row.is_summary
         and columns.first_where(column => row.cells[column].entry is :words) is some(column) {

@@ -90,6 +90,11 @@ fn judge_quantity(said: Quantity, link: Link, value: Value) -> Verdict {
   size = measure(said, link, value) catch problem { return :unknown(problem) }
   reading = said.reading(link.rounded_zeros)
 
+  // This step keeps the proof short.
+  prove if value is :amount(number) and said.direction() is none and not link.is_reversed {
+    identical(size, number) and not is_movement(said, link, value)
+  }
+
   // "Fell by less than 5%" isn't true of a rise, though a rise is less than that.
   if is_movement(said, link, value) and reading.count != 0 and size.sign() <= 0 { return :broken }
   if reading.fits(size) { :holds } else if reading.holds(size) { :loose } else { :broken }
@@ -100,6 +105,11 @@ pub fn is_movement(said: Quantity, link: Link, value: Value) -> Bool {
   claim if said.direction() is not none or link.is_reversed { result }
   claim if said.direction() is none and not link.is_reversed and value is not :change(_, _) {
     not result
+  }
+
+  // A figure with no sign is the size of a rise, unless the link says that it's a fall.
+  claim if value is :change(_, _) and said.amount is :figure(written) and written.sign.is_empty() {
+    result or written.unit == :times
   }
 
   is_signed = said.amount is :figure(written) and not written.sign.is_empty()

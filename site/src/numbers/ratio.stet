@@ -90,11 +90,10 @@ pub proof fn order_is_kept(
   require first.equals(same_as_first) and second.equals(same_as_second)
   claim first.exact().is_above(second.exact()) == same_as_first.is_above(same_as_second)
 
+  // Both comparisons are put over the product of all four bottoms.
   spec (a, b, c, d) = (first.exact(), second.exact(), same_as_first, same_as_second)
   multiply_both_sides(a.top * c.bottom, c.top * a.bottom, b.bottom * d.bottom)
   multiply_both_sides(b.top * d.bottom, d.top * b.bottom, a.bottom * c.bottom)
-  scaling_keeps_order(a.top * b.bottom, b.top * a.bottom, c.bottom * d.bottom)
-  scaling_keeps_order(c.top * d.bottom, d.top * c.bottom, a.bottom * b.bottom)
 }
 
 pub fn Ratio.sign(self) -> Int {

@@ -73,7 +73,6 @@ pub fn accept_routine_corrections(edit of: Story, latest: Table) {
 
     if not item.is_routine() { continue }
     prove item.describes(old of, index, latest)
-    prove review.would_hold(item.corrections[0], item.link, latest)
     of.accept(index, item.corrections[0])
     prove review.would_hold(of.claims[index].words, item.link, latest)
     prove is_fair_correction(old of, index, of.claims[index], latest)

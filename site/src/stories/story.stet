@@ -52,14 +52,7 @@ pub fn Story.new(text: Str = "", found: [(Span, Claim)] = []) -> Story {
   }
 
   var claims = List<Claim>(), at: Size = 0
-  for index, (span, it) in found {
-    invariant claims.size == index
-    invariant every done, made in claims {
-      made.decision == found[done].1.decision
-        and found[done].0.start == joined(claims[..done]).size + made.before.size
-        and found[done].0.end == found[done].0.start + made.words.size
-    }
-
+  for (span, it) in found {
     // The claims so far spell out the text up to here.
     invariant at <= text.size and joined(claims) == text.bytes[..at]
 
@@ -76,10 +69,7 @@ pub fn Story.spans(self) -> List<Span> {
   claim every index, span in result { @has_claim_at(index, span) }
 
   var found = List<Span>(), at: Size = 0
-  for index, it in @claims {
-    invariant found.size == index and at == joined(@claims[..index]).size
-    invariant every done, span in found { @has_claim_at(done, span) }
-
+  for it in @claims {
     start = at + it.before.size
     at = start + it.words.size
     found.push(Span { start, end: at })
