@@ -96,3 +96,11 @@ test "a change by half takes no of, whatever follows it" {
   expect offers("fell by half", from_100(75), setting: Setting { precedes_the: true })[0]
     == "fell by a quarter"
 }
+
+test "a correction keeps its sentence's grammar" {
+  expect offers("a 9% rise", from_100(111)) == ["an 11% rise"]
+  expect offers("an 18% rise", from_100(280)) == ["a 180% rise"]
+  expect offers("doubling", from_100(130)) == ["increasing by 30%"]
+  tied = Standing { place: 2, out_of: 8, is_tied: true, leader: "Ash" }
+  expect offers("ranked third", :standing(tied)) == ["ranked joint second"]
+}
