@@ -18,22 +18,35 @@ Undo works until the page is reloaded or another tab saves, and `?` lists the ke
 
 ## The rules it keeps
 
+A proof covers every input, but only calls that return, and not what's drawn on the screen. `stet prove --list-claims` lists the claims.
+
 **A figure is judged at the precision in which it was written.** "$4.2 million" holds from 4,150,000 to just under 4,250,000, and "$4.20 million" over a tenth of that range. The arithmetic is exact, and a tie rounds away from zero.
 
-- Proved: a figure's step is one in its last digit, unless its last zeros are taken as rounding. A plain figure holds for just the values within half a step of it, and each hedge (*about*, *nearly*, *more than* and the others) for just its own range. Two different plain figures of one precision never both hold.
-- Proved: a linked "up" or "rose" holds if its number rose, and is broken otherwise, and the same goes for "down" or "fell" and a fall. "Rose 12%" is never passed for a change between two numbers that isn't a rise, nor "fell 12%" for one that isn't a fall, unless the figure is zero. A rank holds only if its words give both the place and the tie that were worked out.
-- Only tested: reading the figure from the story's characters, telling which "up to" is a ceiling and which "up" or "down" is a claim, reading the table, and working out the value that the figure is compared with. The .xlsx reader has been tested on workbooks made by hand, and not on any saved by Excel.
+- Proved, of figures: a figure's step is one in its last digit, unless its last zeros are taken as rounding. A plain figure holds for just the values within half a step of it, and each hedge (*about*, *nearly*, *more than* and the others) for just its own range. Two different plain figures of one precision never both hold.
+- Proved, of values: once a table has been read, a name finds the one row or column that has it. Each cell, total, average, share, change and count is what those cells come to, and has a value whenever they're there. A figure is compared with that value, as an amount, a percentage or so many times.
+- Proved, of ranks: a row's place is one more than the number of rows that are ahead of it, and it's tied if another is level. A rank holds only if its words give both that place and that tie.
+- Proved, of directions: a linked "up" or "rose" holds if its number rose, and is broken otherwise, and the same goes for "down" or "fell" and a fall. "Rose 12%" is never passed for a change between two numbers that isn't a rise, nor "fell 12%" for one that isn't a fall, unless the figure is zero.
+- Proved, of verdicts: a confirmed claim is labeled "Holds", "Holds, loosely" or "Broken" exactly when that's the verdict on its words and link. The sentences that are listed as wrong are those with a broken claim. The heading "Every linked claim holds" is never chosen while a claim is open, broken or can't be checked.
+- Only tested: that the page judges against the latest table, and draws those labels. So are reading a claim's words, including which end a rank counts from, which "up to" is a ceiling and which "up" or "down" is a claim; the exact ranges of words such as "half" and "doubled"; reading the table, and telling which rows are summaries; and finding a renamed row or column. The .xlsx reader has been tested on workbooks made by hand, and not on any saved by Excel.
 
 **A number with several possible sources stays unconfirmed until the editor chooses one.**
 
-- Proved: confirming in bulk changes only open claims that were given exactly one source. Choosing for one claim changes no other, and an unconfirmed claim never gets a verdict.
-- Only tested: finding the sources, and that the page's buttons and keys confirm nothing else.
+- Proved, of the search: every candidate that the words are true of is proposed, once, at whichever rounding it matches. The candidates are drawn from every row, or else a figure's proposals are marked as perhaps having rivals.
+- Proved, of confirming: confirming in bulk changes only open claims that were given exactly one source, with no such mark. Choosing for one claim changes no other, and an unconfirmed claim never gets a verdict. Correcting, revising and renaming confirm nothing, and editing the story brings in no link that it didn't have.
+- Checked by the compiler, for every handler: one claim is only confirmed from a source's button, its number key, the dialog for linking by hand, or the rounding of a linked claim. Each bulk action is only taken from the view that has its button. Nothing is saved but by desk.stet's three functions for a change, Undo and Redo.
+- Only tested: which cells and calculations are candidates, and which roundings are tried. For whole numbers and percentages in a table of two years, that's compared with a plain search. Undo and Redo are only tested too, and so is that each claim is handed its own proposals, that an edit leaves a link on the same words, and that those controls wait to be used.
 
 **Accepting a correction changes only that claim's characters.**
 
-- Proved: cutting a story into claims loses no character. Accepting replaces the one claim's characters, and leaves the text before and after them, the other claims and its own link as they were. Confirming or dismissing a claim never changes the text.
+- Proved: cutting a story into claims loses no character. Accepting replaces the one claim's characters, and leaves the text before and after them, the other claims and its own link as they were. No method of the saved work changes the text, but those for accepting and editing.
+- Proved: accepting in bulk gives each broken claim its first correction, if it has one and doesn't begin inside a quotation that was found. It changes no other claim, no link, and none of the text between claims.
 - Checked on every call: a correction is only offered if its characters, read afresh, hold for the table.
-- Only tested: that there is a correction to offer, that it's in the story's style, that quotations are found and left out of bulk corrections, and what's shown, saved and copied.
+- Only tested: finding the quotations, that there is a correction to offer, that it's in the story's style, and what's shown, saved and copied.
+
+**Work that an earlier page saved opens with its text and links.**
+
+- Proved: the text is the same. Each claim ends where it did and keeps its decision and its source, though it may take fewer zeros as rounding. Any other claim is open.
+- Only tested: where a claim now begins, its new rounding, and which words become claims.
 
 ## What it decides where the brief is silent
 
@@ -50,9 +63,9 @@ Undo works until the page is reloaded or another tab saves, and `?` lists the ke
 - "Up to" is a ceiling only straight after "by" or "of", as in "waits of up to 18 weeks". Anywhere else, the figure is proposed, judged and corrected as if those two words weren't there. So a real ceiling such as "can hold up to 500" is called broken for 480, and "rose up to 12%" is read as "rose 12%", a change and not a level.
 - "Up" or "down" is a claim of its own, like "rose" or "fell", straight before "from", or straight before "to" and straight after a form of go, edge, tick, inch, creep or move. If the number went the other way, its correction is the opposite word, and if the number didn't move, it's broken and has none. "Up 13 percent" and "down by 50" are single claims. The rule goes by the words alone, so it marks "stepped down from", and doesn't check the direction in "shot up to", "was down to" or "went up sharply to".
 - A link names its rows and columns, so a revision may reorder them. If one is missing, repeated or unreadable, the claim "can't be checked", and the page asks whether it was renamed.
-- A table's own total row is its total, and the page warns if a revision leaves that row stale. Sums and ranks skip blanks and rows named like "Total" or "Average". A summary row with another name, such as "England", is counted as an ordinary row.
+- A table's own total row is its total, and the page warns if a revision leaves that row stale. Sums and ranks skip blanks and rows named like "Total" or "Average". A row that starts at zero or less has no percentage change, so it's left out of that ranking. A summary row with another name, such as "England", is counted as an ordinary row.
 - Work that was saved when every "up to" was a ceiling opens with its text and links, and is judged by today's rule. The last zeros of such a figure become exact, unless the original table only matches them as rounding. An "up" or a "down" that wasn't a claim then becomes one, and waits to be confirmed.
-- A sentence that you rewrite loses its links, and the others keep theirs.
+- A sentence that you rewrite loses its links, and the others keep theirs, unless a sentence is there twice or a line break has cut one of its claims in two.
 - A claim inside a quotation gets a warning, and is never corrected in bulk. The marks may be single or double, and straight or curly. An apostrophe inside a word ("it's") neither opens nor closes a quotation, and one at the end of a word ("the towns' leaders") doesn't open one.
 - If the marks leave doubt, the longer quotation is taken, so a figure just outside one may get the warning too. A quotation runs past the apostrophe of "the towns'" if a closing mark comes before the next quotation opens. One that's never closed runs to the end of its paragraph, and the mark in "the '90s" counts as opening one. Speech with no opening mark isn't seen as a quotation.
 - In a table of over 100 rows and 2,000 numbers, every cell is searched, but calculations only for the rows that the story names. A figure's one match there may not be its only source, so the page says that, and doesn't confirm it in bulk.
@@ -60,15 +73,15 @@ Undo works until the page is reloaded or another tab saves, and `?` lists the ke
 
 ## The code
 
-In site/src, desk.stet and selection.stet have the state, and views/ draws it. The other folders have no vars or views.
+In site/src, desk.stet and selection.stet have the state, views/ draws it, and app.stet has the claims about every handler. The other folders have no vars or views.
 
 | | |
 |-|-|
 | numbers/ | Exact fractions, and when a written number is true of a value |
 | words/ | Finding, reading and writing figures and phrases, and finding quotations |
 | tables/, workbooks/ | Reading tables |
-| links/ | Sources, verdicts and corrections |
+| links/ | Sources, ranks, verdicts and corrections |
 | proposals/ | The search for sources |
-| stories/ | A story's claims, where each stands, and upgrading one that was saved earlier |
+| stories/ | A story's claims, where each stands, the bulk actions, and the saved work with its upgrade |
 
 It uses Stet's look, data_table, panes, uploads, undo, dialog, toasts, tooltips, shortcuts and icons. It leaves diff_view, since each struck-out claim has to be a control with its own verdict, and combobox, since a plain select already picks a row by typing. The table doesn't sort, because data_table can't sort columns that are made as the page runs.
