@@ -23,7 +23,7 @@ A proof covers every input, but only calls that return, and not what's drawn on 
 **A figure is judged at the precision in which it was written.** "$4.2 million" holds from 4,150,000 to just under 4,250,000, and "$4.20 million" over a tenth of that range. The arithmetic is exact, and a tie rounds away from zero.
 
 - Proved, of figures: a figure's step is one in its last digit, unless its last zeros are taken as rounding. A plain figure holds for just the values within half a step of it, and each hedge (*about*, *nearly*, *more than* and the others) for just its own range. Two different plain figures of one precision never both hold.
-- Proved, of values: once a table has been read, a name finds the one row or column that has it. Each cell, total, average, share, change and count is what those cells come to, and has a value whenever they're there. A figure is compared with that value, as an amount, a percentage or so many times.
+- Proved, of values: once a table has been read, a name finds the one row or column that has it. Each cell, total, average, share, change and count is what those cells come to, and has a value whenever they're there and can be read. A figure is compared with that value, as an amount, a percentage or so many times.
 - Proved, of ranks: a row's place is one more than the number of rows that are ahead of it, and it's tied if another is level. A rank holds only if its words give both that place and that tie.
 - Proved, of directions: a linked "up" or "rose" holds if its number rose, and is broken otherwise, and the same goes for "down" or "fell" and a fall. "Rose 12%" is never passed for a change between two numbers that isn't a rise, nor "fell 12%" for one that isn't a fall, unless the figure is zero.
 - Proved, of verdicts: a confirmed claim is labeled "Holds", "Holds, loosely" or "Broken" exactly when that's the verdict on its words and link. The sentences that are listed as wrong are those with a broken claim. The heading "Every linked claim holds" is never chosen while a claim is open, broken or can't be checked.
@@ -31,7 +31,7 @@ A proof covers every input, but only calls that return, and not what's drawn on 
 
 **A number with several possible sources stays unconfirmed until the editor chooses one.**
 
-- Proved, of the search: every candidate that the words are true of is proposed, once, at whichever rounding it matches. The candidates are drawn from every row, or else a figure's proposals are marked as perhaps having rivals.
+- Proved, of the search: every candidate that the words are true of is proposed, once, at whichever rounding it matches. The search is given every row, or else a figure's proposals are marked as perhaps having rivals.
 - Proved, of confirming: confirming in bulk changes only open claims that were given exactly one source, with no such mark. Choosing for one claim changes no other, and an unconfirmed claim never gets a verdict. Correcting, revising and renaming confirm nothing, and editing the story brings in no link that it didn't have.
 - Checked by the compiler, for every handler: one claim is only confirmed from a source's button, its number key, the dialog for linking by hand, or the rounding of a linked claim. Each bulk action is only taken from the view that has its button. Nothing is saved but by desk.stet's three functions for a change, Undo and Redo.
 - Only tested: which cells and calculations are candidates, and which roundings are tried. For whole numbers and percentages in a table of two years, that's compared with a plain search. Undo and Redo are only tested too, and so is that each claim is handed its own proposals, that an edit leaves a link on the same words, and that those controls wait to be used.

@@ -50,7 +50,11 @@ pub fn Search.new(from: Table, named: [Text]) -> Search {
 }
 
 // A rank or a verb is only ever looked for in the rows that it's about.
-pub fn Search.may_miss(self, said: Wording) -> Bool { @is_partial and said is :quantity(_) }
+pub fn Search.may_miss(self, said: Wording) -> Bool {
+  claim if @is_partial and said is :quantity(_) { result }
+
+  @is_partial and said is :quantity(_)
+}
 
 // Whether each of these candidates that the words are true of has been proposed.
 spec fn Search.covers(

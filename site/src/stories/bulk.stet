@@ -58,9 +58,11 @@ spec fn is_fair_correction(was: Story, index: Int, now: Claim, latest: Table) ->
 pub fn accept_routine_corrections(edit of: Story, latest: Table) {
   claim corrects_only_broken_claims(old of, of, latest)
 
-  // Each claim that's counted on the button does get its first correction.
+  // Each broken claim outside a quotation does get its first correction.
   claim every index, item in judged(old of, latest) {
-    if item.is_routine() { of.claims.get(index)?.words == item.corrections[0] }
+    if item.status == :broken and not item.is_quoted and item.corrections.first() is some(best) {
+      of.claims.get(index)?.words == best
+    }
   }
 
   items = judged(of, latest)
