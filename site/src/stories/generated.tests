@@ -2,44 +2,17 @@
 // them. Each goes through the finder, the search and the review, as it does on the page.
 import ../links/fixtures { table_of }
 import ../links/verdict { Link }
-import ../proposals/proposals { Search }
 import ./bulk
+import ./checking { cases, linked, one_of, reviewed }
 import ./editing
 import ./review { Item }
 import ./story { Story }
-
-fn cases(ashby: Int) -> Text {
-  "Town,Cases 2025,Cases 2026\nAshby,300,{ashby}\nElmton,520,352\nOakham,77,91"
-}
-
-fn reviewed(of: Story, original: Str, revised: Str) -> List<Item> {
-  (from, all) = (table_of(original), review.mentions(of))
-  rows = proposals.rows_named(from, of.text())
-  review.review(
-    of,
-    all,
-    review.propose(of.text(), all, rows, Search(from, rows), none),
-    table_of(revised),
-  )
-}
-
-// The editor takes the first proposal for each claim that has one.
-fn linked(text: Str, original: Str) -> Story {
-  var story = editing.rewrite(Story(), text, table_of(original))
-  for item in reviewed(story, original, original) {
-    if item.proposals.first() is some(best) { story.decide(item.index, :confirmed(best.link)) }
-  }
-
-  story
-}
 
 // The sentence's last claim, once Ashby's 400 cases have been revised.
 fn last_claim(text: Str, ashby: Int) -> Item {
   reviewed(linked(text, cases(400)), cases(400), cases(ashby)).last()
     else panic("{text} has a claim")
 }
-
-fn one_of(choices: [Text], pick: u8) -> Text { choices[pick % choices.size] }
 
 const figures: List<Text> = [
   "400", "33%", "33.3 per cent", "0.4 thousand", "four hundred", "100", "a third", "about 400",

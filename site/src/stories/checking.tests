@@ -1,0 +1,46 @@
+// Takes a story through the finder, the search and the review, as the page does.
+import ../links/fixtures { table_of }
+import ../proposals/proposals { Search }
+import ./bulk
+import ./editing
+import ./review { Item }
+import ./story { Story }
+
+pub fn cases(ashby: Int) -> Text {
+  "Town,Cases 2025,Cases 2026\nAshby,300,{ashby}\nElmton,520,352\nOakham,77,91"
+}
+
+pub fn reviewed(of: Story, original: Str, revised: Str) -> List<Item> {
+  (from, all) = (table_of(original), review.mentions(of))
+  rows = proposals.rows_named(from, of.text())
+  review.review(
+    of,
+    all,
+    review.propose(of.text(), all, rows, Search(from, rows), none),
+    table_of(revised),
+  )
+}
+
+// The editor takes the first proposal for each claim that has one.
+pub fn linked(text: Str, original: Str) -> Story {
+  var story = editing.rewrite(Story(), text, table_of(original))
+  for item in reviewed(story, original, original) {
+    if item.proposals.first() is some(best) { story.decide(item.index, :confirmed(best.link)) }
+  }
+
+  story
+}
+
+// Each claim's words and its status, once it's linked and the table has been revised.
+pub fn verdicts(text: Str, original: Str, revised: Str) -> List<Text> {
+  reviewed(linked(text, original), original, revised).map(item => "{item.words}: {item.status.label}")
+}
+
+// The story, once it's linked and all its corrections have been accepted.
+pub fn corrected(text: Str, original: Str, revised: Str) -> Text {
+  var story = linked(text, original)
+  bulk.accept_routine_corrections(edit story, table_of(revised))
+  story.text()
+}
+
+pub fn one_of(choices: [Text], pick: u8) -> Text { choices[pick % choices.size] }
