@@ -1,5 +1,5 @@
 // Words that put a number on one side of a figure.
-import ./checking { corrected, verdicts }
+import ./checking { cases, corrected, linked, one_of, reviewed, verdicts }
 
 fn rates(ashby: Str) -> Text {
   "Town,Rate 2025 (%),Rate 2026 (%)\nAshby,5.2,{ashby}\nElmton,20,30"
@@ -9,4 +9,32 @@ test "a rate that fell below 5% is broken when it's revised to 5.1%" {
   text = "Ashby's rate fell below 5%."
   expect verdicts(text, rates("4.97"), rates("5.1")) == ["fell: Holds", "below 5%: Broken"]
   expect corrected(text, rates("4.97"), rates("5.1")) == "Ashby's rate fell below 6%."
+}
+
+// Ashby had 300 cases. Each "#" is 400 if they went up to 412, and 200 if they went down to 188.
+// The words have to be called wrong just when the revised number isn't on their side of that, and
+// a correction may only put in another number, of which they're true.
+fn check_bound(words: Str, has_risen: Bool, revised: Int, is_true_of: fn(Int) -> Bool) {
+  (original, figure) = if has_risen { (cases(412), 400) } else { (cases(188), 200) }
+  text = "Ashby's cases {words.replace("#", "{figure}")}."
+  last = reviewed(linked(text, original), original, cases(revised)).last() else panic("no claim")
+  expect if is_true_of(figure) { last.status is :holds | :loose } else { last.status == :broken }
+  for offered in last.corrections {
+    number = offered.bytes.filter(byte => byte.is_digit()).utf8_lossy().to_int() else 0
+    expect offered == last.words.replace("{figure}", "{number}") and is_true_of(number)
+  }
+}
+
+const rises: List<Text> = ["rose", "have climbed", "jumped", "are rising", "went up", "saw a rise"]
+
+const falls: List<Text> = [
+  "fell", "have dropped", "dipped", "are falling", "went down", "saw a fall",
+]
+
+test "a number that moved past a figure is judged by where it ended up" (verb: u8, count: u16) {
+  revised = 100 + Int(count % 400)
+  check_bound("{one_of(rises, verb)} above #", true, revised, figure => revised > figure)
+  for side in ["below", "under", "well under"] {
+    check_bound("{one_of(falls, verb)} {side} #", false, revised, figure => revised < figure)
+  }
 }
