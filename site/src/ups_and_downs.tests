@@ -119,3 +119,14 @@ test "a rounding that the editor chooses is still there after a reload" {
   tab.reload()
   expect verdicts(tab) == ["rose up to 100: Holds"]
 }
+
+test "a saved claim that's now read as two isn't passed, and saving the story finds both" {
+  tab = open_tab("/")
+  tab.store(:local, "work", earlier_work.replace("\"352\"", "\"fell below 400\""))
+  tab.reload()
+  tab.click("fell below 400: Can't be checked")
+  expect tab.has_text(css(".guidance"), "searched afresh")
+  tab.click("Rewrite the sentence")
+  tab.click("Save")
+  expect tab.texts(css(".proof .mention"))[2..4] == ["fell", "below 400"]
+}

@@ -19,6 +19,8 @@ pub data Setting {
   opens_sentence: Bool = false,
   // "Half" can come straight before "the", where any other share needs an "of".
   precedes_the: Bool = false,
+  // Without its hedge, the figure in "fell below 400" would become the size of the fall.
+  follows_trend: Bool = false,
 }
 
 // The most places that a draft adds, to keep a small value from being written as zero.
@@ -39,7 +41,10 @@ pub fn Drafter.drafts(self, said: Wording) -> List<List<Wording>> {
     }
     (:rank(_), _) => []
     (:quantity(old_words), _) => {
-      @quantities(old_words).map(ways => ways.map(draft => Wording.quantity(draft)))
+      needs_hedge = @setting.follows_trend and old_words.may_be_level()
+      @quantities(old_words)
+        .map(ways => ways.filter(draft => not needs_hedge or draft.hedge == old_words.hedge))
+        .map(ways => ways.map(draft => Wording.quantity(draft)))
     }
   }
 }

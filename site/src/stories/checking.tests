@@ -33,7 +33,8 @@ pub fn linked(text: Str, original: Str) -> Story {
 
 // Each claim's words and its status, once it's linked and the table has been revised.
 pub fn verdicts(text: Str, original: Str, revised: Str) -> List<Text> {
-  reviewed(linked(text, original), original, revised).map(item => "{item.words}: {item.status.label}")
+  reviewed(linked(text, original), original, revised)
+    .map(item => "{item.words}: {item.status.label}")
 }
 
 // The story, once it's linked and all its corrections have been accepted.

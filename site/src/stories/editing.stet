@@ -3,6 +3,7 @@ import ../tables/names
 import ../tables/table { Table }
 import ../words/finder
 import ../words/sentences { Span }
+import ../words/wording
 import ./story { Claim, Decision, Story }
 
 pub spec fn is_inherited(decision: Decision, earlier: Story) -> Bool {
@@ -58,6 +59,9 @@ fn claims_by_sentence(story: Story) -> Map<Text, List<List<(Span, Claim)>>> {
       within = Span { start: span.start - sentence.start, end: span.end - sentence.start }
       inside.push((within, story.claims[index]))
     }
+
+    // An earlier page may have saved one claim where there are now two.
+    if inside.any(entry => wording.parse(entry.1.words) is none) { continue }
 
     found.get_or_insert(sentence.of(text), []).push(inside)
   }

@@ -9,6 +9,7 @@ import ../words/quotations
 import ../words/scanner { Scanner }
 import ../words/sentences { Span }
 import ../words/style { Style }
+import ../words/trend
 import ../words/wording { Wording }
 import ./story { Claim, Decision, Story }
 
@@ -239,6 +240,7 @@ fn setting(text: Str, mention: Mention, style: Style) -> Setting {
     style,
     opens_sentence: mention.span.start == mention.sentence.start,
     precedes_the: Scanner(text, at: mention.span.end).is_before(["the", "all", "its", "their"]),
+    follows_trend: trend.is_just_before(Scanner(text, at: mention.span.start)),
   }
 }
 

@@ -53,6 +53,11 @@ view Details(item: Item) {
       } else {
         <Choices item={item} said={said}/>
       }
+    } else {
+      <p class="guidance">
+        "These words were saved as one claim, and are now read as two. "
+        "Choose “Rewrite the sentence” and save it, to have them searched afresh."
+      </p>
     }
     if item.status == :unknown and item.link is some(link) { <Renaming link={link}/> }
   </div>

@@ -33,6 +33,11 @@ test "a word isn't taken for a direction where it isn't one" {
   expect found("It rose over three years.") == ["rose", "over three"]
 }
 
+test "a level that was reached is a claim apart from its verb" {
+  expect found("It fell below 5%, rose just above 9, and fell by under 3% or rose over 4%.")
+    == ["fell", "below 5%", "rose", "just above 9", "fell by under 3%", "rose over 4%"]
+}
+
 test "up to is only part of a figure where it's a ceiling" {
   expect found("Waits of up to 18 weeks rose by up to 12%, a rise of\nup to 3.")
     == ["up to 18", "rose by up to 12%", "a rise of\nup to 3"]

@@ -34,6 +34,11 @@ fn entries(hedge: Hedge, list: Str) -> List<(Text, Hedge)> {
   list.split(',').list().map(words => ("{words}", hedge))
 }
 
+// Straight after a word such as "fell", these give the level that was reached.
+const levels: List<Text> = [
+  "above", "just above", "below", "just below", "under", "well under", "just short of",
+]
+
 const spans_of_time: List<Text> = ["years", "months", "weeks", "days", "decades"]
 
 // A fraction is compared as a percentage, and a multiple as so many times.
@@ -51,6 +56,8 @@ pub fn Quantity.direction(self) -> Direction? {
     :before(trend, _) | :after(trend) => trend.direction
   }
 }
+
+pub fn Quantity.may_be_level(self) -> Bool { levels.has(@hedge_words) }
 
 pub fn Quantity.reading(self, rounded_zeros: Size) -> Reading {
   claim result.hedge == @hedge
@@ -140,9 +147,10 @@ fn read_with_trend_first(edit scanner: Scanner) -> Quantity? {
   _ = scanner.skip_space()
   found = try read_hedged(edit scanner)
 
-  // "Rose over three years" doesn't say by how much.
+  // Neither "rose over three years" nor "fell below 5%" says by how much.
   is_period = found.hedge_words == "over" and scanner.is_before(spans_of_time)
-  if is_period or not found.can_move() { return none }
+  is_level = joint == " " and found.may_be_level()
+  if is_period or is_level or not found.can_move() { return none }
   Quantity { ..found, movement: some(:before(word, joint)) }
 }
 

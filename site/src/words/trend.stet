@@ -40,6 +40,10 @@ pub fn read(edit scanner: Scanner, roles: [Role]) -> Trend? {
   all.first_where(trend => roles.has(trend.role) and scanner.skip_words(trend.word))
 }
 
+pub fn is_just_before(scanner: Scanner) -> Bool {
+  scanner.is_after(all.filter(trend => trend.role != :comparison).map(trend => trend.word))
+}
+
 pub fn Trend.toward(self, direction: Direction) -> Trend {
   if direction == @direction { return self }
   Trend { word: @opposite, direction, role: @role, opposite: @word }
