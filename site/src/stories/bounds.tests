@@ -38,3 +38,10 @@ test "a number that moved past a figure is judged by where it ended up" (verb: u
     check_bound("{one_of(falls, verb)} {side} #", false, revised, figure => revised < figure)
   }
 }
+
+test "spending that topped $4 million is broken when it's revised to $3.6 million" {
+  (text, original) = ("Ashby's spending topped $4 million.", "Town,Spent ($)\nAshby,4200000\nElm,9")
+  revised = original.replace("4200000", "3600000")
+  expect verdicts(text, original, revised) == ["topped $4 million: Broken"]
+  expect corrected(text, original, revised) == "Ashby's spending topped $3 million."
+}
