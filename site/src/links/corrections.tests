@@ -44,6 +44,11 @@ test "a round figure stays round, and its hedge changes only if it has to" {
   expect offers("nearly 50", amount(60), zeros: 1) == ["60"]
 }
 
+test "a bound that comes after its figure stays there" {
+  expect offers("12,000 or more", amount(11_960), zeros: 3) == ["11,000 or more", "11,900 or more"]
+  expect offers("half or more", percent(36)) == ["a third or more", "36%"]
+}
+
 test "a small value isn't written as zero" {
   expect offers("4 million", amount(310_000)) == ["0.3 million"]
   expect offers("about 5,000", amount(312), zeros: 3) == ["about 300", "about 310"]

@@ -19,7 +19,7 @@ pub data Setting {
   opens_sentence: Bool = false,
   // "Half" can come straight before "the", where any other share needs an "of".
   precedes_the: Bool = false,
-  // Without its hedge, the figure in "fell below 400" would become the size of the fall.
+  // A word such as "fell" comes straight before it.
   follows_trend: Bool = false,
 }
 
@@ -41,7 +41,7 @@ pub fn Drafter.drafts(self, said: Wording) -> List<List<Wording>> {
     }
     (:rank(_), _) => []
     (:quantity(old_words), _) => {
-      needs_hedge = @setting.follows_trend and old_words.may_be_level()
+      needs_hedge = old_words.needs_hedge(@setting.follows_trend)
       @quantities(old_words)
         .map(ways => ways.filter(draft => not needs_hedge or draft.hedge == old_words.hedge))
         .map(ways => ways.map(draft => Wording.quantity(draft)))

@@ -38,6 +38,11 @@ test "a level that was reached is a claim apart from its verb" {
     == ["fell", "below 5%", "rose", "just above 9", "fell by under 3%", "rose over 4%"]
 }
 
+test "a bound after a figure is part of it, unless it begins the next" {
+  expect found("It had 400 or more, 9+ and 2+3, or 412 or more than 40%, or 5 or over 3%.")
+    == ["400 or more", "9+", "2", "3", "412", "more than 40%", "5", "over 3%"]
+}
+
 test "up to is only part of a figure where it's a ceiling" {
   expect found("Waits of up to 18 weeks rose by up to 12%, a rise of\nup to 3.")
     == ["up to 18", "rose by up to 12%", "a rise of\nup to 3"]

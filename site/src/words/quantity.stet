@@ -15,6 +15,8 @@ pub data Quantity {
   amount: Amount,
   hedge: Hedge = :plain,
   hedge_words: Text = "",
+  // The hedge comes after the amount, as in "400 or more", and its words begin with their joint.
+  is_hedge_last: Bool = false,
   movement: Movement? = none,
   has_article: Bool = false,
   // A correction ends in "of" where "half the homes" has to become "a third of the homes".
@@ -26,9 +28,20 @@ const hedges: List<(Text, Hedge)> = entries(:about, "about,around,roughly,approx
   + entries(:nearly, "nearly,almost,just under,just below,just short of,slightly less than")
   + entries(:just_over, "just over,just above,slightly more than,a little over,a little more than")
   + entries(:more_than, "more than,over,well over,above,in excess of")
-  + entries(:at_least, "at least,no fewer than,no less than")
-  + entries(:less_than, "less than,fewer than,under,well under,below")
-  + entries(:at_most, "at most,up to,no more than")
+  + entries(:more_than, "greater than,higher than")
+  + passing_verbs.map(verb => (verb, Hedge.more_than))
+  + entries(:at_least, "at least,no fewer than,no less than,no lower than,upwards of")
+  + entries(:at_least, "not fewer than,not less than")
+  + entries(:less_than, "less than,fewer than,lower than,under,well under,below")
+  + entries(:at_most, "at most,up to,no more than,not more than,no higher than,no greater than")
+
+const passing_verbs: List<Text> = [
+  "topped", "tops", "topping", "exceeded", "exceeds", "exceeding", "surpassed", "surpasses",
+  "surpassing",
+]
+
+const last_hedges: List<(Text, Hedge)> = entries(:at_least, "or more,or higher,or above,or over")
+  + entries(:at_most, "or fewer,or less,or lower,or below,or under")
 
 fn entries(hedge: Hedge, list: Str) -> List<(Text, Hedge)> {
   list.split(',').list().map(words => ("{words}", hedge))
@@ -37,6 +50,7 @@ fn entries(hedge: Hedge, list: Str) -> List<(Text, Hedge)> {
 // Straight after a word such as "fell", these give the level that was reached.
 const levels: List<Text> = [
   "above", "just above", "below", "just below", "under", "well under", "just short of",
+  "higher than", "lower than",
 ]
 
 const spans_of_time: List<Text> = ["years", "months", "weeks", "days", "decades"]
@@ -57,7 +71,11 @@ pub fn Quantity.direction(self) -> Direction? {
   }
 }
 
-pub fn Quantity.may_be_level(self) -> Bool { levels.has(@hedge_words) }
+// Whether its sentence would say something else without the hedge. "Topped" is the verb itself, and
+// "fell below 400" would become the size of the fall.
+pub fn Quantity.needs_hedge(self, follows_trend: Bool) -> Bool {
+  passing_verbs.has(@hedge_words) or (follows_trend and levels.has(@hedge_words))
+}
 
 pub fn Quantity.reading(self, rounded_zeros: Size) -> Reading {
   claim result.hedge == @hedge
@@ -74,7 +92,8 @@ pub fn Quantity.reading(self, rounded_zeros: Size) -> Reading {
 // Changes the hedge, and keeps the story's own words for it if it's the same one.
 pub fn Quantity.with_hedge(self, hedge: Hedge) -> Quantity {
   if hedge == @hedge { return self }
-  Quantity { ..self, hedge, hedge_words: hedges.first_where(entry => entry.1 == hedge)?.0 else "" }
+  hedge_words = hedges.first_where(entry => entry.1 == hedge)?.0 else ""
+  Quantity { ..self, hedge, hedge_words, is_hedge_last: false }
 }
 
 pub fn Quantity.toward(self, direction: Direction) -> Quantity {
@@ -94,7 +113,10 @@ pub fn Quantity.text(self) -> Text {
     :halved => "halved"
   }
 
-  if @hedge != :plain { words = "{@hedge_words} {words}" }
+  if @hedge != :plain {
+    words = if @is_hedge_last { "{words}{@hedge_words}" } else { "{@hedge_words} {words}" }
+  }
+
   match @movement {
     some(:before(trend, joint)) => words = "{trend.word}{joint}{words}"
     some(:after(trend)) => words = "{words} {trend.word}"
@@ -149,7 +171,7 @@ fn read_with_trend_first(edit scanner: Scanner) -> Quantity? {
 
   // Neither "rose over three years" nor "fell below 5%" says by how much.
   is_period = found.hedge_words == "over" and scanner.is_before(spans_of_time)
-  is_level = joint == " " and found.may_be_level()
+  is_level = joint == " " and found.needs_hedge(true)
   if is_period or is_level or not found.can_move() { return none }
   Quantity { ..found, movement: some(:before(word, joint)) }
 }
@@ -169,11 +191,31 @@ pub fn allows_ceiling(scanner: Scanner) -> Bool { scanner.is_after(["by", "of"])
 fn read_hedged(edit scanner: Scanner) -> Quantity? {
   start = Scanner(scanner.text, at: scanner.at)
   (hedge_words, hedge) = hedges.first_where(entry => scanner.skip_words(entry.0))
-    else return Quantity { amount: try read_amount(edit scanner) }
+    else return read_with_hedge_last(edit scanner)
 
   if hedge_words == "up to" and not allows_ceiling(start) { return none }
   if not scanner.skip_space() { return none }
   Quantity { amount: try read_amount(edit scanner), hedge, hedge_words }
+}
+
+fn read_with_hedge_last(edit scanner: Scanner) -> Quantity? {
+  amount = try read_amount(edit scanner)
+  start = copy scanner.at
+  hedge = scanner.attempt(it => read_last_hedge(edit it)) else return Quantity { amount }
+  Quantity { amount, hedge, hedge_words: scanner.since(start), is_hedge_last: true }
+}
+
+fn read_last_hedge(edit scanner: Scanner) -> Hedge? {
+  if scanner.skip_words("+") or scanner.skip_words("-plus") { return :at_least }
+  if not scanner.skip_space() { return none }
+  hedge = try scanner.read_entry(last_hedges)
+
+  // In "412 or more than 40%", those words belong to the next figure.
+  if scanner.is_before(["than"]) or scanner.rest().trim_start().bytes.first()?.is_digit() == true {
+    return none
+  }
+
+  hedge
 }
 
 fn read_amount(edit scanner: Scanner) -> Amount? {
