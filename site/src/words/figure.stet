@@ -26,10 +26,18 @@ pub data Figure {
 }
 
 const currencies: List<Text> = ["$", "£", "€", "¥", "₹", "US$", "A$", "C$", "NZ$"]
-const signs: List<Text> = ["-", "−", "+"]
+const signs: List<Text> = ["-", "−", "–", "+"]
 
 const scale_words: List<(Text, Size)> = [
   ("hundred", 2), ("thousand", 3), ("million", 6), ("billion", 9), ("trillion", 12),
+]
+
+// The digits and places of what can come before such a word.
+const parts_of_scales: List<(Text, (Int, Size))> = [
+  ("half a", (5, 1)),
+  ("a quarter of a", (25, 2)),
+  ("three-quarters of a", (75, 2)),
+  ("three quarters of a", (75, 2)),
 ]
 
 const scale_letters: List<(Text, Size)> = [
@@ -83,6 +91,7 @@ pub fn Figure.reading(self, hedge: Hedge, rounded_zeros: Size) -> Reading {
 pub fn Figure.text(self) -> Text {
   sign = match (@digits < 0, @sign[..]) {
     (true, "-") => "-"
+    (true, "–") => "–"
     (true, _) => "−"
     (false, "+") => "+"
     else => ""
@@ -116,18 +125,22 @@ pub fn parse(text: Str) -> Figure? {
 }
 
 fn read_spelled(edit scanner: Scanner) -> Figure? {
-  var ahead = Scanner(scanner.text, at: scanner.at)
-  is_half = ahead.skip_words("half a")
-  if (is_half or ahead.skip_words("a")) and ahead.is_before(scale_words.map(pair => pair.0)) {
-    scanner.at = ahead.at
-    return if is_half {
-      Figure { digits: 5, places: 1 }
-    } else {
-      Figure { digits: 1, is_spelled: true }
-    }
+  part = scanner.attempt(it => {
+    found = try it.read_entry(parts_of_scales)
+    if it.is_before(scale_words.map(pair => pair.0)) { found } else { none }
+  })
+
+  if part is some((digits, places)) { return Figure { digits, places } }
+  whole = try spelling.read_long_number(edit scanner)
+  has_half = scanner.skip_words("-and-a-half")
+    or (scanner.is_before(["and a half"])
+      and scanner.skip_space()
+      and scanner.skip_words("and a half"))
+  if has_half {
+    return Figure { digits: 10 * whole + 5, places: 1, is_spelled: true }
   }
 
-  Figure { digits: try spelling.read_number(edit scanner), is_spelled: true }
+  Figure { digits: whole, is_spelled: true }
 }
 
 fn read_digits(edit scanner: Scanner) -> Figure? {
@@ -149,7 +162,7 @@ fn read_digits(edit scanner: Scanner) -> Figure? {
 
   if part.size > max_places { return none }
   size = try "{whole.replace(",", "")}{part}".to_int()
-  digits = if sign == "-" or sign == "−" { -size } else { size }
+  digits = if sign is "-" | "−" | "–" { -size } else { size }
   Figure { digits, places: part.size, sign, currency, has_commas: whole.has(',') }
 }
 

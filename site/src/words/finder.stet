@@ -55,6 +55,12 @@ fn can_start(scanner: Scanner) -> Bool {
   var before = scanner.text[..scanner.at]
   previous = before.next_back() else return true
   if is_word_character(previous) { return false }
+
+  // The dash of "10%-15%" isn't a minus sign.
+  if previous is '%' | ')' and ["-", "–"].any(dash => scanner.rest().starts_with(dash)) {
+    return false
+  }
+
   if scanner.rest().starts_with("up ") { return not before_particles.has(scanner.previous_word()) }
 
   earlier = before.next_back() else return true
@@ -117,7 +123,7 @@ fn runs_on(after: Scanner) -> Bool {
 }
 
 fn looks_like_year(written: Figure) -> Bool {
-  is_year(written.digits) and written.text() == "{written.digits}"
+  is_year(written.digits) and not written.is_spelled and written.text() == "{written.digits}"
 }
 
 fn is_figure(written: Figure, before: Scanner, after: Scanner) -> Bool {

@@ -43,6 +43,16 @@ test "a bound after a figure is part of it, unless it begins the next" {
     == ["400 or more", "9+", "2", "3", "412", "more than 40%", "5", "over 3%"]
 }
 
+test "words that begin another number aren't part of the one before" {
+  expect found("Between two hundred and three hundred, or two thousand and five thousand.")
+    == ["two hundred", "three hundred", "two thousand", "five thousand"]
+
+  expect found("A hundred two-bedroom flats house twenty five-year-olds.")
+    == ["A hundred", "two", "twenty"]
+  expect found("A quarter of a million had a quarter of it.")
+    == ["A quarter of a million", "a quarter"]
+}
+
 test "up to is only part of a figure where it's a ceiling" {
   expect found("Waits of up to 18 weeks rose by up to 12%, a rise of\nup to 3.")
     == ["up to 18", "rose by up to 12%", "a rise of\nup to 3"]

@@ -1,4 +1,4 @@
-// Numbers in words, from zero to ninety-nine, and ordinals.
+// Numbers in words, and ordinals.
 import ./scanner { Scanner }
 
 const small: List<Text> = [
@@ -12,8 +12,13 @@ const tens: List<Text> = [
 
 const ordinals: List<Text> = [
   "first", "second", "third", "fourth", "fifth", "sixth", "seventh", "eighth", "ninth", "tenth",
+  "eleventh", "twelfth", "thirteenth", "fourteenth", "fifteenth", "sixteenth", "seventeenth",
+  "eighteenth", "nineteenth",
 ]
 
+const scales: List<Text> = ["hundred", "thousand", "million", "billion", "trillion"]
+
+// Reads a number from zero to ninety-nine.
 pub fn read_number(edit scanner: Scanner) -> Int? {
   if small.find_where(word => scanner.skip_words(word)) is some(number) { return number }
   ten = 20 + 10 * (try tens.find_where(word => scanner.skip_words(word)))
@@ -24,6 +29,71 @@ pub fn read_number(edit scanner: Scanner) -> Int? {
 
   ten + (unit else 0)
 }
+
+// Reads a number under a million, such as "two hundred and forty". It stops before the last word of
+// one like "two hundred" or "forty thousand", since that word gives the figure's precision.
+pub fn read_long_number(edit scanner: Scanner) -> Int? {
+  number = try read_group(edit scanner)
+  rest = scanner.attempt(it => {
+    if not (it.skip_space() and it.skip_words("thousand") and skip_and(edit it)) { return none }
+    group = try read_hundreds(edit it)
+    if ends_number(it) and not it.is_before(scales) { group } else { none }
+  })
+
+  if rest is some(group) { number * 1000 + group } else { number }
+}
+
+// A round hundred is only read whole before another word, as in "two hundred thousand".
+fn read_group(edit scanner: Scanner) -> Int? {
+  whole = scanner.attempt(it => {
+    number = try read_hundreds(edit it)
+    if number < 100 or number % 100 != 0 or it.is_before(scales[1..]) { number } else { none }
+  })
+
+  whole else read_count(edit scanner)
+}
+
+fn read_hundreds(edit scanner: Scanner) -> Int? {
+  count = try read_count(edit scanner)
+  if not scanner.is_before(["hundred"]) { return count }
+  _ = scanner.skip_space() and scanner.skip_words("hundred")
+
+  // "Between two hundred and three hundred" has two numbers.
+  rest = scanner.attempt(it => {
+    if not skip_and(edit it) { return none }
+    number = try read_tens(edit it)
+    if ends_number(it) and not it.is_before(["hundred"]) { number } else { none }
+  })
+
+  100 * count + (rest else 0)
+}
+
+// The "a" of "a hundred" counts as one.
+fn read_count(edit scanner: Scanner) -> Int? {
+  article =
+    scanner.attempt(it => if it.skip_words("a") and it.is_before(scales) { 1 } else { none })
+  article else read_tens(edit scanner)
+}
+
+// This also takes "twenty five", with no hyphen.
+fn read_tens(edit scanner: Scanner) -> Int? {
+  number = try read_number(edit scanner)
+  if number < 20 or number % 10 != 0 { return number }
+  unit = scanner.attempt(it => {
+    if not it.skip_space() { return none }
+    found = try read_number(edit it)
+    if 0 < found < 10 and ends_number(it) { found } else { none }
+  })
+
+  number + (unit else 0)
+}
+
+fn skip_and(edit scanner: Scanner) -> Bool {
+  scanner.skip_space() and (not scanner.skip_words("and") or scanner.skip_space())
+}
+
+// The "two" of "a hundred two-bedroom flats" isn't part of the hundred.
+fn ends_number(scanner: Scanner) -> Bool { not scanner.rest().starts_with("-") }
 
 // Writes a number in words, or in digits if it's too large for them.
 pub fn spell(number: Int) -> Text {
@@ -37,15 +107,25 @@ pub fn spell(number: Int) -> Text {
 
 // Reads "third" or "3rd".
 pub fn read_ordinal(edit scanner: Scanner) -> Int? {
-  if ordinals.find_where(word => scanner.skip_words(word)) is some(index) { return index + 1 }
+  if scanner.attempt(it => read_spelled_ordinal(edit it)) is some(place) { return place }
   start = copy scanner.at
   while scanner.is_at_digit() { scanner.at += 1 }
   number = try scanner.since(start).to_int()
   if number > 0 and scanner.skip_words(ordinal_ending(number)) { number } else { none }
 }
 
+fn read_spelled_ordinal(edit scanner: Scanner) -> Int? {
+  if tens.find_where(word => scanner.skip_words("{word.trim_suffix("y")}ieth")) is some(index) {
+    return 20 + 10 * index
+  }
+
+  ten = tens.find_where(word => scanner.skip("{word}-")).map(index => 20 + 10 * index) else 0
+  ten + 1 + (try ordinals.find_where(word => scanner.skip_words(word)))
+}
+
+// A place past tenth is written in digits.
 pub fn ordinal(number: Int, is_spelled: Bool = false) -> Text {
-  if is_spelled and 1 <= number <= ordinals.size { return ordinals[number - 1] }
+  if is_spelled and 1 <= number <= 10 { return ordinals[number - 1] }
   "{number}{ordinal_ending(number)}"
 }
 
