@@ -109,3 +109,7 @@ test "a correction keeps its sentence's grammar" {
   tied = Standing { place: 2, out_of: 8, is_tied: true, leader: "Ash" }
   expect offers("ranked third", :standing(tied)) == ["ranked joint second"]
 }
+
+test "more than 1 million isn't corrected to more than 0 million" {
+  expect offers("more than 1 million", amount(620_000)) == ["more than 0.6 million"]
+}
