@@ -113,3 +113,23 @@ test "a correction keeps its sentence's grammar" {
 test "more than 1 million isn't corrected to more than 0 million" {
   expect offers("more than 1 million", amount(620_000)) == ["more than 0.6 million"]
 }
+
+test "a correction's figure is never under half of the real number, nor over twice it" (
+  top: u16,
+  shift: u8,
+  zeros: u8,
+) {
+  hedge = each("", "about ", "nearly ", "more than ", "at least ", "less than ", "at most ")
+  real = Ratio((1 + Int(top)) * 10.pow(shift % 6), 100)
+  for figure in ["3", "5,000", "2%", "$1 million", "a million"] {
+    for offered in offers("{hedge}{figure}", :amount(real), zeros: zeros % 4) {
+      :quantity(words) = said(offered) else panic("a figure's correction is a figure")
+      reading = words.reading(0)
+      written = reading.step.times(reading.count)
+
+      // Six more places are the most that a correction adds.
+      if figure.ends_with("million") and real.compare(Ratio.whole(1)) < 0 { continue }
+      expect written.times(2).compare(real) >= 0 and written.compare(real.times(2)) <= 0
+    }
+  }
+}
