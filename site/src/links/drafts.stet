@@ -92,7 +92,8 @@ fn is_half(amount: Amount) -> Bool { amount is :fraction(part) and part.text() =
 // A round figure gets a second draft, with one more digit.
 fn Drafter.figures(self, said: Quantity, written: Figure) -> List<List<Quantity>> {
   (aimed, size) = @aim(said) else return []
-  level = first_level(written, size, min(@link.rounded_zeros, written.trailing_zeros()))
+  rounding: Round = if said.hedge is :more_than | :at_least { :floor } else { :half_up }
+  level = first_level(written, size, min(@link.rounded_zeros, written.trailing_zeros()), rounding)
   is_round = level > 0 or (level == 0 and written.scale > 0 and written.places == 0)
   levels: List<Int> = if is_round { [level, level - 1] } else { [level] }
   levels.map(each => @figures_at(aimed, written, size, each))
@@ -101,11 +102,11 @@ fn Drafter.figures(self, said: Quantity, written: Figure) -> List<List<Quantity>
 // A level is how many digits short of the figure's last one a draft is rounded, or how many past it
 // if it's negative. The first keeps the figure's precision, unless that leaves too little of the
 // number, as "about 1,000" does for 700, or "0 million" for 310,000.
-fn first_level(written: Figure, size: Ratio, rounded_zeros: Size) -> Int {
+fn first_level(written: Figure, size: Ratio, rounded_zeros: Size, rounding: Round) -> Int {
   if size.sign() == 0 { return rounded_zeros }
   for level in reverse -max_extra_places..=rounded_zeros {
     fewest_steps = if level > 0 { 3 } else if written.unit == :times { 2 } else { 1 }
-    (_, steps) = digits_at(written, size, level, :half_up) else return level
+    (_, steps) = digits_at(written, size, level, rounding) else return level
     if steps.abs() >= fewest_steps { return level }
   }
 
