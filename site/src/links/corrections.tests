@@ -133,3 +133,7 @@ test "a correction's figure is never under half of the real number, nor over twi
     }
   }
 }
+
+test "a sentence that opens with A isn't taken to be in capitals" {
+  expect offers("A 48%", percent(8), setting: Setting { opens_sentence: true }) == ["An 8%"]
+}
