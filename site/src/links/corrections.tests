@@ -137,3 +137,15 @@ test "a correction's figure is never under half of the real number, nor over twi
 test "a sentence that opens with A isn't taken to be in capitals" {
   expect offers("A 48%", percent(8), setting: Setting { opens_sentence: true }) == ["An 8%"]
 }
+
+test "a correction's article is the one that's spoken, with the story's capital" (number: u8) {
+  opens_sentence = each(false, true)
+  (currency, ending) =
+    each(("", "%"), ("$", "M"), ("£", "m"), ("€", "bn"), ("¥", " million"), ("₹", "k"))
+  old_words = "{if opens_sentence { "A" } else { "a" }} {currency}300{ending}"
+  :quantity(model) = said("{currency}{number}{ending}") else panic("it's a figure")
+  real = model.reading(0).step.times(number)
+  article = if number is 8 | 11 | 18 | 80..=89 { "n" } else { "" }
+  expect offers(old_words, :amount(real), setting: Setting { opens_sentence })[0]
+    == "{old_words[..1]}{article} {currency}{number}{ending}"
+}
