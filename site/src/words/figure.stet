@@ -25,7 +25,7 @@ pub data Figure {
   is_spelled: Bool = false,
 }
 
-const currencies: List<Text> = ["$", "£", "€", "¥", "₹", "US$", "A$", "C$", "NZ$"]
+pub const currencies: List<Text> = ["$", "£", "€", "¥", "₹", "US$", "A$", "C$", "NZ$"]
 const signs: List<Text> = ["-", "−", "–", "+"]
 
 const scale_words: List<(Text, Size)> = [

@@ -128,7 +128,12 @@ pub fn Quantity.text(self) -> Text {
 }
 
 fn article_for(words: Str) -> Str {
-  first = words.trim_start_chars(ascii_set("$"))
+  // A currency's sign is spoken after its number.
+  first = figure.currencies
+      .filter(sign => sign.char_count() == 1)
+      .filter_map(sign => words.strip_prefix(sign))
+      .first()
+    else words
   digits = first.bytes.skip(0, ascii_set("0123456789"))
   is_eleven_or_eighteen = digits % 3 == 2 and (first.starts_with("11") or first.starts_with("18"))
   has_vowel_sound =

@@ -41,7 +41,9 @@ pub fn Wording.text(self, replacing: Str = "") -> Text {
     return plain
   }
 
-  if replacing == replacing.upper_ascii() { return plain.upper_ascii() }
+  // An "A" by itself only shows that a sentence has begun.
+  is_in_capitals = replacing == replacing.upper_ascii() and worded.any(word => word.size > 1)
+  if is_in_capitals { return plain.upper_ascii() }
   if worded.size > 1 and worded.all(word => is_capital(word[0])) {
     return plain.split(' ').list().map(word => capitalized(word)).join(" ")
   }
