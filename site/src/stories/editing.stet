@@ -80,6 +80,11 @@ fn year_like_numbers(original: Table) -> Set<Int> {
     }
   }
 
+  for column in original.columns {
+    total = column.sum?.rounded(:half_up).to_int() else continue
+    if finder.is_year(total) { found.add(total) }
+  }
+
   found
 }
 

@@ -3,7 +3,7 @@ import ../words/wording
 import ./checking { cases, one_of, verdicts }
 
 test "a headline's verb is checked, though it has a capital" {
-  expect verdicts("Cases Fell in Ashby", cases(188), cases(412)) == ["Fell: Broken"]
+  expect verdicts("Ashby's Cases Fell", cases(188), cases(412)) == ["Fell: Broken"]
 }
 
 test "a total or a round figure that looks like a year is checked" {

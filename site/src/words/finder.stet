@@ -84,9 +84,15 @@ fn is_claim(said: Wording, before: Scanner, after: Scanner, hints: Hints) -> Boo
     :quantity(amount) => is_quantity(amount, before, after, hints)
     :rank(place) => is_rank(place, before)
     :trend(word) if word.role == :adverb => is_direction(before)
-    // With a capital, "Rose" is likelier to be someone's name.
-    :trend(_) => before.rest()[0] is 'a'..='z'
+    // Outside a headline, "Rose" is likelier to be someone's name.
+    :trend(_) => before.rest()[0] is 'a'..='z' or is_in_capitals(before.text)
   }
+}
+
+// A headline in title case may leave short words such as "with" in lower case.
+fn is_in_capitals(sentence: Str) -> Bool {
+  sentence.words().all(word => word.size <= 4 or word[0] is not 'a'..='z')
+    and (sentence == sentence.upper_ascii() or not sentences.ends_sentence(sentence))
 }
 
 // Whether an "up" or a "down" that's a claim by itself comes next.
@@ -101,7 +107,8 @@ fn is_quantity(said: Quantity, before: Scanner, after: Scanner, hints: Hints) ->
   is_bare = said.hedge == :plain and said.movement is none
   match said.amount {
     :figure(written) if looks_like_year(written) and said.movement is none => {
-      hints.numbers.has(written.digits)
+      // "Nearly 2000" is a round figure, where "more than 2019" is likelier a comparison.
+      hints.numbers.has(written.digits) or (said.hedge != :plain and written.digits % 50 == 0)
     }
     :figure(written) if is_bare and hints.labels.has("{before.previous_word()} {written.text()}") =>
       false
