@@ -3,7 +3,9 @@ import ../numbers/ratio { Exact, Ratio }
 import ../tables/table { Table }
 import ../words/figure { Unit }
 import ../words/quantity { Quantity }
+import ../words/rank
 import ../words/wording { Wording }
+import ./ranking
 import ./source { Problem, Source, Value }
 
 pub data Link {
@@ -221,5 +223,28 @@ pub proof fn a_share_is_held_to_its_last_digit(
     steps_off = percent.over(reading.step.exact()).minus(Exact { top: reading.count })
     (if 2 * steps_off.top.abs() > steps_off.bottom { found is :broken })
       and (if 2 * steps_off.top.abs() < steps_off.bottom { found is :holds })
+  }
+}
+
+// A row that didn't fall is never left with "the steepest fall", nor one that didn't rise with any
+// rank among the rises.
+pub proof fn a_rank_needs_its_move(
+  in_table: Table,
+  said: Wording,
+  link: Link,
+  row: Text,
+  move: source.Move,
+  end: rank.End,
+) {
+  require link.source == :rank(row, :percent_change(move), end)
+    or link.source == :rank(row, :difference(move), end)
+  require ranking.is_readable(in_table, :difference(move))
+
+  claim if in_table.position(:row, row) is some(at)
+      and in_table.rows.get(at)?.is_summary == false
+      and source.number_in(in_table, at, move.from) is some(from)
+      and source.number_in(in_table, at, move.to) is some(to)
+      and to.compare(from) != (if move.direction == :up { 1 } else { -1 }) {
+    judge_in(in_table, said, link) is :broken
   }
 }
