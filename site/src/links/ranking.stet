@@ -75,6 +75,17 @@ pub spec fn can_rank(in_table: Table, name: Str, measure: Measure) -> Bool {
     and score_in(in_table, at, measure) is not none
 }
 
+// Whether the row has both numbers for a move, and they don't go the way that's being ranked.
+pub spec fn has_not_moved(in_table: Table, name: Str, measure: Measure) -> Bool {
+  (:percent_change(move) | :difference(move)) = measure else return false
+  at = in_table.position(:row, name) else return false
+  is_readable(in_table, measure)
+    and in_table.rows.get(at)?.is_summary == false
+    and number_in(in_table, at, move.from) is not none
+    and number_in(in_table, at, move.to) is not none
+    and score_in(in_table, at, :difference(move)) is none
+}
+
 // How many rows moved this way.
 pub fn count_moves(in_table: Table, move: Move) -> Int fails Problem {
   claim succeeds == is_readable(in_table, :difference(move))
@@ -143,14 +154,12 @@ fn distance(move: Move, from: Ratio, to: Ratio) -> Ratio? {
 pub fn standing(in_table: Table, row: Str, measure: Measure, end: End) -> Standing fails Problem {
   claim succeeds == can_rank(in_table, row, measure)
   claim if succeeds { is_standing(result, in_table, row, measure, end) }
+  claim if has_not_moved(in_table, row, measure) { fails :did_not_move(_, _) }
 
   at = find(in_table, :row, row)
   for column in measure.columns() { _ = number_at(in_table, at, column) }
   all = scores(in_table, measure)
-  own = all[at] else fail match measure {
-    :column(_) => Problem.wrong_kind
-    :percent_change(move) | :difference(move) => :did_not_move(row, move.direction)
-  }
+  own = all[at] else fail why_unranked(in_table, at, row, measure)
 
   spec exact = score_in(in_table, at, measure) else Exact { top: 0 }
   var ahead = 0, level = 0, out_of = 0, leader = at
@@ -174,6 +183,14 @@ pub fn standing(in_table: Table, row: Str, measure: Measure, end: End) -> Standi
   }
 
   Standing { place: ahead + 1, out_of, is_tied: level > 1, leader: in_table.rows[leader].name }
+}
+
+// A row that rose from zero has no percentage, but it did rise.
+fn why_unranked(in_table: Table, at: Int, row: Str, measure: Measure) -> Problem fails Problem {
+  (:percent_change(move) | :difference(move)) = measure else return :wrong_kind
+  if in_table.rows[at].is_summary { return :wrong_kind }
+  gone = distance(move, number_at(in_table, at, move.from), number_at(in_table, at, move.to))
+  if gone is none { :did_not_move(row, move.direction) } else { :no_base }
 }
 
 // Returns 1 if a score is ahead of the other, 0 if they're level, and -1 if it's behind.

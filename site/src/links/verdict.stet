@@ -21,9 +21,15 @@ pub type Verdict = holds | loose | broken | unknown(Problem)
 
 pub fn judge_in(in_table: Table, wording: Wording, link: Link) -> Verdict {
   claim if link.source.value(in_table) returns value { result == judge(wording, link, value) }
-  claim if link.source.value(in_table) fails problem { result == :unknown(problem) }
+  claim if link.source.value(in_table) fails problem {
+    result == if problem is :did_not_move(_, _) { :broken } else { :unknown(problem) }
+  }
 
-  value = link.source.value(in_table) catch problem { return :unknown(problem) }
+  // A row that rose has no place among the falls, so any that the story gives it is wrong.
+  value = link.source.value(in_table) catch problem {
+    return if problem is :did_not_move(_, _) { :broken } else { :unknown(problem) }
+  }
+
   judge(wording, link, value)
 }
 
@@ -244,7 +250,8 @@ pub proof fn a_rank_needs_its_move(
       and in_table.rows.get(at)?.is_summary == false
       and source.number_in(in_table, at, move.from) is some(from)
       and source.number_in(in_table, at, move.to) is some(to)
-      and to.compare(from) != (if move.direction == :up { 1 } else { -1 }) {
-    judge_in(in_table, said, link) is :broken
+      and to.compare(from) != (if move.direction == :up { 1 } else { -1 })
+      and judge_in(in_table, said, link) returns found {
+    found is :broken
   }
 }

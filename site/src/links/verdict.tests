@@ -53,8 +53,13 @@ test "only rows that fell can have the biggest fall" {
     source.Measure.percent_change(Move { from: "Cases 2025", to: "Cases 2026", direction: :down })
   expect verdict("biggest fall", :rank("Yew", falls, :top)) is :holds
   expect verdict("smallest fall", :rank("Elm", falls, :bottom)) is :holds
-  expect verdict("smallest fall", :rank("Oak", falls, :bottom))
-    is :unknown(:did_not_move("Oak", :down))
+  expect verdict("smallest fall", :rank("Oak", falls, :bottom)) is :broken
+}
+
+test "a rise from zero can't be ranked by its percentage, and isn't called broken" {
+  rises = source.Measure.percent_change(Move { from: "A", to: "B", direction: :up })
+  expect verdict("biggest rise", :rank("Ash", rises, :top), text: "Town,A,B\nAsh,0,9\nElm,1,2")
+    is :unknown(:no_base)
 }
 
 test "a total row is the total, and isn't ranked" {

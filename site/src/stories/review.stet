@@ -231,7 +231,11 @@ pub fn review(of: Story, all: [Mention], proposed: [List<Proposal>], latest: Tab
 fn corrections_for(words: Str, link: Link, latest: Table, place: Setting) -> List<Text> {
   claim every offered in result { would_hold(offered, link, latest) }
 
-  value = link.source.value(latest) catch _ { panic("a claim with a verdict has a value") }
+  value = link.source.value(latest) catch problem {
+    if problem is :did_not_move(_, _) { return [] }
+    panic("any other claim with a verdict has a value")
+  }
+
   corrections.corrections(words, link, value, place)
 }
 
