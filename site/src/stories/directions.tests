@@ -1,8 +1,42 @@
 // Which way a table says that a number went.
-import ./checking { verdicts }
+import ./checking { one_of, verdicts }
 
 test "a rise isn't passed as a fall because this year comes before last year" {
   cells = "Town,This year,Last year\nAshby,412,300\nElmton,2,3"
   expect verdicts("Ashby's cases fell.", cells, cells) == ["fell: No source found"]
   expect verdicts("Ashby's cases rose.", cells, cells) == ["rose: Holds"]
+}
+
+// Each is in order of time.
+const runs: List<Text> = [
+  "2024/2025/2026", "Last year/This year", "Before/After", "Previous/Current", "2019/Now",
+  "January/February/March", "Nov/Dec/Jan", "Jan/Dec", "Q1/Q2/Q3", "Week 8/Week 9/Week 10",
+  "Jan 2026/Mar 2026/Sept 2026", "Q3 2025/Q4 2025/Q1 2026", "2026 H1/2026 H2",
+  "2026-02/2026-03/2026-11", "2026-03-09/2026-03-10", "9 March 2026/10 March 2026",
+  "Nov 2025-26/Dec 2025-26/Jan 2025-26",
+]
+
+// Backward, these could as well be another run forward.
+const only_forward: List<Text> = ["Nov/Dec/Jan", "Jan/Dec", "Nov 2025-26/Dec 2025-26/Jan 2025-26"]
+
+test "a number that only ever rose is never passed as having fallen, however it's laid out" (
+  pick: u8,
+  is_newest_first: Bool,
+  are_rows_periods: Bool,
+) {
+  run = one_of(runs, pick)
+  var periods = run.split('/').list().map(name => "{name}")
+  var counts = List.filled_by(periods.size, at => "{300 + 50 * at}")
+  if is_newest_first and not only_forward.has(run) {
+    periods.reverse()
+    counts.reverse()
+  }
+
+  cells = if are_rows_periods {
+    "When,Cases\n{List.filled_by(periods.size, at => "{periods[at]},{counts[at]}").join("\n")}"
+  } else {
+    "Town,{periods.join(",")}\nAshby,{counts.join(",")}"
+  }
+
+  expect verdicts("Cases rose, or fell.", cells, cells) == ["rose: Holds", "fell: No source found"]
 }
