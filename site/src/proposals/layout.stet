@@ -2,6 +2,7 @@
 // be combined, and nearly every figure would match something by chance.
 import ../links/source { Term }
 import ../tables/names
+import ../tables/periods { in_time_order }
 import ../tables/table { Column, Table }
 
 // Up to this many periods, any two are compared. Past it, each is compared with the next and the
@@ -25,21 +26,14 @@ pub fn Layout.of(source: Table) -> Layout {
     .group_by(column => names.topic(column.name))
     .values()
     .filter(group => group.size > 1)
-    .map(group => group.sorted_by(column => names.year_in(column.name) else 0))
+    .map(group => in_time_order(group, column => column.name))
 
   Layout {
     columns,
-    rows: if are_rows_periods { in_time_order(rows) } else { rows },
+    rows: if are_rows_periods { in_time_order(rows, name => name) } else { rows },
     are_rows_periods,
     series,
   }
-}
-
-// A table may list its newest period first.
-fn in_time_order(periods: [Text]) -> List<Text> {
-  first = names.year_in(periods.first() else return [])
-  last = names.year_in(periods[periods.size - 1])
-  if (first else 0) > (last else 0) { periods.reversed() } else { periods.list() }
 }
 
 // Pairs of an earlier and a later column. In a small table with no dates, such as one of budget and

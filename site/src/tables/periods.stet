@@ -1,0 +1,58 @@
+// Puts rows or columns in order of time, by their names.
+import ./names
+
+const months: List<Text> = [
+  "jan", "feb", "mar", "apr", "may", "jun", "jul", "aug", "sep", "oct", "nov", "dec",
+]
+
+const earlier_words: List<Text> = ["before", "old", "previous", "then"]
+const later_words: List<Text> = ["after", "new", "current", "this", "now"]
+
+// The oldest comes first. Within a year the table's own order stands, or the reverse of it, since a
+// year may begin in any month.
+pub fn in_time_order<T: Copy + Owned>(periods: [T], name_of: fn(T) -> Text) -> List<T> {
+  listed = periods.map(period => name_of(period))
+  forward = if is_newest_first(listed) { periods.reversed() } else { periods.list() }
+  forward.sorted_by(period => era(name_of(period)))
+}
+
+// A period's year. Without one, "previous" comes before any other and "this year" after.
+fn era(name: Str) -> Int {
+  if names.year_in(name) is some(year) { return year }
+  words = names.words(name)
+  if words.any(word => later_words.has(word)) { return Int.max_value() }
+  if words.any(word => earlier_words.has(word)) { -1 } else { 0 }
+}
+
+fn is_newest_first(listed: [Text]) -> Bool {
+  [first, .., last] = listed else return false
+  if era(first) != era(last) { return era(first) > era(last) }
+  for at in 1..listed.size {
+    if not steps_back(listed[at - 1], listed[at]) { return false }
+  }
+
+  true
+}
+
+// With no year to go by, only the very next period counts, since January also follows December.
+fn steps_back(from: Str, to: Str) -> Bool {
+  (here, there) = (place_in_year(from), place_in_year(to))
+  if names.year_in(from) is not none { return not there.is_empty() and there < here }
+  here is [later] and there is [earlier] and later - earlier == 1
+}
+
+// The month, quarter, half or week, and then the day. It's empty for a date such as 3/4/2026, which
+// could be read either way.
+fn place_in_year(name: Str) -> List<Int> {
+  words = names.words(name)
+  numbers = words.filter_map(word => word.to_int()).filter(number => number != names.year_in(name))
+  if words.filter_map(word => part_of_year(word)).first() is some(part) { return [part] + numbers }
+  is_year_first = words.first() is some(word) and names.year_in(word) is not none
+  if is_year_first or words.has("week") { numbers } else { [] }
+}
+
+fn part_of_year(word: Str) -> Int? {
+  if word is "q1" | "q2" | "q3" | "q4" | "h1" | "h2" { return word[1..].to_int() }
+  if not names.is_period(word) { return none }
+  months.find(word.first_bytes(3)).map(at => at + 1)
+}
