@@ -40,3 +40,8 @@ test "a number that only ever rose is never passed as having fallen, however it'
 
   expect verdicts("Cases rose, or fell.", cells, cells) == ["rose: Holds", "fell: No source found"]
 }
+
+test "a fall isn't passed because the column of changes has a rise of that size" {
+  cells = "Town,Change (%)\nAshby,12\nElmton,-3"
+  expect verdicts("Ashby's cases fell 12%.", cells, cells) == ["fell 12%: No source found"]
+}
