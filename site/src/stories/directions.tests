@@ -45,3 +45,24 @@ test "a fall isn't passed because the column of changes has a rise of that size"
   cells = "Town,Change (%)\nAshby,12\nElmton,-3"
   expect verdicts("Ashby's cases fell 12%.", cells, cells) == ["fell 12%: No source found"]
 }
+
+const of_rises: List<Text> = ["Change", "Growth", "Increase", "Difference", "Gain or loss"]
+const of_falls: List<Text> = ["Fall", "Decline", "Loss", "Jobs lost", "Cuts"]
+
+test "a column of changes only passes words that go its own way" (pick: u8, size: u8) {
+  (heading, cell_sign, has_risen) = each(
+    (one_of(of_rises, pick), "", true),
+    (one_of(of_rises, pick), "-", false),
+    (one_of(of_falls, pick), "", false),
+    (one_of(of_falls, pick), "-", false),
+  )
+
+  number = 11 + 2 * Int(size % 40)
+  cells = "Town,{heading} (%)\nAshby,{cell_sign}{number}\nElmton,{cell_sign}500"
+  (right, wrong) = if has_risen { ("rose", "fell") } else { ("fell", "rose") }
+  for words in [wrong, "{wrong} {number}%"].map(text => "{text}") {
+    expect verdicts("Ashby {words}.", cells, cells) == ["{words}: No source found"]
+  }
+
+  expect verdicts("Ashby {right} {number}%.", cells, cells) == ["{right} {number}%: Holds"]
+}
