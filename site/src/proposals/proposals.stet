@@ -151,7 +151,7 @@ fn Search.candidates(self, said: Wording, around: Context, rounded_zeros: Size) 
   match said {
     :quantity(amount) => @near(amount, rounded_zeros) + @comparisons(amount, around)
     :rank(place) => @ranks(place, around)
-    :trend(_) => @trends(around)
+    :trend(verb) => @trends(around).filter(found => can_go(found, verb.direction))
   }
 }
 
@@ -182,13 +182,22 @@ pub fn can_reverse(said: Wording, found: Source) -> Bool {
 
   match amount.direction() {
     none => is_change(found)
-    some(:down) => is_change(found) and found is :amount(_)
+    some(:down) => is_stated_fall(found)
     some(:up) => false
   }
 }
 
 fn is_change(found: Source) -> Bool {
   found is :change(_, _) or inputs.subjects(found).any(input => names.says_change(input.column))
+}
+
+fn is_stated_fall(found: Source) -> Bool {
+  found is :amount(_) and inputs.subjects(found).any(input => names.says_fall(input.column))
+}
+
+// Nothing in a column of falls is a rise.
+fn can_go(found: Source, direction: Direction) -> Bool {
+  is_change(found) and not (direction == :up and is_stated_fall(found))
 }
 
 // The catalog's sources that are within a step of the figure, on either side of zero.
@@ -202,7 +211,7 @@ fn Search.near(self, amount: Quantity, rounded_zeros: Size) -> List<Source> {
   @entries
     .filter(entry => entry.unit == unit and (entry.size.abs() - size).abs() <= reach)
     .map(entry => entry.source)
-    .filter(found => amount.direction() is none or is_change(found))
+    .filter(found => amount.direction() is not some(direction) or can_go(found, direction))
     .filter(found => not (is_money and found is :row_count | :move_count(_)))
 }
 

@@ -47,7 +47,7 @@ test "a fall isn't passed because the column of changes has a rise of that size"
 }
 
 const of_rises: List<Text> = ["Change", "Growth", "Increase", "Difference", "Gain or loss"]
-const of_falls: List<Text> = ["Fall", "Decline", "Loss", "Jobs lost", "Cuts"]
+const of_falls: List<Text> = ["Fall", "Decline", "Loss", "Jobs lost", "Cuts", "Drop", "Decrease"]
 
 test "a column of changes only passes words that go its own way" (pick: u8, size: u8) {
   (heading, cell_sign, has_risen) = each(

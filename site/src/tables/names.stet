@@ -13,9 +13,10 @@ const rate_words: List<Text> = [
   "rank", "turnout",
 ]
 
-const change_words: List<Text> = [
-  "change", "growth", "difference", "increase", "rise", "gain", "fall", "decline", "loss", "lost",
-  "cut", "cuts",
+const rise_words: List<Text> = ["change", "growth", "difference", "increase", "rise", "gain"]
+
+const fall_words: List<Text> = [
+  "fall", "decline", "loss", "losses", "lost", "cut", "cuts", "drop", "decrease", "reduction",
 ]
 
 const currencies: List<Text> = ["$", "£", "€"]
@@ -75,7 +76,14 @@ pub fn says_percent(heading: Str) -> Bool {
   heading.has('%') or words(heading).any(word => word is "percent" | "percentage" | "pct" | "cent")
 }
 
-pub fn says_change(heading: Str) -> Bool { words(heading).any(word => change_words.has(word)) }
+pub fn says_change(heading: Str) -> Bool {
+  words(heading).any(word => rise_words.has(word) or fall_words.has(word))
+}
+
+// Whether a number with no sign is a fall in this column.
+pub fn says_fall(heading: Str) -> Bool {
+  says_change(heading) and not words(heading).any(word => rise_words.has(word))
+}
 
 // Rates and averages can't be added up.
 pub fn says_rate(heading: Str) -> Bool {
