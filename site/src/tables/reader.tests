@@ -60,3 +60,8 @@ test "a misplaced comma spoils its own cell, and no other" {
   found = read("Town\tN\nAsh\t1,204\nElm\t12,04")
   expect number(found, "Ash", "N") == 1204.0 and number(found, "Elm", "N") is none
 }
+
+test "a subtotal isn't added in, and all other towns aren't the total" {
+  expect read("Town,N\nAsh,5\nElm,3\nSubtotal,8").columns[0].sum?.approximate() == 8.0
+  expect read("Town,N\nAsh,5\nElm,3\nAll other towns,2").total_row is none
+}
