@@ -3,7 +3,7 @@ import ./checking { one_of, verdicts }
 
 const summaries: List<Text> = [
   "Subtotal", "SUBTOTALS", "North subtotal", "Sub-total", "Average", "Average of all towns",
-  "Average (weighted)", "Mean for the county", "Median, all towns",
+  "Average (weighted)", "Mean for the county", "\"Median, all towns\"",
 ]
 
 const places: List<Text> = [

@@ -19,6 +19,8 @@ const fall_words: List<Text> = [
   "fall", "decline", "loss", "losses", "lost", "cut", "cuts", "drop", "decrease", "reduction",
 ]
 
+const averages: List<Text> = ["average", "mean", "median"]
+
 const currencies: List<Text> = ["$", "£", "€"]
 
 const scales: List<(Text, Size)> = [
@@ -60,16 +62,28 @@ pub fn topic(name: Str) -> Text {
     .join(" ")
 }
 
-// Whether a row sums up the others. "All Saints" doesn't, and "All districts" does.
-pub fn is_summary(name: Str) -> Bool {
-  all = words(name)
-  is_total(name) or all.last() is some("average" | "mean" | "median")
-}
+// Whether a row sums up others. "All Saints" doesn't, and "All districts" does.
+pub fn is_summary(name: Str) -> Bool { is_total(name) or is_subtotal(name) or is_average(name) }
 
 pub fn is_total(name: Str) -> Bool {
   all = words(name)
+  if all is ["all", "other" | "others" | "remaining", ..] or is_subtotal(name) { return false }
   is_all = all == ["all"] or (name.starts_with("All ") and name.get(4) is some('a'..='z'))
   is_all or all.first() is some("total" | "totals" | "overall") or all.last() is some("total")
+}
+
+fn is_subtotal(name: Str) -> Bool {
+  words(name.lower_ascii().replace("sub-", "sub").replace("sub ", "sub"))
+    .any(word => word is "subtotal" | "subtotals")
+}
+
+// "Average of all towns" is one, but "Average rent" is a row like any other.
+fn is_average(name: Str) -> Bool {
+  lead = words(name.cut('(').0.cut(',').0)
+  (words(name).last() is some(word) and averages.has(word))
+    or (lead.first() is some(word)
+      and averages.has(word)
+      and lead.get(1) is none | some("of" | "for" | "across"))
 }
 
 pub fn says_percent(heading: Str) -> Bool {
