@@ -65,3 +65,7 @@ test "a subtotal isn't added in, and all other towns aren't the total" {
   expect read("Town,N\nAsh,5\nElm,3\nSubtotal,8").columns[0].sum?.approximate() == 8.0
   expect read("Town,N\nAsh,5\nElm,3\nAll other towns,2").total_row is none
 }
+
+test "a point among decimal commas isn't dropped" {
+  expect number(read("Town;Rate\nAsh;4.6\nElm;3,2\nOak;3,1"), "Ash", "Rate") is none
+}
