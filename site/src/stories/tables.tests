@@ -26,3 +26,28 @@ test "a total and a rank count every place, and no summary" (
   expect verdicts(text, original, revised)
     == ["{total.with_commas()}: Holds", "most: Holds", "third highest: Holds"]
 }
+
+// Writes an English number as it would be in a table of decimal commas, if this is one.
+fn styled(english: Str, has_decimal_commas: Bool) -> Text {
+  if not has_decimal_commas { return english }
+  english.replace(",", "_").replace(".", ",").replace("_", ".")
+}
+
+test "a number that a revision doesn't change is never called broken, however it's written" (
+  whole: u16,
+  has_decimal_commas: Bool,
+) {
+  (part, is_retyped) = each(("", false), (".5", false), (".5", true), (".25", true))
+  others = each("4.5", "4")
+  words = "{(1001 + 2 * Int(whole)).with_commas()}{part}"
+  own = styled(words, has_decimal_commas)
+  cell = if is_retyped { styled(words.replace(",", ""), not has_decimal_commas) } else { own }
+  (before, after) = (styled("4.5", has_decimal_commas), styled(others, has_decimal_commas))
+  found = verdicts(
+    "Ashby had {words}.",
+    "Town;N\nAshby;{own}\nElmton;{before}\nOakham;{before}",
+    "Town;N\nAshby;{cell}\nElmton;{after}\nOakham;{after}",
+  )
+
+  expect found == ["{words}: Holds"] or (is_retyped and found == ["{words}: Can't be checked"])
+}
