@@ -21,7 +21,7 @@ pub live can_redo = @history.can_redo()
 pub live story = @current.story
 pub live text = @story.text()
 pub live original_sheet = @current.original
-pub live original = read(@original_sheet.text, [])
+pub live original = read(@original_sheet.text)
 pub live revised_sheet = @current.revised
 pub live renames = @current.renames
 pub live revised = if @original is some(first) { read_revision(first) } else { none }
@@ -63,12 +63,12 @@ pub live items = if @latest is some(newest) {
 
 pub live is_finished = @revised is not none and not @items.any(item => item.needs_attention())
 
-fn read(sheet: Str, key_headings: [Text]) -> Table? {
-  reader.read(sheet, key_headings: key_headings) catch _ { return none }
+fn read(sheet: Str) -> Table? {
+  reader.read(sheet) catch _ { return none }
 }
 
 fn read_revision(first: Table) -> Table? {
-  var second = try read(@revised_sheet.text, first.key_headings)
+  var second = reader.read_revision(@revised_sheet.text, first) catch _ { return none }
   for each in @renames { second.follow(each) }
   second
 }
@@ -101,8 +101,7 @@ pub fn submit(story_text: Str, sheet: Sheet) fails reader.Unreadable {
 
 pub fn revise(sheet: Sheet) fails reader.Unreadable {
   // The story may have been cleared while the file was being read.
-  key_headings = copy (@original?.key_headings else return)
-  second = reader.read(sheet.text, key_headings: key_headings)
+  second = reader.read_revision(sheet.text, @original else return)
   change(work => work.revise(sheet, second))
 }
 

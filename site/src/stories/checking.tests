@@ -1,6 +1,8 @@
 // Takes a story through the finder, the search and the review, as the page does.
 import ../links/fixtures { table_of }
 import ../proposals/proposals { Search }
+import ../tables/reader
+import ../tables/table { Table }
 import ./bulk
 import ./editing
 import ./review { Item }
@@ -17,8 +19,12 @@ pub fn reviewed(of: Story, original: Str, revised: Str) -> List<Item> {
     of,
     all,
     review.propose(of.text(), all, rows, Search(from, rows), none),
-    table_of(revised),
+    revision_of(original, revised),
   )
+}
+
+fn revision_of(original: Str, revised: Str) -> Table {
+  reader.read_revision(revised, table_of(original)) catch e { panic("{e.message()}") }
 }
 
 // The editor takes the first proposal for each claim that has one.
@@ -40,7 +46,7 @@ pub fn verdicts(text: Str, original: Str, revised: Str) -> List<Text> {
 // The story, once it's linked and all its corrections have been accepted.
 pub fn corrected(text: Str, original: Str, revised: Str) -> Text {
   var story = linked(text, original)
-  bulk.accept_routine_corrections(edit story, table_of(revised))
+  bulk.accept_routine_corrections(edit story, revision_of(original, revised))
   story.text()
 }
 

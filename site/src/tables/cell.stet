@@ -17,7 +17,14 @@ pub fn read(text: Str, has_decimal_commas: Bool) -> Content {
     while bare.strip_suffix(mark) is some(shorter) { bare = shorter.trim_end() }
   }
 
-  var plain: Text = if has_decimal_commas { bare.replace(".", "").replace(",", ".") } else { bare }
+  // With the marks swapped, a point that's out of place spoils its cell, as a comma does in
+  // English.
+  var plain: Text = if has_decimal_commas {
+    bare.split('.').list().map(part => part.replace(",", ".")).join(",")
+  } else {
+    bare
+  }
+
   for space in [" ", "\u{a0}", "\u{202f}"] {
     if plain.contains(space) { plain = without_group_spaces(plain, space) }
   }
@@ -40,21 +47,23 @@ fn without_group_spaces(text: Str, space: Str) -> Text {
   joined
 }
 
-// One cell with a typo, such as "12,04", mustn't change how all the others are read.
-pub fn uses_decimal_commas(texts: [Text]) -> Bool {
-  texts.count(text => has_decimal_comma(text)) > texts.count(text => looks_english(text))
+// One cell with a typo, such as "12,04", mustn't change how all the others are read. It's none if
+// the cells don't say, as when the only mark is that of "1.204".
+pub fn uses_decimal_commas(texts: [Text]) -> Bool? {
+  lead = texts.count(text => has_decimal_comma(text)) - texts.count(text => looks_english(text))
+  if lead == 0 { none } else { lead > 0 }
 }
 
 fn looks_english(text: Str) -> Bool {
   written = figure.parse(text) else return false
-  written.has_commas or written.places is not 0 | 3
+  written.has_commas or written.places is not 0 | 3 or text.starts_with("0.")
 }
 
 // Whether the cell could only be a number with a decimal comma, such as "4,5" or "1.204,50".
 fn has_decimal_comma(text: Str) -> Bool {
   (whole, some(part)) = text.trim().trim_suffix("%").trim_end().cut_last(',') else return false
   is_number = whole.replace(".", "").to_int() is not none and part.parse_digits(10) is not none
-  is_number and (part.size != 3 or whole.has('.'))
+  is_number and (part.size != 3 or whole.has('.') or whole == "0")
 }
 
 fn shown(text: Str, has_decimal_commas: Bool = false) -> Text {
@@ -71,7 +80,7 @@ expect [" 1,204 ", "1 204", "(35)", "$ 12", "12.5%*", "4 million"].map(text => s
 expect ["N/A", "12O4", "two", "3 4", "<5"].map(text => shown(text))
   == ["blank", "words", "words", "words", "words"]
 
-expect shown("1.204,5", has_decimal_commas: true) == "1204.5"
+expect shown("1.204,5", has_decimal_commas: true) == "1,204.5"
 
 expect has_decimal_comma("4,5")
   and not has_decimal_comma("4,500")

@@ -28,11 +28,20 @@ pub fn Unreadable.message(self) -> Text {
   }
 }
 
-// A revision's rows are named by the same columns as the original's, if it still has them.
-pub fn read(text: Str, key_headings: [Text] = []) -> Table fails Unreadable {
+pub fn read(text: Str) -> Table fails Unreadable { read_like(text, [], false) }
+
+// A revision's rows are named by the same columns as the original's, if it still has them. Its
+// numbers are read in the same way too, unless they show that they're written in another.
+pub fn read_revision(text: Str, original: Table) -> Table fails Unreadable {
+  read_like(text, original.key_headings, original.has_decimal_commas)
+}
+
+fn read_like(text: Str, key_headings: [Text], expects_decimal_commas: Bool) -> Table
+    fails Unreadable {
   grid = read_grid(text)
   (headings, body) = (grid[0], grid[1..])
-  has_decimal_commas = cell.uses_decimal_commas(body.flat_map(row => row[1..].list()))
+  has_decimal_commas =
+    cell.uses_decimal_commas(body.flat_map(row => row[1..].list())) else expects_decimal_commas
   contents = body.map(row => row.map(written => cell.read(written, has_decimal_commas)))
   kept = key_headings.filter_map(heading => headings.find(heading))
   keys = if kept.size == key_headings.size > 0 { kept } else { choose_keys(body, contents) }
@@ -52,7 +61,7 @@ pub fn read(text: Str, key_headings: [Text] = []) -> Table fails Unreadable {
   }
 
   if not columns.any(column => column.is_numeric) { fail Unreadable.no_numbers }
-  Table(keys.map(at => headings[at]), columns, rows)
+  Table(keys.map(at => headings[at]), columns, rows, has_decimal_commas)
 }
 
 // Returns rows of equal length, the headings first, without a title above them or notes below.

@@ -32,7 +32,7 @@ test "a sum leaves out summaries and blanks, and is unknown if a cell has a typo
 test "rows are named by a name and not a code, and by more columns where names repeat" {
   expect read("Code,Town,N\nE01,Ash,5\nE02,Elm,6").names(:row) == ["Ash", "Elm"]
   expect read("Town,Year,N\nAsh,2025,5\nAsh,2026,6").names(:row) == ["Ash, 2025", "Ash, 2026"]
-  expect read("N,Town\n5,Ash\n6,Elm", key_headings: ["Town"]).names(:row) == ["Ash", "Elm"]
+  expect read_revision("N,Town\n5,Ash\n6,Elm", read("Town,N\nAsh,5")).names(:row) == ["Ash", "Elm"]
 }
 
 test "a name that two rows have finds neither" {
@@ -68,4 +68,10 @@ test "a subtotal isn't added in, and all other towns aren't the total" {
 
 test "a point among decimal commas isn't dropped" {
   expect number(read("Town;Rate\nAsh;4.6\nElm;3,2\nOak;3,1"), "Ash", "Rate") is none
+}
+
+test "a mark after a lone zero never stands for thousands" {
+  expect number(read(each("Town;Rate\nAsh;0.125\nElm;4,5", "Town;Rate\nAsh;0,125")), "Ash", "Rate")
+    == 0.125
+  expect number(read("Town;Rate\nAsh;0.125\nElm;4,5\nOak;3,1"), "Ash", "Rate") is none
 }

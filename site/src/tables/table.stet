@@ -80,6 +80,7 @@ pub type Table {
   pub readonly columns: List<Column>,
   pub readonly rows: List<Row>,
   pub readonly total_row: Int?,
+  pub readonly has_decimal_commas: Bool,
   positions: Map<(Axis, Text), List<Int>>,
 }
   claim every at, column in @columns { column.adds_up(@rows, at) }
@@ -88,6 +89,7 @@ pub fn Table.new(
   key_headings: List<Text>,
   take columns: List<Column>,
   take rows: List<Row>,
+  has_decimal_commas: Bool,
 ) -> Table {
   // A name finds the one row or column that has it, and nothing if there are none or several.
   claim every name: Text {
@@ -104,7 +106,7 @@ pub fn Table.new(
   // Several totals are subtotals, and none of them can be trusted to be the whole.
   is_single = rows.count(row => names.is_total(row.name)) == 1
   total_row = if is_single { rows.find_where(row => names.is_total(row.name)) } else { none }
-  Table { key_headings, columns, rows, total_row, positions }
+  Table { key_headings, columns, rows, total_row, has_decimal_commas, positions }
 }
 
 // Where a name is among the first `count` names.

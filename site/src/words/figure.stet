@@ -148,7 +148,7 @@ fn read_digits(edit scanner: Scanner) -> Figure? {
   currency = read_one_of(edit scanner, currencies)
   start = copy scanner.at
   while scanner.is_at_digit() { scanner.at += 1 }
-  if 0 < scanner.at - start <= 3 {
+  if 0 < scanner.at - start <= 3 and scanner.text[start] != '0' {
     while is_at_group(scanner) { scanner.at += 4 }
   }
 
