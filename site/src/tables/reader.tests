@@ -75,3 +75,7 @@ test "a mark after a lone zero never stands for thousands" {
     == 0.125
   expect number(read("Town;Rate\nAsh;0.125\nElm;4,5\nOak;3,1"), "Ash", "Rate") is none
 }
+
+test "a monthly rent isn't in millions" {
+  expect number(read("Town,Rent (£ monthly)\nAsh,950"), "Ash", "Rent (£ monthly)") == 950.0
+}
