@@ -79,3 +79,20 @@ test "a mark after a lone zero never stands for thousands" {
 test "a monthly rent isn't in millions" {
   expect number(read("Town,Rent (£ monthly)\nAsh,950"), "Ash", "Rent (£ monthly)") == 950.0
 }
+
+const subjects: List<Text> = [
+  "Rent", "Pay 2025", "Spending per year", "Homes sold for over $1 million", "Cases per million",
+  "Jobs per £m", "Deaths per 100 thousand",
+]
+
+const units: List<(Text, Int)> = [
+  ("", 0), (" (£)", 0), (" (£ monthly)", 0), (" ($ median)", 0), (" ($ known)", 0), (" (m)", 0),
+  (" (£m)", 6), (" (£ m)", 6), (" ($mn)", 6), (" ($ million)", 6), (" millions", 6), (" (€bn)", 9),
+  (" ($k)", 3), (" (£000)", 3), (" (£'000)", 3), (" (000s)", 3), (" in thousands", 3),
+]
+
+test "a heading's scale comes from its unit, and not from what it's about" {
+  (subject, (unit, zeros)) = (each(subjects), each(units))
+  heading = "{subject}{unit}"
+  expect number(read("Town,{heading}\nAsh,7"), "Ash", heading) == F64(7 * 10.pow(zeros))
+}
