@@ -28,6 +28,11 @@ const scales: List<(Text, Size)> = [
   ("billion", 9), ("bn", 9),
 ]
 
+// These only count straight after a currency's sign.
+const money_scales: List<(Text, Size)> = [
+  ("k", 3), ("000", 3), ("m", 6), ("mm", 6), ("mn", 6), ("mil", 6), ("mln", 6),
+]
+
 // The words of a name or a sentence, in lower case and without punctuation.
 pub fn words(text: Str) -> List<Text> {
   var spaced = ""
@@ -106,20 +111,27 @@ pub fn says_rate(heading: Str) -> Bool {
 
 pub fn currency(heading: Str) -> Text? { currencies.first_where(sign => heading.contains(sign)) }
 
-// The zeros that a heading such as "Budget (£m)" says its cells leave off. "Cases per million"
-// leaves off none, and "Height (m)" is in meters.
+// The zeros that a heading such as "Budget (£m)" says its cells leave off. "Cases per million" and
+// "Sales over $1 million" leave off none, and "Height (m)" is in meters.
 pub fn scale(heading: Str) -> Size {
-  all = words(heading)
-  if all.has("per") { return 0 }
-  tight = heading.lower_ascii().replace(" ", "")
-  for sign in currencies {
-    if tight.contains("{sign}m") { return 6 }
-    if tight.contains("{sign}000") or tight.contains("{sign}'000") or tight.contains("{sign}k") {
-      return 3
-    }
+  var marked = heading.lower_ascii().replace("/", " per ")
+  for sign in currencies { marked = marked.replace(sign, " currency ") }
+  all = words(marked)
+  for at, word in all {
+    is_money = all.get(at - 1) == "currency"
+    zeros = zeros_for(word, is_money) else continue
+    before = all.get(at - if is_money { 2 } else { 1 }) else ""
+    is_counted = before.to_int() is some(number) and not finder.is_year(number)
+    is_figure = is_counted and not word.ends_with("s") and marked.contains("{before} {word}")
+    if before != "per" and not is_figure { return zeros }
   }
 
-  scales.first_where(entry => all.has(entry.0))?.1 else 0
+  0
+}
+
+fn zeros_for(word: Str, is_money: Bool) -> Size? {
+  if scales.first_where(entry => entry.0 == word) is some(found) { return found.1 }
+  if is_money { money_scales.first_where(entry => entry.0 == word)?.1 } else { none }
 }
 
 expect topic("Filings 2025 (provisional)") == "filings" and topic("FY2024-25") == ""

@@ -87,8 +87,9 @@ const subjects: List<Text> = [
 
 const units: List<(Text, Int)> = [
   ("", 0), (" (£)", 0), (" (£ monthly)", 0), (" ($ median)", 0), (" ($ known)", 0), (" (m)", 0),
-  (" (£m)", 6), (" (£ m)", 6), (" ($mn)", 6), (" ($ million)", 6), (" millions", 6), (" (€bn)", 9),
-  (" ($k)", 3), (" (£000)", 3), (" (£'000)", 3), (" (000s)", 3), (" in thousands", 3),
+  (" (£/m)", 0), (" (£m)", 6), (" (£ m)", 6), (" ($mn)", 6), (" ($ million)", 6), (" millions", 6),
+  (" (€bn)", 9), (" ($k)", 3), (" (£000)", 3), (" (£'000)", 3), (" (000s)", 3),
+  (" in thousands", 3),
 ]
 
 test "a heading's scale comes from its unit, and not from what it's about" {
