@@ -1,5 +1,5 @@
 // A figure that's in two cells has two possible sources, whatever else is in the table.
-import ./checking { reviewed }
+import ./checking { one_of, reviewed }
 import ./editing
 import ../links/fixtures { table_of }
 import ./story { Story }
@@ -12,4 +12,23 @@ test "a cell is a rival though its heading is repeated, or its column is mostly 
   expect is_clear("Ashby had 412.", "Town,A,B\nAshby,412,9\nElm,3,5")
   expect not is_clear("Ashby had 412.", "Town,A,B,B\nAshby,412,412,3\nElm,3,7,9")
   expect not is_clear("Ashby had 412.", "Town,A,B\nAshby,412,412\nElm,3,<5\nOak,9,<5")
+}
+
+data Line { name: u8, cells: [u8; 3] }
+type Lines = List<Line> where it.size <= 4
+
+test "a figure that's in two cells is never a clear match" (
+  headings: [u8; 3],
+  first: Line,
+  others: Lines,
+) {
+  lines = [first].list() + others
+  grid = lines.map(line => line.cells.map(pick => one_of(["412", "3", "<5", "<5", ""], pick)))
+  top = headings.map(pick => one_of(["A", "B", "C", "D", "E", "a"], pick)).join(",")
+  rows = List.filled_by(lines.size, at => {
+    "{one_of(["Ashby", "Elm", "Oak", "Yew", "Fir", "Box"], lines[at].name)},7,{grid[at].join(",")}"
+  })
+
+  if grid.sum(row => row.count(cell => cell == "412")) < 2 { return }
+  expect not is_clear("Ashby had 412.", "Town,Wards,{top}\n{rows.join("\n")}")
 }
