@@ -13,8 +13,7 @@ pub data Entry { source: Source, unit: Unit, size: F64 }
 
 // Every cell is listed, and the calculations for whole columns and for these rows.
 pub fn catalog(from: Table, shape: Layout, rows: [Text]) -> List<Entry> {
-  listed =
-    cells(from, shape) + sums(from, shape, rows) + shares(shape, rows) + changes(from, shape, rows)
+  listed = cells(from) + sums(from, shape, rows) + shares(shape, rows) + changes(from, shape, rows)
   listed.flat_map(((found, units)) => {
     value = found.value(from) catch _ { return [] }
     units.filter_map(unit => {
@@ -27,8 +26,8 @@ pub fn catalog(from: Table, shape: Layout, rows: [Text]) -> List<Entry> {
 // A source, and the units that a story might give it in.
 type Listing = (Source, List<Unit>)
 
-fn cells(from: Table, shape: Layout) -> List<Listing> {
-  shape.columns.flat_map(column => {
+fn cells(from: Table) -> List<Listing> {
+  from.columns.filter(column => column.has_numbers()).flat_map(column => {
     terms = from.rows
       .filter(
         row => not (column.can_add and from.total_row is not none and names.is_total(row.name))

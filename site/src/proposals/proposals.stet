@@ -25,7 +25,7 @@ pub data Proposal {
   link: Link,
   is_anchored: Bool,
   score: Int,
-  // The search passed over some rows, so there may be sources that it didn't find.
+  // The search passed over some of the table, so there may be sources that it didn't find.
   may_have_rivals: Bool = false,
 }
 
@@ -43,11 +43,22 @@ pub fn Search.new(from: Table, named: [Text]) -> Search {
 
   shape = Layout.of(from)
   latest = if shape.are_rows_periods { shape.rows.last_items(1).list() } else { [] }
-  is_partial =
+  is_large =
     shape.rows.size > max_rows_tried and shape.rows.size * shape.columns.size > max_numbers_tried
-  rows = if is_partial { Set.of(named.list() + latest).keys() } else { copy shape.rows }
+  is_partial = is_large or repeats_a_name(from)
+  rows = if is_large { Set.of(named.list() + latest).keys() } else { copy shape.rows }
   Search { from, entries: catalog.catalog(from, shape, rows), shape, is_partial }
 }
+
+// A link can't tell two rows or two columns of one name apart, so their cells aren't searched.
+fn repeats_a_name(from: Table) -> Bool {
+  from.rows.any(row => has_number(row) and from.position(:row, row.name) is none)
+    or from.columns.any(
+      column => column.has_numbers() and from.position(:column, column.name) is none
+    )
+}
+
+fn has_number(row: table.Row) -> Bool { row.cells.any(cell => cell.entry is :number(_)) }
 
 // A rank or a verb is only ever looked for in the rows that it's about.
 pub fn Search.may_miss(self, said: Wording) -> Bool {

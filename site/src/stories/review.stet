@@ -83,7 +83,7 @@ fn sources_of(
   original: Search,
   revised: read Search?,
 ) -> List<Proposal> {
-  // No source that either search finds is dropped, and if either passed over rows, each one says
+  // No source that either search finds is dropped, and if either was partial, each one says
   // so.
   claim keeps_all(result, original, said, nearby)
   claim if revised is some(search) { keeps_all(result, search, said, nearby) }

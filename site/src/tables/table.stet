@@ -26,6 +26,9 @@ pub data Column {
   count: Int = 0,
 }
 
+// A column that's mostly "<5" isn't numeric, but a story may still cite one of its numbers.
+pub fn Column.has_numbers(self) -> Bool { @is_numeric or @count > 0 }
+
 // The numbers in a column, apart from its summaries.
 pub spec fn numbers_in(rows: [Row], column: Int) -> [Ratio] {
   rows.flat_map(row => {

@@ -86,7 +86,7 @@ fn first_recipe(said: Wording, latest: Table) -> Recipe {
 }
 
 fn numeric_columns(latest: Table) -> List<Text> {
-  Set.of(latest.columns.filter(column => column.is_numeric).map(column => column.name)).keys()
+  Set.of(latest.columns.filter(column => column.has_numbers()).map(column => column.name)).keys()
 }
 
 view Picker(
