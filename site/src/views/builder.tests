@@ -42,7 +42,7 @@ test "a rank whose row the story doesn't name can be linked" {
   tab = open_story("The smallest town did worst. It had the steepest fall.", towns)
   tab.click("steepest fall: No source found")
   tab.click("Link by hand")
-  expect tab.texts(css(".outcome span")) == ["Ash has no fall to rank.", "Can't be checked"]
+  expect tab.texts(css(".outcome span")) == ["Ash has no fall to rank.", "Would be broken"]
   tab.type("From: row", "Elm")
   expect tab.texts(css(".outcome span")) == ["1st of 1", "Would hold"]
 }
