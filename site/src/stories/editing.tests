@@ -87,3 +87,8 @@ test "a claim that a correction has split across two lines is drawn once" {
 
   expect drawn.join("") == story.text()
 }
+
+test "saving a story as it was keeps the links of a sentence that's in it twice" {
+  story = all_confirmed("Ash had 410.\n\nIt's a lot. Ash had 410.")
+  expect confirmed(rewrite(story, story.text(), table_of(towns))) == ["410", "410"]
+}
