@@ -92,3 +92,30 @@ test "saving a story as it was keeps the links of a sentence that's in it twice"
   story = all_confirmed("Ash had 410.\n\nIt's a lot. Ash had 410.")
   expect confirmed(rewrite(story, story.text(), table_of(towns))) == ["410", "410"]
 }
+
+const few_sentences: List<Text> = ["Ash had 410.", "It had 352.", "Sad."]
+
+test "a paragraph that an edit leaves alone keeps each link in its place" (
+  picks: List<(u8, u8)>,
+  edited: u8,
+  is_removed: Bool,
+) {
+  var paragraphs = picks[..min(picks.size, 5)].map(((one, other)) => {
+    "{few_sentences[one % 3]} {few_sentences[other % 3]}"
+  })
+
+  // Each claim has a link of its own, so that two can't change places unnoticed.
+  own = "Oak had 168. It had 352."
+  at = Int(edited) % (paragraphs.size + 1)
+  var story = fresh((paragraphs[..at].list() + [own] + paragraphs[at..].list()).join("\n"))
+  for index in 0..story.claims.size {
+    story.decide(index, :confirmed(Link { ..link, rounded_zeros: index }))
+  }
+
+  first = fresh(paragraphs[..at].join("\n")).claims.size
+  var wanted = story.claims.map(it => it.decision)
+  wanted.remove_range(first, first + 2)
+  if not is_removed { paragraphs.insert(at, "Yew is fine. Sad.") }
+  expect rewrite(story, paragraphs.join("\n"), table_of(towns)).claims.map(it => it.decision)
+    == wanted
+}
