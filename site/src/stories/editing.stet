@@ -11,62 +11,76 @@ pub spec fn is_inherited(decision: Decision, earlier: Story) -> Bool {
 }
 
 // A sentence that's unchanged keeps its claims and their links. Any other starts afresh, since a
-// new name or verb could make an old link the wrong one. So does a sentence that's there twice.
+// new name or verb could make an old link the wrong one.
 pub fn rewrite(earlier: Story, text: Str, original: Table, is_late: Bool = false) -> Story {
   claim result.characters() == text.bytes
 
   // It settles nothing that the editor hadn't.
   claim every it in result.claims { is_inherited(it.decision, earlier) }
 
-  known = claims_by_sentence(earlier)
   hints = finder.Hints { numbers: year_like_numbers(original), labels: numbered_labels(original) }
-  all = sentences.sentences(text)
-  copies = all.group_by(sentence => "{sentence.of(text)}")
+  (before, now, spans) = (occurrences(earlier.text()), occurrences(text), earlier.spans())
   var found = List<(Span, Claim)>()
-  for sentence in all {
-    words = sentence.of(text)
-    claims = if known.get(words) is some([kept]) and copies.get(words)?.size == 1 {
-      copy kept
+  for sentence in now {
+    kept = if counterpart(sentence, now, before) is some(was) {
+      claims_in(earlier, spans, was)
     } else {
-      finder.find(words, hints).map(span => (span, Claim { is_late }))
+      none
     }
 
+    claims = kept else finder.find(sentence.words, hints).map(span => (span, Claim { is_late }))
     for (span, it) in claims {
-      found.push((Span { start: sentence.start + span.start, end: sentence.start + span.end }, it))
+      found.push(
+        (Span { start: sentence.span.start + span.start, end: sentence.span.start + span.end }, it)
+      )
     }
   }
 
   Story(text, found)
 }
 
-// For each time that a sentence occurs, its claims and where they are within it.
-fn claims_by_sentence(story: Story) -> Map<Text, List<List<(Span, Claim)>>> {
-  claim every _, copies in result {
-    every claims in copies {
-      every entry in claims { is_inherited(entry.1.decision, story) }
-    }
+// A sentence, with the text of the paragraph that it's in.
+data Occurrence { span: Span, words: Text, paragraph: Text }
+
+fn occurrences(text: Str) -> List<Occurrence> {
+  sentences.paragraphs(text).flat_map(paragraph => {
+    sentences.sentences_in(text, paragraph)
+      .map(span => Occurrence { span, words: span.of(text), paragraph: paragraph.of(text) })
+  })
+}
+
+// Where the sentence was before the edit. One that's repeated is known by its paragraph, and by its
+// turn among the copies there, if there are as many as there were.
+fn counterpart(sentence: Occurrence, now: [Occurrence], before: [Occurrence]) -> Span? {
+  var copies = now.filter(it => it.words == sentence.words)
+  var old_copies = before.filter(it => it.words == sentence.words)
+  if copies.size != 1 or old_copies.size != 1 {
+    copies.retain(it => it.paragraph == sentence.paragraph)
+    old_copies.retain(it => it.paragraph == sentence.paragraph)
   }
 
-  (text, spans) = (story.text(), story.spans())
-  var found = Map<Text, List<List<(Span, Claim)>>>()
-  for sentence in sentences.sentences(text) {
-    // A correction can shorten a wrapped line until it seems to end, in the middle of a claim.
-    if spans.any(span => span.crosses(sentence.start) or span.crosses(sentence.end)) { continue }
+  if copies.size != old_copies.size { return none }
+  old_copies[try copies.find(sentence)].span
+}
 
-    var inside = List<(Span, Claim)>()
-    for index, span in spans {
-      if not sentence.has(span.start) { continue }
-      within = Span { start: span.start - sentence.start, end: span.end - sentence.start }
-      inside.push((within, story.claims[index]))
-    }
+// A sentence's claims and where they are within it, unless it has to be searched afresh.
+fn claims_in(story: Story, spans: [Span], sentence: Span) -> List<(Span, Claim)>? {
+  claim every entry in result else [] { is_inherited(entry.1.decision, story) }
+
+  // A correction can shorten a wrapped line until it seems to end, in the middle of a claim.
+  if spans.any(span => span.crosses(sentence.start) or span.crosses(sentence.end)) { return none }
+
+  var inside = List<(Span, Claim)>()
+  for index, span in spans {
+    if not sentence.has(span.start) { continue }
 
     // An earlier page may have saved one claim where there are now two.
-    if inside.any(entry => wording.parse(entry.1.words) is none) { continue }
-
-    found.get_or_insert(sentence.of(text), []).push(inside)
+    if wording.parse(story.claims[index].words) is none { return none }
+    within = Span { start: span.start - sentence.start, end: span.end - sentence.start }
+    inside.push((within, story.claims[index]))
   }
 
-  found
+  inside
 }
 
 fn year_like_numbers(original: Table) -> Set<Int> {

@@ -47,7 +47,7 @@ pub fn sentences(text: Str) -> List<Span> {
   paragraphs(text).flat_map(paragraph => sentences_in(text, paragraph))
 }
 
-fn sentences_in(text: Str, paragraph: Span) -> List<Span> {
+pub fn sentences_in(text: Str, paragraph: Span) -> List<Span> {
   var found = List<Span>(), start = paragraph.start
   for at in paragraph.start..paragraph.end {
     if at <= start or not text[at].is_space() or not ends_sentence(text[start..at]) { continue }
