@@ -71,9 +71,18 @@ view StoryForm(action_label: Str, children: view()) {
   var sheet = copy desk.original_sheet
   var problem = ""
 
+  // This is what saving would replace, as far as the editor knows.
+  var replaced = (copy desk.text, copy desk.original_sheet)
+
   fn submit() {
     if @text.is_blank() {
       @problem = "Paste the story first."
+      return
+    }
+
+    if @replaced != (desk.text, desk.original_sheet) {
+      @replaced = (copy desk.text, copy desk.original_sheet)
+      @problem = "The story or its table has changed in another tab. Save again to replace that."
       return
     }
 
