@@ -104,3 +104,18 @@ test "in a long table, calculations are tried on the rows that the story names" 
     :change(:total("2025"), :total("2026")),
   ]
 }
+
+// Each column counts another thing, so any may be a part of a larger one.
+fn census(rows: Int, columns: Int) -> Table {
+  headings =
+    List.filled_by(columns, at => "Thing {Char(u8(97 + at % 26))}x{Char(u8(97 + at / 26))}")
+  lines = List.filled_by(
+    rows,
+    row => "Ward {row},{List.filled_by(columns, at => "{200 + row + at}").join(",")}",
+  )
+  table_of("Ward,{headings.join(",")}\n{lines.join("\n")}")
+}
+
+test "a wide table's shares aren't all worked out, for rows that the story doesn't name" {
+  expect Search(census(50, 100), ["Ward 7"]).entries.size < 50_000
+}
