@@ -119,3 +119,15 @@ fn census(rows: Int, columns: Int) -> Table {
 test "a wide table's shares aren't all worked out, for rows that the story doesn't name" {
   expect Search(census(50, 100), ["Ward 7"]).entries.size < 50_000
 }
+
+// The page works out about 50,000 in a second.
+test "a table of any shape takes little work, and is searched in full or else says so" {
+  (rows, columns) = each((10, 10), (100, 20), (30, 50), (100, 40), (60, 70), (12, 150), (2000, 3))
+  from = census(rows, columns)
+  search = Search(from, ["Ward 7"])
+  expect search.entries.size < 75_000
+  last_share =
+    Source.share(:cell("Ward {rows - 1}", "Thing axa"), :cell("Ward {rows - 1}", "Thing bxa"))
+  expect search.entries.any(entry => entry.source == last_share) != search.is_partial
+  if rows * columns <= 1500 { expect not search.is_partial }
+}
