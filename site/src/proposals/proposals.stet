@@ -17,6 +17,9 @@ import ./layout { Layout }
 const max_rows_tried = 100
 const max_numbers_tried = 2000
 
+// The same goes for a wide one, where each row has a share for nearly every pair of columns.
+const max_shares_tried = 50_000
+
 // This is more than any score. Once a figure has matched something that the story names, what only
 // matches it more roundly comes after all the rest.
 const rounder_handicap = 100
@@ -43,8 +46,9 @@ pub fn Search.new(from: Table, named: [Text]) -> Search {
 
   shape = Layout.of(from)
   latest = if shape.are_rows_periods { shape.rows.last_items(1).list() } else { [] }
-  is_large =
+  is_long =
     shape.rows.size > max_rows_tried and shape.rows.size * shape.columns.size > max_numbers_tried
+  is_large = is_long or shape.rows.size * shape.parts_and_wholes().size > max_shares_tried
   is_partial = is_large or repeats_a_name(from)
   rows = if is_large { Set.of(named.list() + latest).keys() } else { copy shape.rows }
   Search { from, entries: catalog.catalog(from, shape, rows), shape, is_partial }
