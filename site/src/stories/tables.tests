@@ -51,3 +51,9 @@ test "a number that a revision doesn't change is never called broken, however it
 
   expect found == ["{words}: Holds"] or (is_retyped and found == ["{words}: Can't be checked"])
 }
+
+test "one mistyped cell in a revision is unreadable, and doesn't change how the table is read" {
+  typo = each("12,04", "120,4")
+  expect verdicts("Ashby had 1,204.", "Town;N\nAshby;1204\nElm;9", "Town;N\nAshby;{typo}\nElm;9")
+    == ["1,204: Can't be checked"]
+}
