@@ -47,11 +47,11 @@ fn without_group_spaces(text: Str, space: Str) -> Text {
   joined
 }
 
-// One cell with a typo, such as "12,04", mustn't change how all the others are read. It's none if
-// the cells don't say, as when the only mark is that of "1.204".
-pub fn uses_decimal_commas(texts: [Text]) -> Bool? {
+// One cell with a typo, such as "12,04", mustn't change how all the others are read. So the cells
+// vote, and it takes a lead of two to overrule what's expected.
+pub fn uses_decimal_commas(texts: [Text], expected: Bool?) -> Bool {
   lead = texts.count(text => has_decimal_comma(text)) - texts.count(text => looks_english(text))
-  if lead == 0 { none } else { lead > 0 }
+  if lead.abs() < 2 and expected is some(usual) { usual } else { lead > 0 }
 }
 
 fn looks_english(text: Str) -> Bool {

@@ -28,7 +28,7 @@ pub fn Unreadable.message(self) -> Text {
   }
 }
 
-pub fn read(text: Str) -> Table fails Unreadable { read_like(text, [], false) }
+pub fn read(text: Str) -> Table fails Unreadable { read_like(text, [], none) }
 
 // A revision's rows are named by the same columns as the original's, if it still has them. Its
 // numbers are read in the same way too, unless they show that they're written in another.
@@ -36,12 +36,12 @@ pub fn read_revision(text: Str, original: Table) -> Table fails Unreadable {
   read_like(text, original.key_headings, original.has_decimal_commas)
 }
 
-fn read_like(text: Str, key_headings: [Text], expects_decimal_commas: Bool) -> Table
+fn read_like(text: Str, key_headings: [Text], expects_decimal_commas: Bool?) -> Table
     fails Unreadable {
   grid = read_grid(text)
   (headings, body) = (grid[0], grid[1..])
   has_decimal_commas =
-    cell.uses_decimal_commas(body.flat_map(row => row[1..].list())) else expects_decimal_commas
+    cell.uses_decimal_commas(body.flat_map(row => row[1..].list()), expects_decimal_commas)
   contents = body.map(row => row.map(written => cell.read(written, has_decimal_commas)))
   kept = key_headings.filter_map(heading => headings.find(heading))
   keys = if kept.size == key_headings.size > 0 { kept } else { choose_keys(body, contents) }
