@@ -19,7 +19,8 @@ pub fn rewrite(earlier: Story, text: Str, original: Table, is_late: Bool = false
   claim every it in result.claims { is_inherited(it.decision, earlier) }
 
   hints = finder.Hints { numbers: year_like_numbers(original), labels: numbered_labels(original) }
-  (before, now, spans) = (occurrences(earlier.text()), occurrences(text), earlier.spans())
+  (old_text, spans) = (earlier.text(), earlier.spans())
+  (before, now) = (occurrences(old_text), occurrences(text))
   var found = List<(Span, Claim)>()
   for sentence in now {
     kept = if counterpart(sentence, now, before) is some(was) {
@@ -40,7 +41,7 @@ pub fn rewrite(earlier: Story, text: Str, original: Table, is_late: Bool = false
 }
 
 // A sentence, with the text of the paragraph that it's in.
-data Occurrence { span: Span, words: Text, paragraph: Text }
+data Occurrence { span: Span, words: Str, paragraph: Str }
 
 fn occurrences(text: Str) -> List<Occurrence> {
   sentences.paragraphs(text).flat_map(paragraph => {
