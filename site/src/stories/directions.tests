@@ -13,11 +13,16 @@ const runs: List<Text> = [
   "January/February/March", "Nov/Dec/Jan", "Jan/Dec", "Q1/Q2/Q3", "Week 8/Week 9/Week 10",
   "Jan 2026/Mar 2026/Sept 2026", "Q3 2025/Q4 2025/Q1 2026", "2026 H1/2026 H2",
   "2026-02/2026-03/2026-11", "2026-03-09/2026-03-10", "9 March 2026/10 March 2026",
-  "Nov 2025-26/Dec 2025-26/Jan 2025-26",
+  "Nov 2025-26/Dec 2025-26/Jan 2025-26", "2025 Q3/Q4/2026 Q1/Q2",
 ]
 
 // Backward, these could as well be another run forward.
-const only_forward: List<Text> = ["Nov/Dec/Jan", "Jan/Dec", "Nov 2025-26/Dec 2025-26/Jan 2025-26"]
+const only_forward: List<Text> = [
+  "Nov/Dec/Jan",
+  "Jan/Dec",
+  "Nov 2025-26/Dec 2025-26/Jan 2025-26",
+  "2025 Q3/Q4/2026 Q1/Q2",
+]
 
 test "a number that only ever rose is never passed as having fallen, however it's laid out" (
   pick: u8,

@@ -12,21 +12,34 @@ const later_words: List<Text> = ["after", "new", "current", "this", "now"]
 // year may begin in any month.
 pub fn in_time_order<T: Copy + Owned>(periods: [T], name_of: fn(T) -> Text) -> List<T> {
   listed = periods.map(period => name_of(period))
-  forward = if is_newest_first(listed) { periods.reversed() } else { periods.list() }
-  forward.sorted_by(period => era(name_of(period)))
+  eras = eras_of(listed)
+  var order = List.filled_by(periods.size, at => at)
+  if is_newest_first(listed, eras) { order.reverse() }
+  order.sorted_by(at => eras[at]).map(at => periods[at])
+}
+
+// A year that's only given once, as in "Jan 2026, Feb, Mar", goes on until the next.
+fn eras_of(listed: [Text]) -> List<Int> {
+  var eras = List<Int>(), year = 0
+  for name in listed {
+    year = names.year_in(name) else year
+    eras.push(era(name) else year)
+  }
+
+  eras
 }
 
 // A period's year. Without one, "previous" comes before any other and "this year" after.
-fn era(name: Str) -> Int {
+fn era(name: Str) -> Int? {
   if names.year_in(name) is some(year) { return year }
   words = names.words(name)
   if words.any(word => later_words.has(word)) { return Int.max_value() }
-  if words.any(word => earlier_words.has(word)) { -1 } else { 0 }
+  if words.any(word => earlier_words.has(word)) { -1 } else { none }
 }
 
-fn is_newest_first(listed: [Text]) -> Bool {
-  [first, .., last] = listed else return false
-  if era(first) != era(last) { return era(first) > era(last) }
+fn is_newest_first(listed: [Text], eras: [Int]) -> Bool {
+  [first, .., last] = eras else return false
+  if first != last { return first > last }
   for at in 1..listed.size {
     if not steps_back(listed[at - 1], listed[at]) { return false }
   }
