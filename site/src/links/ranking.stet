@@ -154,7 +154,7 @@ fn distance(move: Move, from: Ratio, to: Ratio) -> Ratio? {
 pub fn standing(in_table: Table, row: Str, measure: Measure, end: End) -> Standing fails Problem {
   claim succeeds == can_rank(in_table, row, measure)
   claim if succeeds { is_standing(result, in_table, row, measure, end) }
-  claim if has_not_moved(in_table, row, measure) { fails :did_not_move(_, _) }
+  claim (fails :did_not_move(_, _)) == has_not_moved(in_table, row, measure)
 
   at = find(in_table, :row, row)
   for column in measure.columns() { _ = number_at(in_table, at, column) }

@@ -109,9 +109,9 @@ pub fn Source.value(self, in_table: Table) -> Value fails Problem {
     :move_count(move) => ranking.is_readable(in_table, :difference(move))
   }
 
-  claim if self is :rank(row, measure, _) and ranking.has_not_moved(in_table, row, measure) {
-    fails :did_not_move(_, _)
-  }
+  // This is the one failure that makes a claim broken.
+  claim (fails :did_not_move(_, _))
+    == (self is :rank(row, measure, _) and ranking.has_not_moved(in_table, row, measure))
 
   // Each number is its own term's, so a part is never taken for the whole, nor a start for an end.
   claim if succeeds {
