@@ -8,6 +8,19 @@ It's written in Stet, whose pages are experimental. It has only been tried in Ch
     stet test
     stet prove
 
+## Questions for the owner
+
+The brief doesn't settle these. Each can leave a wrong sentence in a story, or change a right one.
+
+1. **Should a row such as "England" be taken for the total?** It's counted as an ordinary row, so a revision that adds it has a true 900 corrected to 1,800. The page could warn when one row is the sum of the rest.
+2. **Should a blank stop a total or a rank?** A cell that a revision blanks or suppresses ("*", "n/a") is skipped, so the total is corrected to what's left, and "highest" ignores that row. Both could be "can't be checked".
+3. **Should a rise from zero stop a ranking by percentage?** That row is left out, so "the steepest rise" holds for 10 to 50 beside another row's 0 to 900.
+4. **Should more words count as directions?** "Shot up to 412" is corrected to "shot up to 250" after a fall, and "were down to" likewise. Marking them would also mark idioms.
+5. **Should a correction that may need rewording be left out of the bulk action?** It gives "one cases", "increased by 33% its cases", and "can hold up to 400" for a real ceiling of 412.
+6. **How close must "seven in 10" be?** It's held to 69% to 71%, and "47 in 100" to 46.9% to 47.1%. Read to its last digit, the first would be 65% to 75%.
+7. **Should a correction tighten its link's rounding?** It keeps it, so "about 5,000" that's corrected to "about 1,000" still holds for 1,450 in a later revision.
+8. **Should "It had 412" lose its link when the sentence before it is rewritten?** It keeps it, even if "it" is now another town.
+
 ## Using it
 
 1. **Paste the story beside its table,** or try the example. The table can be copied cells, a CSV file or the first sheet of an .xlsx file, up to 1 MB. It needs a row of headings, and a column that names the rows.
@@ -24,29 +37,29 @@ A proof covers every input, but only calls that return, and not what's drawn on 
 
 - Proved, of figures: a figure's step is one in its last digit, unless its last zeros are taken as rounding. A plain figure holds for just the values within half a step of it, and each hedge (*about*, *nearly*, *more than* and the others) for just its own range. Two different plain figures of one precision never both hold.
 - Proved, of values: once a table has been read, a name finds the one row or column that has it. Each cell, total, average, share, change and count is what those cells come to, and has a value whenever they're there and can be read. A figure is compared with that value, as an amount, a percentage or so many times.
-- Proved, of ranks: a row's place is one more than the number of rows that are ahead of it, and it's tied if another is level. A rank holds only if its words give both that place and that tie.
-- Proved, of directions: a linked "up" or "rose" holds if its number rose, and is broken otherwise, and the same goes for "down" or "fell" and a fall. "Rose 12%" is never passed for a change between two numbers that isn't a rise, nor "fell 12%" for one that isn't a fall, unless the figure is zero.
+- Proved, of ranks: a row's place is one more than the number of rows that are ahead of it, and it's tied if another is level. A rank holds only if its words give both that place and that tie. One among the falls is broken if its row didn't fall, and likewise for the rises.
+- Proved, of directions: a linked "up" or "rose" holds if its link's second number is over its first, or its cell of changes is over zero, and is broken otherwise. The same goes for "down" or "fell" and a fall. "Rose 12%" is never passed for a change between two numbers that isn't a rise, nor "fell 12%" for one that isn't a fall, unless the figure is zero or the link is marked as reversed.
 - Proved, of verdicts: a confirmed claim is labeled "Holds", "Holds, loosely" or "Broken" exactly when that's the verdict on its words and link. The sentences that are listed as wrong are those with a broken claim. The heading "Every linked claim holds" is never chosen while a claim is open, broken or can't be checked.
-- Only tested: that the page judges against the latest table, and draws those labels. So are reading a claim's words, including which end a rank counts from, which "up to" is a ceiling and which "up" or "down" is a claim; the exact ranges of words such as "half" and "doubled"; reading the table, and telling which rows are summaries; and finding a renamed row or column. The .xlsx reader has been tested on workbooks made by hand, and not on any saved by Excel.
+- Only tested: that the page judges against the latest table, and draws those labels. So are finding a claim and reading its words, including which end a rank counts from, which "up to" is a ceiling and which "up" or "down" is a claim; the exact ranges of words such as "half" and "doubled"; reading the table, and telling which rows are summaries, which period is the earlier and which columns are of falls; which links are marked as reversed; and finding a renamed row or column. The .xlsx reader has been tested on workbooks made by hand, and not on any saved by Excel.
 
 **A number with several possible sources stays unconfirmed until the editor chooses one.**
 
 - Proved, of the search: every candidate that the words are true of is proposed, once, at whichever rounding it matches. The search is given every row, or else a figure's proposals are marked as perhaps having rivals.
 - Proved, of confirming: confirming in bulk changes only open claims that were given exactly one source, with no such mark. Choosing for one claim changes no other, and an unconfirmed claim never gets a verdict. Correcting, revising and renaming confirm nothing, and editing the story brings in no link that it didn't have.
 - Checked by the compiler, for every handler: one claim is only confirmed from a source's button, its number key, the dialog for linking by hand, or the rounding of a linked claim. Each bulk action is only taken from the view that has its button. Nothing is saved but by desk.stet's three functions for a change, Undo and Redo.
-- Only tested: which cells and calculations are candidates, and which roundings are tried. For whole numbers and percentages in a table of two years, that's compared with a plain search. Undo and Redo are only tested too, and so is that each claim is handed its own proposals, that an edit leaves a link on the same words, and that those controls wait to be used.
+- Only tested: which cells and calculations are candidates, and which roundings are tried. For whole numbers and percentages in a table of two years, that's compared with a plain search. Undo and Redo are only tested too, and so is that each claim is handed its own proposals, that an edit keeps a link at all and leaves it on the same words, and that those controls wait to be used.
 
 **Accepting a correction changes only that claim's characters.**
 
 - Proved: cutting a story into claims loses no character. Accepting replaces the one claim's characters, and leaves the text before and after them, the other claims and its own link as they were. No method of the saved work changes the text, but those for accepting and editing.
 - Proved: accepting in bulk gives each broken claim its first correction, if it has one and doesn't begin inside a quotation that was found. It changes no other claim, no link, and none of the text between claims.
-- Checked on every call: a correction is only offered if its characters, read afresh, hold for the table.
-- Only tested: finding the quotations, that there is a correction to offer, that it's in the story's style, and what's shown, saved and copied.
+- Checked on every call: a correction is only offered if its characters, read afresh and apart from their sentence, hold for the table.
+- Only tested: finding the quotations, that there is a correction to offer, that it's near the real number and in the story's style, and what's shown, saved and copied.
 
 **Work that an earlier page saved opens with its text and links.**
 
 - Proved: the text is the same. Each claim ends where it did and keeps its decision and its source, though it may take fewer zeros as rounding. Any other claim is open.
-- Only tested: where a claim now begins, its new rounding, and which words become claims.
+- Only tested: where a claim now begins, its new rounding, and which words become claims. Words that are read differently today keep their old bounds until their sentence is rewritten. A saved "fell below 5%" can't be checked, and is searched afresh when the story is next saved.
 
 ## What it decides where the brief is silent
 
@@ -57,19 +70,23 @@ A proof covers every input, but only calls that return, and not what's drawn on 
 | half; about half; nearly half | 47.5% to 52.5%; 45% to 55%; 45% up to 50% |
 | a quarter; one in five | 22.5% to 27.5%; 18% to 22% |
 | doubled; nearly doubled | 1.9 to 2.1 times; 1.75 up to 2 |
-| more than, at least, under, at most; by up to, of up to | Any value on that side. One that's a step or more away "holds loosely", and is offered closer words |
+| more than, topped, at least, or more, under, at most; by up to, of up to | Any value on that side. One that's a step or more away "holds loosely", and is offered closer words |
 | highest | First place alone. A tie is "joint-highest" |
 
 - "Up to" is a ceiling only straight after "by" or "of", as in "waits of up to 18 weeks". Anywhere else, the figure is proposed, judged and corrected as if those two words weren't there. So a real ceiling such as "can hold up to 500" is called broken for 480, and "rose up to 12%" is read as "rose 12%", a change and not a level.
 - "Up" or "down" is a claim of its own, like "rose" or "fell", straight before "from", or straight before "to" and straight after a form of go, edge, tick, inch, creep or move. If the number went the other way, its correction is the opposite word, and if the number didn't move, it's broken and has none. "Up 13 percent" and "down by 50" are single claims. The rule goes by the words alone, so it marks "stepped down from", and doesn't check the direction in "shot up to", "was down to" or "went up sharply to".
+- "Above", "below" or "under" straight after a word such as "fell" gives the level that was reached, so "fell below 5%" is two claims. "Rose over 5%" is a change. A correction never takes away that "below", or a verb such as "topped", so there may be none to offer.
+- "Rose" or "Fell" with a capital is only a claim in a headline that's in capitals or title case. A number from 1800 to 2100 with no comma is a year, unless the original table has it as a cell or a total, or it's a round figure with a hedge, such as "nearly 2000".
+- A change runs from the earlier period to the later, going by years, months, quarters, weeks and words such as "this year". Otherwise it follows the table's order. A number with no sign is a fall only under a heading such as "Decline" or "Cuts".
+- A revision keeps its original's decimal mark, unless at least two more of its cells have the other. A cell with a mark out of place is unreadable.
 - A link names its rows and columns, so a revision may reorder them. If one is missing, repeated or unreadable, the claim "can't be checked", and the page asks whether it was renamed.
-- A table's own total row is its total, and the page warns if a revision leaves that row stale. Sums and ranks skip blanks and rows named like "Total" or "Average". A row that starts at zero or less has no percentage change, so it's left out of that ranking. A summary row with another name, such as "England", is counted as an ordinary row.
+- A table's own total row is its total, and the page warns if a revision leaves that row stale. Sums and ranks skip blanks and rows named like "Total", "Subtotal" or "Average", but not "All other towns". A row that starts at zero or less has no percentage change, so it's left out of that ranking. A summary row with another name, such as "England", is counted as an ordinary row.
 - Work that was saved when every "up to" was a ceiling opens with its text and links, and is judged by today's rule. The last zeros of such a figure become exact, unless the original table only matches them as rounding. An "up" or a "down" that wasn't a claim then becomes one, and waits to be confirmed.
-- A sentence that you rewrite loses its links, and the others keep theirs, unless a sentence is there twice or a line break has cut one of its claims in two.
+- A sentence that you rewrite loses its links, and the others keep theirs, unless a line break has cut one of a sentence's claims in two. One that's there twice keeps them as long as its paragraph is unchanged. If another tab has changed the story or its table meanwhile, Save warns once. What's typed in the form is lost on a reload.
 - A claim inside a quotation gets a warning, and is never corrected in bulk. The marks may be single or double, and straight or curly. An apostrophe inside a word ("it's") neither opens nor closes a quotation, and one at the end of a word ("the towns' leaders") doesn't open one.
 - If the marks leave doubt, the longer quotation is taken, so a figure just outside one may get the warning too. A quotation runs past the apostrophe of "the towns'" if a closing mark comes before the next quotation opens. One that's never closed runs to the end of its paragraph, and the mark in "the '90s" counts as opening one. Speech with no opening mark isn't seen as a quotation.
-- In a table of over 100 rows and 2,000 numbers, every cell is searched, but calculations only for the rows that the story names. A figure's one match there may not be its only source, so the page says that, and doesn't confirm it in bulk.
-- It reads English. Words that it doesn't mark, such as "a majority" or "hundreds", aren't checked, and nor is the grammar round a correction.
+- In a table of over 100 rows and 2,000 numbers, or one with over 50,000 shares between its columns, every cell is searched, but calculations only for the rows that the story names. Rows or columns that share a name aren't searched at all. A figure's one match in such a table may not be its only source, so the page says that, and doesn't confirm it in bulk. A table of 100,000 numbers, or of hundreds of columns, can take 10 to 20 seconds to open.
+- It reads English. Words that it doesn't mark, such as "a majority" or "hundreds", aren't checked, and nor is the grammar round a correction. It doesn't see a "never" or a "not" that's apart from its figure, and takes a bound that it doesn't know, such as "passed 400", for a plain figure. It misreads "1 204", the first figure of "3 to 4 million", and words that only look like a direction, as in "raised $412" or "412 below the poverty line". Those usually find no source.
 
 ## The code
 
