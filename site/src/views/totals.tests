@@ -45,3 +45,53 @@ test "a marked row is the total in a revision too, and gets the warning if it's 
   expect tab.has_text(css(".sheet .alert"), "The total row no longer adds up for Cases 2026.")
   expect verdicts(tab)[0] == "most: Broken" and question(tab).is_empty()
 }
+
+const story = "Ashby had 412. Elmton had 352. Oakham had 91. There were 855 in all."
+
+fn has_bulk_action(tab: BrowserTab) -> Bool {
+  tab.texts(css("button"))
+    .any(label => label.contains("clear match") or label.contains("correction"))
+}
+
+// The sum goes in this column, and the other has a number that isn't its sum.
+fn with_sum(cells: Str, is_first: Bool, sum: Int, year: Int) -> Text {
+  row = if year == 2025 { "Wessex,{sum},7" } else { "Wessex,7,{sum}" }
+  if is_first { cells.replace("Ashby", "{row}\nAshby") } else { "{cells}\n{row}" }
+}
+
+test "nothing is done in bulk while a row may be a total, wherever it is" {
+  set_time_limit(120s)
+  (is_first, is_in_original) = (each(false, true), each(false, true))
+  (year, sum) = each((2025, 897), (2026, 855))
+  original = if is_in_original { with_sum(cases(), is_first, sum, year) } else { cases() }
+  tab = open_story(story, original)
+  expect has_bulk_action(tab) != is_in_original
+  for index in 0..2 {
+    tab.click(css("#claim-{index}"))
+    tab.press("1")
+  }
+
+  revised = cases(ashby: 413, elmton: 351)
+  paste_revision(tab, if is_in_original { revised } else { with_sum(revised, is_first, sum, year) })
+  expect not has_bulk_action(tab) and question(tab) == ["Is “Wessex” the total?"]
+  tab.click(no)
+  expect tab.is_visible("Accept 2 corrections") and tab.is_visible("Confirm 1 clear match")
+}
+
+fn sounds_finished(tab: BrowserTab) -> List<Bool> {
+  tab.click("Copy story")
+  [
+    tab.is_visible("Every linked claim holds"),
+    tab.is_visible("Nothing to fix"),
+    tab.count(css(".steps .done")) == 3,
+    tab.is_visible("Copied."),
+  ]
+}
+
+test "there's no all-clear while a row may be a total" {
+  tab = link_story("Oakham had 91 cases.", cases())
+  paste_revision(tab, with_england(cases()))
+  expect sounds_finished(tab) == [false, false, false, false]
+  tab.click(each(yes, no))
+  expect sounds_finished(tab) == [true, true, true, true]
+}
