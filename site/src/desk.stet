@@ -8,6 +8,7 @@ import ./stories/work { Sheet, Work }
 import ./tables/reader
 import ./tables/revision
 import ./tables/table { Rename, Table }
+import ./tables/totals { Answer }
 
 live saved = storage.slot("work", Work(), on.outside_change: @history.clear())
 live current = @saved.value.upgraded()
@@ -21,6 +22,7 @@ pub live can_redo = @history.can_redo()
 pub live story = @current.story
 pub live text = @story.text()
 pub live original_sheet = @current.original
+pub live marked_totals = totals.marked(@current.answers)
 pub live original = read(@original_sheet.text)
 pub live revised_sheet = @current.revised
 pub live renames = @current.renames
@@ -28,6 +30,13 @@ pub live revised = if @original is some(first) { read_revision(first) } else { n
 
 // Claims are judged against this table.
 pub live latest = @revised else @original
+
+// This is the row that may be a total, until the editor has said.
+pub live total_question = if @original is some(first) and @latest is some(newest) {
+  @current.question(first, newest)
+} else {
+  none
+}
 
 pub live former_texts = if @original is some(first) and @revised is some(second) {
   revision.former_texts(first, second)
@@ -61,14 +70,19 @@ pub live items = if @latest is some(newest) {
   []
 }
 
-pub live is_finished = @revised is not none and not @items.any(item => item.needs_attention())
+pub live is_finished = @revised is not none
+  and @total_question is none
+  and not @items.any(item => item.needs_attention())
 
 fn read(sheet: Str) -> Table? {
-  reader.read(sheet) catch _ { return none }
+  reader.read(sheet, totals: @marked_totals) catch _ { return none }
 }
 
 fn read_revision(first: Table) -> Table? {
-  var second = reader.read_revision(@revised_sheet.text, first) catch _ { return none }
+  var second = reader.read_revision(@revised_sheet.text, first, totals: @marked_totals) catch _ {
+    return none
+  }
+
   for each in @renames { second.follow(each) }
   second
 }
@@ -95,7 +109,7 @@ pub fn clear() { change(work => work = Work()) }
 
 // Takes a new or edited story, and the table that it was written from.
 pub fn submit(story_text: Str, sheet: Sheet) fails reader.Unreadable {
-  from = reader.read(sheet.text)
+  from = reader.read(sheet.text, totals: @marked_totals)
   change(work => work.submit(story_text, sheet, from))
 }
 
@@ -107,6 +121,8 @@ pub fn revise(sheet: Sheet) fails reader.Unreadable {
 
 pub fn rename(renamed: Rename) { change(work => work.rename(renamed)) }
 
+pub fn answer(given: Answer) { change(work => work.answer(given)) }
+
 pub fn confirm(index: Int, link: Link) { change(work => work.confirm(index, link)) }
 
 pub fn dismiss(index: Int) { change(work => work.dismiss(index)) }
@@ -114,13 +130,14 @@ pub fn dismiss(index: Int) { change(work => work.dismiss(index)) }
 pub fn reopen(index: Int) { change(work => work.reopen(index)) }
 
 pub fn confirm_clear_matches() {
+  (first, newest) = (copy (@original else return), copy (@latest else return))
   shown = copy @items
-  change(work => work.confirm_clear_matches(shown))
+  change(work => work.confirm_clear_matches(shown, first, newest))
 }
 
 pub fn accept(index: Int, correction: Str) { change(work => work.accept(index, correction)) }
 
 pub fn accept_routine_corrections() {
-  newest = copy (@latest else return)
-  change(work => work.accept_routine_corrections(newest))
+  (first, newest) = (copy (@original else return), copy (@latest else return))
+  change(work => work.accept_routine_corrections(first, newest))
 }

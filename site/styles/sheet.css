@@ -35,3 +35,7 @@
 .sheet del { color: var(--muted-foreground); font-size: 0.9em; text-decoration-thickness: 1px }
 .sheet del + .cell { color: var(--destructive); font-weight: 600 }
 .sheet .alert { flex: none; margin: 0.25rem 1.25rem; padding: 0.4rem 0.75rem }
+.sheet > header .link { font-size: 0.85rem }
+form.marking { display: flex; flex-flow: row wrap; align-items: center; gap: 0.5rem; max-width: 100% }
+.marking select { width: auto; max-width: 100% }
+.marking button { align-self: center }

@@ -47,6 +47,19 @@
 
 .done .step-number { border-color: var(--success); background: var(--success); color: var(--paper) }
 
+.alert.question {
+  display: flex;
+  flex: none;
+  flex-flow: row wrap;
+  align-items: center;
+  gap: 0.4rem 0.6rem;
+  margin: 0;
+  padding: 0.5rem 1.25rem;
+  border-radius: 0;
+}
+
+.question p { flex: 1 1 20rem; margin: 0 }
+
 .app.dropping:not(:has(dialog)) .workspace::after {
   content: "Drop the revised table";
   position: absolute;

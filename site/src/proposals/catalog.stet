@@ -29,9 +29,7 @@ type Listing = (Source, List<Unit>)
 fn cells(from: Table) -> List<Listing> {
   from.columns.filter(column => column.has_numbers()).flat_map(column => {
     terms = from.rows
-      .filter(
-        row => not (column.can_add and from.total_row is not none and names.is_total(row.name))
-      )
+      .filter(row => not (column.can_add and from.total_row is not none and row.is_total))
       .map(row => Term.cell(row.name, column.name))
 
     units = units_of(from, column)
@@ -62,7 +60,7 @@ fn is_within(from: Table, column: Column, limit: Int) -> Bool {
 
 fn sums(from: Table, shape: Layout, rows: [Text]) -> List<Listing> {
   var found: List<Listing> = [(:row_count, [:plain])]
-  has_average = from.rows.any(row => row.is_summary and not names.is_total(row.name))
+  has_average = from.rows.any(row => row.is_summary and not row.is_total)
   for column in shape.columns {
     if column.can_add { found.push((:amount(:total(column.name)), [:plain])) }
     if not has_average {

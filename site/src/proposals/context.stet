@@ -76,7 +76,7 @@ pub fn Context.anchors(self, found: Source, from: Table, shape: Layout) -> Bool 
     )
   }
 
-  rows = own_rows(found)
+  rows = own_rows(found, from)
   if rows.any(row => @subjects.has(row)) { return true }
   is_latest = shape.are_rows_periods and rows.any(row => shape.rows.last() == row)
   (rows.is_empty() or is_latest) and not (found is :amount(:average(_)) and not @says_average())
@@ -86,13 +86,15 @@ fn Context.says_average(self) -> Bool {
   ["average", "mean", "typical"].any(word => @sentence.mentions(word))
 }
 
-fn own_rows(found: Source) -> List<Text> {
-  inputs.subjects(found).filter_map(input => input.row).filter(row => not names.is_summary(row))
+fn own_rows(found: Source, from: Table) -> List<Text> {
+  inputs.subjects(found)
+    .filter_map(input => input.row)
+    .filter(row => from.position(:row, row) is not some(at) or not from.rows[at].is_summary)
 }
 
 // The row matters most, then the column, and then how simple and how recent the source is.
 pub fn Context.score(self, found: Source, from: Table, shape: Layout) -> Int {
-  rows = own_rows(found)
+  rows = own_rows(found, from)
   for_row = if not @anchors(found, from, shape) {
     if rows.any(row => @in_paragraph.has(row)) { 8 } else { 0 }
   } else if rows.is_empty() {

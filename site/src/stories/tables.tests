@@ -1,5 +1,11 @@
 // However a table is labeled or its numbers are written, they come to the same.
+import ../links/explain
+import ../proposals/proposals { Search }
+import ../tables/reader
 import ./checking { one_of, verdicts }
+import ./editing
+import ./review
+import ./story { Story }
 
 const summaries: List<Text> = [
   "Subtotal", "SUBTOTALS", "North subtotal", "Sub-total", "Average", "Average of all towns",
@@ -25,6 +31,26 @@ test "a total and a rank count every place, and no summary" (
   text = "There were {total.with_commas()}. Ashby had the most, and Elmton was third highest."
   expect verdicts(text, original, revised)
     == ["{total.with_commas()}: Holds", "most: Holds", "third highest: Holds"]
+}
+
+// Each claim's sources, with the last row called "Total" whatever its name is.
+fn sources_under(name: Str, cells: Str, text: Str) -> List<List<(Text, Bool, Int)>> {
+  from = reader.read(cells.replace("#", name), totals: [name]) catch e { panic("{e.message()}") }
+  all = review.mentions(editing.rewrite(Story(), text, from))
+  rows = proposals.rows_named(from, text)
+  review.propose(text, all, rows, Search(from, rows), none).map(found => {
+    found.map(
+      it => (explain.title(it.link.source).replace(name, "Total"), it.is_anchored, it.score)
+    )
+  })
+}
+
+test "a row that's marked as the total gives the same sources as one that's named so" (drawn: u8) {
+  (ashby, rate) = (400 + Int(drawn), 4 + Int(drawn % 5))
+  cells = "Town,Cases,Jobless\nAshby,{ashby},9\nElmton,352,3\n#,{ashby + 352},{rate}"
+  text =
+    "It had {ashby + 352}, or {rate}%, not 12. Ashby had the most, over half. The average was 6."
+  expect sources_under("Wessex", cells, text) == sources_under("Total", cells, text)
 }
 
 // Writes an English number as it would be in a table of decimal commas, if this is one.

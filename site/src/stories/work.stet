@@ -4,6 +4,7 @@ import json { Json }
 import ../links/verdict { Link }
 import ../tables/reader
 import ../tables/table { Rename, Table }
+import ../tables/totals { Answer }
 import ./bulk
 import ./editing
 import ./review { Item }
@@ -18,6 +19,7 @@ pub type Work {
   pub readonly original: Sheet = Sheet {},
   pub readonly revised: Sheet = Sheet {},
   pub readonly renames: List<Rename> = [],
+  pub readonly answers: List<Answer> = [],
   // It's false in work that was saved before the rules for "up to" and "up from".
   is_upgraded: Bool = false,
 }
@@ -44,6 +46,7 @@ pub fn Work.new() -> Work {
 pub fn Work.upgraded(self) -> Work {
   claim result.story == @story or (not @is_upgraded and upgrading.is_upgrade(@story, result.story))
   claim result.original == @original and result.revised == @revised and result.renames == @renames
+  claim result.answers == @answers
 
   if @is_upgraded { return self }
   var now = Work { ..self, is_upgraded: true }
@@ -74,6 +77,16 @@ pub fn Work.revise(edit self, sheet: Sheet, second: Table) {
 
 pub fn Work.rename(edit self, renamed: Rename) { @renames.push(renamed) }
 
+// Records whether a row is the total, in place of anything that she said of it before.
+pub fn Work.answer(edit self, given: Answer) {
+  @answers.retain(earlier => not earlier.row.equals_no_case_ascii(given.row))
+  @answers.push(given)
+}
+
+pub fn Work.question(self, original: Table, latest: Table) -> Text? {
+  totals.question(original, latest, @answers)
+}
+
 pub fn Work.confirm(edit self, index: Int, link: Link) {
   claim @story.claims == (old @story.claims).with_item_at(index, Claim {
     ..(old @story.claims)[index],
@@ -87,9 +100,15 @@ pub fn Work.dismiss(edit self, index: Int) { @story.decide(index, :dismissed) }
 
 pub fn Work.reopen(edit self, index: Int) { @story.decide(index, :open) }
 
-pub fn Work.confirm_clear_matches(edit self, items: [Item]) {
-  claim bulk.confirms_only_sole_sources(old @story, @story, items)
+pub fn Work.confirm_clear_matches(edit self, items: [Item], original: Table, latest: Table) {
+  // Nothing is done in bulk while a row may be a total.
+  claim if (old self).question(original, latest) is none {
+    bulk.confirms_only_sole_sources(old @story, @story, items)
+  } else {
+    self == old self
+  }
 
+  if @question(original, latest) is not none { return }
   bulk.confirm_clear_matches(edit @story, items)
 }
 
@@ -100,8 +119,10 @@ pub fn Work.accept(edit self, index: Int, correction: Str) {
   @story.accept(index, correction)
 }
 
-pub fn Work.accept_routine_corrections(edit self, latest: Table) {
+pub fn Work.accept_routine_corrections(edit self, original: Table, latest: Table) {
   claim bulk.corrects_only_broken_claims(old @story, @story, latest)
+  claim (old self).question(original, latest) is none or self == old self
 
+  if @question(original, latest) is not none { return }
   bulk.accept_routine_corrections(edit @story, latest)
 }

@@ -28,16 +28,23 @@ pub fn Unreadable.message(self) -> Text {
   }
 }
 
-pub fn read(text: Str) -> Table fails Unreadable { read_like(text, [], none) }
+// `totals` names the rows that the editor has marked as totals.
+pub fn read(text: Str, totals: [Text] = []) -> Table fails Unreadable {
+  read_like(text, totals, [], none)
+}
 
 // A revision's rows are named by the same columns as the original's, if it still has them. Its
 // numbers are read in the same way too, unless they show that they're written in another.
-pub fn read_revision(text: Str, original: Table) -> Table fails Unreadable {
-  read_like(text, original.key_headings, original.has_decimal_commas)
+pub fn read_revision(text: Str, original: Table, totals: [Text] = []) -> Table fails Unreadable {
+  read_like(text, totals, original.key_headings, original.has_decimal_commas)
 }
 
-fn read_like(text: Str, key_headings: [Text], expects_decimal_commas: Bool?) -> Table
-    fails Unreadable {
+fn read_like(
+  text: Str,
+  totals: [Text],
+  key_headings: [Text],
+  expects_decimal_commas: Bool?,
+) -> Table fails Unreadable {
   grid = read_grid(text)
   (headings, body) = (grid[0], grid[1..])
   has_decimal_commas =
@@ -48,7 +55,8 @@ fn read_like(text: Str, key_headings: [Text], expects_decimal_commas: Bool?) -> 
 
   var rows = body.map(row => {
     name = row_name(row, keys)
-    Row { name, cells: [], is_summary: names.is_summary(name) }
+    is_total = names.is_total(name) or totals.any(marked => marked.equals_no_case_ascii(name))
+    Row { name, cells: [], is_summary: is_total or names.is_summary(name), is_total }
   })
 
   var columns = List<Column>()
@@ -156,7 +164,7 @@ fn add_column(edit rows: [Row], name: Str, texts: [Text], contents: [Content]) -
 
 // In the column that was added last, a total that's less than one of its parts has to be a rate.
 fn has_rate_for_total(rows: [Row]) -> Bool {
-  total = rows.last_where(row => names.is_total(row.name))?.cells.last()?.number() else return false
+  total = rows.last_where(row => row.is_total)?.cells.last()?.number() else return false
   parts = rows.filter_map(row => row.cells.last()?.number())
   parts.all(part => part.sign() >= 0) and parts.any(part => part.compare(total) > 0)
 }

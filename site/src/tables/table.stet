@@ -1,7 +1,6 @@
 // A table whose rows and columns are known by name, so that a link still finds its cells when a
 // revision has put them in another order.
 import ../numbers/ratio { Ratio, exact_sum }
-import ./names
 
 pub type Entry = number(Ratio) | blank | words
 
@@ -11,7 +10,8 @@ pub fn Cell.number(self) -> Ratio? {
   if @entry is :number(value) { value } else { none }
 }
 
-pub data Row { name: Text, cells: List<Cell>, is_summary: Bool }
+// A total is one kind of summary, whether its name says so or the editor has.
+pub data Row { name: Text, cells: List<Cell>, is_summary: Bool, is_total: Bool }
 
 pub data Column {
   name: Text,
@@ -107,8 +107,8 @@ pub fn Table.new(
   list_names(edit positions, :column, columns.map(column => column.name))
 
   // Several totals are subtotals, and none of them can be trusted to be the whole.
-  is_single = rows.count(row => names.is_total(row.name)) == 1
-  total_row = if is_single { rows.find_where(row => names.is_total(row.name)) } else { none }
+  is_single = rows.count(row => row.is_total) == 1
+  total_row = if is_single { rows.find_where(row => row.is_total) } else { none }
   Table { key_headings, columns, rows, total_row, has_decimal_commas, positions }
 }
 

@@ -12,10 +12,13 @@ import ./proof { Marked }
 pub view Overview() {
   live wrong = review.wrong_sentences(desk.items)
   live fixable = desk.items.count(item => item.is_routine())
+  live is_asking = desk.total_question is not none
 
   <header>
-    <h2 class="prose">{headline(desk.items, is_revised: desk.revised is not none)}</h2>
-    if @fixable > 1 {
+    <h2 class="prose">
+      {headline(desk.items, is_revised: desk.revised is not none, is_asking: @is_asking)}
+    </h2>
+    if @fixable > 1 and not @is_asking {
       <button class="small end" on.click={desk.accept_routine_corrections()}>
         "Accept {@fixable} corrections"
       </button>
@@ -28,17 +31,19 @@ pub view Overview() {
         for sentence in @wrong key sentence.start { <li><WrongSentence sentence={sentence}/></li> }
       </ol>
     }
-    <ClearMatches/>
+    if not @is_asking { <ClearMatches/> }
     <Changes/>
   </div>
 }
 
-// Nothing here may sound like an all-clear while a claim hasn't been checked.
-fn headline(items: [Item], is_revised: Bool) -> Text {
+// Nothing here may sound like an all-clear while a claim hasn't been checked, or a row may be a
+// total.
+fn headline(items: [Item], is_revised: Bool, is_asking: Bool) -> Text {
   claim if result is "Every linked claim holds" | "Ready for the new table" {
-    every item in items { item.status is :holds | :loose | :dismissed }
+    not is_asking and every item in items { item.status is :holds | :loose | :dismissed }
   }
 
+  if is_asking { return "A row may be the total" }
   wrong = review.wrong_sentences(items).size
   unchecked = items.count(item => item.status.is_open or item.status == :unknown)
   if wrong > 0 {

@@ -48,7 +48,7 @@ test "a file that's dropped on the page is the revision, unless it can't be read
   expect tab.count(css(".proof .broken")) == 1
   tab.drop_files(css(".proof"), ["notes.txt"])
   expect tab.has_text(css(".toast"), "notes.txt wasn't used.")
-  expect tab.texts(css(".sheet > header")) == ["Revised table new.csv"]
+  expect tab.texts(css(".sheet > header")) == ["Revised table new.csv Mark a total row"]
 }
 
 test "a pasted revision that isn't a table stays in its dialog" {

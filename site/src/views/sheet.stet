@@ -2,6 +2,7 @@
 import ../desk
 import ../tables/revision
 import ./cells { Cells }
+import ./totals { TotalMarks }
 
 // Where the page itself scrolls, following the claim would pull the story out of view.
 pub view Sheet(follows_claim: Bool = true) {
@@ -22,6 +23,7 @@ pub view Sheet(follows_claim: Bool = true) {
       for at, each in desk.renames key at {
         <span class="badge">"“{each.original}” is now “{each.revised}”"</span>
       }
+      if desk.latest is some(shown) { <TotalMarks key={@sheet.text} shown={shown}/> }
     </header>
     if not @stale.is_empty() {
       <p class="alert warning" role="alert">

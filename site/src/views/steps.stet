@@ -39,7 +39,7 @@ view Linking() {
   }
 
   <Step number={1} title="Link the claims" progress={@progress} is_done={@open == 0}>
-    if @clear > 0 {
+    if @clear > 0 and desk.total_question is none {
       <button class="primary" on.click={confirm_clear()}>
         "Confirm {@clear.with_noun("clear match", "clear matches")}"
       </button>
@@ -78,7 +78,9 @@ view Revising() {
 view Correcting() {
   live wrong = desk.items.count(item => item.status.is_wrong)
   live open = desk.items.count(item => item.status.is_open)
-  live progress: Text = if @wrong > 0 {
+  live progress: Text = if desk.total_question is not none {
+    "Waiting for your answer"
+  } else if @wrong > 0 {
     "{@wrong.with_noun("claim", "claims")} to fix"
   } else if desk.revised is none {
     "Waiting for the new table"

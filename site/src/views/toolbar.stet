@@ -72,6 +72,8 @@ action copy_story() {
       "Copied, with {waiting.with_noun("claim", "claims")} still broken or unchecked.",
       kind: :warning,
     )
+  } else if desk.total_question is some(row) {
+    toasts.show("Copied, but you haven't said whether “{row}” is the total.", kind: :warning)
   } else {
     toasts.show("Copied.", kind: :success)
   }

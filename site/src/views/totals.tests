@@ -75,7 +75,12 @@ test "nothing is done in bulk while a row may be a total, wherever it is" {
   paste_revision(tab, if is_in_original { revised } else { with_sum(revised, is_first, sum, year) })
   expect not has_bulk_action(tab) and question(tab) == ["Is “Wessex” the total?"]
   tab.click(no)
-  expect tab.is_visible("Accept 2 corrections") and tab.is_visible("Confirm 1 clear match")
+  expect tab.is_visible("Accept 2 corrections")
+
+  // With Wessex in the original as an ordinary row, 855 isn't its total.
+  expect tab.is_visible(
+    if is_in_original { "Confirm 1 clear match" } else { "Confirm 2 clear matches" }
+  )
 }
 
 fn sounds_finished(tab: BrowserTab) -> List<Bool> {
@@ -94,4 +99,23 @@ test "there's no all-clear while a row may be a total" {
   expect sounds_finished(tab) == [false, false, false, false]
   tab.click(each(yes, no))
   expect sounds_finished(tab) == [true, true, true, true]
+}
+
+test "an answer can be undone, and is then asked for again" {
+  tab = revise_with_england()
+  tab.click(each(yes, no))
+  tab.click("Undo")
+  expect question(tab) == ["Is “England” the total?"]
+}
+
+test "the editor can mark a row that doesn't add up, and unmark it" {
+  tab = link_story("There were 855 cases in 2026.", cases())
+  paste_revision(tab, cases().replace("Elmton", "England,900,860\nElmton"))
+  expect question(tab).is_empty() and tab.texts(css(".proof ins")) == ["1,715"]
+  tab.click("Mark a total row")
+  tab.type("Total row", "England")
+  tab.click("Mark as the total")
+  expect tab.texts(css(".proof ins")) == ["860"] and not tab.is_visible("Mark a total row")
+  tab.click("Unmark England")
+  expect tab.texts(css(".proof ins")) == ["1,715"] and tab.is_visible("Mark a total row")
 }

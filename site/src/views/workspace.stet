@@ -6,6 +6,7 @@ import ./overview { Overview }
 import ./proof { Proof }
 import ./sheet { Sheet }
 import ./steps { Steps }
+import ./totals { TotalQuestion }
 
 const narrow = "(max-width: 50rem)"
 
@@ -31,6 +32,7 @@ pub view Workspace() {
 
   <main class="workspace">
     <Steps/>
+    <TotalQuestion/>
     if @is_narrow { <Column/> } else { <Desk/> }
   </main>
 }
