@@ -12,13 +12,11 @@ It's written in Stet, whose pages are experimental. It has only been tried in Ch
 
 The brief doesn't settle these. Each can leave a wrong sentence in a story, or change a right one.
 
-1. **Should a blank stop a total or a rank?** A cell that a revision blanks or suppresses ("*", "n/a") is skipped, so the total is corrected to what's left, and "highest" ignores that row. Both could be "can't be checked".
-2. **Should a rise from zero stop a ranking by percentage?** That row is left out, so "the steepest rise" holds for 10 to 50 beside another row's 0 to 900.
-3. **Should more words count as directions?** "Shot up to 412" is corrected to "shot up to 250" after a fall, and "were down to" likewise. Marking them would also mark idioms.
-4. **Should a correction that may need rewording be left out of the bulk action?** It gives "one cases", "increased by 33% its cases", and "can hold up to 400" for a real ceiling of 412.
-5. **How close must "seven in 10" be?** It's held to 69% to 71%, and "47 in 100" to 46.9% to 47.1%. Read to its last digit, the first would be 65% to 75%.
-6. **Should a correction tighten its link's rounding?** It keeps it, so "about 5,000" that's corrected to "about 1,000" still holds for 1,450 in a later revision.
-7. **Should "It had 412" lose its link when the sentence before it is rewritten?** It keeps it, even if "it" is now another town.
+1. **Should more words count as directions?** "Shot up to 412" is corrected to "shot up to 250" after a fall, and "were down to" likewise. Marking them would also mark idioms.
+2. **Should a correction that may need rewording be left out of the bulk action?** It gives "one cases", "increased by 33% its cases", and "can hold up to 400" for a real ceiling of 412.
+3. **How close must "seven in 10" be?** It's held to 69% to 71%, and "47 in 100" to 46.9% to 47.1%. Read to its last digit, the first would be 65% to 75%.
+4. **Should a correction tighten its link's rounding?** It keeps it, so "about 5,000" that's corrected to "about 1,000" still holds for 1,450 in a later revision.
+5. **Should "It had 412" lose its link when the sentence before it is rewritten?** It keeps it, even if "it" is now another town.
 
 ## Using it
 
@@ -80,7 +78,8 @@ A proof covers every input, but only calls that return, and not what's drawn on 
 - A revision keeps its original's decimal mark, unless at least two more of its cells have the other. A cell with a mark out of place is unreadable.
 - A link names its rows and columns, so a revision may reorder them. If one is missing, repeated or unreadable, the claim "can't be checked", and the page asks whether it was renamed.
 - In a table with no total row, you can mark one row as the total, or unmark it. It's then treated like a row named "Total", in revisions too. If the first or last of three or more rows, summaries aside, is the sum of the others in some column (zero aside), the page asks whether it's the total. That goes for the original and for the revision. Until you answer, both bulk actions are off and there's no all-clear. An answer is saved under the row's name, and can be undone.
-- A table's own total row is its total, and the page warns if a revision leaves that row stale. Sums and ranks skip blanks and rows named like "Total", "Subtotal" or "Average", but not "All other towns". A row that starts at zero or less has no percentage change, so it's left out of that ranking. Any other summary is counted as an ordinary row until you mark it.
+- A table's own total row is its total, and the page warns if a revision leaves that row stale. Sums and ranks skip rows named like "Total", "Subtotal" or "Average", but not "All other towns". Any other summary is counted as an ordinary row until you mark it.
+- A total, average, share, rank or count can't be checked if a cell that it used in the original is now blank or suppressed ("*", "n/a", "<5"). A table's own total row is still used. Other blanks are skipped, and a row that starts at zero or less is left out of a ranking by percentage. The claim's panel names the rows that stop it, or that it skips.
 - Work that was saved when every "up to" was a ceiling opens with its text and links, and is judged by today's rule. The last zeros of such a figure become exact, unless the original table only matches them as rounding. An "up" or a "down" that wasn't a claim then becomes one, and waits to be confirmed.
 - A sentence that you rewrite loses its links, and the others keep theirs, unless a line break has cut one of a sentence's claims in two. One that's there twice keeps them as long as its paragraph is unchanged. If another tab has changed the story or its table meanwhile, Save warns once. What's typed in the form is lost on a reload.
 - A claim inside a quotation gets a warning, and is never corrected in bulk. The marks may be single or double, and straight or curly. An apostrophe inside a word ("it's") neither opens nor closes a quotation, and one at the end of a word ("the towns' leaders") doesn't open one.

@@ -25,3 +25,29 @@ test "a cell that was always blank is skipped, and the panel says so" {
   tab.click("764: Holds")
   expect tab.texts(css(".gaps")) == ["Left out for want of a number: Oakham."]
 }
+
+test "a table's own total row is still used" {
+  tab = link_story(story, "{cases()}\nTotal,897,855")
+  paste_revision(tab, "{cases().replace("91", "*")}\nTotal,897,855")
+  expect verdicts(tab) == ["855: Holds", "highest: Can't be checked", "412: Holds"]
+}
+
+test "a rise from zero is left out of a ranking by percentage, and the panel says so" {
+  tab = link_story("Ashby had the steepest rise.", "Town,2025,2026\nAshby,10,50\nElmton,0,900")
+  tab.click("steepest rise: Holds")
+  expect tab.texts(css(".gaps")) == ["Left out for starting at zero or less: Elmton."]
+}
+
+test "a last row that has only its name left is a blanked row, even under a new name" {
+  cells = "Town,Cases\nAshby,412\nOakham,91"
+  tab = link_story("There were 503 cases. Oakham had 91.", cells)
+  paste_revision(tab, "{cells.replace("91", "")}\nFigures are provisional")
+  expect verdicts(tab) == ["503: Can't be checked", "91: Can't be checked"]
+
+  paste_revision(tab, cells.replace("Oakham", "Oakham Vale"))
+  tab.click("91: Can't be checked")
+  tab.click("Yes, it's the same row")
+  paste_revision(tab, cells.replace("Oakham,91", "Oakham Vale,"))
+  tab.click("503: Can't be checked")
+  expect tab.texts(css(".gaps")) == ["It can't be checked without a number for Oakham Vale."]
+}

@@ -79,12 +79,11 @@ fn read(sheet: Str) -> Table? {
 }
 
 fn read_revision(first: Table) -> Table? {
-  var second = reader.read_revision(@revised_sheet.text, first, totals: @marked_totals) catch _ {
-    return none
-  }
+  read_revised(@revised_sheet.text, first) catch _ { return none }
+}
 
-  for each in @renames { second.follow(each) }
-  second
+fn read_revised(sheet: Str, first: Table) -> Table fails reader.Unreadable {
+  reader.read_revision(sheet, first, totals: @marked_totals, renames: @renames)
 }
 
 fn rows_named(from: read Table?) -> List<Text> { proposals.rows_named(from else return [], @text) }
@@ -115,7 +114,7 @@ pub fn submit(story_text: Str, sheet: Sheet) fails reader.Unreadable {
 
 pub fn revise(sheet: Sheet) fails reader.Unreadable {
   // The story may have been cleared while the file was being read.
-  second = reader.read_revision(sheet.text, @original else return)
+  second = read_revised(sheet.text, @original else return)
   change(work => work.revise(sheet, second))
 }
 

@@ -5,6 +5,7 @@ import ../words/figure { Unit }
 import ../words/spelling
 import ../words/trend
 import ../words/wording { Wording }
+import ./gaps { Gap }
 import ./source { Measure, Problem, Source, Term, Value }
 import ./verdict
 
@@ -130,5 +131,13 @@ pub fn problem(what: Problem) -> Text {
     :no_base => "It would be measured against zero or less."
     :did_not_move(row, direction) => "{row} has no {noun(direction)} to rank."
     :wrong_kind => "These words can't be checked against this kind of source."
+  }
+}
+
+pub fn gap(what: Gap, rows: [Text]) -> Text {
+  match what {
+    :stops => "It can't be checked without a number for {rows.join("; ")}."
+    :blank => "Left out for want of a number: {rows.join("; ")}."
+    :no_base => "Left out for starting at zero or less: {rows.join("; ")}."
   }
 }

@@ -56,17 +56,32 @@ pub spec fn is_standing(
     and real.out_of == ranked_count(in_table, measure)
 }
 
-// A blank leaves a row out, but a typo stops the ranking, since that row might have been first.
+// A blank leaves a row out, but a typo stops the ranking, since that row might have been first. So
+// does a blank in a row that had all of its numbers in the original.
 pub spec fn is_readable(in_table: Table, measure: Measure) -> Bool {
   match measure {
-    :column(name) => has_no_typo(in_table, name)
-    :difference(move) | :percent_change(move) =>
-      has_no_typo(in_table, move.from) and has_no_typo(in_table, move.to)
+    :column(name) => has_no_typo(in_table, name) and not has_lost_row(in_table, name, name)
+    :difference(move) | :percent_change(move) => has_no_typo(in_table, move.from)
+      and has_no_typo(in_table, move.to)
+      and not has_lost_row(in_table, move.from, move.to)
   }
 }
 
 spec fn has_no_typo(in_table: Table, column: Str) -> Bool {
   in_table.position(:column, column) is some(at) and not has_words(in_table.rows, at)
+}
+
+spec fn has_lost_row(in_table: Table, from: Str, to: Str) -> Bool {
+  first = in_table.position(:column, from) else return false
+  second = in_table.position(:column, to) else return false
+  any row in in_table.rows {
+    not row.is_summary
+      and row.cells.get(first) is some(one)
+      and row.cells.get(second) is some(other)
+      and one.had_number
+      and other.had_number
+      and (one.entry is :blank or other.entry is :blank)
+  }
 }
 
 pub spec fn can_rank(in_table: Table, name: Str, measure: Measure) -> Bool {
@@ -108,8 +123,7 @@ fn scores(in_table: Table, measure: Measure) -> List<Ratio?> fails Problem {
   for at, row in in_table.rows {
     invariant found.size == at
 
-    if not row.is_summary
-        and columns.first_where(column => row.cells[column].entry is :words) is some(column) {
+    if row.column_that_stops(columns) is some(column) {
       fail Problem.no_number(row.name, in_table.columns[column].name)
     }
 

@@ -1,7 +1,7 @@
 // The cells and calculations that can be behind a claim. They name their rows and columns, so one
 // source can be worked out in the original table and in each revision.
 import ../numbers/ratio { Exact, Ratio, exact_sum }
-import ../tables/table { Axis, Table, has_words, numbers_in }
+import ../tables/table { Axis, Table, has_blanked, has_words, numbers_in }
 import ../words/rank { End }
 import ../words/trend { Direction }
 import ./ranking
@@ -60,10 +60,15 @@ pub spec fn number_in(in_table: Table, row: Int, column: Str) -> Ratio? {
   if cell.entry is :number(value) { value } else { none }
 }
 
-// The numbers that a column's sum is made of. One typo leaves it with none.
+// The numbers that a column's sum is made of. One typo leaves it with none, and so does one cell
+// that a revision has blanked.
 spec fn addends(in_table: Table, column: Str) -> [Ratio] {
   at = in_table.position(:column, column) else return []
-  if has_words(in_table.rows, at) { [] } else { numbers_in(in_table.rows, at) }
+  if has_words(in_table.rows, at) or has_blanked(in_table.rows, at) {
+    []
+  } else {
+    numbers_in(in_table.rows, at)
+  }
 }
 
 spec fn Term.exact(self, in_table: Table) -> Exact? {
@@ -192,6 +197,6 @@ fn sum_of(in_table: Table, name: Str) -> Ratio fails Problem {
   claim if succeeds { result.equals(exact_sum(addends(in_table, name))) }
 
   column = in_table.columns[find(in_table, :column, name)]
-  if column.count == 0 { fail Problem.cannot_add(name) }
+  if column.count == 0 or column.is_blanked { fail Problem.cannot_add(name) }
   column.sum else fail Problem.cannot_add(name)
 }

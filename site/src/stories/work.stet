@@ -71,7 +71,8 @@ pub fn Work.revise(edit self, sheet: Sheet, second: Table) {
 
   // A new name that this revision doesn't use mustn't come back to life in a later one.
   @renames.retain(
-    each => second.has(each.axis, each.revised) and not second.has(each.axis, each.original)
+    each => second.has(each.axis, each.revised)
+      and not second.names(each.axis).any(name => name.equals_no_case_ascii(each.original))
   )
 }
 

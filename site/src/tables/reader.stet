@@ -4,7 +4,7 @@ import unicode
 import ../numbers/ratio { Ratio }
 import ./cell { Content }
 import ./names
-import ./table { Cell, Column, Row, Table }
+import ./table { Cell, Column, Rename, Row, Table }
 
 // Two tables have to fit in the browser's storage, beside the story.
 pub const max_bytes = 1_000_000
@@ -30,22 +30,35 @@ pub fn Unreadable.message(self) -> Text {
 
 // `totals` names the rows that the editor has marked as totals.
 pub fn read(text: Str, totals: [Text] = []) -> Table fails Unreadable {
-  read_like(text, totals, [], none)
+  read_like(read_grid(text, []), totals, [], none)
 }
 
 // A revision's rows are named by the same columns as the original's, if it still has them. Its
 // numbers are read in the same way too, unless they show that they're written in another.
-pub fn read_revision(text: Str, original: Table, totals: [Text] = []) -> Table fails Unreadable {
-  read_like(text, totals, original.key_headings, original.has_decimal_commas)
+pub fn read_revision(
+  text: Str,
+  original: Table,
+  totals: [Text] = [],
+  renames: [Rename] = [],
+) -> Table fails Unreadable {
+  row_names = original.names(:row) + renames.map(rename => rename.revised)
+  var revised = read_like(
+    read_grid(text, row_names),
+    totals,
+    original.key_headings,
+    original.has_decimal_commas,
+  )
+  for rename in renames { revised.follow(rename) }
+  revised.recall(original)
+  revised
 }
 
 fn read_like(
-  text: Str,
+  grid: [List<Text>],
   totals: [Text],
   key_headings: [Text],
   expects_decimal_commas: Bool?,
 ) -> Table fails Unreadable {
-  grid = read_grid(text)
   (headings, body) = (grid[0], grid[1..])
   has_decimal_commas =
     cell.uses_decimal_commas(body.flat_map(row => row[1..].list()), expects_decimal_commas)
@@ -72,8 +85,9 @@ fn read_like(
   Table(keys.map(at => headings[at]), columns, rows, has_decimal_commas)
 }
 
-// Returns rows of equal length, the headings first, without a title above them or notes below.
-fn read_grid(text: Str) -> List<List<Text>> fails Unreadable {
+// Returns rows of equal length, the headings first, without a title above them or notes below. A
+// row whose cells have all been blanked looks like a note, so it's known by its name.
+fn read_grid(text: Str, row_names: [Text]) -> List<List<Text>> fails Unreadable {
   if text.size > max_bytes { fail Unreadable.too_large }
   separator = csv.guess_separator(text)
   repaired = csv.repair(text, separator, csv.Leniency { quotes: :allow_bare })
@@ -81,8 +95,10 @@ fn read_grid(text: Str) -> List<List<Text>> fails Unreadable {
   lines =
     parsed.map(row => row.map(written => "{unicode.trim(written)}")).filter(row => width(row) > 0)
   first = lines.find_where(row => width(row) > 1) else fail Unreadable.empty
-  last =
-    lines.find_last_where(row => width(row) > 1 and not is_note(row[0])) else fail Unreadable.empty
+  known = Set.of(row_names.map(name => name.lower_ascii()))
+  last = lines.find_last_where(
+    row => (width(row) > 1 and not is_note(row[0])) or known.has(row[0].lower_ascii())
+  ) else fail Unreadable.empty
   if last <= first { fail Unreadable.empty }
 
   columns = lines[first].size

@@ -4,7 +4,12 @@ import ../numbers/ratio { Ratio, exact_sum }
 
 pub type Entry = number(Ratio) | blank | words
 
-pub data Cell { text: Text, entry: Entry }
+pub data Cell {
+  text: Text,
+  entry: Entry,
+  // In a revision, this says that the original had a number here.
+  had_number: Bool = false,
+}
 
 pub fn Cell.number(self) -> Ratio? {
   if @entry is :number(value) { value } else { none }
@@ -13,6 +18,14 @@ pub fn Cell.number(self) -> Ratio? {
 // A total is one kind of summary, whether its name says so or the editor has.
 pub data Row { name: Text, cells: List<Cell>, is_summary: Bool, is_total: Bool }
 
+// Where this row keeps a calculation over these columns from being made. Words may be a typo for
+// any number, and a blank is only skipped if the original left the row out too.
+pub fn Row.column_that_stops(self, columns: [Int]) -> Int? {
+  if @is_summary { return none }
+  was_used = columns.all(at => @cells[at].had_number)
+  columns.first_where(at => @cells[at].entry is :words or (was_used and @cells[at].entry is :blank))
+}
+
 pub data Column {
   name: Text,
   is_numeric: Bool,
@@ -20,10 +33,12 @@ pub data Column {
   // Counts and sums of money can be added up, and rates can't.
   can_add: Bool,
   currency: Text,
-  // The table works out these two, from the rows that aren't summaries. The sum is none if one of
-  // them has words for a number, and the count is how many have a number.
+  // The table works out these three, from the rows that aren't summaries. The sum is none if one of
+  // them has words for a number, and the count is how many have a number. The column is blanked if
+  // one is blank where the original had a number.
   sum: Ratio? = none,
   count: Int = 0,
+  is_blanked: Bool = false,
 }
 
 // A column that's mostly "<5" isn't numeric, but a story may still cite one of its numbers.
@@ -46,8 +61,17 @@ pub spec fn has_words(rows: [Row], column: Int) -> Bool {
   }
 }
 
+pub spec fn has_blanked(rows: [Row], column: Int) -> Bool {
+  any row in rows {
+    not row.is_summary
+      and row.cells.get(column) is some(cell)
+      and cell.had_number
+      and cell.entry is :blank
+  }
+}
+
 spec fn Column.adds_up(self, rows: [Row], at: Int) -> Bool {
-  @count == numbers_in(rows, at).size and match @sum {
+  @count == numbers_in(rows, at).size and @is_blanked == has_blanked(rows, at) and match @sum {
     some(sum) => not has_words(rows, at) and sum.equals(exact_sum(numbers_in(rows, at)))
     none => has_words(rows, at)
   }
@@ -56,18 +80,19 @@ spec fn Column.adds_up(self, rows: [Row], at: Int) -> Bool {
 fn Column.add_up(edit self, rows: [Row], at: Int) {
   claim @adds_up(rows, at)
 
-  var numbers = List<Ratio>(), is_readable = true
+  var numbers = List<Ratio>(), is_readable = true, is_blanked = false
   for row in rows {
     if row.is_summary { continue }
     match row.cells[at].entry {
       :number(value) => numbers.push(value)
       :words => is_readable = false
-      :blank => {}
+      :blank => if row.cells[at].had_number { is_blanked = true }
     }
   }
 
   @sum = if is_readable { ratio.sum(numbers) } else { none }
   @count = numbers.size
+  @is_blanked = is_blanked
 }
 
 pub type Axis = row | column
@@ -175,4 +200,38 @@ pub fn Table.follow(edit self, rename: Rename) {
   if @has(rename.axis, rename.original) { return }
   found = copy (@positions.get(key(rename.axis, rename.revised)) else return)
   @positions[key(rename.axis, rename.original)] = found
+}
+
+// Notes which of a revision's cells had a number in the original.
+pub fn Table.recall(edit self, original: Table) {
+  rows = @positions_of(:row, original.names(:row))
+  columns = @positions_of(:column, original.names(:column))
+  for old_row, row in original.rows {
+    here = rows[old_row] else continue
+    for old_column, cell in row.cells {
+      if cell.entry is :number(_) and columns[old_column] is some(column) {
+        @rows[here].cells[column].had_number = true
+      }
+    }
+  }
+
+  for at, edit column in @columns { column.add_up(@rows, at) }
+}
+
+// Those that share a name are paired off in order. If some have gone, the last stands for them.
+fn Table.positions_of(self, axis: Axis, all: [Text]) -> List<Int?> {
+  var found = List<Int?>(), turns = Map<(Axis, Text), Int>()
+  for name in all {
+    edit turn = turns.get_or_insert(key(axis, name), 0)
+    found.push(
+      if @positions.get(key(axis, name)) is some(namesakes) {
+        namesakes.get(turn) else namesakes.last()
+      } else {
+        none
+      }
+    )
+    turn += 1
+  }
+
+  found
 }

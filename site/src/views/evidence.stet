@@ -1,6 +1,7 @@
 // What's behind a confirmed claim.
 import ../desk
 import ../links/explain
+import ../links/gaps { Gap }
 import ../links/verdict { Link }
 import ../words/wording { Wording }
 import ./choices { working }
@@ -18,5 +19,11 @@ pub view Evidence(link: Link, said: Wording) {
       <div><dt>"Revised"</dt><dd>{working(link.source, said, revised)}</dd></div>
     }
   </dl>
+  if desk.latest is some(latest) {
+    for gap in Gap.all {
+      rows = gaps.rows_with(gap, link.source, latest)
+      if not rows.is_empty() { <p class="guidance gaps">{explain.gap(gap, rows)}</p> }
+    }
+  }
   if said is :quantity(amount) { <Gauge link={link} said={amount}/> }
 }
