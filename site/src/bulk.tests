@@ -1,0 +1,38 @@
+// Corrections that may spoil the words round them, as the editor meets them on the page.
+import test_tabs { css }
+import ./pages { accept, cases, copied_story, link_story, paste_revision, verdicts }
+
+with test_tabs
+
+const story = "Cases in Ashby shot up to 412. Ashby's cases rose 37%. Elmton had 352 cases. Oakham had 91 cases."
+
+test "accepting in bulk leaves what would be nonsense, and says why" {
+  tab = link_story(story, cases())
+  paste_revision(tab, cases(ashby: 250, elmton: 1, oakham: 95))
+  expect verdicts(tab) == ["412: Broken", "rose 37%: Broken", "352: Broken", "91: Broken"]
+  tab.click(css(".panel > header button"))
+  expect copied_story(tab) == story.replace("91", "95")
+
+  reasons: List<Text> = [
+    "This number rose from the period before, and no longer does.",
+    "This reverses a direction.",
+    "This changes a count to or from one.",
+  ]
+
+  expect tab.texts(css(".wrong-sentences .reason")) == reasons
+  for at, (words, correction) in [("412", "250"), ("rose 37%", "fell 17%"), ("352", "one")] {
+    tab.click("{words}: Broken")
+    expect tab.has_text(css(".remedy"), reasons[at])
+    accept(tab, words, correction)
+  }
+
+  expect copied_story(tab)
+    == "Cases in Ashby shot up to 250. Ashby's cases fell 17%. Elmton had one cases. Oakham had 95 cases."
+}
+
+test "a number that still rose is corrected in bulk" {
+  tab = link_story(story, cases())
+  paste_revision(tab, cases(ashby: 380))
+  tab.click("Accept 2 corrections")
+  expect copied_story(tab) == story.replace("412", "380").replace("37%", "27%")
+}
