@@ -1,0 +1,55 @@
+// Words that aren't marked are never corrected, so the bulk action has to leave them true.
+import ./checking { corrected, one_of }
+
+// Ashby's number goes from 300 to the "#", which is also the total's last three digits.
+const layouts: List<Text> = [
+  "Town,Cases 2025,Cases 2026\nAshby,300,#\nElmton,7000,7000",
+  "Town,2026,2025,2024\nAshby,#,300,900\nElmton,7000,7000,7000",
+  "Year,Ashby\n2024,900\n2025,300\n2026,#",
+  "Month,Ashby\nMarch 2026,#\nFebruary 2026,300\nJanuary 2026,5",
+  "Town,Year,Cases\nAshby,2025,300\nElmton,2025,7000\nAshby,2026,#\nElmton,2026,7000",
+]
+
+// Each is true just if the number went the same way as it first did.
+fn accounts(ashby: Int, has_risen: Bool) -> List<Text> {
+  (verb, way) = if has_risen { ("rocketed", "up") } else { ("tumbled", "down") }
+  [
+    "In 2026 Ashby {verb} to {ashby}.",
+    "In 2026 Ashby shot {way} to {ashby}.",
+    "In 2026 Ashby shot {way} {((ashby - 300).abs() * 2 + 3) / 6}%.",
+    "In 2026 Ashby shot {way} by {(ashby - 300).abs()}.",
+    "In 2026 Ashby {verb}, by {if has_risen { "+" } else { "-" }}{(ashby - 300).abs()}.",
+    "In 2026 all cases {verb} to {(7000 + ashby).with_commas()}.",
+  ]
+}
+
+test "a sentence about a move is corrected in bulk just if the number still went that way" (
+  step: i8,
+) {
+  (layout, shape) =
+    each((0, 0), (0, 1), (0, 2), (0, 3), (0, 4), (0, 5), (1, 0), (1, 5), (2, 0), (3, 1), (4, 0))
+
+  written = each(412, 188)
+  revised = if Int(step).abs() < 20 { 300 } else { 300 + Int(step) }
+  text = accounts(written, written > 300)[shape]
+  cells = layouts[layout]
+  is_same_way = (revised - 300).sign() == (written - 300).sign()
+  expect corrected(text, cells.replace("#", "{written}"), cells.replace("#", "{revised}"))
+    == if is_same_way { accounts(revised, written > 300)[shape] } else { text }
+}
+
+fn homes(ashby: Int) -> Text { "Town,Homes\nAshby,{ashby}\nElmton,7000" }
+
+test "a count's noun still agrees with it after the bulk action" {
+  (written, revised) = (each(1, 2, 352), each(0, 1, 3))
+  text = "Ashby has {written} {if written == 1 { "home" } else { "homes" }}."
+  expect (corrected(text, homes(written), homes(revised)) == text) == (written == 1 or revised == 1)
+}
+
+test "a verb such as doubled is still one after the bulk action" (pick: u8, ashby: u16) {
+  (verb, written) = each(("doubled", 600), ("tripling", 900), ("halved", 150))
+  text = "Ashby {one_of(["", "roughly "], pick)}{verb} its cases."
+  cells = layouts[0]
+  now = corrected(text, cells.replace("#", "{written}"), cells.replace("#", "{ashby % 1300}"))
+  expect now.ends_with("ed its cases.") or now.ends_with("ing its cases.")
+}
