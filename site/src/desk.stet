@@ -64,8 +64,8 @@ live proposed = if @original_search is some(search) {
   []
 }
 
-pub live items = if @latest is some(newest) {
-  review.review(@story, @mentions, @proposed, newest)
+pub live items = if @original is some(first) and @latest is some(newest) {
+  review.review(@story, @mentions, @proposed, first, newest)
 } else {
   []
 }

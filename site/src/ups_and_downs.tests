@@ -69,10 +69,12 @@ test "up has no correction if the number didn't move" {
   expect tab.texts(css(".wrong-sentences li")) == ["Ashby had 300 cases, up from 300."]
 }
 
-test "down is corrected along with the figures" {
+test "down and its figure are each corrected by the editor, and not in bulk" {
   tab = link_story("Cases in Elmton were down from 520 to 352.", cases())
   paste_revision(tab, cases(elmton: 600))
-  tab.click("Accept 2 corrections")
+  expect tab.count(css(".panel > header button")) == 0
+  accept(tab, "down", "up")
+  accept(tab, "352", "600")
   expect copied_story(tab) == "Cases in Elmton were up from 520 to 600."
 }
 

@@ -62,11 +62,25 @@ test "each verdict on the page is that of the latest table, and so is each corre
       .map(at => claims[at])
   expect tab.is_visible("Every linked claim holds") == (right == claims)
 
-  if tab.count(css(".proof del")) == 1 {
+  // Ashby's count rose from 300, and the total fell from 897. A turn is left for the editor.
+  if tab.count(css(".proof del")) > 1 {
+    tab.click(css(".panel > header button"))
+    is_left = [
+      ashby <= 300,
+      false,
+      ashby < 300,
+      false,
+      ashby + elmton + oakham >= 897,
+      false,
+      false,
+    ]
+    expect copied_story(tab)
+      == story(List.filled_by(claims.size, at => if is_left[at] { claims[at] } else { right[at] }))
+  }
+
+  for _ in 0..tab.count(css(".proof del")) {
     tab.click("Go through them")
     tab.press("1")
-  } else if tab.count(css(".proof del")) > 1 {
-    tab.click(css(".panel > header button"))
   }
 
   expect copied_story(tab) == story(right)

@@ -128,6 +128,8 @@ button.offer { height: auto; padding: 0.35rem 0.9rem; font: 600 1.1rem var(--ser
   text-align: start;
 }
 
+.left-out { margin: 0.15rem 0 0 0.95rem; color: var(--muted-foreground); font-size: 0.85rem }
+
 .changes { gap: 0.35rem }
 .changes button { border-color: var(--success) }
 .changes del { color: var(--muted-foreground); text-decoration-color: currentColor }

@@ -106,6 +106,38 @@ pub fn Layout.is_past(self, column: Str) -> Bool {
   @series.any(group => group[..group.size - 1].any(earlier => earlier.name == column))
 }
 
+// The same cell or total, one period earlier. There are two if both rows and columns are periods.
+pub fn Layout.periods_before(self, term: Term) -> List<Term> {
+  found: List<Term?> = match term {
+    :cell(row, column) => [
+      @column_before(column).map(earlier => Term.cell(row, earlier)),
+      @row_before(row).map(earlier => Term.cell(earlier, column)),
+    ]
+    :total(column) => [@column_before(column).map(earlier => Term.total(earlier))]
+    :across(row, columns) => [@row_before(row).map(earlier => Term.across(earlier, columns))]
+    :average(_) => []
+  }
+
+  found.filter_map(earlier => earlier)
+}
+
+fn Layout.column_before(self, name: Str) -> Text? {
+  @series.filter_map(group => one_before(name, group.map(column => column.name))).first()
+}
+
+// The row before "Ashby, 2026" is "Ashby, 2025", wherever the other towns' rows are.
+fn Layout.row_before(self, name: Str) -> Text? {
+  if @are_rows_periods { return one_before(name, @rows) }
+  subject = name.split_text(", ").list().filter(part => not names.is_period(part))
+  if subject.join(", ") == name { return none }
+  own = @rows.filter(row => subject.all(part => row.split_text(", ").list().has(part)))
+  one_before(name, in_time_order(own, row => row))
+}
+
+fn one_before(name: Str, in_order: [Text]) -> Text? {
+  in_order.get((try in_order.find_where(other => other.equals_no_case_ascii(name))) - 1)
+}
+
 // A column as a whole. Rates have no total unless the table gives one.
 pub fn overall(source: Table, column: Column) -> Term? {
   if column.can_add { return :total(column.name) }

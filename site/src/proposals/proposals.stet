@@ -202,7 +202,7 @@ pub fn can_reverse(said: Wording, found: Source) -> Bool {
   }
 }
 
-fn is_change(found: Source) -> Bool {
+pub fn is_change(found: Source) -> Bool {
   found is :change(_, _) or inputs.subjects(found).any(input => names.says_change(input.column))
 }
 

@@ -35,16 +35,27 @@ pub fn confirm_clear_matches(edit of: Story, items: [Item]) {
 }
 
 // The text between the claims is untouched, and so is each link. A claim only gets new words if it
-// was broken and outside any quotation, and those words hold.
-pub spec fn corrects_only_broken_claims(was: Story, now: Story, latest: Table) -> Bool {
+// was broken and outside any quotation, and those words hold and have no warning.
+pub spec fn corrects_only_broken_claims(
+  was: Story,
+  now: Story,
+  original: Table,
+  latest: Table,
+) -> Bool {
   now.ending == was.ending
     and now.claims.size == was.claims.size
     and every index, it in was.claims {
-      now.claims[index] == it or is_fair_correction(was, index, now.claims[index], latest)
+      now.claims[index] == it or is_fair_correction(was, index, now.claims[index], original, latest)
     }
 }
 
-spec fn is_fair_correction(was: Story, index: Int, now: Claim, latest: Table) -> Bool {
+spec fn is_fair_correction(
+  was: Story,
+  index: Int,
+  now: Claim,
+  original: Table,
+  latest: Table,
+) -> Bool {
   it = was.claims.get(index) else return false
   now.before == it.before
     and now.decision == it.decision
@@ -52,36 +63,46 @@ spec fn is_fair_correction(was: Story, index: Int, now: Claim, latest: Table) ->
     and it.decision is :confirmed(link)
     and review.status(it, 0, latest) == :broken
     and review.would_hold(now.words, link, latest)
+    and review.is_unwarned(it.words, now.words, link, original, latest)
 }
 
 // This judges the story for itself, so that it can't be handed verdicts that are out of date.
-pub fn accept_routine_corrections(edit of: Story, latest: Table) {
-  claim corrects_only_broken_claims(old of, of, latest)
+pub fn accept_routine_corrections(edit of: Story, original: Table, latest: Table) {
+  claim corrects_only_broken_claims(old of, of, original, latest)
 
-  // Each broken claim outside a quotation does get its first correction.
-  claim every index, item in judged(old of, latest) {
-    if item.status == :broken and not item.is_quoted and item.corrections.first() is some(best) {
+  // Each broken claim outside a quotation does get its first correction, unless that has a warning.
+  claim every index, item in judged(old of, original, latest) {
+    if item.status == :broken
+        and not item.is_quoted
+        and item.warnings.is_empty()
+        and item.corrections.first() is some(best) {
       of.claims.get(index)?.words == best
     }
   }
 
-  items = judged(of, latest)
+  items = judged(of, original, latest)
   for index, item in items {
-    invariant corrects_only_broken_claims(old of, of, latest)
+    invariant corrects_only_broken_claims(old of, of, original, latest)
     invariant every later in index..items.size { of.claims[later] == (old of).claims[later] }
     invariant every done in 0..index {
       if items[done].is_routine() { of.claims[done].words == items[done].corrections[0] }
     }
 
     if not item.is_routine() { continue }
-    prove item.describes(old of, index, latest)
+    prove item.describes(old of, index, original, latest)
     of.accept(index, item.corrections[0])
     prove review.would_hold(of.claims[index].words, item.link, latest)
-    prove is_fair_correction(old of, index, of.claims[index], latest)
+    prove is_fair_correction(old of, index, of.claims[index], original, latest)
   }
 }
 
 // A verdict doesn't depend on the proposals, so none are looked for.
-fn judged(of: Story, latest: Table) -> List<Item> {
-  review.review(of, review.mentions(of), List.filled(of.claims.size, List<Proposal>()), latest)
+fn judged(of: Story, original: Table, latest: Table) -> List<Item> {
+  review.review(
+    of,
+    review.mentions(of),
+    List.filled(of.claims.size, List<Proposal>()),
+    original,
+    latest,
+  )
 }

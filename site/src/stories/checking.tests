@@ -19,6 +19,7 @@ pub fn reviewed(of: Story, original: Str, revised: Str) -> List<Item> {
     of,
     all,
     review.propose(of.text(), all, rows, Search(from, rows), none),
+    from,
     revision_of(original, revised),
   )
 }
@@ -46,7 +47,7 @@ pub fn verdicts(text: Str, original: Str, revised: Str) -> List<Text> {
 // The story, once it's linked and all its corrections have been accepted.
 pub fn corrected(text: Str, original: Str, revised: Str) -> Text {
   var story = linked(text, original)
-  bulk.accept_routine_corrections(edit story, revision_of(original, revised))
+  bulk.accept_routine_corrections(edit story, table_of(original), revision_of(original, revised))
   story.text()
 }
 

@@ -87,7 +87,10 @@ test "a corrected sentence says which way the number really went, or is still wr
   text = one_of(accounts(written, word, gap), shape)
   revised = each(300 + Int(step), 300)
   var story = linked(text, cases(written))
-  bulk.accept_routine_corrections(edit story, table_of(cases(revised)))
+  for item in reviewed(story, cases(written), cases(revised)) {
+    if item.corrections.first() is some(best) { story.accept(item.index, best) }
+  }
+
   wrong = review.wrong_sentences(reviewed(story, cases(written), cases(revised)))
   expect wrong.is_empty() == (revised != 300)
   if revised != 300 {
@@ -143,6 +146,6 @@ test "accepting all the corrections changes every figure outside a quotation, an
     story.decide(index, :confirmed(Link { source: :amount(:cell("Ashby", "Cases 2026")) }))
   }
 
-  bulk.accept_routine_corrections(edit story, table_of(cases(405)))
+  bulk.accept_routine_corrections(edit story, table_of(original), table_of(cases(405)))
   expect story.text() == few.map(it => it.text(405)).join("")
 }

@@ -3,6 +3,7 @@ import ../links/corrections
 import ../links/drafts { Setting }
 import ../links/verdict { Link, Verdict }
 import ../proposals/context { Context }
+import ../proposals/layout { Layout }
 import ../proposals/proposals { Proposal, Search }
 import ../tables/table { Table }
 import ../words/quotations
@@ -12,6 +13,7 @@ import ../words/style { Style }
 import ../words/trend
 import ../words/wording { Wording }
 import ./story { Claim, Decision, Story }
+import ./warnings { Warning }
 
 pub table Status | label: Str           | is_open: Bool | is_wrong: Bool {
   proposed       | "Proposed"           | true          | false
@@ -154,6 +156,8 @@ pub data Item {
   proposals: List<Proposal>,
   corrections: List<Text>,
   is_quoted: Bool,
+  // These are about its first correction.
+  warnings: List<Warning>,
 }
 
 // Whether it's known to have just one possible source, in a row that the story names.
@@ -162,15 +166,15 @@ pub fn Item.is_clear(self) -> Bool {
 }
 
 // Whether its correction can be accepted with all the others. One in a quotation would put words in
-// someone's mouth.
+// someone's mouth, and one with a warning may leave nonsense.
 pub fn Item.is_routine(self) -> Bool {
-  @status == :broken and not @corrections.is_empty() and not @is_quoted
+  @status == :broken and not @corrections.is_empty() and not @is_quoted and @warnings.is_empty()
 }
 
 pub fn Item.needs_attention(self) -> Bool { @status.is_open or @status.is_wrong }
 
 // Whether an item says of a claim just what's so in this table.
-pub spec fn Item.describes(self, of: Story, index: Int, latest: Table) -> Bool {
+pub spec fn Item.describes(self, of: Story, index: Int, original: Table, latest: Table) -> Bool {
   it = of.claims.get(index) else return false
   @index == index
     and @words == it.words
@@ -178,6 +182,20 @@ pub spec fn Item.describes(self, of: Story, index: Int, latest: Table) -> Bool {
     and @link == (if it.decision is :confirmed(link) { some(link) } else { none })
     and (every offered in @corrections { would_hold(offered, @link, latest) })
     and @is_quoted == is_in_quotation(of, index)
+    and (if @corrections.first() is some(best) {
+      @warnings.is_empty() == is_unwarned(@words, best, @link, original, latest)
+    })
+}
+
+pub spec fn is_unwarned(
+  words: Str,
+  correction: Str,
+  link: Link?,
+  original: Table,
+  latest: Table,
+) -> Bool {
+  link is some(chosen)
+    and warnings.about(words, correction, chosen, original, Layout.of(original), latest).is_empty()
 }
 
 pub spec fn would_hold(words: Str, link: Link?, latest: Table) -> Bool {
@@ -195,14 +213,20 @@ pub spec fn is_in_quotation(of: Story, index: Int) -> Bool {
 }
 
 // Judges each claim against the latest table.
-pub fn review(of: Story, all: [Mention], proposed: [List<Proposal>], latest: Table) -> List<Item> {
+pub fn review(
+  of: Story,
+  all: [Mention],
+  proposed: [List<Proposal>],
+  original: Table,
+  latest: Table,
+) -> List<Item> {
   claim result.size == of.claims.size
   claim every index, item in result {
-    item.describes(of, index, latest) and item.proposals == proposed.get(index)
+    item.describes(of, index, original, latest) and item.proposals == proposed.get(index)
   }
 
   (text, spans) = (of.text(), of.spans())
-  quoted = quotations.find(text)
+  (quoted, shape) = (quotations.find(text), Layout.of(original))
   style = Style.of(of.claims.filter_map(it => wording.parse(it.was else it.words)))
   List.filled_by(of.claims.size, index => {
     it = of.claims[index]
@@ -224,6 +248,11 @@ pub fn review(of: Story, all: [Mention], proposed: [List<Proposal>], latest: Tab
       proposals: proposed[index],
       corrections: offers,
       is_quoted: quoted.any(quotation => quotation.has(spans[index].start)),
+      warnings: if link is some(chosen) and offers.first() is some(best) {
+        warnings.about(it.words, best, chosen, original, shape, latest)
+      } else {
+        []
+      },
     }
   })
 }

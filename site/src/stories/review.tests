@@ -7,7 +7,7 @@ fn reviewed(of: Story, latest: Str) -> List<Item> {
   (original, all) = (table_of(example.original), mentions(of))
   rows = proposals.rows_named(original, of.text())
   found = propose(of.text(), all, rows, Search(original, rows), Search(table_of(latest), rows))
-  review(of, all, found, table_of(latest))
+  review(of, all, found, original, table_of(latest))
 }
 
 fn fresh() -> Story {

@@ -53,3 +53,27 @@ test "a verb such as doubled is still one after the bulk action" (pick: u8, ashb
   now = corrected(text, cells.replace("#", "{written}"), cells.replace("#", "{ashby % 1300}"))
   expect now.ends_with("ed its cases.") or now.ends_with("ing its cases.")
 }
+
+test "the period before is the original's, if the revision has no number for it" {
+  (text, original) = ("Ashby shot up to 412.", layouts[0].replace("#", "412"))
+  revised = each("Town,Cases 2026\nAshby,#", "Town,Cases 2025,Cases 2026\nAshby,*,#")
+  expect corrected(text, original, revised.replace("#", "250")) == text
+  expect corrected(text, original, revised.replace("#", "380")) == "Ashby shot up to 380."
+}
+
+test "columns that aren't periods, and figures that aren't counts, give no warning" {
+  cells = "Town,Budget,Spent\nAshby,3000000,#\nElmton,70,70"
+  expect corrected(
+    "Ashby spent 4 million.",
+    cells.replace("#", "4000000"),
+    cells.replace("#", "1000000"),
+  ) == "Ashby spent 1 million."
+  expect corrected("Ashby spent $4.", homes(4), homes(1)) == "Ashby spent $1."
+}
+
+test "a multiple that becomes a fall is a direction that's reversed" {
+  (text, cells) = ("Ashby shot up threefold.", layouts[0])
+  expect corrected(text, cells.replace("#", "900"), cells.replace("#", "240")) == text
+  expect corrected(text, cells.replace("#", "900"), cells.replace("#", "1200"))
+    == "Ashby shot up fourfold."
+}

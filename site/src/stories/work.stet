@@ -121,9 +121,9 @@ pub fn Work.accept(edit self, index: Int, correction: Str) {
 }
 
 pub fn Work.accept_routine_corrections(edit self, original: Table, latest: Table) {
-  claim bulk.corrects_only_broken_claims(old @story, @story, latest)
+  claim bulk.corrects_only_broken_claims(old @story, @story, original, latest)
   claim (old self).question(original, latest) is none or self == old self
 
   if @question(original, latest) is not none { return }
-  bulk.accept_routine_corrections(edit @story, latest)
+  bulk.accept_routine_corrections(edit @story, original, latest)
 }

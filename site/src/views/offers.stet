@@ -8,6 +8,12 @@ pub view Offers(item: Item) {
       "This is inside a quotation. Correcting it changes what someone said."
     </p>
   }
+  if not item.warnings.is_empty() {
+    <p class="alert warning">
+      "{item.warnings.map(warning => warning.reason).join(" ")} "
+      "The words round it may no longer fit, so it isn't accepted in bulk."
+    </p>
+  }
   if item.corrections.is_empty() {
     <p class="alert danger">
       "No change to these words alone can make the sentence true. It needs rewriting."

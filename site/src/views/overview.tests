@@ -22,7 +22,8 @@ test "the overview lists exactly the sentences that have become wrong" {
     "In Riverside, filings fell 18 percent rose 3 percent.",
   ]
 
-  expect tab.texts(css(".wrong-sentences li")) == wrong and tab.texts(css(".proof .wrong")) == wrong
+  expect tab.texts(css(".wrong-sentences button")) == wrong
+    and tab.texts(css(".proof .wrong")) == wrong
 }
 
 test "accepting a correction changes those characters alone, and goes on to the next" {
@@ -39,7 +40,8 @@ test "accepting a correction changes those characters alone, and goes on to the 
 test "accepting every correction leaves a story that holds" {
   tab = link_example()
   tab.click("Use the example")
-  tab.click("Accept 9 corrections")
+  tab.click("Accept 8 corrections")
+  pages.accept(tab, "fell 18 percent", "rose 3 percent")
   expect heading(tab) == ["Every linked claim holds"] and progress(tab)[2] == "Nothing to fix"
   expect tab.texts(css(".changes li"))[..2] == ["doubled nearly doubled", "3,727 3,787"]
   tab.click("Copy story")
@@ -144,6 +146,8 @@ test "the last step isn't ticked until there has been a revision, and all of it 
   expect tab.count(css(".steps .done")) == 1
   tab.click("Use the example")
   expect tab.count(css(".steps .done")) == 2
-  tab.click("Accept 9 corrections")
+  tab.click("Accept 8 corrections")
+  expect tab.count(css(".steps .done")) == 2
+  pages.accept(tab, "fell 18 percent", "rose 3 percent")
   expect tab.count(css(".steps .done")) == 3
 }

@@ -1,0 +1,96 @@
+// Why a correction that's true by itself may spoil the words round it, which the page doesn't read.
+import ../links/source { Source, Term }
+import ../links/verdict { Link }
+import ../numbers/ratio { Ratio }
+import ../proposals/layout { Layout }
+import ../proposals/proposals
+import ../tables/table { Table }
+import ../words/quantity { Amount }
+import ../words/wording { Wording }
+
+pub table Warning | reason: Str {
+  reverses        | "This reverses a direction."
+  levels          | "This turns a rise or a fall into no change."
+  no_longer_rose  | "This number rose from the period before, and no longer does."
+  no_longer_fell  | "This number fell from the period before, and no longer does."
+  count_of_one    | "This changes a count to or from one."
+  percentage      | "This turns a word into a percentage."
+}
+
+// `shape` is the original's.
+pub fn about(
+  words: Str,
+  correction: Str,
+  link: Link,
+  original: Table,
+  shape: Layout,
+  latest: Table,
+) -> List<Warning> {
+  var found = List<Warning>()
+  if wording.parse(words) is some(was) and wording.parse(correction) is some(now) {
+    (old_way, new_way) = (way(was, link.source), way(now, link.source))
+    if old_way != 0 and new_way != old_way {
+      found.push(if new_way == 0 { :levels } else { :reverses })
+    }
+
+    if was is :quantity(before) and now is :quantity(after) {
+      if is_one(before.amount) != is_one(after.amount) { found.push(:count_of_one) }
+      if before.amount is :multiple(_) | :halved
+          and after.amount is :figure(_)
+          and after.unit() == :percent {
+        found.push(:percentage)
+      }
+    }
+  }
+
+  (:amount(term) | :proportion(term)) = link.source else return found
+  if shape.periods_before(term)
+        .filter_map(earlier => lost_move(earlier, term, original, latest))
+        .first()
+      is some(lost) {
+    found.push(lost)
+  }
+
+  found
+}
+
+// Returns 1 if the words give a rise, -1 if they give a fall, and 0 if they give neither.
+fn way(said: Wording, of: Source) -> Int {
+  match said {
+    :rank(_) => 0
+    :trend(verb) => if verb.direction == :up { 1 } else { -1 }
+    :quantity(amount) => {
+      if amount.direction() is some(direction) {
+        return if direction == :up { 1 } else { -1 }
+      }
+
+      if not proposals.is_change(of) { return 0 }
+
+      // A change's sign is its direction, and "0.8 times" is a fall.
+      reading = amount.reading(0)
+      unchanged = Ratio.whole(if amount.unit() == :times { 1 } else { 0 })
+      reading.step.times(reading.count).compare(unchanged)
+    }
+  }
+}
+
+// "1 million", "1.0" and "$1" have the same words round them as any other figure.
+fn is_one(amount: Amount) -> Bool {
+  :figure(written) = amount else return false
+  written.digits.abs() == 1
+    and written.places == 0
+    and written.ending.is_empty()
+    and written.currency.is_empty()
+}
+
+// If the revision has no number for the earlier period, the original's is the one to go by.
+fn lost_move(earlier: Term, later: Term, original: Table, latest: Table) -> Warning? {
+  start = try number(earlier, original)
+  was = (try number(later, original)).compare(start)
+  now = (try number(later, latest)).compare(number(earlier, latest) else start)
+  if was == 0 or now == was { none } else if was > 0 { :no_longer_rose } else { :no_longer_fell }
+}
+
+fn number(term: Term, in_table: Table) -> Ratio? {
+  term.value(in_table) catch _ { return none }
+}
