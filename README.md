@@ -12,9 +12,8 @@ It's written in Stet, whose pages are experimental. It has only been tried in Ch
 
 The brief doesn't settle these. Each can leave a wrong sentence in a story, or change a right one.
 
-1. **How close must "seven in 10" be?** It's held to 69% to 71%, and "47 in 100" to 46.9% to 47.1%. Read to its last digit, the first would be 65% to 75%.
-2. **Should a correction tighten its link's rounding?** It keeps it, so "about 5,000" that's corrected to "about 1,000" still holds for 1,450 in a later revision.
-3. **Should "It had 412" lose its link when the sentence before it is rewritten?** It keeps it, even if "it" is now another town.
+1. **Should a correction tighten its link's rounding?** It keeps it, so "about 5,000" that's corrected to "about 1,000" still holds for 1,450 in a later revision.
+2. **Should "It had 412" lose its link when the sentence before it is rewritten?** It keeps it, even if "it" is now another town.
 
 ## Using it
 
@@ -64,6 +63,7 @@ A proof covers every input, but only calls that return, and not what's drawn on 
 | about 5,000; nearly 5,000 | 4,500 to 5,500; 4,500 up to 5,000. A hedged percentage, or a figure such as "about 100", keeps one more digit |
 | half; about half; nearly half | 47.5% to 52.5%; 45% to 55%; 45% up to 50% |
 | a quarter; one in five | 22.5% to 27.5%; 18% to 22% |
+| seven in 10; nearly seven in 10; 47 out of 100 | 65% to just under 75%; 65% up to 70%; 46.5% to just under 47.5%. That goes for two or more out of 10 or 100, so "one in 10" is 9% to 11% |
 | doubled; nearly doubled | 1.9 to 2.1 times; 1.75 up to 2 |
 | more than, topped, at least, or more, under, at most; by up to, of up to | Any value on that side. One that's a step or more away "holds loosely", and is offered closer words |
 | highest | First place alone. A tie is "joint-highest" |

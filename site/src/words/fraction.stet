@@ -24,15 +24,21 @@ pub const familiar: List<(Int, Int)> = [
 
 pub const half = Fraction { top: 1, bottom: 2, form: :named("-", false) }
 
-// A fraction has no last digit, so its step is a fifth of its smallest part: "about a quarter" is
-// 22.5% to 27.5%. A bare "half" is held tighter, since 54% is plainly a majority.
+// "Seven in 10" is a figure with a last digit. Other fractions have none, so their step is a fifth of
+// their smallest part: "about a quarter" is 22.5% to 27.5%. A bare "half" is held tighter, since 54%
+// is plainly a majority.
 pub fn Fraction.reading(self, hedge: Hedge) -> Reading {
-  // It stands for its own percentage, and its step is at most a fifth of one part.
+  // It stands for its own percentage, and its step is one part or at most a fifth of one.
   claim result.hedge == hedge
   claim result.step.equals(Exact { top: 100 * @top, bottom: @bottom * result.count })
-  claim result.count >= 5 * @top
+  claim if @form is :odds(_, _) and @top >= 2 and @bottom is 10 | 100 {
+    result.count == @top
+  } else {
+    result.count >= 5 * @top
+  }
 
-  steps_in_part = if @bottom == 2 and hedge == :plain { 10 } else { 5 }
+  has_last_digit = @form is :odds(_, _) and @top > 1 and @bottom is 10 | 100
+  steps_in_part = if has_last_digit { 1 } else if @bottom == 2 and hedge == :plain { 10 } else { 5 }
   Reading { hedge, count: @top * steps_in_part, step: Ratio(100, @bottom * steps_in_part) }
 }
 
