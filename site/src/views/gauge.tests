@@ -38,3 +38,13 @@ test "a bound that's still true but far off holds loosely, and has a closer word
   expect tab.texts(css(".precision span")) == ["As written, it holds above 5,000."]
   expect tab.texts(css(".offer")) == ["more than 9,000", "9,300"]
 }
+
+test "about 1,000 doesn't hold for 1,450 because it once was about 5,000" {
+  tab = pages.link_story("Ashby had about 5,000 cases in 2026.", pages.cases(ashby: 5100))
+  paste_revision(tab, pages.cases(ashby: 1020))
+  pages.accept(tab, "about 5,000", "about 1,000")
+  expect pages.verdicts(tab) == ["about 1,000: Holds"]
+  tab.reload()
+  paste_revision(tab, pages.cases(ashby: 1450))
+  expect pages.verdicts(tab) == ["about 1,000: Broken"]
+}
