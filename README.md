@@ -12,8 +12,7 @@ It's written in Stet, whose pages are experimental. It has only been tried in Ch
 
 The brief doesn't settle these. Each can leave a wrong sentence in a story, or change a right one.
 
-1. **Should a correction tighten its link's rounding?** It keeps it, so "about 5,000" that's corrected to "about 1,000" still holds for 1,450 in a later revision.
-2. **Should "It had 412" lose its link when the sentence before it is rewritten?** It keeps it, even if "it" is now another town.
+1. **Should "It had 412" lose its link when the sentence before it is rewritten?** It keeps it, even if "it" is now another town.
 
 ## Using it
 
@@ -80,6 +79,7 @@ A proof covers every input, but only calls that return, and not what's drawn on 
 - A total, average, share, rank or count can't be checked if a cell that it used in the original is now blank or suppressed ("*", "n/a", "<5"). A table's own total row is still used. Other blanks are skipped, and a row that starts at zero or less is left out of a ranking by percentage. The claim's panel names the rows that stop it, or that it skips.
 - Work that was saved when every "up to" was a ceiling opens with its text and links, and is judged by today's rule. The last zeros of such a figure become exact, unless the original table only matches them as rounding. An "up" or a "down" that wasn't a claim then becomes one, and waits to be confirmed.
 - A sentence that you rewrite loses its links, and the others keep theirs, unless a line break has cut one of a sentence's claims in two. One that's there twice keeps them as long as its paragraph is unchanged. If another tab has changed the story or its table meanwhile, Save warns once. What's typed in the form is lost on a reload.
+- Accepting a correction tightens its link's rounding, where the same words newly linked would get a tighter one. So "about 5,000" that's corrected to "about 1,000" then holds from 950 to 1,050.
 - A correction gets a warning, and is left out of the bulk action, if it reverses a direction or takes it away ("+0"), changes a count to or from one, or turns a word such as "doubled" into a percentage. So does one whose cell or total moved one way from the period before in the original table, and no longer does. You can still accept it by itself.
 - A claim inside a quotation gets a warning, and is never corrected in bulk. The marks may be single or double, and straight or curly. An apostrophe inside a word ("it's") neither opens nor closes a quotation, and one at the end of a word ("the towns' leaders") doesn't open one.
 - If the marks leave doubt, the longer quotation is taken, so a figure just outside one may get the warning too. A quotation runs past the apostrophe of "the towns'" if a closing mark comes before the next quotation opens. One that's never closed runs to the end of its paragraph, and the mark in "the '90s" counts as opening one. Speech with no opening mark isn't seen as a quotation.

@@ -134,7 +134,10 @@ pub fn confirm_clear_matches() {
   change(work => work.confirm_clear_matches(shown, first, newest))
 }
 
-pub fn accept(index: Int, correction: Str) { change(work => work.accept(index, correction)) }
+pub fn accept(index: Int, correction: Str) {
+  newest = copy (@latest else return)
+  change(work => work.accept(index, correction, newest))
+}
 
 pub fn accept_routine_corrections() {
   (first, newest) = (copy (@original else return), copy (@latest else return))

@@ -2,7 +2,7 @@
 import ../proposals/proposals { Proposal }
 import ../tables/table { Table }
 import ./review { Item }
-import ./story { Claim, Story }
+import ./story { Claim, Story, is_kept }
 
 // An open claim is confirmed if a full search found it just one source, and the story names that.
 // Every other claim is left as it was.
@@ -34,7 +34,7 @@ pub fn confirm_clear_matches(edit of: Story, items: [Item]) {
   of.confirm_sole_sources(sources, clear)
 }
 
-// The text between the claims is untouched, and so is each link. A claim only gets new words if it
+// The text between the claims is untouched, and so is each link but for a tighter rounding. A claim only gets new words if it
 // was broken and outside any quotation, and those words hold and have no warning.
 pub spec fn corrects_only_broken_claims(
   was: Story,
@@ -58,11 +58,11 @@ spec fn is_fair_correction(
 ) -> Bool {
   it = was.claims.get(index) else return false
   now.before == it.before
-    and now.decision == it.decision
+    and is_kept(it.decision, now.decision)
     and not review.is_in_quotation(was, index)
     and it.decision is :confirmed(link)
     and review.status(it, 0, latest) == :broken
-    and review.would_hold(now.words, link, latest)
+    and now.decision is :confirmed(tightened) and review.would_hold(now.words, tightened, latest)
     and review.is_unwarned(it.words, now.words, link, original, latest)
 }
 
@@ -91,7 +91,7 @@ pub fn accept_routine_corrections(edit of: Story, original: Table, latest: Table
     if not item.is_routine() { continue }
     prove item.describes(old of, index, original, latest)
     of.accept(index, item.corrections[0])
-    prove review.would_hold(of.claims[index].words, item.link, latest)
+    of.tighten(index, latest)
     prove is_fair_correction(old of, index, of.claims[index], original, latest)
   }
 }

@@ -2,9 +2,22 @@
 // each claim.
 import json { Json }
 import ../links/verdict { Link }
+import ../proposals/proposals
+import ../tables/table { Table }
 import ../words/sentences { Span }
 
 pub type Decision = open | confirmed(Link) | dismissed
+
+// It's the same decision, though a link may take fewer zeros as rounding.
+pub spec fn is_kept(was: Decision, now: Decision) -> Bool {
+  if was is :confirmed(before) and now is :confirmed(after) {
+    after.source == before.source
+      and after.is_reversed == before.is_reversed
+      and after.rounded_zeros <= before.rounded_zeros
+  } else {
+    now == was
+  }
+}
 
 pub data Claim {
   // This is all the text since the previous claim.
@@ -128,6 +141,23 @@ pub fn Story.accept(edit self, index: Int, correction: Str) {
   it.was = if first == correction { none } else { copy first }
   it.words = correction
   it.is_late = true
+}
+
+// Holds a claim that has been corrected to the rounding of its new words.
+pub fn Story.tighten(edit self, index: Int, latest: Table) {
+  require 0 <= index < @claims.size
+
+  spec it = (old @claims)[index]
+  claim @ending == old @ending
+  claim @claims == if it.decision is :confirmed(link) {
+    (old @claims).with_item_at(index, Claim { ..it, decision: :confirmed(proposals.tightened(link, it.words, latest)) })
+  } else {
+    old @claims
+  }
+
+  if @claims[index].decision is :confirmed(link) {
+    @claims[index].decision = :confirmed(proposals.tightened(link, @claims[index].words, latest))
+  }
 }
 
 // Records the editor's own choice.

@@ -8,18 +8,7 @@ import ../words/scanner { Scanner }
 import ../words/sentences { Span }
 import ../words/wording
 import ./review { Mention }
-import ./story { Claim, Decision, Story }
-
-// It's the same decision, though a link may take fewer zeros as rounding.
-spec fn is_kept(was: Decision, now: Decision) -> Bool {
-  if was is :confirmed(before) and now is :confirmed(after) {
-    after.source == before.source
-      and after.is_reversed == before.is_reversed
-      and after.rounded_zeros <= before.rounded_zeros
-  } else {
-    now == was
-  }
-}
+import ./story { Claim, Decision, Story, is_kept }
 
 // Whether the story has a claim that ends at this place in the text, and keeps this decision.
 spec fn keeps(story: Story, end: Int, decision: Decision) -> Bool {

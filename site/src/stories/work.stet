@@ -8,7 +8,7 @@ import ../tables/totals { Answer }
 import ./bulk
 import ./editing
 import ./review { Item }
-import ./story { Claim, Story }
+import ./story { Claim, Story, is_kept }
 import ./upgrading
 
 // A table's text, and the name of the file that it came from.
@@ -26,6 +26,12 @@ pub type Work {
   // Only the editor's choice and a sole source confirm a claim. Rewriting keeps the links of the
   // sentences that it leaves, and has its own claim.
   claim every method except [confirm, confirm_clear_matches, submit] {
+    @story.claims.size == (old self).story.claims.size and every index, it in @story.claims {
+      it.decision is not :confirmed(_) or is_kept((old self).story.claims[index].decision, it.decision)
+    }
+  }
+  // Apart from those, only a correction changes a link, and then only its rounding.
+  claim every method except [accept, accept_routine_corrections, confirm, confirm_clear_matches, submit] {
     @story.claims.size == (old self).story.claims.size and every index, it in @story.claims {
       it.decision is not :confirmed(_) or it.decision == (old self).story.claims[index].decision
     }
@@ -113,11 +119,13 @@ pub fn Work.confirm_clear_matches(edit self, items: [Item], original: Table, lat
   bulk.confirm_clear_matches(edit @story, items)
 }
 
-pub fn Work.accept(edit self, index: Int, correction: Str) {
+pub fn Work.accept(edit self, index: Int, correction: Str, latest: Table) {
   claim @story.characters()
     == (old @story).head(index) + correction.bytes + (old @story).tail(index)
+  claim every other, it in @story.claims { other == index or it == (old @story.claims)[other] }
 
   @story.accept(index, correction)
+  @story.tighten(index, latest)
 }
 
 pub fn Work.accept_routine_corrections(edit self, original: Table, latest: Table) {
