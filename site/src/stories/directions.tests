@@ -71,3 +71,23 @@ test "a column of changes only passes words that go its own way" (pick: u8, size
 
   expect verdicts("Ashby {right} {number}%.", cells, cells) == ["{right} {number}%: Holds"]
 }
+
+// Ashby went from 300 to 412. The table has those periods in both orders, across and then down.
+fn check_rise(earlier: Str, later: Str) {
+  for (first, second, one, other) in [(earlier, later, 300, 412), (later, earlier, 412, 300)] {
+    for cells in [
+      "Town,{first},{second}\nAshby,{one},{other}",
+      "When,Cases\n{first},{one}\n{second},{other}",
+    ] {
+      expect verdicts("Cases rose, or fell.", cells, cells)
+        == ["rose: Holds", "fell: No source found"]
+    }
+  }
+}
+
+// In a pair such as "Before, After", either word gives the order, so here each stands alone.
+test "each word for an earlier or a later period puts it in order by itself" {
+  dated = each("2026", "March", "Q3")
+  for word in ["Before", "Previous", "Old", "Then"] { check_rise(word, dated) }
+  for word in ["After", "Current", "New", "This year", "Now"] { check_rise(dated, word) }
+}
