@@ -91,3 +91,10 @@ test "each word for an earlier or a later period puts it in order by itself" {
   for word in ["Before", "Previous", "Old", "Then"] { check_rise(word, dated) }
   for word in ["After", "Current", "New", "This year", "Now"] { check_rise(dated, word) }
 }
+
+test "a rise isn't passed as a fall because the latest comes before the previous" {
+  headings = each("Latest,Previous", "Latest,Last year", "2026,Prior", "2026,Previous")
+  cells = "Town,{headings}\nAshby,412,300\nElmton,352,320"
+  expect verdicts("Cases in Ashby rose.", cells, cells) == ["rose: Holds"]
+  expect verdicts("Cases in Ashby fell.", cells, cells) == ["fell: No source found"]
+}
