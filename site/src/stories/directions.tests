@@ -98,3 +98,40 @@ test "a rise isn't passed as a fall because the latest comes before the previous
   expect verdicts("Cases in Ashby rose.", cells, cells) == ["rose: Holds"]
   expect verdicts("Cases in Ashby fell.", cells, cells) == ["fell: No source found"]
 }
+
+const other_periods: List<Text> = [
+  "2026", "March", "Q1 2026", "Last year", "This year", "Before", "Old", "Current", "Now", "New",
+]
+
+test "previous, prior and earlier come before any other period, and latest comes after" {
+  other = other_periods[each(0..other_periods.size)]
+  for word in ["Previous", "Prior", "Earlier", "Prior year", "Year earlier"] {
+    check_rise(word, other)
+    check_rise(word, "Latest")
+  }
+
+  check_rise(other, "Latest")
+  check_rise("2026 (previous)", "2026 (latest)")
+}
+
+test "those words order two columns, whatever else their headings say" {
+  headings =
+    each("Latest,Previous month", "Cases,Prior period", "Latest count,2025", "2026,A year earlier")
+  cells = "Town,{headings}\nAshby,412,300"
+  expect verdicts("Cases rose, or fell.", cells, cells) == ["rose: Holds", "fell: No source found"]
+  expect checking.corrected("Ashby shot up to 412.", cells, cells.replace("412", "250"))
+    == "Ashby shot up to 412."
+}
+
+test "those words don't turn round the periods beside them" {
+  (headings, counts) = each(
+    ("Latest,Jan,Feb", "4,2,3"),
+    ("Latest,Feb,Jan", "4,3,2"),
+    ("Jan,Feb,Previous", "2,3,1"),
+    ("Latest,March,January,Previous", "4,3,2,1"),
+    ("Latest,Q3 2025,Q4 2025,Q1 2026", "4,1,2,3"),
+  )
+
+  cells = "Town,{headings}\nAshby,{counts}"
+  expect verdicts("Cases rose, or fell.", cells, cells) == ["rose: Holds", "fell: No source found"]
+}
