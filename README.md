@@ -71,7 +71,7 @@ A proof covers every input, but only calls that return, and not what's drawn on 
 - "Up" or "down" is a claim of its own, like "rose" or "fell", straight before "from", or straight before "to" and straight after a form of go, edge, tick, inch, creep or move. If the number went the other way, its correction is the opposite word, and if the number didn't move, it's broken and has none. "Up 13 percent" and "down by 50" are single claims. The rule goes by the words alone, so it marks "stepped down from", and doesn't check the direction in "shot up to", "was down to" or "went up sharply to".
 - "Above", "below" or "under" straight after a word such as "fell" gives the level that was reached, so "fell below 5%" is two claims. "Rose over 5%" is a change. A correction never takes away that "below", or a verb such as "topped", so there may be none to offer.
 - "Rose" or "Fell" with a capital is only a claim in a headline that's in capitals or title case. A number from 1800 to 2100 with no comma is a year, unless the original table has it as a cell or a total, or it's a round figure with a hedge, such as "nearly 2000".
-- A change runs from the earlier period to the later, going by years, months, quarters, weeks and words such as "this year". Otherwise it follows the table's order. A number with no sign is a fall only under a heading such as "Decline" or "Cuts".
+- A change runs from the earlier period to the later, going by years, months, quarters, weeks and words such as "this year". "Previous", "prior" and "earlier" come before any other period, and "latest" comes after, unless the heading gives its own year. Otherwise it follows the table's order. A number with no sign is a fall only under a heading such as "Decline" or "Cuts".
 - A revision keeps its original's decimal mark, unless at least two more of its cells have the other. A cell with a mark out of place is unreadable.
 - A link names its rows and columns, so a revision may reorder them. If one is missing, repeated or unreadable, the claim "can't be checked", and the page asks whether it was renamed.
 - In a table with no total row, you can mark one row as the total, or unmark it. It's then treated like a row named "Total", in revisions too. If the first or last of three or more rows, summaries aside, is the sum of the others in some column (zero aside), the page asks whether it's the total. That goes for the original and for the revision. Until you answer, both bulk actions are off and there's no all-clear. An answer is saved under the row's name, and can be undone.

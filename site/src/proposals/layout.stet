@@ -2,7 +2,7 @@
 // be combined, and nearly every figure would match something by chance.
 import ../links/source { Term }
 import ../tables/names
-import ../tables/periods { in_time_order }
+import ../tables/periods { extreme, in_time_order }
 import ../tables/table { Column, Table }
 
 // Up to this many periods, any two are compared. Past it, each is compared with the next and the
@@ -37,10 +37,10 @@ pub fn Layout.of(source: Table) -> Layout {
 }
 
 // Pairs of an earlier and a later column. In a small table with no dates, such as one of budget and
-// spending, any two will do.
+// spending, any two will do, and only a word such as "previous" changes their order.
 pub fn Layout.column_pairs(self) -> List<(Column, Column)> {
   if @series.is_empty() and @columns.size <= 3 and not @are_rows_periods {
-    return pairs(@columns)
+    return pairs(@columns.sorted_by(column => extreme(column.name)))
       .filter(((one, other)) => one.can_add == other.can_add and one.currency == other.currency)
   }
 
@@ -122,7 +122,12 @@ pub fn Layout.periods_before(self, term: Term) -> List<Term> {
 }
 
 fn Layout.column_before(self, name: Str) -> Text? {
-  @series.filter_map(group => one_before(name, group.map(column => column.name))).first()
+  @column_pairs()
+    .map(((earlier, later)) => (earlier.name, later.name))
+    .last_where(((earlier, later)) => {
+      are_periods = not @series.is_empty() or extreme(earlier) < extreme(later)
+      are_periods and later.equals_no_case_ascii(name)
+    })?.0
 }
 
 // The row before "Ashby, 2026" is "Ashby, 2025", wherever the other towns' rows are.
