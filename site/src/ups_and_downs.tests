@@ -12,6 +12,11 @@ test "a figure that was reached is broken by a smaller one" {
   expect copied_story(tab) == "Cases in Ashby went up to 405."
 }
 
+test "climbed up to a figure is two claims" {
+  expect verdicts(link_story("Cases in Ashby climbed up to 412.", cases()))
+    == ["climbed: Holds", "412: Holds"]
+}
+
 test "what the cases add up to is their total" {
   tab = link_story("The towns' cases add up to 855.", cases())
   paste_revision(tab, cases(ashby: 405))
@@ -114,12 +119,12 @@ test "saved work keeps its text and links, and is judged by today's rules" {
 }
 
 test "a rounding that the editor chooses is still there after a reload" {
-  tab = link_story("Cases in Ashby rose up to 100.", cases(ashby: 400))
-  paste_revision(tab, cases(ashby: 390))
-  tab.click("rose up to 100: Broken")
+  tab = link_story("Cases in Ashby fell up to 100.", cases(ashby: 200))
+  paste_revision(tab, cases(ashby: 210))
+  tab.click("fell up to 100: Broken")
   tab.type("Rounding", "To the nearest 100")
   tab.reload()
-  expect verdicts(tab) == ["rose up to 100: Holds"]
+  expect verdicts(tab) == ["fell up to 100: Holds"]
 }
 
 test "a saved claim that's now read as two isn't passed, and saving the story finds both" {
@@ -131,4 +136,19 @@ test "a saved claim that's now read as two isn't passed, and saving the story fi
   tab.click("Rewrite the sentence")
   tab.click("Save")
   expect tab.texts(css(".proof .mention"))[2..4] == ["fell", "below 400"]
+}
+
+test "a saved climbed up to that was linked to a change keeps its link and its verdict" {
+  change = `"change":[{"cell":["Oakham","Cases 2025"]},{"cell":["Oakham","Cases 2026"]}]`
+  tab = open_tab("/")
+  tab.store(
+    :local,
+    "work",
+    earlier_work
+      .replace("up to 91", "climbed up to 14")
+      .replace(`"amount":{"cell":["Oakham","Cases 2026"]}`, change),
+  )
+
+  tab.reload()
+  expect verdicts(tab).last() == "climbed up to 14: Holds"
 }

@@ -26,12 +26,23 @@ test "a figure is proposed, judged and corrected the same with up to as without"
   space: u8,
   ashby: u16,
 ) {
-  lead = each("went", "add", "had", "rose", "were up", "were nearby", "had, thereof", "had:")
+  lead = each("went", "add", "had", "were up", "were nearby", "had, thereof", "had:")
   (gap, rest) = (one_of(spaces, space), "{one_of(figures, figure)}, in all.")
   with_words = last_claim("Ashby's cases {lead}{gap}up{gap}to {rest}", ashby % 600)
   without = last_claim("Ashby's cases {lead} {rest}", ashby % 600)
   expect with_words.proposals == without.proposals and with_words.status == without.status
   expect with_words.corrections.map(words => words.replace("up to ", "")) == without.corrections
+}
+
+test "a verb of rising with up to is read as it is with to" (figure: u8, space: u8, ashby: u16) {
+  verb = each("climbed", "rose", "have risen", "jumped", "soared", "grew", "are climbing", "rises")
+  (gap, rest) = (one_of(spaces, space), "{one_of(figures, figure)}, in all.")
+  [with_words, without] = ["{verb}{gap}up{gap}to", "{verb} to"].map(words => {
+    reviewed(linked("Ashby's cases {words} {rest}", cases(400)), cases(400), cases(ashby % 600))
+      .map(item => (item.words, item.proposals, item.status, item.corrections))
+  }) else panic("there are two")
+
+  expect with_words == without
 }
 
 test "a whole number after up to holds for that number alone" (ashby: u16) {

@@ -4,6 +4,7 @@ import ./quantity { Quantity }
 import ./rank { Rank }
 import ./scanner { Scanner, is_word_character }
 import ./sentences { Span }
+import ./trend
 import ./wording { Wording }
 
 pub const months: List<Text> = [
@@ -37,7 +38,7 @@ pub fn find(sentence: Str, hints: Hints) -> List<Span> {
   while not scanner.is_done() {
     before = Scanner(sentence, at: scanner.at)
     is_start = can_start(before) or is_direction(before)
-    if is_start and scanner.attempt(it => wording.read(edit it)) is some(said) {
+    if is_start and scanner.attempt(it => read_wording(edit it)) is some(said) {
       if is_claim(said, before, scanner, hints) {
         found.push(Span { start: before.at, end: scanner.at })
       }
@@ -47,6 +48,16 @@ pub fn find(sentence: Str, hints: Hints) -> List<Span> {
   }
 
   found
+}
+
+// "Climbed up to 412" is read as "climbed to 412", so its figure is left for a claim of its own.
+fn read_wording(edit scanner: Scanner) -> Wording? {
+  start = copy scanner.at
+  said = try wording.read(edit scanner)
+  :quantity(Quantity { movement: some(:before(word, " up to ")), .. }) = said else return said
+  if word.direction == :down or word.role == :noun or word.word == "up" { return said }
+  scanner.at = start
+  :trend(try trend.read(edit scanner, [:verb]))
 }
 
 // Nothing starts inside a word, or partway through "10:30", "COVID-19" or "2025-26".
