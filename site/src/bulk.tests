@@ -36,3 +36,14 @@ test "a number that still rose is corrected in bulk" {
   tab.click("Accept 2 corrections")
   expect copied_story(tab) == story.replace("412", "380").replace("37%", "27%")
 }
+
+test "a figure between guillemets is in a quotation" {
+  text = "«Ashby had 412 cases», she said. «It's bad.» Oakham had 91."
+  tab = link_story(text, cases())
+  paste_revision(tab, cases(ashby: 380, oakham: 95))
+  expect tab.texts(css(".wrong-sentences li"))[1] == "Oakham had 91 95."
+  tab.click("Accept 1 correction")
+  expect copied_story(tab) == text.replace("91", "95")
+  tab.click("412: Broken")
+  expect tab.has_text(css(".remedy"), "This is inside a quotation.")
+}

@@ -109,12 +109,14 @@ test "a corrected sentence says which way the number really went, or is still wr
   }
 }
 
-table Marks    | open: Str | close: Str | apostrophe: Str {
-  single       | "'"       | "'"        | "'"
-  double       | "\""      | "\""       | "'"
-  curly_single | "‘"       | "’"        | "’"
-  curly_double | "“"       | "”"        | "’"
-  half_curled  | "‘"       | "'"        | "'"
+table Marks     | open: Str | close: Str | apostrophe: Str {
+  single        | "'"       | "'"        | "'"
+  double        | "\""      | "\""       | "'"
+  curly_single  | "‘"       | "’"        | "’"
+  curly_double  | "“"       | "”"        | "’"
+  angled        | "«"       | "»"        | "’"
+  spaced_angled | "« "      | " »"       | "’"
+  half_curled   | "‘"       | "'"        | "'"
 }
 
 // A "#" is a figure, and a "^" is an apostrophe.

@@ -4,7 +4,7 @@ import unicode
 import ./scanner { Scanner, is_word_character }
 import ./sentences { Span }
 
-type Family = single | double
+type Family = single | double | angled
 
 // What a mark may do. A `possessive` is one that could end a quotation, or could be an apostrophe.
 type Mark = opening | closing | either | possessive
@@ -55,6 +55,13 @@ fn marks(text: Str, paragraph: Span, family: Family) -> List<(Int, Mark)> {
       (:double, '“') => :opening
       (:double, '”') => :closing
       (:double, '"') => double_mark(before, rest)
+      (:angled, '«') => :opening
+      // Some languages open with this one.
+      (:angled, '»') => if (side_before(before), side_after(rest)) is (:space, :word) {
+        :opening
+      } else {
+        :closing
+      }
       else => none
     }
 

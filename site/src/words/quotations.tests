@@ -8,7 +8,15 @@ fn quoted(text: Str) -> List<Bool> {
 }
 
 test "a quotation that isn't closed runs to the end of its paragraph" {
-  text = each("He said “about #", "\"Yes,\" he said, \"#", "‘It’s #", "'It's #", "In the '90s, #")
+  text = each(
+    "He said “about #",
+    "\"Yes,\" he said, \"#",
+    "‘It’s #",
+    "'It's #",
+    "In the '90s, #",
+    "«It had #",
+    "»It had #«",
+  )
   expect quoted("{text}.\nIt had #.") == [true, false]
 }
 
@@ -56,7 +64,7 @@ test "one quotation may be inside another, and a mark may be badly spaced" {
 }
 
 test "any text can be searched for quotations" (picks: List<u8>) {
-  pieces = ["'", "\"", "‘", "’", "“", "”", "s", "é", "1", " ", ",", "\n"]
+  pieces = ["'", "\"", "‘", "’", "“", "”", "«", "»", "s", "é", "1", " ", ",", "\n"]
   text = picks.map(pick => "{pieces[pick % pieces.size]}").join("")
   expect find(text).all(quotation => quotation.start <= quotation.end <= text.size)
 }

@@ -15,7 +15,7 @@ const abbreviations: List<Text> = [
   "jan", "feb", "aug", "sept", "oct", "nov", "dec",
 ]
 
-const closing_marks: List<Text> = ["\"", "'", "”", "’", ")"]
+const closing_marks: List<Text> = ["\"", "'", "”", "’", "»", ")"]
 
 // Each line is a paragraph, unless it looks as if an e-mail program has wrapped it.
 pub fn paragraphs(text: Str) -> List<Span> {
