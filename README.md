@@ -84,7 +84,7 @@ A proof covers every input, but only calls that return, and not what's drawn on 
 - A correction gets a warning, and is left out of the bulk action, if it reverses a direction or takes it away ("+0"), changes a count to or from one, or turns a word such as "doubled" into a percentage. So does one whose cell or total moved one way from the period before in the original table, and no longer does. You can still accept it by itself.
 - A claim inside a quotation gets a warning, and is never corrected in bulk. The marks may be single or double, straight or curly, or « and ». An apostrophe inside a word ("it's") neither opens nor closes a quotation, and one at the end of a word ("the towns' leaders") doesn't open one.
 - If the marks leave doubt, the longer quotation is taken, so a figure just outside one may get the warning too. A quotation runs past the apostrophe of "the towns'" if a closing mark comes before the next quotation opens. One that's never closed runs to the end of its paragraph, and the mark in "the '90s" counts as opening one. Speech with no opening mark isn't seen as a quotation.
-- In a table of over 100 rows and 2,000 numbers, or one with over 50,000 shares between its columns, every cell is searched, but calculations only for the rows that the story names. Rows or columns that share a name aren't searched at all. A figure's one match in such a table may not be its only source, so the page says that, and doesn't confirm it in bulk. A table of 100,000 numbers, or of hundreds of columns, can take 10 to 20 seconds to open.
+- In a table of over 100 rows and 10,000 numbers, or one with over 50,000 shares between its columns, every cell is searched, but calculations only for the rows that the story names. Rows or columns that share a name aren't searched at all. A figure's one match in such a table may not be its only source, so the page says that, and doesn't confirm it in bulk. A table of 100,000 numbers, or of hundreds of columns, can take 10 to 20 seconds to open.
 - It reads English. Words that it doesn't mark, such as "a majority" or "hundreds", aren't checked, and nor is the grammar round a correction. It doesn't see a "never" or a "not" that's apart from its figure, and takes a bound that it doesn't know, such as "passed 400", for a plain figure. It misreads "1 204", the first figure of "3 to 4 million", and words that only look like a direction, as in "raised $412" or "412 below the poverty line". Those usually find no source.
 
 ## The code

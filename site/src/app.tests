@@ -179,13 +179,13 @@ test "a calculation in a row that isn't named is a second source, past the hundr
 }
 
 test "a sole source is confirmed in bulk if the whole table was searched" {
-  tab = open_story("Ward 7 had 777.", wards(1000, 5))
+  tab = open_story("Ward 7 had 777.", wards(5000, 5))
   tab.click("Confirm 1 clear match")
   expect pages.verdicts(tab) == ["777: Holds"]
 }
 
 test "in a table that's too long to search in full, a figure's one match waits for the editor" {
-  tab = open_story("Ward 7 had 777.", wards(1001, 777))
+  tab = open_story("Ward 7 had 777.", wards(5001, 777))
   expect tab.count(css(".matches")) == 0
   tab.click("Settle 1 claim")
   expect tab.has_text(css(".guidance"), "there may be others")

@@ -120,7 +120,8 @@ pub fn changes(from: Table, shape: Layout, rows: [Text]) -> List<Listing> {
     }
   }
 
-  periods = shape.row_pairs().filter(pair => rows.has(pair.0) or rows.has(pair.1))
+  wanted = Set.of(rows)
+  periods = shape.row_pairs().filter(pair => wanted.has(pair.0) or wanted.has(pair.1))
   for column in shape.columns {
     units = change_units(from, column)
     for (earlier, later) in periods {

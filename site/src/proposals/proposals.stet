@@ -15,7 +15,7 @@ import ./layout { Layout }
 // In a table that's over both of these, calculations are only tried on the rows that the story
 // names, since trying them all would hold up the page.
 const max_rows_tried = 100
-const max_numbers_tried = 2000
+const max_numbers_tried = 10_000
 
 // The same goes for a wide one, where each row has a share for nearly every pair of columns.
 const max_shares_tried = 50_000
@@ -46,8 +46,8 @@ pub fn Search.new(from: Table, named: [Text]) -> Search {
 
   shape = Layout.of(from)
   latest = if shape.are_rows_periods { shape.rows.last_items(1).list() } else { [] }
-  is_long =
-    shape.rows.size > max_rows_tried and shape.rows.size * shape.columns.size > max_numbers_tried
+  is_long = shape.rows.size > max_rows_tried
+    and shape.columns.sum(column => column.count) > max_numbers_tried
   is_large = is_long or shape.rows.size * shape.parts_and_wholes().size > max_shares_tried
   is_partial = is_large or repeats_a_name(from)
   rows = if is_large { Set.of(named.list() + latest).keys() } else { copy shape.rows }

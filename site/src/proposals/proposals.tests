@@ -98,7 +98,7 @@ test "votes are added across candidates, and turnout is left out of it" {
 
 test "in a long table, calculations are tried on the rows that the story names" {
   text =
-    "Ward,2025,2026\n{List.filled_by(1500, n => "Ward {n},{100 + n},{200 + 2 * n}").join("\n")}"
+    "Ward,2025,2026\n{List.filled_by(5001, n => "Ward {n},{100 + n},{200 + 2 * n}").join("\n")}"
   expect sources("Ward 7 [doubled].", text: text) == [
     :change(:cell("Ward 7", "2025"), :cell("Ward 7", "2026")),
     :change(:total("2025"), :total("2026")),
@@ -122,7 +122,8 @@ test "a wide table's shares aren't all worked out, for rows that the story doesn
 
 // The page works out about 50,000 in a second.
 test "a table of any shape takes little work, and is searched in full or else says so" {
-  (rows, columns) = each((10, 10), (100, 20), (30, 50), (100, 40), (60, 70), (12, 150), (2000, 3))
+  (rows, columns) =
+    each((10, 10), (100, 20), (30, 50), (100, 40), (60, 70), (12, 150), (2000, 3), (4000, 3))
   from = census(rows, columns)
   search = Search(from, ["Ward 7"])
   expect search.entries.size < 75_000

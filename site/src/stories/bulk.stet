@@ -34,8 +34,9 @@ pub fn confirm_clear_matches(edit of: Story, items: [Item]) {
   of.confirm_sole_sources(sources, clear)
 }
 
-// The text between the claims is untouched, and so is each link but for a tighter rounding. A claim only gets new words if it
-// was broken and outside any quotation, and those words hold and have no warning.
+// The text between the claims is untouched, and so is each link but for a tighter rounding. A claim
+// only gets new words if it was broken and outside any quotation, and those words hold and have no
+// warning.
 pub spec fn corrects_only_broken_claims(
   was: Story,
   now: Story,
@@ -62,7 +63,8 @@ spec fn is_fair_correction(
     and not review.is_in_quotation(was, index)
     and it.decision is :confirmed(link)
     and review.status(it, 0, latest) == :broken
-    and now.decision is :confirmed(tightened) and review.would_hold(now.words, tightened, latest)
+    and now.decision is :confirmed(tightened)
+    and review.would_hold(now.words, tightened, latest)
     and review.is_unwarned(it.words, now.words, link, original, latest)
 }
 

@@ -105,7 +105,7 @@ test "a sentence that's written after the revision can take its figures from tha
 }
 
 test "words that may come from a revision aren't a clear match if that's too long to search" {
-  (row_count, is_clear) = each((1, true), (2000, false))
+  (row_count, is_clear) = each((1, true), (10_000, false))
   latest = "District,Filings 2026\nNorthgate,602\n{List.filled_by(row_count, n => "Ward {n},3").join("\n")}"
   late = editing.rewrite(Story(), "Northgate had 602.", table_of(example.original), is_late: true)
   expect reviewed(late, latest).map(item => (item.status, item.is_clear()))

@@ -32,3 +32,21 @@ test "a figure that's in two cells is never a clear match" (
   if grid.sum(row => row.count(cell => cell == "412")) < 2 { return }
   expect not is_clear("Ashby had 412.", "Town,Wards,{top}\n{rows.join("\n")}")
 }
+
+test "a figure with one source in 650 rows by 8 years is a clear match" {
+  years = List.filled_by(8, at => 2019 + at)
+  rows = List.filled_by(
+    650,
+    row => "Seat {row},{years.map(year => "{1000 + row + year % 10}").join(",")}",
+  )
+  cells = "Seat,{years.map(year => "{year}").join(",")}\n{rows.join("\n")}".replace(
+    "Seat 7,1016",
+    "Ashby,777",
+  )
+  expect is_clear("Ashby had 777.", cells)
+}
+
+test "blanks don't count toward the limit on a search" {
+  rows = List.filled_by(3000, row => "Seat {row},3,,4,")
+  expect is_clear("Ashby had 777.", "Seat,2023,2024,2025,2026\nAshby,777,2,5,9\n{rows.join("\n")}")
+}

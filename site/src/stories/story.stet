@@ -149,11 +149,15 @@ pub fn Story.tighten(edit self, index: Int, latest: Table) {
 
   spec it = (old @claims)[index]
   claim @ending == old @ending
-  claim @claims == if it.decision is :confirmed(link) {
-    (old @claims).with_item_at(index, Claim { ..it, decision: :confirmed(proposals.tightened(link, it.words, latest)) })
-  } else {
-    old @claims
-  }
+  claim @claims
+    == if it.decision is :confirmed(link) {
+      (old @claims).with_item_at(index, Claim {
+        ..it,
+        decision: :confirmed(proposals.tightened(link, it.words, latest)),
+      })
+    } else {
+      old @claims
+    }
 
   if @claims[index].decision is :confirmed(link) {
     @claims[index].decision = :confirmed(proposals.tightened(link, @claims[index].words, latest))

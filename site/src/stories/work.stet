@@ -27,11 +27,18 @@ pub type Work {
   // sentences that it leaves, and has its own claim.
   claim every method except [confirm, confirm_clear_matches, submit] {
     @story.claims.size == (old self).story.claims.size and every index, it in @story.claims {
-      it.decision is not :confirmed(_) or is_kept((old self).story.claims[index].decision, it.decision)
+      it.decision is not :confirmed(_)
+        or is_kept((old self).story.claims[index].decision, it.decision)
     }
   }
   // Apart from those, only a correction changes a link, and then only its rounding.
-  claim every method except [accept, accept_routine_corrections, confirm, confirm_clear_matches, submit] {
+  claim every method except [
+    accept,
+    accept_routine_corrections,
+    confirm,
+    confirm_clear_matches,
+    submit,
+  ] {
     @story.claims.size == (old self).story.claims.size and every index, it in @story.claims {
       it.decision is not :confirmed(_) or it.decision == (old self).story.claims[index].decision
     }

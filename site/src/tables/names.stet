@@ -5,7 +5,8 @@ import ../words/scanner { is_word_character }
 
 const period_words: List<Text> = [
   "mar", "apr", "jun", "jul", "sep", "q1", "q2", "q3", "q4", "h1", "h2", "week", "before", "after",
-  "old", "new", "previous", "prior", "earlier", "latest", "current", "last", "this", "then", "now", "start", "end",
+  "old", "new", "previous", "prior", "earlier", "latest", "current", "last", "this", "then", "now",
+  "start", "end",
 ]
 
 const rate_words: List<Text> = [

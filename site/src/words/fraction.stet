@@ -24,9 +24,9 @@ pub const familiar: List<(Int, Int)> = [
 
 pub const half = Fraction { top: 1, bottom: 2, form: :named("-", false) }
 
-// "Seven in 10" is a figure with a last digit. Other fractions have none, so their step is a fifth of
-// their smallest part: "about a quarter" is 22.5% to 27.5%. A bare "half" is held tighter, since 54%
-// is plainly a majority.
+// "Seven in 10" is a figure with a last digit. Other fractions have none, so their step is a fifth
+// of their smallest part: "about a quarter" is 22.5% to 27.5%. A bare "half" is held tighter, since
+// 54% is plainly a majority.
 pub fn Fraction.reading(self, hedge: Hedge) -> Reading {
   // It stands for its own percentage, and its step is one part or at most a fifth of one.
   claim result.hedge == hedge
