@@ -161,30 +161,6 @@ pub fn most_zeros(said: Wording) -> Size {
   if zeros > 0 and count < (if hedge == :plain { 10 } else { 2 }) { zeros - 1 } else { zeros }
 }
 
-// The link with the rounding that these words would get if they were newly linked, if that's
-// tighter.
-pub fn tightened(link: Link, words: Str, latest: Table) -> Link {
-  claim result.source == link.source and result.is_reversed == link.is_reversed
-  claim result.rounded_zeros <= link.rounded_zeros
-
-  // It's only changed to one at which the words hold, and they hold at none that's tighter still.
-  claim result == link
-    or (wording.parse(words) is some(said) and verdict.judge_in(latest, said, result) is :holds)
-  claim if wording.parse(words) is some(said) {
-    every rounded_zeros in usual_zeros(said)..result.rounded_zeros {
-      verdict.judge_in(latest, said, Link { ..link, rounded_zeros }) is not :holds
-    }
-  }
-
-  said = wording.parse(words) else return link
-  for rounded_zeros in usual_zeros(said)..link.rounded_zeros {
-    tighter = Link { ..link, rounded_zeros }
-    if verdict.judge_in(latest, said, tighter) is :holds { return tighter }
-  }
-
-  link
-}
-
 // The sources that are worth judging.
 fn Search.candidates(self, said: Wording, around: Context, rounded_zeros: Size) -> List<Source> {
   match said {

@@ -92,14 +92,16 @@ pub fn accept_routine_corrections(edit of: Story, original: Table, latest: Table
 
     if not item.is_routine() { continue }
     prove item.describes(old of, index, original, latest)
-    of.accept(index, item.corrections[0])
-    of.tighten(index, latest)
+    review.accept(edit of, index, item.corrections[0], latest)
     prove is_fair_correction(old of, index, of.claims[index], original, latest)
   }
 }
 
 // A verdict doesn't depend on the proposals, so none are looked for.
 fn judged(of: Story, original: Table, latest: Table) -> List<Item> {
+  claim result.size == of.claims.size
+  claim every index, item in result { item.describes(of, index, original, latest) }
+
   review.review(
     of,
     review.mentions(of),

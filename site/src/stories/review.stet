@@ -12,7 +12,7 @@ import ../words/sentences { Span }
 import ../words/style { Style }
 import ../words/trend
 import ../words/wording { Wording }
-import ./story { Claim, Decision, Story }
+import ./story { Claim, Decision, Story, is_kept }
 import ./warnings { Warning }
 
 pub table Status | label: Str           | is_open: Bool | is_wrong: Bool {
@@ -194,6 +194,8 @@ pub spec fn is_unwarned(
   original: Table,
   latest: Table,
 ) -> Bool {
+  opaque
+
   link is some(chosen)
     and warnings.about(words, correction, chosen, original, Layout.of(original), latest).is_empty()
 }
@@ -266,6 +268,52 @@ fn corrections_for(words: Str, link: Link, latest: Table, place: Setting) -> Lis
   }
 
   corrections.corrections(words, link, value, place)
+}
+
+// Puts a correction in, and holds its claim to the rounding of the new words.
+pub fn accept(edit of: Story, index: Int, correction: Str, latest: Table) {
+  require 0 <= index < of.claims.size
+
+  spec was = (old of).claims[index]
+  claim of.characters() == (old of).head(index) + correction.bytes + (old of).tail(index)
+  claim of.claims.size == old of.claims.size and of.ending == old of.ending
+  claim every other, it in of.claims { other == index or it == (old of).claims[other] }
+  claim of.claims[index].before == was.before and of.claims[index].words == correction
+  claim is_kept(was.decision, of.claims[index].decision)
+
+  // The tighter rounding never breaks the correction.
+  claim if was.decision is :confirmed(link) and of.claims[index].decision is :confirmed(tighter) {
+    tighter == link or would_hold(correction, tighter, latest)
+  }
+
+  of.accept(index, correction)
+  if of.claims[index].decision is :confirmed(link) {
+    of.decide(index, :confirmed(tightened(link, correction, latest)))
+  }
+}
+
+// The link with the rounding that these words would get if they were newly linked, if that's
+// tighter.
+fn tightened(link: Link, words: Str, latest: Table) -> Link {
+  claim result.source == link.source and result.is_reversed == link.is_reversed
+  claim result.rounded_zeros <= link.rounded_zeros
+
+  // It's only changed to one at which the words hold, and they hold at none that's tighter still.
+  claim result == link or would_hold(words, result, latest)
+  claim if wording.parse(words) is some(said) and link.source.value(latest) returns value {
+    every rounded_zeros in proposals.usual_zeros(said)..result.rounded_zeros {
+      not corrections.is_true(words, Link { ..link, rounded_zeros }, value)
+    }
+  }
+
+  said = wording.parse(words) else return link
+  value = link.source.value(latest) catch _ { return link }
+  for rounded_zeros in proposals.usual_zeros(said)..link.rounded_zeros {
+    tighter = Link { ..link, rounded_zeros }
+    if corrections.is_true(words, tighter, value) { return tighter }
+  }
+
+  link
 }
 
 fn setting(text: Str, mention: Mention, style: Style) -> Setting {

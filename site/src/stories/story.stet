@@ -2,8 +2,6 @@
 // each claim.
 import json { Json }
 import ../links/verdict { Link }
-import ../proposals/proposals
-import ../tables/table { Table }
 import ../words/sentences { Span }
 
 pub type Decision = open | confirmed(Link) | dismissed
@@ -141,27 +139,6 @@ pub fn Story.accept(edit self, index: Int, correction: Str) {
   it.was = if first == correction { none } else { copy first }
   it.words = correction
   it.is_late = true
-}
-
-// Holds a claim that has been corrected to the rounding of its new words.
-pub fn Story.tighten(edit self, index: Int, latest: Table) {
-  require 0 <= index < @claims.size
-
-  spec it = (old @claims)[index]
-  claim @ending == old @ending
-  claim @claims
-    == if it.decision is :confirmed(link) {
-      (old @claims).with_item_at(index, Claim {
-        ..it,
-        decision: :confirmed(proposals.tightened(link, it.words, latest)),
-      })
-    } else {
-      old @claims
-    }
-
-  if @claims[index].decision is :confirmed(link) {
-    @claims[index].decision = :confirmed(proposals.tightened(link, @claims[index].words, latest))
-  }
 }
 
 // Records the editor's own choice.

@@ -131,8 +131,7 @@ pub fn Work.accept(edit self, index: Int, correction: Str, latest: Table) {
     == (old @story).head(index) + correction.bytes + (old @story).tail(index)
   claim every other, it in @story.claims { other == index or it == (old @story.claims)[other] }
 
-  @story.accept(index, correction)
-  @story.tighten(index, latest)
+  review.accept(edit @story, index, correction, latest)
 }
 
 pub fn Work.accept_routine_corrections(edit self, original: Table, latest: Table) {
