@@ -255,3 +255,51 @@ pub proof fn a_rank_needs_its_move(
     found is :broken
   }
 }
+
+// Whether a source adds up, ranks or counts the rows of a column, if a row has these numbers.
+spec fn uses_every_row(of: Source, in_table: Table, column: Str, other: Str) -> Bool {
+  match of {
+    :amount(term) | :proportion(term) => is_sum_of(term, in_table, column)
+    :share(one, two) | :change(one, two) =>
+      is_sum_of(one, in_table, column) or is_sum_of(two, in_table, column)
+    :rank(_, :column(name), _) => name == column
+    :rank(_, :percent_change(move) | :difference(move), _) | :move_count(move) =>
+      (move.from == column and move.to == other) or (move.from == other and move.to == column)
+    :row_count => false
+  }
+}
+
+spec fn is_sum_of(term: source.Term, in_table: Table, column: Str) -> Bool {
+  match term {
+    :total(name) => name == column and in_table.total_row is none
+    :average(name) => name == column
+    else => false
+  }
+}
+
+// If a revision takes away a number that a total, an average, a share, a rank or a count used, the
+// claim can't be checked. So it neither holds nor is corrected. `other` is a move's other column.
+pub proof fn a_blanked_cell_stops_its_claims(
+  original: Table,
+  revised: Table,
+  row: Int,
+  column: Int,
+  other: Int,
+  said: Wording,
+  link: Link,
+) {
+  require revised.recalls(original)
+
+  claim if original.rows.get(row) is some(was)
+      and was.cells.get(column)?.entry is some(:number(_))
+      and was.cells.get(other)?.entry is some(:number(_))
+      and original.columns.get(column) is some(blanked)
+      and original.columns.get(other) is some(beside)
+      and uses_every_row(link.source, revised, blanked.name, beside.name)
+      and revised.position(:row, was.name) is some(here)
+      and revised.rows.get(here)?.is_summary == false
+      and source.number_in(revised, here, blanked.name) is none
+      and judge_in(revised, said, link) returns found {
+    found is :unknown(_)
+  }
+}

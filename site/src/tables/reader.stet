@@ -41,6 +41,8 @@ pub fn read_revision(
   totals: [Text] = [],
   renames: [Rename] = [],
 ) -> Table fails Unreadable {
+  claim if succeeds { result.recalls(original) }
+
   row_names = original.names(:row) + renames.map(rename => rename.revised)
   var revised = read_like(
     read_grid(text, row_names),

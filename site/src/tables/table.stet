@@ -202,13 +202,42 @@ pub fn Table.follow(edit self, rename: Rename) {
   @positions[key(rename.axis, rename.original)] = found
 }
 
+// Whether the cell that goes by these names, if there is one, is known to have had a number.
+pub spec fn Table.recalls_cell(self, row: Str, column: Str) -> Bool {
+  here = @position(:row, row) else return true
+  at = @position(:column, column) else return true
+  @rows.get(here)?.cells.get(at)?.had_number == true
+}
+
+spec fn Table.recalls_row(self, row: Row, columns: [Column]) -> Bool {
+  every at, column in columns {
+    row.cells.get(at)?.entry is not some(:number(_)) or @recalls_cell(row.name, column.name)
+  }
+}
+
+pub spec fn Table.recalls(self, original: Table) -> Bool {
+  every row in original.rows { @recalls_row(row, original.columns) }
+}
+
 // Notes which of a revision's cells had a number in the original.
 pub fn Table.recall(edit self, original: Table) {
+  claim @recalls(original)
+
   rows = @positions_of(:row, original.names(:row))
   columns = @positions_of(:column, original.names(:column))
   for old_row, row in original.rows {
+    invariant every done in 0..old_row {
+      is_noted(@rows, rows[done], columns, original.rows[done].cells)
+    }
+
     here = rows[old_row] else continue
     for old_column, cell in row.cells {
+      invariant every done in 0..old_row {
+        is_noted(@rows, rows[done], columns, original.rows[done].cells)
+      }
+
+      invariant is_noted(@rows, here, columns, row.cells[..old_column])
+
       if cell.entry is :number(_) and columns[old_column] is some(column) {
         @rows[here].cells[column].had_number = true
       }
@@ -218,8 +247,22 @@ pub fn Table.recall(edit self, original: Table) {
   for at, edit column in @columns { column.add_up(@rows, at) }
 }
 
+// Whether these cells of the original have been noted in the row that they went to.
+spec fn is_noted(rows: [Row], row: Int?, columns: [Int?], cells: [Cell]) -> Bool {
+  every at, cell in cells {
+    if cell.entry is :number(_) and row is some(here) and columns.get(at) is some(some(column)) {
+      rows.get(here)?.cells.get(column)?.had_number == true
+    }
+  }
+}
+
 // Those that share a name are paired off in order. If some have gone, the last stands for them.
 fn Table.positions_of(self, axis: Axis, all: [Text]) -> List<Int?> {
+  claim result.size == all.size
+  claim every at, name in all {
+    @position(axis, name) is none or result[at] == @position(axis, name)
+  }
+
   var found = List<Int?>(), turns = Map<(Axis, Text), Int>()
   for name in all {
     edit turn = turns.get_or_insert(key(axis, name), 0)
