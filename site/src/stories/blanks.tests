@@ -68,3 +68,10 @@ test "taking numbers away stops each claim that used one, and leaves the rest as
       == if is_stopped { (:unknown, []) } else { (was.status, was.corrections) }
   }
 }
+
+test "a row that's renamed as it's blanked stops a total, and a new blank row alone doesn't" {
+  (total, original) = (Source.amount(:total("2026")), "Town,2025,2026\nAsh,1,4\nOak,2,3")
+  expect judged(total, "7", original, original.replace("Oak,2,3", "Oak [c],2,*")).status == :unknown
+  expect judged(total, "7", original, "{original}\nYew,2,*").status == :holds
+  expect judged(total, "7", original, original.replace("Oak,2,3", "Oak [c],*,3")).status == :holds
+}
