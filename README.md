@@ -77,7 +77,7 @@ A proof covers every input, but only calls that return, and not what's drawn on 
 - A link names its rows and columns, so a revision may reorder them. If one is missing, repeated or unreadable, the claim "can't be checked", and the page asks whether it was renamed.
 - In a table with no total row, you can mark one row as the total, or unmark it. It's then treated like a row named "Total", in revisions too. If the first or last of three or more rows, summaries aside, is the sum of the others in some column (zero aside), the page asks whether it's the total. That goes for the original and for the revision. Until you answer, both bulk actions are off and there's no all-clear. An answer is saved under the row's name, and can be undone.
 - A table's own total row is its total, and the page warns if a revision leaves that row stale. Sums and ranks skip rows named like "Total", "Subtotal" or "Average", but not "All other towns". Any other summary is counted as an ordinary row until you mark it.
-- A total, average, share, rank or count can't be checked if a cell that it used in the original is now blank or suppressed ("*", "n/a", "<5"). A table's own total row is still used. Other blanks are skipped, and a row that starts at zero or less is left out of a ranking by percentage. The claim's panel names the rows that stop it, or that it skips.
+- A total, average, share, rank or count can't be checked if a cell that it used in the original is now blank or suppressed ("*", "n/a", "<5"). A table's own total row is still used. Other blanks are skipped, and a row that starts at zero or less is left out of a ranking by percentage. If a row has gone, a blank in a new row stops it too, since that may be the same row renamed. The claim's panel names the rows that stop it, or that it skips.
 - Work that was saved when every "up to" was a ceiling opens with its text and links, and is judged by today's rule. The last zeros of such a figure become exact, unless the original table only matches them as rounding. An "up" or a "down" that wasn't a claim then becomes one, and waits to be confirmed.
 - A sentence that you rewrite loses its links, and the others keep theirs, unless a line break has cut one of a sentence's claims in two. One that's there twice keeps them as long as its paragraph is unchanged. If another tab has changed the story or its table meanwhile, Save warns once. What's typed in the form is lost on a reload.
 - Accepting a correction tightens its link's rounding, where the same words newly linked would get a tighter one. So "about 5,000" that's corrected to "about 1,000" then holds from 950 to 1,050.

@@ -7,7 +7,7 @@ pub type Entry = number(Ratio) | blank | words
 pub data Cell {
   text: Text,
   entry: Entry,
-  // In a revision, this says that the original had a number here.
+  // In a revision, this says that the original had a number here, or may have under another name.
   had_number: Bool = false,
 }
 
@@ -225,6 +225,7 @@ pub fn Table.recall(edit self, original: Table) {
 
   rows = @positions_of(:row, original.names(:row))
   columns = @positions_of(:column, original.names(:column))
+  note_possible_renames(edit @rows, original, rows, columns)
   for old_row, row in original.rows {
     invariant every done in 0..old_row {
       is_noted(@rows, rows[done], columns, original.rows[done].cells)
@@ -245,6 +246,19 @@ pub fn Table.recall(edit self, original: Table) {
   }
 
   for at, edit column in @columns { column.add_up(@rows, at) }
+}
+
+// Any new row may be one that has gone, under another name such as "Oakham [c]".
+fn note_possible_renames(edit revised: [Row], original: Table, rows: [Int?], columns: [Int?]) {
+  gone = List.filled_by(rows.size, at => at).filter(at => rows[at] is none and not original.rows[at].is_summary)
+  kept = Set.of(rows.filter_map(at => at))
+  for old_column, position in columns {
+    column = position else continue
+    if not gone.any(at => original.rows[at].cells[old_column].entry is :number(_)) { continue }
+    for at, edit row in revised {
+      if not kept.has(at) { row.cells[column].had_number = true }
+    }
+  }
 }
 
 // Whether these cells of the original have been noted in the row that they went to.
