@@ -17,6 +17,7 @@ import ./views/revising
 import ./views/start { Editor, Start }
 import ./views/steps
 import ./views/toolbar { Toolbar }
+import ./views/totals
 import ./views/workspace { Workspace }
 
 // These cover every handler, including any that's added later. All that's saved is a change by one
@@ -38,6 +39,9 @@ claim never uses work.Work.accept except [offers.Offers, keys.choose]
 // Nothing is done in bulk but by the two views that have a button for it.
 claim never uses work.Work.confirm_clear_matches except [steps.Linking]
 claim never uses work.Work.accept_routine_corrections except [overview.Overview]
+
+// Only the editor says whether a row is the total.
+claim never uses work.Work.answer except [totals.TotalQuestion, totals.TotalMarks, totals.MarkForm]
 
 view Page() {
   live is_working = desk.original is not none and not selection.is_editing

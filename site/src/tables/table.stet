@@ -250,7 +250,9 @@ pub fn Table.recall(edit self, original: Table) {
 
 // Any new row may be one that has gone, under another name such as "Oakham [c]".
 fn note_possible_renames(edit revised: [Row], original: Table, rows: [Int?], columns: [Int?]) {
-  gone = List.filled_by(rows.size, at => at).filter(at => rows[at] is none and not original.rows[at].is_summary)
+  gone = List
+    .filled_by(rows.size, at => at)
+    .filter(at => rows[at] is none and not original.rows[at].is_summary)
   kept = Set.of(rows.filter_map(at => at))
   for old_column, position in columns {
     column = position else continue
