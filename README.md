@@ -10,15 +10,16 @@ It's written in Stet, whose pages are experimental. It has only been tried in Ch
 
 ## Questions for the owner
 
-The brief doesn't settle these. Each can leave a wrong sentence in a story, or change a right one.
+Each of these can still put a wrong sentence into a story in bulk.
 
-1. **Should "It had 412" lose its link when the sentence before it is rewritten?** It keeps it, even if "it" is now another town.
+1. **Should a blank be compared with the last revision too?** It's only compared with the original. So if one revision adds a number and the next blanks it, the total is corrected to what's left, though its panel names the row.
+2. **Should more corrections get the warning about a turn?** It's given for a cell or a total, against the period before. So "the average shot up to 285" is still corrected in bulk after a fall, and so is the 300 of "rocketed from 300".
 
 ## Using it
 
 1. **Paste the story beside its table,** or try the example. The table can be copied cells, a CSV file or the first sheet of an .xlsx file, up to 1 MB. It needs a row of headings, and a column that names the rows.
 2. **Link the claims.** The page marks figures and phrases such as *nearly half*, *doubled*, *fell* and *highest*, and proposes the cell, total, average, share, change, rank or count behind each. Confirm the clear matches at once, and choose for the rest. You can also link a claim by hand, or say that it isn't from the table.
-3. **Drop in the new table.** Each linked claim holds or is broken, and a broken one has corrections in the story's own style. Accept them, and copy the story.
+3. **Drop in the new table.** Each linked claim holds or is broken, and a broken one has corrections in the story's own style. Accept them, singly or in bulk, and copy the story.
 
 Undo works until the page is reloaded or another tab saves, and `?` lists the keys.
 
@@ -29,30 +30,36 @@ A proof covers every input, but only calls that return, and not what's drawn on 
 **A figure is judged at the precision in which it was written.** "$4.2 million" holds from 4,150,000 to just under 4,250,000, and "$4.20 million" over a tenth of that range. The arithmetic is exact, and a tie rounds away from zero.
 
 - Proved, of figures: a figure's step is one in its last digit, unless its last zeros are taken as rounding. A plain figure holds for just the values within half a step of it, and each hedge (*about*, *nearly*, *more than* and the others) for just its own range. Two different plain figures of one precision never both hold.
-- Proved, of values: once a table has been read, a name finds the one row or column that has it. Each cell, total, average, share, change and count is what those cells come to, and has a value whenever they're there and can be read. A figure is compared with that value, as an amount, a percentage or so many times.
-- Proved, of ranks: a row's place is one more than the number of rows that are ahead of it, and it's tied if another is level. A rank holds only if its words give both that place and that tie. One among the falls is broken if its row didn't fall, and likewise for the rises.
+- Proved, of values: once a table has been read, a name finds the one row or column that has it. Each cell, total, average, share, change and count is what those cells come to, and has a value whenever they're there and can be read, and none that it used has been blanked. A figure is compared with that value, as an amount, a percentage or so many times.
+- Proved, of ranks: a row's place is one more than the number of rows that are ahead of it, and it's tied if another is level. A rank holds only if its words give both that place and that tie. If the ranking can be made, one among the falls is broken if its row didn't fall, and likewise for the rises.
 - Proved, of directions: a linked "up" or "rose" holds if its link's second number is over its first, or its cell of changes is over zero, and is broken otherwise. The same goes for "down" or "fell" and a fall. "Rose 12%" is never passed for a change between two numbers that isn't a rise, nor "fell 12%" for one that isn't a fall, unless the figure is zero or the link is marked as reversed.
-- Proved, of verdicts: a confirmed claim is labeled "Holds", "Holds, loosely" or "Broken" exactly when that's the verdict on its words and link. The sentences that are listed as wrong are those with a broken claim. The heading "Every linked claim holds" is never chosen while a claim is open, broken or can't be checked.
+- Proved, of verdicts: a confirmed claim is labeled "Holds", "Holds, loosely" or "Broken" exactly when that's the verdict on its words and link. The sentences that are listed as wrong are those with a broken claim. The heading "Every linked claim holds" is never chosen while a claim is open, broken or can't be checked, or the page is asking about a total row.
 - Only tested: that the page judges against the latest table, and draws those labels. So are finding a claim and reading its words, including which end a rank counts from, which "up to" is a ceiling and which "up" or "down" is a claim; the exact ranges of words such as "half" and "doubled"; reading the table, and telling which rows are summaries, which period is the earlier and which columns are of falls; which links are marked as reversed; and finding a renamed row or column. The .xlsx reader has been tested on workbooks made by hand, and not on any saved by Excel.
+
+**No total, average, share, rank or count is corrected because a revision blanked a cell.**
+
+- Proved: if an ordinary row had a number in the original, and the revision's row of that name has none there, a claim that adds up, averages or ranks that column can't be checked. Nor can a rank or a count of moves, if the row had both numbers. A total that comes from a total row is the exception. A claim with no value gets no correction.
+- Only tested: rows that share a name or have a new one, keeping a last row that has only its name left, that the number of rows is unchanged, and the rows that the panel names.
 
 **A number with several possible sources stays unconfirmed until the editor chooses one.**
 
 - Proved, of the search: every candidate that the words are true of is proposed, once, at whichever rounding it matches. The search is given every row, or else a figure's proposals are marked as perhaps having rivals.
 - Proved, of confirming: confirming in bulk changes only open claims that were given exactly one source, with no such mark. Choosing for one claim changes no other, and an unconfirmed claim never gets a verdict. Correcting, revising and renaming confirm nothing, and editing the story brings in no link that it didn't have.
-- Checked by the compiler, for every handler: one claim is only confirmed from a source's button, its number key, the dialog for linking by hand, or the rounding of a linked claim. Each bulk action is only taken from the view that has its button. Nothing is saved but by desk.stet's three functions for a change, Undo and Redo.
+- Proved, of total rows: neither bulk action changes anything while there's a row to ask about. Finding that row is only tested, and so is treating a marked row like one named "Total".
+- Checked by the compiler, for every handler: one claim is only confirmed from a source's button, its number key, the dialog for linking by hand, or the rounding of a linked claim. Each bulk action is only taken from the view that has its button, and a row is only marked or unmarked as the total by the controls for that. Nothing is saved but by desk.stet's three functions for a change, Undo and Redo.
 - Only tested: which cells and calculations are candidates, and which roundings are tried. For whole numbers and percentages in a table of two years, that's compared with a plain search. Undo and Redo are only tested too, and so is that each claim is handed its own proposals, that an edit keeps a link at all and leaves it on the same words, and that those controls wait to be used.
 
 **Accepting a correction changes only that claim's characters.**
 
-- Proved: cutting a story into claims loses no character. Accepting replaces the one claim's characters, and leaves the text before and after them, the other claims and its own link as they were. No method of the saved work changes the text, but those for accepting and editing.
-- Proved: accepting in bulk gives each broken claim its first correction, if it has one and doesn't begin inside a quotation that was found. It changes no other claim, no link, and none of the text between claims.
+- Proved: cutting a story into claims loses no character. Accepting replaces the one claim's characters, and leaves the text before and after them and the other claims as they were. Its own link keeps its source, and its rounding only changes to a tighter one at which the new words hold. No method of the saved work changes the text, but those for accepting and editing.
+- Proved: accepting in bulk gives each broken claim its first correction, if it has one, that has no warning, and the claim doesn't begin inside a quotation that was found. It changes no other claim, no link's source, and none of the text between claims. So a correction with a warning is never accepted in bulk.
 - Checked on every call: a correction is only offered if its characters, read afresh and apart from their sentence, hold for the table.
-- Only tested: finding the quotations, that there is a correction to offer, that it's near the real number and in the story's style, and what's shown, saved and copied.
+- Only tested: which corrections get a warning, that the tighter rounding is the one that a new link would get, finding the quotations, that there is a correction to offer, that it's near the real number and in the story's style, and what's shown, saved and copied.
 
 **Work that an earlier page saved opens with its text and links.**
 
 - Proved: the text is the same. Each claim ends where it did and keeps its decision and its source, though it may take fewer zeros as rounding. Any other claim is open.
-- Only tested: where a claim now begins, its new rounding, and which words become claims. Words that are read differently today keep their old bounds until their sentence is rewritten. A saved "fell below 5%" can't be checked, and is searched afresh when the story is next saved.
+- Only tested: where a claim now begins, its new rounding, and which words become claims. Words that are read differently today keep their old bounds until their sentence is rewritten. So a saved "climbed up to 412" is still one claim about a change, and a correction that was accepted earlier keeps its rounding. A saved "fell below 5%" can't be checked, and is searched afresh when the story is next saved.
 
 ## What it decides where the brief is silent
 
@@ -67,7 +74,7 @@ A proof covers every input, but only calls that return, and not what's drawn on 
 | more than, topped, at least, or more, under, at most; by up to, of up to | Any value on that side. One that's a step or more away "holds loosely", and is offered closer words |
 | highest | First place alone. A tie is "joint-highest" |
 
-- "Up to" is a ceiling only straight after "by" or "of", as in "waits of up to 18 weeks". Anywhere else, the figure is proposed, judged and corrected as if those two words weren't there. So a real ceiling such as "can hold up to 500" is called broken for 480, and "fell up to 12%" is read as "fell 12%".
+- "Up to" is a ceiling only straight after "by" or "of", as in "waits of up to 18 weeks". Anywhere else, the figure is proposed, judged and corrected as if those two words weren't there. So "fell up to 12%" is read as "fell 12%".
 - "Climbed up to 412" is read as "climbed to 412", and likewise for the other verbs of rising, so "rose up to 12%" gives a level and not a change. A correction to that verb leaves its "up", as in "dropped up to", so reword it.
 - "Up" or "down" is a claim of its own, like "rose" or "fell", straight before "from", or straight before "to" and straight after a form of go, edge, tick, inch, creep or move. If the number went the other way, its correction is the opposite word, and if the number didn't move, it's broken and has none. "Up 13 percent" and "down by 50" are single claims. The rule goes by the words alone, so it marks "stepped down from", and doesn't check the direction in "shot up to", "was down to" or "went up sharply to".
 - "Above", "below" or "under" straight after a word such as "fell" gives the level that was reached, so "fell below 5%" is two claims. "Rose over 5%" is a change. A correction never takes away that "below", or a verb such as "topped", so there may be none to offer.
@@ -85,7 +92,16 @@ A proof covers every input, but only calls that return, and not what's drawn on 
 - A claim inside a quotation gets a warning, and is never corrected in bulk. The marks may be single or double, straight or curly, or « and ». An apostrophe inside a word ("it's") neither opens nor closes a quotation, and one at the end of a word ("the towns' leaders") doesn't open one.
 - If the marks leave doubt, the longer quotation is taken, so a figure just outside one may get the warning too. A quotation runs past the apostrophe of "the towns'" if a closing mark comes before the next quotation opens. One that's never closed runs to the end of its paragraph, and the mark in "the '90s" counts as opening one. Speech with no opening mark isn't seen as a quotation.
 - In a table of over 100 rows and 10,000 numbers, or one with over 50,000 shares between its columns, every cell is searched, but calculations only for the rows that the story names. Rows or columns that share a name aren't searched at all. A figure's one match in such a table may not be its only source, so the page says that, and doesn't confirm it in bulk. A table of 100,000 numbers, or of hundreds of columns, can take 10 to 20 seconds to open.
-- It reads English. Words that it doesn't mark, such as "a majority" or "hundreds", aren't checked, and nor is the grammar round a correction. It doesn't see a "never" or a "not" that's apart from its figure, and takes a bound that it doesn't know, such as "passed 400", for a plain figure. It misreads "1 204", the first figure of "3 to 4 million", and words that only look like a direction, as in "raised $412" or "412 below the poverty line". Those usually find no source.
+
+## Limits
+
+- A real ceiling such as "can hold up to 500" is called broken for 480, and may be corrected in bulk.
+- "It had 412" keeps its link when the sentence before it is rewritten, even if "it" is now another town.
+- It takes a bound that it doesn't know, such as "passed 400", for a plain figure, and doesn't see a "never" or a "not" that's apart from its figure.
+- "Up 0 percent" holds for a number that didn't move, or that fell by less than half a percent.
+- A round figure is tried at each rounding, so it often has several sources and waits for you to choose.
+- "Last year" beside a year such as "2026" follows the table's order.
+- It reads English. Words that it doesn't mark, such as "a majority" or "hundreds", aren't checked, and nor is the grammar round a correction. It misreads "1 204", the first figure of "3 to 4 million", and words that only look like a direction, as in "raised $412" or "412 below the poverty line". Those usually find no source.
 
 ## The code
 
@@ -95,9 +111,9 @@ In site/src, desk.stet and selection.stet have the state, views/ draws it, and a
 |-|-|
 | numbers/ | Exact fractions, and when a written number is true of a value |
 | words/ | Finding, reading and writing figures and phrases, and finding quotations |
-| tables/, workbooks/ | Reading tables |
+| tables/, workbooks/ | Reading tables, and asking about a total row |
 | links/ | Sources, ranks, verdicts and corrections |
 | proposals/ | The search for sources |
-| stories/ | A story's claims, where each stands, the bulk actions, and the saved work with its upgrade |
+| stories/ | A story's claims, where each stands, the warnings, the bulk actions, and the saved work with its upgrade |
 
 It uses Stet's look, data_table, panes, uploads, undo, dialog, toasts, tooltips, shortcuts and icons. It leaves diff_view, since each struck-out claim has to be a control with its own verdict, and combobox, since a plain select already picks a row by typing. The table doesn't sort, because data_table can't sort columns that are made as the page runs.
