@@ -8,18 +8,12 @@ It's written in Stet, whose pages are experimental. It has only been tried in Ch
     stet test
     stet prove
 
-## Questions for the owner
-
-Each of these can still put a wrong sentence into a story in bulk.
-
-1. **Should a blank be compared with the last revision too?** It's only compared with the original. So if one revision adds a number and the next blanks it, the total is corrected to what's left, though its panel names the row.
-2. **Should more corrections get the warning about a turn?** It's given for a cell or a total, against the period before. So "the average shot up to 285" is still corrected in bulk after a fall, and so is the 300 of "rocketed from 300".
-
 ## Using it
 
 1. **Paste the story beside its table,** or try the example. The table can be copied cells, a CSV file or the first sheet of an .xlsx file, up to 1 MB. It needs a row of headings, and a column that names the rows.
 2. **Link the claims.** The page marks figures and phrases such as *nearly half*, *doubled*, *fell* and *highest*, and proposes the cell, total, average, share, change, rank or count behind each. Confirm the clear matches at once, and choose for the rest. You can also link a claim by hand, or say that it isn't from the table.
 3. **Drop in the new table.** Each linked claim holds or is broken, and a broken one has corrections in the story's own style. Accept them, singly or in bulk, and copy the story.
+4. **Mark the words that it missed,** such as *leads* or *overtook*. Choose "Mark words", press the first word and the last, and type what they mean. After a revision, the overview lists the sentences that are worth a look.
 
 Undo works until the page is reloaded or another tab saves, and `?` lists the keys.
 
@@ -88,13 +82,28 @@ A proof covers every input, but only calls that return, and not what's drawn on 
 - Work that was saved when every "up to" was a ceiling opens with its text and links, and is judged by today's rule. The last zeros of such a figure become exact, unless the original table only matches them as rounding. An "up" or a "down" that wasn't a claim then becomes one, and waits to be confirmed.
 - A sentence that you rewrite loses its links, and the others keep theirs, unless a line break has cut one of a sentence's claims in two. One that's there twice keeps them as long as its paragraph is unchanged. If another tab has changed the story or its table meanwhile, Save warns once. What's typed in the form is lost on a reload.
 - Accepting a correction tightens its link's rounding, where the same words newly linked would get a tighter one. So "about 5,000" that's corrected to "about 1,000" then holds from 950 to 1,050.
-- A correction gets a warning, and is left out of the bulk action, if it reverses a direction or takes it away ("+0"), changes a count to or from one, or turns a word such as "doubled" into a percentage. So does one whose cell or total moved one way from the period before in the original table, and no longer does. You can still accept it by itself.
+- A correction gets a warning, and is left out of the bulk action, if it reverses a direction or takes it away ("+0"), changes a count to or from one, or turns a word such as "doubled" into a percentage. So does one whose cell, total, average or sum of chosen rows moved one way from the period before in the original table, and no longer does. You can still accept it by itself.
 - A claim inside a quotation gets a warning, and is never corrected in bulk. The marks may be single or double, straight or curly, or « and ». An apostrophe inside a word ("it's") neither opens nor closes a quotation, and one at the end of a word ("the towns' leaders") doesn't open one.
 - If the marks leave doubt, the longer quotation is taken, so a figure just outside one may get the warning too. A quotation runs past the apostrophe of "the towns'" if a closing mark comes before the next quotation opens. One that's never closed runs to the end of its paragraph, and the mark in "the '90s" counts as opening one. Speech with no opening mark isn't seen as a quotation.
 - In a table of over 100 rows and 10,000 numbers, or one with over 50,000 shares between its columns, every cell is searched, but calculations only for the rows that the story names. Rows or columns that share a name aren't searched at all. A figure's one match in such a table may not be its only source, so the page says that, and doesn't confirm it in bulk. A table of 100,000 numbers, or of hundreds of columns, can take 10 to 20 seconds to open.
 
+### Your own claims
+
+- You can mark a run of whole words in one sentence. It replaces the claims that it takes in, and is refused if it cuts through one. Removing the mark brings them back unconfirmed. Marks are saved, can be undone, and survive an edit as links do.
+- Its meaning is one claim that the page can read, such as "doubled" or "more than half", or else "more" or "less". Those two compare two numbers that you pick, and a tie breaks both. Any other meaning is proposed, confirmed and judged as if the story had been written with it.
+- A broken one says what's true now, and is offered no correction. You can retype its words and its meaning. It keeps its source if the meaning fits that, and is otherwise unconfirmed.
+- While it's broken or can't be checked, every correction in its sentence gets a warning.
+- After a revision, the overview lists each sentence that names a changed or missing row and has no linked or open claim. That doesn't stop the all-clear, which says how many there are.
+
+### Sums and counts
+
+- The sum of two or more chosen rows can be a figure, or part of a share or a change. It's proposed for exactly the ordinary rows that a sentence names, unless that's all of them. A summary row can't be chosen, and the claim can't be checked if a chosen row is missing or has no number.
+- You can link a figure to the count of rows that are more than, at least, less than or at most a number that you type. The comparison is exact. It skips summary rows, and treats blanks as other counts do.
+
 ## Limits
 
+- A blank is only compared with the original. So if one revision adds a number and the next blanks it, the total is corrected to what's left, in bulk too, though its panel names the row.
+- The warning about a turn only looks at the period before. So the 300 of "rocketed from 300" is still corrected in bulk.
 - A real ceiling such as "can hold up to 500" is called broken for 480, and may be corrected in bulk.
 - "It had 412" keeps its link when the sentence before it is rewritten, even if "it" is now another town.
 - It takes a bound that it doesn't know, such as "passed 400", for a plain figure, and doesn't see a "never" or a "not" that's apart from its figure.
