@@ -47,3 +47,17 @@ test "a figure between guillemets is in a quotation" {
   tab.click("412: Broken")
   expect tab.has_text(css(".remedy"), "This is inside a quotation.")
 }
+
+test "an average that no longer rose is left out of the bulk action" {
+  text = "The average shot up to 415 cases in 2026. Ashby had 802."
+  tab = link_story(text, cases(ashby: 802))
+  paste_revision(tab, cases(ashby: 412))
+  tab.click("Accept 1 correction")
+  expect copied_story(tab) == text.replace("802", "412")
+  tab.click("415: Broken")
+  expect tab.texts(css(".offer")) == ["285"]
+  expect tab.has_text(
+    css(".remedy"),
+    "This number rose from the period before, and no longer does.",
+  )
+}

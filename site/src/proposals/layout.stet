@@ -106,7 +106,7 @@ pub fn Layout.is_past(self, column: Str) -> Bool {
   @series.any(group => group[..group.size - 1].any(earlier => earlier.name == column))
 }
 
-// The same cell or total, one period earlier. There are two if both rows and columns are periods.
+// The same cell or calculation, one period earlier. There are two if both rows and columns are periods.
 pub fn Layout.periods_before(self, term: Term) -> List<Term> {
   found: List<Term?> = match term {
     :cell(row, column) => [
@@ -114,8 +114,8 @@ pub fn Layout.periods_before(self, term: Term) -> List<Term> {
       @row_before(row).map(earlier => Term.cell(earlier, column)),
     ]
     :total(column) => [@column_before(column).map(earlier => Term.total(earlier))]
+    :average(column) => [@column_before(column).map(earlier => Term.average(earlier))]
     :across(row, columns) => [@row_before(row).map(earlier => Term.across(earlier, columns))]
-    :average(_) => []
   }
 
   found.filter_map(earlier => earlier)

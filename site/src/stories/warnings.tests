@@ -77,3 +77,12 @@ test "a multiple that becomes a fall is a direction that's reversed" {
   expect corrected(text, cells.replace("#", "900"), cells.replace("#", "1200"))
     == "Ashby shot up fourfold."
 }
+
+test "an average is corrected in bulk just if it still went the same way" {
+  cells = "Town,Cases 2025,Cases 2026\nAshby,300,#\nElmton,100,100"
+  (written, revised) = (each(412, 188), each(150, 298, 300, 302, 450))
+  text = "The average shot to {(written + 100) / 2}."
+  is_same_way = (revised - 300).sign() == (written - 300).sign()
+  expect corrected(text, cells.replace("#", "{written}"), cells.replace("#", "{revised}"))
+    == if is_same_way { "The average shot to {(revised + 100) / 2}." } else { text }
+}
