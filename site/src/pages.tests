@@ -76,3 +76,13 @@ pub fn copied_story(tab: BrowserTab) -> Text {
   tab.click("Copy story")
   tab.copied() else panic("the story was copied")
 }
+
+// Makes one of the dialog's numbers the sum of these rows.
+pub fn choose_sum(tab: BrowserTab, name: Str, rows: [Text], column: Str) {
+  tab.type("{name}: row", "Sum of chosen rows")
+  tab.type("{name}: column", column)
+  for row in rows {
+    tab.type("{name}: rows to add", row)
+    tab.click(css("[role=option]", text: row))
+  }
+}

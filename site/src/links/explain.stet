@@ -13,6 +13,7 @@ pub fn kind(of: Source) -> Str {
   match of {
     :amount(:cell(_, _)) | :proportion(_) => "Cell"
     :amount(:average(_)) => "Average"
+    :amount(:sum(_, _)) => "Sum"
     :amount(_) => "Total"
     :share(_, _) => "Share"
     :change(_, _) => "Change"
@@ -26,6 +27,8 @@ pub fn title(of: Source) -> Text {
     :amount(term) => name(term)
     :proportion(term) => "{name(term)}, in percent"
     :share(:cell(row, column), :total(same)) if column == same => "{row}: share of all {column}"
+    :share(:sum(rows, column), :total(same)) if column == same =>
+      "{rows.join(" + ")}: share of all {column}"
     :share(part, whole) => match (parts(part), parts(whole)) {
       ((row, column), (same, other)) if row == same => "{row}: {column} out of {other}"
       ((row, column), (other, same)) if column == same => "{column}: {row} out of {other}"
@@ -48,6 +51,7 @@ fn parts(term: Term) -> (Text, Text) {
     :total(column) => ("All rows", column)
     :average(column) => ("Average", column)
     :across(row, columns) => (row, columns.join(" + "))
+    :sum(rows, column) => (rows.join(" + "), column)
   }
 }
 
@@ -128,6 +132,7 @@ pub fn problem(what: Problem) -> Text {
     :repeated(axis, label) => "More than one {axis.name} is called “{label}”."
     :no_number(row, column) => "{row} has no number for {column}."
     :cannot_add(column) => "“{column}” can't be added up, since it has cells that aren't numbers."
+    :summary(row) => "{row} sums up other rows, so it can't be added to them."
     :no_base => "It would be measured against zero or less."
     :did_not_move(row, direction) => "{row} has no {noun(direction)} to rank."
     :wrong_kind => "These words can't be checked against this kind of source."

@@ -30,7 +30,7 @@ fn summed(term: Term, in_table: Table) -> List<List<Text>> {
   match term {
     :total(_) if in_table.total_row is not none => []
     :total(column) | :average(column) => [[column]]
-    :cell(_, _) | :across(_, _) => []
+    :cell(_, _) | :across(_, _) | :sum(_, _) => []
   }
 }
 

@@ -35,5 +35,6 @@ fn inputs(term: Term) -> List<Input> {
     :cell(row, column) => [Input { row, column }]
     :total(column) | :average(column) => [Input { row: none, column }]
     :across(row, columns) => columns.map(column => Input { row, column })
+    :sum(rows, column) => rows.map(row => Input { row, column })
   }
 }

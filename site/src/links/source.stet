@@ -11,6 +11,7 @@ pub type Term =
   | total(column: Text)
   | average(column: Text)
   | across(row: Text, columns: List<Text>)
+  | sum(rows: List<Text>, column: Text)
 
 // The rows that moved one way between two columns.
 pub data Move { from: Text, to: Text, direction: Direction }
@@ -50,6 +51,7 @@ pub type Problem =
   | repeated(axis: Axis, name: Text)
   | no_number(row: Text, column: Text)
   | cannot_add(column: Text)
+  | summary(row: Text)
   | no_base
   | did_not_move(row: Text, direction: Direction)
   | wrong_kind
@@ -85,7 +87,24 @@ spec fn Term.exact(self, in_table: Table) -> Exact? {
       if all.size == 0 { none } else { exact_sum(all).over(Exact { top: all.size }) }
     }
     :across(row, columns) => sum_across(in_table, row, columns)
+    :sum(rows, column) => sum_down(in_table, rows, column)
   }
+}
+
+// Every chosen row has to be there, with a number, and none may be a summary.
+spec fn sum_down(in_table: Table, rows: [Text], column: Str) -> Exact? {
+  claim every row in rows {
+    result is none
+      or (in_table.position(:row, row) is some(at)
+        and in_table.rows.get(at)?.is_summary == false
+        and number_in(in_table, at, column) is not none)
+  }
+
+  last = rows.last() else return Exact { top: 0 }
+  at = try in_table.position(:row, last)
+  if (try in_table.rows.get(at)).is_summary { return none }
+  number = try number_in(in_table, at, column)
+  (try sum_down(in_table, rows[..rows.size - 1], column)).plus(number.exact())
 }
 
 spec fn sum_across(in_table: Table, row: Str, columns: [Text]) -> Exact? {
@@ -174,7 +193,26 @@ pub fn Term.value(self, in_table: Table) -> Ratio fails Problem {
 
       sum
     }
+    :sum(rows, column) => sum_of_rows(in_table, rows, column)
   }
+}
+
+fn sum_of_rows(in_table: Table, rows: [Text], column: Str) -> Ratio fails Problem {
+  claim match sum_down(in_table, rows, column) {
+    some(wanted) => succeeds and result.equals(wanted)
+    none => fails
+  }
+
+  var sum = Ratio.whole(0)
+  for done, row in rows {
+    invariant sum_down(in_table, rows[..done], column) is some(wanted) and sum.equals(wanted)
+
+    at = find(in_table, :row, row)
+    if in_table.rows[at].is_summary { fail Problem.summary(row) }
+    sum = sum.plus(number_at(in_table, at, column))
+  }
+
+  sum
 }
 
 pub fn find(in_table: Table, axis: Axis, name: Str) -> Int fails Problem {

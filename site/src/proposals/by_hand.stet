@@ -31,18 +31,19 @@ pub fn kinds(said: Wording) -> List<Kind> {
   }
 }
 
-pub type Rows = one(Text) | total | average
+pub type Rows = one(Text) | total | average | sum
 
-pub data Pick { rows: Rows, column: Text }
+// `chosen` has the rows of a sum.
+pub data Pick { rows: Rows, column: Text, chosen: List<Text> = [] }
 
 pub data Recipe { kind: Kind, first: Pick, second: Pick, end: End }
 
 pub fn Recipe.source(self, said: Wording) -> Source? {
   match @kind {
-    :amount => :amount(term(@first))
-    :proportion => :proportion(term(@first))
-    :share => :share(term(@first), term(@second))
-    :change => :change(term(@first), term(@second))
+    :amount => :amount(try term(@first))
+    :proportion => :proportion(try term(@first))
+    :share => :share(try term(@first), try term(@second))
+    :change => :change(try term(@first), try term(@second))
     :rank | :change_rank => {
       :one(row) = @first.rows else return none
       :rank(row, @measure(said), @end)
@@ -56,11 +57,12 @@ fn Recipe.measure(self, said: Wording) -> Measure {
   :percent_change(Move { from: @first.column, to: @second.column, direction })
 }
 
-fn term(pick: Pick) -> Term {
+fn term(pick: Pick) -> Term? {
   match pick.rows {
     :one(row) => :cell(row, pick.column)
     :total => :total(pick.column)
     :average => :average(pick.column)
+    :sum => if pick.chosen.size < 2 { none } else { Term.sum(pick.chosen, pick.column) }
   }
 }
 

@@ -116,6 +116,10 @@ pub fn Layout.periods_before(self, term: Term) -> List<Term> {
     :total(column) => [@column_before(column).map(earlier => Term.total(earlier))]
     :average(column) => [@column_before(column).map(earlier => Term.average(earlier))]
     :across(row, columns) => [@row_before(row).map(earlier => Term.across(earlier, columns))]
+    :sum(rows, column) => [
+      @column_before(column).map(earlier => Term.sum(rows, earlier)),
+      @rows_before(rows).map(earlier => Term.sum(earlier, column)),
+    ]
   }
 
   found.filter_map(earlier => earlier)
@@ -137,6 +141,18 @@ fn Layout.row_before(self, name: Str) -> Text? {
   if subject.join(", ") == name { return none }
   own = @rows.filter(row => subject.all(part => row.split_text(", ").list().has(part)))
   one_before(name, in_time_order(own, row => row))
+}
+
+// The rows before Q3 and Q4 are Q1 and Q2, so it steps back until it's clear of them all.
+fn Layout.rows_before(self, chosen: [Text]) -> List<Text>? {
+  var earlier = chosen.list()
+  for _ in chosen {
+    earlier = earlier.filter_map(row => @row_before(row))
+    if earlier.size < chosen.size { return none }
+    if not earlier.any(row => chosen.any(own => own.equals_no_case_ascii(row))) { return earlier }
+  }
+
+  none
 }
 
 fn one_before(name: Str, in_order: [Text]) -> Text? {

@@ -1,10 +1,6 @@
 // A revision that only takes numbers away has nothing to correct.
 import ../links/source { Move, Source }
-import ../links/verdict { Link }
-import ../words/sentences { Span }
-import ./checking { one_of, reviewed }
-import ./review { Item }
-import ./story { Claim, Story }
+import ./checking { judged, one_of }
 
 const rises = Move { from: "2025", to: "2026", direction: :up }
 
@@ -22,11 +18,6 @@ const sources: List<(Source, Text, Bool, Bool)> = [
   (:row_count, "seven", false, false),
   (:amount(:cell("Ash", "2026")), "7", false, false),
 ]
-
-fn judged(found: Source, words: Str, original: Str, revised: Str) -> Item {
-  it = Claim { decision: :confirmed(Link { source: found }) }
-  reviewed(Story(words, [(Span { start: 0, end: words.size }, it)]), original, revised)[0]
-}
 
 data Count { number: u8, was_blank: Bool, is_taken: Bool }
 

@@ -1,12 +1,15 @@
 // Takes a story through the finder, the search and the review, as the page does.
 import ../links/fixtures { table_of }
+import ../links/source { Source }
+import ../links/verdict { Link }
 import ../proposals/proposals { Search }
 import ../tables/reader
 import ../tables/table { Table }
+import ../words/sentences { Span }
 import ./bulk
 import ./editing
 import ./review { Item }
-import ./story { Story }
+import ./story { Claim, Story }
 
 pub fn cases(ashby: Int) -> Text {
   "Town,Cases 2025,Cases 2026\nAshby,300,{ashby}\nElmton,520,352\nOakham,77,91"
@@ -49,6 +52,12 @@ pub fn corrected(text: Str, original: Str, revised: Str) -> Text {
   var story = linked(text, original)
   bulk.accept_routine_corrections(edit story, table_of(original), revision_of(original, revised))
   story.text()
+}
+
+// A story of one claim, linked to this source.
+pub fn judged(found: Source, words: Str, original: Str, revised: Str) -> Item {
+  it = Claim { decision: :confirmed(Link { source: found }) }
+  reviewed(Story(words, [(Span { start: 0, end: words.size }, it)]), original, revised)[0]
 }
 
 pub fn one_of(choices: [Text], pick: u8) -> Text { choices[pick % choices.size] }

@@ -1,4 +1,6 @@
 // The dialog in which the editor links a claim by hand.
+import unicode
+import widgets/combobox { Option }
 import widgets/dialog
 import ../desk
 import ../links/explain
@@ -10,6 +12,9 @@ import ../tables/table { Table }
 import ../words/rank { End }
 import ../words/wording { Wording }
 import ./choices { working }
+
+// In a longer table, typing finds the other rows.
+const rows_listed = 100
 
 pub view Builder(item: Item, said: Wording, latest: Table, on.close) {
   var recipe = first_recipe(said, latest)
@@ -96,7 +101,7 @@ view Picker(
   has_rows: Bool = true,
   has_sums: Bool = true,
 ) {
-  live sums: List<Rows> = if has_sums { [:total, :average] } else { [] }
+  live sums: List<Rows> = if has_sums { [:total, :average, :sum] } else { [] }
   live choices = @sums + latest.names(:row).map(row => Rows.one(row))
 
   <div class="picker">
@@ -110,6 +115,7 @@ view Picker(
                 :one(row) => "{row}"
                 :total => "Total of all rows"
                 :average => "Average of all rows"
+                :sum => "Sum of chosen rows"
               }
             </option>
           }
@@ -123,4 +129,27 @@ view Picker(
       </select>
     </label>
   </div>
+  if @pick.rows == :sum {
+    <RowChooser name={name} chosen={edit @pick.chosen} latest={latest}/>
+  }
 }
+
+view RowChooser(name: Str, edit chosen: List<Text>, latest: Table) {
+  var query = ""
+  live ordinary = Set.of(latest.rows.filter(row => not row.is_summary).map(row => row.name)).keys()
+  live matches = @ordinary.filter(row => {
+    not @chosen.has(row) and unicode.lower(row).contains(unicode.lower(@query.trim()))
+  })
+
+  <combobox.MultiSelect
+    aria-label="{name}: rows to add"
+    placeholder="Choose two or more rows"
+    no_options="No ordinary row has that name."
+    chosen={options(@chosen)}
+    options={options(@matches[..min(@matches.size, rows_listed)])}
+    on.search={@query = value}
+    on.change={@chosen = value.map(option => option.value)}
+  />
+}
+
+fn options(rows: [Text]) -> List<Option> { rows.map(row => Option { value: row, label: row }) }
