@@ -62,7 +62,8 @@ test "each verdict on the page is that of the latest table, and so is each corre
       .map(at => claims[at])
   expect tab.is_visible("Every linked claim holds") == (right == claims)
 
-  // Ashby's count rose from 300, and the total fell from 897. A turn is left for the editor.
+  // Ashby's count rose from 300, the total fell from 897, and the average from 299. A turn is left
+  // for the editor.
   if tab.count(css(".proof del")) > 1 {
     tab.click(css(".panel > header button"))
     is_left = [
@@ -71,7 +72,7 @@ test "each verdict on the page is that of the latest table, and so is each corre
       ashby < 300,
       false,
       ashby + elmton + oakham >= 897,
-      false,
+      ashby + elmton + oakham >= 3 * 299,
       false,
     ]
     expect copied_story(tab)
