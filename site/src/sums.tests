@@ -1,6 +1,6 @@
 // The sum of chosen rows, as the editor meets it on the page.
 import test_tabs { BrowserTab, css }
-import ./pages { cases, choose_sum, open_story, paste_revision, verdicts }
+import ./pages { cases, choose_sum, copied_story, open_story, paste_revision, verdicts }
 
 with test_tabs
 
@@ -56,4 +56,32 @@ test "a sum can't be checked once one of its rows is marked as the total" {
   tab.click("Confirm this source")
   tab.click("Yes, it's the total")
   expect verdicts(tab) == ["1,267: Can't be checked"]
+}
+
+const together = "Ashby and Oakham together had 503 cases in 2026, 59% of the total."
+
+test "the sum of the rows that a sentence names is proposed, and corrected in bulk" {
+  tab = open_story(together, cases())
+  expect tab.texts(css(".matches span:last-child"))
+    == ["Ashby + Oakham: Cases 2026", "Ashby + Oakham: share of all Cases 2026"]
+  tab.click("Confirm 2 clear matches")
+  paste_revision(tab, cases(ashby: 380))
+  tab.click("Accept 2 corrections")
+  expect copied_story(tab) == together.replace("503", "471").replace("59%", "57%")
+}
+
+test "a sum that no longer rose has a warning, and one that has lost a row can't be checked" {
+  tab = open_story(together, cases())
+  tab.click("Confirm 2 clear matches")
+  paste_revision(tab, cases(ashby: 200))
+  tab.click("503: Broken")
+  expect tab.texts(css(".offer")) == ["291"]
+  expect tab.has_text(
+    css(".remedy"),
+    "This number rose from the period before, and no longer does.",
+  )
+  for revised in [cases().replace("91", "*"), cases().replace("\nOakham,77,91", "")] {
+    paste_revision(tab, revised)
+    expect verdicts(tab) == ["503: Can't be checked", "59%: Can't be checked"]
+  }
 }

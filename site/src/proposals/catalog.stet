@@ -132,6 +132,32 @@ pub fn changes(from: Table, shape: Layout, rows: [Text]) -> List<Listing> {
   found
 }
 
+// These rows added up, as a figure. There are too many sets of rows to list them all beforehand.
+pub fn sums_of(rows: List<Text>, shape: Layout) -> List<Source> {
+  shape.columns
+    .filter(column => column.can_add)
+    .map(column => Source.amount(:sum(rows, column.name)))
+}
+
+pub fn shares_of(
+  rows: List<Text>,
+  shape: Layout,
+  parts_and_wholes: [(Text, Text)],
+) -> List<Source> {
+  of_all = shape.columns
+    .filter(column => column.can_add)
+    .map(column => Source.share(:sum(rows, column.name), :total(column.name)))
+
+  of_all
+    + parts_and_wholes.map(((part, whole)) => Source.share(:sum(rows, part), :sum(rows, whole)))
+}
+
+pub fn changes_of(rows: List<Text>, shape: Layout) -> List<Source> {
+  shape.column_pairs()
+    .filter(((earlier, later)) => earlier.can_add and later.can_add)
+    .map(((earlier, later)) => Source.change(:sum(rows, earlier.name), :sum(rows, later.name)))
+}
+
 fn change_units(from: Table, column: Column) -> List<Unit> {
   var units: List<Unit> = [:percent, :times, :plain]
   if units_of(from, column).has(:percent) { units.push(:points) }

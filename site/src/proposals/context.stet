@@ -1,4 +1,4 @@
-// The words round a claim, and how well they support a source. This orders the proposals, and
+// The words round a claim, and how well they support a source. That orders the proposals, and
 // never rules one out.
 import ../links/inputs
 import ../links/source { Source }
@@ -27,6 +27,24 @@ pub fn Passage.rows_named(self, rows: [Text]) -> List<Text> {
   rows.filter(row => @find(row) is not none)
 }
 
+// This leaves out a name that's only there inside a longer one, as "Ashby" is in "North Ashby".
+pub fn Passage.rows_named_outright(self, rows: [Text]) -> List<Text> {
+  named = @rows_named(rows)
+  all_parts = named.flat_map(row => spaced_parts(row))
+  named.filter(row => spaced_parts(row).all(own => {
+    var rest = copy @spaced
+    for longer in all_parts.filter(other => other != own and other.contains(own)) {
+      while rest.contains(longer) { rest = rest.replace(longer, " / ") }
+    }
+
+    rest.contains(own)
+  }))
+}
+
+fn spaced_parts(name: Str) -> List<Text> {
+  name.split_text(", ").list().map(part => Passage(part).spaced)
+}
+
 // The first letters are enough, so that "filing" counts for "Filings".
 pub fn Passage.mentions(self, word: Str) -> Bool {
   word.size > 2 and @spaced.contains(" {word.trim_suffix("s").first_chars(6)}")
@@ -36,6 +54,8 @@ pub type Context {
   pub readonly sentence: Passage,
   // These are the rows that the sentence names, or if it names none, that its paragraph last did.
   pub readonly subjects: List<Text>,
+  // These are just the rows that the sentence itself names.
+  pub readonly named: List<Text>,
   pub readonly in_paragraph: List<Text>,
   // This is the row that's named last before the claim, within its sentence.
   pub readonly nearest: Text?,
@@ -57,6 +77,7 @@ pub fn Context.new(
   Context {
     sentence: words,
     subjects: if named.is_empty() and earlier is some(row) { [row] } else { named },
+    named: words.rows_named_outright(named),
     in_paragraph,
     nearest: last_named(text[sentence.start..claim_span.start], in_paragraph),
     is_subject_implied: named.is_empty(),

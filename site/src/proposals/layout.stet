@@ -106,7 +106,8 @@ pub fn Layout.is_past(self, column: Str) -> Bool {
   @series.any(group => group[..group.size - 1].any(earlier => earlier.name == column))
 }
 
-// The same cell or calculation, one period earlier. There are two if both rows and columns are periods.
+// The same cell or calculation, one period earlier. There are two if both rows and columns are
+// periods.
 pub fn Layout.periods_before(self, term: Term) -> List<Term> {
   found: List<Term?> = match term {
     :cell(row, column) => [

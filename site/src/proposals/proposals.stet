@@ -32,7 +32,14 @@ pub data Proposal {
   may_have_rivals: Bool = false,
 }
 
-pub type Search { from: Table, shape: Layout, entries: List<Entry>, is_partial: Bool }
+pub type Search {
+  from: Table,
+  shape: Layout,
+  entries: List<Entry>,
+  // These are the shape's, which take a while to find in a wide table.
+  parts_and_wholes: List<(Text, Text)>,
+  is_partial: Bool,
+}
 
 pub fn rows_named(from: Table, story: Str) -> List<Text> {
   Passage(story).rows_named(Layout.of(from).rows)
@@ -48,10 +55,11 @@ pub fn Search.new(from: Table, named: [Text]) -> Search {
   latest = if shape.are_rows_periods { shape.rows.last_items(1).list() } else { [] }
   is_long = shape.rows.size > max_rows_tried
     and shape.columns.sum(column => column.count) > max_numbers_tried
-  is_large = is_long or shape.rows.size * shape.parts_and_wholes().size > max_shares_tried
+  parts_and_wholes = shape.parts_and_wholes()
+  is_large = is_long or shape.rows.size * parts_and_wholes.size > max_shares_tried
   is_partial = is_large or repeats_a_name(from)
   rows = if is_large { Set.of(named.list() + latest).keys() } else { copy shape.rows }
-  Search { from, entries: catalog.catalog(from, shape, rows), shape, is_partial }
+  Search { from, entries: catalog.catalog(from, shape, rows), shape, parts_and_wholes, is_partial }
 }
 
 // A link can't tell two rows or two columns of one name apart, so their cells aren't searched.
@@ -164,7 +172,8 @@ pub fn most_zeros(said: Wording) -> Size {
 // The sources that are worth judging.
 fn Search.candidates(self, said: Wording, around: Context, rounded_zeros: Size) -> List<Source> {
   match said {
-    :quantity(amount) => @near(amount, rounded_zeros) + @comparisons(amount, around)
+    :quantity(amount) =>
+      @near(amount, rounded_zeros) + @comparisons(amount, around) + @sums(amount, around)
     :rank(place) => @ranks(place, around)
     :trend(verb) => @trends(around).filter(found => can_go(found, verb.direction))
   }
@@ -251,6 +260,36 @@ fn Search.comparisons(self, amount: Quantity, around: Context) -> List<Source> {
   })
 }
 
+// The rows that the sentence names, added up.
+fn Search.sums(self, amount: Quantity, around: Context) -> List<Source> {
+  rows = @rows_to_add(around) else return []
+  found: List<Source> = match amount.unit() {
+    :plain => catalog.sums_of(rows, @shape) + catalog.changes_of(rows, @shape)
+    :percent =>
+      catalog.shares_of(rows, @shape, @parts_and_wholes) + catalog.changes_of(rows, @shape)
+    :times => catalog.changes_of(rows, @shape)
+    :points => []
+  }
+
+  found.filter(sum => amount.direction() is not some(direction) or can_go(sum, direction))
+}
+
+// It's none for one row, which is a cell, and for all of them, which are the total.
+fn Search.rows_to_add(self, around: Context) -> List<Text>? {
+  var rows = List<Text>(), seen = Set<Int>()
+  for name in around.named {
+    if not @from.has(:row, name) { continue }
+
+    // A revision may give a row a second name, and the sentence may have both.
+    at = try @from.position(:row, name)
+    if @from.rows[at].is_summary or seen.has(at) { continue }
+    seen.add(at)
+    rows.push(name)
+  }
+
+  if 2 <= rows.size < @shape.rows.size { rows } else { none }
+}
+
 // Some row is highest in every column, so a rank is only looked for in the rows it could be about.
 fn Search.ranks(self, place: Rank, around: Context) -> List<Source> {
   ends: List<End> = if place.end is some(end) { [end] } else { End.all.list() }
@@ -285,8 +324,10 @@ fn Search.trends(self, around: Context) -> List<Source> {
     .filter(column => names.says_change(column.name))
     .flat_map(column => rows.map(row => Source.amount(:cell(row, column.name))))
 
+  together = @rows_to_add(around).map(added => catalog.changes_of(added, @shape)) else []
+
   // Once its sentence has named a row, a verb isn't about the whole table.
-  (changes + stated).filter(found => {
+  (changes + stated + together).filter(found => {
     around.nearest is none
       or inputs.subjects(found).any(input => input.row is some(row) and rows.has(row))
   })
