@@ -18,7 +18,7 @@ pub fn kind(of: Source) -> Str {
     :share(_, _) => "Share"
     :change(_, _) => "Change"
     :rank(_, _, _) => "Rank"
-    :row_count | :move_count(_) => "Count"
+    :row_count | :move_count(_) | :threshold_count(_) => "Count"
   }
 }
 
@@ -42,6 +42,9 @@ pub fn title(of: Source) -> Text {
     :rank(row, measure, end) => "{row}: {ranked_by(measure)}, from the {end.name}"
     :row_count => "The number of rows"
     :move_count(move) => "Rows that went {move.direction.name}, {move.from} to {move.to}"
+    :threshold_count(limit) => {
+      "Rows with {limit.side.label} {number(limit.number(), places: limit.places)} in {limit.column}"
+    }
   }
 }
 

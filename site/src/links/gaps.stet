@@ -22,6 +22,7 @@ fn columns_read(of: Source, in_table: Table) -> List<List<Text>> {
     :share(one, other) | :change(one, other) => summed(one, in_table) + summed(other, in_table)
     :rank(_, measure, _) => [measure.columns()]
     :move_count(move) => [[move.from, move.to]]
+    :threshold_count(limit) => [[limit.column]]
     :row_count => []
   }
 }

@@ -12,6 +12,7 @@ pub fn subjects(of: Source) -> List<Input> {
     :change(from, to) => inputs(to) + inputs(from)
     :rank(row, measure, _) => measure.columns().reversed().map(column => Input { row, column })
     :row_count => []
+    :threshold_count(limit) => [Input { row: none, column: limit.column }]
     :move_count(move) => [
       Input { row: none, column: move.to },
       Input { row: none, column: move.from },

@@ -5,6 +5,7 @@ import ../tables/table { Axis, Table, has_blanked, has_words, numbers_in }
 import ../words/rank { End }
 import ../words/trend { Direction }
 import ./ranking
+import ./threshold { Threshold }
 
 pub type Term =
   | cell(row: Text, column: Text)
@@ -34,6 +35,7 @@ pub type Source =
   | rank(row: Text, measure: Measure, end: End)
   | row_count
   | move_count(Move)
+  | threshold_count(Threshold)
 
 pub data Standing { place: Int, out_of: Int, is_tied: Bool, leader: Text }
 
@@ -131,6 +133,7 @@ pub fn Source.value(self, in_table: Table) -> Value fails Problem {
     :rank(row, measure, _) => ranking.can_rank(in_table, row, measure)
     :row_count => true
     :move_count(move) => ranking.is_readable(in_table, :difference(move))
+    :threshold_count(limit) => ranking.is_readable(in_table, :column(limit.column))
   }
 
   // This is the one failure that makes a claim broken.
@@ -156,6 +159,8 @@ pub fn Source.value(self, in_table: Table) -> Value fails Problem {
         and number.equals(Exact { top: in_table.rows.count(row => not row.is_summary) })
       :move_count(move) => result is :amount(number)
         and number.equals(Exact { top: ranking.ranked_count(in_table, :difference(move)) })
+      :threshold_count(limit) => result is :amount(number)
+        and number.equals(Exact { top: limit.exact_count(in_table) })
     }
   }
 
@@ -167,6 +172,7 @@ pub fn Source.value(self, in_table: Table) -> Value fails Problem {
     :rank(row, measure, end) => :standing(ranking.standing(in_table, row, measure, end))
     :row_count => :amount(Ratio.whole(in_table.rows.count(row => not row.is_summary)))
     :move_count(move) => :amount(Ratio.whole(ranking.count_moves(in_table, move)))
+    :threshold_count(limit) => :amount(Ratio.whole(limit.count(in_table)))
   }
 }
 

@@ -265,6 +265,7 @@ spec fn uses_every_row(of: Source, in_table: Table, column: Str, other: Str) -> 
     :rank(_, :column(name), _) => name == column
     :rank(_, :percent_change(move) | :difference(move), _) | :move_count(move) =>
       (move.from == column and move.to == other) or (move.from == other and move.to == column)
+    :threshold_count(limit) => limit.column == column
     :row_count => false
   }
 }

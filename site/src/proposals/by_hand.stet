@@ -1,7 +1,10 @@
 // A source that the editor puts together herself, when none of the proposals is the one.
+import unicode
 import ../links/source { Measure, Move, Source, Term }
+import ../links/threshold { Side, Threshold }
 import ../links/verdict { Link }
 import ../tables/table { Table }
+import ../words/figure { Figure }
 import ../words/rank { End }
 import ../words/wording { Wording }
 import ./proposals
@@ -13,6 +16,7 @@ pub table Kind | label: Str                 | first: Str | second: Str {
   change       | "A change or a difference" | "From"     | "To"
   rank         | "A rank in a column"       | "Cell"     | ""
   change_rank  | "A rank by percent change" | "From"     | "To"
+  count        | "A count of rows"          | "Count"    | ""
 }
 
 pub fn kinds(said: Wording) -> List<Kind> {
@@ -25,7 +29,7 @@ pub fn kinds(said: Wording) -> List<Kind> {
     :trend(_) => [:change]
     :quantity(amount) => match amount.unit() {
       :percent if amount.direction() is none => [:share, :change, :amount, :proportion]
-      :plain if amount.direction() is none => [:amount, :change, :share]
+      :plain if amount.direction() is none => [:amount, :change, :share, :count]
       else => [:change, :share, :amount]
     }
   }
@@ -36,7 +40,15 @@ pub type Rows = one(Text) | total | average | sum
 // `chosen` has the rows of a sum.
 pub data Pick { rows: Rows, column: Text, chosen: List<Text> = [] }
 
-pub data Recipe { kind: Kind, first: Pick, second: Pick, end: End }
+// `side` and `limit` are a count's, and the limit is as she typed it.
+pub data Recipe {
+  kind: Kind,
+  first: Pick,
+  second: Pick,
+  end: End,
+  side: Side = :more_than,
+  limit: Text = "",
+}
 
 pub fn Recipe.source(self, said: Wording) -> Source? {
   match @kind {
@@ -47,6 +59,10 @@ pub fn Recipe.source(self, said: Wording) -> Source? {
     :rank | :change_rank => {
       :one(row) = @first.rows else return none
       :rank(row, @measure(said), @end)
+    }
+    :count => {
+      Figure { digits, places, scale, .. } = try figure.parse(unicode.trim(@limit))
+      :threshold_count(Threshold { column: @first.column, side: @side, digits, places, scale })
     }
   }
 }

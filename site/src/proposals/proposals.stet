@@ -212,6 +212,8 @@ pub fn can_reverse(said: Wording, found: Source) -> Bool {
 }
 
 pub fn is_change(found: Source) -> Bool {
+  // A count of the rows in a column of changes isn't itself a change.
+  if found is :threshold_count(_) { return false }
   found is :change(_, _) or inputs.subjects(found).any(input => names.says_change(input.column))
 }
 

@@ -1,5 +1,6 @@
 // A revision that only takes numbers away has nothing to correct.
 import ../links/source { Move, Source }
+import ../links/threshold { Threshold }
 import ./checking { judged, one_of }
 
 const rises = Move { from: "2025", to: "2026", direction: :up }
@@ -15,6 +16,12 @@ const sources: List<(Source, Text, Bool, Bool)> = [
   (:rank("Ash", :percent_change(rises), :top), "steepest rise", true, true),
   (:rank("Ash", :difference(rises), :top), "biggest rise", true, true),
   (:move_count(rises), "seven", true, true),
+  (
+    :threshold_count(Threshold { column: "2026", side: :at_most, digits: 90 }),
+    "seven",
+    false,
+    true,
+  ),
   (:row_count, "seven", false, false),
   (:amount(:cell("Ash", "2026")), "7", false, false),
 ]

@@ -4,6 +4,7 @@ import widgets/combobox { Option }
 import widgets/dialog
 import ../desk
 import ../links/explain
+import ../links/threshold { Side }
 import ../links/verdict
 import ../proposals/by_hand { Kind, Pick, Recipe, Rows }
 import ../selection
@@ -42,8 +43,12 @@ pub view Builder(item: Item, said: Wording, latest: Table, on.close) {
         name={@recipe.kind.first}
         pick={edit @recipe.first}
         latest={latest}
+        has_rows={@recipe.kind != :count}
         has_sums={not @is_rank}
       />
+      if @recipe.kind == :count {
+        <Limit side={edit @recipe.side} limit={edit @recipe.limit}/>
+      }
       if not @recipe.kind.second.is_empty() {
         <Picker
           name={@recipe.kind.second}
@@ -129,7 +134,7 @@ view Picker(
       </select>
     </label>
   </div>
-  if @pick.rows == :sum {
+  if has_rows and @pick.rows == :sum {
     <RowChooser name={name} chosen={edit @pick.chosen} latest={latest}/>
   }
 }
@@ -153,3 +158,16 @@ view RowChooser(name: Str, edit chosen: List<Text>, latest: Table) {
 }
 
 fn options(rows: [Text]) -> List<Option> { rows.map(row => Option { value: row, label: row }) }
+
+view Limit(edit side: Side, edit limit: Text) {
+  <div class="picker">
+    <label>
+      "Rows that are"
+      <select value={edit @side}>
+        for each in Side.all { <option value={each.name}>{each.label}</option> }
+      </select>
+    </label>
+    <label>"This number" <input autocomplete="off" value={edit @limit}/></label>
+  </div>
+  <p class="guidance">"Write it in full, as a story would: 350, 4.5% or 2 million."</p>
+}

@@ -1,0 +1,59 @@
+// A count of the rows whose number in a column is on one side of a number that the editor typed.
+import ../numbers/ratio { Ratio }
+import ../tables/table { Table }
+import ./ranking
+import ./source { Problem, number_in }
+
+pub table Side | label: Str {
+  more_than    | "more than"
+  at_least     | "at least"
+  less_than    | "less than"
+  at_most      | "at most"
+}
+
+// The number is kept as a figure's is, so 4.2 million has 42, one place and a scale of 6.
+pub data Threshold { column: Text, side: Side, digits: Int, places: Size = 0, scale: Size = 0 }
+
+pub fn Threshold.number(self) -> Ratio { Ratio.decimal(@digits, @places, shift: @scale) }
+
+spec fn Threshold.takes_in(self, in_table: Table, row: Int) -> Bool {
+  if in_table.rows.get(row)?.is_summary != false { return false }
+  number = number_in(in_table, row, @column) else return false
+  (own, limit) = (number.exact(), @number().exact())
+  match @side {
+    :more_than => own.is_above(limit)
+    :at_least => not limit.is_above(own)
+    :less_than => limit.is_above(own)
+    :at_most => not own.is_above(limit)
+  }
+}
+
+pub spec fn Threshold.exact_count(self, in_table: Table) -> Int {
+  range_list(0, in_table.rows.size).count(row => @takes_in(in_table, row))
+}
+
+pub fn Threshold.count(self, in_table: Table) -> Int fails Problem {
+  claim succeeds == ranking.is_readable(in_table, :column(@column))
+  claim if succeeds { result == @exact_count(in_table) }
+
+  (column, limit) = (source.find(in_table, :column, @column), @number())
+  var count = 0
+  for row in in_table.rows {
+    if row.column_that_stops([column]) is not none { fail Problem.no_number(row.name, @column) }
+    if not row.is_summary and row.cells[column].number() is some(own) and is_on(@side, own, limit) {
+      count += 1
+    }
+  }
+
+  count
+}
+
+fn is_on(side: Side, own: Ratio, limit: Ratio) -> Bool {
+  order = own.compare(limit)
+  match side {
+    :more_than => order > 0
+    :at_least => order >= 0
+    :less_than => order < 0
+    :at_most => order <= 0
+  }
+}
