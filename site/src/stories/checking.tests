@@ -8,6 +8,7 @@ import ../tables/table { Table }
 import ../words/sentences { Span }
 import ./bulk
 import ./editing
+import ./marking
 import ./review { Item }
 import ./story { Claim, Story }
 
@@ -36,6 +37,23 @@ pub fn linked(text: Str, original: Str) -> Story {
   var story = editing.rewrite(Story(), text, table_of(original))
   for item in reviewed(story, original, original) {
     if item.proposals.first() is some(best) { story.decide(item.index, :confirmed(best.link)) }
+  }
+
+  story
+}
+
+pub fn span_of(words: Str, text: Str) -> Span {
+  start = text.bytes.find_bytes(words) else panic("the story has {words}")
+  Span { start, end: start + words.size }
+}
+
+// The editor marks these words, and takes the first proposal for them if there is one.
+pub fn marked(of: Story, words: Str, meaning: Str, original: Str) -> Story {
+  run = span_of(words, of.text())
+  var story = marking.mark(of, run, meaning) catch why { panic("{why.message()}") }
+  index = story.spans().find(run) else panic("the words are a claim")
+  if reviewed(story, original, original)[index].proposals.first() is some(best) {
+    story.decide(index, :confirmed(best.link))
   }
 
   story

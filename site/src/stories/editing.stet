@@ -3,7 +3,6 @@ import ../tables/names
 import ../tables/table { Table }
 import ../words/finder
 import ../words/sentences { Span }
-import ../words/wording
 import ./story { Claim, Decision, Story }
 
 pub spec fn is_inherited(decision: Decision, earlier: Story) -> Bool {
@@ -76,7 +75,7 @@ fn claims_in(story: Story, spans: [Span], sentence: Span) -> List<(Span, Claim)>
     if not sentence.has(span.start) { continue }
 
     // An earlier page may have saved one claim where there are now two.
-    if wording.parse(story.claims[index].words) is none { return none }
+    if story.claims[index].said() is none { return none }
     within = Span { start: span.start - sentence.start, end: span.end - sentence.start }
     inside.push((within, story.claims[index]))
   }

@@ -6,6 +6,7 @@ import ../proposals/context { Context }
 import ../proposals/layout { Layout }
 import ../proposals/proposals { Proposal, Search }
 import ../tables/table { Table }
+import ../words/meanings
 import ../words/quotations
 import ../words/scanner { Scanner }
 import ../words/sentences { Span }
@@ -28,7 +29,7 @@ pub table Status | label: Str           | is_open: Bool | is_wrong: Bool {
 
 // A claim's words and their place. This doesn't change when the editor makes a decision, so the
 // search for sources isn't run again.
-pub data Mention { words: Text, span: Span, sentence: Span, paragraph: Span, is_late: Bool }
+pub data Mention { words: Text, meaning: Text?, span: Span, sentence: Span, paragraph: Span, is_late: Bool }
 
 pub fn mentions(of: Story) -> List<Mention> {
   claim result.size == of.claims.size
@@ -42,6 +43,7 @@ pub fn mentions(of: Story) -> List<Mention> {
   for index, span in of.spans() {
     found.push(Mention {
       words: of.claims[index].words,
+      meaning: of.claims[index].mark?.meaning,
       span,
       sentence: around(all_sentences, span),
       paragraph: around(all_paragraphs, span),
@@ -67,7 +69,7 @@ pub fn propose(
   revised: read Search?,
 ) -> List<List<Proposal>> {
   all.map(mention => {
-    said = wording.parse(mention.words) else return []
+    said = meanings.said(mention.words, mention.meaning) else return []
     nearby = Context(text, mention.span, mention.sentence, mention.paragraph, rows)
     sources_of(said, nearby, original, if mention.is_late { revised } else { none })
   })
@@ -116,9 +118,9 @@ pub fn status(it: Claim, source_count: Int, in_table: Table) -> Status {
   claim (result == :proposed) == (it.decision is :open and source_count == 1)
   claim (result == :dismissed) == (it.decision is :dismissed)
 
-  // A confirmed claim is marked with the verdict on its own words and link.
+  // A confirmed claim is marked with the verdict on its own words, or their meaning, and its link.
   claim if it.decision is :confirmed(link) {
-    match wording.parse(it.words) {
+    match it.said() {
       some(said) => result.reports(verdict.judge_in(in_table, said, link))
       none => result == :unknown
     }
@@ -135,7 +137,7 @@ pub fn status(it: Claim, source_count: Int, in_table: Table) -> Status {
     }
     :confirmed(link) => match verdict.judge_in(
       in_table,
-      wording.parse(it.words) else return :unknown,
+      it.said() else return :unknown,
       link,
     ) {
       :holds => :holds
@@ -146,9 +148,19 @@ pub fn status(it: Claim, source_count: Int, in_table: Table) -> Status {
   }
 }
 
+// Her claim gets the verdict that its meaning would get, written in the story with the same link.
+pub proof fn a_meaning_is_judged_as_if_written(it: Claim, source_count: Int, in_table: Table) {
+  claim if it.mark is some(own) and wording.parse(own.meaning) is not none {
+    status(it, source_count, in_table)
+      == status(Claim { words: own.meaning, decision: it.decision }, source_count, in_table)
+  }
+}
+
 pub data Item {
   key index: Int,
   words: Text,
+  // Only the editor's own claims have one.
+  meaning: Text?,
   was: Text?,
   sentence: Span,
   status: Status,
@@ -159,6 +171,8 @@ pub data Item {
   // These are about its first correction.
   warnings: List<Warning>,
 }
+
+pub fn Item.said(self) -> Wording? { meanings.said(@words, @meaning) }
 
 // Whether it's known to have just one possible source, in a row that the story names.
 pub fn Item.is_clear(self) -> Bool {
@@ -178,6 +192,8 @@ pub spec fn Item.describes(self, of: Story, index: Int, original: Table, latest:
   it = of.claims.get(index) else return false
   @index == index
     and @words == it.words
+    and @meaning == it.mark?.meaning
+    and (it.mark is none or @corrections.is_empty())
     and @status == status(it, @proposals.size, latest)
     and @link == (if it.decision is :confirmed(link) { some(link) } else { none })
     and (every offered in @corrections { would_hold(offered, @link, latest) })
@@ -234,7 +250,7 @@ pub fn review(
     it = of.claims[index]
     standing = status(it, proposed[index].size, latest)
     link = if it.decision is :confirmed(chosen) { some(chosen) } else { none }
-    offers = if standing is :broken | :loose and link is some(chosen) {
+    offers = if it.mark is none and standing is :broken | :loose and link is some(chosen) {
       corrections_for(it.words, chosen, latest, setting(text, all[index], style))
     } else {
       []
@@ -243,6 +259,7 @@ pub fn review(
     Item {
       index,
       words: it.words,
+      meaning: it.mark?.meaning,
       was: it.was,
       sentence: all[index].sentence,
       status: standing,

@@ -2,7 +2,9 @@
 // each claim.
 import json { Json }
 import ../links/verdict { Link }
+import ../words/meanings
 import ../words/sentences { Span }
+import ../words/wording { Wording }
 
 pub type Decision = open | confirmed(Link) | dismissed
 
@@ -26,7 +28,17 @@ pub data Claim {
   was: Text? = none,
   // It was written after a revision arrived, so it may have come from either table.
   is_late: Bool = false,
+  // The editor marked these words herself.
+  mark: Mark? = none,
 }
+
+pub data Mark { meaning: Text, replaced: List<Replaced> = [] }
+
+// A claim that a mark took in, and where it was from the mark's start. A saved type can't hold
+// itself, so if this was a mark too, the next `nested` entries are what it had replaced.
+pub data Replaced { span: Span, was: Text?, is_late: Bool, meaning: Text?, nested: Size }
+
+pub fn Claim.said(self) -> Wording? { meanings.said(@words, @mark?.meaning) }
 
 pub type Story { pub readonly claims: List<Claim> = [], pub readonly ending: Text = "" }
   // No method but `accept` changes the text.

@@ -54,10 +54,14 @@ pub fn find(sentence: Str, hints: Hints) -> List<Span> {
 fn read_wording(edit scanner: Scanner) -> Wording? {
   start = copy scanner.at
   said = try wording.read(edit scanner)
-  :quantity(Quantity { movement: some(:before(word, " up to ")), .. }) = said else return said
-  if word.direction == :down or word.role == :noun or word.word == "up" { return said }
+  if not is_two_claims(said) { return said }
   scanner.at = start
   :trend(try trend.read(edit scanner, [:verb]))
+}
+
+pub fn is_two_claims(said: Wording) -> Bool {
+  :quantity(Quantity { movement: some(:before(word, " up to ")), .. }) = said else return false
+  word.direction == :up and word.role != :noun and word.word != "up"
 }
 
 // Nothing starts inside a word, or partway through "10:30", "COVID-19" or "2025-26".

@@ -10,6 +10,10 @@ pub fn Span.has(self, at: Int) -> Bool { @start <= at < @end }
 
 pub fn Span.crosses(self, at: Int) -> Bool { @start < at < @end }
 
+pub fn Span.covers(self, other: Span) -> Bool { @start <= other.start and other.end <= @end }
+
+pub fn Span.moved(self, by: Int) -> Span { Span { start: @start + by, end: @end + by } }
+
 const abbreviations: List<Text> = [
   "mr", "mrs", "ms", "dr", "prof", "st", "mt", "gov", "sen", "rep", "gen", "lt", "sgt", "rev", "vs",
   "jan", "feb", "aug", "sept", "oct", "nov", "dec",

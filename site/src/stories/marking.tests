@@ -1,0 +1,102 @@
+import json
+import ../links/fixtures { table_of }
+import ./checking { cases, linked, marked, one_of, reviewed, span_of }
+
+const passed = "Ashby passed 400 cases. Its count rose 37% in a year."
+
+fn standing(of: Story, original: Str, revised: Str) -> List<Text> {
+  reviewed(of, original, revised).map(item => "{item.words}: {item.status.label}")
+}
+
+test "a mark replaces the claims that it takes in, and they come back unconfirmed" {
+  story = linked(passed, cases(400).replace("300", "292"))
+  with_mark = marked(story, "passed 400", "more than 400", cases(412))
+  expect standing(with_mark, cases(412), cases(401))[0] == "passed 400: Holds"
+  expect standing(with_mark, cases(412), cases(400))[0] == "passed 400: Broken"
+  expect with_mark.claims[1] == story.claims[1] and story.claims[0].decision is :confirmed(_)
+  expect unmark(with_mark, 0, table_of(cases(412))).claims
+    == [Claim { ..story.claims[0], decision: :open }, story.claims[1]]
+}
+
+test "a run is refused unless it's whole words and whole claims, in one sentence" {
+  story = linked(passed, cases(412))
+  expect ["count rose", "37% in", "cases. Its", "assed", "pass", " passed", "year.", ""].map(
+    words => refusal(story, span_of(words, passed))
+  )
+    == [
+      some(:cuts_claim("rose 37%")), some(:cuts_claim("rose 37%")), some(:two_sentences),
+      some(:part_of_word), some(:part_of_word), some(:part_of_word), some(:part_of_word),
+      some(:part_of_word),
+    ]
+}
+
+test "a meaning is refused unless it's one claim" {
+  typed = each("lots", "rose and fell", "", "fell below 5%", "climbed up to 412", "up to", "fewer")
+  expect mark(linked(passed, cases(412)), span_of("passed", passed), typed) fails Refusal.unreadable
+}
+
+const claims: List<Text> = [
+  "highest", "Second-Lowest", "steepest rise", "rose", "rose 37%", "about 400", "more than 400",
+  "nearly half", "48%", "412", "up to 412", "rose by up to 40%", "37% higher", "1.4 times",
+]
+
+test "a meaning is proposed and judged as if the story had been written with it" (
+  pick: u8,
+  ashby: u16,
+) {
+  (meaning, lead) = (one_of(claims, pick), each("saw", "saw a count of"))
+  written = linked("In 2026 Ashby {lead} {meaning}, they say.", cases(412))
+  own = marked(
+    linked("In 2026 Ashby {lead} such things, they say.", cases(412)),
+    "such things",
+    " {meaning} ",
+    cases(412),
+  )
+
+  [hers, plain] = [own, written].map(story => {
+    reviewed(story, cases(412), cases(250 + ashby % 300)).map(it => (it.proposals, it.status))
+  }) else panic("there are two")
+
+  expect hers == plain and not hers[0].0.is_empty()
+}
+
+test "any runs can be marked and then removed, which leaves the story as it was" (
+  runs: List<(u8, u8)>,
+) {
+  text = "“Ashby’s  412—up 37%—leads,” (nearly\nhalf). Café: -4, 10%-15% or £3m."
+  first = editing.rewrite(Story(), text, table_of(cases(412)))
+  words = whole_words.find(text, first.spans())
+  var story = copy first
+  for (from, length) in runs[..min(runs.size, 8)] {
+    start = Int(from) % words.size
+    run = Span {
+      start: words[start].start,
+      end: words[min(start + length % 4, words.size - 1)].end,
+    }
+
+    story = mark(story, run, "doubled") catch _ { continue }
+    expect story.text() == text and story.spans().has(run)
+  }
+
+  expect json.decode<Story>(json.encode(story)) == story
+  while story.claims.find_where(it => it.mark is not none) is some(index) {
+    story = unmark(story, index, table_of(cases(412)))
+  }
+
+  expect story == first
+}
+
+test "a mark survives an edit just if its sentence does" {
+  story = marked(linked("Ashby leads. Sad.", cases(412)), "leads", "highest", cases(412))
+  edited = editing.rewrite(story, "Hello. Ashby leads.", table_of(cases(412)))
+  expect edited.claims == [Claim { ..story.claims[0], before: "Hello. Ashby " }]
+  expect editing.rewrite(story, "Ashby still leads. Sad.", table_of(cases(412))).claims.is_empty()
+}
+
+test "words are late if their sentence was written after the revision, whenever they're marked" {
+  text = "Ashby leads. Elmton trails."
+  story = linked(text, cases(412))
+  expect ["leads", "trails"].map(words => {
+    mark(story, span_of(words, text), "highest", early_text: "Ashby leads.").claims[0].is_late
+  }) == [false, true]
+}
