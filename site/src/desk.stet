@@ -3,12 +3,14 @@ import storage
 import extra/undo
 import ./links/verdict { Link }
 import ./proposals/proposals { Search }
+import ./stories/marking
 import ./stories/review
 import ./stories/work { Sheet, Work }
 import ./tables/reader
 import ./tables/revision
 import ./tables/table { Rename, Table }
 import ./tables/totals { Answer }
+import ./words/sentences { Span }
 
 live saved = storage.slot("work", Work(), on.outside_change: @history.clear())
 live current = @saved.value.upgraded()
@@ -127,6 +129,17 @@ pub fn confirm(index: Int, link: Link) { change(work => work.confirm(index, link
 pub fn dismiss(index: Int) { change(work => work.dismiss(index)) }
 
 pub fn reopen(index: Int) { change(work => work.reopen(index)) }
+
+pub fn mark(run: Span, meaning: Str) fails marking.Refusal {
+  var marked = copy @current
+  marked.mark(run, meaning)
+  change(work => work = copy marked)
+}
+
+pub fn unmark(index: Int) {
+  first = copy (@original else return)
+  change(work => work.unmark(index, first))
+}
 
 pub fn confirm_clear_matches() {
   (first, newest) = (copy (@original else return), copy (@latest else return))

@@ -1,5 +1,5 @@
 // Steps and questions that the page tests share.
-import test_tabs { BrowserTab, css, open_tab, wait }
+import test_tabs { BrowserTab, css, open_tab, role, wait }
 
 pub fn open_example() -> BrowserTab {
   tab = open_tab("/")
@@ -85,4 +85,17 @@ pub fn choose_sum(tab: BrowserTab, name: Str, rows: [Text], column: Str) {
     tab.type("{name}: rows to add", row)
     tab.click(css("[role=option]", text: row))
   }
+}
+
+// Picks out the run from one word to another, and gives it a meaning.
+pub fn mark(tab: BrowserTab, first: Str, last: Str, meaning: Str) {
+  tab.click("Mark words")
+  finish_mark(tab, first, last, meaning)
+}
+
+pub fn finish_mark(tab: BrowserTab, first: Str, last: Str, meaning: Str) {
+  tab.click(role(:button, first))
+  if last != first { tab.click(role(:button, last)) }
+  tab.type("What they mean", meaning)
+  if not tab.is_disabled("Mark these words") { tab.click("Mark these words") }
 }

@@ -2,8 +2,10 @@
 import ./desk
 import ./links/source { Source }
 import ./links/verdict { Link }
+import ./stories/marking
 import ./stories/review
 import ./stories/story { Claim }
+import ./words/sentences { Span }
 
 var index: Int? = none
 
@@ -12,6 +14,9 @@ var previewed: Source? = none
 
 pub var is_editing = false
 
+// She's picking words out of the story. No claim is chosen meanwhile.
+pub var is_marking = false
+
 pub live item = if @index is some(at) { desk.items.get(at) } else { none }
 
 // The source whose cells the table lights up.
@@ -19,7 +24,7 @@ pub live shown_source =
   @previewed else @item?.link?.source else @item?.proposals.first()?.link.source
 
 pub fn select(chosen: Int?) {
-  (@index, @previewed) = (chosen, none)
+  (@index, @previewed, @is_marking) = (chosen, none, false)
   if chosen is some(at) { Window.scroll_into_view("claim-{at}") }
 }
 
@@ -56,6 +61,21 @@ pub fn reopen() { desk.reopen(@index else return) }
 pub fn accept(correction: Str) {
   desk.accept(@index else return, correction)
   advance()
+}
+
+pub fn start_marking() {
+  select(none)
+  @is_marking = true
+}
+
+pub fn mark(run: Span, meaning: Str) fails marking.Refusal {
+  desk.mark(run, meaning)
+  select(desk.story.spans().find(run))
+}
+
+pub fn unmark() {
+  desk.unmark(@index else return)
+  select(none)
 }
 
 pub fn undo() {

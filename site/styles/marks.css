@@ -46,6 +46,16 @@ ins { color: var(--destructive); font-weight: 600; text-decoration: none }
 .mention[aria-pressed="true"] { outline: 2px solid var(--foreground); outline-offset: -1px }
 .mention.corrected { font-weight: 700 }
 
+/* The editor's own claims are boxed, where the page's are only underlined. */
+.mention.own { border: 1px var(--line) var(--mark); border-bottom-width: 2px; border-radius: 5px; font-style: italic }
+.mention.own.loose { border-bottom: 3px double var(--mark) }
+
+.proof.is-marking { user-select: none; -webkit-user-select: none; touch-action: manipulation }
+.word { padding-block: 0.15em; border-radius: 3px; cursor: pointer }
+.word.in-claim { text-decoration: underline dotted var(--muted-foreground); text-underline-offset: 0.25em }
+.word:hover { background: var(--accent) }
+.word[aria-pressed="true"] { background: var(--foreground); color: var(--paper) }
+
 /* A correction that's only on offer mustn't be copied with the story. */
 .proof ins { user-select: none }
 

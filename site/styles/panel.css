@@ -211,3 +211,8 @@ form.renaming { display: flex; flex-flow: row wrap; align-items: center; gap: 0.
 
 .remedy { display: grid; gap: 0.5rem; padding: 0.25rem 1.25rem }
 .remedy .alert { margin: 0; padding: 0.4rem 0.75rem }
+
+.meaning { font: italic 1.05rem var(--serif) }
+form.marker { max-width: none }
+.marker .picked { font-weight: 700; line-height: 1.3 }
+.marker input { max-width: 26rem }

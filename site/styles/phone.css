@@ -16,7 +16,7 @@
   box-shadow: 0 -6px 24px #0003;
 }
 
-.column .mention { scroll-margin: 1rem 0 58dvh }
+.column :is(.mention, .word) { scroll-margin: 1rem 0 58dvh }
 
 @media (max-width: 50rem) {
   .app .masthead { gap: 0; padding-inline: 0.75rem }

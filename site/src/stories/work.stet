@@ -5,8 +5,10 @@ import ../links/verdict { Link }
 import ../tables/reader
 import ../tables/table { Rename, Table }
 import ../tables/totals { Answer }
+import ../words/sentences { Span }
 import ./bulk
 import ./editing
+import ./marking
 import ./review { Item }
 import ./story { Claim, Story, is_kept }
 import ./upgrading
@@ -22,10 +24,12 @@ pub type Work {
   pub readonly answers: List<Answer> = [],
   // It's false in work that was saved before the rules for "up to" and "up from".
   is_upgraded: Bool = false,
+  // This is the story as it was when the first revision came.
+  early_text: Text = "",
 }
-  // Only the editor's choice and a sole source confirm a claim. Rewriting keeps the links of the
-  // sentences that it leaves, and has its own claim.
-  claim every method except [confirm, confirm_clear_matches, submit] {
+  // Only the editor's choice and a sole source confirm a claim. Rewriting and marking change
+  // which claims there are, and have their own claims.
+  claim every method except [confirm, confirm_clear_matches, mark, submit, unmark] {
     @story.claims.size == (old self).story.claims.size and every index, it in @story.claims {
       it.decision is not :confirmed(_)
         or is_kept((old self).story.claims[index].decision, it.decision)
@@ -37,7 +41,9 @@ pub type Work {
     accept_routine_corrections,
     confirm,
     confirm_clear_matches,
+    mark,
     submit,
+    unmark,
   ] {
     @story.claims.size == (old self).story.claims.size and every index, it in @story.claims {
       it.decision is not :confirmed(_) or it.decision == (old self).story.claims[index].decision
@@ -80,6 +86,7 @@ pub fn Work.submit(edit self, text: Str, sheet: Sheet, from: Table) {
 pub fn Work.revise(edit self, sheet: Sheet, second: Table) {
   claim @story == old @story and @revised == sheet
 
+  if @revised.text.is_empty() { @early_text = @story.text() }
   @revised = sheet
 
   // A new name that this revision doesn't use mustn't come back to life in a later one.
@@ -113,6 +120,19 @@ pub fn Work.confirm(edit self, index: Int, link: Link) {
 pub fn Work.dismiss(edit self, index: Int) { @story.decide(index, :dismissed) }
 
 pub fn Work.reopen(edit self, index: Int) { @story.decide(index, :open) }
+
+pub fn Work.mark(edit self, run: Span, meaning: Str) fails marking.Refusal {
+  claim marking.settles_nothing(old @story, @story)
+
+  early_text = if @revised.text.is_empty() { none } else { some(@early_text) }
+  @story = marking.mark(@story, run, meaning, early_text: early_text)
+}
+
+pub fn Work.unmark(edit self, index: Int, original: Table) {
+  claim marking.settles_nothing(old @story, @story)
+
+  @story = marking.unmark(@story, index, original)
+}
 
 pub fn Work.confirm_clear_matches(edit self, items: [Item], original: Table, latest: Table) {
   // Nothing is done in bulk while a row may be a total.

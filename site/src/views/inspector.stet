@@ -3,7 +3,6 @@ import icons { Icon }
 import ../desk
 import ../selection
 import ../stories/review { Item, Status }
-import ../words/wording
 import ./builder { Builder }
 import ./choices { Choices }
 import ./evidence { Evidence }
@@ -14,6 +13,7 @@ pub view Inspector(item: Item) {
   <header>
     <h2 class="prose">"“{item.words}”"</h2>
     <StatusBadge status={item.status}/>
+    if item.meaning is some(meaning) { <span class="meaning">"means “{meaning}”"</span> }
     if item.was is some(was) { <span class="muted">"was “{was}”"</span> }
     <nav aria-label="Claims">
       <button class="ghost icon small" aria-label="Previous claim" on.click={selection.step(-1)}>
@@ -47,7 +47,7 @@ view Details(item: Item) {
       <p class="guidance">
         "You've said that this doesn't come from the table, so it isn't checked."
       </p>
-    } else if wording.parse(item.words) is some(said) {
+    } else if item.said() is some(said) {
       if item.link is some(link) {
         <Evidence link={link} said={said}/>
       } else {
@@ -63,7 +63,7 @@ view Details(item: Item) {
   </div>
 
   // The corrections are outside the part that scrolls, so that a short window never hides them.
-  if item.status is :broken | :loose { <div class="remedy"><Offers item={item}/></div> }
+  if item.status is :broken | :loose and item.meaning is none { <div class="remedy"><Offers item={item}/></div> }
   <footer>
     if item.status.is_open {
       <button class="small" on.click={@is_building = true}>"Link by hand"</button>
@@ -73,9 +73,12 @@ view Details(item: Item) {
         if item.link is none { "Check it after all" } else { "Change the source" }
       </button>
     }
+    if item.meaning is not none {
+      <button class="small" on.click={selection.unmark()}>"Remove the mark"</button>
+    }
     <button class="small" on.click={selection.start_editing()}>"Rewrite the sentence"</button>
   </footer>
-  if @is_building and wording.parse(item.words) is some(said) and desk.latest is some(latest) {
+  if @is_building and item.said() is some(said) and desk.latest is some(latest) {
     <Builder item={item} said={said} latest={latest} on.close={@is_building = false}/>
   }
 }

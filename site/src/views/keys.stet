@@ -2,11 +2,22 @@
 import widgets/dialog
 import widgets/shortcuts { Command }
 import ../selection
+import ./marker
 
 // This many of a claim's proposals or corrections have a number key.
 pub const numbered = 5
 
-type Action = next | previous | next_waiting | choose(Int) | dismiss | overview | undo | redo | help
+type Action =
+  | next
+  | previous
+  | next_waiting
+  | choose(Int)
+  | dismiss
+  | mark
+  | overview
+  | undo
+  | redo
+  | help
 
 var listener = shortcuts.Listener()
 var shows_help = false
@@ -18,6 +29,7 @@ const commands: List<Command<Action>> = [
   Command { id: :choose(0), label: "Take the first source or correction", keys: "1" },
   Command { id: :choose(1), label: "Take the second, and so on", keys: "2" },
   Command { id: :dismiss, label: "Not from the table", keys: "x" },
+  Command { id: :mark, label: "Mark words", keys: "m" },
   Command { id: :overview, label: "Back to the overview", keys: "escape" },
   Command { id: :undo, label: "Undo", keys: "mod+z" },
   Command { id: :redo, label: "Redo", keys: "mod+shift+z" },
@@ -38,6 +50,7 @@ pub fn press(key: KeyEvent) {
     // A key that's held down mustn't settle claims that nobody has looked at.
     :choose(position) => if not key.repeat { choose(position) }
     :dismiss => if not key.repeat and selection.item?.status.is_open == true { selection.dismiss() }
+    :mark => marker.start()
     :overview => selection.select(none)
     :undo => selection.undo()
     :redo => selection.redo()

@@ -3,11 +3,12 @@ import ../desk
 import ../selection
 import ../stories/review { Item }
 import ../stories/typeset { Paragraph }
+import ./marker { Words }
 
 pub view Proof() {
   live paragraphs = typeset.paragraphs(desk.story)
 
-  <article class="proof prose" aria-label="The story">
+  <article class="proof prose" class.is-marking={selection.is_marking} aria-label="The story">
     for position, paragraph in @paragraphs key position {
       if paragraph.is_headline {
         <h2><Sentences paragraph={paragraph}/></h2>
@@ -24,10 +25,14 @@ view Sentences(paragraph: Paragraph) {
   for position, sentence in paragraph.sentences key position {
     {sentence.lead}
     <span class="sentence" class.wrong={@wrong.has(sentence.span)}>
-      for at, run in sentence.runs key at {
-        match run {
-          :text(words) => "{words}"
-          :mention(index) => if desk.items.get(index) is some(item) { <Mention item={item}/> }
+      if selection.is_marking {
+        <Words span={sentence.span}/>
+      } else {
+        for at, run in sentence.runs key at {
+          match run {
+            :text(words) => "{words}"
+            :mention(index) => if desk.items.get(index) is some(item) { <Mention item={item}/> }
+          }
         }
       }
     </span>
@@ -42,9 +47,11 @@ view Mention(item: Item) {
     id="claim-{item.index}"
     class="mention {item.status.name}"
     class.corrected={item.was is not none}
+    class.own={item.meaning is not none}
     role="button"
     tabindex="0"
     aria-label="{item.words}: {item.status.label}"
+    aria-description={item.meaning.map(meaning => "Marked by you as “{meaning}”")}
     aria-pressed={@is_selected}
     on.click={selection.select(item.index)}
     on.keydown.enter={selection.select(item.index)}

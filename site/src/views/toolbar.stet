@@ -5,6 +5,7 @@ import widgets/toasts
 import ../desk
 import ../selection
 import ./keys
+import ./marker
 
 pub view Toolbar() {
   <button
@@ -39,6 +40,9 @@ pub view Toolbar() {
     </button>
     <button class="ghost" aria-label="Edit story" on.click={selection.start_editing()}>
       <Icon name={icons.pencil}/><span class="wide-only">"Edit story"</span>
+    </button>
+    <button class="ghost" aria-label="Mark words" on.click={marker.start()}>
+      <Icon name={icons.highlighter}/><span class="wide-only">"Mark words"</span>
     </button>
     <button class.primary={desk.is_finished} aria-label="Copy story" on.click={copy_story()}>
       <Icon name={icons.clipboard}/><span class="wide-only">"Copy story"</span>

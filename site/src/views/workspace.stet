@@ -2,6 +2,7 @@
 import extra/panes { Pane, Panes }
 import ../selection
 import ./inspector { Inspector }
+import ./marker { Marker }
 import ./overview { Overview }
 import ./proof { Proof }
 import ./sheet { Sheet }
@@ -47,7 +48,7 @@ view Desk() {
 
 // On a phone, the chosen claim's panel stays at the bottom of the screen.
 view Column() {
-  <div class="column" class.has-claim={selection.item is not none}>
+  <div class="column" class.has-claim={selection.item is not none or selection.is_marking}>
     <div class="page"><Proof/></div>
     <Panel/>
     <Sheet follows_claim={false}/>
@@ -64,6 +65,12 @@ view Sources() {
 
 view Panel() {
   <section class="panel" aria-label="Claims" tabindex="-1">
-    if selection.item is some(item) { <Inspector item={item}/> } else { <Overview/> }
+    if selection.is_marking {
+      <Marker/>
+    } else if selection.item is some(item) {
+      <Inspector item={item}/>
+    } else {
+      <Overview/>
+    }
   </section>
 }
