@@ -2,6 +2,7 @@
 import ../numbers/precision
 import ../numbers/ratio { Ratio }
 import ../words/figure { Unit }
+import ../words/meanings
 import ../words/spelling
 import ../words/trend
 import ../words/wording { Wording }
@@ -74,6 +75,10 @@ fn noun(direction: trend.Direction) -> Str {
 
 // The arithmetic, with its answer in the form that the words give it.
 pub fn working(value: Value, said: Wording) -> Text {
+  if meanings.is_comparison(said) and value is :change(other, own) {
+    return "{number(own)} against {number(other)}"
+  }
+
   unit: Unit = if said is :quantity(amount) { amount.unit() } else { :plain }
   size = verdict.in_unit(value, unit) catch _ { return inputs_alone(value) }
   answer = with_unit(size, unit, places_for(said))

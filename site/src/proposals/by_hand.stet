@@ -17,6 +17,7 @@ pub table Kind | label: Str                 | first: Str | second: Str {
   rank         | "A rank in a column"       | "Cell"     | ""
   change_rank  | "A rank by percent change" | "From"     | "To"
   count        | "A count of rows"          | "Count"    | ""
+  comparison   | "One number against another" | "Number" | "Against"
 }
 
 pub fn kinds(said: Wording) -> List<Kind> {
@@ -26,7 +27,7 @@ pub fn kinds(said: Wording) -> List<Kind> {
     } else {
       [:change_rank, :rank]
     }
-    :trend(_) => [:change]
+    :trend(verb) => if verb.role == :comparison { [:comparison] } else { [:change] }
     :quantity(amount) => match amount.unit() {
       :percent if amount.direction() is none => [:share, :change, :amount, :proportion]
       :plain if amount.direction() is none => [:amount, :change, :share, :count]
@@ -56,6 +57,7 @@ pub fn Recipe.source(self, said: Wording) -> Source? {
     :proportion => :proportion(try term(@first))
     :share => :share(try term(@first), try term(@second))
     :change => :change(try term(@first), try term(@second))
+    :comparison => :change(try term(@second), try term(@first))
     :rank | :change_rank => {
       :one(row) = @first.rows else return none
       :rank(row, @measure(said), @end)

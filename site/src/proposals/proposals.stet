@@ -175,6 +175,8 @@ fn Search.candidates(self, said: Wording, around: Context, rounded_zeros: Size) 
     :quantity(amount) =>
       @near(amount, rounded_zeros) + @comparisons(amount, around) + @sums(amount, around)
     :rank(place) => @ranks(place, around)
+    // The editor picks the two numbers herself.
+    :trend(verb) if verb.role == :comparison => []
     :trend(verb) => @trends(around).filter(found => can_go(found, verb.direction))
   }
 }

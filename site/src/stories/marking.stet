@@ -9,14 +9,12 @@ import ./story { Claim, Mark, Replaced, Story }
 
 pub type Refusal = part_of_word | two_sentences | cuts_claim(words: Text) | unreadable
 
-pub const examples = "“doubled”, “highest”, “more than half” or “rose 12%”"
-
 pub fn Refusal.message(self) -> Text {
   match self {
     :part_of_word => "Mark whole words."
     :two_sentences => "The words have to be in one sentence."
     :cuts_claim(words) => "That cuts through “{words}”. Take in all of that claim, or none of it."
-    :unreadable => "The meaning has to be one claim that the page can read, such as {examples}."
+    :unreadable => "The meaning has to be one claim that the page can read, such as “doubled”, “highest”, “more than half” or “rose 12%”. To compare two numbers, type “more” or “less”."
   }
 }
 

@@ -1,5 +1,6 @@
 import json
 import ../links/fixtures { table_of }
+import ../links/verdict { Link }
 import ./checking { cases, linked, marked, one_of, reviewed, span_of }
 
 const passed = "Ashby passed 400 cases. Its count rose 37% in a year."
@@ -99,4 +100,15 @@ test "words are late if their sentence was written after the revision, whenever 
   expect ["leads", "trails"].map(words => {
     mark(story, span_of(words, text), "highest", early_text: "Ashby leads.").claims[0].is_late
   }) == [false, true]
+}
+
+test "more and less compare two numbers that aren't proposed, and a tie breaks both" {
+  (meaning, ashby) = (each("more", "Less"), each(351, 352, 353))
+  var story = marked(linked("Ashby tops Elmton.", cases(412)), "tops", meaning, cases(412))
+  expect standing(story, cases(412), cases(ashby)) == ["tops: No source found"]
+  against = Link { source: :change(:cell("Elmton", "Cases 2026"), :cell("Ashby", "Cases 2026")) }
+  story.decide(0, :confirmed(against))
+  holds = if meaning == "more" { ashby > 352 } else { ashby < 352 }
+  expect standing(story, cases(412), cases(ashby))
+    == ["tops: {if holds { "Holds" } else { "Broken" }}"]
 }

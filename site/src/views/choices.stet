@@ -6,6 +6,7 @@ import ../links/verdict { Link }
 import ../selection
 import ../stories/review { Item }
 import ../tables/table { Table }
+import ../words/meanings
 import ../words/wording { Wording }
 import ./keys
 
@@ -29,6 +30,10 @@ pub view Choices(item: Item, said: Wording) {
 }
 
 fn guidance(item: Item) -> Text {
+  if item.said() is some(said) and meanings.is_comparison(said) {
+    return "Choose “Link by hand”, and pick the two numbers to compare."
+  }
+
   match item.proposals.size {
     0 => "Nothing in the table matches this. It may come from somewhere else, or be a mistake."
     1 if item.is_clear() => "One source matches."

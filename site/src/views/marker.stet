@@ -155,7 +155,7 @@ pub view MeaningField(edit meaning: Text, on.input) {
     <input
       autocomplete="off"
       autocapitalize="none"
-      placeholder="Such as doubled, highest or more than half"
+      placeholder="Such as doubled, highest, more or less"
       value={edit @meaning}
       on.input={on.input()}
     />

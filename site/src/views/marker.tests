@@ -52,9 +52,7 @@ test "a meaning with two sources isn't confirmed in bulk" {
 test "words that were added after a revision are looked for in it too" {
   tab = open_story("Elmton leads.", cases())
   paste_revision(tab, cases(ashby: 340))
-  tab.click("Edit story")
-  tab.type("The story", "Elmton leads. Elmton now dominates.")
-  tab.click("Save")
+  edit_story(tab, "Elmton leads. Elmton now dominates.")
   mark(tab, "leads", "leads", "highest")
   mark(tab, "dominates", "dominates", "highest")
   expect verdicts(tab) == ["leads: Proposed", "dominates: Choose a source"]
@@ -106,10 +104,7 @@ test "words that were picked are dropped if another tab changes the story" {
   tab = open_story("Ashby leads.", cases())
   tab.click("Mark words")
   tab.click("leads")
-  other = open_tab("/")
-  other.click("Edit story")
-  other.type("The story", "Hello there. Ashby leads.")
-  other.click("Save")
+  edit_story(open_tab("/"), "Hello there. Ashby leads.")
   wait(1s)
   expect tab.is_visible("Hello") and tab.is_disabled("Mark these words")
 }
@@ -123,4 +118,31 @@ test "work that was saved before there were marks opens with its links, and can 
   mark(tab, "leads", "leads", "highest")
   expect verdicts(tab) == ["leads: Proposed", "412: Broken", "95: Holds"]
   expect copied_story(tab) == "Ashby leads with 412 cases. Oakham had 95."
+}
+
+fn edit_story(tab: test_tabs.BrowserTab, text: Str) {
+  tab.click("Edit story")
+  tab.type("The story", text)
+  tab.click("Save")
+}
+
+test "more compares the two numbers that she picks, and lasts until its sentence is rewritten" {
+  tab = open_story("Ashby has overtaken Elmton.", cases())
+  mark(tab, "overtaken", "overtaken", "more")
+  tab.click("Link by hand")
+  tab.type("Number: column", "Cases 2026")
+  tab.type("Against: row", "Elmton")
+  expect tab.texts(css(".outcome > *"))
+    == ["Cases 2026: Ashby against Elmton", "412 against 352", "Would hold"]
+  tab.click("Confirm this source")
+  paste_revision(tab, cases(ashby: 353))
+  tab.reload()
+  expect verdicts(tab) == ["overtaken: Holds"]
+  edit_story(tab, "It's close. Ashby has overtaken Elmton.")
+  paste_revision(tab, cases(ashby: 352))
+  tab.click("overtaken: Broken")
+  expect tab.texts(css(".meaning, .source b"))
+    == ["means “more”", "Cases 2026: Ashby against Elmton"]
+  edit_story(tab, "It's close. Ashby has now overtaken Elmton.")
+  expect verdicts(tab).is_empty()
 }
