@@ -1,6 +1,9 @@
 // Words that could take a claim's place.
-import ../words/wording
+import ../tables/table { Table }
+import ../words/meanings
+import ../words/wording { Wording }
 import ./drafts { Drafter, Setting }
+import ./explain
 import ./source { Value }
 import ./verdict { Link }
 
@@ -26,4 +29,14 @@ pub fn corrections(words: Str, link: Link, value: Value, setting: Setting) -> Li
   }
 
   found
+}
+
+// What's true in place of a meaning that's broken. It's only shown, and never goes into the story.
+pub fn truth(said: Wording, link: Link, in_table: Table) -> Text {
+  value = link.source.value(in_table) catch problem { return explain.problem(problem) }
+  if meanings.is_comparison(said) and value is :change(other, own) {
+    return "{["less", "a tie", "more"][own.compare(other) + 1]}"
+  }
+
+  corrections(said.text(), link, value, Setting {}).first() else explain.working(value, said)
 }

@@ -35,8 +35,8 @@ pub fn confirm_clear_matches(edit of: Story, items: [Item]) {
 }
 
 // The text between the claims is untouched, and so is each link but for a tighter rounding. A claim
-// only gets new words if it was broken and outside any quotation, and those words hold and have no
-// warning.
+// only gets new words if it's the page's, was broken and is outside any quotation, and those words
+// hold and have no warning.
 pub spec fn corrects_only_broken_claims(
   was: Story,
   now: Story,
@@ -60,7 +60,10 @@ spec fn is_fair_correction(
   it = was.claims.get(index) else return false
   now.before == it.before
     and is_kept(it.decision, now.decision)
+    and it.mark is none
+    and now.mark is none
     and not review.is_in_quotation(was, index)
+    and not review.is_beside_wrong_mark(was, index, latest)
     and it.decision is :confirmed(link)
     and review.status(it, 0, latest) == :broken
     and now.decision is :confirmed(tightened)

@@ -67,7 +67,11 @@ pub fn verdicts(text: Str, original: Str, revised: Str) -> List<Text> {
 
 // The story, once it's linked and all its corrections have been accepted.
 pub fn corrected(text: Str, original: Str, revised: Str) -> Text {
-  var story = linked(text, original)
+  corrected_story(linked(text, original), original, revised)
+}
+
+pub fn corrected_story(take of: Story, original: Str, revised: Str) -> Text {
+  var story = of
   bulk.accept_routine_corrections(edit story, table_of(original), revision_of(original, revised))
   story.text()
 }

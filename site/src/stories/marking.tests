@@ -1,7 +1,9 @@
 import json
+import ../links/corrections
 import ../links/fixtures { table_of }
+import ../links/source { Source }
 import ../links/verdict { Link }
-import ./checking { cases, linked, marked, one_of, reviewed, span_of }
+import ./checking { cases, corrected_story, linked, marked, one_of, reviewed, span_of }
 
 const passed = "Ashby passed 400 cases. Its count rose 37% in a year."
 
@@ -111,4 +113,43 @@ test "more and less compare two numbers that aren't proposed, and a tie breaks b
   holds = if meaning == "more" { ashby > 352 } else { ashby < 352 }
   expect standing(story, cases(412), cases(ashby))
     == ["tops: {if holds { "Holds" } else { "Broken" }}"]
+}
+
+test "her claim is never corrected, and says what's true now" {
+  (meaning, ashby, wanted) = each(
+    ("highest", 340, "second-highest"),
+    ("highest", 352, "joint-highest"),
+    ("about 400", 900, "about 900"),
+    ("rose", 250, "fell"),
+    ("rose", 300, "300 → 300 = 0"),
+    ("rose 37%", 250, "fell 17%"),
+    ("steepest rise", 250, "Ashby has no rise to rank."),
+  )
+
+  // Her words could be read too, which mustn't earn them a correction.
+  story = marked(linked("In 2026 Ashby had 99.", cases(412)), "99", meaning, cases(412))
+  item = reviewed(story, cases(412), cases(ashby))[0]
+  expect item.status == :broken and item.corrections.is_empty()
+  expect corrected_story(story, cases(412), cases(ashby)) == story.text()
+  expect item.said() is some(said)
+    and item.link is some(link)
+    and corrections.truth(said, link, table_of(cases(ashby))) == wanted
+}
+
+test "a broken comparison says which way it is now" {
+  against = Source.change(:cell("Elmton", "Cases 2026"), :cell("Ashby", "Cases 2026"))
+  said = meanings.said("", "more") else panic("it's a meaning")
+  expect [351, 352].map(
+    ashby => corrections.truth(said, Link { source: against }, table_of(cases(ashby)))
+  ) == ["less", "a tie"]
+}
+
+test "a figure is left out of the bulk action while a mark in its sentence is wrong" {
+  jobs = "Month,Hiring\nFebruary,90000\nMarch,150000\nApril,100000\nMay,110000"
+  text = "Hiring peaked in March at 150,000. March had 150,000."
+  story = marked(linked(text, jobs), "peaked", "highest", jobs)
+  (may, wanted) =
+    each(("158000", "150,000"), ("*", "150,000"), ("120000", "150,000"), ("119999", "120,000"))
+  expect corrected_story(story, jobs, jobs.replace("150000", "120000").replace("110000", may))
+    == "Hiring peaked in March at {wanted}. March had 120,000."
 }

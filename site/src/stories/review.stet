@@ -199,7 +199,9 @@ pub spec fn Item.describes(self, of: Story, index: Int, original: Table, latest:
     and (every offered in @corrections { would_hold(offered, @link, latest) })
     and @is_quoted == is_in_quotation(of, index)
     and (if @corrections.first() is some(best) {
-      @warnings.is_empty() == is_unwarned(@words, best, @link, original, latest)
+      @warnings.is_empty()
+        == (is_unwarned(@words, best, @link, original, latest)
+          and not is_beside_wrong_mark(of, index, latest))
     })
 }
 
@@ -230,6 +232,31 @@ pub spec fn is_in_quotation(of: Story, index: Int) -> Bool {
   }
 }
 
+// Whether the claim's sentence has one of the editor's own that's broken or can't be checked.
+pub spec fn is_beside_wrong_mark(of: Story, index: Int, latest: Table) -> Bool {
+  0 <= index < of.claims.size and any sentence in sentences.sentences(of.text()) {
+    sentence.start <= of.head(index).size < sentence.end and any other, it in of.claims {
+      it.mark is not none
+        and status(it, 0, latest).is_wrong
+        and sentence.start <= of.head(other).size < sentence.end
+    }
+  }
+}
+
+fn beside_wrong_marks(of: Story, latest: Table) -> List<Bool> {
+  claim result.size == of.claims.size
+  claim every index, is_beside in result { is_beside == is_beside_wrong_mark(of, index, latest) }
+
+  spans = of.spans()
+  wrong = List.filled_by(spans.size, at => at)
+    .filter(at => of.claims[at].mark is not none and status(of.claims[at], 0, latest).is_wrong)
+
+  doubtful = sentences.sentences(of.text())
+    .filter(sentence => wrong.any(at => sentence.has(spans[at].start)))
+
+  spans.map(span => doubtful.any(sentence => sentence.has(span.start)))
+}
+
 // Judges each claim against the latest table.
 pub fn review(
   of: Story,
@@ -245,6 +272,7 @@ pub fn review(
 
   (text, spans) = (of.text(), of.spans())
   (quoted, shape) = (quotations.find(text), Layout.of(original))
+  is_in_doubt = beside_wrong_marks(of, latest)
   style = Style.of(of.claims.filter_map(it => wording.parse(it.was else it.words)))
   List.filled_by(of.claims.size, index => {
     it = of.claims[index]
@@ -268,7 +296,9 @@ pub fn review(
       corrections: offers,
       is_quoted: quoted.any(quotation => quotation.has(spans[index].start)),
       warnings: if link is some(chosen) and offers.first() is some(best) {
-        warnings.about(it.words, best, chosen, original, shape, latest)
+        var found = warnings.about(it.words, best, chosen, original, shape, latest)
+        if is_in_doubt[index] { found.push(:beside_mark) }
+        found
       } else {
         []
       },

@@ -15,6 +15,7 @@ pub table Warning | reason: Str {
   no_longer_fell  | "This number fell from the period before, and no longer does."
   count_of_one    | "This changes a count to or from one."
   percentage      | "This turns a word into a percentage."
+  beside_mark     | "Words that you marked in this sentence are broken or can't be checked."
 }
 
 // `shape` is the original's.

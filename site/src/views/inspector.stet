@@ -6,7 +6,7 @@ import ../stories/review { Item, Status }
 import ./builder { Builder }
 import ./choices { Choices }
 import ./evidence { Evidence }
-import ./offers { Offers }
+import ./offers { Offers, Truth }
 import ./renaming { Renaming }
 
 pub view Inspector(item: Item) {
@@ -63,7 +63,10 @@ view Details(item: Item) {
   </div>
 
   // The corrections are outside the part that scrolls, so that a short window never hides them.
-  if item.status is :broken | :loose and item.meaning is none { <div class="remedy"><Offers item={item}/></div> }
+  if item.status is :broken | :loose and item.meaning is none {     <div class="remedy"><Offers item={item}/></div>
+  } else if item.status == :broken {
+    <div class="remedy"><Truth item={item}/></div>
+  }
   <footer>
     if item.status.is_open {
       <button class="small" on.click={@is_building = true}>"Link by hand"</button>

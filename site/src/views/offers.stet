@@ -1,4 +1,6 @@
 // The corrections on offer for a claim that's broken or loose.
+import ../desk
+import ../links/corrections
 import ../selection
 import ../stories/review { Item }
 
@@ -34,5 +36,14 @@ pub view Offers(item: Item) {
         </button>
       }
     </div>
+  }
+}
+
+// Only the editor can say what should take the place of her own words.
+pub view Truth(item: Item) {
+  if item.said() is some(said) and item.link is some(link) and desk.latest is some(latest) {
+    <p class="alert danger truth">
+      <span>"What's true now: "<b>{corrections.truth(said, link, latest)}</b></span>
+    </p>
   }
 }
