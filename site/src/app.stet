@@ -13,6 +13,7 @@ import ./views/gauge
 import ./views/keys
 import ./views/offers
 import ./views/overview
+import ./views/retyper
 import ./views/revising
 import ./views/start { Editor, Start }
 import ./views/steps
@@ -35,6 +36,9 @@ claim never uses work.Work.confirm except [
 
 // A single correction is only accepted by its button or its number key.
 claim never uses work.Work.accept except [offers.Offers, keys.choose]
+
+// Marked words are only retyped in the dialog for that.
+claim never uses work.Work.retype except [retyper.Retyper]
 
 // Nothing is done in bulk but by the two views that have a button for it.
 claim never uses work.Work.confirm_clear_matches except [steps.Linking]

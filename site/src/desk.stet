@@ -136,6 +136,12 @@ pub fn mark(run: Span, meaning: Str) fails marking.Refusal {
   change(work => work = copy marked)
 }
 
+pub fn retype(index: Int, words: Str, meaning: Str) fails marking.Refusal {
+  var retyped = copy @current
+  retyped.retype(index, words, meaning, @latest else return)
+  change(work => work = copy retyped)
+}
+
 pub fn unmark(index: Int) {
   first = copy (@original else return)
   change(work => work.unmark(index, first))

@@ -1,4 +1,5 @@
 // The claim that the editor is looking at, and what she can do to it.
+import unicode
 import ./desk
 import ./links/source { Source }
 import ./links/verdict { Link }
@@ -71,6 +72,10 @@ pub fn start_marking() {
 pub fn mark(run: Span, meaning: Str) fails marking.Refusal {
   desk.mark(run, meaning)
   select(desk.story.spans().find(run))
+}
+
+pub fn retype(words: Str, meaning: Str) fails marking.Refusal {
+  desk.retype(@index else return, unicode.trim(words), meaning)
 }
 
 pub fn unmark() {

@@ -224,7 +224,7 @@ fn is_stated_fall(found: Source) -> Bool {
 }
 
 // Nothing in a column of falls is a rise.
-fn can_go(found: Source, direction: Direction) -> Bool {
+pub fn can_go(found: Source, direction: Direction) -> Bool {
   is_change(found) and not (direction == :up and is_stated_fall(found))
 }
 
@@ -314,7 +314,7 @@ fn Search.ranks(self, place: Rank, around: Context) -> List<Source> {
   })
 }
 
-fn movements(place: Rank) -> List<Direction> {
+pub fn movements(place: Rank) -> List<Direction> {
   if place.movement is some(direction) { return [direction] }
   is_about_speed =
     place.form is :superlative("fastest" | "slowest" | "steepest" | "sharpest" | "most", _)

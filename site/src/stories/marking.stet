@@ -1,19 +1,23 @@
 // The editor's own claims: words that the page didn't mark, with what she says they mean.
+import unicode
+import ../proposals/by_hand
+import ../proposals/fitting
 import ../tables/table { Table }
 import ../words/meanings
 import ../words/scanner { Scanner }
 import ../words/sentences { Span }
 import ../words/whole_words
 import ./editing
-import ./story { Claim, Mark, Replaced, Story }
+import ./story { Claim, Decision, Mark, Replaced, Story }
 
-pub type Refusal = part_of_word | two_sentences | cuts_claim(words: Text) | unreadable
+pub type Refusal = part_of_word | two_sentences | cuts_claim(words: Text) | no_words | unreadable
 
 pub fn Refusal.message(self) -> Text {
   match self {
     :part_of_word => "Mark whole words."
     :two_sentences => "The words have to be in one sentence."
     :cuts_claim(words) => "That cuts through “{words}”. Take in all of that claim, or none of it."
+    :no_words => "Type the words that go in the story."
     :unreadable => "The meaning has to be one claim that the page can read, such as “doubled”, “highest”, “more than half” or “rose 12%”. To compare two numbers, type “more” or “less”."
   }
 }
@@ -58,6 +62,45 @@ pub fn mark(of: Story, run: Span, typed: Str, early_text: Text? = none) -> Story
 fn meaning_at(typed: Str, text: Str, sentence: Span, run: Span) -> Text fails Refusal {
   place = Scanner(sentence.of(text), at: run.start - sentence.start)
   meanings.from_typed(typed, place) else fail Refusal.unreadable
+}
+
+// Gives one of her claims new words and a new meaning.
+pub fn retype(of: Story, index: Int, words: Str, typed: Str, latest: Table) -> Story fails Refusal {
+  require 0 <= index < of.claims.size and of.claims[index].mark is not none
+  claim if succeeds { retypes_only(of, result, index, words) }
+
+  if unicode.trim(words).is_empty() { fail Refusal.no_words }
+  var story = copy of
+  if words != of.claims[index].words { story.accept(index, words) }
+  (text, run) = (story.text(), story.spans()[index])
+  meaning = meaning_at(typed, text, sentence_of(text, run) else fail Refusal.two_sentences, run)
+  story.redefine(index, meaning, carried_over(of.claims[index], meaning, latest))
+  story
+}
+
+// Only that claim's characters change, and it either keeps its source or is open.
+pub spec fn retypes_only(was: Story, now: Story, index: Int, words: Str) -> Bool {
+  0 <= index < was.claims.size
+    and now.characters() == was.head(index) + words.bytes + was.tail(index)
+    and now.claims.size == was.claims.size
+    and keeps_source_or_opens(was.claims[index].decision, now.claims[index].decision)
+    and every other, it in now.claims { other == index or it == was.claims[other] }
+}
+
+spec fn keeps_source_or_opens(was: Decision, now: Decision) -> Bool {
+  now is :open
+    or (was is :confirmed(before) and now is :confirmed(after) and after.source == before.source)
+}
+
+// The rounding and the direction belonged to the old meaning, so a new one gets its own.
+fn carried_over(it: Claim, meaning: Str, latest: Table) -> Decision {
+  claim keeps_source_or_opens(it.decision, result)
+
+  :confirmed(link) = it.decision else return :open
+  if it.mark?.meaning == meaning { return :confirmed(link) }
+  (some(was), some(now)) = (it.said(), meanings.read(meaning)) else return :open
+  if not fitting.fits(link.source, was, now, latest) { return :open }
+  :confirmed(by_hand.link(link.source, now, latest))
 }
 
 // The claims that the mark took in come back open. If she has retyped its words, those are gone,

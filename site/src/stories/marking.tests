@@ -138,7 +138,7 @@ test "her claim is never corrected, and says what's true now" {
 
 test "a broken comparison says which way it is now" {
   against = Source.change(:cell("Elmton", "Cases 2026"), :cell("Ashby", "Cases 2026"))
-  said = meanings.said("", "more") else panic("it's a meaning")
+  said = meanings.read("more") else panic("it's a meaning")
   expect [351, 352].map(
     ashby => corrections.truth(said, Link { source: against }, table_of(cases(ashby)))
   ) == ["less", "a tie"]
@@ -152,4 +152,61 @@ test "a figure is left out of the bulk action while a mark in its sentence is wr
     each(("158000", "150,000"), ("*", "150,000"), ("120000", "150,000"), ("119999", "120,000"))
   expect corrected_story(story, jobs, jobs.replace("150000", "120000").replace("110000", may))
     == "Hiring peaked in March at {wanted}. March had 120,000."
+}
+
+test "a new meaning keeps the source just if it can be about that" {
+  (was, now, status) = each(
+    ("highest", "second-highest", "Broken"),
+    ("highest", "largest", "Holds"),
+    ("highest", "ranked first", "Holds"),
+    ("highest", "lowest", ""),
+    ("highest", "steepest rise", ""),
+    ("highest", "412", ""),
+    ("best", "second-best", "Broken"),
+    ("best", "worst", ""),
+    ("steepest rise", "fastest", "Holds"),
+    ("steepest rise", "steepest fall", ""),
+    ("steepest rise", "highest", ""),
+    ("rose", "fell", "Broken"),
+    ("rose", "rose 37%", "Holds"),
+    ("rose", "more", "Holds"),
+    ("rose 37%", "doubled", "Broken"),
+    ("rose 37%", "highest", ""),
+    ("more than 400", "412", "Holds"),
+    ("more than 400", "400", "Broken"),
+    ("412", "about 400", "Holds"),
+    ("412", "rose", ""),
+    ("412", "rose 412", ""),
+    ("412", "more", ""),
+    ("412", "more than half", ""),
+    ("48%", "nearly half", "Holds"),
+    ("48%", "doubled", ""),
+  )
+
+  story = marked(linked("In 2026 Ashby did it.", cases(412)), "did it", was, cases(412))
+  retyped = retype(story, 0, "was so", now, table_of(cases(412)))
+  item = reviewed(retyped, cases(412), cases(412))[0]
+  expect story.claims[0].decision is :confirmed(_) and retyped.text() == "In 2026 Ashby was so."
+  expect item.meaning == now and status == if item.status.is_open { "" } else { item.status.label }
+}
+
+test "new words have to be there, and in one sentence" {
+  story = marked(linked(passed, cases(412)), "passed 400", "more than 400", cases(412))
+  latest = table_of(cases(412))
+  expect retype(story, 0, " ", "400", latest) fails Refusal.no_words
+  expect retype(
+    story,
+    0,
+    each("slowed. It had 400", "had\n400"),
+    "400",
+    latest,
+  ) fails Refusal.two_sentences
+}
+
+test "removing a mark whose words were retyped finds the claims in its new words" {
+  story = marked(linked(passed, cases(412)), "passed 400", "more than 400", cases(412))
+  latest = table_of(cases(412))
+  removed = unmark(retype(story, 0, "has just passed 90", "more than 90", latest), 0, latest)
+  expect removed.claims.map(it => it.words) == ["90", "rose 37%"]
+    and removed.claims[0].decision is :open
 }

@@ -181,3 +181,13 @@ pub fn Story.confirm_sole_sources(edit self, sources: [List<Link>], chosen: [Int
     }
   }
 }
+
+// Gives one of the editor's own claims a new meaning.
+pub fn Story.redefine(edit self, index: Int, meaning: Str, decision: Decision) {
+  require 0 <= index < @claims.size
+  claim @claims.size == old @claims.size and @claims[index].decision == decision
+  claim every other in 0..@claims.size { other == index or @claims[other] == (old @claims)[other] }
+
+  if edit @claims[index].mark is some(own) { own.meaning = meaning }
+  @claims[index].decision = decision
+}

@@ -29,7 +29,7 @@ pub type Work {
 }
   // Only the editor's choice and a sole source confirm a claim. Rewriting and marking change
   // which claims there are, and have their own claims.
-  claim every method except [confirm, confirm_clear_matches, mark, submit, unmark] {
+  claim every method except [confirm, confirm_clear_matches, mark, retype, submit, unmark] {
     @story.claims.size == (old self).story.claims.size and every index, it in @story.claims {
       it.decision is not :confirmed(_)
         or is_kept((old self).story.claims[index].decision, it.decision)
@@ -42,6 +42,7 @@ pub type Work {
     confirm,
     confirm_clear_matches,
     mark,
+    retype,
     submit,
     unmark,
   ] {
@@ -49,8 +50,8 @@ pub type Work {
       it.decision is not :confirmed(_) or it.decision == (old self).story.claims[index].decision
     }
   }
-  // Only a correction and her own rewriting change the text.
-  claim every method except [accept, accept_routine_corrections, submit] {
+  // Only a correction and her own rewriting or retyping change the text.
+  claim every method except [accept, accept_routine_corrections, retype, submit] {
     @story.characters() == (old self).story.characters()
   }
 
@@ -126,6 +127,12 @@ pub fn Work.mark(edit self, run: Span, meaning: Str) fails marking.Refusal {
 
   early_text = if @revised.text.is_empty() { none } else { some(@early_text) }
   @story = marking.mark(@story, run, meaning, early_text: early_text)
+}
+
+pub fn Work.retype(edit self, index: Int, words: Str, meaning: Str, latest: Table) fails marking.Refusal {
+  claim if succeeds { marking.retypes_only(old @story, @story, index, words) } else { self == old self }
+
+  @story = marking.retype(@story, index, words, meaning, latest)
 }
 
 pub fn Work.unmark(edit self, index: Int, original: Table) {

@@ -8,6 +8,7 @@ import ./choices { Choices }
 import ./evidence { Evidence }
 import ./offers { Offers, Truth }
 import ./renaming { Renaming }
+import ./retyper { Retyper }
 
 pub view Inspector(item: Item) {
   <header>
@@ -41,6 +42,7 @@ pub view StatusBadge(status: Status) {
 
 view Details(item: Item) {
   var is_building = false
+  var is_retyping = false
 
   <div class="details">
     if item.status == :dismissed {
@@ -77,11 +79,17 @@ view Details(item: Item) {
       </button>
     }
     if item.meaning is not none {
+      <button class="small" class.primary={item.status == :broken} on.click={@is_retyping = true}>
+        "Retype"
+      </button>
       <button class="small" on.click={selection.unmark()}>"Remove the mark"</button>
     }
     <button class="small" on.click={selection.start_editing()}>"Rewrite the sentence"</button>
   </footer>
   if @is_building and item.said() is some(said) and desk.latest is some(latest) {
     <Builder item={item} said={said} latest={latest} on.close={@is_building = false}/>
+  }
+  if @is_retyping and item.meaning is not none {
+    <Retyper key={item.words} item={item} on.close={@is_retyping = false}/>
   }
 }

@@ -12,14 +12,13 @@ import ./proof { Marked }
 pub view Overview() {
   live wrong = review.wrong_sentences(desk.items)
   live fixable = desk.items.count(item => item.is_routine())
-  live broken = desk.items.count(item => item.status == :broken)
   live is_asking = desk.total_question is not none
 
   <header>
     <h2 class="prose">
       {headline(desk.items, is_revised: desk.revised is not none, is_asking: @is_asking)}
     </h2>
-    if @fixable > 0 and @broken > 1 and not @is_asking {
+    if @fixable > 0 and not @is_asking {
       <button class="small end" on.click={desk.accept_routine_corrections()}>
         "Accept {@fixable.with_noun("correction", "corrections")}"
       </button>

@@ -8,11 +8,10 @@ import ./wording { Wording }
 
 // What a claim says. If it has a meaning, its own words aren't read.
 pub fn said(words: Str, meaning: Text?) -> Wording? {
-  claim if wording.parse(meaning else words) is some(plain) { result == plain }
-
-  text = meaning else return wording.parse(words)
-  wording.parse(text) else comparison(text)
+  if meaning is some(text) { read(text) } else { wording.parse(words) }
 }
+
+pub fn read(meaning: Str) -> Wording? { wording.parse(meaning) else comparison(meaning) }
 
 // "More" and "less" are judged as "rose" and "fell" are, from the other number to her own.
 fn comparison(meaning: Str) -> Wording? {
@@ -28,5 +27,5 @@ pub fn from_typed(typed: Str, place: Scanner) -> Text? {
   var scanner = Scanner(unicode.trim(typed))
   if not quantity.allows_ceiling(place) and scanner.skip_words("up to") { _ = scanner.skip_space() }
   meaning: Text = scanner.rest()
-  if finder.is_two_claims(try said("", meaning)) { none } else { meaning }
+  if finder.is_two_claims(try read(meaning)) { none } else { meaning }
 }
