@@ -5,6 +5,7 @@ import ./links/verdict { Link }
 import ./proposals/proposals { Search }
 import ./stories/marking
 import ./stories/review
+import ./stories/unchecked
 import ./stories/work { Sheet, Work }
 import ./tables/reader
 import ./tables/revision
@@ -70,6 +71,21 @@ pub live items = if @original is some(first) and @latest is some(newest) {
   review.review(@story, @mentions, @proposed, first, newest)
 } else {
   []
+}
+
+live about_changes = if @original is some(first) and @revised is some(second) {
+  unchecked.about_changes(@text, @named_rows, first, second)
+} else {
+  []
+}
+
+pub live unchecked_sentences = unchecked.among(@about_changes, @items)
+
+// Those sentences don't stop an all-clear, but each one ends with this.
+pub live caveat: Text = if @is_finished and not @unchecked_sentences.is_empty() {
+  ", but {@unchecked_sentences.size.with_noun("sentence is", "sentences are")} unchecked"
+} else {
+  ""
 }
 
 pub live is_finished = @revised is not none

@@ -74,7 +74,7 @@ button.choice:hover { border-color: var(--primary-text) }
 
 .choice b { font-weight: 600 }
 .choice small { color: var(--muted-foreground); font-size: 0.85rem; font-variant-numeric: tabular-nums }
-.choice .verb { color: var(--primary-text); font-weight: 600; white-space: nowrap }
+:is(.choice, .unchecked) .verb { color: var(--primary-text); font-weight: 600; white-space: nowrap }
 
 .kind {
   flex: none;
@@ -98,8 +98,8 @@ button.offer { height: auto; padding: 0.35rem 0.9rem; font: 600 1.1rem var(--ser
 .details h3 { margin-top: 0.4rem; font-size: 0.9rem }
 .details > :last-child { margin-bottom: 0.4rem }
 
-.tally, .wrong-sentences, .changes { display: grid; gap: 0.35rem; padding: 0; list-style: none }
-:is(.tally, .wrong-sentences, .changes) li { margin: 0 }
+.tally, .wrong-sentences, .unchecked, .changes { display: grid; gap: 0.35rem; padding: 0; list-style: none }
+:is(.tally, .wrong-sentences, .unchecked, .changes) li { margin: 0 }
 
 .tally button {
   display: grid;
@@ -117,7 +117,7 @@ button.offer { height: auto; padding: 0.35rem 0.9rem; font: 600 1.1rem var(--ser
 .tally.brief button { display: flex; gap: 0.35rem; padding: 0 }
 .tally.brief .muted { display: none }
 
-:is(.wrong-sentences, .changes) button {
+:is(.wrong-sentences, .unchecked, .changes) button {
   display: block;
   width: 100%;
   padding: 0.35rem 0.75rem;
@@ -129,6 +129,10 @@ button.offer { height: auto; padding: 0.35rem 0.9rem; font: 600 1.1rem var(--ser
 }
 
 .left-out { margin: 0.15rem 0 0 0.95rem; color: var(--muted-foreground); font-size: 0.85rem }
+
+.unchecked li button { display: flex; align-items: baseline; gap: 0.75rem; border-color: var(--warning) }
+.unchecked .prose { flex: 1; font: inherit }
+.unchecked .verb { font-family: var(--font-sans); font-size: var(--font-size) }
 
 .changes { gap: 0.35rem }
 .changes button { border-color: var(--success) }

@@ -159,8 +159,8 @@ pub fn Source.value(self, in_table: Table) -> Value fails Problem {
         and number.equals(Exact { top: in_table.rows.count(row => not row.is_summary) })
       :move_count(move) => result is :amount(number)
         and number.equals(Exact { top: ranking.ranked_count(in_table, :difference(move)) })
-      :threshold_count(limit) => result is :amount(number)
-        and number.equals(Exact { top: limit.exact_count(in_table) })
+      :threshold_count(limit) =>
+        result is :amount(number) and number.equals(Exact { top: limit.exact_count(in_table) })
     }
   }
 

@@ -9,15 +9,15 @@ import ../words/rank { End }
 import ../words/wording { Wording }
 import ./proposals
 
-pub table Kind | label: Str                 | first: Str | second: Str {
-  amount       | "A cell, total or average" | "Number"   | ""
-  proportion   | "A proportion, in percent" | "Number"   | ""
-  share        | "A share or a ratio"       | "Part"     | "Whole"
-  change       | "A change or a difference" | "From"     | "To"
-  rank         | "A rank in a column"       | "Cell"     | ""
-  change_rank  | "A rank by percent change" | "From"     | "To"
-  count        | "A count of rows"          | "Count"    | ""
-  comparison   | "One number against another" | "Number" | "Against"
+pub table Kind | label: Str                   | first: Str | second: Str {
+  amount       | "A cell, total or average"   | "Number"   | ""
+  proportion   | "A proportion, in percent"   | "Number"   | ""
+  share        | "A share or a ratio"         | "Part"     | "Whole"
+  change       | "A change or a difference"   | "From"     | "To"
+  rank         | "A rank in a column"         | "Cell"     | ""
+  change_rank  | "A rank by percent change"   | "From"     | "To"
+  count        | "A count of rows"            | "Count"    | ""
+  comparison   | "One number against another" | "Number"   | "Against"
 }
 
 pub fn kinds(said: Wording) -> List<Kind> {

@@ -29,7 +29,14 @@ pub table Status | label: Str           | is_open: Bool | is_wrong: Bool {
 
 // A claim's words and their place. This doesn't change when the editor makes a decision, so the
 // search for sources isn't run again.
-pub data Mention { words: Text, meaning: Text?, span: Span, sentence: Span, paragraph: Span, is_late: Bool }
+pub data Mention {
+  words: Text,
+  meaning: Text?,
+  span: Span,
+  sentence: Span,
+  paragraph: Span,
+  is_late: Bool,
+}
 
 pub fn mentions(of: Story) -> List<Mention> {
   claim result.size == of.claims.size
@@ -135,11 +142,7 @@ pub fn status(it: Claim, source_count: Int, in_table: Table) -> Status {
     } else {
       :ambiguous
     }
-    :confirmed(link) => match verdict.judge_in(
-      in_table,
-      it.said() else return :unknown,
-      link,
-    ) {
+    :confirmed(link) => match verdict.judge_in(in_table, it.said() else return :unknown, link) {
       :holds => :holds
       :loose => :loose
       :broken => :broken
@@ -248,7 +251,8 @@ fn beside_wrong_marks(of: Story, latest: Table) -> List<Bool> {
   claim every index, is_beside in result { is_beside == is_beside_wrong_mark(of, index, latest) }
 
   spans = of.spans()
-  wrong = List.filled_by(spans.size, at => at)
+  wrong = List
+    .filled_by(spans.size, at => at)
     .filter(at => of.claims[at].mark is not none and status(of.claims[at], 0, latest).is_wrong)
 
   doubtful = sentences.sentences(of.text())

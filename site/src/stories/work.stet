@@ -129,8 +129,13 @@ pub fn Work.mark(edit self, run: Span, meaning: Str) fails marking.Refusal {
   @story = marking.mark(@story, run, meaning, early_text: early_text)
 }
 
-pub fn Work.retype(edit self, index: Int, words: Str, meaning: Str, latest: Table) fails marking.Refusal {
-  claim if succeeds { marking.retypes_only(old @story, @story, index, words) } else { self == old self }
+pub fn Work.retype(edit self, index: Int, words: Str, meaning: Str, latest: Table)
+    fails marking.Refusal {
+  claim if succeeds {
+    marking.retypes_only(old @story, @story, index, words)
+  } else {
+    self == old self
+  }
 
   @story = marking.retype(@story, index, words, meaning, latest)
 }

@@ -42,6 +42,43 @@ pub fn new_names(original: Table, revised: Table, axis: table.Axis) -> List<Text
   revised.names(axis).filter(name => revised.position(axis, name) is some(at) and not taken.has(at))
 }
 
+// Which of the wanted rows have gone, or have a cell that's different or gone. One that has been
+// renamed goes by both of its names.
+pub fn changed_rows(original: Table, revised: Table, wanted: Set<Text>) -> List<Text> {
+  columns = revised.positions_of(:column, original.names(:column))
+  var changed = List<Text>()
+  for at, position in revised.positions_of(:row, original.names(:row)) {
+    was = original.rows[at]
+    here = position else {
+      changed.push(was.name)
+      continue
+    }
+
+    now = revised.rows[here]
+    if not wanted.has(was.name) and not wanted.has(now.name) { continue }
+    is_newly_repeated =
+      revised.position(:row, was.name) is none and original.position(:row, was.name) is not none
+    if is_newly_repeated or has_changed(was, now, columns) { changed += [was.name, now.name] }
+  }
+
+  changed.filter(name => wanted.has(name))
+}
+
+// `columns` says where each of the original's is in the revision.
+fn has_changed(was: table.Row, now: table.Row, columns: [Int?]) -> Bool {
+  for at, cell in was.cells {
+    is_same = if columns[at] is some(column) {
+      are_same(cell, now.cells[column])
+    } else {
+      cell.entry is :blank
+    }
+
+    if not is_same { return true }
+  }
+
+  false
+}
+
 // "1204" and "1,204.0" are the same number.
 fn are_same(before: table.Cell, after: table.Cell) -> Bool {
   if before.entry is :number(was) and after.entry is :number(now) { return was.compare(now) == 0 }

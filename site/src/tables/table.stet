@@ -273,7 +273,7 @@ spec fn is_noted(rows: [Row], row: Int?, columns: [Int?], cells: [Cell]) -> Bool
 }
 
 // Those that share a name are paired off in order. If some have gone, the last stands for them.
-fn Table.positions_of(self, axis: Axis, all: [Text]) -> List<Int?> {
+pub fn Table.positions_of(self, axis: Axis, all: [Text]) -> List<Int?> {
   claim result.size == all.size
   claim every at, name in all {
     @position(axis, name) is none or result[at] == @position(axis, name)

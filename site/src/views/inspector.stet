@@ -65,7 +65,8 @@ view Details(item: Item) {
   </div>
 
   // The corrections are outside the part that scrolls, so that a short window never hides them.
-  if item.status is :broken | :loose and item.meaning is none {     <div class="remedy"><Offers item={item}/></div>
+  if item.status is :broken | :loose and item.meaning is none {
+    <div class="remedy"><Offers item={item}/></div>
   } else if item.status == :broken {
     <div class="remedy"><Truth item={item}/></div>
   }

@@ -7,6 +7,7 @@ import ../stories/review { Item, Status }
 import ../stories/typeset
 import ../words/sentences { Span }
 import ./inspector { StatusBadge }
+import ./marker
 import ./proof { Marked }
 
 pub view Overview() {
@@ -17,6 +18,7 @@ pub view Overview() {
   <header>
     <h2 class="prose">
       {headline(desk.items, is_revised: desk.revised is not none, is_asking: @is_asking)}
+      {desk.caveat}
     </h2>
     if @fixable > 0 and not @is_asking {
       <button class="small end" on.click={desk.accept_routine_corrections()}>
@@ -32,6 +34,7 @@ pub view Overview() {
       </ol>
     }
     if not @is_asking { <ClearMatches/> }
+    <Unchecked/>
     <Changes/>
   </div>
 }
@@ -132,6 +135,23 @@ view ClearMatches() {
         </li>
       }
     </ul>
+  }
+}
+
+view Unchecked() {
+  if not desk.unchecked_sentences.is_empty() {
+    <h3>"Still unchecked"</h3>
+    <p class="guidance">"These name a row that has changed or gone, and have no linked claim."</p>
+    <ol class="unchecked">
+      for sentence in desk.unchecked_sentences key sentence.start {
+        <li>
+          <button class="plain" on.click={marker.start(sentence: sentence)}>
+            <span class="prose">{sentence.of(desk.text)}</span>
+            <span class="verb">"Mark words"</span>
+          </button>
+        </li>
+      }
+    </ol>
   }
 }
 

@@ -87,7 +87,7 @@ view Correcting() {
   } else if @open > 0 {
     "{@open} still unchecked"
   } else {
-    "Nothing to fix"
+    "Nothing to fix{desk.caveat}"
   }
 
   <Step number={3} title="Correct the story" progress={@progress} is_done={desk.is_finished}>

@@ -79,6 +79,6 @@ action copy_story() {
   } else if desk.total_question is some(row) {
     toasts.show("Copied, but you haven't said whether “{row}” is the total.", kind: :warning)
   } else {
-    toasts.show("Copied.", kind: :success)
+    toasts.show("Copied{desk.caveat}.", kind: :success)
   }
 }
