@@ -1,8 +1,9 @@
 // A count of the rows whose number in a column is on one side of a number that the editor typed.
-import ../numbers/ratio { Ratio }
-import ../tables/table { Table }
+import big { power }
+import ../numbers/ratio { Exact, Ratio }
+import ../tables/table { Row, Table }
 import ./ranking
-import ./source { Problem, number_in }
+import ./source { Problem }
 
 pub table Side | label: Str {
   more_than    | "more than"
@@ -16,11 +17,11 @@ pub data Threshold { column: Text, side: Side, digits: Int, places: Size = 0, sc
 
 pub fn Threshold.number(self) -> Ratio { Ratio.decimal(@digits, @places, shift: @scale) }
 
-spec fn Threshold.takes_in(self, in_table: Table, row: Int) -> Bool {
-  if in_table.rows.get(row)?.is_summary != false { return false }
-  number = number_in(in_table, row, @column) else return false
-  (own, limit) = (number.exact(), @number().exact())
-  match @side {
+spec fn is_counted(row: Row, column: Int, side: Side, limit: Exact) -> Bool {
+  if row.is_summary { return false }
+  some(:number(number)) = row.cells.get(column)?.entry else return false
+  own = number.exact()
+  match side {
     :more_than => own.is_above(limit)
     :at_least => not limit.is_above(own)
     :less_than => limit.is_above(own)
@@ -29,7 +30,9 @@ spec fn Threshold.takes_in(self, in_table: Table, row: Int) -> Bool {
 }
 
 pub spec fn Threshold.exact_count(self, in_table: Table) -> Int {
-  range_list(0, in_table.rows.size).count(row => @takes_in(in_table, row))
+  column = in_table.position(:column, @column) else return 0
+  limit = Exact { top: @digits * power(10, @scale), bottom: power(10, @places) }
+  in_table.rows.count(row => is_counted(row, column, @side, limit))
 }
 
 pub fn Threshold.count(self, in_table: Table) -> Int fails Problem {

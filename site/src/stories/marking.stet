@@ -47,6 +47,15 @@ fn sentence_of(text: Str, run: Span) -> Span? {
 pub fn mark(of: Story, run: Span, typed: Str, early_text: Text? = none) -> Story fails Refusal {
   claim if succeeds { settles_nothing(of, result) }
 
+  // The run is an open claim, and each claim outside it keeps its place and its decision.
+  claim if succeeds { has_claim(result, run, :open) }
+  claim if succeeds {
+    every index, span in of.spans() {
+      (run.start < span.end and span.start < run.end)
+        or has_claim(result, span, of.claims[index].decision)
+    }
+  }
+
   if refusal(of, run) is some(why) { fail why }
   (text, all) = (of.text(), placed(of))
   sentence = sentence_of(text, run) else panic("the run is in one sentence")
@@ -124,6 +133,10 @@ pub fn unmark(of: Story, index: Int, original: Table) -> Story {
 pub spec fn settles_nothing(was: Story, now: Story) -> Bool {
   now.characters() == was.characters()
     and every it in now.claims { editing.is_inherited(it.decision, was) }
+}
+
+spec fn has_claim(of: Story, span: Span, decision: Decision) -> Bool {
+  any index, it in of.claims { of.has_claim_at(index, span) and it.decision == decision }
 }
 
 fn packed(taken: [(Span, Claim)]) -> List<Replaced> {

@@ -238,27 +238,40 @@ pub spec fn is_in_quotation(of: Story, index: Int) -> Bool {
 // Whether the claim's sentence has one of the editor's own that's broken or can't be checked.
 pub spec fn is_beside_wrong_mark(of: Story, index: Int, latest: Table) -> Bool {
   0 <= index < of.claims.size and any sentence in sentences.sentences(of.text()) {
-    sentence.start <= of.head(index).size < sentence.end and any other, it in of.claims {
-      it.mark is not none
-        and status(it, 0, latest).is_wrong
-        and sentence.start <= of.head(other).size < sentence.end
-    }
+    sentence.start <= of.head(index).size < sentence.end and has_wrong_mark(sentence, of, latest)
   }
 }
 
-fn beside_wrong_marks(of: Story, latest: Table) -> List<Bool> {
-  claim result.size == of.claims.size
-  claim every index, is_beside in result { is_beside == is_beside_wrong_mark(of, index, latest) }
+spec fn has_wrong_mark(sentence: Span, of: Story, latest: Table) -> Bool {
+  any index, it in of.claims {
+    is_wrong_mark(it, latest) and sentence.start <= of.head(index).size < sentence.end
+  }
+}
 
-  spans = of.spans()
-  wrong = List
-    .filled_by(spans.size, at => at)
-    .filter(at => of.claims[at].mark is not none and status(of.claims[at], 0, latest).is_wrong)
+fn is_wrong_mark(it: Claim, latest: Table) -> Bool {
+  it.mark is not none and status(it, 0, latest).is_wrong
+}
 
-  doubtful = sentences.sentences(of.text())
-    .filter(sentence => wrong.any(at => sentence.has(spans[at].start)))
+fn with_wrong_marks(all: [Span], of: Story, latest: Table) -> List<Span> {
+  claim every sentence in all { result.has(sentence) == has_wrong_mark(sentence, of, latest) }
+  claim every sentence in result { all.has(sentence) }
 
-  spans.map(span => doubtful.any(sentence => sentence.has(span.start)))
+  var found = List<Span>()
+  for index, span in of.spans() {
+    invariant every sentence in found { all.has(sentence) }
+    invariant every sentence in all {
+      found.has(sentence) == any done in 0..index {
+        is_wrong_mark(of.claims[done], latest)
+          and sentence.start <= of.head(done).size < sentence.end
+      }
+    }
+
+    if is_wrong_mark(of.claims[index], latest) {
+      found += all.filter(sentence => sentence.has(span.start))
+    }
+  }
+
+  found
 }
 
 // Judges each claim against the latest table.
@@ -276,7 +289,7 @@ pub fn review(
 
   (text, spans) = (of.text(), of.spans())
   (quoted, shape) = (quotations.find(text), Layout.of(original))
-  is_in_doubt = beside_wrong_marks(of, latest)
+  doubtful = with_wrong_marks(sentences.sentences(text), of, latest)
   style = Style.of(of.claims.filter_map(it => wording.parse(it.was else it.words)))
   List.filled_by(of.claims.size, index => {
     it = of.claims[index]
@@ -301,7 +314,7 @@ pub fn review(
       is_quoted: quoted.any(quotation => quotation.has(spans[index].start)),
       warnings: if link is some(chosen) and offers.first() is some(best) {
         var found = warnings.about(it.words, best, chosen, original, shape, latest)
-        if is_in_doubt[index] { found.push(:beside_mark) }
+        if doubtful.any(sentence => sentence.has(spans[index].start)) { found.push(:beside_mark) }
         found
       } else {
         []
@@ -330,7 +343,7 @@ pub fn accept(edit of: Story, index: Int, correction: Str, latest: Table) {
   claim of.claims.size == old of.claims.size and of.ending == old of.ending
   claim every other, it in of.claims { other == index or it == (old of).claims[other] }
   claim of.claims[index].before == was.before and of.claims[index].words == correction
-  claim is_kept(was.decision, of.claims[index].decision)
+  claim is_kept(was.decision, of.claims[index].decision) and of.claims[index].mark == was.mark
 
   // The tighter rounding never breaks the correction.
   claim if was.decision is :confirmed(link) and of.claims[index].decision is :confirmed(tighter) {

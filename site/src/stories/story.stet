@@ -144,7 +144,7 @@ pub fn Story.accept(edit self, index: Int, correction: Str) {
   claim every other in 0..@claims.size { other == index or @claims[other] == (old @claims)[other] }
 
   claim @ending == old @ending and @claims[index].before == (old @claims)[index].before
-  claim @claims[index].words == correction
+  claim @claims[index].words == correction and @claims[index].mark == (old @claims)[index].mark
 
   edit it = @claims[index]
   first = it.was else it.words

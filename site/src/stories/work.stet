@@ -54,6 +54,14 @@ pub type Work {
   claim every method except [accept, accept_routine_corrections, retype, submit] {
     @story.characters() == (old self).story.characters()
   }
+  // No correction touches the words that she marked, nor does anything else but her own editing.
+  claim every method except [mark, retype, submit, unmark] {
+    @story.claims.size == (old self).story.claims.size
+      and every index, it in (old self).story.claims {
+        it.mark is none
+          or (@story.claims[index].words == it.words and @story.claims[index].mark == it.mark)
+      }
+  }
 
 pub Work is Json
 
@@ -159,6 +167,7 @@ pub fn Work.confirm_clear_matches(edit self, items: [Item], original: Table, lat
 }
 
 pub fn Work.accept(edit self, index: Int, correction: Str, latest: Table) {
+  require @story.claims[index].mark is none
   claim @story.characters()
     == (old @story).head(index) + correction.bytes + (old @story).tail(index)
   claim every other, it in @story.claims { other == index or it == (old @story.claims)[other] }
