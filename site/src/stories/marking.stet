@@ -122,7 +122,7 @@ pub fn unmark(of: Story, index: Int, original: Table) -> Story {
   found = if of.claims[index].was is none {
     unpacked(own.replaced)
   } else {
-    within(placed(editing.rewrite(Story(), text, original, is_late: true)), run)
+    placed(editing.rewrite(Story(), run.of(text), original, is_late: true))
   }
 
   back = found.map(((span, it)) => (span.moved(run.start), Claim { ..it, decision: :open }))

@@ -210,3 +210,10 @@ test "removing a mark whose words were retyped finds the claims in its new words
   expect removed.claims.map(it => it.words) == ["90", "rose 37%"]
     and removed.claims[0].decision is :open
 }
+
+test "a retyped figure isn't lost with its mark, though it would join the claim before it" {
+  latest = table_of(cases(412))
+  story = marked(linked("Ashby rose a lot.", cases(412)), "a lot", "37%", cases(412))
+  expect unmark(retype(story, 1, "38%", "38%", latest), 1, latest).claims.map(it => it.words)
+    == ["rose", "38%"]
+}
