@@ -65,3 +65,10 @@ test "a retyping that's refused changes nothing, and one that doesn't fit is unc
   retype(tab, "trails", "lowest")
   expect verdicts(tab)[0] == "trails: Proposed"
 }
+
+test "no run of random steps from a broken mark breaks the page" {
+  set_time_limit(120s)
+  tab = marked_leads(cases(ashby: 340, oakham: 95))
+  tab.click(each("leads: Broken", "Mark words"))
+  tab.run_random_steps(60)
+}

@@ -18,11 +18,14 @@
 
 .column :is(.mention, .word) { scroll-margin: 1rem 0 58dvh }
 
+@media (max-width: 54rem) {
+  .masthead:has([aria-label="Copy story"]) .brand span { display: none }
+}
+
 @media (max-width: 50rem) {
   .app .masthead { gap: 0; padding-inline: 0.75rem }
   .masthead button:not(.icon) { padding-inline: 0.6rem }
   .app .masthead .brand { font-size: 1rem }
-  .masthead:has([aria-label="Copy story"]) .brand span { display: none }
   .steps { grid-template-columns: minmax(0, 1fr) }
   .steps > li { min-height: 3.25rem; padding: 0.25rem 0.75rem }
   .proof { padding-block: 1.25rem 1rem; font-size: 1.05rem }

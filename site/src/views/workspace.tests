@@ -47,3 +47,12 @@ test "a short window doesn't hide the corrections" {
     (tab.bounding_box("Accept “about 6,000”"), tab.bounding_box(css(".panel > footer")))
   expect offer.y + offer.height <= footer.y and footer.y < tab.bounding_box(css(".sheet")).y
 }
+
+test "the masthead's buttons fit a narrow window" {
+  tab = pages.open_example()
+  for width in [320, 801, 865] {
+    tab.resize(width, 800)
+    wait(1s)
+    expect not tab.overflows_horizontally(css("html"))
+  }
+}
