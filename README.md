@@ -11,9 +11,9 @@ It's written in Stet, whose pages are experimental. It has only been tried in Ch
 ## Using it
 
 1. **Paste the story beside its table,** or try the example. The table can be copied cells, a CSV file or the first sheet of an .xlsx file, up to 1 MB. It needs a row of headings, and a column that names the rows.
-2. **Link the claims.** The page marks figures and phrases such as *nearly half*, *doubled*, *fell* and *highest*, and proposes the cell, total, average, share, change, rank or count behind each. Confirm the clear matches at once, and choose for the rest. You can also link a claim by hand, or say that it isn't from the table.
+2. **Link the claims.** The page marks figures and phrases such as *nearly half*, *doubled*, *fell* and *highest*, and proposes the cell, total, sum, average, share, change, rank or count behind each. Confirm the clear matches at once, and choose for the rest. You can also link a claim by hand, or say that it isn't from the table.
 3. **Drop in the new table.** Each linked claim holds or is broken, and a broken one has corrections in the story's own style. Accept them, singly or in bulk, and copy the story.
-4. **Mark the words that it missed,** such as *leads* or *overtook*. Choose "Mark words", press the first word and the last, and type what they mean. After a revision, the overview lists the sentences that are worth a look.
+4. **Mark the words that it missed,** such as *leads* or *overtook*. Choose "Mark words", press the first word and the last or drag over them, and type what they mean. From the keyboard, that's `m`, the arrows and Enter. After a revision, the overview lists the sentences that are worth a look.
 
 Undo works until the page is reloaded or another tab saves, and `?` lists the keys.
 
@@ -24,7 +24,7 @@ A proof covers every input, but only calls that return, and not what's drawn on 
 **A figure is judged at the precision in which it was written.** "$4.2 million" holds from 4,150,000 to just under 4,250,000, and "$4.20 million" over a tenth of that range. The arithmetic is exact, and a tie rounds away from zero.
 
 - Proved, of figures: a figure's step is one in its last digit, unless its last zeros are taken as rounding. A plain figure holds for just the values within half a step of it, and each hedge (*about*, *nearly*, *more than* and the others) for just its own range. Two different plain figures of one precision never both hold.
-- Proved, of values: once a table has been read, a name finds the one row or column that has it. Each cell, total, average, share, change and count is what those cells come to, and has a value whenever they're there and can be read, and none that it used has been blanked. A figure is compared with that value, as an amount, a percentage or so many times.
+- Proved, of values: once a table has been read, a name finds the one row or column that has it. Each cell, total, sum, average, share, change and count is what those cells come to, and has a value whenever they're there and can be read, and none that it used has been blanked. A figure is compared with that value, as an amount, a percentage or so many times.
 - Proved, of ranks: a row's place is one more than the number of rows that are ahead of it, and it's tied if another is level. A rank holds only if its words give both that place and that tie. If the ranking can be made, one among the falls is broken if its row didn't fall, and likewise for the rises.
 - Proved, of directions: a linked "up" or "rose" holds if its link's second number is over its first, or its cell of changes is over zero, and is broken otherwise. The same goes for "down" or "fell" and a fall. "Rose 12%" is never passed for a change between two numbers that isn't a rise, nor "fell 12%" for one that isn't a fall, unless the figure is zero or the link is marked as reversed.
 - Proved, of verdicts: a confirmed claim is labeled "Holds", "Holds, loosely" or "Broken" exactly when that's the verdict on its words and link. The sentences that are listed as wrong are those with a broken claim. The heading "Every linked claim holds" is never chosen while a claim is open, broken or can't be checked, or the page is asking about a total row.
@@ -32,23 +32,30 @@ A proof covers every input, but only calls that return, and not what's drawn on 
 
 **No total, average, share, rank or count is corrected because a revision blanked a cell.**
 
-- Proved: if an ordinary row had a number in the original, and the revision's row of that name has none there, a claim that adds up, averages or ranks that column can't be checked. Nor can a rank or a count of moves, if the row had both numbers. A total that comes from a total row is the exception. A claim with no value gets no correction.
+- Proved: if an ordinary row had a number in the original, and the revision's row of that name has none there, a claim that totals, averages or ranks that column, or counts its rows against a number, can't be checked. Nor can a rank or a count of moves, if the row had both numbers. A total that comes from a total row is the exception. A sum of chosen rows has no value unless each is there, has a number and isn't a summary. A claim with no value gets no correction.
 - Only tested: rows that share a name or have a new one, keeping a last row that has only its name left, that the number of rows is unchanged, and the rows that the panel names.
 
 **A number with several possible sources stays unconfirmed until the editor chooses one.**
 
 - Proved, of the search: every candidate that the words are true of is proposed, once, at whichever rounding it matches. The search is given every row, or else a figure's proposals are marked as perhaps having rivals.
-- Proved, of confirming: confirming in bulk changes only open claims that were given exactly one source, with no such mark. Choosing for one claim changes no other, and an unconfirmed claim never gets a verdict. Correcting, revising and renaming confirm nothing, and editing the story brings in no link that it didn't have.
+- Proved, of confirming: confirming in bulk changes only open claims that were given exactly one source, with no such mark. Choosing for one claim changes no other, and an unconfirmed claim never gets a verdict. Correcting, revising and renaming confirm nothing, and neither editing the story nor marking it brings in a link that it didn't have.
 - Proved, of total rows: neither bulk action changes anything while there's a row to ask about. Finding that row is only tested, and so is treating a marked row like one named "Total".
 - Checked by the compiler, for every handler: one claim is only confirmed from a source's button, its number key, the dialog for linking by hand, or the rounding of a linked claim. Each bulk action is only taken from the view that has its button, and a row is only marked or unmarked as the total by the controls for that. Nothing is saved but by desk.stet's three functions for a change, Undo and Redo.
-- Only tested: which cells and calculations are candidates, and which roundings are tried. For whole numbers and percentages in a table of two years, that's compared with a plain search. Undo and Redo are only tested too, and so is that each claim is handed its own proposals, that an edit keeps a link at all and leaves it on the same words, and that those controls wait to be used.
+- Only tested: which cells and calculations are candidates, which rows a sentence names, and which roundings are tried. For whole numbers and percentages in a table of two years, that's compared with a plain search. Undo and Redo are only tested too, and so is that each claim is handed its own proposals, that an edit keeps a link at all and leaves it on the same words, and that those controls wait to be used.
 
 **Accepting a correction changes only that claim's characters.**
 
-- Proved: cutting a story into claims loses no character. Accepting replaces the one claim's characters, and leaves the text before and after them and the other claims as they were. Its own link keeps its source, and its rounding only changes to a tighter one at which the new words hold. No method of the saved work changes the text, but those for accepting and editing.
+- Proved: cutting a story into claims loses no character. Accepting replaces the one claim's characters, and leaves the text before and after them and the other claims as they were. Its own link keeps its source, and its rounding only changes to a tighter one at which the new words hold. No method of the saved work changes the text, but those for accepting, retyping and editing.
 - Proved: accepting in bulk gives each broken claim its first correction, if it has one, that has no warning, and the claim doesn't begin inside a quotation that was found. It changes no other claim, no link's source, and none of the text between claims. So a correction with a warning is never accepted in bulk.
 - Checked on every call: a correction is only offered if its characters, read afresh and apart from their sentence, hold for the table.
 - Only tested: which corrections get a warning, that the tighter rounding is the one that a new link would get, finding the quotations, that there is a correction to offer, that it's near the real number and in the story's style, and what's shown, saved and copied.
+
+**Your own claim is judged by its meaning, and its words only change when you retype them.**
+
+- Proved, of the text: marking and removing a mark change no character of the story. No correction, single or in bulk, changes marked words. Retyping replaces that claim's characters alone, and it either keeps its source or is unconfirmed.
+- Proved, of verdicts: a marked run is an unconfirmed claim, and each claim outside it keeps its place and its link. It gets the verdict that its meaning would get as a claim's own words with the same link, and is offered no correction. While it's broken or can't be checked, each correction in its sentence has a warning, and isn't accepted in bulk.
+- Checked by the compiler, for every handler: marked words are only retyped from the dialog for that.
+- Only tested: which runs and meanings are refused, where a sentence ends, that a meaning gets the proposals that it would in the story, that "more" and "less" take their two numbers in the right order, which claims come back, whether a new meaning fits the old source, and what's said to be true now. So are saving a mark, keeping it through an edit, and the list of unchecked sentences.
 
 **Work that an earlier page saved opens with its text and links.**
 
@@ -82,7 +89,7 @@ A proof covers every input, but only calls that return, and not what's drawn on 
 - Work that was saved when every "up to" was a ceiling opens with its text and links, and is judged by today's rule. The last zeros of such a figure become exact, unless the original table only matches them as rounding. An "up" or a "down" that wasn't a claim then becomes one, and waits to be confirmed.
 - A sentence that you rewrite loses its links, and the others keep theirs, unless a line break has cut one of a sentence's claims in two. One that's there twice keeps them as long as its paragraph is unchanged. If another tab has changed the story or its table meanwhile, Save warns once. What's typed in the form is lost on a reload.
 - Accepting a correction tightens its link's rounding, where the same words newly linked would get a tighter one. So "about 5,000" that's corrected to "about 1,000" then holds from 950 to 1,050.
-- A correction gets a warning, and is left out of the bulk action, if it reverses a direction or takes it away ("+0"), changes a count to or from one, or turns a word such as "doubled" into a percentage. So does one whose cell, total, average or sum of chosen rows moved one way from the period before in the original table, and no longer does. You can still accept it by itself.
+- A correction gets a warning, and is left out of the bulk action, if it reverses a direction or takes it away ("+0"), changes a count to or from one, or turns a word such as "doubled" into a percentage. So does one whose cell, total, average or sum of chosen rows moved one way from the period before in the original table, and no longer does. You can still accept it by itself. If the rows of a sum are periods, the ones before Q3 and Q4 are Q1 and Q2.
 - A claim inside a quotation gets a warning, and is never corrected in bulk. The marks may be single or double, straight or curly, or « and ». An apostrophe inside a word ("it's") neither opens nor closes a quotation, and one at the end of a word ("the towns' leaders") doesn't open one.
 - If the marks leave doubt, the longer quotation is taken, so a figure just outside one may get the warning too. A quotation runs past the apostrophe of "the towns'" if a closing mark comes before the next quotation opens. One that's never closed runs to the end of its paragraph, and the mark in "the '90s" counts as opening one. Speech with no opening mark isn't seen as a quotation.
 - In a table of over 100 rows and 10,000 numbers, or one with over 50,000 shares between its columns, every cell is searched, but calculations only for the rows that the story names. Rows or columns that share a name aren't searched at all. A figure's one match in such a table may not be its only source, so the page says that, and doesn't confirm it in bulk. A table of 100,000 numbers, or of hundreds of columns, can take 10 to 20 seconds to open.
@@ -91,14 +98,18 @@ A proof covers every input, but only calls that return, and not what's drawn on 
 
 - You can mark a run of whole words in one sentence. It replaces the claims that it takes in, and is refused if it cuts through one. Removing the mark brings them back unconfirmed. Marks are saved, can be undone, and survive an edit as links do.
 - Its meaning is one claim that the page can read, such as "doubled" or "more than half", or else "more" or "less". Those two compare two numbers that you pick, and a tie breaks both. Any other meaning is proposed, confirmed and judged as if the story had been written with it.
-- A broken one says what's true now, and is offered no correction. You can retype its words and its meaning. It keeps its source if the meaning fits that, and is otherwise unconfirmed.
+- So the meaning "up to 400" is taken as "400", unless it follows "by" or "of". For a ceiling, type "at most 400". A row that's named in the marked words still counts as named.
+- Its sources are looked for in the original table. If its sentence has changed since the first revision came, or that revision was saved before there were marks, they're looked for in the revision too.
+- A broken one says what's true now, and is offered no correction. You can retype any mark's words and meaning, so long as they stay in one sentence. Removing it then brings back the claims that are in its new words.
+- A new meaning keeps the source if it's the right kind for that, whether or not it's true, and is otherwise unconfirmed. So "highest" keeps its rank as "second-highest" but not as "lowest", and "more than 400" keeps its cell as "390" but not as "doubled". Its rounding starts afresh.
 - While it's broken or can't be checked, every correction in its sentence gets a warning.
-- After a revision, the overview lists each sentence that names a changed or missing row and has no linked or open claim. That doesn't stop the all-clear, which says how many there are.
+- After a revision, the overview lists each sentence that names a changed or missing row and has no linked or open claim. That doesn't stop the all-clear, which says how many there are. A row has changed if one of its cells is different or has gone with its column, and a new row or column changes none.
 
 ### Sums and counts
 
 - The sum of two or more chosen rows can be a figure, or part of a share or a change. It's proposed for exactly the ordinary rows that a sentence names, unless that's all of them. A summary row can't be chosen, and the claim can't be checked if a chosen row is missing or has no number.
-- You can link a figure to the count of rows that are more than, at least, less than or at most a number that you type. The comparison is exact. It skips summary rows, and treats blanks as other counts do.
+- A sum's change is proposed for a verb too, so in "Ashby rose while Elmton fell", one verb may have two sources. No sum is proposed for a column of rates, and "North Ashby" doesn't name Ashby.
+- You can link a figure to the count of rows that are more than, at least, less than or at most a number that you type. Type it in full, even if the column is in millions. The comparison is exact. It skips summary rows, and treats blanks as other counts do.
 
 ## Limits
 
@@ -106,11 +117,11 @@ A proof covers every input, but only calls that return, and not what's drawn on 
 - The warning about a turn only looks at the period before. So the 300 of "rocketed from 300" is still corrected in bulk.
 - A real ceiling such as "can hold up to 500" is called broken for 480, and may be corrected in bulk.
 - "It had 412" keeps its link when the sentence before it is rewritten, even if "it" is now another town.
-- It takes a bound that it doesn't know, such as "passed 400", for a plain figure, and doesn't see a "never" or a "not" that's apart from its figure.
+- It takes a bound that it doesn't know, such as "passed 400", for a plain figure until you mark it, and doesn't see a "never" or a "not" that's apart from its figure.
 - "Up 0 percent" holds for a number that didn't move, or that fell by less than half a percent.
 - A round figure is tried at each rounding, so it often has several sources and waits for you to choose.
 - "Last year" beside a year such as "2026" follows the table's order.
-- It reads English. Words that it doesn't mark, such as "a majority" or "hundreds", aren't checked, and nor is the grammar round a correction. It misreads "1 204", the first figure of "3 to 4 million", and words that only look like a direction, as in "raised $412" or "412 below the poverty line". Those usually find no source.
+- It reads English. Words that it doesn't mark, such as "a majority" or "hundreds", aren't checked unless you mark them, and the grammar round a correction never is. The list of unchecked sentences misses one that only says "it", and one that has some other linked claim. It misreads "1 204", the first figure of "3 to 4 million", and words that only look like a direction, as in "raised $412" or "412 below the poverty line". Those usually find no source.
 
 ## The code
 
@@ -123,6 +134,6 @@ In site/src, desk.stet and selection.stet have the state, views/ draws it, and a
 | tables/, workbooks/ | Reading tables, and asking about a total row |
 | links/ | Sources, ranks, verdicts and corrections |
 | proposals/ | The search for sources |
-| stories/ | A story's claims, where each stands, the warnings, the bulk actions, and the saved work with its upgrade |
+| stories/ | A story's claims and marks, where each stands, the warnings, the bulk actions, and the saved work with its upgrade |
 
-It uses Stet's look, data_table, panes, uploads, undo, dialog, toasts, tooltips, shortcuts and icons. It leaves diff_view, since each struck-out claim has to be a control with its own verdict, and combobox, since a plain select already picks a row by typing. The table doesn't sort, because data_table can't sort columns that are made as the page runs.
+It uses Stet's look, data_table, panes, uploads, undo, dialog, combobox, toasts, tooltips, shortcuts and icons. It leaves diff_view, since each struck-out claim has to be a control with its own verdict. Combobox picks the rows of a sum, and a plain select picks one row, since that already goes by typing. The table doesn't sort, because data_table can't sort columns that are made as the page runs.
