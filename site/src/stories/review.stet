@@ -259,6 +259,8 @@ fn with_wrong_marks(all: [Span], of: Story, latest: Table) -> List<Span> {
   var found = List<Span>()
   for index, span in of.spans() {
     invariant every sentence in found { all.has(sentence) }
+
+    // It has the sentences of the wrong marks so far.
     invariant every sentence in all {
       found.has(sentence) == any done in 0..index {
         is_wrong_mark(of.claims[done], latest)
