@@ -20,6 +20,9 @@ pub fn progress(tab: BrowserTab) -> List<Text> { tab.texts(css(".steps small")) 
 // The chosen claim's words and its status.
 pub fn chosen(tab: BrowserTab) -> List<Text> { tab.texts(css(".panel > header :is(h2, .verdict)")) }
 
+// The chosen claim's possible sources, in order.
+pub fn choices(tab: BrowserTab) -> List<Text> { tab.texts(css(".choice b")) }
+
 // Settles each of the example's claims, by taking its likeliest source.
 pub fn link_example() -> BrowserTab {
   tab = open_example()

@@ -1,4 +1,5 @@
 // Takes a story through the finder, the search and the review, as the page does.
+import ../links/explain
 import ../links/fixtures { table_of }
 import ../links/source { Source }
 import ../links/verdict { Link }
@@ -16,6 +17,15 @@ pub fn cases(ashby: Int) -> Text {
   "Town,Cases 2025,Cases 2026\nAshby,300,{ashby}\nElmton,520,352\nOakham,77,91"
 }
 
+// January to May, which are written like "March 2026" unless other names are given.
+pub fn jobs(
+  months: Str = "January 2026,February 2026,March 2026,April 2026,May 2026",
+) -> Text {
+  cells = ["143000,4.0%", "151000,4.1%", "228000,4.2%", "177000,4.2%", "139000,4.3%"]
+  rows = List.filled_by(5, at => "{months.split(',').list()[at]},{cells[at]}")
+  "Month,Jobs added,Unemployment rate\n{rows.join("\n")}"
+}
+
 pub fn reviewed(of: Story, original: Str, revised: Str) -> List<Item> {
   (from, all) = (table_of(original), review.mentions(of))
   rows = proposals.rows_named(from, of.text())
@@ -30,6 +40,20 @@ pub fn reviewed(of: Story, original: Str, revised: Str) -> List<Item> {
 
 fn revision_of(original: Str, revised: Str) -> Table {
   reader.read_revision(revised, table_of(original)) catch e { panic("{e.message()}") }
+}
+
+// The claims of a story that has just been pasted.
+pub fn pasted(text: Str, cells: Str) -> List<Item> {
+  reviewed(editing.rewrite(Story(), text, table_of(cells)), cells, cells)
+}
+
+pub fn sources(item: Item) -> List<Text> {
+  item.proposals.map(proposal => explain.title(proposal.link.source))
+}
+
+// Each claim that confirming in bulk would link, with its source.
+pub fn clear_matches(text: Str, cells: Str) -> List<Text> {
+  pasted(text, cells).filter(item => item.is_clear()).map(item => "{item.words}: {sources(item)[0]}")
 }
 
 // The editor takes the first proposal for each claim that has one.
