@@ -1,5 +1,8 @@
 // The rows that a month or a quarter names, through the search and the review.
-import ./checking { clear_matches, jobs, pasted, sources }
+import ../links/fixtures { table_of }
+import ../proposals/proposals
+import ./checking { clear_matches, jobs, one_of, pasted, sources }
+import ./unchecked
 
 const two_years = """
   Month,Jobs added
@@ -34,4 +37,86 @@ test "a quarter names its row" {
     else panic("there's one claim")
   expect sources(item) == ["Q2 2026: Sales, from the top", "Q4 2026: Costs, from the top"]
   expect not item.is_clear()
+}
+
+const month_names: List<Text> = [
+  "January", "February", "March", "April", "May", "June", "July", "August", "September", "October",
+  "November", "December",
+]
+
+// One of the twelve months or, from 12 on, the four quarters.
+type Part = u8 where it < 16
+
+// The ways that a table may write it.
+fn row_forms(part: Part, year: Int) -> List<Text> {
+  if part >= 12 {
+    return ["Q{part - 11}", "Q{part - 11} {year}", "{year} Q{part - 11}"]
+  }
+
+  (full, short) = (month_names[part], month_names[part][..3])
+  [
+    short,
+    full,
+    "{full} {year}",
+    "{short} {year}",
+    "{if short == "Sep" { "Sept" } else { short }} {year}",
+    "{short}-{year % 100}",
+    "{year} {short.upper_ascii()}",
+    "{year}-{(part + 1).zero_pad(2)}",
+  ]
+}
+
+fn story_forms(part: Part) -> List<Text> {
+  if part < 12 { return [month_names[part]] }
+  ["Q{part - 11}", "the {["first", "second", "third", "fourth"][part - 12]} quarter"]
+}
+
+// Whether the phrase names the row. Its cell's being a clear match, its rank's being
+// proposed and the sentence's being listed as unchecked all have to agree.
+fn is_named(row: Str, phrase: Str) -> Bool {
+  cells = "Period,Jobs\n{row},7411\n2030,523\n2031,97"
+  is_clear = pasted("It had 7,411 in {phrase}.", cells)[0].is_clear()
+  is_proposed = not pasted("It was highest in {phrase}.", cells)[0].proposals.is_empty()
+  (text, first) = ("It peaked in {phrase}.", table_of(cells))
+  revised = table_of(cells.replace("7411", "1"))
+  listed = unchecked.about_changes(text, proposals.rows_named(first, text), first, revised)
+  expect is_proposed == is_clear and listed.is_empty() != is_clear
+  is_clear
+}
+
+test "each month and quarter names its row in every form, and the next one doesn't" {
+  part: Part = u8(each(0..16))
+  for row in row_forms(part, 2026) {
+    for words in story_forms(part) { expect is_named(row, words) }
+    for words in story_forms((part + 1) % 16) { expect not is_named(row, words) }
+  }
+}
+
+type Year = unstated | same | other
+
+// `is_same` says that it's the row's own month or quarter, and otherwise it's `part`.
+data Mention { is_same: Bool, part: Part, form: u8, year: Year, joint: u8 }
+type Mentions = List<Mention> where it.size <= 3
+
+test "a row is named just if its month or quarter is, without another year" (
+  own: Part,
+  form: u8,
+  mentions: Mentions,
+) {
+  row = one_of(row_forms(own, 2026), form)
+  var phrase = "", is_wanted = false
+  for mention in mentions {
+    part = if mention.is_same { own } else { mention.part }
+    phrase.add(one_of(story_forms(part), mention.form))
+    if mention.year != :unstated {
+      phrase.add(if mention.year == :same { " 2026" } else { " 2025" })
+    }
+
+    phrase.add(
+      one_of([", ", " and ", " (it may be) ", "'s march, and ", " to mid-"], mention.joint)
+    )
+    if part == own and not (mention.year == :other and row.contains("26")) { is_wanted = true }
+  }
+
+  expect is_named(row, "{phrase}the spring") == is_wanted
 }
