@@ -94,6 +94,14 @@ A proof covers every input, but only calls that return, and not what's drawn on 
 - If the marks leave doubt, the longer quotation is taken, so a figure just outside one may get the warning too. A quotation runs past the apostrophe of "the towns'" if a closing mark comes before the next quotation opens. One that's never closed runs to the end of its paragraph, and the mark in "the '90s" counts as opening one. Speech with no opening mark isn't seen as a quotation.
 - In a table of over 100 rows and 10,000 numbers, or one with over 50,000 shares between its columns, every cell is searched, but calculations only for the rows that the story names. Rows or columns that share a name aren't searched at all. A figure's one match in such a table may not be its only source, so the page says that, and doesn't confirm it in bulk. A table of 100,000 numbers, or of hundreds of columns, can take 10 to 20 seconds to open.
 
+### Which rows a sentence names
+
+- A sentence names a row by its whole name, in either case. A surname alone doesn't name a row, so "Brooks" isn't "Tom Brooks". A row such as "Ashby, March 2026", which two columns name, needs each of its parts.
+- A month that's written in full, with its capital, names each row for that month. The table may have it as "March 2026", "Mar 2026", "Mar", "Mar-26", "2026 MAR" or "2026-03", and September as "Sept" too. A plain "may" or "march" names nothing.
+- Likewise, "Q2" or "second quarter" names "Q2", "Q2 2026" and "2026 Q2".
+- If a year comes straight after it, it doesn't name another year's row. That goes for "the second quarter of 2026" and "2026 Q2" too, and for "March, 2026" unless a word comes straight after the year.
+- Such a row is named for proposals, clear matches, sums and the list of unchecked sentences. If the rows are periods, the latest is proposed too, whether or not it's named.
+
 ### Your own claims
 
 - You can mark a run of whole words in one sentence. It replaces the claims that it takes in, and is refused if it cuts through one. Removing the mark brings them back unconfirmed. Marks are saved, can be undone, and survive an edit as links do.
@@ -120,6 +128,7 @@ A proof covers every input, but only calls that return, and not what's drawn on 
 - It takes a bound that it doesn't know, such as "passed 400", for a plain figure until you mark it, and doesn't see a "never" or a "not" that's apart from its figure.
 - "Up 0 percent" holds for a number that didn't move, or that fell by less than half a percent.
 - A round figure is tried at each rounding, so it often has several sources and waits for you to choose.
+- A row in another form, such as "2026M03", "May 2026 (provisional)" or a full date, isn't named by its month. A story's "Sept" or "2nd quarter" only names a row that's written in the same way. Any "May" with a capital is taken for the month, and a season from "2000-01" to "2011-12" for a month too.
 - "Last year" beside a year such as "2026" follows the table's order.
 - It reads English. Words that it doesn't mark, such as "a majority" or "hundreds", aren't checked unless you mark them, and the grammar round a correction never is. The list of unchecked sentences misses one that only says "it", and one that has some other linked claim. It misreads "1 204", the first figure of "3 to 4 million", and words that only look like a direction, as in "raised $412" or "412 below the poverty line". Those usually find no source.
 

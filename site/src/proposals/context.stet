@@ -2,22 +2,66 @@
 // never rules one out.
 import ../links/inputs
 import ../links/source { Source }
+import ../tables/calendar { Period }
 import ../tables/names
 import ../tables/table { Table }
 import ../words/sentences { Span }
 import ./layout { Layout }
 
-// Text as lower-case words with a space on each side, so that a search finds only whole words.
-pub type Passage { spaced: Text }
+pub type Passage {
+  // This is the text as lower-case words with a space on each side, so that a search finds only
+  // whole words.
+  spaced: Text,
+  // These are the months and quarters that it gives, and where they are in `spaced`.
+  periods: List<(Span, Period)>,
+}
 
-pub fn Passage.new(text: Str) -> Passage { Passage { spaced: " {names.words(text).join(" ")} " } }
+pub fn Passage.new(text: Str) -> Passage {
+  var periods = List<(Span, Period)>(), done = 0, end = 0
+  for (span, period) in calendar.find(text) {
+    start = end + spaced_size(text[done..span.start]) + 1
+    end = start + spaced_size(span.of(text)) - 1
+    periods.push((Span { start, end }, period))
+    done = span.end
+  }
+
+  Passage { spaced: spaced(text), periods }
+}
+
+fn spaced(text: Str) -> Text { " {names.words(text).join(" ")} " }
+
+fn spaced_size(text: Str) -> Int { names.words(text).sum(word => word.size + 1) }
+
+// Where one part of a row's name is given, in its own words or as a month or a quarter.
+fn Passage.places(self, part: Str) -> List<Span> {
+  wanted = spaced(part)
+
+  // Without their capitals, these two are ordinary words.
+  written = if wanted is " may " | " march " { [] } else { @occurrences(wanted) }
+  if @periods.is_empty() { return written }
+  own = calendar.of_row(part) else return written
+
+  // "April 2026, May 2025" doesn't name "2026 MAY", though it has those words.
+  others = @periods.filter(((_, period)) => not period.may_mean(own))
+  written.filter(span => not others.any(((other, _)) => span.covers(other)))
+    + @periods.filter(((_, period)) => period.may_mean(own)).map(((span, _)) => span)
+}
+
+fn Passage.occurrences(self, wanted: Str) -> List<Span> {
+  var found = List<Span>(), start = 0
+  while @spaced.bytes[start..].find_bytes(wanted) is some(offset) {
+    start += offset + 1
+    found.push(Span { start, end: start + wanted.size - 2 })
+  }
+
+  found
+}
 
 // Where a row's name last occurs. A name such as "Ash, 2025" needs each of its parts.
 fn Passage.find(self, name: Str) -> Int? {
   var last: Int? = none
   for part in name.split_text(", ") {
-    (before, some(_)) = @spaced.cut_last_text(Passage(part).spaced) else return none
-    last = max(last else 0, before.size)
+    last = max(last else 0, try @places(part).map(span => span.start).max())
   }
 
   last
@@ -30,19 +74,11 @@ pub fn Passage.rows_named(self, rows: [Text]) -> List<Text> {
 // This leaves out a name that's only there inside a longer one, as "Ashby" is in "North Ashby".
 pub fn Passage.rows_named_outright(self, rows: [Text]) -> List<Text> {
   named = @rows_named(rows)
-  all_parts = named.flat_map(row => spaced_parts(row))
-  named.filter(row => spaced_parts(row).all(own => {
-    var rest = copy @spaced
-    for longer in all_parts.filter(other => other != own and other.contains(own)) {
-      while rest.contains(longer) { rest = rest.replace(longer, " / ") }
-    }
-
-    rest.contains(own)
+  all = Set.of(named.flat_map(row => row.split_text(", ").list().flat_map(part => @places(part))))
+    .keys()
+  named.filter(row => row.split_text(", ").list().all(part => {
+    @places(part).any(own => not all.any(other => other != own and other.covers(own)))
   }))
-}
-
-fn spaced_parts(name: Str) -> List<Text> {
-  name.split_text(", ").list().map(part => Passage(part).spaced)
 }
 
 // The first letters are enough, so that "filing" counts for "Filings".
@@ -57,8 +93,8 @@ pub type Context {
   // These are just the rows that the sentence itself names.
   pub readonly named: List<Text>,
   pub readonly in_paragraph: List<Text>,
-  // This is the row that's named last before the claim, within its sentence.
-  pub readonly nearest: Text?,
+  // These are the rows that are named last before the claim, within its sentence.
+  pub readonly nearest: List<Text>,
   pub readonly is_subject_implied: Bool,
 }
 
@@ -76,7 +112,7 @@ pub fn Context.new(
   earlier = last_named(text[paragraph.start..sentence.start], in_paragraph)
   Context {
     sentence: words,
-    subjects: if named.is_empty() and earlier is some(row) { [row] } else { named },
+    subjects: if named.is_empty() { earlier } else { named },
     named: words.rows_named_outright(named),
     in_paragraph,
     nearest: last_named(text[sentence.start..claim_span.start], in_paragraph),
@@ -84,9 +120,14 @@ pub fn Context.new(
   }
 }
 
-fn last_named(text: Str, rows: [Text]) -> Text? {
+// That's one row at most, unless it's a month or a quarter that the table has for several years.
+fn last_named(text: Str, rows: [Text]) -> List<Text> {
   words = Passage(text)
-  words.rows_named(rows).max_by(row => words.find(row) else 0)
+  named = words.rows_named(rows)
+  last = named.max_by(row => words.find(row) else 0) else return []
+  named.filter(row => {
+    row == last or (calendar.of_row(row) is not none and words.find(row) == words.find(last))
+  })
 }
 
 // Whether the story says what the source is about. A match that isn't anchored may be chance.
@@ -119,9 +160,9 @@ pub fn Context.score(self, found: Source, from: Table, shape: Layout) -> Int {
   for_row = if not @anchors(found, from, shape) {
     if rows.any(row => @in_paragraph.has(row)) { 8 } else { 0 }
   } else if rows.is_empty() {
-    if @nearest is none { 24 } else { 12 }
+    if @nearest.is_empty() { 24 } else { 12 }
   } else {
-    if rows.any(row => @nearest == row) { 28 } else if @is_subject_implied { 26 } else { 20 }
+    if rows.any(row => @nearest.has(row)) { 28 } else if @is_subject_implied { 26 } else { 20 }
   }
 
   columns = inputs.subjects(found).map(input => input.column)

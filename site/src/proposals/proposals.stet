@@ -6,6 +6,7 @@ import ../tables/names
 import ../tables/table { Table }
 import ../words/quantity { Quantity }
 import ../words/rank { End, Rank }
+import ../words/sentences
 import ../words/trend { Direction }
 import ../words/wording { Wording }
 import ./catalog { Entry }
@@ -42,7 +43,9 @@ pub type Search {
 }
 
 pub fn rows_named(from: Table, story: Str) -> List<Text> {
-  Passage(story).rows_named(Layout.of(from).rows)
+  // A blank line keeps a headline's last month apart from a year that begins the next line.
+  text = sentences.paragraphs(story).map(paragraph => paragraph.of(story)).join("\n\n")
+  Passage(text).rows_named(Layout.of(from).rows)
 }
 
 pub fn Search.new(from: Table, named: [Text]) -> Search {
@@ -332,7 +335,7 @@ fn Search.trends(self, around: Context) -> List<Source> {
 
   // Once its sentence has named a row, a verb isn't about the whole table.
   (changes + stated + together).filter(found => {
-    around.nearest is none
+    around.nearest.is_empty()
       or inputs.subjects(found).any(input => input.row is some(row) and rows.has(row))
   })
 }

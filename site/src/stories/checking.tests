@@ -18,9 +18,7 @@ pub fn cases(ashby: Int) -> Text {
 }
 
 // January to May, which are written like "March 2026" unless other names are given.
-pub fn jobs(
-  months: Str = "January 2026,February 2026,March 2026,April 2026,May 2026",
-) -> Text {
+pub fn jobs(months: Str = "January 2026,February 2026,March 2026,April 2026,May 2026") -> Text {
   cells = ["143000,4.0%", "151000,4.1%", "228000,4.2%", "177000,4.2%", "139000,4.3%"]
   rows = List.filled_by(5, at => "{months.split(',').list()[at]},{cells[at]}")
   "Month,Jobs added,Unemployment rate\n{rows.join("\n")}"
@@ -53,7 +51,9 @@ pub fn sources(item: Item) -> List<Text> {
 
 // Each claim that confirming in bulk would link, with its source.
 pub fn clear_matches(text: Str, cells: Str) -> List<Text> {
-  pasted(text, cells).filter(item => item.is_clear()).map(item => "{item.words}: {sources(item)[0]}")
+  pasted(text, cells)
+    .filter(item => item.is_clear())
+    .map(item => "{item.words}: {sources(item)[0]}")
 }
 
 // The editor takes the first proposal for each claim that has one.

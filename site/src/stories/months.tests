@@ -120,3 +120,46 @@ test "a row is named just if its month or quarter is, without another year" (
 
   expect is_named(row, "{phrase}the spring") == is_wanted
 }
+
+test "a year belongs to a month or a quarter only if it's written with it" {
+  (phrase, names_2026) = each(
+    ("the second quarter of 2025", false),
+    ("the Second-Quarter 2025 survey", false),
+    ("Q2, 2025", false),
+    ("2025 Q2", false),
+    ("Q2\u{a0}2025", false),
+    ("the second quarter of 2026", true),
+    ("2026 Q2", true),
+    ("Q2, 2000 people say", true),
+    ("Q2. 2025 was worse", true),
+    ("Q2\n2025 was worse", true),
+    ("Q2 (İstanbul’s best since 2025)", true),
+  )
+
+  expect is_named("Q2 2026", phrase) == names_2026
+}
+
+test "a month needs its capital, and a whole word" {
+  expect is_named("Mar-26", "MARCH") and is_named("Mar", "Mar") and is_named("2026-03", "2026-03")
+  expect not is_named(each("March", "March 2026"), each("the march", "Marchwood", "Démarch"))
+}
+
+test "a month that's only there inside a longer name isn't named" {
+  cells = "Town,Cases\nCape May,11\nMay,101\nAshby,1001\nOakham,10001"
+  expect clear_matches("Ashby’s and Cape May’s came to 1,012.", cells)
+    == ["1,012: Cape May + Ashby: Cases"]
+}
+
+test "a month names one part of a row's name, and is carried on to the next sentence" {
+  cells = "Town,Month,Cases\nAshby,Mar-26,412\nAshby,Apr-26,77\nElmton,Mar-26,352"
+  expect clear_matches("In March, Ashby had 412. Elmton had 352.", cells)
+    == ["412: Ashby, Mar-26: Cases"]
+  expect clear_matches("March is odd. It had 228,000. Then it had 120,000.", two_years)
+    == ["228,000: March 2025: Jobs added", "120,000: March 2026: Jobs added"]
+}
+
+test "a year and a month that are in two columns name their row together" {
+  cells = "Year,Month,Cases\n2025,Mar,11\n2025,Apr,101\n2026,Mar,1001\n2026,Apr,10001"
+  expect clear_matches("March and April 2026 had 11,002.", cells)
+    == ["11,002: 2026, Mar + 2026, Apr: Cases"]
+}
