@@ -81,6 +81,18 @@ pub fn Passage.rows_named_outright(self, rows: [Text]) -> List<Text> {
   }))
 }
 
+// Whether it names one of the source's own rows. For a total, that's the table's total row.
+pub spec fn Passage.names_row_of(self, found: Source, from: Table) -> Bool {
+  any input in inputs.subjects(found) {
+    match input.row {
+      some(row) => @find(row) is not none
+      none => from.total_row is some(at)
+        and from.rows.get(at) is some(total)
+        and @find(total.name) is not none
+    }
+  }
+}
+
 // The first letters are enough, so that "filing" counts for "Filings".
 pub fn Passage.mentions(self, word: Str) -> Bool {
   word.size > 2 and @spaced.contains(" {word.trim_suffix("s").first_chars(6)}")

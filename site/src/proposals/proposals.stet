@@ -106,6 +106,11 @@ spec fn are_distinct(found: [Proposal]) -> Bool {
   }
 }
 
+// A rank, or a direction with no figure, is only anchored to a row that its own sentence names.
+pub spec fn Search.is_fairly_anchored(self, it: Proposal, said: Wording, sentence: Passage) -> Bool {
+  not it.is_anchored or said is :quantity(_) or sentence.names_row_of(it.link.source, @from)
+}
+
 // The likeliest comes first. A round figure is tried at every rounding that it may have, since an
 // exact match doesn't show that the story didn't mean another.
 pub fn Search.propose(self, said: Wording, around: Context) -> List<Proposal> {
@@ -115,6 +120,7 @@ pub fn Search.propose(self, said: Wording, around: Context) -> List<Proposal> {
   }
 
   claim @all_hold(result, said) and are_distinct(result)
+  claim every it in result { @is_fairly_anchored(it, said, around.sentence) }
 
   fewest = usual_zeros(said)
   var found = List<Proposal>(), seen = Set<Source>()

@@ -1,5 +1,6 @@
 // When a rank, or a direction with no figure, is confirmed in bulk.
-import ./checking { cases, clear_matches, jobs, pasted }
+import ../links/inputs
+import ./checking { cases, clear_matches, jobs, one_of, pasted }
 
 const votes = """
   Candidate,Votes 2022,Votes 2026
@@ -34,4 +35,54 @@ test "one whose sentence names its source is still a clear match" {
   )
 
   expect clear_matches(text, cells).map(line => line.cut_text(": ").1) == [wanted]
+}
+
+// The last is the total, if the table has one.
+const places: List<Text> = ["Ashby", "North Ashby", "Elmton", "East England", "England Total"]
+
+data Counts { earlier: u8, later: u8 }
+
+data Draft {
+  counts: [Counts; 4],
+  has_total: Bool,
+  headings: u8,
+  before: u8,
+  named: [u8; 2],
+  words: u8,
+  year: u8,
+}
+
+// Few values make for ties and for rows that don't move.
+fn Draft.cells(self) -> Text {
+  counts = @counts.map(it => (1 + it.earlier % 4, 1 + it.later % 4))
+  var rows = List.filled_by(4, at => "{places[at]},{counts[at].0},{counts[at].1}")
+  if @has_total {
+    rows.push("{places[4]},{counts.sum(it => Int(it.0))},{counts.sum(it => Int(it.1))}")
+  }
+
+  top = one_of(["Cases 2025,Cases 2026", "Before,After", "Cases,Change 2024 to 2025"], @headings)
+  "Town,{top}\n{rows.join("\n")}"
+}
+
+test "a sole source is a clear match just if the sentence names its row, and no other year" (
+  draft: Draft,
+) {
+  named = draft.named.map(pick => one_of(places + ["it", "it"], pick))
+  year = one_of(["spring", "2019", "2024", "2025", "2026"], draft.year)
+  words =
+    one_of(["was highest", "was lowest", "rose", "fell", "had the steepest fall"], draft.words)
+  text = "{one_of(places + ["None"], draft.before)} is near. In {year}, {named[0]} {words}, as did {named[1]}."
+  [item] = pasted(text, draft.cells()) else panic("there's one claim")
+  for proposal in item.proposals {
+    cells = inputs.subjects(proposal.link.source)
+    has_row =
+      cells.any(it => (it.row is not none or draft.has_total) and named.has(it.row else places[4]))
+    has_other_year = draft.cells().cut('\n').0.contains(year)
+      and cells.any(it => it.column.contains("202"))
+      and not cells.any(it => it.column.contains(year))
+
+    expect proposal.is_anchored == (has_row and not has_other_year)
+  }
+
+  expect item.is_clear() == (item.proposals is [only] and only.is_anchored)
 }

@@ -2,7 +2,7 @@
 import ../links/corrections
 import ../links/drafts { Setting }
 import ../links/verdict { Link, Verdict }
-import ../proposals/context { Context }
+import ../proposals/context { Context, Passage }
 import ../proposals/layout { Layout }
 import ../proposals/proposals { Proposal, Search }
 import ../tables/table { Table }
@@ -75,11 +75,31 @@ pub fn propose(
   original: Search,
   revised: read Search?,
 ) -> List<List<Proposal>> {
+  // So a rank or a direction is never confirmed in bulk unless its sentence names its source's row.
+  claim result.size == all.size
+  claim every index, mention in all {
+    meanings.said(mention.words, mention.meaning) is not some(said)
+      or are_fairly_anchored(result[index], said, Passage(mention.sentence.of(text)), original, revised)
+  }
+
   all.map(mention => {
     said = meanings.said(mention.words, mention.meaning) else return []
     nearby = Context(text, mention.span, mention.sentence, mention.paragraph, rows)
     sources_of(said, nearby, original, if mention.is_late { revised } else { none })
   })
+}
+
+spec fn are_fairly_anchored(
+  found: [Proposal],
+  said: Wording,
+  sentence: Passage,
+  original: Search,
+  revised: read Search?,
+) -> Bool {
+  every it in found {
+    original.is_fairly_anchored(it, said, sentence)
+      or (revised is some(search) and search.is_fairly_anchored(it, said, sentence))
+  }
 }
 
 spec fn keeps_all(found: [Proposal], search: Search, said: Wording, nearby: Context) -> Bool {
