@@ -102,6 +102,13 @@ A proof covers every input, but only calls that return, and not what's drawn on 
 - If a year comes straight after it, it doesn't name another year's row. That goes for "the second quarter of 2026" and "2026 Q2" too, and for "March, 2026" unless a word comes straight after the year.
 - Such a row is named for proposals, clear matches, sums and the list of unchecked sentences. If the rows are periods, the latest is proposed too, whether or not it's named.
 
+### Ranks, and directions with no figure
+
+- A rank, or a direction such as "rose" or "down", is a clear match only if its own sentence names a row of its source. For a total, that's the table's total row. A name that's only there inside a longer one doesn't count.
+- If the sentence gives a year that's in some column's heading, and the source's headings have years, one of those has to be in the sentence too.
+- Otherwise it's still proposed, and you can confirm it by itself. The same goes for marked words with such a meaning. A link that's already saved is kept either way.
+- A figure needs less. Its source may also be a total, the latest period, or a row that an earlier sentence of its paragraph named.
+
 ### Your own claims
 
 - You can mark a run of whole words in one sentence. It replaces the claims that it takes in, and is refused if it cuts through one. Removing the mark brings them back unconfirmed. Marks are saved, can be undone, and survive an edit as links do.

@@ -142,7 +142,8 @@ fn last_named(text: Str, rows: [Text]) -> List<Text> {
   })
 }
 
-// Whether the story says what the source is about. A match that isn't anchored may be chance.
+// Whether the story says what a figure's source is about. A match that isn't anchored may be
+// chance.
 pub fn Context.anchors(self, found: Source, from: Table, shape: Layout) -> Bool {
   if found is :row_count | :move_count(_) {
     return from.key_headings.any(
@@ -184,4 +185,31 @@ pub fn Context.score(self, found: Source, from: Table, shape: Layout) -> Int {
     + 3 * min(2, mentioned.max() else 0)
     + (if is_recent { 2 } else { 0 })
     + (if found is :amount(_) { 1 } else { 0 })
+}
+
+// What a sentence itself says that it's about. Some row is highest in every column, and most
+// numbers rise or fall, so a rank or a direction has nothing else to show which source is meant.
+pub type Focus {
+  // These include summaries.
+  pub readonly rows: List<Text>,
+  // These are just the years that are in some heading too.
+  years: List<Int>,
+}
+
+pub fn Context.focus(self, from: Table) -> Focus {
+  summaries = from.rows.filter(row => row.is_summary).map(row => row.name)
+  headings = (from.key_headings + from.names(:column)).join(" ")
+  Focus {
+    rows: @sentence.rows_named_outright(@named + summaries),
+    years: names.years_in(@sentence.spaced).filter(year => names.years_in(headings).has(year)),
+  }
+}
+
+// Whether the sentence names a row of the source, and doesn't put it in another year.
+pub fn Focus.takes_in(self, found: Source, from: Table) -> Bool {
+  cells = inputs.subjects(found)
+  total = from.total_row.map(at => from.rows[at].name)
+  years = cells.flat_map(cell => names.years_in(cell.column))
+  cells.any(cell => (cell.row else total) is some(row) and @rows.has(row))
+    and (@years.is_empty() or years.is_empty() or years.any(year => @years.has(year)))
 }

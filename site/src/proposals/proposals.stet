@@ -107,7 +107,12 @@ spec fn are_distinct(found: [Proposal]) -> Bool {
 }
 
 // A rank, or a direction with no figure, is only anchored to a row that its own sentence names.
-pub spec fn Search.is_fairly_anchored(self, it: Proposal, said: Wording, sentence: Passage) -> Bool {
+pub spec fn Search.is_fairly_anchored(
+  self,
+  it: Proposal,
+  said: Wording,
+  sentence: Passage,
+) -> Bool {
   not it.is_anchored or said is :quantity(_) or sentence.names_row_of(it.link.source, @from)
 }
 
@@ -123,6 +128,7 @@ pub fn Search.propose(self, said: Wording, around: Context) -> List<Proposal> {
   claim every it in result { @is_fairly_anchored(it, said, around.sentence) }
 
   fewest = usual_zeros(said)
+  focus = if said is :quantity(_) { none } else { some(around.focus(@from)) }
   var found = List<Proposal>(), seen = Set<Source>()
   for zeros in fewest..max(fewest, most_zeros(said)) + 1 {
     invariant @all_hold(found, said) and are_distinct(found)
@@ -149,11 +155,8 @@ pub fn Search.propose(self, said: Wording, around: Context) -> List<Proposal> {
       link = @link_to(candidate, said, zeros) else continue
       seen.add(candidate)
       score = around.score(candidate, @from, @shape) - (if link.is_reversed { 2 } else { 0 })
-      found.push(Proposal {
-        is_anchored: around.anchors(candidate, @from, @shape),
-        score: score - handicap,
-        link,
-      })
+      is_anchored = focus?.takes_in(candidate, @from) else around.anchors(candidate, @from, @shape)
+      found.push(Proposal { link, is_anchored, score: score - handicap })
     }
   }
 

@@ -86,3 +86,15 @@ test "a sole source is a clear match just if the sentence names its row, and no 
 
   expect item.is_clear() == (item.proposals is [only] and only.is_anchored)
 }
+
+test "a total is named by its total row" {
+  cells = "Town,Before,After\nAshby,5,9\nElmton,4,2\nAll towns,9,11"
+  expect clear_matches("Cases rose in all towns.", cells) == ["rose: All rows: Before to After"]
+  expect clear_matches("Cases rose.", cells).is_empty()
+}
+
+test "a row isn't named by being a part of the total's name" {
+  cells = "Nation,Cases\nEngland,5\nWales,4\nEngland and Wales total,9"
+  [item] = pasted("The England and Wales total was highest.", cells) else panic("it has one claim")
+  expect item.status == :proposed and not item.is_clear()
+}

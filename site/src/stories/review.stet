@@ -79,7 +79,13 @@ pub fn propose(
   claim result.size == all.size
   claim every index, mention in all {
     meanings.said(mention.words, mention.meaning) is not some(said)
-      or are_fairly_anchored(result[index], said, Passage(mention.sentence.of(text)), original, revised)
+      or are_fairly_anchored(
+        result[index],
+        said,
+        Passage(mention.sentence.of(text)),
+        original,
+        revised,
+      )
   }
 
   all.map(mention => {

@@ -44,11 +44,11 @@ pub fn words(text: Str) -> List<Text> {
   spaced.words().list().map(word => "{word}")
 }
 
-pub fn year_in(name: Str) -> Int? {
-  words(name)
-    .filter_map(word => word.trim_prefix("fy").to_int())
-    .first_where(n => finder.is_year(n))
+pub fn years_in(text: Str) -> List<Int> {
+  words(text).filter_map(word => word.trim_prefix("fy").to_int()).filter(n => finder.is_year(n))
 }
+
+pub fn year_in(name: Str) -> Int? { years_in(name).first() }
 
 fn is_period_word(word: Str) -> Bool {
   year_in(word) is not none or finder.months.has(word) or period_words.has(word)
