@@ -26,3 +26,60 @@ test "it does so in a long table too, where those months aren't next to each oth
   expect sources(pasted("Hiring in May was down from February.", cells)[0])[0]
     == "Jobs: May against Feb"
 }
+
+const towns: List<Text> = ["Ashby", "Elmton", "Oakham", "Yewdale"]
+
+fn has_moved(from: Int, to: Int, is_up: Bool) -> Bool {
+  if is_up { to > from } else { to < from }
+}
+
+test "each town that moved that way comes before their sum, wherever the verb is" (
+  counts: [[u8; 2]; 4],
+  is_up: Bool,
+  has_three: Bool,
+  place: u8,
+) {
+  rows = List.filled_by(4, at => "{towns[at]},{counts[at][0]},{counts[at][1]}")
+  named = List.filled_by(if has_three { 3 } else { 2 }, at => at)
+  var words = named.map(at => "in {towns[at]}")
+  words.insert(place % (named.size + 1), if is_up { "rose" } else { "fell" })
+  found = sources(pasted("Cases {words.join(", ")}.", "Town,2025,2026\n{rows.join("\n")}")[0])
+    .map(title => "{title.cut(':').0}")
+    .filter(name => name != "All rows")
+
+  singles = named.filter(at => has_moved(counts[at][0], counts[at][1], is_up)).map(at => towns[at])
+  expect found.first_items(singles.size).sorted() == singles
+  (before, after) = (named.sum(at => Int(counts[at][0])), named.sum(at => Int(counts[at][1])))
+  sum = named.map(at => towns[at]).join(" + ")
+  expect found[singles.size..] == if has_moved(before, after, is_up) { [sum] } else { [] }
+}
+
+const months: List<Text> = [
+  "January", "February", "March", "April", "May", "June", "July", "August",
+]
+
+type Counts = List<u8> where 2 <= it.size <= 8
+
+test "the two months that are named come first, and their other changes are still there" (
+  counts: Counts,
+  picks: [u8; 2],
+  is_up: Bool,
+) {
+  (one, other, last) = (picks[0] % counts.size, picks[1] % counts.size, counts.size - 1)
+  rows = List.filled_by(counts.size, at => "{months[at]} 2026,{counts[at]}")
+  text = "Hiring in {months[one]} was {if is_up { "up" } else { "down" }} from {months[other]}."
+  found = sources(pasted(text, "Month,Jobs\n{rows.join("\n")}")[0])
+  for later in 0..counts.size {
+    for earlier in 0..later {
+      title = "Jobs: {months[later]} 2026 against {months[earlier]} 2026"
+      named = [earlier, later].count(at => at == one or at == other)
+      if not has_moved(counts[earlier], counts[later], is_up) {
+        expect not found.has(title)
+      } else if named == 2 {
+        expect found.first() == title
+      } else if later == last or (named == 1 and (later == earlier + 1 or counts.size <= 5)) {
+        expect found.has(title)
+      }
+    }
+  }
+}
