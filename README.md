@@ -107,7 +107,8 @@ A proof covers every input, but only calls that return, and not what's drawn on 
 - A rank, or a direction such as "rose" or "down", is a clear match only if its own sentence names a row of its source. For a total, that's the table's total row. A name that's only there inside a longer one doesn't count.
 - If the sentence gives a year that's in some column's heading, and the source's headings have years, one of those has to be in the sentence too.
 - Otherwise it's still proposed, and you can confirm it by itself. The same goes for marked words with such a meaning. A link that's already saved is kept either way.
-- A figure needs less. Its source may also be a total, the latest period, or a row that an earlier sentence of its paragraph named.
+- For a direction, a change between two periods that the sentence names is listed first, even if they're far apart in a long table. A sum of chosen rows is listed last.
+- A figure needs less to be a clear match. Its source may also be a total, the latest period, or a row that an earlier sentence of its paragraph named.
 
 ### Your own claims
 

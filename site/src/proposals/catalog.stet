@@ -122,6 +122,12 @@ pub fn changes(from: Table, shape: Layout, rows: [Text]) -> List<Listing> {
 
   wanted = Set.of(rows)
   periods = shape.row_pairs().filter(pair => wanted.has(pair.0) or wanted.has(pair.1))
+  found + changes_between(from, shape, periods)
+}
+
+// Each column's change from an earlier row to a later one.
+pub fn changes_between(from: Table, shape: Layout, periods: [(Text, Text)]) -> List<Listing> {
+  var found = List<Listing>()
   for column in shape.columns {
     units = change_units(from, column)
     for (earlier, later) in periods {

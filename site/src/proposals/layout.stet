@@ -51,6 +51,11 @@ pub fn Layout.row_pairs(self) -> List<(Text, Text)> {
   if @are_rows_periods { pairs(@rows) } else { [] }
 }
 
+// The same, as if the table had only these rows.
+pub fn Layout.pairs_among(self, rows: [Text]) -> List<(Text, Text)> {
+  if @are_rows_periods { pairs(@rows.filter(row => rows.has(row))) } else { [] }
+}
+
 fn pairs<T: Copy + Owned>(periods: [T]) -> List<(T, T)> {
   var found = List<(T, T)>()
   for later in 0..periods.size {

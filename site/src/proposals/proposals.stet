@@ -21,9 +21,8 @@ const max_numbers_tried = 10_000
 // The same goes for a wide one, where each row has a share for nearly every pair of columns.
 const max_shares_tried = 50_000
 
-// This is more than any score. Once a figure has matched something that the story names, what only
-// matches it more roundly comes after all the rest.
-const rounder_handicap = 100
+// This is more than any score, so a source that gains or loses it comes before or after the rest.
+const tier = 100
 
 pub data Proposal {
   link: Link,
@@ -141,7 +140,9 @@ pub fn Search.propose(self, said: Wording, around: Context) -> List<Proposal> {
     }
 
     spec before = found
-    handicap = if found.any(proposal => proposal.is_anchored) { rounder_handicap } else { 0 }
+
+    // Once a figure has matched something that the story names, what's only rounder comes last.
+    handicap = if found.any(proposal => proposal.is_anchored) { tier } else { 0 }
     candidates = @candidates(said, around, zeros)
     for at, candidate in candidates {
       invariant @all_hold(found, said) and are_distinct(found) and before.is_prefix_of(found)
@@ -154,13 +155,26 @@ pub fn Search.propose(self, said: Wording, around: Context) -> List<Proposal> {
       if seen.has(candidate) { continue }
       link = @link_to(candidate, said, zeros) else continue
       seen.add(candidate)
-      score = around.score(candidate, @from, @shape) - (if link.is_reversed { 2 } else { 0 })
+      score = around.score(candidate, @from, @shape)
+        + (if said is :trend(_) { precedence(candidate, around) } else { 0 })
+        - (if link.is_reversed { 2 } else { 0 })
       is_anchored = focus?.takes_in(candidate, @from) else around.anchors(candidate, @from, @shape)
       found.push(Proposal { link, is_anchored, score: score - handicap })
     }
   }
 
   found.sorted_by(proposal => -proposal.score)
+}
+
+// A direction is likeliest to be between two rows that its sentence names, and least likely to be
+// about rows added together.
+fn precedence(found: Source, around: Context) -> Int {
+  match found {
+    :change(:cell(one, _), :cell(other, _))
+      if one != other and around.named.has(one) and around.named.has(other) => tier
+    :change(:sum(_, _), _) => -tier
+    else => 0
+  }
 }
 
 // A bare figure is exact, and after a hedge its last zeros are rounding. But "about 100" doesn't
@@ -335,7 +349,10 @@ pub fn movements(place: Rank) -> List<Direction> {
 
 fn Search.trends(self, around: Context) -> List<Source> {
   rows = @subjects(around)
-  changes = catalog.changes(@from, @shape, rows).map(listing => listing.0)
+
+  // The catalog of a long table leaves out most pairs of periods that aren't neighbors.
+  between = catalog.changes_between(@from, @shape, @shape.pairs_among(around.named))
+  changes = (catalog.changes(@from, @shape, rows) + between).map(listing => listing.0)
   stated = @shape.columns
     .filter(column => names.says_change(column.name))
     .flat_map(column => rows.map(row => Source.amount(:cell(row, column.name))))
