@@ -43,6 +43,11 @@ A proof covers every input, but only calls that return, and not what's drawn on 
 - Checked by the compiler, for every handler: one claim is only confirmed from a source's button, its number key, the dialog for linking by hand, or the rounding of a linked claim. Each bulk action is only taken from the view that has its button, and a row is only marked or unmarked as the total by the controls for that. Nothing is saved but by desk.stet's three functions for a change, Undo and Redo.
 - Only tested: which cells and calculations are candidates, which rows a sentence names, and which roundings are tried. For whole numbers and percentages in a table of two years, that's compared with a plain search. Undo and Redo are only tested too, and so is that each claim is handed its own proposals, that an edit keeps a link at all and leaves it on the same words, and that those controls wait to be used.
 
+**A rank, or a direction with no figure, is never confirmed in bulk unless its sentence names a row of its source.**
+
+- Proved: the search only marks such a source as named if the sentence that it's given names one of the source's rows, or the total row for a total. That goes for marked words too. Confirming in bulk only takes a source that's so marked.
+- Only tested: what counts as naming a row, including months, quarters and longer names; the rule about years; that a sole source which is named is a clear match; that each claim is handed its own sentence and proposals; and the order of a direction's sources.
+
 **Accepting a correction changes only that claim's characters.**
 
 - Proved: cutting a story into claims loses no character. Accepting replaces the one claim's characters, and leaves the text before and after them and the other claims as they were. Its own link keeps its source, and its rounding only changes to a tighter one at which the new words hold. No method of the saved work changes the text, but those for accepting, retyping and editing.

@@ -83,6 +83,8 @@ pub fn Passage.rows_named_outright(self, rows: [Text]) -> List<Text> {
 
 // Whether it names one of the source's own rows. For a total, that's the table's total row.
 pub spec fn Passage.names_row_of(self, found: Source, from: Table) -> Bool {
+  opaque
+
   any input in inputs.subjects(found) {
     match input.row {
       some(row) => @find(row) is not none
@@ -118,6 +120,8 @@ pub fn Context.new(
   paragraph: Span,
   rows: [Text],
 ) -> Context {
+  claim identical(result.sentence, Passage(sentence.of(text)))
+
   in_paragraph = Passage(paragraph.of(text)).rows_named(rows)
   words = Passage(sentence.of(text))
   named = words.rows_named(in_paragraph)
@@ -197,6 +201,10 @@ pub type Focus {
 }
 
 pub fn Context.focus(self, from: Table) -> Focus {
+  claim every found: Source {
+    not result.takes_in(found, from) or @sentence.names_row_of(found, from)
+  }
+
   summaries = from.rows.filter(row => row.is_summary).map(row => row.name)
   headings = (from.key_headings + from.names(:column)).join(" ")
   Focus {

@@ -131,6 +131,7 @@ pub fn Search.propose(self, said: Wording, around: Context) -> List<Proposal> {
   var found = List<Proposal>(), seen = Set<Source>()
   for zeros in fewest..max(fewest, most_zeros(said)) + 1 {
     invariant @all_hold(found, said) and are_distinct(found)
+    invariant every it in found { @is_fairly_anchored(it, said, around.sentence) }
     invariant every it: Source {
       seen.has(it) == any proposal in found { proposal.link.source == it }
     }
@@ -146,6 +147,7 @@ pub fn Search.propose(self, said: Wording, around: Context) -> List<Proposal> {
     candidates = @candidates(said, around, zeros)
     for at, candidate in candidates {
       invariant @all_hold(found, said) and are_distinct(found) and before.is_prefix_of(found)
+      invariant every it in found { @is_fairly_anchored(it, said, around.sentence) }
       invariant every it: Source {
         seen.has(it) == any proposal in found { proposal.link.source == it }
       }

@@ -75,24 +75,25 @@ pub fn propose(
   original: Search,
   revised: read Search?,
 ) -> List<List<Proposal>> {
-  // So a rank or a direction is never confirmed in bulk unless its sentence names its source's row.
-  claim result.size == all.size
-  claim every index, mention in all {
-    meanings.said(mention.words, mention.meaning) is not some(said)
-      or are_fairly_anchored(
-        result[index],
-        said,
-        Passage(mention.sentence.of(text)),
-        original,
-        revised,
-      )
-  }
+  all.map(mention => propose_for(mention, text, rows, original, revised))
+}
 
-  all.map(mention => {
-    said = meanings.said(mention.words, mention.meaning) else return []
-    nearby = Context(text, mention.span, mention.sentence, mention.paragraph, rows)
-    sources_of(said, nearby, original, if mention.is_late { revised } else { none })
-  })
+fn propose_for(
+  mention: Mention,
+  text: Str,
+  rows: [Text],
+  original: Search,
+  revised: read Search?,
+) -> List<Proposal> {
+  // So a rank or a direction is never confirmed in bulk unless its sentence names its source's row.
+  spec sentence = Passage(mention.sentence.of(text))
+  claim meanings.said(mention.words, mention.meaning) is not some(meant)
+    or are_fairly_anchored(result, meant, sentence, original, revised)
+
+  said = meanings.said(mention.words, mention.meaning) else return []
+  nearby = Context(text, mention.span, mention.sentence, mention.paragraph, rows)
+  prove identical(nearby.sentence, sentence)
+  sources_of(said, nearby, original, if mention.is_late { revised } else { none })
 }
 
 spec fn are_fairly_anchored(
@@ -124,6 +125,7 @@ fn sources_of(
   // so.
   claim keeps_all(result, original, said, nearby)
   claim if revised is some(search) { keeps_all(result, search, said, nearby) }
+  claim are_fairly_anchored(result, said, nearby.sentence, original, revised)
 
   var found = original.propose(said, nearby), may_have_rivals = original.may_miss(said)
   if revised is some(search) {

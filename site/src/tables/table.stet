@@ -112,6 +112,7 @@ pub type Table {
   positions: Map<(Axis, Text), List<Int>>,
 }
   claim every at, column in @columns { column.adds_up(@rows, at) }
+  claim @total_row is not some(at) or 0 <= at < @rows.size
 
 pub fn Table.new(
   key_headings: List<Text>,
