@@ -163,3 +163,8 @@ test "a year and a month that are in two columns name their row together" {
   expect clear_matches("March and April 2026 had 11,002.", cells)
     == ["11,002: 2026, Mar + 2026, Apr: Cases"]
 }
+
+test "a table of months like Mar-26 may have its newest first" {
+  cells = "Month,Jobs\nMay-26,5\nApr-26,9\nMar-26,4"
+  expect clear_matches("Hiring fell in May.", cells) == ["fell: Jobs: May-26 against Apr-26"]
+}
