@@ -1,6 +1,7 @@
 // The rows that a month or a quarter names, through the search and the review.
 import ../links/fixtures { table_of }
 import ../proposals/proposals
+import ../tables/periods
 import ./checking { clear_matches, jobs, one_of, pasted, sources }
 import ./unchecked
 
@@ -167,4 +168,15 @@ test "a year and a month that are in two columns name their row together" {
 test "a table of months like Mar-26 may have its newest first" {
   cells = "Month,Jobs\nMay-26,5\nApr-26,9\nMar-26,4"
   expect clear_matches("Hiring fell in May.", cells) == ["fell: Jobs: May-26 against Apr-26"]
+}
+
+test "a run of months is put in order of time, in any form and from either end" {
+  (form, start, year) = (each(0..8), each(0..12), each(1999, 2025))
+  rows = List.filled_by(3, at => row_forms(u8((start + at) % 12), year + (start + at) / 12)[form])
+  expect periods.in_time_order(rows, row => row) == rows
+
+  // With no year, a table that goes from January to December may only be skipping months.
+  if form >= 2 or start < 10 {
+    expect periods.in_time_order(rows.reversed(), row => row) == rows
+  }
 }
