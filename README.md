@@ -85,7 +85,7 @@ A proof covers every input, but only calls that return, and not what's drawn on 
 - "Up" or "down" is a claim of its own, like "rose" or "fell", straight before "from", or straight before "to" and straight after a form of go, edge, tick, inch, creep or move. If the number went the other way, its correction is the opposite word, and if the number didn't move, it's broken and has none. "Up 13 percent" and "down by 50" are single claims. The rule goes by the words alone, so it marks "stepped down from", and doesn't check the direction in "shot up to", "was down to" or "went up sharply to".
 - "Above", "below" or "under" straight after a word such as "fell" gives the level that was reached, so "fell below 5%" is two claims. "Rose over 5%" is a change. A correction never takes away that "below", or a verb such as "topped", so there may be none to offer.
 - "Rose" or "Fell" with a capital is only a claim in a headline that's in capitals or title case. A number from 1800 to 2100 with no comma is a year, unless the original table has it as a cell or a total, or it's a round figure with a hedge, such as "nearly 2000".
-- A change runs from the earlier period to the later, going by years, months, quarters, weeks and words such as "this year". "Previous", "prior" and "earlier" come before any other period, and "latest" comes after, unless the heading gives its own year. Otherwise it follows the table's order. A number with no sign is a fall only under a heading such as "Decline" or "Cuts".
+- A change runs from the earlier period to the later, going by years, months, quarters, weeks and words such as "this year". "Previous", "prior" and "earlier" come before any other period, and "latest" comes after, unless the heading gives its own year. Otherwise it follows the table's order. Months such as "Mar-26" are taken as newest first only if each is the very month before the last. A number with no sign is a fall only under a heading such as "Decline" or "Cuts".
 - A revision keeps its original's decimal mark, unless at least two more of its cells have the other. A cell with a mark out of place is unreadable.
 - A link names its rows and columns, so a revision may reorder them. If one is missing, repeated or unreadable, the claim "can't be checked", and the page asks whether it was renamed.
 - In a table with no total row, you can mark one row as the total, or unmark it. It's then treated like a row named "Total", in revisions too. If the first or last of three or more rows, summaries aside, is the sum of the others in some column (zero aside), the page asks whether it's the total. That goes for the original and for the revision. Until you answer, both bulk actions are off and there's no all-clear. An answer is saved under the row's name, and can be undone.
@@ -142,6 +142,7 @@ A proof covers every input, but only calls that return, and not what's drawn on 
 - "Up 0 percent" holds for a number that didn't move, or that fell by less than half a percent.
 - A round figure is tried at each rounding, so it often has several sources and waits for you to choose.
 - A row in another form, such as "2026M03", "May 2026 (provisional)" or a full date, isn't named by its month. A story's "Sept" or "2nd quarter" only names a row that's written in the same way. Any "May" with a capital is taken for the month, and a season from "2000-01" to "2011-12" for a month too.
+- If no row is named before a direction, the total's change is listed ahead of a row's, as in "Cases fell in Elmton". That has two sources, so it waits for you to choose.
 - "Last year" beside a year such as "2026" follows the table's order.
 - It reads English. Words that it doesn't mark, such as "a majority" or "hundreds", aren't checked unless you mark them, and the grammar round a correction never is. The list of unchecked sentences misses one that only says "it", and one that has some other linked claim. It misreads "1 204", the first figure of "3 to 4 million", and words that only look like a direction, as in "raised $412" or "412 below the poverty line". Those usually find no source.
 
@@ -153,7 +154,7 @@ In site/src, desk.stet and selection.stet have the state, views/ draws it, and a
 |-|-|
 | numbers/ | Exact fractions, and when a written number is true of a value |
 | words/ | Finding, reading and writing figures and phrases, and finding quotations |
-| tables/, workbooks/ | Reading tables, and asking about a total row |
+| tables/, workbooks/ | Reading tables, their months and quarters, and asking about a total row |
 | links/ | Sources, ranks, verdicts and corrections |
 | proposals/ | The search for sources |
 | stories/ | A story's claims and marks, where each stands, the warnings, the bulk actions, and the saved work with its upgrade |

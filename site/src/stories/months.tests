@@ -61,7 +61,7 @@ fn row_forms(part: Part, year: Int) -> List<Text> {
     "{full} {year}",
     "{short} {year}",
     "{if short == "Sep" { "Sept" } else { short }} {year}",
-    "{short}-{year % 100}",
+    "{short}-{(year % 100).zero_pad(2)}",
     "{year} {short.upper_ascii()}",
     "{year}-{(part + 1).zero_pad(2)}",
   ]

@@ -23,6 +23,13 @@ pub fn Period.may_mean(self, row: Period) -> Bool {
   @part == row.part and (year == said or year == said % 100)
 }
 
+// Whether both have a year, and this is the very next month. "Jan-00" follows "Dec-99".
+pub fn Period.is_month_after(self, earlier: Period) -> Bool {
+  (:month(month), some(year)) = (@part, @year) else return false
+  (:month(earlier_month), some(earlier_year)) = (earlier.part, earlier.year) else return false
+  12 * (year - earlier_year).floor_mod(100) + month - earlier_month == 1
+}
+
 // Reads a name such as "Mar", "March 2026", "2026 MAR", "Mar-26", "2026-03" or "Q2 2026".
 pub fn of_row(name: Str) -> Period? {
   words = names.words(name)

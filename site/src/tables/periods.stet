@@ -1,4 +1,5 @@
 // Puts rows or columns in order of time, by their names.
+import ./calendar
 import ./names
 
 const months: List<Text> = [
@@ -67,6 +68,13 @@ fn runs_back(listed: [Text]) -> Bool {
 fn steps_back(from: Str, to: Str) -> Bool {
   if names.year_in(from) is some(year) and names.year_in(to) is some(other) and year != other {
     return other < year
+  }
+
+  // The 26 of "Mar-26" might be a day, so this too only goes by the very next month.
+  if calendar.of_row(from) is some(month)
+      and calendar.of_row(to) is some(other_month)
+      and month.is_month_after(other_month) {
+    return true
   }
 
   (here, there) = (place_in_year(from), place_in_year(to))
