@@ -85,7 +85,7 @@ A proof covers every input, but only calls that return, and not what's drawn on 
 - "Up" or "down" is a claim of its own, like "rose" or "fell", straight before "from", or straight before "to" and straight after a form of go, edge, tick, inch, creep or move. If the number went the other way, its correction is the opposite word, and if the number didn't move, it's broken and has none. "Up 13 percent" and "down by 50" are single claims. The rule goes by the words alone, so it marks "stepped down from", and doesn't check the direction in "shot up to", "was down to" or "went up sharply to".
 - "Above", "below" or "under" straight after a word such as "fell" gives the level that was reached, so "fell below 5%" is two claims. "Rose over 5%" is a change. A correction never takes away that "below", or a verb such as "topped", so there may be none to offer.
 - "Rose" or "Fell" with a capital is only a claim in a headline that's in capitals or title case. A number from 1800 to 2100 with no comma is a year, unless the original table has it as a cell or a total, or it's a round figure with a hedge, such as "nearly 2000".
-- A change runs from the earlier period to the later, going by years, months, quarters, weeks and words such as "this year". "Previous", "prior" and "earlier" come before any other period, and "latest" comes after, unless the heading gives its own year. Otherwise it follows the table's order. Months such as "Mar-26" are taken as newest first only if each is the very month before the last. A number with no sign is a fall only under a heading such as "Decline" or "Cuts".
+- A change runs from the earlier period to the later, going by years, months, quarters, weeks and words such as "this year". "Previous", "prior" and "earlier" come before any other period, and "latest" comes after, unless the heading gives its own year. Otherwise it follows the table's order. Months such as "Mar-26" are taken as newest first only if each row is the very month before the one above it. A number with no sign is a fall only under a heading such as "Decline" or "Cuts".
 - A revision keeps its original's decimal mark, unless at least two more of its cells have the other. A cell with a mark out of place is unreadable.
 - A link names its rows and columns, so a revision may reorder them. If one is missing, repeated or unreadable, the claim "can't be checked", and the page asks whether it was renamed.
 - In a table with no total row, you can mark one row as the total, or unmark it. It's then treated like a row named "Total", in revisions too. If the first or last of three or more rows, summaries aside, is the sum of the others in some column (zero aside), the page asks whether it's the total. That goes for the original and for the revision. Until you answer, both bulk actions are off and there's no all-clear. An answer is saved under the row's name, and can be undone.
@@ -102,7 +102,7 @@ A proof covers every input, but only calls that return, and not what's drawn on 
 ### Which rows a sentence names
 
 - A sentence names a row by its whole name, in either case. A surname alone doesn't name a row, so "Brooks" isn't "Tom Brooks". A row such as "Ashby, March 2026", which two columns name, needs each of its parts.
-- A month that's written in full, with its capital, names each row for that month. The table may have it as "March 2026", "Mar 2026", "Mar", "Mar-26", "2026 MAR" or "2026-03", and September as "Sept" too. A plain "may" or "march" names nothing.
+- A month that's written in full, with its capital, names each row for that month. The table may have it as "March 2026", "Mar 2026", "Mar", "Mar-26", "2026 MAR" or "2026-03", and September as "Sept" too. A plain "may" names nothing, even if a row is just "May".
 - Likewise, "Q2" or "second quarter" names "Q2", "Q2 2026" and "2026 Q2".
 - If a year comes straight after it, it doesn't name another year's row. That goes for "the second quarter of 2026" and "2026 Q2" too, and for "March, 2026" unless a word comes straight after the year.
 - Such a row is named for proposals, clear matches, sums and the list of unchecked sentences. If the rows are periods, the latest is proposed too, whether or not it's named.

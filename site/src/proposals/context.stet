@@ -36,8 +36,8 @@ fn spaced_size(text: Str) -> Int { names.words(text).sum(word => word.size + 1) 
 fn Passage.places(self, part: Str) -> List<Span> {
   wanted = spaced(part)
 
-  // Without their capitals, these two are ordinary words.
-  written = if wanted is " may " | " march " { [] } else { @occurrences(wanted) }
+  // Without its capital, that's a verb.
+  written = if wanted == " may " { [] } else { @occurrences(wanted) }
   if @periods.is_empty() { return written }
   own = calendar.of_row(part) else return written
 
@@ -195,7 +195,7 @@ pub fn Context.score(self, found: Source, from: Table, shape: Layout) -> Int {
 // numbers rise or fall, so a rank or a direction has nothing else to show which source is meant.
 pub type Focus {
   // These include summaries.
-  pub readonly rows: List<Text>,
+  rows: List<Text>,
   // These are just the years that are in some heading too.
   years: List<Int>,
 }

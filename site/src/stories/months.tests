@@ -114,7 +114,7 @@ test "a row is named just if its month or quarter is, without another year" (
     }
 
     phrase.add(
-      one_of([", ", " and ", " (it may be) ", "'s march, and ", " to mid-"], mention.joint)
+      one_of([", ", " and ", " (it may be) ", "'s rally, and ", " to mid-"], mention.joint)
     )
     if part == own and not (mention.year == :other and row.contains("26")) { is_wanted = true }
   }
@@ -142,7 +142,11 @@ test "a year belongs to a month or a quarter only if it's written with it" {
 
 test "a month needs its capital, and a whole word" {
   expect is_named("Mar-26", "MARCH") and is_named("Mar", "Mar") and is_named("2026-03", "2026-03")
-  expect not is_named(each("March", "March 2026"), each("the march", "Marchwood", "Démarch"))
+  expect not is_named(each("March", "March 2026"), each("Marchwood", "Démarch"))
+  expect not is_named("March 2026", "the march") and not is_named("May", "what may come")
+
+  // A row's own name has never needed its capital.
+  expect is_named("March", "the march")
 }
 
 test "a month that's only there inside a longer name isn't named" {
