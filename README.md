@@ -8,10 +8,14 @@ It's written in Stet, whose pages are experimental. It has only been tried in Ch
     stet test
     stet prove
 
+## An open question
+
+Should choosing a source for a figure also settle a repeat that has several possible sources? Today it doesn't, since the brief says that such a number waits for the editor. In "Millbrook had 236 evictions. Riverside had 236 filings", the second would get the wrong town. The cost is that a main figure with two sources still has to be linked in each place.
+
 ## Using it
 
 1. **Paste the story beside its table,** or try the example. The table can be copied cells, a CSV file or the first sheet of an .xlsx file, up to 1 MB. It needs a row of headings, and a column that names the rows.
-2. **Link the claims.** The page marks figures and phrases such as *nearly half*, *doubled*, *fell* and *highest*, and proposes the cell, total, sum, average, share, change, rank or count behind each. Confirm the clear matches at once, and choose for the rest. You can also link a claim by hand, or say that it isn't from the table.
+2. **Link the claims.** The page marks figures and phrases such as *nearly half*, *doubled*, *fell* and *highest*, and proposes the cell, total, sum, average, share, change, rank or count behind each. Confirm the clear matches at once, and choose for the rest. You can also link a claim by hand, or say that it isn't from the table. Confirming a figure confirms its repeats too.
 3. **Drop in the new table.** Each linked claim holds or is broken, and a broken one has corrections in the story's own style. Accept them, singly or in bulk, and copy the story.
 4. **Mark the words that it missed,** such as *leads* or *overtook*. Choose "Mark words", press the first word and the last or drag over them, and type what they mean. From the keyboard, that's `m`, the arrows and Enter. After a revision, the overview lists the sentences that are worth a look.
 
@@ -112,8 +116,18 @@ A proof covers every input, but only calls that return, and not what's drawn on 
 - A rank, or a direction such as "rose" or "down", is a clear match only if its own sentence names a row of its source. For a total, that's the table's total row. A name that's only there inside a longer one doesn't count.
 - If the sentence gives a year that's in some column's heading, and the source's headings have years, one of those has to be in the sentence too.
 - Otherwise it's still proposed, and you can confirm it by itself. The same goes for marked words with such a meaning. A link that's already saved is kept either way.
-- For a direction, a change between two periods that the sentence names is listed first, even if they're far apart in a long table. A sum of chosen rows is listed last.
+- For a direction, a change between two periods that the sentence names is listed first, even if they're far apart in a long table. A row that the sentence names is listed ahead of the total, unless it names the total row too. A sum of chosen rows is listed last.
 - A figure needs less to be a clear match. Its source may also be a total, the latest period, or a row that an earlier sentence of its paragraph named.
+
+### Repeats
+
+- Confirming a figure confirms its unconfirmed repeats to the same source, whether you pick a proposal, link by hand or confirm the clear matches. The page says how many, and one Undo takes them all back. The button's count leaves them out.
+- It never replaces another claim's link or its "Not from the table", and it changes no character of the story. Afterward each claim is unlinked, relinked or corrected by itself. Changing a rounding, correcting, editing, revising and opening saved work confirm nothing.
+- A repeat has the same number, unit and hedge, however it's spelled. So "4.2 million" repeats "4,200,000", "half" repeats "50%", "twice" repeats "doubled", and "around" is the same hedge as "about". A currency's sign is a unit, so "$412" repeats neither "412" nor "US$412".
+- A whole number under 100 with no unit has no repeats, even with a hedge or a direction. Its sign is ignored for that. Nor do ranks, directions with no figure, or marked words.
+- A repeat waits for you if the page proposes any other source for it, or says that there may be others. So does one that repeats two clear matches with different sources.
+- A repeat that gives a direction, where the figure gives another or none, is only confirmed if the source is a change that went that way. So "up 37%" can follow "37%", but not if that's a share or a fall.
+- Each repeat is judged at its own precision, and gets the tightest rounding at which it holds. So "48.0%" is broken for 48.2%, though "48%" holds. If you link a figure by hand to a source that it isn't true of, its repeats are broken with it.
 
 ### Your own claims
 
@@ -142,7 +156,6 @@ A proof covers every input, but only calls that return, and not what's drawn on 
 - "Up 0 percent" holds for a number that didn't move, or that fell by less than half a percent.
 - A round figure is tried at each rounding, so it often has several sources and waits for you to choose.
 - A row in another form, such as "2026M03", "May 2026 (provisional)" or a full date, isn't named by its month. A story's "Sept" or "2nd quarter" only names a row that's written in the same way. Any "May" with a capital is taken for the month, and a season from "2000-01" to "2011-12" for a month too.
-- If no row is named before a direction, the total's change is listed ahead of a row's, as in "Cases fell in Elmton". That has two sources, so it waits for you to choose.
 - "Last year" beside a year such as "2026" follows the table's order.
 - It reads English. Words that it doesn't mark, such as "a majority" or "hundreds", aren't checked unless you mark them, and the grammar round a correction never is. The list of unchecked sentences misses one that only says "it", and one that has some other linked claim. It misreads "1 204", the first figure of "3 to 4 million", and words that only look like a direction, as in "raised $412" or "412 below the poverty line". Those usually find no source.
 
