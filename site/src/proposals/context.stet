@@ -215,9 +215,17 @@ pub fn Context.focus(self, from: Table) -> Focus {
 
 // Whether the sentence names a row of the source, and doesn't put it in another year.
 pub fn Focus.takes_in(self, found: Source, from: Table) -> Bool {
-  cells = inputs.subjects(found)
-  total = from.total_row.map(at => from.rows[at].name)
-  years = cells.flat_map(cell => names.years_in(cell.column))
-  cells.any(cell => (cell.row else total) is some(row) and @rows.has(row))
+  years = inputs.subjects(found).flat_map(cell => names.years_in(cell.column))
+  @has_row_of(found, from)
     and (@years.is_empty() or years.is_empty() or years.any(year => @years.has(year)))
+}
+
+// Whether one of these is about the whole table, and the sentence doesn't name its row.
+pub fn Focus.passes_over_total(self, candidates: [Source], from: Table) -> Bool {
+  candidates.any(found => own_rows(found, from).is_empty() and not @has_row_of(found, from))
+}
+
+fn Focus.has_row_of(self, found: Source, from: Table) -> Bool {
+  total = from.total_row.map(at => from.rows[at].name)
+  inputs.subjects(found).any(cell => (cell.row else total) is some(row) and @rows.has(row))
 }

@@ -21,7 +21,8 @@ const max_numbers_tried = 10_000
 // The same goes for a wide one, where each row has a share for nearly every pair of columns.
 const max_shares_tried = 50_000
 
-// This is more than any score, so a source that gains or loses it comes before or after the rest.
+// Half of this is more than any score, so a source that gains or loses that much comes before or
+// after the rest.
 const tier = 100
 
 pub data Proposal {
@@ -145,6 +146,7 @@ pub fn Search.propose(self, said: Wording, around: Context) -> List<Proposal> {
     // Once a figure has matched something that the story names, what's only rounder comes last.
     handicap = if found.any(proposal => proposal.is_anchored) { tier } else { 0 }
     candidates = @candidates(said, around, zeros)
+    has_unnamed_total = focus?.passes_over_total(candidates, @from) else false
     for at, candidate in candidates {
       invariant @all_hold(found, said) and are_distinct(found) and before.is_prefix_of(found)
       invariant every it in found { @is_fairly_anchored(it, said, around.sentence) }
@@ -158,7 +160,7 @@ pub fn Search.propose(self, said: Wording, around: Context) -> List<Proposal> {
       link = @link_to(candidate, said, zeros) else continue
       seen.add(candidate)
       score = around.score(candidate, @from, @shape)
-        + (if said is :trend(_) { precedence(candidate, around) } else { 0 })
+        + (if said is :trend(_) { precedence(candidate, around, has_unnamed_total) } else { 0 })
         - (if link.is_reversed { 2 } else { 0 })
       is_anchored = focus?.takes_in(candidate, @from) else around.anchors(candidate, @from, @shape)
       found.push(Proposal { link, is_anchored, score: score - handicap })
@@ -169,13 +171,14 @@ pub fn Search.propose(self, said: Wording, around: Context) -> List<Proposal> {
 }
 
 // A direction is likeliest to be between two rows that its sentence names, and least likely to be
-// about rows added together.
-fn precedence(found: Source, around: Context) -> Int {
+// about rows added together. One row that it names is likelier than a total that it doesn't.
+fn precedence(found: Source, around: Context, has_unnamed_total: Bool) -> Int {
+  is_named = inputs.subjects(found).any(input => input.row is some(row) and around.named.has(row))
   match found {
     :change(:cell(one, _), :cell(other, _))
       if one != other and around.named.has(one) and around.named.has(other) => tier
     :change(:sum(_, _), _) => -tier
-    else => 0
+    else => if is_named and has_unnamed_total { tier / 2 } else { 0 }
   }
 }
 

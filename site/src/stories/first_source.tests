@@ -8,6 +8,47 @@ test "a town's own change comes before that of the towns added together" {
     == ["Elmton: Cases 2025 to Cases 2026", "Ashby + Elmton: Cases 2025 to Cases 2026"]
 }
 
+const elmton = "Elmton: Cases 2025 to Cases 2026"
+const all_rows = "All rows: Cases 2025 to Cases 2026"
+
+test "a town that's named after the direction comes before the total, and neither is clear" {
+  text = each("Cases fell in Elmton.", "Cases were down from last year in Elmton.")
+  expect sources(pasted(text, cases(412))[0]) == [elmton, all_rows]
+  expect clear_matches(text, cases(412)).is_empty()
+}
+
+test "the total stays first if its row is named too, or if the sentence names no row" {
+  cells = "{cases(412)}\nTotal,897,855"
+  expect sources(pasted("Cases fell in Elmton.", cells)[0]) == [elmton, all_rows]
+  expect sources(pasted("Cases fell in total and in Elmton.", cells)[0]) == [all_rows, elmton]
+  expect sources(pasted("Cases fell.", cells)[0]) == [all_rows]
+
+  // A row that's only implied by the sentence before was already ahead.
+  expect sources(pasted("Elmton did well. Cases fell.", cells)[0]) == [elmton, all_rows]
+}
+
+test "a named town is ahead of the total in every column, and in a column of rates" {
+  cells = """
+    Town,Cases 2025,Cases 2026,Rate 2025 (%),Rate 2026 (%)
+    Ashby,300,412,3.0,4.1
+    Elmton,520,352,5.2,3.5
+    Total,820,764,4.1,3.8
+    """
+
+  expect sources(pasted("Cases fell in Elmton.", cells)[0]) == [
+    elmton,
+    "Elmton: Rate 2025 (%) to Rate 2026 (%)",
+    all_rows,
+    "Total: Rate 2025 (%) to Rate 2026 (%)",
+  ]
+}
+
+test "the total stays ahead of the latest month, which the sentence doesn't name" {
+  cells = "Month,Cases 2025,Cases 2026\nMarch,50,40\nApril,60,70\nMay,90,75"
+  expect sources(pasted("Cases fell in March.", cells)[0]).map(title => "{title.cut(':').0}")
+    == ["March", "All rows", "May"]
+}
+
 test "the change between the two months that are named comes first" {
   text = "Employers added 139,000 jobs in May, down from 177,000 in April."
   expect clear_matches(text, jobs())
@@ -33,7 +74,7 @@ fn has_moved(from: Int, to: Int, is_up: Bool) -> Bool {
   if is_up { to > from } else { to < from }
 }
 
-test "each town that moved that way comes before their sum, wherever the verb is" (
+test "each town that moved that way comes before the total and their sum, wherever the verb is" (
   counts: [[u8; 2]; 4],
   is_up: Bool,
   has_three: Bool,
@@ -45,13 +86,13 @@ test "each town that moved that way comes before their sum, wherever the verb is
   words.insert(place % (named.size + 1), if is_up { "rose" } else { "fell" })
   found = sources(pasted("Cases {words.join(", ")}.", "Town,2025,2026\n{rows.join("\n")}")[0])
     .map(title => "{title.cut(':').0}")
-    .filter(name => name != "All rows")
 
   singles = named.filter(at => has_moved(counts[at][0], counts[at][1], is_up)).map(at => towns[at])
   expect found.first_items(singles.size).sorted() == singles
   (before, after) = (named.sum(at => Int(counts[at][0])), named.sum(at => Int(counts[at][1])))
   sum = named.map(at => towns[at]).join(" + ")
-  expect found[singles.size..] == if has_moved(before, after, is_up) { [sum] } else { [] }
+  expect found[singles.size..].filter(name => name != "All rows")
+    == if has_moved(before, after, is_up) { [sum] } else { [] }
 }
 
 const months: List<Text> = [

@@ -1,6 +1,6 @@
 // A total row that isn't named like one.
 import test_tabs { BrowserTab, css }
-import ../pages { cases, link_story, open_story, paste_revision, verdicts }
+import ../pages { cases, choices, link_story, open_story, paste_revision, verdicts }
 
 with test_tabs
 
@@ -118,4 +118,21 @@ test "the editor can mark a row that doesn't add up, and unmark it" {
   expect tab.texts(css(".proof ins")) == ["860"] and not tab.is_visible("Mark a total row")
   tab.click("Unmark England")
   expect tab.texts(css(".proof ins")) == ["1,715"] and tab.is_visible("Mark a total row")
+}
+
+const elmton_fall = "Elmton: Cases 2025 to Cases 2026"
+const total_fall = "All rows: Cases 2025 to Cases 2026"
+
+test "a town that a direction's sentence names is listed first, and isn't confirmed in bulk" {
+  tab = open_story("Cases fell in Elmton. Ashby had 412.", cases())
+  tab.click("Confirm 1 clear match")
+  expect verdicts(tab) == ["fell: Choose a source", "412: Holds"]
+  expect choices(tab) == [elmton_fall, total_fall]
+}
+
+test "the total is listed first if the sentence names the row that's marked as the total" {
+  tab = open_story("Cases fell in England and in Elmton.", with_england(cases()))
+  tab.click(yes)
+  tab.click("fell: Choose a source")
+  expect choices(tab) == [total_fall, elmton_fall]
 }
