@@ -156,6 +156,8 @@ pub fn Ratio.rounded(self, rounding: Round) -> Integer {
   @top.div_rounded(@bottom, rounding) else panic("the bottom is never zero")
 }
 
+pub fn Ratio.is_whole(self) -> Bool { @rounded(:floor).mul(@bottom) == @top }
+
 // This is for sorting and for narrowing a search, and never for a verdict.
 pub fn Ratio.approximate(self) -> F64 {
   @top.divide_to_float(@bottom) else panic("no table has a number that large")
