@@ -34,6 +34,13 @@ claim never uses work.Work.confirm except [
   gauge.Rounding,
 ]
 
+// Changing a rounding confirms no repeats.
+claim never uses work.Work.confirm_with_repeats except [
+  choices.Choice,
+  keys.choose,
+  builder.Builder,
+]
+
 // A single correction is only accepted by its button or its number key.
 claim never uses work.Work.accept except [offers.Offers, keys.choose]
 

@@ -142,6 +142,15 @@ pub fn answer(given: Answer) { change(work => work.answer(given)) }
 
 pub fn confirm(index: Int, link: Link) { change(work => work.confirm(index, link)) }
 
+// Returns how many repeats it confirmed.
+pub fn confirm_with_repeats(index: Int, link: Link) -> Int {
+  (first, newest) = (copy (@original else return 0), copy (@latest else return 0))
+  shown = copy @items
+  var count = 0
+  change(work => count = work.confirm_with_repeats(index, link, shown, first, newest))
+  count
+}
+
 pub fn dismiss(index: Int) { change(work => work.dismiss(index)) }
 
 pub fn reopen(index: Int) { change(work => work.reopen(index)) }

@@ -1,5 +1,6 @@
 // The claim that the editor is looking at, and what she can do to it.
 import unicode
+import widgets/toasts
 import ./desk
 import ./links/source { Source }
 import ./links/verdict { Link }
@@ -46,10 +47,16 @@ pub fn advance() {
 pub fn relink(link: Link) { desk.confirm(@index else return, link) }
 
 pub fn confirm(link: Link) {
-  relink(link)
+  report_repeats(desk.confirm_with_repeats(@index else return, link))
 
   // A claim that turns out to be broken stays in view.
   if @item is some(now) and not now.needs_attention() { advance() }
+}
+
+fn report_repeats(count: Int) {
+  if count > 0 {
+    toasts.show("Also confirmed {count.with_noun("repeat", "repeats")}.", kind: :success)
+  }
 }
 
 pub fn dismiss() {

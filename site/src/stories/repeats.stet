@@ -1,8 +1,14 @@
-// A figure that a story gives more than once.
+// A figure that a story gives more than once, and how its repeats are confirmed with it.
+import ../links/verdict { Link }
 import ../numbers/ratio { Ratio }
+import ../proposals/by_hand
+import ../proposals/proposals { Proposal }
+import ../tables/table { Table }
 import ../words/quantity { Quantity }
+import ../words/trend { Direction }
 import ../words/wording
-import ./story { Claim }
+import ./review { Item }
+import ./story { Claim, Story }
 
 // A smaller whole number with no unit recurs by chance.
 const least_count = 100
@@ -32,4 +38,87 @@ fn Repeatable.repeats(self, other: Repeatable) -> Bool {
     and @said.unit() == other.said.unit()
     and @currency == other.currency
     and @number.compare(other.number) == 0
+}
+
+// A figure that has just been confirmed, which its repeats can follow.
+data Lead { figure: Repeatable, link: Link }
+
+fn lead_of(it: Claim) -> Lead? {
+  :confirmed(link) = it.decision else return none
+  Lead { figure: try repeatable(it), link }
+}
+
+// Confirms the repeats of the claims at these indexes, and returns how many that was.
+pub fn confirm(
+  edit of: Story,
+  chosen: [Int],
+  items: [Item],
+  original: Table,
+  latest: Table,
+) -> Int {
+  require items.size == of.claims.size
+
+  leads = chosen.filter_map(index => lead_of(of.claims[index]))
+  if leads.is_empty() { return 0 }
+  var count = 0
+  for index, item in items {
+    link = sole_link(of.claims[index], item.proposals, leads, original, latest) else continue
+    of.decide(index, :confirmed(link))
+    count += 1
+  }
+
+  count
+}
+
+// A number with several possible sources waits for the editor, even if it's a repeat.
+fn sole_link(
+  it: Claim,
+  proposed: [Proposal],
+  leads: [Lead],
+  original: Table,
+  latest: Table,
+) -> Link? {
+  if it.decision is not :open { return none }
+  figure = try repeatable(it)
+  repeated = leads.filter(lead => figure.repeats(lead.figure))
+  match proposed {
+    [] => {
+      links = repeated.filter_map(lead => lead.link_for(figure.said, original, latest))
+      first = try links.first()
+      if links.all(link => link.source == first.source) { first } else { none }
+    }
+    [only] if not only.may_have_rivals => {
+      if repeated.any(lead => lead.link.source == only.link.source) { only.link } else { none }
+    }
+    else => none
+  }
+}
+
+// The link for a repeat that the search found nothing for. It can't have the figure's own, since
+// "4,200,000" needs a rounding that "4.2 million" doesn't, and "12%" a direction that "fell 12%"
+// has in its words.
+fn Lead.link_for(self, said: Quantity, original: Table, latest: Table) -> Link? {
+  true_in = if @holds_in(latest) and not @holds_in(original) { latest } else { original }
+  usual = by_hand.link(@link.source, :quantity(said), true_in)
+  if way(said) is some(direction) and way(@figure.said) != direction {
+    size = verdict.measure(said, usual, usual.source.value(true_in)) catch _ { return none }
+    if size.sign() <= 0 or not proposals.can_go(usual.source, direction) { return none }
+  }
+
+  // A wrong figure's repeats mustn't be rounded until they pass.
+  if not @holds_in(true_in) { return usual }
+  for rounded_zeros in usual.rounded_zeros..=proposals.most_zeros(:quantity(said)) {
+    rounded = Link { ..usual, rounded_zeros }
+    if verdict.judge_in(true_in, :quantity(said), rounded) is :holds { return rounded }
+  }
+
+  usual
+}
+
+fn Lead.holds_in(self, in_table: Table) -> Bool {
+  verdict.judge_in(in_table, :quantity(@figure.said), @link) is :holds
+}
+
+fn way(said: Quantity) -> Direction? {
+  if said.amount is :figure(written) and written.sign == "+" { :up } else { said.direction() }
 }

@@ -1,3 +1,7 @@
+import ../links/fixtures { said, table_of }
+import ../links/source { Source }
+import ./checking { cases, reviewed }
+import ./editing
 import ./story { Mark }
 
 fn are_repeats(one: Str, other: Str) -> Bool {
@@ -64,4 +68,80 @@ test "a small count, a rank and a direction have no repeats" {
 
 test "marked words have no repeats, even if they're a figure" {
   expect repeatable(Claim { words: "412", mark: Mark { meaning: "412" } }) is none
+}
+
+// The story, once its first claim has been linked by hand and its repeats have followed.
+fn after_linking(text: Str, found: Source, original: Str, revised: Str) -> Story {
+  var story = editing.rewrite(Story(), text, table_of(original))
+  items = reviewed(story, original, revised)
+  story.decide(0, :confirmed(by_hand.link(found, said(items[0].words), table_of(original))))
+  count = confirm(edit story, [0], items, table_of(original), table_of(revised))
+  expect count == story.claims.count(it => it.decision is not :open) - 1
+  expect story.text() == text
+  story
+}
+
+fn labels(of: Story, original: Str, revised: Str) -> List<Text> {
+  reviewed(of, original, revised).map(item => "{item.status.label}")
+}
+
+fn labels_after_linking(text: Str, found: Source, cells: Str) -> List<Text> {
+  labels(after_linking(text, found, cells, cells), cells, cells)
+}
+
+const ashby = Source.amount(:cell("Ashby", "Cases 2026"))
+
+// The page proposes neither of these.
+const gap = Source.change(:cell("Oakham", "Cases 2026"), :cell("Ashby", "Cases 2026"))
+const shortfall = Source.change(:cell("Ashby", "Cases 2026"), :cell("Oakham", "Cases 2026"))
+
+test "a repeat waits if the page proposes another source for it than the one that she linked" {
+  elmton = Source.amount(:cell("Elmton", "Cases 2026"))
+  expect labels_after_linking("It was 412. Ashby had 412.", elmton, cases(412))
+    == ["Broken", "Proposed"]
+}
+
+test "a repeat waits if the search may have missed a source for it" {
+  cells = "{cases(412)}\nOther,5,412\nOther,6,7"
+  expect labels_after_linking("Ashby had 412. It was 412.", ashby, cells) == ["Holds", "Proposed"]
+}
+
+test "a repeat gets the tightest rounding at which it holds, whether or not it was proposed" {
+  (found, offset) = each((ashby, 0), (gap, 700_000))
+  text = "It was 4.2 million. It was 4,200,000. It was 4.20 million."
+  for (written, revised, wanted) in [
+    (4_230_000, 4_230_000, "Holds, Holds, Broken"),
+    (4_230_000, 4_260_000, "Broken, Broken, Broken"),
+    (4_200_000, 4_200_001, "Holds, Broken, Holds"),
+  ] {
+    // The other towns are large, so that nothing else rounds to these figures.
+    [original, latest] = [written, revised].map(number => {
+      "Town,Cases 2026\nAshby,{number + offset}\nElmton,900000\nOakham,700000"
+    }) else panic("there are two")
+
+    expect labels(after_linking(text, found, original, original), original, latest).join(", ")
+      == wanted
+  }
+}
+
+test "a repeat is rounded by the revision, if that's where its figure came from" {
+  (original, revised) = (cases(412), cases(4_230_091))
+  story = after_linking("It was 4.2 million. It was 4,200,000.", gap, original, revised)
+  expect labels(story, original, revised) == ["Holds", "Holds"]
+}
+
+test "a wrong figure's repeats are broken with it" {
+  expect labels_after_linking("The gap is 320. It was 320.", gap, cases(412))
+    == ["Broken", "Broken"]
+}
+
+test "a repeat with another direction only follows a change that went its way" {
+  (lead, rest) =
+    (each("It was 321.", "It fell by 321."), "It rose by 321. It was +321. It was 321.")
+  expect labels_after_linking("{lead} A drop of 321. {rest}", shortfall, cases(412))
+    == ["Holds", "Holds", "No source found", "No source found", "Holds"]
+  expect labels_after_linking("It was 321. A drop of 321. {rest}", gap, cases(412))
+    == ["Holds", "No source found", "Holds", "Holds", "Holds"]
+  expect labels_after_linking("It was 412. It rose by 412.", ashby, cases(412))
+    == ["Holds", "No source found"]
 }

@@ -9,6 +9,7 @@ import ../words/sentences { Span }
 import ./bulk
 import ./editing
 import ./marking
+import ./repeats
 import ./review { Item }
 import ./story { Claim, Story, is_kept }
 import ./upgrading
@@ -27,9 +28,17 @@ pub type Work {
   // This is the story as it was when the first revision came.
   early_text: Text = "",
 }
-  // Only the editor's choice and a sole source confirm a claim. Rewriting and marking change
-  // which claims there are, and have their own claims.
-  claim every method except [confirm, confirm_clear_matches, mark, retype, submit, unmark] {
+  // Only the editor's choice and a sole source confirm a claim or its repeats. Rewriting and
+  // marking change which claims there are, and have their own claims.
+  claim every method except [
+    confirm,
+    confirm_clear_matches,
+    confirm_with_repeats,
+    mark,
+    retype,
+    submit,
+    unmark,
+  ] {
     @story.claims.size == (old self).story.claims.size and every index, it in @story.claims {
       it.decision is not :confirmed(_)
         or is_kept((old self).story.claims[index].decision, it.decision)
@@ -41,6 +50,7 @@ pub type Work {
     accept_routine_corrections,
     confirm,
     confirm_clear_matches,
+    confirm_with_repeats,
     mark,
     retype,
     submit,
@@ -124,6 +134,19 @@ pub fn Work.confirm(edit self, index: Int, link: Link) {
   })
 
   @story.decide(index, :confirmed(link))
+}
+
+// Returns how many repeats it confirmed.
+pub fn Work.confirm_with_repeats(
+  edit self,
+  index: Int,
+  link: Link,
+  items: [Item],
+  original: Table,
+  latest: Table,
+) -> Int {
+  @confirm(index, link)
+  repeats.confirm(edit @story, [index], items, original, latest)
 }
 
 pub fn Work.dismiss(edit self, index: Int) { @story.decide(index, :dismissed) }

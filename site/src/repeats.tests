@@ -1,0 +1,116 @@
+// Confirming a figure confirms its repeats, as the editor meets that on the page.
+import test_tabs { BrowserTab, css }
+import ./pages { cases, chosen, copied_story, mark, open_story, paste_revision, verdicts }
+
+with test_tabs
+
+const clinic =
+  "412 cases in one town\n\nAshby had 412 cases in 2026.\n\nPictured: the clinic that saw all 412."
+
+const ashby = "Ashby: Cases 2026"
+
+fn notices(tab: BrowserTab) -> List<Text> {
+  tab.screen()
+    .lines()
+    .filter(line => line.contains("repeat"))
+    .map(line => "{line.cut('[').0.trim()}")
+}
+
+fn choose(tab: BrowserTab, index: Int) { tab.click(css("#claim-{index}")) }
+
+fn confirm(tab: BrowserTab, index: Int, source: Str) {
+  choose(tab, index)
+  tab.click("Confirm {source}")
+}
+
+// What a claim is linked to, or nothing if it isn't.
+fn source_of(tab: BrowserTab, index: Int) -> Text {
+  choose(tab, index)
+  tab.texts(css(".source b")).join("")
+}
+
+test "confirming the headline confirms its repeats, and one Undo takes them all back" {
+  tab = open_story(clinic, cases())
+  choose(tab, 0)
+  if each(true, false) { tab.click("Confirm {ashby}") } else { tab.press("1") }
+  expect verdicts(tab) == ["412: Holds", "412: Holds", "412: Holds"]
+  expect notices(tab) == ["Also confirmed 2 repeats."]
+  for index in 0..3 { expect source_of(tab, index) == ashby }
+  expect copied_story(tab) == clinic
+  tab.click("Undo")
+  expect verdicts(tab) == ["412: Proposed", "412: Proposed", "412: Proposed"]
+  tab.click("Redo")
+  expect verdicts(tab) == ["412: Holds", "412: Holds", "412: Holds"]
+}
+
+test "a repeat that isn't from the table stays so, and one that she unlinks stays unlinked" {
+  tab = open_story(clinic, cases())
+  choose(tab, 2)
+  tab.click("Not from the table")
+  expect verdicts(tab) == ["412: Proposed", "412: Proposed", "412: Not from the table"]
+  confirm(tab, 1, ashby)
+  expect verdicts(tab) == ["412: Holds", "412: Holds", "412: Not from the table"]
+  expect notices(tab) == ["Also confirmed 1 repeat."]
+  choose(tab, 0)
+  tab.click("Change the source")
+  expect verdicts(tab) == ["412: Proposed", "412: Holds", "412: Not from the table"]
+  tab.reload()
+  expect verdicts(tab) == ["412: Proposed", "412: Holds", "412: Not from the table"]
+}
+
+test "a small count has no repeats" {
+  tab = open_story("Oakham had 91 cases.\n\nThe oldest patient was 91.", cases())
+  confirm(tab, 0, "Oakham: Cases 2026")
+  expect verdicts(tab) == ["91: Holds", "91: Proposed"] and notices(tab).is_empty()
+}
+
+test "a link that's made by hand goes to the repeats too" {
+  tab = open_story("The gap is 321\n\nJust 321 cases separate them.", cases())
+  expect verdicts(tab) == ["321: No source found", "321: No source found"]
+  choose(tab, 0)
+  tab.click("Link by hand")
+  tab.type("Calculation", "A change or a difference")
+  tab.type("From: row", "Oakham")
+  tab.type("From: column", "Cases 2026")
+  tab.type("To: row", "Ashby")
+  tab.type("To: column", "Cases 2026")
+  tab.click("Confirm this source")
+  expect verdicts(tab) == ["321: Holds", "321: Holds"]
+  expect notices(tab) == ["Also confirmed 1 repeat."]
+  paste_revision(tab, cases(ashby: 430))
+  for index in 0..2 {
+    choose(tab, index)
+    expect tab.texts(css(".offer")) == ["339"]
+  }
+}
+
+test "a repeat with several possible sources waits for the editor" {
+  tab = open_story("Ashby had 412. Elmton had 412.", cases(elmton: 412))
+  confirm(tab, 0, ashby)
+  expect verdicts(tab) == ["412: Holds", "412: Choose a source"] and notices(tab).is_empty()
+  expect chosen(tab) == ["“412”", "Choose a source"]
+}
+
+test "changing a rounding, editing, revising and reloading confirm no repeat" {
+  tab = open_story("Ashby had 400. It was 400.", cases(ashby: 400))
+  confirm(tab, 0, ashby)
+  choose(tab, 1)
+  tab.click("Change the source")
+  choose(tab, 0)
+  tab.type("Rounding", "To the nearest 10")
+  expect verdicts(tab) == ["400: Holds", "400: Proposed"]
+  tab.click("Edit story")
+  tab.type("The story", "Ashby had 400. It was 400. All 400 are well.")
+  tab.click("Save")
+  paste_revision(tab, cases(ashby: 403))
+  tab.reload()
+  expect verdicts(tab) == ["400: Holds", "400: Proposed", "400: Proposed"]
+}
+
+test "marked words neither follow a figure nor lead one" {
+  tab = open_story("Ashby had plenty. It was 412.", cases())
+  mark(tab, "plenty", "plenty", "412")
+  index = each(0, 1)
+  confirm(tab, index, ashby)
+  expect verdicts(tab)[1 - index].ends_with("Proposed") and notices(tab).is_empty()
+}
