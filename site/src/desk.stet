@@ -172,10 +172,13 @@ pub fn unmark(index: Int) {
   change(work => work.unmark(index, first))
 }
 
-pub fn confirm_clear_matches() {
-  (first, newest) = (copy (@original else return), copy (@latest else return))
+// Returns how many repeats it confirmed.
+pub fn confirm_clear_matches() -> Int {
+  (first, newest) = (copy (@original else return 0), copy (@latest else return 0))
   shown = copy @items
-  change(work => work.confirm_clear_matches(shown, first, newest))
+  var count = 0
+  change(work => count = work.confirm_clear_matches(shown, first, newest))
+  count
 }
 
 pub fn accept(index: Int, correction: Str) {

@@ -114,3 +114,58 @@ test "marked words neither follow a figure nor lead one" {
   confirm(tab, index, ashby)
   expect verdicts(tab)[1 - index].ends_with("Proposed") and notices(tab).is_empty()
 }
+
+test "a clear match takes its repeats with it, and each is then corrected by itself" {
+  tab = open_story(clinic, cases())
+  tab.click("Confirm 1 clear match")
+  expect verdicts(tab) == ["412: Holds", "412: Holds", "412: Holds"]
+  expect notices(tab) == ["Also confirmed 2 repeats."]
+  tab.click("Undo")
+  expect verdicts(tab) == ["412: Proposed", "412: Proposed", "412: Proposed"]
+  tab.click("Redo")
+  paste_revision(tab, cases(ashby: 430))
+  expect verdicts(tab) == ["412: Broken", "412: Broken", "412: Broken"]
+  choose(tab, 0)
+  tab.click("Accept “430”")
+  expect verdicts(tab) == ["430: Holds", "412: Broken", "412: Broken"]
+  expect copied_story(tab) == clinic.replace("412 cases in one", "430 cases in one")
+}
+
+test "another spelling is a repeat, and another hedge isn't" {
+  tab = open_story(
+    "One town has 48% of cases\n\nAshby had 48 percent of the cases.\n\nIt is the town with about 48 percent.",
+    cases(),
+  )
+  tab.click("Confirm 1 clear match")
+  expect verdicts(tab) == ["48%: Holds", "48 percent: Holds", "about 48 percent: Proposed"]
+  for index in 0..2 {
+    expect source_of(tab, index) == "Ashby: share of all Cases 2026"
+  }
+}
+
+test "a clear match isn't counted as a repeat of another" {
+  tab = open_story("{clinic}\n\nAshby had 412 in all.", cases())
+  tab.click("Confirm 2 clear matches")
+  expect verdicts(tab).all(label => label == "412: Holds")
+  expect notices(tab) == ["Also confirmed 2 repeats."]
+}
+
+test "confirming in bulk leaves the repeats of a figure that was confirmed before" {
+  tab = open_story("{clinic}\n\nElmton had 352.", cases())
+  confirm(tab, 1, ashby)
+  tab.click("Dismiss")
+  choose(tab, 0)
+  tab.click("Change the source")
+  tab.click("Confirm 1 clear match")
+  expect verdicts(tab) == ["412: Proposed", "412: Holds", "412: Holds", "352: Holds"]
+  expect notices(tab).is_empty()
+}
+
+test "a headline follows a sum, unless two clear matches give it different ones" {
+  cells = "Town,Cases\nAshby,410\nElmton,353\nOakham,92\nYewdale,671\nFirby,5"
+  text = "A toll of 763\n\nAshby and Elmton had 763."
+  has_rival = each(false, true)
+  tab = open_story(if has_rival { "{text}\n\nOakham and Yewdale had 763." } else { text }, cells)
+  tab.click(if has_rival { "Confirm 2 clear matches" } else { "Confirm 1 clear match" })
+  expect verdicts(tab)[0] == if has_rival { "763: No source found" } else { "763: Holds" }
+}

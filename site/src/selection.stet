@@ -53,7 +53,7 @@ pub fn confirm(link: Link) {
   if @item is some(now) and not now.needs_attention() { advance() }
 }
 
-fn report_repeats(count: Int) {
+pub fn report_repeats(count: Int) {
   if count > 0 {
     toasts.show("Also confirmed {count.with_noun("repeat", "repeats")}.", kind: :success)
   }

@@ -24,7 +24,8 @@ pub spec fn confirms_only_sole_sources(was: Story, now: Story, items: [Item]) ->
     }
 }
 
-pub fn confirm_clear_matches(edit of: Story, items: [Item]) {
+// Returns their indexes.
+pub fn confirm_clear_matches(edit of: Story, items: [Item]) -> List<Int> {
   require items.size == of.claims.size
   claim confirms_only_sole_sources(old of, of, items)
   claim of.characters() == (old of).characters()
@@ -32,6 +33,7 @@ pub fn confirm_clear_matches(edit of: Story, items: [Item]) {
   sources = items.map(item => item.proposals.map(proposal => proposal.link))
   clear = List.filled_by(items.size, index => index).filter(index => items[index].is_clear())
   of.confirm_sole_sources(sources, clear)
+  clear
 }
 
 // The text between the claims is untouched, and so is each link but for a tighter rounding. A claim

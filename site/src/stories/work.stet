@@ -177,7 +177,8 @@ pub fn Work.unmark(edit self, index: Int, original: Table) {
   @story = marking.unmark(@story, index, original)
 }
 
-pub fn Work.confirm_clear_matches(edit self, items: [Item], original: Table, latest: Table) {
+// Returns how many repeats it confirmed, apart from those that were clear matches themselves.
+pub fn Work.confirm_clear_matches(edit self, items: [Item], original: Table, latest: Table) -> Int {
   // Nothing is done in bulk while a row may be a total.
   claim if (old self).question(original, latest) is none {
     bulk.confirms_only_sole_sources(old @story, @story, items)
@@ -185,8 +186,9 @@ pub fn Work.confirm_clear_matches(edit self, items: [Item], original: Table, lat
     self == old self
   }
 
-  if @question(original, latest) is not none { return }
-  bulk.confirm_clear_matches(edit @story, items)
+  if @question(original, latest) is not none { return 0 }
+  clear = bulk.confirm_clear_matches(edit @story, items)
+  repeats.confirm(edit @story, clear, items, original, latest)
 }
 
 pub fn Work.accept(edit self, index: Int, correction: Str, latest: Table) {

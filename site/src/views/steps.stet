@@ -34,7 +34,7 @@ view Linking() {
   }
 
   fn confirm_clear() {
-    desk.confirm_clear_matches()
+    selection.report_repeats(desk.confirm_clear_matches())
     go_to_first_open()
   }
 
