@@ -169,3 +169,12 @@ test "a headline follows a sum, unless two clear matches give it different ones"
   tab.click(if has_rival { "Confirm 2 clear matches" } else { "Confirm 1 clear match" })
   expect verdicts(tab)[0] == if has_rival { "763: No source found" } else { "763: Holds" }
 }
+
+test "on a phone, the notice doesn't cover the next claim's panel" {
+  tab = open_story("{clinic}\n\nOakham had 91.", cases())
+  tab.resize(390, 800)
+  confirm(tab, 0, ashby)
+  expect chosen(tab) == ["“91”", "Proposed"]
+  (notice, panel) = (tab.bounding_box("Dismiss"), tab.bounding_box(css(".panel")))
+  expect notice.y >= 0.0 and notice.y + notice.height <= panel.y
+}

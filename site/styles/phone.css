@@ -16,6 +16,9 @@
   box-shadow: 0 -6px 24px #0003;
 }
 
+/* A notice mustn't cover the buttons of the claim that comes next. */
+.app:has(.column.has-claim) .toasts { --toasts-inset: 3.75rem 1rem auto auto }
+
 .column :is(.mention, .word) { scroll-margin: 1rem 0 58dvh }
 
 @media (max-width: 54rem) {
