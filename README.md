@@ -42,10 +42,15 @@ A proof covers every input, but only calls that return, and not what's drawn on 
 **A number with several possible sources stays unconfirmed until the editor chooses one.**
 
 - Proved, of the search: every candidate that the words are true of is proposed, once, at whichever rounding it matches. The search is given every row, or else a figure's proposals are marked as perhaps having rivals.
-- Proved, of confirming: confirming in bulk changes only open claims that were given exactly one source, with no such mark. Choosing for one claim changes no other, and an unconfirmed claim never gets a verdict. Correcting, revising and renaming confirm nothing, and neither editing the story nor marking it brings in a link that it didn't have.
+- Proved, of confirming: confirming in bulk changes only open claims that were given exactly one source, with no such mark, and their repeats. Choosing for one claim changes no other but its repeats. Neither way confirms any other claim that was given several sources or that mark, even if it's a repeat. An unconfirmed claim never gets a verdict. Correcting, revising and renaming confirm nothing, and neither editing the story nor marking it brings in a link that it didn't have.
 - Proved, of total rows: neither bulk action changes anything while there's a row to ask about. Finding that row is only tested, and so is treating a marked row like one named "Total".
-- Checked by the compiler, for every handler: one claim is only confirmed from a source's button, its number key, the dialog for linking by hand, or the rounding of a linked claim. Each bulk action is only taken from the view that has its button, and a row is only marked or unmarked as the total by the controls for that. Nothing is saved but by desk.stet's three functions for a change, Undo and Redo.
+- Checked by the compiler, for every handler: one claim is only confirmed from a source's button, its number key, the dialog for linking by hand, or the rounding of a linked claim, and the last of those confirms no repeats. Each bulk action is only taken from the view that has its button, and a row is only marked or unmarked as the total by the controls for that. Nothing is saved but by desk.stet's three functions for a change, Undo and Redo.
 - Only tested: which cells and calculations are candidates, which rows a sentence names, and which roundings are tried. For whole numbers and percentages in a table of two years, that's compared with a plain search. Undo and Redo are only tested too, and so is that each claim is handed its own proposals, that an edit keeps a link at all and leaves it on the same words, and that those controls wait to be used.
+
+**Confirming a figure confirms its repeats, and never replaces another claim's link or its "Not from the table".**
+
+- Proved, singly and in bulk: no character of the story changes, and nor does any other claim that you've settled. A repeat only gets the source of a figure that has just been confirmed, and never if another source was proposed for it. If that source is its one proposal, and isn't marked as perhaps having rivals, it does get it. A repeat has its figure's hedge, and neither of them is a rank, a direction with no figure or marked words.
+- Only tested: which figures have the same number and unit, and which are small counts. So is whether a repeat with no proposal follows, and its rounding and direction if it does; the number that the page reports; and that it all takes one Undo.
 
 **A rank, or a direction with no figure, is never confirmed in bulk unless its sentence names a row of its source.**
 
@@ -121,11 +126,11 @@ A proof covers every input, but only calls that return, and not what's drawn on 
 
 ### Repeats
 
-- Confirming a figure confirms its unconfirmed repeats to the same source, whether you pick a proposal, link by hand or confirm the clear matches. The page says how many, and one Undo takes them all back. The button's count leaves them out.
+- Confirming a figure confirms its unconfirmed repeats to the same source, whether you pick a proposal, link by hand or confirm the clear matches. The page says how many, and one Undo takes them all back. The button's count leaves them out. Choosing for one figure confirms its repeats even while the page is asking about a total row.
 - It never replaces another claim's link or its "Not from the table", and it changes no character of the story. Afterward each claim is unlinked, relinked or corrected by itself. Changing a rounding, correcting, editing, revising and opening saved work confirm nothing.
 - A repeat has the same number, unit and hedge, however it's spelled. So "4.2 million" repeats "4,200,000", "half" repeats "50%", "twice" repeats "doubled", and "around" is the same hedge as "about". A currency's sign is a unit, so "$412" repeats neither "412" nor "US$412".
 - A whole number under 100 with no unit has no repeats, even with a hedge or a direction. Its sign is ignored for that. Nor do ranks, directions with no figure, or marked words.
-- A repeat waits for you if the page proposes any other source for it, or says that there may be others. So does one that repeats two clear matches with different sources.
+- A repeat waits for you if the page proposes any other source for it, or says that there may be others. One for which it finds no source follows the figure, unless it could follow two clear matches with different sources.
 - A repeat that gives a direction, where the figure gives another or none, is only confirmed if the source is a change that went that way. So "up 37%" can follow "37%", but not if that's a share or a fall.
 - Each repeat is judged at its own precision, and gets the tightest rounding at which it holds. So "48.0%" is broken for 48.2%, though "48%" holds. If you link a figure by hand to a source that it isn't true of, its repeats are broken with it.
 
@@ -156,6 +161,7 @@ A proof covers every input, but only calls that return, and not what's drawn on 
 - "Up 0 percent" holds for a number that didn't move, or that fell by less than half a percent.
 - A round figure is tried at each rounding, so it often has several sources and waits for you to choose.
 - A row in another form, such as "2026M03", "May 2026 (provisional)" or a full date, isn't named by its month. A story's "Sept" or "2nd quarter" only names a row that's written in the same way. Any "May" with a capital is taken for the month, and a season from "2000-01" to "2011-12" for a month too.
+- A repeat goes by its figure alone. So the 412 of "412 beds" follows that of "412 cases", and needs "Change the source" before it can be "Not from the table". In a table that isn't searched in full, a repeat with no match follows a link that you make by hand, though it may have a source that wasn't tried.
 - "Last year" beside a year such as "2026" follows the table's order.
 - It reads English. Words that it doesn't mark, such as "a majority" or "hundreds", aren't checked unless you mark them, and the grammar round a correction never is. The list of unchecked sentences misses one that only says "it", and one that has some other linked claim. It misreads "1 204", the first figure of "3 to 4 million", and words that only look like a direction, as in "raised $412" or "412 below the poverty line". Those usually find no source.
 
@@ -170,6 +176,6 @@ In site/src, desk.stet and selection.stet have the state, views/ draws it, and a
 | tables/, workbooks/ | Reading tables, their months and quarters, and asking about a total row |
 | links/ | Sources, ranks, verdicts and corrections |
 | proposals/ | The search for sources |
-| stories/ | A story's claims and marks, where each stands, the warnings, the bulk actions, and the saved work with its upgrade |
+| stories/ | A story's claims and marks, where each stands, the warnings, the repeats, the bulk actions, and the saved work with its upgrade |
 
 It uses Stet's look, data_table, panes, uploads, undo, dialog, combobox, toasts, tooltips, shortcuts and icons. It leaves diff_view, since each struck-out claim has to be a control with its own verdict. Combobox picks the rows of a sum, and a plain select picks one row, since that already goes by typing. The table doesn't sort, because data_table can't sort columns that are made as the page runs.

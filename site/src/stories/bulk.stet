@@ -24,16 +24,19 @@ pub spec fn confirms_only_sole_sources(was: Story, now: Story, items: [Item]) ->
     }
 }
 
-// Returns their indexes.
-pub fn confirm_clear_matches(edit of: Story, items: [Item]) -> List<Int> {
+pub fn clear_indexes(items: [Item]) -> List<Int> {
+  claim every index: Int { result.has(index) == (items.get(index)?.is_clear() == true) }
+
+  List.filled_by(items.size, index => index).filter(index => items[index].is_clear())
+}
+
+pub fn confirm_clear_matches(edit of: Story, items: [Item]) {
   require items.size == of.claims.size
   claim confirms_only_sole_sources(old of, of, items)
   claim of.characters() == (old of).characters()
 
   sources = items.map(item => item.proposals.map(proposal => proposal.link))
-  clear = List.filled_by(items.size, index => index).filter(index => items[index].is_clear())
-  of.confirm_sole_sources(sources, clear)
-  clear
+  of.confirm_sole_sources(sources, clear_indexes(items))
 }
 
 // The text between the claims is untouched, and so is each link but for a tighter rounding. A claim

@@ -1,4 +1,5 @@
 // A figure that a story gives more than once, and how its repeats are confirmed with it.
+import ../links/source { Source }
 import ../links/verdict { Link }
 import ../numbers/ratio { Ratio }
 import ../proposals/by_hand
@@ -40,12 +41,67 @@ fn Repeatable.repeats(self, other: Repeatable) -> Bool {
     and @number.compare(other.number) == 0
 }
 
+spec fn is_repeat(it: Claim, of: Claim) -> Bool {
+  repeatable(it) is some(one) and repeatable(of) is some(other) and one.repeats(other)
+}
+
+// Ranks, directions with no figure and marked words neither are repeats nor have any.
+pub proof fn only_figures_repeat(it: Claim, of: Claim) {
+  claim if is_repeat(it, of) {
+    it.mark is none
+      and of.mark is none
+      and wording.parse(it.words) is some(:quantity(one))
+      and wording.parse(of.words) is some(:quantity(other))
+      and one.hedge == other.hedge
+      and one.unit() == other.unit()
+  }
+}
+
+// Whether it repeats one of the chosen claims that has this source.
+spec fn repeats_one_of(it: Claim, found: Source, of: Story, chosen: [Int]) -> Bool {
+  any index in chosen {
+    of.claims.get(index) is some(lead)
+      and is_repeat(it, lead)
+      and lead.decision is :confirmed(link)
+      and link.source == found
+  }
+}
+
+// What may become of a claim once the chosen ones have been confirmed. It only changes if it's an
+// open repeat with no other possible source, and it does change if theirs is its only proposal.
+spec fn follows_fairly(
+  was: Claim,
+  now: Claim,
+  proposed: [Proposal],
+  of: Story,
+  chosen: [Int],
+) -> Bool {
+  if was.decision is not :open { return now == was }
+  match proposed {
+    [] => now == was
+      or (now.decision is :confirmed(link)
+        and now == Claim { ..was, decision: :confirmed(link) }
+        and repeats_one_of(was, link.source, of, chosen))
+    [only] if not only.may_have_rivals and repeats_one_of(was, only.link.source, of, chosen) => now
+      == Claim { ..was, decision: :confirmed(only.link) }
+    else => now == was
+  }
+}
+
 // A figure that has just been confirmed, which its repeats can follow.
 data Lead { figure: Repeatable, link: Link }
 
 fn lead_of(it: Claim) -> Lead? {
   :confirmed(link) = it.decision else return none
   Lead { figure: try repeatable(it), link }
+}
+
+pub spec fn confirms_only_repeats(was: Story, now: Story, chosen: [Int], items: [Item]) -> Bool {
+  now.claims.size == was.claims.size
+    and items.size == was.claims.size
+    and every index, it in was.claims {
+      follows_fairly(it, now.claims[index], items[index].proposals, was, chosen)
+    }
 }
 
 // Confirms the repeats of the claims at these indexes, and returns how many that was.
@@ -57,17 +113,34 @@ pub fn confirm(
   latest: Table,
 ) -> Int {
   require items.size == of.claims.size
+  claim confirms_only_repeats(old of, of, chosen, items)
+  claim of.characters() == (old of).characters()
+  claim result == (old of).claims.count(is_open) - of.claims.count(is_open)
 
   leads = chosen.filter_map(index => lead_of(of.claims[index]))
   if leads.is_empty() { return 0 }
   var count = 0
   for index, item in items {
+    invariant of.claims.size == items.size and of.characters() == (old of).characters()
+    invariant count == (old of).claims.count(is_open) - of.claims.count(is_open)
+    invariant every later in index..items.size { of.claims[later] == (old of).claims[later] }
+    invariant every done in 0..index {
+      follows_fairly((old of).claims[done], of.claims[done], items[done].proposals, old of, chosen)
+    }
+
     link = sole_link(of.claims[index], item.proposals, leads, original, latest) else continue
     of.decide(index, :confirmed(link))
     count += 1
   }
 
   count
+}
+
+fn is_open(it: Claim) -> Bool { it.decision is :open }
+
+spec fn has_lead(it: Claim, found: Source, leads: [Lead]) -> Bool {
+  repeatable(it) is some(figure)
+    and any lead in leads { figure.repeats(lead.figure) and lead.link.source == found }
 }
 
 // A number with several possible sources waits for the editor, even if it's a repeat.
@@ -78,6 +151,18 @@ fn sole_link(
   original: Table,
   latest: Table,
 ) -> Link? {
+  claim if result is some(link) { is_open(it) and has_lead(it, link.source, leads) }
+  claim proposed.is_empty()
+    or result
+      == if is_open(it)
+          and proposed is [only]
+          and not only.may_have_rivals
+          and has_lead(it, only.link.source, leads) {
+            some(only.link)
+          } else {
+            none
+          }
+
   if it.decision is not :open { return none }
   figure = try repeatable(it)
   repeated = leads.filter(lead => figure.repeats(lead.figure))
@@ -98,6 +183,8 @@ fn sole_link(
 // "4,200,000" needs a rounding that "4.2 million" doesn't, and "12%" a direction that "fell 12%"
 // has in its words.
 fn Lead.link_for(self, said: Quantity, original: Table, latest: Table) -> Link? {
+  claim if result is some(link) { link.source == @link.source }
+
   true_in = if @holds_in(latest) and not @holds_in(original) { latest } else { original }
   usual = by_hand.link(@link.source, :quantity(said), true_in)
   if way(said) is some(direction) and way(@figure.said) != direction {

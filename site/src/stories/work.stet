@@ -136,6 +136,13 @@ pub fn Work.confirm(edit self, index: Int, link: Link) {
   @story.decide(index, :confirmed(link))
 }
 
+// She has settled it already, or it has several possible sources, or may have.
+spec fn is_hers_to_decide(it: Claim, item: Item) -> Bool {
+  it.decision is not :open
+    or item.proposals.size > 1
+    or any proposal in item.proposals { proposal.may_have_rivals }
+}
+
 // Returns how many repeats it confirmed.
 pub fn Work.confirm_with_repeats(
   edit self,
@@ -145,6 +152,16 @@ pub fn Work.confirm_with_repeats(
   original: Table,
   latest: Table,
 ) -> Int {
+  claim @story.claims[index] == Claim { ..(old @story.claims)[index], decision: :confirmed(link) }
+  claim any chosen: Story {
+    chosen.claims == (old @story.claims).with_item_at(index, @story.claims[index])
+      and repeats.confirms_only_repeats(chosen, @story, [index], items)
+  }
+
+  claim every other, it in old @story.claims {
+    other == index or not is_hers_to_decide(it, items[other]) or @story.claims[other] == it
+  }
+
   @confirm(index, link)
   repeats.confirm(edit @story, [index], items, original, latest)
 }
@@ -181,14 +198,21 @@ pub fn Work.unmark(edit self, index: Int, original: Table) {
 pub fn Work.confirm_clear_matches(edit self, items: [Item], original: Table, latest: Table) -> Int {
   // Nothing is done in bulk while a row may be a total.
   claim if (old self).question(original, latest) is none {
-    bulk.confirms_only_sole_sources(old @story, @story, items)
+    any matched: Story {
+      bulk.confirms_only_sole_sources(old @story, matched, items)
+        and repeats.confirms_only_repeats(matched, @story, bulk.clear_indexes(items), items)
+    }
   } else {
     self == old self
   }
 
+  claim every index, it in old @story.claims {
+    @story.claims[index] == it or not is_hers_to_decide(it, items[index])
+  }
+
   if @question(original, latest) is not none { return 0 }
-  clear = bulk.confirm_clear_matches(edit @story, items)
-  repeats.confirm(edit @story, clear, items, original, latest)
+  bulk.confirm_clear_matches(edit @story, items)
+  repeats.confirm(edit @story, bulk.clear_indexes(items), items, original, latest)
 }
 
 pub fn Work.accept(edit self, index: Int, correction: Str, latest: Table) {
