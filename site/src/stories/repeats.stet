@@ -121,7 +121,6 @@ pub fn confirm(
   if leads.is_empty() { return 0 }
   var count = 0
   for index, item in items {
-    invariant of.claims.size == items.size and of.characters() == (old of).characters()
     invariant count == (old of).claims.count(is_open) - of.claims.count(is_open)
     invariant every later in index..items.size { of.claims[later] == (old of).claims[later] }
     invariant every done in 0..index {
