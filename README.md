@@ -50,7 +50,7 @@ A proof covers every input, but only calls that return, and not what's drawn on 
 **Confirming a figure confirms its repeats, and never replaces another claim's link or its "Not from the table".**
 
 - Proved, singly and in bulk: no character of the story changes, and nor does any other claim that you've settled. A repeat only gets the source of a figure that has just been confirmed, and never if another source was proposed for it. If that source is its one proposal, and isn't marked as perhaps having rivals, it does get it. A repeat has its figure's hedge, and neither of them is a rank, a direction with no figure or marked words.
-- Only tested: which figures have the same number and unit, and which are small counts. So is whether a repeat with no proposal follows, and its rounding and direction if it does; the number that the page reports; and that it all takes one Undo.
+- Only tested: which figures have the same number and unit, which are small counts, and which sources are the same, as sums are whose rows were chosen in another order. So is whether a repeat with no proposal follows, and its rounding and direction if it does; the number that the page reports; and that it all takes one Undo.
 
 **A rank, or a direction with no figure, is never confirmed in bulk unless its sentence names a row of its source.**
 

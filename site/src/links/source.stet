@@ -37,6 +37,25 @@ pub type Source =
   | move_count(Move)
   | threshold_count(Threshold)
 
+// The rows of a sum are in the order that they were chosen, which makes no difference to it.
+pub fn Source.is_same_as(self, other: Source) -> Bool {
+  claim if self == other { result }
+
+  match (self, other) {
+    (:amount(one), :amount(two)) | (:proportion(one), :proportion(two)) => one.is_same_as(two)
+    (:share(one, base), :share(two, other_base)) | (:change(base, one), :change(other_base, two)) =>
+      one.is_same_as(two) and base.is_same_as(other_base)
+    else => self == other
+  }
+}
+
+fn Term.is_same_as(self, other: Term) -> Bool {
+  (:sum(rows, column), :sum(other_rows, other_column)) = (self, other) else return self == other
+  column == other_column
+    and rows.all(row => other_rows.has(row))
+    and other_rows.all(row => rows.has(row))
+}
+
 pub data Standing { place: Int, out_of: Int, is_tied: Bool, leader: Text }
 
 // A share or a change keeps both numbers, since the wording decides whether it's put as a

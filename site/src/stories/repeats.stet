@@ -63,7 +63,7 @@ spec fn repeats_one_of(it: Claim, found: Source, of: Story, chosen: [Int]) -> Bo
     of.claims.get(index) is some(lead)
       and is_repeat(it, lead)
       and lead.decision is :confirmed(link)
-      and link.source == found
+      and link.source.is_same_as(found)
   }
 }
 
@@ -82,8 +82,9 @@ spec fn follows_fairly(
       or (now.decision is :confirmed(link)
         and now == Claim { ..was, decision: :confirmed(link) }
         and repeats_one_of(was, link.source, of, chosen))
-    [only] if not only.may_have_rivals and repeats_one_of(was, only.link.source, of, chosen) => now
-      == Claim { ..was, decision: :confirmed(only.link) }
+    [only] if not only.may_have_rivals and repeats_one_of(was, only.link.source, of, chosen) => {
+      now == Claim { ..was, decision: :confirmed(only.link) }
+    }
     else => now == was
   }
 }
@@ -138,8 +139,9 @@ pub fn confirm(
 fn is_open(it: Claim) -> Bool { it.decision is :open }
 
 spec fn has_lead(it: Claim, found: Source, leads: [Lead]) -> Bool {
-  repeatable(it) is some(figure)
-    and any lead in leads { figure.repeats(lead.figure) and lead.link.source == found }
+  repeatable(it) is some(figure) and any lead in leads {
+    figure.repeats(lead.figure) and lead.link.source.is_same_as(found)
+  }
 }
 
 // A number with several possible sources waits for the editor, even if it's a repeat.
@@ -172,7 +174,11 @@ fn sole_link(
       if links.all(link => link.source == first.source) { first } else { none }
     }
     [only] if not only.may_have_rivals => {
-      if repeated.any(lead => lead.link.source == only.link.source) { only.link } else { none }
+      if repeated.any(lead => lead.link.source.is_same_as(only.link.source)) {
+        only.link
+      } else {
+        none
+      }
     }
     else => none
   }

@@ -145,3 +145,31 @@ test "a repeat with another direction only follows a change that went its way" {
   expect labels_after_linking("It was 412. It rose by 412.", ashby, cases(412))
     == ["Holds", "No source found"]
 }
+
+test "a sum is the same source in whichever order she chose its rows" {
+  (figure, found) = each(
+    ("764", Source.amount(:sum(["Elmton", "Ashby"], "Cases 2026"))),
+    ("89%", Source.share(:sum(["Elmton", "Ashby"], "Cases 2026"), :total("Cases 2026"))),
+    (
+      "6.8%",
+      Source.change(
+        :sum(["Elmton", "Ashby"], "Cases 2025"),
+        :sum(["Elmton", "Ashby"], "Cases 2026"),
+      ),
+    ),
+  )
+
+  expect labels_after_linking("It was {figure}. Ashby and Elmton had {figure}.", found, cases(412))
+    == ["Holds", "Holds"]
+}
+
+test "a sum of other rows, or in another column, is another source" {
+  other = each(
+    Source.amount(:sum(["Oakham", "Ashby"], "Cases 2026")),
+    Source.amount(:sum(["Oakham", "Elmton", "Ashby"], "Cases 2026")),
+    Source.amount(:sum(["Elmton", "Ashby"], "Cases 2025")),
+  )
+
+  expect labels_after_linking("It was 764. Ashby and Elmton had 764.", other, cases(412))
+    == ["Broken", "Proposed"]
+}
