@@ -129,10 +129,10 @@ A proof covers every input, but only calls that return, and not what's drawn on 
 - Confirming a figure confirms its unconfirmed repeats to the same source, whether you pick a proposal, link by hand or confirm the clear matches. The page says how many, and one Undo takes them all back. The button's count leaves them out. Choosing for one figure confirms its repeats even while the page is asking about a total row.
 - It never replaces another claim's link or its "Not from the table", and it changes no character of the story. Afterward each claim is unlinked, relinked or corrected by itself. Changing a rounding, correcting, editing, revising and opening saved work confirm nothing.
 - A repeat has the same number, unit and hedge, however it's spelled. So "4.2 million" repeats "4,200,000", "half" repeats "50%", "twice" repeats "doubled", and "around" is the same hedge as "about". A currency's sign is a unit, so "$412" repeats neither "412" nor "US$412".
-- A whole number under 100 with no unit has no repeats, even with a hedge or a direction. Its sign is ignored for that. Nor do ranks, directions with no figure, or marked words.
+- A whole number from −99 to 99 with no unit has no repeats, even with a hedge or a direction. Nor do ranks, directions with no figure, or marked words.
 - A repeat waits for you if the page proposes any other source for it, or says that there may be others. One for which it finds no source follows the figure, unless it could follow two clear matches with different sources.
 - A repeat that gives a direction, where the figure gives another or none, is only confirmed if the source is a change that went that way. So "up 37%" can follow "37%", but not if that's a share or a fall.
-- Each repeat is judged at its own precision, and gets the tightest rounding at which it holds. So "48.0%" is broken for 48.2%, though "48%" holds. If you link a figure by hand to a source that it isn't true of, its repeats are broken with it.
+- Each repeat is judged at its own precision, and gets the tightest rounding at which it holds. So "48.0%" is broken for 48.2%, though "48%" holds. If you link a figure by hand to a source that it isn't true of, the repeats that follow it are broken too.
 
 ### Your own claims
 
