@@ -23,33 +23,42 @@ Undo works until the page is reloaded or another tab saves, and `?` lists the ke
 
 ## The rules it keeps
 
-A proof covers every input, but only calls that return, and not what's drawn on the screen. `stet prove --list-claims` lists the claims.
+A proof covers every input, but only calls that return, and not what's drawn on the screen. `stet prove --list-claims` lists what's proved.
+
+**The proofs begin after the story and the table have been read.** These are only tested, and every rule below relies on them:
+
+- Finding a claim and reading its words, such as which end a rank counts from, or whether "up to" is a ceiling.
+- Reading a table: its rows, its numbers and their units, which rows are totals or other summaries, which period is the earlier, and which columns are of falls. The .xlsx reader has been tested on workbooks made by hand, and not on any saved by Excel.
+
+Nor can a proof tell that a link is the one that the sentence meant. So "Holds" only says that the words, as they were read, are true of that link. REVIEWS.md has cases where a false sentence holds, or a true one is corrected.
 
 **A figure is judged at the precision in which it was written.** "$4.2 million" holds from 4,150,000 to just under 4,250,000, and "$4.20 million" over a tenth of that range. The arithmetic is exact, and a tie rounds away from zero.
 
-- Proved, of figures: a figure's step is one in its last digit, unless its last zeros are taken as rounding. A plain figure holds for just the values within half a step of it, and each hedge (*about*, *nearly*, *more than* and the others) for just its own range. Two different plain figures of one precision never both hold.
-- Proved, of values: once a table has been read, a name finds the one row or column that has it. Each cell, total, sum, average, share, change and count is what those cells come to, and has a value whenever they're there and can be read, and none that it used has been blanked. A figure is compared with that value, as an amount, a percentage or so many times.
-- Proved, of ranks: a row's place is one more than the number of rows that are ahead of it, and it's tied if another is level. A rank holds only if its words give both that place and that tie. If the ranking can be made, one among the falls is broken if its row didn't fall, and likewise for the rises.
-- Proved, of directions: a linked "up" or "rose" holds if its link's second number is over its first, or its cell of changes is over zero, and is broken otherwise. The same goes for "down" or "fell" and a fall. "Rose 12%" is never passed for a change between two numbers that isn't a rise, nor "fell 12%" for one that isn't a fall, unless the figure is zero or the link is marked as reversed.
+- Proved, of figures: a figure with no hedge holds for just the values that round to it. It's rounded at its last digit, unless its last zeros are taken as rounding. "About" holds for that same range, "nearly" for the part below the figure, and a bound such as "more than" for any value on its side. Two different figures with no hedge and the same precision never both hold.
+- Proved, of values: once a table has been read, a name finds the one row or column that has it. Each cell, total, sum, average, share, change and count is what those cells come to, and has a value whenever they're there and can be read, and none that it used has been blanked. A figure is compared with that value, as an amount, a percentage or so many times. A total is the table's total row if it has just one, and otherwise the sum of its ordinary rows. So a total can change if a revision only renames, drops or adds a total row.
+- Proved, of ranks: a row's place is one more than the number of ordinary rows that are ahead of it, and it's tied if another is level. A rank holds only if its words give both that place and that tie. If the ranking can be made, "the steepest fall" is broken for a row that didn't fall, and likewise for any other rank among falls or rises.
+- Proved, of directions: a linked "up" or "rose" holds if its link's second number is over its first, or its cell of changes is over zero, and is broken otherwise. The same goes for "down" or "fell" and a fall. "Rose 12%" is never passed for a change between two numbers that isn't a rise, nor "fell 12%" for one that isn't a fall, unless the figure is zero or the link is reversed, which means that it takes a fall as a positive number.
 - Proved, of verdicts: a confirmed claim is labeled "Holds", "Holds, loosely" or "Broken" exactly when that's the verdict on its words and link. The sentences that are listed as wrong are those with a broken claim. The heading "Every linked claim holds" is never chosen while a claim is open, broken or can't be checked, or the page is asking about a total row.
-- Only tested: that the page judges against the latest table, and draws those labels. So are finding a claim and reading its words, including which end a rank counts from, which "up to" is a ceiling and which "up" or "down" is a claim; the exact ranges of words such as "half" and "doubled"; reading the table, and telling which rows are summaries, which period is the earlier and which columns are of falls; which links are marked as reversed; and finding a renamed row or column. The .xlsx reader has been tested on workbooks made by hand, and not on any saved by Excel.
+- Only tested: how many of a round figure's zeros are taken as rounding, which sets the range of "about 5,000"; the exact ranges of words such as "half" and "doubled"; which links are reversed; finding a renamed row or column; and that the page judges against the latest table.
 
 **No total, average, share, rank or count is corrected because a revision blanked a cell.**
 
-- Proved: if an ordinary row had a number in the original, and the revision's row of that name has none there, a claim that totals, averages or ranks that column, or counts its rows against a number, can't be checked. Nor can a rank or a count of moves, if the row had both numbers. A total that comes from a total row is the exception. A sum of chosen rows has no value unless each is there, has a number and isn't a summary. A claim with no value gets no correction.
-- Only tested: rows that share a name or have a new one, keeping a last row that has only its name left, that the number of rows is unchanged, and the rows that the panel names.
+- Proved, for a row that keeps its name: if the original had a number there and the revision has none, then no total, average or rank of that column can be checked, nor a share or a count that needs the whole column. For a rank or a count of rises or falls, the row must have had both numbers. A total that comes from a total row is still used.
+- Proved: a sum of chosen rows can't be checked unless each is there, has a number and isn't a summary. A claim whose source can't be worked out gets no correction.
+- Only tested: rows that share a name or have a new one, keeping a last row that has only its name left, that a blank doesn't change the count of rows, and the rows that the panel names. The rule fails today for a last row that's both blanked and renamed (bug 2 in REVIEWS.md).
+- The rule doesn't cover a row that the revision leaves out altogether. The total is then corrected to what's left.
 
 **A number with several possible sources stays unconfirmed until the editor chooses one.**
 
-- Proved, of the search: every candidate that the words are true of is proposed, once, at whichever rounding it matches. The search is given every row, or else a figure's proposals are marked as perhaps having rivals.
-- Proved, of confirming: confirming in bulk changes only open claims that were given exactly one source, with no such mark, and their repeats. Choosing for one claim changes no other but its repeats. Neither way confirms any other claim that was given several sources or that mark, even if it's a repeat. An unconfirmed claim never gets a verdict. Correcting, revising and renaming confirm nothing, and neither editing the story nor marking it brings in a link that it didn't have.
+- Proved, of the search: of the cells and calculations that it tries, each one that the words hold for is proposed, once, at whichever rounding it matches. One that only holds loosely isn't, so "more than 300" isn't offered a 412. The search is given every row, or else a figure's proposals carry a note that there may be others.
+- Proved, of confirming: confirming in bulk changes only open claims that were given exactly one source, with no such note, and their repeats. Choosing for one claim changes no other but its repeats. Neither way confirms any other claim that was given several sources or that note, even if it's a repeat. An unconfirmed claim never gets a verdict. Correcting, revising and renaming confirm nothing, and neither editing the story nor marking it brings in a link that it didn't have.
 - Proved, of total rows: neither bulk action changes anything while there's a row to ask about. Finding that row is only tested, and so is treating a marked row like one named "Total".
 - Checked by the compiler, for every handler: one claim is only confirmed from a source's button, its number key, the dialog for linking by hand, or the rounding of a linked claim, and the last of those confirms no repeats. Each bulk action is only taken from the view that has its button, and a row is only marked or unmarked as the total by the controls for that. Nothing is saved but by desk.stet's three functions for a change, Undo and Redo.
-- Only tested: which cells and calculations are candidates, which rows a sentence names, and which roundings are tried. For whole numbers and percentages in a table of two years, that's compared with a plain search. Undo and Redo are only tested too, and so is that each claim is handed its own proposals, that an edit keeps a link at all and leaves it on the same words, and that those controls wait to be used.
+- Only tested: which cells and calculations are tried, which rows a sentence names, and which roundings are tried. For whole numbers and percentages in a table of two years, that's compared with a plain search. Undo and Redo are only tested too, and so is that each claim is handed its own proposals, that an edit keeps a link at all and leaves it on the same words, and that those controls wait to be used.
 
 **Confirming a figure confirms its repeats, and never replaces another claim's link or its "Not from the table".**
 
-- Proved, singly and in bulk: no character of the story changes, and nor does any other claim that you've settled. A repeat only gets the source of a figure that has just been confirmed, and never if another source was proposed for it. If that source is its one proposal, and isn't marked as perhaps having rivals, it does get it. A repeat has its figure's hedge, and neither of them is a rank, a direction with no figure or marked words.
+- Proved, singly and in bulk: no character of the story changes, and nor does any other claim that you've settled. A repeat only gets the source of a figure that has just been confirmed, and never if another source was proposed for it. If that source is its one proposal, with no note that there may be others, it does get it. A repeat has its figure's hedge, and neither of them is a rank, a direction with no figure or marked words.
 - Only tested: which figures have the same number and unit, which are small counts, and which sources are the same, as sums are whose rows were chosen in another order. So is whether a repeat with no proposal follows, and its rounding and direction if it does; the number that the page reports; and that it all takes one Undo.
 
 **A rank, or a direction with no figure, is never confirmed in bulk unless its sentence names a row of its source.**
@@ -59,15 +68,15 @@ A proof covers every input, but only calls that return, and not what's drawn on 
 
 **Accepting a correction changes only that claim's characters.**
 
-- Proved: cutting a story into claims loses no character. Accepting replaces the one claim's characters, and leaves the text before and after them and the other claims as they were. Its own link keeps its source, and its rounding only changes to a tighter one at which the new words hold. No method of the saved work changes the text, but those for accepting, retyping and editing.
-- Proved: accepting in bulk gives each broken claim its first correction, if it has one, that has no warning, and the claim doesn't begin inside a quotation that was found. It changes no other claim, no link's source, and none of the text between claims. So a correction with a warning is never accepted in bulk.
+- Proved: cutting a story into claims loses no character. Accepting replaces the one claim's characters, and leaves the text before and after them and the other claims as they were. Its own link keeps its source, and its rounding only changes to a tighter one at which the new words hold. The text only changes when you accept, retype or edit, apart from Undo, Redo and starting a new story.
+- Proved: accepting in bulk only changes broken claims, and only to words that hold and have no warning. It skips a claim that begins inside a quotation that was found. Any other broken claim does get its first correction, if there is one and it has no warning. No link's source changes, and none of the text between claims.
 - Checked on every call: a correction is only offered if its characters, read afresh and apart from their sentence, hold for the table.
 - Only tested: which corrections get a warning, that the tighter rounding is the one that a new link would get, finding the quotations, that there is a correction to offer, that it's near the real number and in the story's style, and what's shown, saved and copied.
 
 **Your own claim is judged by its meaning, and its words only change when you retype them.**
 
 - Proved, of the text: marking and removing a mark change no character of the story. No correction, single or in bulk, changes marked words. Retyping replaces that claim's characters alone, and it either keeps its source or is unconfirmed.
-- Proved, of verdicts: a marked run is an unconfirmed claim, and each claim outside it keeps its place and its link. It gets the verdict that its meaning would get as a claim's own words with the same link, and is offered no correction. While it's broken or can't be checked, each correction in its sentence has a warning, and isn't accepted in bulk.
+- Proved, of verdicts: the words that you mark start as one unconfirmed claim, and the claims outside them keep their places and links. Once it's linked, your claim gets the verdict that its meaning would get if the story said that, with the same link. "More" and "less" are judged as "rose" and "fell" are. Your claim is offered no correction. While it's broken or can't be checked, each correction in its sentence has a warning, and isn't accepted in bulk.
 - Checked by the compiler, for every handler: marked words are only retyped from the dialog for that.
 - Only tested: which runs and meanings are refused, where a sentence ends, that a meaning gets the proposals that it would in the story, that "more" and "less" take their two numbers in the right order, which claims come back, whether a new meaning fits the old source, and what's said to be true now. So are saving a mark, keeping it through an edit, and the list of unchecked sentences.
 
