@@ -69,3 +69,83 @@ I saw each of these. They follow README.md or a ticket, or could be wanted, but 
 6. **Should a stale total row stop the all-clear?** The table warns that it no longer adds up, but the heading still says "Every linked claim holds".
 7. **Should replacing the original table drop the revision?** After "Edit story" with a new story and table, the old revision still judges it, so a true figure is broken.
 8. **Are these entries under Limits still acceptable?** A number that one revision adds and the next suppresses turns 855 into 764 in bulk. "Can hold up to 500" becomes "up to 480", and "rocketed from 310" becomes "rocketed from 450" above a latest 412. "It had 412" still holds after the sentence before it names another town.
+
+## 2027-01-09, at a48ab02
+
+The code is as it was for the review above, so its bugs stand, and this one looked elsewhere. I took about 120 stories through a release build in Chromium. They covered ranked lists, tables with a row for each place and year, superlatives, comparisons, numbers in words, linking by hand, renames, bulleted lists and hand-made .xlsx files.
+
+I found nothing wrong with shortcuts inside dialogs, a double click or a held key on "Accept", or full storage, which the page reports. A 7,000-word story opened in 2 s, and a table of 30,000 rows in 5 s. 1,775 random steps of marking, retyping, editing, revising, Undo and Redo gave no panic, and each of those 71 stories was the same after a reload.
+
+"In bulk", the slashes and the usual table are as above.
+
+### Bugs, worst first
+
+**8. In a ranked list, a link follows the position, so one town is given another's number.**
+
+- Input: "Ashby had 412 cases." The table is `Rank,Town,Cases / 1,Ashby,412 / 2,Elmton,352 / 3,Oakham,91 / Total,,855`. She confirms the only source, which is listed as "1: Cases". The revision is `Rank,Town,Cases / 1,Elmton,430 / 2,Ashby,412 / 3,Oakham,91 / Total,,933`.
+- Right: it holds, since Ashby still has 412. README.md says that a revision may reorder the rows, and it does hold in a ranked list with no total row.
+- Seen: it's broken, with no warning, and "Accept 1 correction" writes "Ashby had 430 cases". If a revision swaps two towns' numbers, the false sentence holds. The same happens with no total row if two towns share a name (`2,Elmton,OH,352 / 3,Elmton,PA,91`), or if one name is a number, such as the film `1917`.
+
+**9. "The most recent figures" is taken for a rank, and rewritten.**
+
+- Input: "Ashby had 412 cases, the most recent figures show." The revision gives Elmton 430.
+- Right: the sentence is still true, and is left alone.
+- Seen: "most" is a clear match, and in bulk it becomes "the second-most recent figures show", with no warning. Likewise "Ashby's second-largest hospital", "For the second-most part", "hoping for the second-best" and "its second-highest count since 2019". Each was true as written, and none is about Ashby's place among the towns.
+
+**10. A rank for one year is taken over all the years, if the table has a row for each place and year.**
+
+- Input: "Ashby had the highest number of cases in 2026." The table is `Town,Year,Cases / Ashby,2025,300 / Ashby,2026,412 / Elmton,2025,390 / Elmton,2026,352`. The revision only changes Elmton's 2025, to 420.
+- Right: it holds, since nothing in 2026 has changed.
+- Seen: it's a clear match, as "1st of 4". In bulk, it becomes "the second-highest number of cases in 2026", with no warning.
+
+**11. "Fastest" and "steepest fall" can be counted from the wrong end, and she can't turn them round.**
+
+- Input: "Elmton had the second-fastest response." The table is `Town,Response time (minutes) / Ashby,7 / Elmton,9 / Oakham,14`, and the revision gives Elmton 6.
+- Right: "fastest".
+- Seen: in bulk, it becomes "third-fastest". In the original table, the false "Oakham had the fastest response" is a clear match. The true sentence about Ashby has no source, and is broken if it's linked by hand.
+- Also: with `Town,Change / Ashby,-20% / Elmton,-5% / Oakham,8%`, link "Oakham had the steepest fall" by hand, as "A rank in a column". The heading says "Every linked claim holds", though Oakham rose. README.md calls it proved that "the steepest fall" is broken for a row that didn't fall. The true sentence about Ashby, linked in the same way, is corrected to "third-steepest fall". "Oakham had the biggest rise" still holds when a revision gives it -2%.
+
+**12. "Nearly a million" holds for 510,000.**
+
+- Input: "Ashby had nearly a million visitors." The table is `Town,Visitors / Ashby,980000 / Elmton,3500000 / Oakham,4200000`, and the revision gives Ashby 510000.
+- Right: it's broken, as "nearly 1,000,000" is. README.md says that a figure such as "about 100" keeps one more digit.
+- Seen: "Every linked claim holds". "About a hundred" holds for 51, where "about 100" is broken. If 1,980,000 is revised to 600,000, "just under two million" is corrected in bulk to "just under one million".
+
+**13. A comparison holds with its two towns the wrong way round.**
+
+- Input: "Elmton had 60 more cases than Ashby", or "17% more". The revision is the same table.
+- Right: no source, or broken, since Elmton had 60 fewer.
+- Seen: it's a clear match, listed as "Cases: Ashby against Elmton". In bulk, "Every linked claim holds".
+
+**14. A rise in percentage points is a hundred times too small, if the rates are proportions.**
+
+- Input: "Ashby's rate rose 2 percentage points, to 14.5%." The table is `Town,Rate 2025,Rate 2026 / Ashby,0.125,0.145 / Elmton,0.08,0.07`. The rise has no source, so she links it by hand to the change between Ashby's two cells.
+- Right: it holds. The page itself matches the 14.5% to 0.145.
+- Seen: the dialog says "Would be broken". If she goes on, "Accept 1 correction" writes "rose 0.02 percentage points, to 14.5%", which holds.
+
+**15. A list is taken for one sentence, so editing one item unlinks them all, and a long list is slow.**
+
+- Input: a headline, a paragraph, and a line for each town with no full stop, as in "• Oakham: 91 cases, according to the county health department". She confirms all three figures, and then adds a word to Oakham's line.
+- Right: the other two keep their links. The form says that a sentence which she leaves alone does.
+- Seen: "0 of 3 settled".
+- Also: with 320 such lines of two figures each, opening takes 25 s, and so does each single correction, its Undo and each reload. With a full stop on each line, they all take under a second.
+
+**16. An .xlsx file's dates can be read as percentages.**
+
+- Input: a hand-made workbook whose dates have the built-in format 14, and whose styles also have `<dxfs><dxf><numFmt numFmtId="14" formatCode="0.00%"/></dxf></dxfs>`. No cell uses that entry. There's no Excel here, so I can't say how often it saves one.
+- Right: the rows are 2026-01-01 and 2026-02-01.
+- Seen: they're "4602300%" and "4605400%". Also, a workbook that counts its dates from 1904 is read four years early.
+
+### For the owner to decide
+
+I saw each of these too. They follow README.md, or could be wanted.
+
+9. **Should a rank be a clear match in another column than the one its sentence names?** With `Town,Cases,Rate / Ashby,412,4.1 / Elmton,352,8.0`, the false "Ashby had the highest rate" is confirmed in bulk to Cases, and holds.
+10. **Should a wrong answer about a rename be removable?** The list begins on the first new row, so one press can make "Ashby" into "Newby", and 412 into 17. After a reload there's no Undo and no control for it, and pasting the revision again keeps it.
+11. **Should a revision that adds a newer column or period stop the all-clear?** With `Cases (revised)` added beside `Cases`, "412" holds though the new column has 430. "Cases rose in the latest month, to 450" holds after an April of 200 is added.
+12. **Should a change of unit get a warning?** In bulk, `£4.2m` revised to `€4.9m` gives "£4.9 million", `45` revised to `45m` gives "45,000,000 minutes", and `2412` revised to `2.412` in a table with semicolons gives "two cases". "$4.2 million" holds for a cell of `£4.2m`.
+13. **Should numbers that aren't figures be left out?** If they happen to match a cell, "per 100,000 people" becomes "per 110,000 people" in bulk, and a link to `/reports/412` becomes `/reports/430`.
+14. **Should a sentence about two towns be checked for both?** "Ashby and Elmton each had more than 300 cases" is a clear match to Elmton alone, and holds when Ashby drops to 212. "Ashby and Elmton had the highest counts" becomes "second-highest" when the two swap places.
+15. **Should a deficit be linkable to a negative cell?** "A deficit of $4.2 million" has no source in a balance of -4.2 ($m). Linked by hand, it's corrected to "a deficit of −$4.2 million".
+16. **Should hidden rows of an .xlsx file count, and should "All other towns" be ranked?** Either one can break a true "highest".
+17. **Are these gaps in README.md still acceptable?** Each of these false sentences is a clear match, and holds: "Ashby never had more than 400 cases" for 412, and "Cases fell in Ashby" for 412 and 300 under `2026,Last year` or `Now,A year ago`. "Shot up to 412" holds after a revision makes that a fall. In bulk, a true "passed 400" becomes "passed 430" for exactly 430.
