@@ -1,6 +1,6 @@
 // Corrections that may spoil the words round them, as the editor meets them on the page.
 import test_tabs { css }
-import ./pages { accept, cases, copied_story, link_story, paste_revision, verdicts }
+import ./pages { accept, cases, copied_story, in_bulk, link_story, paste_revision, towns, verdicts }
 
 with test_tabs
 
@@ -60,4 +60,22 @@ test "an average that no longer rose is left out of the bulk action" {
     css(".remedy"),
     "This number rose from the period before, and no longer does.",
   )
+}
+
+const about_ranks = "The page can't always tell which words are about the table's ranking."
+
+test "words that only look like a rank aren't corrected in bulk, and say why" {
+  text = "Ashby had 412 cases, the most recent figures show. Elmton had 352."
+  tab = in_bulk(text, towns, towns.replace("352", "430"))
+  expect copied_story(tab) == text.replace("352", "430")
+  expect verdicts(tab) == ["412: Holds", "most: Broken", "430: Holds"]
+  expect tab.texts(css(".wrong-sentences .reason")) == [about_ranks]
+}
+
+test "a real rank has the same warning, and she can accept its correction by itself" {
+  tab = in_bulk("Ashby had the most cases.", towns, towns.replace("352", "430"))
+  tab.click("most: Broken")
+  expect tab.has_text(css(".remedy"), about_ranks)
+  tab.click("Accept “second-most”")
+  expect copied_story(tab) == "Ashby had the second-most cases."
 }

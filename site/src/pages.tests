@@ -102,3 +102,16 @@ pub fn finish_mark(tab: BrowserTab, first: Str, last: Str, meaning: Str) {
   tab.type("What they mean", meaning)
   if not tab.is_disabled("Mark these words") { tab.click("Mark these words") }
 }
+
+// A table of three towns and one year.
+pub const towns = "Town,Cases\nAshby,412\nElmton,352\nOakham,91"
+
+// Confirms the clear matches, adds the revision, and accepts in bulk whatever can be.
+pub fn in_bulk(text: Str, original: Str, revised: Str) -> BrowserTab {
+  tab = open_story(text, original)
+  tab.click(css(".steps li:first-child > .primary"))
+  paste_revision(tab, revised)
+  accept_all = css(".panel > header > button")
+  if tab.count(accept_all) > 0 { tab.click(accept_all) }
+  tab
+}
