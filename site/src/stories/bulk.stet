@@ -40,8 +40,8 @@ pub fn confirm_clear_matches(edit of: Story, items: [Item]) {
 }
 
 // The text between the claims is untouched, and so is each link but for a tighter rounding. A claim
-// only gets new words if it's the page's, was broken and is outside any quotation, and those words
-// hold and have no warning.
+// only gets new words if it's the page's, isn't a rank, was broken and is outside any quotation,
+// and those words hold and have no warning.
 pub spec fn corrects_only_broken_claims(
   was: Story,
   now: Story,
@@ -67,6 +67,7 @@ spec fn is_fair_correction(
     and is_kept(it.decision, now.decision)
     and it.mark is none
     and now.mark is none
+    and not it.is_rank()
     and not review.is_in_quotation(was, index)
     and not review.is_beside_wrong_mark(was, index, latest)
     and it.decision is :confirmed(link)

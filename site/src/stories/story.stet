@@ -40,6 +40,8 @@ pub data Replaced { span: Span, was: Text?, is_late: Bool, meaning: Text?, neste
 
 pub fn Claim.said(self) -> Wording? { meanings.said(@words, @mark?.meaning) }
 
+pub spec fn Claim.is_rank(self) -> Bool { wording.parse(@words) is some(:rank(_)) }
+
 pub type Story { pub readonly claims: List<Claim> = [], pub readonly ending: Text = "" }
   // No method but `accept` changes the text.
   claim every method except [accept] { @characters() == (old self).characters() }

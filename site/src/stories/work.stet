@@ -72,6 +72,13 @@ pub type Work {
           or (@story.claims[index].words == it.words and @story.claims[index].mark == it.mark)
       }
   }
+  // Words that read as a rank may be about something else, so they only change one at a time.
+  claim every method except [accept, mark, retype, submit, unmark] {
+    @story.claims.size == (old self).story.claims.size
+      and every index, it in (old self).story.claims {
+        not it.is_rank() or @story.claims[index].words == it.words
+      }
+  }
 
 pub Work is Json
 
