@@ -36,7 +36,7 @@ Nor can a proof tell that a link is the one that the sentence meant. So "Holds" 
 
 - Proved, of figures: a figure with no hedge holds for just the values that round to it. It's rounded at its last digit, unless its last zeros are taken as rounding. "About" holds for that same range, "nearly" for the part below the figure, and a bound such as "more than" for any value on its side. Two different figures with no hedge and the same precision never both hold.
 - Proved, of values: once a table has been read, a name finds the one row or column that has it. Each cell, total, sum, average, share, change and count is what those cells come to, and has a value whenever they're there and can be read, and none that it used has been blanked. A figure is compared with that value, as an amount, a percentage or so many times. A total is the table's total row if it has just one, and otherwise the sum of its ordinary rows. So a total can change if a revision only renames, drops or adds a total row.
-- Proved, of ranks: a row's place is one more than the number of ordinary rows that are ahead of it, and it's tied if another is level. A rank holds only if its words give both that place and that tie. If the ranking can be made, "the steepest fall" is broken for a row that didn't fall, and likewise for any other rank among falls or rises.
+- Proved, of ranks: a row's place is one more than the number of ordinary rows that are ahead of it, and it's tied if another is level. A rank holds only if its words give both that place and that tie. If a rank is linked to the falls between two columns, and that ranking can be made, it's broken for a row that didn't fall, and likewise for rises. That doesn't cover a single column of changes, where "the steepest fall" can hold for a row that rose.
 - Proved, of directions: a linked "up" or "rose" holds if its link's second number is over its first, or its cell of changes is over zero, and is broken otherwise. The same goes for "down" or "fell" and a fall. "Rose 12%" is never passed for a change between two numbers that isn't a rise, nor "fell 12%" for one that isn't a fall, unless the figure is zero or the link is reversed, which means that it takes a fall as a positive number.
 - Proved, of verdicts: a confirmed claim is labeled "Holds", "Holds, loosely" or "Broken" exactly when that's the verdict on its words and link. The sentences that are listed as wrong are those with a broken claim. The heading "Every linked claim holds" is never chosen while a claim is open, broken or can't be checked, or the page is asking about a total row.
 - Only tested: how many of a round figure's zeros are taken as rounding, which sets the range of "about 5,000"; the exact ranges of words such as "half" and "doubled"; which links are reversed; finding a renamed row or column; and that the page judges against the latest table.
@@ -69,9 +69,9 @@ Nor can a proof tell that a link is the one that the sentence meant. So "Holds" 
 **Accepting a correction changes only that claim's characters.**
 
 - Proved: cutting a story into claims loses no character. Accepting replaces the one claim's characters, and leaves the text before and after them and the other claims as they were. Its own link keeps its source, and its rounding only changes to a tighter one at which the new words hold. The text only changes when you accept, retype or edit, apart from Undo, Redo and starting a new story.
-- Proved: accepting in bulk only changes broken claims, and only to words that hold and have no warning. It skips a claim that begins inside a quotation that was found. Any other broken claim does get its first correction, if there is one and it has no warning. No link's source changes, and none of the text between claims.
+- Proved: accepting in bulk only changes broken claims, and only to words that hold and have no warning. It never changes words that read as a rank, and it skips a claim that begins inside a quotation that was found. Any other broken claim does get its first correction, if there is one and it has no warning. No link's source changes, and none of the text between claims.
 - Checked on every call: a correction is only offered if its characters, read afresh and apart from their sentence, hold for the table.
-- Only tested: which corrections get a warning, that the tighter rounding is the one that a new link would get, finding the quotations, that there is a correction to offer, that it's near the real number and in the story's style, and what's shown, saved and copied.
+- Only tested: which other corrections get a warning, that the tighter rounding is the one that a new link would get, finding the quotations, that there is a correction to offer, that it's near the real number and in the story's style, and what's shown, saved and copied.
 
 **Your own claim is judged by its meaning, and its words only change when you retype them.**
 
@@ -113,6 +113,7 @@ Nor can a proof tell that a link is the one that the sentence meant. So "Holds" 
 - A sentence that you rewrite loses its links, and the others keep theirs, unless a line break has cut one of a sentence's claims in two. One that's there twice keeps them as long as its paragraph is unchanged. If another tab has changed the story or its table meanwhile, Save warns once. What's typed in the form is lost on a reload.
 - Accepting a correction tightens its link's rounding, where the same words newly linked would get a tighter one. So "about 5,000" that's corrected to "about 1,000" then holds from 950 to 1,050.
 - A correction gets a warning, and is left out of the bulk action, if it reverses a direction or takes it away ("+0"), changes a count to or from one, or turns a word such as "doubled" into a percentage. So does one whose cell, total, average or sum of chosen rows moved one way from the period before in the original table, and no longer does. You can still accept it by itself. If the rows of a sum are periods, the ones before Q3 and Q4 are Q1 and Q2.
+- Every correction to a rank gets a warning too, and is only accepted by itself.
 - A claim inside a quotation gets a warning, and is never corrected in bulk. The marks may be single or double, straight or curly, or « and ». An apostrophe inside a word ("it's") neither opens nor closes a quotation, and one at the end of a word ("the towns' leaders") doesn't open one.
 - If the marks leave doubt, the longer quotation is taken, so a figure just outside one may get the warning too. A quotation runs past the apostrophe of "the towns'" if a closing mark comes before the next quotation opens. One that's never closed runs to the end of its paragraph, and the mark in "the '90s" counts as opening one. Speech with no opening mark isn't seen as a quotation.
 - In a table of over 100 rows and 10,000 numbers, or one with over 50,000 shares between its columns, every cell is searched, but calculations only for the rows that the story names. Rows or columns that share a name aren't searched at all. A figure's one match in such a table may not be its only source, so the page says that, and doesn't confirm it in bulk. A table of 100,000 numbers, or of hundreds of columns, can take 10 to 20 seconds to open.
@@ -163,6 +164,7 @@ Nor can a proof tell that a link is the one that the sentence meant. So "Holds" 
 ## Limits
 
 - A blank is only compared with the original. So if one revision adds a number and the next blanks it, the total is corrected to what's left, in bulk too, though its panel names the row.
+- The page can't always tell which words are about the table's ranking. So "the most recent figures" and "one of the county's highest totals" can be clear matches, be called broken and be offered "second-most" or "second-highest". Such a correction is never accepted in bulk.
 - The warning about a turn only looks at the period before. So the 300 of "rocketed from 300" is still corrected in bulk.
 - A real ceiling such as "can hold up to 500" is called broken for 480, and may be corrected in bulk.
 - "It had 412" keeps its link when the sentence before it is rewritten, even if "it" is now another town.

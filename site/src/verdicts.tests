@@ -63,17 +63,17 @@ test "each verdict on the page is that of the latest table, and so is each corre
   expect tab.is_visible("Every linked claim holds") == (right == claims)
 
   // Ashby's count rose from 300, the total fell from 897, and the average from 299. A turn is left
-  // for the editor.
+  // for the editor, and so is a rank.
   if tab.count(css(".proof del")) > 1 {
     tab.click(css(".panel > header button"))
     is_left = [
       ashby <= 300,
       false,
       ashby < 300,
-      false,
+      true,
       ashby + elmton + oakham >= 897,
       ashby + elmton + oakham >= 3 * 299,
-      false,
+      true,
     ]
     expect copied_story(tab)
       == story(List.filled_by(claims.size, at => if is_left[at] { claims[at] } else { right[at] }))

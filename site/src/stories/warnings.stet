@@ -15,6 +15,7 @@ pub table Warning | reason: Str {
   no_longer_fell  | "This number fell from the period before, and no longer does."
   count_of_one    | "This changes a count to or from one."
   percentage      | "This turns a word into a percentage."
+  rank            | "The page can't always tell which words are about the table's ranking."
   beside_mark     | "Words that you marked in this sentence are broken or can't be checked."
 }
 
@@ -27,6 +28,11 @@ pub fn about(
   shape: Layout,
   latest: Table,
 ) -> List<Warning> {
+  claim wording.parse(words) is not some(:rank(_)) or not result.is_empty()
+
+  // "The most recent figures" reads as a rank too.
+  if wording.parse(words) is some(:rank(_)) { return [:rank] }
+
   var found = List<Warning>()
   if wording.parse(words) is some(was) and wording.parse(correction) is some(now) {
     (old_way, new_way) = (way(was, link.source), way(now, link.source))

@@ -40,7 +40,8 @@ test "accepting a correction changes those characters alone, and goes on to the 
 test "accepting every correction leaves a story that holds" {
   tab = link_example()
   tab.click("Use the example")
-  tab.click("Accept 8 corrections")
+  tab.click("Accept 7 corrections")
+  pages.accept(tab, "highest", "third-highest")
   pages.accept(tab, "fell 18 percent", "rose 3 percent")
   expect heading(tab) == ["Every linked claim holds"] and progress(tab)[2] == "Nothing to fix"
   expect tab.texts(css(".changes li"))[..2] == ["doubled nearly doubled", "3,727 3,787"]
@@ -146,7 +147,8 @@ test "the last step isn't ticked until there has been a revision, and all of it 
   expect tab.count(css(".steps .done")) == 1
   tab.click("Use the example")
   expect tab.count(css(".steps .done")) == 2
-  tab.click("Accept 8 corrections")
+  tab.click("Accept 7 corrections")
+  pages.accept(tab, "highest", "third-highest")
   expect tab.count(css(".steps .done")) == 2
   pages.accept(tab, "fell 18 percent", "rose 3 percent")
   expect tab.count(css(".steps .done")) == 3
