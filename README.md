@@ -28,7 +28,7 @@ A proof covers every input, but only calls that return, and not what's drawn on 
 **The proofs begin after the story and the table have been read.** These are only tested, and every rule below relies on them:
 
 - Finding a claim and reading its words, such as which end a rank counts from, or whether "up to" is a ceiling.
-- Reading a table: its rows, its numbers and their units, which rows are totals or other summaries, which period is the earlier, and which columns are of falls. The .xlsx reader has been tested on workbooks made by hand, and not on any saved by Excel.
+- Reading a table: its rows and their names, its numbers and their units, which rows are totals or other summaries, which period is the earlier, and which columns are of falls. The .xlsx reader has been tested on workbooks made by hand, and not on any saved by Excel.
 
 Nor can a proof tell that a link is the one that the sentence meant. So "Holds" only says that the words, as they were read, are true of that link. REVIEWS.md has cases where a false sentence holds, or a true one is corrected.
 
@@ -82,7 +82,8 @@ Nor can a proof tell that a link is the one that the sentence meant. So "Holds" 
 
 **Work that an earlier page saved opens with its text and links.**
 
-- Proved: the text is the same. Each claim ends where it did and keeps its decision and its source, though it may take fewer zeros as rounding. Any other claim is open.
+- Proved: the text is the same. Each claim ends where it did and keeps its decision, though it may take fewer zeros as rounding. It keeps its source too, unless the earlier page named the rows by their positions. Any other claim is open.
+- Only tested: that a link which was saved under a position takes the name that the original table has there, or else the revision, as do a marked total and a rename.
 - Only tested: where a claim now begins, its new rounding, and which words become claims. Words that are read differently today keep their old bounds until their sentence is rewritten. So a saved "climbed up to 412" is still one claim about a change, and a correction that was accepted earlier keeps its rounding. A saved "fell below 5%" can't be checked, and is searched afresh when the story is next saved.
 
 ## What it decides where the brief is silent
@@ -105,6 +106,7 @@ Nor can a proof tell that a link is the one that the sentence meant. So "Holds" 
 - "Rose" or "Fell" with a capital is only a claim in a headline that's in capitals or title case. A number from 1800 to 2100 with no comma is a year, unless the original table has it as a cell or a total, or it's a round figure with a hedge, such as "nearly 2000".
 - A change runs from the earlier period to the later, going by years, months, quarters, weeks and words such as "this year". "Previous", "prior" and "earlier" come before any other period, and "latest" comes after, unless the heading gives its own year. Otherwise it follows the table's order. Months such as "Mar-26" are taken as newest first only if each row is the very month before the one above it. A number with no sign is a fall only under a heading such as "Decline" or "Cuts".
 - A revision keeps its original's decimal mark, unless at least two more of its cells have the other. A cell with a mark out of place is unreadable.
+- A column headed "Rank", "Position" or "#" doesn't name the rows if the other columns can tell them apart. Columns of names, years or weeks then join in from the left until they do, as in "Elmton, PA". A row such as `Total,,855` still goes by what's in the first column.
 - A link names its rows and columns, so a revision may reorder them. If one is missing, repeated or unreadable, the claim "can't be checked", and the page asks whether it was renamed.
 - In a table with no total row, you can mark one row as the total, or unmark it. It's then treated like a row named "Total", in revisions too. If the first or last of three or more rows, summaries aside, is the sum of the others in some column (zero aside), the page asks whether it's the total. That goes for the original and for the revision. Until you answer, both bulk actions are off and there's no all-clear. An answer is saved under the row's name, and can be undone.
 - A table's own total row is its total, and the page warns if a revision leaves that row stale. Sums and ranks skip rows named like "Total", "Subtotal" or "Average", but not "All other towns". Any other summary is counted as an ordinary row until you mark it.
@@ -163,6 +165,7 @@ Nor can a proof tell that a link is the one that the sentence meant. So "Holds" 
 
 ## Limits
 
+- If two rows of a ranked list have the same name, and no other column tells them apart, all its rows go by their positions. A link then follows the position, and can give one town another's number.
 - A blank is only compared with the original. So if one revision adds a number and the next blanks it, the total is corrected to what's left, in bulk too, though its panel names the row.
 - The page can't always tell which words are about the table's ranking. So "the most recent figures" and "one of the county's highest totals" can be clear matches, be called broken and be offered "second-most" or "second-highest". Such a correction is never accepted in bulk.
 - The warning about a turn only looks at the period before. So the 300 of "rocketed from 300" is still corrected in bulk.

@@ -55,3 +55,23 @@ test "a link follows its row if two towns share a name, or a film's name is a nu
   paste_revision(tab, cells.replace("#", after))
   expect verdicts(tab) == ["412: Holds"]
 }
+
+test "a row that was marked as the total under its position is still the total" {
+  tab = open_tab("/")
+  tab.store(
+    :local,
+    "work",
+    saved_by_position
+      .replace("Total,,855", "4,1917,1530")
+      .replace(`"answers":[]`, `"answers":[{"row":"4","is_total":true}]`),
+  )
+
+  tab.reload()
+  expect tab.texts(css(".sheet .badge")) == ["“1917” is the total"]
+}
+
+test "a new link to a name that looks like a position keeps it after a reload" {
+  tab = link_story("It made 352.", "Rank,Film,Gross\n1,Barbie,412\n2,1,352\n3,Dune,91")
+  tab.reload()
+  expect verdicts(tab) == ["352: Holds"]
+}

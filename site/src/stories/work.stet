@@ -9,6 +9,7 @@ import ../words/sentences { Span }
 import ./bulk
 import ./editing
 import ./marking
+import ./relinking
 import ./repeats
 import ./review { Item }
 import ./story { Claim, Story, is_kept }
@@ -25,6 +26,8 @@ pub type Work {
   pub readonly answers: List<Answer> = [],
   // It's false in work that was saved before the rules for "up to" and "up from".
   is_upgraded: Bool = false,
+  // It's false in work that was saved when a position could name a row that had a name of its own.
+  is_relinked: Bool = false,
   // This is the story as it was when the first revision came.
   early_text: Text = "",
 }
@@ -86,6 +89,20 @@ pub fn Work.new() -> Work {
   claim result.story.claims.is_empty()
 
   Work {}
+}
+
+pub fn Work.relinked(self) -> Work {
+  claim result.story == @story
+    or (not @is_relinked and relinking.changes_only_sources(@story, result.story))
+  claim result.original == @original and result.revised == @revised
+
+  if @is_relinked { return self }
+  var now = Work { ..self, is_relinked: true }
+  rows = relinking.positions(@original.text, @revised.text) else return now
+  now.story = rows.relink(@story)
+  now.renames = @renames.filter_map(saved => rows.rename(saved))
+  now.answers = @answers.map(saved => Answer { ..saved, row: rows.name_at(saved.row) })
+  now
 }
 
 pub fn Work.upgraded(self) -> Work {

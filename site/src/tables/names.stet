@@ -68,6 +68,9 @@ pub fn topic(name: Str) -> Text {
     .join(" ")
 }
 
+// Whether a column gives each row's place in a list.
+pub fn is_position(heading: Str) -> Bool { heading.lower_ascii() is "rank" | "position" | "#" }
+
 // Whether a row sums up others. "All Saints" doesn't, and "All districts" does.
 pub fn is_summary(name: Str) -> Bool { is_total(name) or is_subtotal(name) or is_average(name) }
 

@@ -4,6 +4,7 @@ import unicode
 import ../numbers/ratio { Ratio }
 import ./cell { Content }
 import ./names
+import ./row_names
 import ./table { Cell, Column, Rename, Row, Table }
 
 // Two tables have to fit in the browser's storage, beside the story.
@@ -33,6 +34,11 @@ pub fn read(text: Str, totals: [Text] = []) -> Table fails Unreadable {
   read_like(read_grid(text, []), totals, [], none)
 }
 
+// Reads it as an earlier page did, which let a column such as "Rank" name the rows.
+pub fn read_by_position(text: Str) -> Table fails Unreadable {
+  read_like(read_grid(text, []), [], [], none, allows_positions: true)
+}
+
 // A revision's rows are named by the same columns as the original's, if it still has them. Its
 // numbers are read in the same way too, unless they show that they're written in another.
 pub fn read_revision(
@@ -43,13 +49,9 @@ pub fn read_revision(
 ) -> Table fails Unreadable {
   claim if succeeds { result.recalls(original) }
 
-  row_names = original.names(:row) + renames.map(rename => rename.revised)
-  var revised = read_like(
-    read_grid(text, row_names),
-    totals,
-    original.key_headings,
-    original.has_decimal_commas,
-  )
+  known = original.names(:row) + renames.map(rename => rename.revised)
+  var revised =
+    read_like(read_grid(text, known), totals, original.key_headings, original.has_decimal_commas)
   for rename in renames { revised.follow(rename) }
   revised.recall(original)
   revised
@@ -60,16 +62,22 @@ fn read_like(
   totals: [Text],
   key_headings: [Text],
   expects_decimal_commas: Bool?,
+  allows_positions: Bool = false,
 ) -> Table fails Unreadable {
   (headings, body) = (grid[0], grid[1..])
   has_decimal_commas =
     cell.uses_decimal_commas(body.flat_map(row => row[1..].list()), expects_decimal_commas)
   contents = body.map(row => row.map(written => cell.read(written, has_decimal_commas)))
   kept = key_headings.filter_map(heading => headings.find(heading))
-  keys = if kept.size == key_headings.size > 0 { kept } else { choose_keys(body, contents) }
+  keys = if kept.size == key_headings.size > 0 {
+    kept
+  } else if allows_positions {
+    row_names.leading_keys(body, contents)
+  } else {
+    row_names.choose_keys(headings, body, contents)
+  }
 
-  var rows = body.map(row => {
-    name = row_name(row, keys)
+  var rows = row_names.all(headings, body, keys).map(name => {
     is_total = names.is_total(name) or totals.any(marked => marked.equals_no_case_ascii(name))
     Row { name, cells: [], is_summary: is_total or names.is_summary(name), is_total }
   })
@@ -89,7 +97,7 @@ fn read_like(
 
 // Returns rows of equal length, the headings first, without a title above them or notes below. A
 // row whose cells have all been blanked looks like a note, so it's known by its name.
-fn read_grid(text: Str, row_names: [Text]) -> List<List<Text>> fails Unreadable {
+fn read_grid(text: Str, known_rows: [Text]) -> List<List<Text>> fails Unreadable {
   if text.size > max_bytes { fail Unreadable.too_large }
   separator = csv.guess_separator(text)
   repaired = csv.repair(text, separator, csv.Leniency { quotes: :allow_bare })
@@ -97,7 +105,7 @@ fn read_grid(text: Str, row_names: [Text]) -> List<List<Text>> fails Unreadable 
   lines =
     parsed.map(row => row.map(written => "{unicode.trim(written)}")).filter(row => width(row) > 0)
   first = lines.find_where(row => width(row) > 1) else fail Unreadable.empty
-  known = Set.of(row_names.map(name => name.lower_ascii()))
+  known = Set.of(known_rows.map(name => name.lower_ascii()))
   last = lines.find_last_where(
     row => (width(row) > 1 and not is_note(row[0])) or known.has(row[0].lower_ascii())
   ) else fail Unreadable.empty
@@ -118,37 +126,6 @@ fn is_note(text: Str) -> Bool {
 
 fn width(row: [Text]) -> Int {
   (row.find_last_where(text => not text.is_empty()) else -1) + 1
-}
-
-// The first column names the rows, unless it's a code or a rank with a name beside it. If those
-// names repeat, as in a table with a row for each place and year, the next columns join in.
-fn choose_keys(body: [List<Text>], contents: [List<Content>]) -> List<Int> {
-  is_label = List.filled_by(body[0].size, at => {
-    contents.all(row => row[at] is not :number(_)) or body.all(row => names.is_period(row[at]))
-  })
-
-  has_codes = body.all(row => is_code(row[0])) and is_label[1] and is_label.size > 2
-  var keys: List<Int> = [if has_codes and are_distinct(body, [1]) { 1 } else { 0 }]
-  for next in keys[0] + 1..is_label.size - 1 {
-    if are_distinct(body, keys) or not is_label[next] { break }
-    keys.push(next)
-  }
-
-  keys
-}
-
-fn is_code(text: Str) -> Bool {
-  has_digit = text.bytes.any(byte => byte.is_digit())
-  text.is_empty() or (has_digit and not text.has(' ') and not names.is_period(text))
-}
-
-fn are_distinct(body: [List<Text>], keys: [Int]) -> Bool {
-  Set.of(body.map(row => row_name(row, keys))).size == body.size
-}
-
-fn row_name(row: [Text], keys: [Int]) -> Text {
-  name = keys.map(at => row[at]).filter(part => not part.is_empty()).join(", ")
-  if name.is_empty() { "Unnamed row" } else { name }
 }
 
 // Gives each row its cell of this column, and returns the column.
