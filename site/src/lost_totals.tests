@@ -1,0 +1,73 @@
+// A revision that renames or drops the total row, or adds another, as the editor meets it.
+import test_tabs { BrowserTab, css }
+import ./pages { link_story, paste_revision, towns, verdicts }
+
+with test_tabs
+
+const story =
+  "The county had 1,530 cases in all. Ashby had 27% of them. The towns had 285 on average."
+
+const all_hold: List<Text> = ["1,530: Holds", "27%: Holds", "285: Holds"]
+
+const none_checked: List<Text> = [
+  "1,530: Can't be checked",
+  "27%: Can't be checked",
+  "285: Can't be checked",
+]
+
+// The table lists only some of the county's towns.
+fn revised_to_end_in(lines: Str) -> BrowserTab {
+  tab = link_story(story, "{towns}\nTotal,1530")
+  expect verdicts(tab) == all_hold
+  paste_revision(tab, "{towns}\n{lines}")
+  tab
+}
+
+test "a total row with a new name stops its claims until the editor says so" {
+  tab = revised_to_end_in("County,1530")
+  expect verdicts(tab) == none_checked
+  for index in 0..3 {
+    tab.click(css("#claim-{index}"))
+    expect tab.texts(css(".renaming :is(label, option)")) == ["Is “Total” now called", "County"]
+    expect tab.count(css(".offer")) == 0
+  }
+
+  tab.click("Yes, it's the same row")
+  expect verdicts(tab) == all_hold
+  tab.reload()
+  expect verdicts(tab) == all_hold
+  tab.click("Edit story")
+  tab.click("Save")
+  paste_revision(tab, "{towns}\nCounty,1600")
+  expect tab.texts(css(".proof ins")) == ["1,600", "26%"]
+}
+
+test "she can mark the new total instead, even among several rows that are named like one" {
+  (lines, row) =
+    each(("County,1530", "County"), ("Grand total,1530\nTotal excluding Ashby,1118", "Grand total"))
+  tab = revised_to_end_in(lines)
+  expect verdicts(tab) == none_checked
+  tab.click("Mark a total row")
+  tab.type("Total row", row)
+  tab.click("Mark as the total")
+  expect verdicts(tab) == all_hold
+  tab.click("Undo")
+  expect verdicts(tab) == none_checked
+}
+
+test "a total row that's dropped stops the claims that use it, and no others" {
+  tab = revised_to_end_in("")
+  expect verdicts(tab) == ["1,530: Can't be checked", "27%: Can't be checked", "285: Holds"]
+  tab.click(css("#claim-0"))
+  expect tab.texts(css(".workings dd")) == ["1,530", "There's no row called “Total”."]
+  expect tab.count(css(".renaming")) == 0
+}
+
+test "of several total rows, the one with the original's name is the total" {
+  expect verdicts(revised_to_end_in("Total,1530\nTotal excluding Ashby,1118")) == all_hold
+}
+
+test "a revision's only total row is its total, whatever it's called" {
+  tab = revised_to_end_in("Grand total,1600")
+  expect tab.texts(css(".proof ins")) == ["1,600", "26%"] and verdicts(tab)[2] == "285: Holds"
+}
