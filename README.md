@@ -10,7 +10,7 @@ It's written in Stet, whose pages are experimental. It has only been tried in Ch
 
 ## An open question
 
-Should choosing a source for a figure also settle a repeat that has several possible sources? Today it doesn't, since the brief says that such a number waits for the editor. In "Millbrook had 236 evictions. Riverside had 236 filings", the second would get the wrong town. The cost is that a main figure with two sources still has to be linked in each place.
+Should you be able to answer that a total row is simply gone? If a revision drops it and also adds a real new town, there's no total to name or mark. So its averages, ranks and counts can't be checked until you paste it again with a total row.
 
 ## Using it
 
@@ -35,7 +35,7 @@ Nor can a proof tell that a link is the one that the sentence meant. So "Holds" 
 **A figure is judged at the precision in which it was written.** "$4.2 million" holds from 4,150,000 to just under 4,250,000, and "$4.20 million" over a tenth of that range. The arithmetic is exact, and a tie rounds away from zero.
 
 - Proved, of figures: a figure with no hedge holds for just the values that round to it. It's rounded at its last digit, unless its last zeros are taken as rounding. "About" holds for that same range, "nearly" for the part below the figure, and a bound such as "more than" for any value on its side. Two different figures with no hedge and the same precision never both hold.
-- Proved, of values: once a table has been read, a name finds the one row or column that has it. Each cell, total, sum, average, share, change and count is what those cells come to, and has a value whenever they're there and can be read, and none that it used has been blanked. A figure is compared with that value, as an amount, a percentage or so many times. A total is the table's total row if it has just one, and otherwise the sum of its ordinary rows. So a total can change if a revision only renames, drops or adds a total row.
+- Proved, of values: once a table has been read, a name finds the one row or column that has it. Each cell, total, sum, average, share, change and count is what those cells come to, and has a value whenever they're there and can be read, and none that it used has been blanked. A figure is compared with that value, as an amount, a percentage or so many times. A total is what's in the table's total row, or else the sum of its ordinary rows. The exception to both is a revision that has lost its total row, which has its own rule below.
 - Proved, of ranks: a row's place is one more than the number of ordinary rows that are ahead of it, and it's tied if another is level. A rank holds only if its words give both that place and that tie. If a rank is linked to the falls between two columns, and that ranking can be made, it's broken for a row that didn't fall, and likewise for rises. That doesn't cover a single column of changes, where "the steepest fall" can hold for a row that rose.
 - Proved, of directions: a linked "up" or "rose" holds if its link's second number is over its first, or its cell of changes is over zero, and is broken otherwise. The same goes for "down" or "fell" and a fall. "Rose 12%" is never passed for a change between two numbers that isn't a rise, nor "fell 12%" for one that isn't a fall, unless the figure is zero or the link is reversed, which means that it takes a fall as a positive number.
 - Proved, of verdicts: a confirmed claim is labeled "Holds", "Holds, loosely" or "Broken" exactly when that's the verdict on its words and link. The sentences that are listed as wrong are those with a broken claim. The heading "Every linked claim holds" is never chosen while a claim is open, broken or can't be checked, or the page is asking about a total row.
@@ -47,6 +47,12 @@ Nor can a proof tell that a link is the one that the sentence meant. So "Holds" 
 - Proved: a sum of chosen rows can't be checked unless each is there, has a number and isn't a summary. A claim whose source can't be worked out gets no correction.
 - Only tested: rows that share a name or have a new one, keeping a last row that has only its name left, that a blank doesn't change the count of rows, and the rows that the panel names. The rule fails today for a last row that's both blanked and renamed (bug 2 in REVIEWS.md).
 - The rule doesn't cover a row that the revision leaves out altogether. The total is then corrected to what's left.
+
+**No total is corrected because a revision renamed or dropped its total row.**
+
+- Proved: if the original has one total row and the revision is left with none, no claim that uses the total can be checked. If the revision also lacks that name and has a new row, nor can an average, a rank or a count.
+- Only tested: which row of a revision is its total, including one that you name or mark; which rows are new, where some share a name; an original with several total rows; and that the page asks about the name.
+- The rule doesn't cover a revision whose only total row is another one, even "Total excluding Ashby". That's taken for the total.
 
 **A number with several possible sources stays unconfirmed until the editor chooses one.**
 
@@ -110,6 +116,8 @@ Nor can a proof tell that a link is the one that the sentence meant. So "Holds" 
 - A link names its rows and columns, so a revision may reorder them. If one is missing, repeated or unreadable, the claim "can't be checked", and the page asks whether it was renamed.
 - In a table with no total row, you can mark one row as the total, or unmark it. It's then treated like a row named "Total", in revisions too. If the first or last of three or more rows, summaries aside, is the sum of the others in some column (zero aside), the page asks whether it's the total. That goes for the original and for the revision. Until you answer, both bulk actions are off and there's no all-clear. An answer is saved under the row's name, and can be undone.
 - A table's own total row is its total, and the page warns if a revision leaves that row stale. Sums and ranks skip rows named like "Total", "Subtotal" or "Average", but not "All other towns". Any other summary is counted as an ordinary row until you mark it.
+- If the original has one total row and a revision has several, the total is the one with the original's name, or else the one that you mark. Until then it's missing, as it is if the revision has none. If it's missing and there's a new row, the panel of each claim that's stopped asks whether the total was renamed. Naming or marking the new total settles that.
+- If the original has several total rows, its total is the sum of its ordinary rows, and so is a revision's unless you mark the only one that's left. If one of them has gone and there's a new ordinary row, sums, averages, ranks and counts wait in the same way.
 - A total, average, share, rank or count can't be checked if a cell that it used in the original is now blank or suppressed ("*", "n/a", "<5"). A table's own total row is still used. Other blanks are skipped, and a row that starts at zero or less is left out of a ranking by percentage. If a row has gone, a blank in a new row stops it too, since that may be the same row renamed. The claim's panel names the rows that stop it, or that it skips.
 - Work that was saved when every "up to" was a ceiling opens with its text and links, and is judged by today's rule. The last zeros of such a figure become exact, unless the original table only matches them as rounding. An "up" or a "down" that wasn't a claim then becomes one, and waits to be confirmed.
 - A sentence that you rewrite loses its links, and the others keep theirs, unless a line break has cut one of a sentence's claims in two. One that's there twice keeps them as long as its paragraph is unchanged. If another tab has changed the story or its table meanwhile, Save warns once. What's typed in the form is lost on a reload.

@@ -141,6 +141,7 @@ pub fn problem(what: Problem) -> Text {
     :no_number(row, column) => "{row} has no number for {column}."
     :cannot_add(column) => "“{column}” can't be added up, since it has cells that aren't numbers."
     :summary(row) => "{row} sums up other rows, so it can't be added to them."
+    :hidden_total(label) => "“{label}” has gone, and a new row may be that total."
     :no_base => "It would be measured against zero or less."
     :did_not_move(row, direction) => "{row} has no {noun(direction)} to rank."
     :wrong_kind => "These words can't be checked against this kind of source."

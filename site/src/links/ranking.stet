@@ -57,9 +57,10 @@ pub spec fn is_standing(
 }
 
 // A blank leaves a row out, but a typo stops the ranking, since that row might have been first. So
-// does a blank in a row that had all of its numbers in the original.
+// does a blank in a row that had all of its numbers in the original, and a row that may be the
+// total.
 pub spec fn is_readable(in_table: Table, measure: Measure) -> Bool {
-  match measure {
+  in_table.hidden_total is none and match measure {
     :column(name) => has_no_typo(in_table, name) and not has_lost_row(in_table, name, name)
     :difference(move) | :percent_change(move) => has_no_typo(in_table, move.from)
       and has_no_typo(in_table, move.to)
@@ -118,6 +119,7 @@ fn scores(in_table: Table, measure: Measure) -> List<Ratio?> fails Problem {
 
   claim succeeds == is_readable(in_table, measure)
 
+  source.refuse_hidden_total(in_table)
   columns = measure.columns().map(name => find(in_table, :column, name))
   var found = List<Ratio?>()
   for at, row in in_table.rows {

@@ -73,6 +73,7 @@ pub type Problem =
   | no_number(row: Text, column: Text)
   | cannot_add(column: Text)
   | summary(row: Text)
+  | hidden_total(name: Text)
   | no_base
   | did_not_move(row: Text, direction: Direction)
   | wrong_kind
@@ -84,8 +85,9 @@ pub spec fn number_in(in_table: Table, row: Int, column: Str) -> Ratio? {
 }
 
 // The numbers that a column's sum is made of. One typo leaves it with none, and so does one cell
-// that a revision has blanked.
+// that a revision has blanked, or a new row that may be the total.
 spec fn addends(in_table: Table, column: Str) -> [Ratio] {
+  if in_table.hidden_total is not none { return [] }
   at = in_table.position(:column, column) else return []
   if has_words(in_table.rows, at) or has_blanked(in_table.rows, at) {
     []
@@ -100,6 +102,7 @@ spec fn Term.exact(self, in_table: Table) -> Exact? {
       (try number_in(in_table, try in_table.position(:row, row), column)).exact()
     :total(column) => {
       if in_table.total_row is some(row) { return (try number_in(in_table, row, column)).exact() }
+      if in_table.lost_total is not none { return none }
       all = addends(in_table, column)
       if all.size == 0 { none } else { exact_sum(all) }
     }
@@ -150,7 +153,7 @@ pub fn Source.value(self, in_table: Table) -> Value fails Problem {
     :share(one, other) | :change(one, other) =>
       one.exact(in_table) is not none and other.exact(in_table) is not none
     :rank(row, measure, _) => ranking.can_rank(in_table, row, measure)
-    :row_count => true
+    :row_count => in_table.hidden_total is none
     :move_count(move) => ranking.is_readable(in_table, :difference(move))
     :threshold_count(limit) => ranking.is_readable(in_table, :column(limit.column))
   }
@@ -189,7 +192,10 @@ pub fn Source.value(self, in_table: Table) -> Value fails Problem {
     :share(part, whole) => :share(part.value(in_table), whole.value(in_table))
     :change(from, to) => :change(from.value(in_table), to.value(in_table))
     :rank(row, measure, end) => :standing(ranking.standing(in_table, row, measure, end))
-    :row_count => :amount(Ratio.whole(in_table.rows.count(row => not row.is_summary)))
+    :row_count => {
+      refuse_hidden_total(in_table)
+      :amount(Ratio.whole(in_table.rows.count(row => not row.is_summary)))
+    }
     :move_count(move) => :amount(Ratio.whole(ranking.count_moves(in_table, move)))
     :threshold_count(limit) => :amount(Ratio.whole(limit.count(in_table)))
   }
@@ -202,7 +208,11 @@ pub fn Term.value(self, in_table: Table) -> Ratio fails Problem {
     :cell(row, column) => number_at(in_table, find(in_table, :row, row), column)
     :total(column) => match in_table.total_row {
       some(row) => number_at(in_table, row, column)
-      none => sum_of(in_table, column)
+      none => match in_table.lost_total {
+        some(name) if in_table.has(:row, name) => fail Problem.repeated(:row, name)
+        some(name) => fail Problem.missing(:row, name)
+        none => sum_of(in_table, column)
+      }
     }
     :average(column) => {
       count = in_table.columns[find(in_table, :column, column)].count
@@ -248,6 +258,11 @@ pub fn find(in_table: Table, axis: Axis, name: Str) -> Int fails Problem {
   }
 }
 
+// Whatever reads every ordinary row has to wait while one of them may be the total.
+pub fn refuse_hidden_total(in_table: Table) fails Problem {
+  if in_table.hidden_total is some(name) { fail Problem.hidden_total(name) }
+}
+
 pub fn number_at(in_table: Table, row: Int, column: Str) -> Ratio fails Problem {
   claim number_in(in_table, row, column) == if succeeds { some(result) } else { none }
 
@@ -259,6 +274,7 @@ fn sum_of(in_table: Table, name: Str) -> Ratio fails Problem {
   claim succeeds == (addends(in_table, name).size > 0)
   claim if succeeds { result.equals(exact_sum(addends(in_table, name))) }
 
+  refuse_hidden_total(in_table)
   column = in_table.columns[find(in_table, :column, name)]
   if column.count == 0 or column.is_blanked { fail Problem.cannot_add(name) }
   column.sum else fail Problem.cannot_add(name)

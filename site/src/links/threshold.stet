@@ -39,6 +39,7 @@ pub fn Threshold.count(self, in_table: Table) -> Int fails Problem {
   claim succeeds == ranking.is_readable(in_table, :column(@column))
   claim if succeeds { result == @exact_count(in_table) }
 
+  source.refuse_hidden_total(in_table)
   (column, limit) = (source.find(in_table, :column, @column), @number())
   var count = 0
   for row in in_table.rows {

@@ -304,3 +304,38 @@ pub proof fn a_blanked_cell_stops_its_claims(
     found is :unknown(_)
   }
 }
+
+spec fn has_term(of: Source, is_wanted: fn(source.Term) -> Bool) -> Bool {
+  match of {
+    :amount(term) | :proportion(term) => is_wanted(term)
+    :share(one, two) | :change(one, two) => is_wanted(one) or is_wanted(two)
+    else => false
+  }
+}
+
+// If a revision is left with no total row where the original had one, a claim that uses the total
+// can't be checked. Nor can an average, a rank or a count, if that row has gone and another is new.
+pub proof fn a_lost_total_stops_its_claims(
+  original: Table,
+  revised: Table,
+  row: Int,
+  said: Wording,
+  link: Link,
+) {
+  require revised.recalls_total(original) and revised.total_row is none
+
+  claim if original.total_row is not none
+      and has_term(link.source, term => term is :total(_))
+      and judge_in(revised, said, link) returns found {
+    found is :unknown(_)
+  }
+
+  claim if original.total_row is some(total)
+      and not revised.has(:row, original.rows[total].name)
+      and revised.is_new_row(row, original)
+      and (has_term(link.source, term => term is :average(_))
+        or link.source is :rank(_, _, _) | :row_count | :move_count(_) | :threshold_count(_))
+      and judge_in(revised, said, link) returns found {
+    found is :unknown(_)
+  }
+}

@@ -27,9 +27,10 @@ pub fn catalog(from: Table, shape: Layout, rows: [Text]) -> List<Entry> {
 type Listing = (Source, List<Unit>)
 
 fn cells(from: Table) -> List<Listing> {
+  total = from.total_row.map(at => from.rows[at].name)
   from.columns.filter(column => column.has_numbers()).flat_map(column => {
     terms = from.rows
-      .filter(row => not (column.can_add and from.total_row is not none and row.is_total))
+      .filter(row => not (column.can_add and row.name == total))
       .map(row => Term.cell(row.name, column.name))
 
     units = units_of(from, column)

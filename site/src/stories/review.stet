@@ -244,6 +244,7 @@ pub spec fn is_unwarned(
   latest: Table,
 ) -> Bool {
   opaque
+
   claim not result or wording.parse(words) is not some(:rank(_))
 
   link is some(chosen)

@@ -47,13 +47,24 @@ pub fn read_revision(
   totals: [Text] = [],
   renames: [Rename] = [],
 ) -> Table fails Unreadable {
-  claim if succeeds { result.recalls(original) }
+  claim if succeeds { result.recalls(original) and result.recalls_total(original) }
+
+  // A total row is still one under a new name.
+  was_total = original.rows.filter(row => row.is_total).map(row => row.name)
+  now_total = renames
+    .filter(it => it.axis == :row and was_total.any(name => name.equals_no_case_ascii(it.original)))
+    .map(it => it.revised)
 
   known = original.names(:row) + renames.map(rename => rename.revised)
-  var revised =
-    read_like(read_grid(text, known), totals, original.key_headings, original.has_decimal_commas)
+  var revised = read_like(
+    read_grid(text, known),
+    was_total + now_total + totals.list(),
+    original.key_headings,
+    original.has_decimal_commas,
+  )
   for rename in renames { revised.follow(rename) }
   revised.recall(original)
+  revised.recall_total(original, totals)
   revised
 }
 

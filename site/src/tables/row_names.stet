@@ -13,7 +13,10 @@ pub fn choose_keys(headings: [Text], body: [List<Text>], contents: [List<Content
   for at in others {
     // One column has to be left for the numbers.
     if keys.size + 1 == others.size { break }
-    if not can_name(headings[at], body.map(row => row[at]), contents.map(row => row[at])) { continue }
+    if not can_name(headings[at], body.map(row => row[at]), contents.map(row => row[at])) {
+      continue
+    }
+
     keys.push(at)
     ordinary = all(headings, body, keys).filter(name => not names.is_summary(name))
     if Set.of(ordinary).size == ordinary.size { return keys }

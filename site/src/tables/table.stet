@@ -108,6 +108,10 @@ pub type Table {
   pub readonly columns: List<Column>,
   pub readonly rows: List<Row>,
   pub readonly total_row: Int?,
+  // In a revision, this names the original's total row if no row has taken its place.
+  pub readonly lost_total: Text? = none,
+  // This names it too if a new row may be that total, and so mustn't be counted with the others.
+  pub readonly hidden_total: Text? = none,
   pub readonly has_decimal_commas: Bool,
   positions: Map<(Axis, Text), List<Int>>,
 }
@@ -249,6 +253,60 @@ pub fn Table.recall(edit self, original: Table) {
   for at, edit column in @columns { column.add_up(@rows, at) }
 }
 
+// Whether no row of the original can have become this one.
+pub spec fn Table.is_new_row(self, at: Int, original: Table) -> Bool {
+  0 <= at < @rows.size and every row in original.rows {
+    not @has(:row, row.name) or (@position(:row, row.name) is some(own) and own != at)
+  }
+}
+
+// If the original had a total row, this has one or is known to have lost it, perhaps to a new row.
+pub spec fn Table.recalls_total(self, original: Table) -> Bool {
+  total = original.total_row else return true
+  @total_row is not none
+    or (@lost_total is not none and every at in 0..@rows.size {
+      @has(:row, original.rows[total].name)
+        or not @is_new_row(at, original)
+        or @hidden_total is not none
+    })
+}
+
+// Settles which of a revision's rows is the total. `marked` names those that the editor has marked.
+pub fn Table.recall_total(edit self, original: Table, marked: [Text]) {
+  claim @recalls_total(original)
+  claim not (old self).recalls(original) or @recalls(original)
+
+  totals = List.filled_by(@rows.size, at => at).filter(at => @rows[at].is_total)
+  chosen = totals.filter(at => marked.any(name => name.equals_no_case_ascii(@rows[at].name)))
+  if original.total_row is some(at) {
+    if @total_row is not none { return }
+    name = original.rows[at].name
+    named = totals.filter(row => @position(:row, name) == row)
+    if (if named.is_empty() { chosen } else { named }) is [only] {
+      @total_row = only
+      return
+    }
+
+    @lost_total = name
+    if not @has(:row, name) and not @new_rows(original).is_empty() { @hidden_total = name }
+  } else if original.rows.any(row => row.is_total) {
+    // One of several doesn't become the whole because the others have gone.
+    if @total_row is some(sole) and not chosen.has(sole) { @total_row = none }
+    if @new_rows(original).any(at => not @rows[at].is_summary) {
+      @hidden_total =
+        original.rows.first_where(row => row.is_total and not @has(:row, row.name))?.name
+    }
+  }
+}
+
+// The rows of a revision that answer to none of the original's.
+fn Table.new_rows(self, original: Table) -> List<Int> {
+  claim every at in 0..@rows.size { not @is_new_row(at, original) or result.has(at) }
+
+  kept = Set.of(@positions_of(:row, original.names(:row)).filter_map(at => at))
+  List.filled_by(@rows.size, at => at).filter(at => not kept.has(at))
+}
+
 // Any new row may be one that has gone, under another name such as "Oakham [c]".
 fn note_possible_renames(edit revised: [Row], original: Table, rows: [Int?], columns: [Int?]) {
   gone = List
@@ -277,7 +335,8 @@ spec fn is_noted(rows: [Row], row: Int?, columns: [Int?], cells: [Cell]) -> Bool
 pub fn Table.positions_of(self, axis: Axis, all: [Text]) -> List<Int?> {
   claim result.size == all.size
   claim every at, name in all {
-    @position(axis, name) is none or result[at] == @position(axis, name)
+    (@position(axis, name) is none or result[at] == @position(axis, name))
+      and (@has(axis, name) or result[at] is none)
   }
 
   var found = List<Int?>(), turns = Map<(Axis, Text), Int>()

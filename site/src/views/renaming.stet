@@ -18,7 +18,11 @@ pub view Renaming(link: Link) {
 
 fn missing(link: Link) -> (Axis, Text)? {
   _ = link.source.value(try desk.revised) catch problem {
-    return if problem is :missing(axis, name) { (axis, name) } else { none }
+    return match problem {
+      :missing(axis, name) => (axis, name)
+      :hidden_total(name) => (Axis.row, name)
+      else => none
+    }
   }
 
   none
