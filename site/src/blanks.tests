@@ -1,6 +1,6 @@
 // Cells that a revision blanks or suppresses, as the editor meets them on the page.
 import test_tabs { css }
-import ./pages { cases, link_story, paste_revision, verdicts }
+import ./pages { cases, link_story, open_story, paste_revision, towns, verdicts }
 
 with test_tabs
 
@@ -50,4 +50,27 @@ test "a last row that has only its name left is a blanked row, even under a new 
   paste_revision(tab, cells.replace("Oakham,91", "Oakham Vale,"))
   tab.click("503: Can't be checked")
   expect tab.texts(css(".gaps")) == ["It can't be checked without a number for Oakham Vale."]
+}
+
+const in_all = "The towns had 855 cases in all. Ashby had 48% of them."
+
+test "a last row that's blanked and has a footnote mark stops a total, and the panels name it" {
+  name = each("Oakham*", "Oakham [c]")
+  tab = link_story(in_all, towns)
+  paste_revision(tab, towns.replace("Oakham,91", "{name},"))
+  expect verdicts(tab) == ["855: Can't be checked", "48%: Can't be checked"]
+  for index in 0..2 {
+    tab.click(css("#claim-{index}"))
+    expect tab.texts(css(".gaps")) == ["It can't be checked without a number for {name}."]
+  }
+}
+
+test "a last row that begins with a star counts in either table, and a real footnote doesn't" {
+  starred = towns.replace("Oakham", "*Oakham")
+  tab = open_story(in_all, each(towns, starred))
+  tab.click("Confirm 2 clear matches")
+  for revised in [starred, "{towns}\n* Provisional", "{towns}\nSource: county, 2026"] {
+    paste_revision(tab, revised)
+    expect verdicts(tab) == ["855: Holds", "48%: Holds"]
+  }
 }
