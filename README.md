@@ -45,8 +45,8 @@ Nor can a proof tell that a link is the one that the sentence meant. So "Holds" 
 
 - Proved, for a row that keeps its name: if the original had a number there and the revision has none, then no total, average or rank of that column can be checked, nor a share or a count that needs the whole column. For a rank or a count of rises or falls, the row must have had both numbers. A total that comes from a total row is still used.
 - Proved: a sum of chosen rows can't be checked unless each is there, has a number and isn't a summary. A claim whose source can't be worked out gets no correction.
-- Only tested: rows that share a name or have a new one, keeping a last row that has only its name left, that a blank doesn't change the count of rows, and the rows that the panel names. The rule fails today for a last row that's both blanked and renamed (bug 2 in REVIEWS.md).
-- The rule doesn't cover a row that the revision leaves out altogether. The total is then corrected to what's left.
+- Only tested: rows that share a name or have a new one, telling a last row from a note, that a blank doesn't change the count of rows, and the rows that the panel names.
+- The rule doesn't cover a row that the revision leaves out altogether. The total is then corrected to what's left. That's also what happens to a blanked last row whose new name reads like a note, such as "*Oakham Vale".
 
 **No total is corrected because a revision renamed or dropped its total row.**
 
@@ -114,6 +114,8 @@ Nor can a proof tell that a link is the one that the sentence meant. So "Holds" 
 - A revision keeps its original's decimal mark, unless at least two more of its cells have the other. A cell with a mark out of place is unreadable.
 - A column headed "Rank", "Position" or "#" doesn't name the rows if the other columns can tell them apart. Columns of names, years or weeks then join in from the left until they do, as in "Elmton, PA". A row such as `Total,,855` still goes by what's in the first column.
 - A link names its rows and columns, so a revision may reorder them. If one is missing, repeated or unreadable, the claim "can't be checked", and the page asks whether it was renamed.
+- Notes under a table are left out: a line with nothing beside it, or one that begins "Source:", "Note:" or "*". But "*Oakham" with a number beside it is a row, unless the comma only cuts a note in two, as in "* Provisional, 2026" or "*Rate per 100,000".
+- If a row of the original seems to have gone, a line at the foot of the revision is taken for it, blanked, if it's that name with a footnote mark, such as "Oakham*" or "Oakham [c]". So is any other name with empty cells beside it, unless it begins with a mark, or has a colon or a verb such as "are".
 - In a table with no total row, you can mark one row as the total, or unmark it. It's then treated like a row named "Total", in revisions too. If the first or last of three or more rows, summaries aside, is the sum of the others in some column (zero aside), the page asks whether it's the total. That goes for the original and for the revision. Until you answer, both bulk actions are off and there's no all-clear. An answer is saved under the row's name, and can be undone.
 - A table's own total row is its total, and the page warns if a revision leaves that row stale. Sums and ranks skip rows named like "Total", "Subtotal" or "Average", but not "All other towns". Any other summary is counted as an ordinary row until you mark it.
 - If the original has one total row and a revision has several, the total is the one with the original's name, or else the one that you mark. Until then it's missing, as it is if the revision has none. If it's missing and there's a new row, the panel of each claim that's stopped asks whether the total was renamed. Naming or marking the new total settles that.
@@ -174,6 +176,7 @@ Nor can a proof tell that a link is the one that the sentence meant. So "Holds" 
 ## Limits
 
 - If two rows of a ranked list have the same name, and no other column tells them apart, all its rows go by their positions. A link then follows the position, and can give one town another's number.
+- A last row such as `*Apollo 13,412` is taken for a note in the original table, unless the row above it is named in the same way, as "Apollo 12" is. If a row has gone, a note such as "Provisional figures" with empty cells beside it is taken for that row, and stops the totals.
 - A blank is only compared with the original. So if one revision adds a number and the next blanks it, the total is corrected to what's left, in bulk too, though its panel names the row.
 - The page can't always tell which words are about the table's ranking. So "the most recent figures" and "one of the county's highest totals" can be clear matches, be called broken and be offered "second-most" or "second-highest". Such a correction is never accepted in bulk.
 - The warning about a turn only looks at the period before. So the 300 of "rocketed from 300" is still corrected in bulk.

@@ -82,6 +82,22 @@ test "a note isn't taken for a row that has gone" (sheet: Sheet) {
   expect read_revision(sheet.text(""), original).rows.size == 2
 }
 
+test "one note doesn't make a row of the next" {
+  below = each("*Rate per 100,000\n*Rate per 10,000", "* Provisional, 2026\n*Excludes wards 3, 4")
+  expect read("Town,Cases\nAshby,412\n{below}").rows.size == 1
+}
+
+test "a blanked row is found by a name that's a year, or that comes after its position" {
+  (cells, last, blanked) = each(
+    ("Year,Cases\n2025,352", "2026,91", "*2026,n/a"),
+    ("Rank,Town,Cases\n1,Elmton,352", "2,Oakham,91", "*2,Oakham,"),
+    ("Rank,Town,Cases\n1,Elmton,352", "2,Oakham,91", "2,,"),
+  )
+
+  revised = read_revision("{cells}\n{blanked}", read("{cells}\n{last}"))
+  expect revised.columns.last()?.is_blanked == true
+}
+
 test "a line that could be a name isn't a row while no row has gone" {
   text = "Town\tCases\nAshby\t412\nElmton\t352"
   expect read_revision("{text}\nProvisional figures\t", read(text)).rows.size == 2

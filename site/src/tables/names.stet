@@ -44,6 +44,14 @@ pub fn words(text: Str) -> List<Text> {
   spaced.words().list().map(word => "{word}")
 }
 
+pub fn has_letter(text: Str) -> Bool {
+  for character in text.chars {
+    if unicode.is_letter(character) { return true }
+  }
+
+  false
+}
+
 pub fn years_in(text: Str) -> List<Int> {
   words(text).filter_map(word => word.trim_prefix("fy").to_int()).filter(n => finder.is_year(n))
 }

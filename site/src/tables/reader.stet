@@ -1,8 +1,8 @@
 // Reads a table from a CSV file, or from cells that were copied out of a spreadsheet.
 import csv
-import unicode
 import ../numbers/ratio { Ratio }
 import ./cell { Content }
+import ./footers { Line }
 import ./names
 import ./row_names
 import ./table { Cell, Column, Rename, Row, Table }
@@ -31,12 +31,12 @@ pub fn Unreadable.message(self) -> Text {
 
 // `totals` names the rows that the editor has marked as totals.
 pub fn read(text: Str, totals: [Text] = []) -> Table fails Unreadable {
-  read_like(read_grid(text, []), totals, [], none)
+  read_like(read_grid(text, []).lines, totals, [], none)
 }
 
 // Reads it as an earlier page did, which let a column such as "Rank" name the rows.
 pub fn read_by_position(text: Str) -> Table fails Unreadable {
-  read_like(read_grid(text, []), [], [], none, allows_positions: true)
+  read_like(read_grid(text, []).lines, [], [], none, allows_positions: true)
 }
 
 // A revision's rows are named by the same columns as the original's, if it still has them. Its
@@ -49,32 +49,41 @@ pub fn read_revision(
 ) -> Table fails Unreadable {
   claim if succeeds { result.recalls(original) and result.recalls_total(original) }
 
+  grid = read_grid(text, original.names(:row) + renames.map(rename => rename.revised))
+  var revised = read_after(original, grid.lines, totals, renames)
+  gone = revised.gone_rows(original).map(at => original.rows[at].name)
+  found = footers.blanked_rows(grid.below, gone)
+  if not found.is_empty() {
+    revised = read_after(original, grid.lines + found, totals, renames)
+  }
+
+  revised.recall(original)
+  revised.recall_total(original, totals)
+  revised
+}
+
+fn read_after(original: Table, lines: [Line], totals: [Text], renames: [Rename]) -> Table
+    fails Unreadable {
   // A total row is still one under a new name.
   was_total = original.rows.filter(row => row.is_total).map(row => row.name)
   now_total = renames
     .filter(it => it.axis == :row and was_total.any(name => name.equals_no_case_ascii(it.original)))
     .map(it => it.revised)
 
-  known = original.names(:row) + renames.map(rename => rename.revised)
-  var revised = read_like(
-    read_grid(text, known),
-    was_total + now_total + totals.list(),
-    original.key_headings,
-    original.has_decimal_commas,
-  )
+  all_totals = was_total + now_total + totals.list()
+  var revised = read_like(lines, all_totals, original.key_headings, original.has_decimal_commas)
   for rename in renames { revised.follow(rename) }
-  revised.recall(original)
-  revised.recall_total(original, totals)
   revised
 }
 
 fn read_like(
-  grid: [List<Text>],
+  lines: [Line],
   totals: [Text],
   key_headings: [Text],
   expects_decimal_commas: Bool?,
   allows_positions: Bool = false,
 ) -> Table fails Unreadable {
+  grid = squared(lines)
   (headings, body) = (grid[0], grid[1..])
   has_decimal_commas =
     cell.uses_decimal_commas(body.flat_map(row => row[1..].list()), expects_decimal_commas)
@@ -106,37 +115,32 @@ fn read_like(
   Table(keys.map(at => headings[at]), columns, rows, has_decimal_commas)
 }
 
-// Returns rows of equal length, the headings first, without a title above them or notes below. A
-// row whose cells have all been blanked looks like a note, so it's known by its name.
-fn read_grid(text: Str, known_rows: [Text]) -> List<List<Text>> fails Unreadable {
+// The first line has the headings. `below` has the notes under the rows, if they're no wider.
+data Grid { lines: List<Line>, below: List<Line> }
+
+// Leaves out a title above the headings.
+fn read_grid(text: Str, known_rows: [Text]) -> Grid fails Unreadable {
   if text.size > max_bytes { fail Unreadable.too_large }
   separator = csv.guess_separator(text)
   repaired = csv.repair(text, separator, csv.Leniency { quotes: :allow_bare })
   parsed = csv.rows(repaired, separator) catch e { fail Unreadable.malformed(e.line) }
-  lines =
-    parsed.map(row => row.map(written => "{unicode.trim(written)}")).filter(row => width(row) > 0)
-  first = lines.find_where(row => width(row) > 1) else fail Unreadable.empty
-  known = Set.of(known_rows.map(name => name.lower_ascii()))
-  last = lines.find_last_where(
-    row => (width(row) > 1 and not is_note(row[0])) or known.has(row[0].lower_ascii())
-  ) else fail Unreadable.empty
-  if last <= first { fail Unreadable.empty }
+  filled = parsed.map(row => Line.of(row)).filter(line => line.width() > 0)
+  lines = filled[(filled.find_where(line => line.width() > 1) else fail Unreadable.empty)..]
+  last = footers.last_row(lines, known_rows)
+  if last == 0 { fail Unreadable.empty }
+  Grid {
+    lines: lines[..last + 1].list(),
+    below: lines[last + 1..].filter(line => line.width() <= lines[0].cells.size),
+  }
+}
 
-  columns = lines[first].size
-  lines[first..last + 1].map(row => {
-    if width(row) > columns { fail Unreadable.long_row(row[0]) }
-    List.filled_by(columns, at => row.get(at) else "")
+// Returns rows of equal length.
+fn squared(lines: [Line]) -> List<List<Text>> fails Unreadable {
+  columns = lines[0].cells.size
+  lines.map(line => {
+    if line.width() > columns { fail Unreadable.long_row(line.cells[0]) }
+    List.filled_by(columns, at => line.cells.get(at) else "")
   })
-}
-
-fn is_note(text: Str) -> Bool {
-  ["source:", "sources:", "note:", "notes:", "*"].any(
-    start => text.lower_ascii().starts_with(start)
-  )
-}
-
-fn width(row: [Text]) -> Int {
-  (row.find_last_where(text => not text.is_empty()) else -1) + 1
 }
 
 // Gives each row its cell of this column, and returns the column.

@@ -1,5 +1,4 @@
 // Which of a table's columns name its rows. Those are its keys.
-import unicode
 import ./cell { Content }
 import ./names
 
@@ -48,7 +47,7 @@ fn can_name(heading: Str, texts: [Text], contents: [Content]) -> Bool {
   var worded = 0, periods = 0, others = 0
   for at, content in contents {
     if content is :blank { continue }
-    if content is :words and has_letter(texts[at]) {
+    if content is :words and names.has_letter(texts[at]) {
       worded += 1
     } else if names.is_period(texts[at]) {
       periods += 1
@@ -58,14 +57,6 @@ fn can_name(heading: Str, texts: [Text], contents: [Content]) -> Bool {
   }
 
   worded >= others and 2 * (worded + periods + others) >= texts.size
-}
-
-fn has_letter(text: Str) -> Bool {
-  for character in text.chars {
-    if unicode.is_letter(character) { return true }
-  }
-
-  false
 }
 
 fn is_code(text: Str) -> Bool {

@@ -230,7 +230,8 @@ pub fn Table.recall(edit self, original: Table) {
 
   rows = @positions_of(:row, original.names(:row))
   columns = @positions_of(:column, original.names(:column))
-  note_possible_renames(edit @rows, original, rows, columns)
+  (gone, new) = (@gone_rows(original), @new_rows(original))
+  note_possible_renames(edit @rows, new, original, gone, columns)
   for old_row, row in original.rows {
     invariant every done in 0..old_row {
       is_noted(@rows, rows[done], columns, original.rows[done].cells)
@@ -307,18 +308,26 @@ fn Table.new_rows(self, original: Table) -> List<Int> {
   List.filled_by(@rows.size, at => at).filter(at => not kept.has(at))
 }
 
+// The original's ordinary rows that a revision has no row for, or has too few of that name for.
+pub fn Table.gone_rows(self, original: Table) -> List<Int> {
+  var gone = List<Int>(), taken = Set<Int>()
+  for at, position in @positions_of(:row, original.names(:row)) {
+    if position is some(here) and not taken.has(here) {
+      taken.add(here)
+    } else if not original.rows[at].is_summary {
+      gone.push(at)
+    }
+  }
+
+  gone
+}
+
 // Any new row may be one that has gone, under another name such as "Oakham [c]".
-fn note_possible_renames(edit revised: [Row], original: Table, rows: [Int?], columns: [Int?]) {
-  gone = List
-    .filled_by(rows.size, at => at)
-    .filter(at => rows[at] is none and not original.rows[at].is_summary)
-  kept = Set.of(rows.filter_map(at => at))
+fn note_possible_renames(edit revised: [Row], new: [Int], original: Table, gone: [Int], columns: [Int?]) {
   for old_column, position in columns {
     column = position else continue
     if not gone.any(at => original.rows[at].cells[old_column].entry is :number(_)) { continue }
-    for at, edit row in revised {
-      if not kept.has(at) { row.cells[column].had_number = true }
-    }
+    for at in new { revised[at].cells[column].had_number = true }
   }
 }
 
