@@ -1,0 +1,20 @@
+// A number whose own sentence rules its source out waits for the editor.
+import test_tabs { css }
+import ./pages { copied_story, open_story, paste_revision, towns, verdicts }
+
+with test_tabs
+
+test "a repeat about another town waits, and she can confirm it by itself" {
+  text = "Ashby had 412 cases.\n\nElmton had 412 cases.\n\nPictured: the clinic that saw all 412."
+  tab = open_story(text, towns)
+  tab.click("Confirm 1 clear match")
+  expect verdicts(tab) == ["412: Holds", "412: Proposed", "412: Holds"]
+  expect tab.has_text(css(".toast"), "Also confirmed 1 repeat.")
+  paste_revision(tab, towns.replace("412", "430"))
+  tab.click("Accept 2 corrections")
+  expect tab.texts(css(".panel h2")) == ["1 claim hasn't been checked"]
+  expect copied_story(tab) == text.replace("412", "430").replace("Elmton had 430", "Elmton had 412")
+  tab.click("412: Proposed")
+  tab.click("Confirm Ashby: Cases")
+  expect verdicts(tab)[1] == "412: Broken"
+}
