@@ -1,0 +1,78 @@
+// Nothing is confirmed for the editor against what its own sentence says.
+import ../links/fixtures { said, table_of }
+import ../links/source { Source }
+import ../proposals/by_hand
+import ../tables/reader
+import ../tables/table { Rename }
+import ./checking { one_of, reviewed }
+import ./editing
+import ./repeats
+import ./story { Story }
+
+const places: List<Text> = ["Ashby", "North Ashby", "Elmton", "Oakham", "England Total"]
+
+const cells = """
+  Town,Cases 2025,Cases 2026
+  Ashby,300,412
+  North Ashby,1100,1277
+  Elmton,520,352
+  Oakham,77,91
+  England Total,2397,2532
+  """
+
+const ashby = Source.amount(:cell("Ashby", "Cases 2026"))
+
+// Each has a figure, its source, and the towns that the source is about, unless that's all of them.
+// The page proposes some of these wherever the figure is, and others nowhere.
+const figures: List<(Text, Source, List<Text>)> = [
+  ("412", ashby, ["Ashby"]),
+  ("1,277", :amount(:cell("North Ashby", "Cases 2026")), ["North Ashby"]),
+  ("16.3%", :share(:cell("Ashby", "Cases 2026"), :total("Cases 2026")), ["Ashby"]),
+  ("37.3%", :change(:cell("Ashby", "Cases 2025"), :cell("Ashby", "Cases 2026")), ["Ashby"]),
+  ("764", :amount(:sum(["Ashby", "Elmton"], "Cases 2026")), ["Ashby", "Elmton"]),
+  (
+    "321",
+    :change(:cell("Oakham", "Cases 2026"), :cell("Ashby", "Cases 2026")),
+    ["Ashby", "Oakham"],
+  ),
+  (
+    "22.1%",
+    :share(:cell("Oakham", "Cases 2026"), :cell("Ashby", "Cases 2026")),
+    ["Ashby", "Oakham"],
+  ),
+  ("2,532", :amount(:total("Cases 2026")), []),
+  ("533", :amount(:average("Cases 2026")), []),
+]
+
+// Which claims are confirmed, once the editor has linked the first to this source.
+fn after_linking(text: Str, found: Source, original: Str) -> List<Bool> {
+  from = table_of(original)
+  var story = editing.rewrite(Story(), text, from)
+  items = reviewed(story, original, original)
+  story.decide(0, :confirmed(by_hand.link(found, said(items[0].words), from)))
+  _ = repeats.confirm(edit story, [0], items, from, from)
+  story.claims.map(it => it.decision is :confirmed(_))
+}
+
+test "a repeat follows just if its sentence names no row, or its source isn't only about others" (
+  pick: u8,
+  before: u8,
+  picks: [u8; 2],
+) {
+  (figure, found, about) = figures[pick % figures.size]
+  named = picks.map(each => one_of(places + ["it", "it", "it"], each))
+  text = "It was {figure}. {one_of(places, before)} is near. So {named[0]} had {figure}, said {named[1]}."
+  follows =
+    named.all(name => name == "it") or about.is_empty() or named.any(name => about.has(name))
+  expect after_linking(text, found, cells) == [true, follows]
+}
+
+test "a row that has been renamed is the same row under either name" {
+  (original, text) = (table_of(cells), "It was 412. {each("Ashby", "Ashford")} had 412.")
+  renames: List<Rename> = [Rename { axis: :row, original: "Ashby", revised: "Ashford" }]
+  latest = reader.read_revision(cells.replace("\nAshby", "\nAshford"), original, renames: renames)
+  var story = editing.rewrite(Story(), text, original)
+  items = reviewed(story, cells, cells)
+  story.decide(0, :confirmed(items[0].proposals[0].link))
+  expect repeats.confirm(edit story, [0], items, original, latest) == 1
+}
