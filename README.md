@@ -64,8 +64,8 @@ Nor can a proof tell that a link is the one that the sentence meant. So "Holds" 
 
 **Confirming a figure confirms its repeats, and never replaces another claim's link or its "Not from the table".**
 
-- Proved, singly and in bulk: no character of the story changes, and nor does any other claim that you've settled. A repeat only gets the source of a figure that has just been confirmed, and never if another source was proposed for it. If that source is its one proposal, with no note that there may be others, it does get it. A repeat has its figure's hedge, and neither of them is a rank, a direction with no figure or marked words.
-- Only tested: which figures have the same number and unit, which are small counts, and which sources are the same, as sums are whose rows were chosen in another order. So is whether a repeat with no proposal follows, and its rounding and direction if it does; the number that the page reports; and that it all takes one Undo.
+- Proved, singly and in bulk: no character of the story changes, and nor does any other claim that you've settled. A repeat only gets the source of a figure that has just been confirmed, and never if another source was proposed for it. It never gets one that its sentence has been found to rule out. Otherwise, if that source is its one proposal, with no note that there may be others, it does get it. A repeat has its figure's hedge, and neither of them is a rank, a direction with no figure or marked words.
+- Only tested: which figures have the same number and unit, which are small counts, what a sentence rules out, and which sources are the same, as sums are whose rows were chosen in another order. So is whether a repeat with no proposal follows, and its rounding and direction if it does; the number that the page reports; and that it all takes one Undo.
 
 **A rank, or a direction with no figure, is never confirmed in bulk unless its sentence names a row of its source.**
 
@@ -153,6 +153,7 @@ Nor can a proof tell that a link is the one that the sentence meant. So "Holds" 
 - A repeat has the same number, unit and hedge, however it's spelled. So "4.2 million" repeats "4,200,000", "half" repeats "50%", "twice" repeats "doubled", and "around" is the same hedge as "about". A currency's sign is a unit, so "$412" repeats neither "412" nor "US$412".
 - A whole number from −99 to 99 with no unit has no repeats, even with a hedge or a direction. Nor do ranks, directions with no figure, or marked words.
 - A repeat waits for you if the page proposes any other source for it, or says that there may be others. One for which it finds no source follows the figure, unless it could follow two clear matches with different sources.
+- A repeat also waits if its sentence names a row, and the source is only about other rows. So "Elmton had 412" doesn't follow "Ashby had 412". A total or an average is about every row. The total row can be named too, and that holds up a row's own number, but not its share of the total.
 - A repeat that gives a direction, where the figure gives another or none, is only confirmed if the source is a change that went that way. So "up 37%" can follow "37%", but not if that's a share or a fall.
 - Each repeat is judged at its own precision, and gets the tightest rounding at which it holds. So "48.0%" is broken for 48.2%, though "48%" holds. If you link a figure by hand to a source that it isn't true of, the repeats that follow it are broken too.
 
@@ -186,7 +187,7 @@ Nor can a proof tell that a link is the one that the sentence meant. So "Holds" 
 - "Up 0 percent" holds for a number that didn't move, or that fell by less than half a percent.
 - A round figure is tried at each rounding, so it often has several sources and waits for you to choose.
 - A row in another form, such as "2026M03", "May 2026 (provisional)" or a full date, isn't named by its month. A story's "Sept" or "2nd quarter" only names a row that's written in the same way. Any "May" with a capital is taken for the month, and a season from "2000-01" to "2011-12" for a month too.
-- A repeat goes by its figure alone. So the 412 of "412 beds" follows that of "412 cases", and needs "Change the source" before it can be "Not from the table". In a table that isn't searched in full, a repeat with no match follows a link that you make by hand, though it may have a source that wasn't tried.
+- A repeat doesn't go by what it counts. So the 412 of "412 beds" follows that of "412 cases", and needs "Change the source" before it can be "Not from the table". In a table that isn't searched in full, a repeat with no match follows a link that you make by hand, though it may have a source that wasn't tried.
 - "Last year" beside a year such as "2026" follows the table's order.
 - It reads English. Words that it doesn't mark, such as "a majority" or "hundreds", aren't checked unless you mark them, and the grammar round a correction never is. The list of unchecked sentences misses one that only says "it", and one that has some other linked claim. It misreads "1 204", the first figure of "3 to 4 million", and words that only look like a direction, as in "raised $412" or "412 below the poverty line". Those usually find no source.
 

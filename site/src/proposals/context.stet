@@ -95,6 +95,26 @@ pub spec fn Passage.names_row_of(self, found: Source, from: Table) -> Bool {
   }
 }
 
+// Whether it names some of these rows, and the source is only about others. A total or an average
+// is about them all.
+pub fn Passage.names_only_others(self, found: Source, rows: [Text], from: Table) -> Bool {
+  named = @rows_named_outright(rows)
+  if named.is_empty() or own_rows(found, from).is_empty() { return false }
+
+  // Ashby's share can be "48% of the total", but not if the sentence gives that to Elmton.
+  (ordinary, used) = (named.filter(row => not is_summary(row, from)), inputs.all(found))
+  not used.any(input => match input.row {
+    some(row) =>
+      (if ordinary.is_empty() { named } else { ordinary }).any(name => are_one_row(name, row, from))
+    none => ordinary.is_empty()
+  })
+}
+
+// A row that has been renamed goes by both of its names.
+fn are_one_row(name: Str, other: Str, from: Table) -> Bool {
+  name == other or (from.position(:row, name) is some(at) and from.position(:row, other) == at)
+}
+
 // The first letters are enough, so that "filing" counts for "Filings".
 pub fn Passage.mentions(self, word: Str) -> Bool {
   word.size > 2 and @spaced.contains(" {word.trim_suffix("s").first_chars(6)}")
@@ -166,9 +186,11 @@ fn Context.says_average(self) -> Bool {
 }
 
 fn own_rows(found: Source, from: Table) -> List<Text> {
-  inputs.subjects(found)
-    .filter_map(input => input.row)
-    .filter(row => from.position(:row, row) is not some(at) or not from.rows[at].is_summary)
+  inputs.subjects(found).filter_map(input => input.row).filter(row => not is_summary(row, from))
+}
+
+fn is_summary(row: Str, from: Table) -> Bool {
+  from.position(:row, row) is some(at) and from.rows[at].is_summary
 }
 
 // The row matters most, then the column, and then how simple and how recent the source is.

@@ -3,6 +3,7 @@ import ../links/source { Source }
 import ../links/verdict { Link }
 import ../numbers/ratio { Ratio }
 import ../proposals/by_hand
+import ../proposals/context { Passage }
 import ../proposals/proposals { Proposal }
 import ../tables/table { Table }
 import ../words/quantity { Quantity }
@@ -59,6 +60,8 @@ pub proof fn only_figures_repeat(it: Claim, of: Claim) {
 
 // Whether it repeats one of the chosen claims that has this source.
 spec fn repeats_one_of(it: Claim, found: Source, of: Story, chosen: [Int]) -> Bool {
+  opaque
+
   any index in chosen {
     of.claims.get(index) is some(lead)
       and is_repeat(it, lead)
@@ -67,22 +70,55 @@ spec fn repeats_one_of(it: Claim, found: Source, of: Story, chosen: [Int]) -> Bo
   }
 }
 
+// A story's text, and the rows of either table that its sentences may name.
+data Naming { text: Text, rows: List<Text> }
+
+fn Naming.of(story: Story, original: Table, latest: Table) -> Naming {
+  text = story.text()
+  Naming { rows: Set.of(nameable(original, text) + nameable(latest, text)).keys(), text }
+}
+
+fn nameable(from: Table, text: Str) -> List<Text> {
+  proposals.rows_named(from, text) + from.rows.filter(row => row.is_summary).map(row => row.name)
+}
+
+// Whether the claim's own sentence speaks against this source.
+fn Naming.rules_out(self, found: Source, item: Item, latest: Table) -> Bool {
+  Passage(item.sentence.of(@text)).names_only_others(found, @rows, latest)
+}
+
+spec fn is_ruled_out(found: Source, item: Item, of: Story, original: Table, latest: Table) -> Bool {
+  opaque
+
+  if Naming.of(of, original, latest) returns naming
+      and naming.rules_out(found, item, latest) returns is_against {
+    is_against
+  }
+}
+
 // What may become of a claim once the chosen ones have been confirmed. It only changes if it's an
-// open repeat with no other possible source, and it does change if theirs is its only proposal.
+// open repeat with no other possible source, whose sentence doesn't rule theirs out. It does change
+// if theirs is also its only proposal.
 spec fn follows_fairly(
   was: Claim,
   now: Claim,
-  proposed: [Proposal],
+  item: Item,
   of: Story,
   chosen: [Int],
+  original: Table,
+  latest: Table,
 ) -> Bool {
   if was.decision is not :open { return now == was }
-  match proposed {
+  match item.proposals {
     [] => now == was
       or (now.decision is :confirmed(link)
         and now == Claim { ..was, decision: :confirmed(link) }
-        and repeats_one_of(was, link.source, of, chosen))
-    [only] if not only.may_have_rivals and repeats_one_of(was, only.link.source, of, chosen) => {
+        and repeats_one_of(was, link.source, of, chosen)
+        and not is_ruled_out(link.source, item, of, original, latest))
+    [only]
+        if not only.may_have_rivals
+          and repeats_one_of(was, only.link.source, of, chosen)
+          and not is_ruled_out(only.link.source, item, of, original, latest) => {
       now == Claim { ..was, decision: :confirmed(only.link) }
     }
     else => now == was
@@ -97,11 +133,26 @@ fn lead_of(it: Claim) -> Lead? {
   Lead { figure: try repeatable(it), link }
 }
 
-pub spec fn confirms_only_repeats(was: Story, now: Story, chosen: [Int], items: [Item]) -> Bool {
+fn leads_among(of: Story, chosen: [Int]) -> List<Lead> {
+  claim every it: Claim, found: Source {
+    has_lead(it, found, result) == repeats_one_of(it, found, of, chosen)
+  }
+
+  chosen.filter_map(index => lead_of(of.claims[index]))
+}
+
+pub spec fn confirms_only_repeats(
+  was: Story,
+  now: Story,
+  chosen: [Int],
+  items: [Item],
+  original: Table,
+  latest: Table,
+) -> Bool {
   now.claims.size == was.claims.size
     and items.size == was.claims.size
     and every index, it in was.claims {
-      follows_fairly(it, now.claims[index], items[index].proposals, was, chosen)
+      follows_fairly(it, now.claims[index], items[index], was, chosen, original, latest)
     }
 }
 
@@ -114,21 +165,35 @@ pub fn confirm(
   latest: Table,
 ) -> Int {
   require items.size == of.claims.size
-  claim confirms_only_repeats(old of, of, chosen, items)
+  claim confirms_only_repeats(old of, of, chosen, items, original, latest)
   claim of.characters() == (old of).characters()
   claim result == (old of).claims.count(is_open) - of.claims.count(is_open)
 
-  leads = chosen.filter_map(index => lead_of(of.claims[index]))
-  if leads.is_empty() { return 0 }
+  leads = leads_among(of, chosen)
+
+  // It takes a while to find the rows of a long table, and most figures have no repeats.
+  if leads.is_empty() or not of.claims.any(it => is_open_repeat(it, leads)) { return 0 }
+  naming = Naming.of(of, original, latest)
   var count = 0
   for index, item in items {
     invariant count == (old of).claims.count(is_open) - of.claims.count(is_open)
     invariant every later in index..items.size { of.claims[later] == (old of).claims[later] }
     invariant every done in 0..index {
-      follows_fairly((old of).claims[done], of.claims[done], items[done].proposals, old of, chosen)
+      follows_fairly(
+        (old of).claims[done],
+        of.claims[done],
+        items[done],
+        old of,
+        chosen,
+        original,
+        latest,
+      )
     }
 
     link = sole_link(of.claims[index], item.proposals, leads, original, latest) else continue
+    is_against = naming.rules_out(link.source, item, latest)
+    prove is_against == is_ruled_out(link.source, item, old of, original, latest)
+    if is_against { continue }
     of.decide(index, :confirmed(link))
     count += 1
   }
@@ -138,7 +203,15 @@ pub fn confirm(
 
 fn is_open(it: Claim) -> Bool { it.decision is :open }
 
+fn is_open_repeat(it: Claim, leads: [Lead]) -> Bool {
+  claim every found: Source { result or not is_open(it) or not has_lead(it, found, leads) }
+
+  is_open(it) and repeatable(it) is some(figure) and leads.any(lead => figure.repeats(lead.figure))
+}
+
 spec fn has_lead(it: Claim, found: Source, leads: [Lead]) -> Bool {
+  opaque
+
   repeatable(it) is some(figure) and any lead in leads {
     figure.repeats(lead.figure) and lead.link.source.is_same_as(found)
   }

@@ -62,9 +62,18 @@ test "a repeat follows just if its sentence names no row, or its source isn't on
   (figure, found, about) = figures[pick % figures.size]
   named = picks.map(each => one_of(places + ["it", "it", "it"], each))
   text = "It was {figure}. {one_of(places, before)} is near. So {named[0]} had {figure}, said {named[1]}."
-  follows =
-    named.all(name => name == "it") or about.is_empty() or named.any(name => about.has(name))
+  others =
+    named.filter(name => name != "it" and not (name == places[4] and found is :share(_, :total(_))))
+  follows = others.is_empty() or about.is_empty() or named.any(name => about.has(name))
   expect after_linking(text, found, cells) == [true, follows]
+}
+
+test "naming the total doesn't hold up a row's share of it, nor excuse naming another row" {
+  (repeat, follows) =
+    each(("It has 48% of the total.", true), ("Elmton has 48% of the total.", false))
+  share = Source.share(:cell("Ashby", "Cases"), :total("Cases"))
+  original = "Town,Cases\nAshby,412\nElmton,352\nOakham,91\nTotal,855"
+  expect after_linking("Ashby has 48%. {repeat}", share, original) == [true, follows]
 }
 
 test "a row that has been renamed is the same row under either name" {

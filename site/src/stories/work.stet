@@ -179,7 +179,7 @@ pub fn Work.confirm_with_repeats(
   claim @story.claims[index] == Claim { ..(old @story.claims)[index], decision: :confirmed(link) }
   claim any chosen: Story {
     chosen.claims == (old @story.claims).with_item_at(index, @story.claims[index])
-      and repeats.confirms_only_repeats(chosen, @story, [index], items)
+      and repeats.confirms_only_repeats(chosen, @story, [index], items, original, latest)
   }
 
   claim every other, it in old @story.claims {
@@ -224,7 +224,14 @@ pub fn Work.confirm_clear_matches(edit self, items: [Item], original: Table, lat
   claim if (old self).question(original, latest) is none {
     any matched: Story {
       bulk.confirms_only_sole_sources(old @story, matched, items)
-        and repeats.confirms_only_repeats(matched, @story, bulk.clear_indexes(items), items)
+        and repeats.confirms_only_repeats(
+          matched,
+          @story,
+          bulk.clear_indexes(items),
+          items,
+          original,
+          latest,
+        )
     }
   } else {
     self == old self

@@ -323,7 +323,13 @@ pub fn Table.gone_rows(self, original: Table) -> List<Int> {
 }
 
 // Any new row may be one that has gone, under another name such as "Oakham [c]".
-fn note_possible_renames(edit revised: [Row], new: [Int], original: Table, gone: [Int], columns: [Int?]) {
+fn note_possible_renames(
+  edit revised: [Row],
+  new: [Int],
+  original: Table,
+  gone: [Int],
+  columns: [Int?],
+) {
   for old_column, position in columns {
     column = position else continue
     if not gone.any(at => original.rows[at].cells[old_column].entry is :number(_)) { continue }
