@@ -1,6 +1,6 @@
 // A number whose own sentence rules its source out waits for the editor.
 import test_tabs { css }
-import ./pages { copied_story, open_story, paste_revision, towns, verdicts }
+import ./pages { copied_story, in_bulk, open_story, paste_revision, towns, verdicts }
 
 with test_tabs
 
@@ -17,4 +17,15 @@ test "a repeat about another town waits, and she can confirm it by itself" {
   tab.click("412: Proposed")
   tab.click("Confirm Ashby: Cases")
   expect verdicts(tab)[1] == "412: Broken"
+}
+
+test "a year that happens to match a cell is left as it is, and she can confirm it by itself" {
+  text = "Ashby had 2,026 cases in 2026.\n\nIts clinic opened in May 2026."
+  tab = in_bulk(text, towns.replace("412", "2026"), towns.replace("412", "2031"))
+  expect copied_story(tab) == text.replace("2,026", "2,031")
+  expect verdicts(tab) == ["2,031: Holds", "2026: Proposed", "2026: Proposed"]
+  tab.click(css("#claim-1"))
+  expect tab.texts(css(".guidance")) == ["One source matches, but this number may be a year."]
+  tab.click("Confirm Ashby: Cases")
+  expect verdicts(tab) == ["2,031: Holds", "2026: Broken", "2026: Proposed"]
 }
