@@ -4,7 +4,7 @@ import ../links/source { Source }
 import ../proposals/by_hand
 import ../tables/reader
 import ../tables/table { Rename }
-import ./checking { one_of, reviewed }
+import ./checking { one_of, pasted, reviewed }
 import ./editing
 import ./repeats
 import ./story { Story }
@@ -84,4 +84,41 @@ test "a row that has been renamed is the same row under either name" {
   items = reviewed(story, cells, cells)
   story.decide(0, :confirmed(items[0].proposals[0].link))
   expect repeats.confirm(edit story, [0], items, original, latest) == 1
+}
+
+// Whether it's a number that could be a year, if it's in range.
+const spellings: List<(Text, Bool)> = [
+  ("#", true), ("rose by #", true), ("a # rise", true), ("$#", false), ("@", false),
+]
+
+type NearYears = Int where 1790 <= it <= 2110
+
+test "a number that could be a year is never a clear match or a repeat, and has no repeats" (
+  drawn: NearYears,
+  picks: [u8; 2],
+) {
+  number = each(drawn, 1799, 1800, 2100, 2101)
+  [(first, is_first_bare), (second, is_second_bare)] = picks.map(pick => {
+    (words, is_bare) = spellings[pick % spellings.size]
+    (words.replace("#", "{number}").replace("@", number.with_commas()), is_bare)
+  }) else panic("there are two")
+
+  in_range = 1800 <= number <= 2100
+  original = "Town,Change\nAshby,{number}\nElmton,700000\nOakham,900000"
+  text = "Ashby had {first}.\n\nIt had {second}."
+  [lead, _] = pasted(text, original) else panic("there are two claims")
+  expect lead.proposals.size == 1 and lead.is_clear() == not (in_range and is_first_bare)
+
+  is_same_unit = first.has('$') == second.has('$')
+  expect after_linking(text, lead.proposals[0].link.source, original)
+    == [true, is_same_unit and not (in_range and (is_first_bare or is_second_bare))]
+}
+
+test "such a number is no year if it has a unit or a hedge" {
+  words = each("2026%", "about 2026", "2026 or more")
+  original = "Town,Growth{if words.has('%') { " (%)" } else { "" }}\nAshby,2026\nElmton,700000"
+  text = "Ashby had {words}.\n\nIt had {words}."
+  lead = pasted(text, original)[0]
+  expect lead.is_clear()
+    and after_linking(text, lead.proposals[0].link.source, original) == [true, true]
 }
