@@ -64,7 +64,7 @@ Nor can a proof tell that a link is the one that the sentence meant. So "Holds" 
 
 **Confirming a figure confirms its repeats, and never replaces another claim's link or its "Not from the table".**
 
-- Proved, singly and in bulk: no character of the story changes, and nor does any other claim that you've settled. A repeat only gets the source of a figure that has just been confirmed, and never if another source was proposed for it. It never gets one that its sentence has been found to rule out. Otherwise, if that source is its one proposal, with no note that there may be others, it does get it. A repeat has its figure's hedge, and neither of them is a rank, a direction with no figure or marked words.
+- Proved, singly and in bulk: no character of the story changes, and nor does any other claim that you've settled. A repeat only gets the source of a figure that has just been confirmed, and never if another source was proposed for it. It never gets one that its sentence has been found to rule out. Otherwise, if that source is its one proposal, with no note that there may be others, it does get it. A repeat has its figure's hedge, and neither of them is a rank, a direction with no figure, marked words or a number that's read as a possible year.
 - Only tested: which figures have the same number and unit, which are small counts, what a sentence rules out, and which sources are the same, as sums are whose rows were chosen in another order. So is whether a repeat with no proposal follows, and its rounding and direction if it does; the number that the page reports; and that it all takes one Undo.
 
 **A rank, or a direction with no figure, is never confirmed in bulk unless its sentence names a row of its source.**
@@ -109,7 +109,7 @@ Nor can a proof tell that a link is the one that the sentence meant. So "Holds" 
 - "Climbed up to 412" is read as "climbed to 412", and likewise for the other verbs of rising, so "rose up to 12%" gives a level and not a change. A correction to that verb leaves its "up", as in "dropped up to", so reword it.
 - "Up" or "down" is a claim of its own, like "rose" or "fell", straight before "from", or straight before "to" and straight after a form of go, edge, tick, inch, creep or move. If the number went the other way, its correction is the opposite word, and if the number didn't move, it's broken and has none. "Up 13 percent" and "down by 50" are single claims. The rule goes by the words alone, so it marks "stepped down from", and doesn't check the direction in "shot up to", "was down to" or "went up sharply to".
 - "Above", "below" or "under" straight after a word such as "fell" gives the level that was reached, so "fell below 5%" is two claims. "Rose over 5%" is a change. A correction never takes away that "below", or a verb such as "topped", so there may be none to offer.
-- "Rose" or "Fell" with a capital is only a claim in a headline that's in capitals or title case. A number from 1800 to 2100 with no comma is a year, unless the original table has it as a cell or a total, or it's a round figure with a hedge, such as "nearly 2000".
+- "Rose" or "Fell" with a capital is only a claim in a headline that's in capitals or title case. A number from 1800 to 2100 with no comma is a year, unless the original table has it as a cell or a total, or it's a round figure with a hedge, such as "nearly 2000". Even if the table has it, such a number with no unit or hedge is never a clear match or a repeat, and has no repeats. It's still proposed, and you can confirm it by itself.
 - A change runs from the earlier period to the later, going by years, months, quarters, weeks and words such as "this year". "Previous", "prior" and "earlier" come before any other period, and "latest" comes after, unless the heading gives its own year. Otherwise it follows the table's order. Months such as "Mar-26" are taken as newest first only if each row is the very month before the one above it. A number with no sign is a fall only under a heading such as "Decline" or "Cuts".
 - A revision keeps its original's decimal mark, unless at least two more of its cells have the other. A cell with a mark out of place is unreadable.
 - A column headed "Rank", "Position" or "#" doesn't name the rows if the other columns can tell them apart. Columns of names, years or weeks then join in from the left until they do, as in "Elmton, PA". A row such as `Total,,855` still goes by what's in the first column.

@@ -5,7 +5,7 @@ import ./review { Item }
 import ./story { Claim, Story, is_kept }
 
 // An open claim is confirmed if a full search found it just one source, and the story names that.
-// Every other claim is left as it was.
+// A year is left as it was, and so is every other claim.
 pub spec fn confirms_only_sole_sources(was: Story, now: Story, items: [Item]) -> Bool {
   now.ending == was.ending
     and now.claims.size == was.claims.size
@@ -16,7 +16,8 @@ pub spec fn confirms_only_sole_sources(was: Story, now: Story, items: [Item]) ->
             and item.status == :proposed
             and item.proposals is [only]
             and only.is_anchored
-            and not only.may_have_rivals {
+            and not only.may_have_rivals
+            and not item.may_be_year() {
               Claim { ..it, decision: :confirmed(only.link) }
             } else {
               it

@@ -6,6 +6,7 @@ import ../proposals/by_hand
 import ../proposals/context { Passage }
 import ../proposals/proposals { Proposal }
 import ../tables/table { Table }
+import ../words/finder
 import ../words/quantity { Quantity }
 import ../words/trend { Direction }
 import ../words/wording
@@ -22,6 +23,7 @@ data Repeatable { said: Quantity, number: Ratio, currency: Text }
 fn repeatable(it: Claim) -> Repeatable? {
   if it.mark is not none { return none }
   :quantity(said) = try wording.parse(it.words) else return none
+  if finder.may_be_year(said) { return none }
   reading = said.reading(0)
   currency: Text = if said.amount is :figure(written) { written.currency } else { "" }
   found = Repeatable { said, number: reading.step.times(reading.count), currency }
@@ -46,13 +48,15 @@ spec fn is_repeat(it: Claim, of: Claim) -> Bool {
   repeatable(it) is some(one) and repeatable(of) is some(other) and one.repeats(other)
 }
 
-// Ranks, directions with no figure and marked words neither are repeats nor have any.
+// Ranks, directions with no figure, years and marked words neither are repeats nor have any.
 pub proof fn only_figures_repeat(it: Claim, of: Claim) {
   claim if is_repeat(it, of) {
     it.mark is none
       and of.mark is none
       and wording.parse(it.words) is some(:quantity(one))
       and wording.parse(of.words) is some(:quantity(other))
+      and not finder.may_be_year(one)
+      and not finder.may_be_year(other)
       and one.hedge == other.hedge
       and one.unit() == other.unit()
   }

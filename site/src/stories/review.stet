@@ -6,6 +6,7 @@ import ../proposals/context { Context, Passage }
 import ../proposals/layout { Layout }
 import ../proposals/proposals { Proposal, Search }
 import ../tables/table { Table }
+import ../words/finder
 import ../words/meanings
 import ../words/quotations
 import ../words/scanner { Scanner }
@@ -205,9 +206,17 @@ pub data Item {
 
 pub fn Item.said(self) -> Wording? { meanings.said(@words, @meaning) }
 
-// Whether it's known to have just one possible source, in a row that the story names.
+pub fn Item.may_be_year(self) -> Bool {
+  @said() is some(:quantity(said)) and finder.may_be_year(said)
+}
+
+// Whether it's known to have just one possible source, in a row that the story names, and nothing
+// in its words speaks against that.
 pub fn Item.is_clear(self) -> Bool {
-  @status == :proposed and @proposals[0].is_anchored and not @proposals[0].may_have_rivals
+  @status == :proposed
+    and @proposals[0].is_anchored
+    and not @proposals[0].may_have_rivals
+    and not @may_be_year()
 }
 
 // Whether its correction can be accepted with all the others. One in a quotation would put words in

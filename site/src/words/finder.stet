@@ -144,6 +144,11 @@ fn runs_on(after: Scanner) -> Bool {
   is_joined or after.rest().starts_with("-year-old") or after.is_before(["a.m", "p.m", "am", "pm"])
 }
 
+// Whether it may be a year, even if the table has that number.
+pub fn may_be_year(said: Quantity) -> Bool {
+  said.hedge == :plain and said.amount is :figure(written) and looks_like_year(written)
+}
+
 fn looks_like_year(written: Figure) -> Bool {
   is_year(written.digits) and not written.is_spelled and written.text() == "{written.digits}"
 }
