@@ -1,5 +1,5 @@
 // A number whose own sentence rules its source out waits for the editor.
-import test_tabs { css }
+import test_tabs { css, open_tab }
 import ./pages { copied_story, in_bulk, open_story, paste_revision, towns, verdicts }
 
 with test_tabs
@@ -28,4 +28,38 @@ test "a year that happens to match a cell is left as it is, and she can confirm 
   expect tab.texts(css(".guidance")) == ["One source matches, but this number may be a year."]
   tab.click("Confirm Ashby: Cases")
   expect verdicts(tab) == ["2,031: Holds", "2026: Broken", "2026: Proposed"]
+}
+
+const two_years = "Town,Cases 2025,Cases 2026\nAshby,305,412\nElmton,520,352\nOakham,77,91"
+
+test "a figure that's put in another year isn't a clear match, and she can confirm it by itself" {
+  tab = open_story("Ashby had 412 cases in 2025.", two_years)
+  expect verdicts(tab) == ["412: Proposed"] and tab.count(css(".matches")) == 0
+  tab.click("Settle 1 claim")
+  expect tab.texts(css(".guidance"))
+    == ["One source matches, but the story puts this figure in another year."]
+  tab.click("Confirm Ashby: Cases 2026")
+  expect verdicts(tab) == ["412: Holds"]
+}
+
+test "a year only belongs to the figure just before it" {
+  text = each(
+    "Ashby had 412 cases, against 305 in 2025.",
+    "Ashby had 412 cases in 2026, up from 305 a year earlier.",
+  )
+
+  expect open_story(text, two_years).texts(css(".matches .prose")).filter(words => words != "up")
+    == ["412", "305"]
+}
+
+// An earlier page saved this, once it had confirmed all three in bulk.
+const saved_in_bulk: Str = embed "ruled_out_work.json"
+
+test "saved work keeps the links that would wait today" {
+  tab = open_tab("/")
+  tab.store(:local, "work", saved_in_bulk)
+  tab.reload()
+  expect verdicts(tab) == ["412: Holds", "412: Holds", "2026: Holds"]
+  expect copied_story(tab)
+    == "Ashby had 412 cases in 2025.\n\nElmton had 412 cases.\n\nOakham had 2026."
 }
