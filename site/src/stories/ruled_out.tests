@@ -122,3 +122,55 @@ test "such a number is no year if it has a unit or a hedge" {
   expect lead.is_clear()
     and after_linking(text, lead.proposals[0].link.source, original) == [true, true]
 }
+
+// What may come between a figure and a year, and whether the year is still that figure's.
+const joints: List<(Text, Bool)> = [
+  (" in", true),
+  (" cases in", true),
+  (" of the town's flu-like cases in March", true),
+  (" new\u{a0}cases at its café during", true),
+  (", more than in", false),
+  (" cases; in", false),
+  (" (as in", false),
+  (" — as in", false),
+  (" cases. In", false),
+  (" cases\n\nIn", false),
+  (" cases against 77 in", false),
+  (" cases and rose in", false),
+]
+
+// Each has a figure, its source, and the years in that source's headings.
+const dated_figures: List<(Text, Source, List<Text>)> = [
+  ("412", ashby, ["2026"]),
+  ("305", :amount(:cell("Ashby", "Cases 2025")), ["2025"]),
+  ("35.1%", :change(:cell("Ashby", "Cases 2025"), :cell("Ashby", "Cases 2026")), ["2025", "2026"]),
+  ("6,001", :amount(:cell("Ashby", "Homes")), []),
+]
+
+test "a figure is a clear match or a repeat just if no other heading's year comes after it" (
+  figure: u8,
+  joint: u8,
+  year: u8,
+  is_year_a_cell: Bool,
+) {
+  (words, found, years) = dated_figures[figure % dated_figures.size]
+  (between, is_attached) = joints[joint % joints.size]
+  given = one_of(["2019", "2024", "2025", "2026"], year)
+  original = """
+    Town,Deaths 2024,Cases 2025,Cases 2026,Homes
+    Ashby,3,305,412,6001
+    Elmton,9,7000,{if is_year_a_cell { given } else { "7000" }},90000
+    """
+
+  is_ruled_out = is_attached and given != "2019" and not years.is_empty() and not years.has(given)
+  sentence = "Ashby had {words}{between} {given}."
+  item = pasted(sentence, original)[0]
+  expect item.proposals.map(it => it.link.source) == [found] and item.is_clear() != is_ruled_out
+  expect after_linking("It was {words}. {sentence}", found, original)[1] != is_ruled_out
+}
+
+test "a repeat that has no proposal is held to its year too" {
+  gap = Source.change(:cell("Oakham", "Cases 2026"), :cell("Ashby", "Cases 2026"))
+  year = each(2025, 2026)
+  expect after_linking("The gap is 321. It was 321 in {year}.", gap, cells) == [true, year == 2026]
+}
