@@ -57,10 +57,10 @@ Nor can a proof tell that a link is the one that the sentence meant. So "Holds" 
 **A number with several possible sources stays unconfirmed until the editor chooses one.**
 
 - Proved, of the search: of the cells and calculations that it tries, each one that the words hold for is proposed, once, at whichever rounding it matches. One that only holds loosely isn't, so "more than 300" isn't offered a 412. The search is given every row, or else a figure's proposals carry a note that there may be others.
-- Proved, of confirming: confirming in bulk changes only open claims that were given exactly one source, with no such note, and their repeats. Choosing for one claim changes no other but its repeats. Neither way confirms any other claim that was given several sources or that note, even if it's a repeat. An unconfirmed claim never gets a verdict. Correcting, revising and renaming confirm nothing, and neither editing the story nor marking it brings in a link that it didn't have.
+- Proved, of confirming: confirming in bulk changes only open claims that were given exactly one source, with no such note, and their repeats. Choosing for one claim changes no other but its repeats. A number that's read as a possible year, or a figure that's found to be put in another year, is never a clear match. Neither way confirms any other claim that was given several sources or that note, even if it's a repeat. An unconfirmed claim never gets a verdict. Correcting, revising and renaming confirm nothing, and neither editing the story nor marking it brings in a link that it didn't have.
 - Proved, of total rows: neither bulk action changes anything while there's a row to ask about. Finding that row is only tested, and so is treating a marked row like one named "Total".
 - Checked by the compiler, for every handler: one claim is only confirmed from a source's button, its number key, the dialog for linking by hand, or the rounding of a linked claim, and the last of those confirms no repeats. Each bulk action is only taken from the view that has its button, and a row is only marked or unmarked as the total by the controls for that. Nothing is saved but by desk.stet's three functions for a change, Undo and Redo.
-- Only tested: which cells and calculations are tried, which rows a sentence names, and which roundings are tried. For whole numbers and percentages in a table of two years, that's compared with a plain search. Undo and Redo are only tested too, and so is that each claim is handed its own proposals, that an edit keeps a link at all and leaves it on the same words, and that those controls wait to be used.
+- Only tested: which cells and calculations are tried, which rows a sentence names, which numbers may be years, which year a figure is put in, and which roundings are tried. For whole numbers and percentages in a table of two years, that's compared with a plain search. Undo and Redo are only tested too, and so is that each claim is handed its own proposals, that an edit keeps a link at all and leaves it on the same words, and that those controls wait to be used.
 
 **Confirming a figure confirms its repeats, and never replaces another claim's link or its "Not from the table".**
 
@@ -145,6 +145,7 @@ Nor can a proof tell that a link is the one that the sentence meant. So "Holds" 
 - Otherwise it's still proposed, and you can confirm it by itself. The same goes for marked words with such a meaning. A link that's already saved is kept either way.
 - For a direction, a change between two periods that the sentence names is listed first, even if they're far apart in a long table. A row that the sentence names is listed ahead of the total, unless it names the total row too. A sum of chosen rows is listed last.
 - A figure needs less to be a clear match. Its source may also be a total, the latest period, or a row that an earlier sentence of its paragraph named.
+- But a figure is neither a clear match nor a repeat if a heading's year comes after it, before the next claim or punctuation, and its source's headings only have other years. So "412 cases in 2025" waits if the 412 is under "Cases 2026", and "412 cases, against 305 in 2025" doesn't.
 
 ### Repeats
 
@@ -187,6 +188,7 @@ Nor can a proof tell that a link is the one that the sentence meant. So "Holds" 
 - "Up 0 percent" holds for a number that didn't move, or that fell by less than half a percent.
 - A round figure is tried at each rounding, so it often has several sources and waits for you to choose.
 - A row in another form, such as "2026M03", "May 2026 (provisional)" or a full date, isn't named by its month. A story's "Sept" or "2nd quarter" only names a row that's written in the same way. Any "May" with a capital is taken for the month, and a season from "2000-01" to "2011-12" for a month too.
+- A figure is only held to a year that comes after it and is in a heading. So "In 2025, Ashby had 412" can be a clear match to "Cases 2026", and "412 in 2025" to the last row of a table of years.
 - A repeat doesn't go by what it counts. So the 412 of "412 beds" follows that of "412 cases", and needs "Change the source" before it can be "Not from the table". In a table that isn't searched in full, a repeat with no match follows a link that you make by hand, though it may have a source that wasn't tried.
 - "Last year" beside a year such as "2026" follows the table's order.
 - It reads English. Words that it doesn't mark, such as "a majority" or "hundreds", aren't checked unless you mark them, and the grammar round a correction never is. The list of unchecked sentences misses one that only says "it", and one that has some other linked claim. It misreads "1 204", the first figure of "3 to 4 million", and words that only look like a direction, as in "raised $412" or "412 below the poverty line". Those usually find no source.

@@ -1,6 +1,6 @@
 // The words round a claim, and how well they support a source. That orders the proposals, and
 // never rules one out.
-import ../links/inputs
+import ../links/inputs { Input }
 import ../links/source { Source }
 import ../tables/calendar { Period }
 import ../tables/names
@@ -228,18 +228,26 @@ pub fn Context.focus(self, from: Table) -> Focus {
   }
 
   summaries = from.rows.filter(row => row.is_summary).map(row => row.name)
-  headings = (from.key_headings + from.names(:column)).join(" ")
+  in_headings = heading_years(from)
   Focus {
     rows: @sentence.rows_named_outright(@named + summaries),
-    years: names.years_in(@sentence.spaced).filter(year => names.years_in(headings).has(year)),
+    years: names.years_in(@sentence.spaced).filter(year => in_headings.has(year)),
   }
+}
+
+pub fn heading_years(from: Table) -> List<Int> {
+  names.years_in((from.key_headings + from.names(:column)).join(" "))
+}
+
+// Whether these cells' headings have years, and none is one of those that were given, if any were.
+pub fn are_in_other_years(cells: [Input], given: [Int]) -> Bool {
+  years = cells.flat_map(cell => names.years_in(cell.column))
+  not given.is_empty() and not years.is_empty() and not years.any(year => given.has(year))
 }
 
 // Whether the sentence names a row of the source, and doesn't put it in another year.
 pub fn Focus.takes_in(self, found: Source, from: Table) -> Bool {
-  years = inputs.subjects(found).flat_map(cell => names.years_in(cell.column))
-  @has_row_of(found, from)
-    and (@years.is_empty() or years.is_empty() or years.any(year => @years.has(year)))
+  @has_row_of(found, from) and not are_in_other_years(inputs.subjects(found), @years)
 }
 
 // Whether one of these is about the whole table, and the sentence doesn't name its row.

@@ -5,7 +5,7 @@ import ./review { Item }
 import ./story { Claim, Story, is_kept }
 
 // An open claim is confirmed if a full search found it just one source, and the story names that.
-// A year is left as it was, and so is every other claim.
+// A year is left as it was, and so are a figure that's put in another year and every other claim.
 pub spec fn confirms_only_sole_sources(was: Story, now: Story, items: [Item]) -> Bool {
   now.ending == was.ending
     and now.claims.size == was.claims.size
@@ -17,7 +17,8 @@ pub spec fn confirms_only_sole_sources(was: Story, now: Story, items: [Item]) ->
             and item.proposals is [only]
             and only.is_anchored
             and not only.may_have_rivals
-            and not item.may_be_year() {
+            and not item.may_be_year()
+            and not item.is_in_other_year(only.link.source) {
               Claim { ..it, decision: :confirmed(only.link) }
             } else {
               it

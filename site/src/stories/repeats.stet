@@ -88,7 +88,8 @@ fn nameable(from: Table, text: Str) -> List<Text> {
 
 // Whether the claim's own sentence speaks against this source.
 fn Naming.rules_out(self, found: Source, item: Item, latest: Table) -> Bool {
-  Passage(item.sentence.of(@text)).names_only_others(found, @rows, latest)
+  item.is_in_other_year(found)
+    or Passage(item.sentence.of(@text)).names_only_others(found, @rows, latest)
 }
 
 spec fn is_ruled_out(found: Source, item: Item, of: Story, original: Table, latest: Table) -> Bool {

@@ -1,10 +1,13 @@
 // Where each claim of a story stands.
 import ../links/corrections
 import ../links/drafts { Setting }
+import ../links/inputs
+import ../links/source { Source }
 import ../links/verdict { Link, Verdict }
 import ../proposals/context { Context, Passage }
 import ../proposals/layout { Layout }
 import ../proposals/proposals { Proposal, Search }
+import ../tables/names
 import ../tables/table { Table }
 import ../words/finder
 import ../words/meanings
@@ -13,6 +16,7 @@ import ../words/scanner { Scanner }
 import ../words/sentences { Span }
 import ../words/style { Style }
 import ../words/trend
+import ../words/whole_words
 import ../words/wording { Wording }
 import ./story { Claim, Decision, Story, is_kept }
 import ./warnings { Warning }
@@ -36,6 +40,7 @@ pub data Mention {
   span: Span,
   sentence: Span,
   paragraph: Span,
+  years_after: List<Int>,
   is_late: Bool,
 }
 
@@ -49,12 +54,14 @@ pub fn mentions(of: Story) -> List<Mention> {
   (all_sentences, all_paragraphs) = (sentences.sentences(text), sentences.paragraphs(text))
   var found = List<Mention>()
   for index, span in of.spans() {
+    sentence = around(all_sentences, span)
     found.push(Mention {
       words: of.claims[index].words,
       meaning: of.claims[index].mark?.meaning,
       span,
-      sentence: around(all_sentences, span),
+      sentence,
       paragraph: around(all_paragraphs, span),
+      years_after: years_after(text, span, sentence, of.claims.get(index + 1)),
       is_late: of.claims[index].is_late,
     })
   }
@@ -65,6 +72,18 @@ pub fn mentions(of: Story) -> List<Mention> {
 // A saved story that was changed by hand might have a claim that's in no sentence.
 fn around(candidates: [Span], span: Span) -> Span {
   candidates.first_where(outer => outer.has(span.start)) else span
+}
+
+// The years between a claim and the next claim or punctuation. A year is a claim too if some cell
+// happens to have that number, and it still counts.
+fn years_after(text: Str, span: Span, sentence: Span, next: read Claim?) -> List<Int> {
+  var end = max(span.end, sentence.end)
+  if next is some(it) {
+    is_year = wording.parse(it.words) is some(:quantity(said)) and finder.may_be_year(said)
+    end = min(end, span.end + it.before.size + if is_year { it.words.size } else { 0 })
+  }
+
+  names.years_in(whole_words.before_punctuation(text, Span { start: span.end, end }).of(text))
 }
 
 // Each claim's possible sources. They're looked for in the table that the story was written from,
@@ -195,6 +214,8 @@ pub data Item {
   meaning: Text?,
   was: Text?,
   sentence: Span,
+  // These come just after its words, and are in some heading too.
+  years: List<Int>,
   status: Status,
   link: Link?,
   proposals: List<Proposal>,
@@ -210,13 +231,19 @@ pub fn Item.may_be_year(self) -> Bool {
   @said() is some(:quantity(said)) and finder.may_be_year(said)
 }
 
+// Whether it's a figure that the story puts in another year than any of this source's.
+pub fn Item.is_in_other_year(self, found: Source) -> Bool {
+  context.are_in_other_years(inputs.all(found), @years) and @said() is some(:quantity(_))
+}
+
 // Whether it's known to have just one possible source, in a row that the story names, and nothing
-// in its words speaks against that.
+// in or just after its words speaks against that.
 pub fn Item.is_clear(self) -> Bool {
   @status == :proposed
     and @proposals[0].is_anchored
     and not @proposals[0].may_have_rivals
     and not @may_be_year()
+    and not @is_in_other_year(@proposals[0].link.source)
 }
 
 // Whether its correction can be accepted with all the others. One in a quotation would put words in
@@ -332,6 +359,7 @@ pub fn review(
   (quoted, shape) = (quotations.find(text), Layout.of(original))
   doubtful = with_wrong_marks(sentences.sentences(text), of, latest)
   style = Style.of(of.claims.filter_map(it => wording.parse(it.was else it.words)))
+  in_headings = context.heading_years(original) + context.heading_years(latest)
   List.filled_by(of.claims.size, index => {
     it = of.claims[index]
     standing = status(it, proposed[index].size, latest)
@@ -348,6 +376,7 @@ pub fn review(
       meaning: it.mark?.meaning,
       was: it.was,
       sentence: all[index].sentence,
+      years: all[index].years_after.filter(year => in_headings.has(year)),
       status: standing,
       link,
       proposals: proposed[index],

@@ -25,6 +25,17 @@ pub fn find(text: Str, claims: [Span]) -> List<Span> {
   found
 }
 
+// As much of a run as comes before its first punctuation.
+pub fn before_punctuation(text: Str, run: Span) -> Span {
+  var end = run.start
+  for character in run.of(text).chars {
+    if is_punctuation(character, text, end) { break }
+    end += "{character}".size
+  }
+
+  Span { ..run, end }
+}
+
 // "Ashby's", "runner-up" and "10:30" are one word each.
 fn is_punctuation(character: Char, text: Str, at: Int) -> Bool {
   (before, after) = (Scanner(text, at: at), Scanner(text, at: at + "{character}".size))
