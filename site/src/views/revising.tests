@@ -94,5 +94,7 @@ test "rows that come and go are counted, since they can break a claim with no ce
   tab.click("Confirm 1 clear match")
   paste_revision(tab, "Town,N\nAsh,410\nOak,500\nYew,1")
   expect progress(tab)[1] == "0 cells changed, 2 rows added, 1 row gone"
-  expect tab.texts(css(".wrong-sentences li")) == ["Ash was highest second-highest."]
+  expect tab.texts(css(".wrong-sentences li")) == [
+    "Ash was highest second-highest. “highest” is left for you. The page can't always tell which words are about the table's ranking.",
+  ]
 }
