@@ -178,7 +178,7 @@ Nor can a proof tell that a link is the one that the sentence meant. So "Holds" 
 ## Limits
 
 - If two rows of a ranked list have the same name, and no other column tells them apart, all its rows go by their positions. A link then follows the position, and can give one town another's number.
-- A last row such as `*Apollo 13,412` is taken for a note in the original table, unless the row above it is named in the same way, as "Apollo 12" is. If a row has gone, a note such as "Provisional figures" with empty cells beside it is taken for that row, and stops the totals.
+- In a CSV file, a last row such as `*Apollo 13,412` is taken for a note, unless the original had that row or the one above is named in the same way, as "Apollo 12" is. If a row has gone, a note such as "Provisional figures" with empty cells beside it is taken for that row, and stops the totals.
 - A blank is only compared with the original. So if one revision adds a number and the next blanks it, the total is corrected to what's left, in bulk too, though its panel names the row.
 - The page can't always tell which words are about the table's ranking. So "the most recent figures" and "one of the county's highest totals" can be clear matches, be called broken and be offered "second-most" or "second-highest". Such a correction is never accepted in bulk.
 - The warning about a turn only looks at the period before. So the 300 of "rocketed from 300" is still corrected in bulk.

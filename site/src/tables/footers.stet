@@ -19,15 +19,16 @@ pub fn Line.width(self) -> Int {
 }
 
 // Where the rows end, among lines that begin with the headings. A row whose cells have all been
-// blanked looks like a note, so it's known by its name.
-pub fn last_row(lines: [Line], known_rows: [Text]) -> Int {
+// blanked looks like a note, so it's known by its name. `has_commas` says that commas part the
+// cells.
+pub fn last_row(lines: [Line], known_rows: [Text], has_commas: Bool) -> Int {
   known = Set.of(known_rows.map(name => name.lower_ascii()))
   plain = lines.find_last_where(line => {
     (line.width() > 1 and not is_note(line.cells[0])) or known.has(line.cells[0].lower_ascii())
   }) else 0
 
   starred = lines[plain..].find_last_where(line => {
-    line.width() <= lines[0].cells.size and line.is_starred_row(lines[plain])
+    line.width() <= lines[0].cells.size and line.is_starred_row(lines[plain], has_commas)
   })
 
   plain + (starred else 0)
@@ -39,8 +40,10 @@ fn is_note(text: Str) -> Bool {
   )
 }
 
-fn Line.is_starred_row(self, above: Line) -> Bool {
-  @cells[0].starts_with("*") and @cells[1..].any(text => is_number(text)) and not @is_prose(above)
+fn Line.is_starred_row(self, above: Line, has_commas: Bool) -> Bool {
+  @cells[0].starts_with("*")
+    and @cells[1..].any(text => is_number(text))
+    and not @is_prose(above, has_commas)
 }
 
 fn is_number(text: Str) -> Bool {
@@ -49,7 +52,7 @@ fn is_number(text: Str) -> Bool {
 
 // Whether it only has a second cell because a comma has cut a note in two, as in "* Provisional,
 // 2026" or "*Rate per 100,000".
-fn Line.is_prose(self, above: Line) -> Bool {
+fn Line.is_prose(self, above: Line, has_commas: Bool) -> Bool {
   (first, second) = (@cells[0], @cells[1])
   is_dated = @width() == 2 and names.is_period(second) and (@is_spaced or first.starts_with("* "))
   if is_dated or (@is_spaced and not above.is_spaced) { return true }
@@ -57,7 +60,7 @@ fn Line.is_prose(self, above: Line) -> Bool {
   // "*Ward 3,412" is a row if it comes under "Ward 2".
   stem = before_number(first) else return false
   is_group = second.size >= 3 and second.bytes.skip(0, ascii_set("0123456789")) == 3
-  is_group and before_number(above.cells[0]) != stem
+  has_commas and is_group and before_number(above.cells[0]) != stem
 }
 
 // The other words of a text that ends in a number.

@@ -107,3 +107,9 @@ test "a starred row counts if its number looks like a year, or its table has spa
   expect read("Town,Cases\nAshby,412\n*Oakham,1950").rows.size == 2
   expect read("Town, Cases\nAshby, 412\n*Oakham, 91\n*As of March 3, 2026").rows.size == 2
 }
+
+test "a starred name that ends in a number is a row in pasted cells, or if the original had it" {
+  expect read("Film\tGross\nBarbie\t412\n*Apollo 13\t352").rows.size == 2
+  original = read("Film,Gross\nBarbie,412\nApollo 13,352")
+  expect read_revision("Film,Gross\nBarbie,412\n*Apollo 13,352", original).columns[0].count == 2
+}

@@ -126,7 +126,7 @@ fn read_grid(text: Str, known_rows: [Text]) -> Grid fails Unreadable {
   parsed = csv.rows(repaired, separator) catch e { fail Unreadable.malformed(e.line) }
   filled = parsed.map(row => Line.of(row)).filter(line => line.width() > 0)
   lines = filled[(filled.find_where(line => line.width() > 1) else fail Unreadable.empty)..]
-  last = footers.last_row(lines, known_rows)
+  last = footers.last_row(lines, known_rows, separator == ',')
   if last == 0 { fail Unreadable.empty }
   Grid {
     lines: lines[..last + 1].list(),
