@@ -88,9 +88,11 @@ fn year_like_numbers(original: Table) -> Set<Int> {
   for row in original.rows {
     for at, cell in row.cells {
       number = cell.text.replace(",", "").to_int() else continue
-      if finder.is_year(number) and not original.columns[at].name.lower_ascii().contains("year") {
-        found.add(number)
-      }
+      heading = original.columns[at].name
+
+      // A long ranked list has every year among its positions.
+      if names.is_position(heading) and number <= original.rows.size { continue }
+      if finder.is_year(number) and not heading.lower_ascii().contains("year") { found.add(number) }
     }
   }
 
