@@ -35,7 +35,7 @@ Nor can a proof tell that a link is the one that the sentence meant. So "Holds" 
 **A figure is judged at the precision in which it was written.** "$4.2 million" holds from 4,150,000 to just under 4,250,000, and "$4.20 million" over a tenth of that range. The arithmetic is exact, and a tie rounds away from zero.
 
 - Proved, of figures: a figure with no hedge holds for just the values that round to it. It's rounded at its last digit, unless its last zeros are taken as rounding. "About" holds for that same range, "nearly" for the part below the figure, and a bound such as "more than" for any value on its side. Two different figures with no hedge and the same precision never both hold.
-- Proved, of values: once a table has been read, a name finds the one row or column that has it. Each cell, total, sum, average, share, change and count is what those cells come to, and has a value whenever they're there and can be read, and none that it used has been blanked. A figure is compared with that value, as an amount, a percentage or so many times. A total is what's in the table's total row, or else the sum of its ordinary rows. The exception to both is a revision that has lost its total row, which has its own rule below.
+- Proved, of values: once a table has been read, a name finds the one row or column that has it. Each cell, total, sum, average, share, change and count is what those cells come to, and has a value whenever they're there and can be read, and none that it used has been blanked. A figure is compared with that value, as an amount, a percentage or so many times. A total is what's in the table's total row, or else the sum of its ordinary rows. But where a revision has lost its total row, a total, an average or a count may have no value, as the rule below says.
 - Proved, of ranks: a row's place is one more than the number of ordinary rows that are ahead of it, and it's tied if another is level. A rank holds only if its words give both that place and that tie. If a rank is linked to the falls between two columns, and that ranking can be made, it's broken for a row that didn't fall, and likewise for rises. That doesn't cover a single column of changes, where "the steepest fall" can hold for a row that rose.
 - Proved, of directions: a linked "up" or "rose" holds if its link's second number is over its first, or its cell of changes is over zero, and is broken otherwise. The same goes for "down" or "fell" and a fall. "Rose 12%" is never passed for a change between two numbers that isn't a rise, nor "fell 12%" for one that isn't a fall, unless the figure is zero or the link is reversed, which means that it takes a fall as a positive number.
 - Proved, of verdicts: a confirmed claim is labeled "Holds", "Holds, loosely" or "Broken" exactly when that's the verdict on its words and link. The sentences that are listed as wrong are those with a broken claim. The heading "Every linked claim holds" is never chosen while a claim is open, broken or can't be checked, or the page is asking about a total row.
@@ -88,9 +88,8 @@ Nor can a proof tell that a link is the one that the sentence meant. So "Holds" 
 
 **Work that an earlier page saved opens with its text and links.**
 
-- Proved: the text is the same. Each claim ends where it did and keeps its decision, though it may take fewer zeros as rounding. It keeps its source too, unless the earlier page named the rows by their positions. Any other claim is open.
-- Only tested: that a link which was saved under a position takes the name that the original table has there, or else the revision, as do a marked total and a rename.
-- Only tested: where a claim now begins, its new rounding, and which words become claims. Words that are read differently today keep their old bounds until their sentence is rewritten. So a saved "climbed up to 412" is still one claim about a change, and a correction that was accepted earlier keeps its rounding. A saved "fell below 5%" can't be checked, and is searched afresh when the story is next saved.
+- Proved: the text is the same. Each claim ends where it did and keeps its decision, though it may take fewer zeros as rounding. It keeps its source too, but for one step that gives names to rows that were saved by their positions. Any other claim is open.
+- Only tested: that a link which was saved under a position takes the name that the original table has there, or else the revision, as do a marked total and a rename, and that no other link changes. So are where a claim now begins, its new rounding, and which words become claims. Words that are read differently today keep their old bounds until their sentence is rewritten. So a saved "climbed up to 412" is still one claim about a change, and a correction that was accepted earlier keeps its rounding. A saved "fell below 5%" can't be checked, and is searched afresh when the story is next saved.
 
 ## What it decides where the brief is silent
 
@@ -117,7 +116,7 @@ Nor can a proof tell that a link is the one that the sentence meant. So "Holds" 
 - Notes under a table are left out: a line with nothing beside it, or one that begins "Source:", "Note:" or "*". But "*Oakham" with a number beside it is a row, unless the comma only cuts a note in two, as in "* Provisional, 2026" or "*Rate per 100,000".
 - If a row of the original seems to have gone, a line at the foot of the revision is taken for it, blanked, if it's that name with a footnote mark, such as "Oakham*" or "Oakham [c]". So is any other name with empty cells beside it, unless it begins with a mark, or has a colon or a verb such as "are".
 - In a table with no total row, you can mark one row as the total, or unmark it. It's then treated like a row named "Total", in revisions too. If the first or last of three or more rows, summaries aside, is the sum of the others in some column (zero aside), the page asks whether it's the total. That goes for the original and for the revision. Until you answer, both bulk actions are off and there's no all-clear. An answer is saved under the row's name, and can be undone.
-- A table's own total row is its total, and the page warns if a revision leaves that row stale. Sums and ranks skip rows named like "Total", "Subtotal" or "Average", but not "All other towns". Any other summary is counted as an ordinary row until you mark it.
+- A table's own total row is its total, if it has just one, and the page warns if a revision leaves that row stale. Sums and ranks skip rows named like "Total", "Subtotal" or "Average", but not "All other towns". Any other summary is counted as an ordinary row until you mark it.
 - If the original has one total row and a revision has several, the total is the one with the original's name, or else the one that you mark. Until then it's missing, as it is if the revision has none. If it's missing and there's a new row, the panel of each claim that's stopped asks whether the total was renamed. Naming or marking the new total settles that.
 - If the original has several total rows, its total is the sum of its ordinary rows, and so is a revision's unless you mark the only one that's left. If one of them has gone and there's a new ordinary row, sums, averages, ranks and counts wait in the same way.
 - A total, average, share, rank or count can't be checked if a cell that it used in the original is now blank or suppressed ("*", "n/a", "<5"). A table's own total row is still used. Other blanks are skipped, and a row that starts at zero or less is left out of a ranking by percentage. If a row has gone, a blank in a new row stops it too, since that may be the same row renamed. The claim's panel names the rows that stop it, or that it skips.
@@ -201,7 +200,7 @@ In site/src, desk.stet and selection.stet have the state, views/ draws it, and a
 |-|-|
 | numbers/ | Exact fractions, and when a written number is true of a value |
 | words/ | Finding, reading and writing figures and phrases, and finding quotations |
-| tables/, workbooks/ | Reading tables, their months and quarters, and asking about a total row |
+| tables/, workbooks/ | Reading tables, their rows' names, their notes, their months and quarters, and asking about a total row |
 | links/ | Sources, ranks, verdicts and corrections |
 | proposals/ | The search for sources |
 | stories/ | A story's claims and marks, where each stands, the warnings, the repeats, the bulk actions, and the saved work with its upgrade |

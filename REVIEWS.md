@@ -1,5 +1,7 @@
 # Reviews
 
+Bugs 1, 2 and 8 have since been fixed. The corrections in bugs 5, 9, 10 and 11 now have a warning, and aren't accepted in bulk. Questions 2 and 4 have been answered, and so has the part of question 1 about another row. README.md has the rules, and the other findings stand.
+
 ## 2027-01-09, at 14da6db
 
 I took about 70 stories and revisions through the page, in page tests and in a release build in Chromium. They covered repeats, hedges, ranks, quotations, marks, blanks, total rows, the order of periods, and tables that were cut short or pasted twice. I also tried Undo, a double click, two tabs, clearing the work and getting it back, a hand-made .xlsx file whole and cut short, and very long and very wide tables. 12,000 random stories against extreme cells gave no panic. No proved claim failed, and nothing lost saved work or changed a character outside a claim. There was no Excel here to try.

@@ -1,5 +1,5 @@
-// The words round a claim, and how well they support a source. That orders the proposals, and
-// never rules one out.
+// The words round a claim, and how well they support a source. That orders the proposals and says
+// which have to wait for the editor, but never keeps one from being proposed.
 import ../links/inputs { Input }
 import ../links/source { Source }
 import ../tables/calendar { Period }

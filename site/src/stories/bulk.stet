@@ -4,8 +4,8 @@ import ../tables/table { Table }
 import ./review { Item }
 import ./story { Claim, Story, is_kept }
 
-// An open claim is confirmed if a full search found it just one source, and the story names that.
-// A year is left as it was, and so are a figure that's put in another year and every other claim.
+// An open claim is confirmed if a full search found it just one source and the story names that,
+// unless it may be a year or is put in another year. Every other claim is left as it was.
 pub spec fn confirms_only_sole_sources(was: Story, now: Story, items: [Item]) -> Bool {
   now.ending == was.ending
     and now.claims.size == was.claims.size
