@@ -370,6 +370,13 @@ pub fn review(
       []
     }
 
+    is_quoted = quoted.any(quotation => quotation.has(spans[index].start))
+    is_beside_mark = doubtful.any(sentence => sentence.has(spans[index].start))
+
+    // These steps keep the proof short.
+    prove is_quoted == is_in_quotation(of, index)
+    prove is_beside_mark == is_beside_wrong_mark(of, index, latest)
+
     Item {
       index,
       words: it.words,
@@ -381,10 +388,10 @@ pub fn review(
       link,
       proposals: proposed[index],
       corrections: offers,
-      is_quoted: quoted.any(quotation => quotation.has(spans[index].start)),
+      is_quoted,
       warnings: if link is some(chosen) and offers.first() is some(best) {
         var found = warnings.about(it.words, best, chosen, original, shape, latest)
-        if doubtful.any(sentence => sentence.has(spans[index].start)) { found.push(:beside_mark) }
+        if is_beside_mark { found.push(:beside_mark) }
         found
       } else {
         []
