@@ -103,6 +103,9 @@ pub fn accept_routine_corrections(edit of: Story, original: Table, latest: Table
 
     if not item.is_routine() { continue }
     prove item.describes(old of, index, original, latest)
+
+    // A rank's correction always has a warning, so it isn't routine.
+    prove not (old of).claims[index].is_rank()
     review.accept(edit of, index, item.corrections[0], latest)
     prove is_fair_correction(old of, index, of.claims[index], original, latest)
   }
