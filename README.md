@@ -8,10 +8,6 @@ It's written in Stet, whose pages are experimental. It has only been tried in Ch
     stet test
     stet prove
 
-## An open question
-
-Should you be able to answer that a total row is simply gone? If a revision drops it and also adds a real new town, there's no total to name or mark. So its averages, ranks and counts can't be checked until you paste it again with a total row.
-
 ## Using it
 
 1. **Paste the story beside its table,** or try the example. The table can be copied cells, a CSV file or the first sheet of an .xlsx file, up to 1 MB. It needs a row of headings, and a column that names the rows.
@@ -176,6 +172,7 @@ Nor can a proof tell that a link is the one that the sentence meant. So "Holds" 
 
 ## Limits
 
+- You can't say that a total row has simply gone. If a revision drops it and also adds a real new town, the claims that use its total, averages, ranks and counts can't be checked. Paste it again with a total row.
 - If two rows of a ranked list have the same name, and no other column tells them apart, all its rows go by their positions. A link then follows the position, and can give one town another's number.
 - In a CSV file, a last row such as `*Apollo 13,412` is taken for a note, unless the original had that row or the one above is named in the same way, as "Apollo 12" is. If a row has gone, a note such as "Provisional figures" with empty cells beside it is taken for that row, and stops the totals.
 - A blank is only compared with the original. So if one revision adds a number and the next blanks it, the total is corrected to what's left, in bulk too, though its panel names the row.
