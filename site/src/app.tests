@@ -1,6 +1,7 @@
 import test_tabs { becomes_true, css, open_tab, role, wait }
 import ./example/example
-import ./pages { chosen, open_example, open_story, paste_revision, progress }
+import ./testing/pages { chosen, open_example, open_story, paste_revision, progress, verdicts }
+import ./testing/samples { cases }
 
 with test_tabs
 
@@ -139,7 +140,7 @@ test "a long list of sources is folded, and can be opened" {
 
 // The page's claims name the views that may confirm, and not what sets them off.
 test "looking at a claim's sources, in any way, confirms none of them" {
-  tab = open_story("Ashby had 412. It was 300.", pages.cases(elmton: 300))
+  tab = open_story("Ashby had 412. It was 300.", cases(elmton: 300))
   for index in 0..2 {
     tab.click(css("#claim-{index}"))
     tab.hover(css("li:first-child > .choice"))
@@ -151,11 +152,11 @@ test "looking at a claim's sources, in any way, confirms none of them" {
   }
 
   for key in ["j", "k", "n", "3", "escape", "1"] { tab.press(key) }
-  paste_revision(tab, pages.cases(ashby: 405))
+  paste_revision(tab, cases(ashby: 405))
   tab.click("Edit story")
   tab.click("Save")
   tab.reload()
-  expect pages.verdicts(tab) == ["412: Proposed", "300: Choose a source"]
+  expect verdicts(tab) == ["412: Proposed", "300: Choose a source"]
 }
 
 test "a figure that's exact for one cell and rounded for another waits for the editor" {
@@ -163,7 +164,7 @@ test "a figure that's exact for one cell and rounded for another waits for the e
     "Ash has 12,000 homes.",
     "Town,Homes 2025,Homes 2026\nAsh,12000,12040\nElm,70,90",
   )
-  expect pages.verdicts(tab) == ["12,000: Choose a source"]
+  expect verdicts(tab) == ["12,000: Choose a source"]
   tab.click("12,000: Choose a source")
   expect tab.texts(css(".choice b"))[..2] == ["Ash: Homes 2025", "Ash: Homes 2026"]
 }
@@ -175,13 +176,13 @@ fn wards(count: Int, last_rise: Int) -> Text {
 }
 
 test "a calculation in a row that isn't named is a second source, past the hundredth row too" {
-  expect pages.verdicts(open_story("Ward 7 had 777.", wards(150, 777))) == ["777: Choose a source"]
+  expect verdicts(open_story("Ward 7 had 777.", wards(150, 777))) == ["777: Choose a source"]
 }
 
 test "a sole source is confirmed in bulk if the whole table was searched" {
   tab = open_story("Ward 7 had 777.", wards(5000, 5))
   tab.click("Confirm 1 clear match")
-  expect pages.verdicts(tab) == ["777: Holds"]
+  expect verdicts(tab) == ["777: Holds"]
 }
 
 test "in a table that's too long to search in full, a figure's one match waits for the editor" {
@@ -190,5 +191,5 @@ test "in a table that's too long to search in full, a figure's one match waits f
   tab.click("Settle 1 claim")
   expect tab.has_text(css(".guidance"), "there may be others")
   tab.press("1")
-  expect pages.verdicts(tab) == ["777: Holds"]
+  expect verdicts(tab) == ["777: Holds"]
 }

@@ -1,6 +1,7 @@
 // Cells that a revision blanks or suppresses, as the editor meets them on the page.
 import test_tabs { css }
-import ./pages { cases, link_story, open_story, paste_revision, towns, verdicts }
+import ./testing/pages { link_story, open_story, paste_revision, verdicts }
+import ./testing/samples { cases, towns }
 
 with test_tabs
 

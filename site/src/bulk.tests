@@ -1,6 +1,7 @@
 // Corrections that may spoil the words round them, as the editor meets them on the page.
 import test_tabs { css }
-import ./pages { accept, cases, copied_story, in_bulk, link_story, paste_revision, towns, verdicts }
+import ./testing/pages { accept, copied_story, in_bulk, link_story, paste_revision, verdicts }
+import ./testing/samples { cases, towns }
 
 with test_tabs
 

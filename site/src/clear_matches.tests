@@ -1,6 +1,7 @@
 // A rank that its sentence doesn't name is left to the editor.
 import test_tabs { css, open_tab }
-import ./pages { cases, copied_story, mark, open_story, verdicts }
+import ./testing/pages { copied_story, mark, open_story, verdicts }
+import ./testing/samples { cases }
 
 with test_tabs
 

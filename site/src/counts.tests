@@ -1,6 +1,7 @@
 // A count of the rows on one side of a number, as the editor meets it on the page.
 import test_tabs { BrowserTab, css }
-import ./pages { cases, open_story, paste_revision, verdicts }
+import ./testing/pages { open_story, paste_revision, verdicts }
+import ./testing/samples { cases }
 
 with test_tabs
 

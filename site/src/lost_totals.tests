@@ -1,6 +1,7 @@
 // A revision that renames or drops the total row, or adds another, as the editor meets it.
 import test_tabs { BrowserTab, css }
-import ./pages { link_story, paste_revision, towns, verdicts }
+import ./testing/pages { link_story, paste_revision, verdicts }
+import ./testing/samples { towns }
 
 with test_tabs
 

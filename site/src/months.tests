@@ -1,7 +1,7 @@
 // A story gives a month without the year that its table has.
 import test_tabs { css }
-import ./pages { choices, finish_mark, open_story, paste_revision, verdicts }
-import ./stories/checking { jobs }
+import ./testing/pages { choices, finish_mark, open_story, paste_revision, verdicts }
+import ./testing/samples { jobs }
 
 with test_tabs
 

@@ -1,6 +1,6 @@
 // A table whose first column gives each row's position, as the editor meets it on the page.
 import test_tabs { BrowserTab, css, open_tab }
-import ./pages { copied_story, link_story, open_story, paste_revision, verdicts }
+import ./testing/pages { copied_story, link_story, open_story, paste_revision, verdicts }
 
 with test_tabs
 

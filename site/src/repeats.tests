@@ -1,6 +1,7 @@
 // Confirming a figure confirms its repeats, as the editor meets that on the page.
 import test_tabs { BrowserTab, css }
-import ./pages { cases, chosen, copied_story, mark, open_story, paste_revision, verdicts }
+import ./testing/pages { chosen, copied_story, mark, open_story, paste_revision, verdicts }
+import ./testing/samples { cases }
 
 with test_tabs
 

@@ -1,6 +1,7 @@
 // The editor's own claims once they're broken, as she meets them on the page.
 import test_tabs { BrowserTab, css }
-import ./pages { cases, copied_story, link_story, mark, paste_revision, verdicts }
+import ./testing/pages { copied_story, link_story, mark, paste_revision, verdicts }
+import ./testing/samples { cases }
 
 with test_tabs
 

@@ -1,6 +1,7 @@
 // A number whose own sentence rules its source out waits for the editor.
 import test_tabs { css, open_tab }
-import ./pages { copied_story, in_bulk, open_story, paste_revision, towns, verdicts }
+import ./testing/pages { copied_story, in_bulk, open_story, paste_revision, verdicts }
+import ./testing/samples { towns }
 
 with test_tabs
 

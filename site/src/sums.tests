@@ -1,6 +1,7 @@
 // The sum of chosen rows, as the editor meets it on the page.
 import test_tabs { BrowserTab, css }
-import ./pages { cases, choose_sum, copied_story, open_story, paste_revision, verdicts }
+import ./testing/pages { choose_sum, copied_story, open_story, paste_revision, verdicts }
+import ./testing/samples { cases }
 
 with test_tabs
 

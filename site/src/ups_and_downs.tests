@@ -1,6 +1,7 @@
 // Sentences with "up to", "up from" and the like, as the editor meets them on the page.
 import test_tabs { css, open_tab }
-import ./pages { accept, cases, copied_story, link_story, open_story, paste_revision, verdicts }
+import ./testing/pages { accept, copied_story, link_story, open_story, paste_revision, verdicts }
+import ./testing/samples { cases }
 
 with test_tabs
 

@@ -1,7 +1,8 @@
 // No claim can say what a view draws, nor that the desk hands the rules the latest table. So this
 // reads each verdict off the page, and compares it with plain arithmetic on the revision.
 import test_tabs { css }
-import ./pages { cases, copied_story, link_story, paste_revision, verdicts }
+import ./testing/pages { copied_story, link_story, paste_revision, verdicts }
+import ./testing/samples { cases }
 
 with test_tabs
 

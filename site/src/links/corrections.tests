@@ -1,6 +1,6 @@
 import ../numbers/ratio { Ratio }
+import ../testing/samples { said }
 import ../words/style { Style }
-import ./fixtures { said }
 import ./source { Standing }
 
 fn amount(top: Int, bottom: Int = 1) -> Value { :amount(Ratio(top, bottom)) }

@@ -1,19 +1,19 @@
-import ./fixtures { said, table_of, towns }
+import ../testing/samples { cases_and_jobless, change_in, said, table_of }
 
-const ash_change = Source.change(:cell("Ash", "Cases 2025"), :cell("Ash", "Cases 2026"))
-
-fn worked(words: Str, of: Source) -> Text { working(of.value(table_of(towns)), said(words)) }
+fn worked(words: Str, of: Source) -> Text {
+  working(of.value(table_of(cases_and_jobless)), said(words))
+}
 
 test "a title says each name once" {
-  expect title(ash_change) == "Ash: Cases 2025 to Cases 2026"
+  expect title(change_in("Ash")) == "Ash: Cases 2025 to Cases 2026"
   expect title(:share(:cell("Ash", "Cases"), :total("Cases"))) == "Ash: share of all Cases"
   expect title(:rank("Ash", :column("Cases"), :bottom)) == "Ash: Cases, from the bottom"
 }
 
 test "the working follows the wording" {
-  expect worked("rose 105%", ash_change) == "200 → 410 = +105%"
-  expect worked("doubled", ash_change) == "200 → 410 = 2.05×"
-  expect worked("rose", ash_change) == "200 → 410 = +210"
+  expect worked("rose 105%", change_in("Ash")) == "200 → 410 = +105%"
+  expect worked("doubled", change_in("Ash")) == "200 → 410 = 2.05×"
+  expect worked("rose", change_in("Ash")) == "200 → 410 = +210"
   expect worked("half", :share(:cell("Yew", "Cases 2026"), :cell("Oak", "Cases 2026")))
     == "70 ÷ 168 = 41.66…%"
   expect worked("highest", :rank("Elm", :column("Cases 2026"), :top)) == "2nd of 4, behind Ash"

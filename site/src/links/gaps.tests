@@ -1,12 +1,11 @@
-import ../tables/reader
-import ./fixtures { table_of }
+import ../testing/samples { revision_of }
 import ./source { Move }
 
 const original = "Town,A,B\nAsh,1,2\nElm,0,9\nOak,3,4\nYew,,5\nFir,0,0\nBox,2,2"
 
 // The rows that stop it, those that are blank, and those that have no percentage.
 fn gaps_in(of: Source, revised: Str) -> List<Text> {
-  latest = reader.read_revision(revised, table_of(original)) catch e { panic("{e.message()}") }
+  latest = revision_of(original, revised)
   Gap.all.map(gap => rows_with(gap, of, latest).join(" "))
 }
 

@@ -1,5 +1,5 @@
+import ../testing/samples { table_of }
 import ../words/trend { Direction }
-import ./fixtures { table_of }
 
 // With so few values, ties, blanks and starts of zero are common.
 type Count = Int where 0 <= it <= 4

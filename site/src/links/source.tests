@@ -1,4 +1,4 @@
-import ./fixtures { table_of }
+import ../testing/samples { table_of }
 
 fn amount(of: Source, in_table: Table) -> Ratio? {
   value = of.value(in_table) catch _ { return none }

@@ -1,6 +1,6 @@
-import ./fixtures { table_of }
-
 // These are in tenths, and close together, so that many are level with the limit.
+import ../testing/samples { table_of }
+
 type Tenths = Int where -3 <= it <= 3
 
 fn written(tenths: Int) -> Text { "{if tenths < 0 { "-" } else { "" }}0.{tenths.abs()}" }

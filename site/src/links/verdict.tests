@@ -1,17 +1,13 @@
-import ./fixtures { said, table_of, towns }
+import ../testing/samples { cases_and_jobless, cases_in, change_in, said, table_of }
 import ./source { Move, Term }
 
-fn cases(town: Str, year: Int) -> Term { :cell(town, "Cases {year}") }
-
-fn change(town: Str) -> Source { :change(cases(town, 2025), cases(town, 2026)) }
-
-fn verdict(words: Str, source: Source, text: Str = towns) -> Verdict {
+fn verdict(words: Str, source: Source, text: Str = cases_and_jobless) -> Verdict {
   judge_in(table_of(text), said(words), Link { source })
 }
 
 test "cells, totals, averages and counts" {
-  expect verdict("410", :amount(cases("Ash", 2026))) is :holds
-  expect verdict("411", :amount(cases("Ash", 2026))) is :broken
+  expect verdict("410", :amount(cases_in("Ash", 2026))) is :holds
+  expect verdict("411", :amount(cases_in("Ash", 2026))) is :broken
   expect verdict("1,000", :amount(:total("Cases 2026"))) is :holds
   expect verdict("250", :amount(:average("Cases 2026"))) is :holds
   expect verdict("610", :amount(:across("Ash", ["Cases 2025", "Cases 2026"]))) is :holds
@@ -21,7 +17,7 @@ test "cells, totals, averages and counts" {
 }
 
 test "a share can be put in several ways" {
-  share = Source.share(cases("Ash", 2026), :total("Cases 2026"))
+  share = Source.share(cases_in("Ash", 2026), :total("Cases 2026"))
   expect verdict(each("41%", "41.0 per cent", "two in five", "more than two-fifths"), share)
     is :holds
   expect verdict(each("40%", "nearly half", "a third"), share) is :broken
@@ -29,16 +25,18 @@ test "a share can be put in several ways" {
 }
 
 test "a change is a percentage, a difference or a multiple, as the words have it" {
-  expect verdict(each("rose 105%", "210 more", "doubled", "2.1 times", "rose"), change("Ash"))
+  expect verdict(each("rose 105%", "210 more", "doubled", "2.1 times", "rose"), change_in("Ash"))
     is :holds
-  expect verdict(each("fell 12%", "a drop of 48", "-12%", "fell"), change("Elm")) is :holds
-  expect verdict("more than halved", change("Yew")) is :loose
+  expect verdict(each("fell 12%", "a drop of 48", "-12%", "fell"), change_in("Elm")) is :holds
+  expect verdict("more than halved", change_in("Yew")) is :loose
 }
 
 test "the right size in the wrong direction is broken" {
-  expect verdict(each("rose 12%", "12%", "rose", "up less than 5%", "less than 5%"), change("Elm"))
-    is :broken
-  expect verdict(each("fell 12%", "-12%", "fell", "halved"), change("Oak")) is :broken
+  expect verdict(
+    each("rose 12%", "12%", "rose", "up less than 5%", "less than 5%"),
+    change_in("Elm"),
+  ) is :broken
+  expect verdict(each("fell 12%", "-12%", "fell", "halved"), change_in("Oak")) is :broken
 }
 
 test "a tie breaks highest" {
@@ -70,10 +68,12 @@ test "a total row is the total, and isn't ranked" {
 
 test "a claim whose cells are gone or unreadable neither holds nor breaks" {
   text = "Town,Cases 2025,Cases 2026\nAsh,0,4\nElm,3,1O\nOak,2,n/a\nFir,1,1\nFir,1,1"
-  expect verdict("70", :amount(cases("Yew", 2026)), text: text) is :unknown(:missing(:row, "Yew"))
-  expect verdict("1", :amount(cases("Fir", 2026)), text: text) is :unknown(:repeated(:row, "Fir"))
-  expect verdict("rose", change("Oak"), text: text) is :unknown(:no_number("Oak", _))
-  expect verdict("doubled", change("Ash"), text: text) is :unknown(:no_base)
+  expect verdict("70", :amount(cases_in("Yew", 2026)), text: text)
+    is :unknown(:missing(:row, "Yew"))
+  expect verdict("1", :amount(cases_in("Fir", 2026)), text: text)
+    is :unknown(:repeated(:row, "Fir"))
+  expect verdict("rose", change_in("Oak"), text: text) is :unknown(:no_number("Oak", _))
+  expect verdict("doubled", change_in("Ash"), text: text) is :unknown(:no_base)
   expect verdict("6", :amount(:total("Cases 2026")), text: text) is :unknown(:cannot_add(_))
   expect verdict("highest", :rank("Ash", :column("Cases 2026"), :top), text: text)
     is :unknown(:no_number("Elm", _))

@@ -1,4 +1,4 @@
-import ../links/fixtures { table_of, towns }
+import ../testing/samples { cases_and_jobless, table_of }
 
 fn sources_of(text: Str, unit: Unit, size: F64) -> List<Source> {
   from = table_of(text)
@@ -9,17 +9,18 @@ fn sources_of(text: Str, unit: Unit, size: F64) -> List<Source> {
 }
 
 test "cells, totals, shares and changes are listed" {
-  expect sources_of(towns, :plain, 352.0) == [:amount(:cell("Elm", "Cases 2026"))]
-  expect sources_of(towns, :plain, 610.0) == [:amount(:across("Ash", ["Cases 2025", "Cases 2026"]))]
-  expect sources_of(towns, :percent, 41.0)
+  expect sources_of(cases_and_jobless, :plain, 352.0) == [:amount(:cell("Elm", "Cases 2026"))]
+  expect sources_of(cases_and_jobless, :plain, 610.0)
+    == [:amount(:across("Ash", ["Cases 2025", "Cases 2026"]))]
+  expect sources_of(cases_and_jobless, :percent, 41.0)
     == [:share(:cell("Ash", "Cases 2026"), :total("Cases 2026"))]
-  expect sources_of(towns, :times, 2.05)
+  expect sources_of(cases_and_jobless, :times, 2.05)
     == [:change(:cell("Ash", "Cases 2025"), :cell("Ash", "Cases 2026"))]
 }
 
 test "rates aren't added up, and unlike columns aren't compared" {
-  expect sources_of(towns, :plain, 18.7).is_empty()
-  expect sources_of(towns, :plain, 4.5 - 410.0).is_empty()
+  expect sources_of(cases_and_jobless, :plain, 18.7).is_empty()
+  expect sources_of(cases_and_jobless, :plain, 4.5 - 410.0).is_empty()
 }
 
 test "a change runs forward in time, whichever way the table does" {

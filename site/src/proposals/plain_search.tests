@@ -1,7 +1,7 @@
 // The search against a plain one, which lists every cell and calculation of a table of two years
 // and tries each in whole numbers. It shares no arithmetic with the real one.
-import ../links/fixtures { said, table_of }
 import ../links/source { Move, Source, Term }
+import ../testing/samples { said, table_of }
 import ../words/sentences { Span }
 import ../words/trend { Direction }
 import ./context { Context }

@@ -1,8 +1,8 @@
-import ../links/fixtures { said, table_of, towns }
+import ../testing/samples { cases_and_jobless, cases_in, change_in, said, table_of }
 import ../words/sentences { Span }
 
 // The claim is the part of the paragraph that's in square brackets.
-fn proposed(marked: Str, text: Str = towns) -> List<Proposal> {
+fn proposed(marked: Str, text: Str = cases_and_jobless) -> List<Proposal> {
   story = marked.replace("[", "").replace("]", "")
   span = Span { start: marked.cut('[').0.size, end: marked.cut(']').0.size - 1 }
   sentence =
@@ -13,19 +13,15 @@ fn proposed(marked: Str, text: Str = towns) -> List<Proposal> {
   Search(from, named).propose(said(span.of(story)), around)
 }
 
-fn sources(marked: Str, text: Str = towns) -> List<Source> {
+fn sources(marked: Str, text: Str = cases_and_jobless) -> List<Source> {
   proposed(marked, text: text).map(proposal => proposal.link.source)
 }
 
-fn cases(town: Str, year: Int) -> Term { :cell(town, "Cases {year}") }
-
-fn change(town: Str) -> Source { :change(cases(town, 2025), cases(town, 2026)) }
-
 test "a cell, a total, a share, a change and a rank are each proposed" {
-  expect sources("Elm had [352].") == [:amount(cases("Elm", 2026))]
+  expect sources("Elm had [352].") == [:amount(cases_in("Elm", 2026))]
   expect sources("In 2026 there were [1,000].")[0] == :amount(:total("Cases 2026"))
-  expect sources("Ash had [41%] of them.") == [:share(cases("Ash", 2026), :total("Cases 2026"))]
-  expect sources("Cases [doubled] in Ash.") == [change("Ash")]
+  expect sources("Ash had [41%] of them.") == [:share(cases_in("Ash", 2026), :total("Cases 2026"))]
+  expect sources("Cases [doubled] in Ash.") == [change_in("Ash")]
   expect sources("Yew had the [steepest fall].")[0] is :rank("Yew", :percent_change(_), :top)
 }
 
@@ -37,10 +33,10 @@ test "every source that fits is proposed, and the row that's named comes first" 
 }
 
 test "a direction word rules out a change the other way, and a bare figure doesn't" {
-  expect sources("Cases [rose 12%].") == [change("Oak")]
-  expect sources("Cases [fell 12%].") == [change("Elm")]
+  expect sources("Cases [rose 12%].") == [change_in("Oak")]
+  expect sources("Cases [fell 12%].") == [change_in("Elm")]
   expect proposed("Elm fell last year, by [12%].").map(it => it.link)
-    == [Link { source: change("Elm"), is_reversed: true }, Link { source: change("Oak") }]
+    == [Link { source: change_in("Elm"), is_reversed: true }, Link { source: change_in("Oak") }]
 }
 
 test "a match in a row that the story doesn't name isn't anchored" {
@@ -61,7 +57,7 @@ test "a round figure is exact if it can be, and rounded if it must be" {
 
 test "one row is compared with another that's named beside it" {
   expect sources("Elm had [five times] as many as Yew.")
-    == [:change(cases("Yew", 2026), cases("Elm", 2026))]
+    == [:change(cases_in("Yew", 2026), cases_in("Elm", 2026))]
 }
 
 test "a story about a run of years is about the last of them" {
@@ -73,7 +69,7 @@ test "a story about a run of years is about the last of them" {
 }
 
 test "a verb by itself is about its subject" {
-  expect sources("In Elm, cases [fell].") == [change("Elm")]
+  expect sources("In Elm, cases [fell].") == [change_in("Elm")]
   expect sources("In Elm, cases [rose].").is_empty()
 }
 

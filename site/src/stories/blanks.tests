@@ -1,7 +1,8 @@
 // A revision that only takes numbers away has nothing to correct.
 import ../links/source { Move, Source }
 import ../links/threshold { Threshold }
-import ./checking { judged, one_of }
+import ../testing/checking { judged }
+import ../testing/samples { one_of }
 
 const rises = Move { from: "2025", to: "2026", direction: :up }
 

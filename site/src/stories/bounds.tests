@@ -1,5 +1,6 @@
 // Words that put a number on one side of a figure.
-import ./checking { cases, corrected, linked, one_of, reviewed, verdicts }
+import ../testing/checking { corrected, linked, reviewed, verdicts }
+import ../testing/samples { cases, one_of }
 import ./review { Item }
 
 fn rates(ashby: Str) -> Text {
@@ -15,9 +16,10 @@ test "a rate that fell below 5% is broken when it's revised to 5.1%" {
 // Ashby had 300 cases. Each "#" is 400 if they went up to 412, and 200 if they went down to 188.
 // The words have to be called broken just when the revised number isn't on their side of that.
 fn check_verdict(words: Str, has_risen: Bool, revised: Int, is_true_of: fn(Int) -> Bool) -> Item {
-  (original, figure) = if has_risen { (cases(412), 400) } else { (cases(188), 200) }
+  (original, figure) = if has_risen { (cases(), 400) } else { (cases(ashby: 188), 200) }
   text = "Ashby's cases {words.replace("#", "{figure}")}."
-  last = reviewed(linked(text, original), original, cases(revised)).last() else panic("no claim")
+  last =
+    reviewed(linked(text, original), original, cases(ashby: revised)).last() else panic("no claim")
   expect if is_true_of(figure) { last.status is :holds | :loose } else { last.status == :broken }
   last
 }

@@ -1,6 +1,7 @@
 // When a rank, or a direction with no figure, is confirmed in bulk.
 import ../links/inputs
-import ./checking { cases, clear_matches, jobs, one_of, pasted }
+import ../testing/checking { clear_matches, pasted }
+import ../testing/samples { cases, jobs, one_of }
 
 const votes = """
   Candidate,Votes 2022,Votes 2026
@@ -13,7 +14,7 @@ test "one whose sentence doesn't name its source is proposed, but isn't a clear 
   (text, cells) = each(
     ("Hiring was highest in the spring.", jobs()),
     ("Brooks's vote rose.", votes),
-    ("Elmton had the highest count in 2026.", cases(412)),
+    ("Elmton had the highest count in 2026.", cases()),
   )
 
   expect pasted(text, cells).map(item => (item.status, item.is_clear())) == [(:proposed, false)]
@@ -30,8 +31,8 @@ test "one whose sentence names its source is still a clear match" {
   (text, cells, wanted) = each(
     ("Unemployment was highest in May.", jobs(), "May 2026: Unemployment rate, from the top"),
     ("Tom Brooks's vote rose.", votes, "Tom Brooks: Votes 2022 to Votes 2026"),
-    ("Elmton had the highest count in 2025.", cases(412), "Elmton: Cases 2025, from the top"),
-    ("Ashby had the highest count.", cases(412), "Ashby: Cases 2026, from the top"),
+    ("Elmton had the highest count in 2025.", cases(), "Elmton: Cases 2025, from the top"),
+    ("Ashby had the highest count.", cases(), "Ashby: Cases 2026, from the top"),
   )
 
   expect clear_matches(text, cells).map(line => line.cut_text(": ").1) == [wanted]

@@ -1,5 +1,6 @@
 // Which way a table says that a number went.
-import ./checking { one_of, verdicts }
+import ../testing/checking { corrected, verdicts }
+import ../testing/samples { one_of }
 
 test "a rise isn't passed as a fall because this year comes before last year" {
   cells = "Town,This year,Last year\nAshby,412,300\nElmton,2,3"
@@ -119,7 +120,7 @@ test "those words order two columns, whatever else their headings say" {
     each("Latest,Previous month", "Cases,Prior period", "Latest count,2025", "2026,A year earlier")
   cells = "Town,{headings}\nAshby,412,300"
   expect verdicts("Cases rose, or fell.", cells, cells) == ["rose: Holds", "fell: No source found"]
-  expect checking.corrected("Ashby shot up to 412.", cells, cells.replace("412", "250"))
+  expect corrected("Ashby shot up to 412.", cells, cells.replace("412", "250"))
     == "Ashby shot up to 412."
 }
 

@@ -1,10 +1,10 @@
-import ../links/fixtures { table_of, towns }
 import ../links/verdict { Link }
+import ../testing/samples { cases_and_jobless, table_of }
 import ./typeset
 
 const link = Link { source: :row_count }
 
-fn fresh(text: Str) -> Story { rewrite(Story(), text, table_of(towns)) }
+fn fresh(text: Str) -> Story { rewrite(Story(), text, table_of(cases_and_jobless)) }
 
 fn confirmed(story: Story) -> List<Text> {
   story.claims.filter(it => it.decision is :confirmed(_)).map(it => it.words)
@@ -41,20 +41,25 @@ test "confirming all at once passes over a claim with several sources, or none" 
 
 test "only sentences that haven't changed keep their links, wherever they've moved" {
   story = all_confirmed("Ash had 410. Elm had 352. Oak had 168.")
-  edited = rewrite(story, "A headline\nOak had 168. Yew had 352. Ash had 410.", table_of(towns))
+  edited = rewrite(
+    story,
+    "A headline\nOak had 168. Yew had 352. Ash had 410.",
+    table_of(cases_and_jobless),
+  )
   expect edited.claims.map(it => it.words) == ["168", "352", "410"]
   expect confirmed(edited) == ["168", "410"]
 }
 
 test "a sentence that has been copied doesn't lend its link to the copy" {
-  edited = rewrite(all_confirmed("It had 410."), "It had 410. It had 410.", table_of(towns))
+  edited =
+    rewrite(all_confirmed("It had 410."), "It had 410. It had 410.", table_of(cases_and_jobless))
   expect edited.claims.size == 2 and confirmed(edited).is_empty()
 }
 
 test "a corrected claim survives an edit, even if the finder would pass over its new words" {
   var story = all_confirmed("Ash lost two.")
   story.accept(0, "one")
-  expect confirmed(rewrite(story, "Ash lost one. Sad.", table_of(towns))) == ["one"]
+  expect confirmed(rewrite(story, "Ash lost one. Sad.", table_of(cases_and_jobless))) == ["one"]
 }
 
 test "the table's names and numbers help to find the claims" {
@@ -72,7 +77,7 @@ fn with_a_split_claim() -> Story {
 
 test "a claim that a correction has split across two lines isn't lost in an edit" {
   story = with_a_split_claim()
-  edited = rewrite(story, "{story.text()} Sad.", table_of(towns))
+  edited = rewrite(story, "{story.text()} Sad.", table_of(cases_and_jobless))
   expect edited.claims.map(it => it.words) == ["98", "half"] and confirmed(edited).is_empty()
 }
 
@@ -90,7 +95,7 @@ test "a claim that a correction has split across two lines is drawn once" {
 
 test "saving a story as it was keeps the links of a sentence that's in it twice" {
   story = all_confirmed("Ash had 410.\n\nIt's a lot. Ash had 410.")
-  expect confirmed(rewrite(story, story.text(), table_of(towns))) == ["410", "410"]
+  expect confirmed(rewrite(story, story.text(), table_of(cases_and_jobless))) == ["410", "410"]
 }
 
 const few_sentences: List<Text> = ["Ash had 410.", "It had 352.", "Sad."]
@@ -116,6 +121,7 @@ test "a paragraph that an edit leaves alone keeps each link in its place" (
   var wanted = story.claims.map(it => it.decision)
   wanted.remove_range(first, first + 2)
   if not is_removed { paragraphs.insert(at, "Yew is fine. Sad.") }
-  expect rewrite(story, paragraphs.join("\n"), table_of(towns)).claims.map(it => it.decision)
+  expect rewrite(story, paragraphs.join("\n"), table_of(cases_and_jobless)).claims
+      .map(it => it.decision)
     == wanted
 }

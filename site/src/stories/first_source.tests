@@ -1,10 +1,11 @@
 // Which source comes first for a direction with no figure.
-import ./checking { cases, clear_matches, jobs, pasted, sources }
+import ../testing/checking { clear_matches, pasted, sources }
+import ../testing/samples { cases, jobs }
 
 test "a town's own change comes before that of the towns added together" {
   text = "Cases rose in Ashby but fell in Elmton."
-  expect clear_matches(text, cases(412)) == ["rose: Ashby: Cases 2025 to Cases 2026"]
-  expect sources(pasted(text, cases(412))[1])
+  expect clear_matches(text, cases()) == ["rose: Ashby: Cases 2025 to Cases 2026"]
+  expect sources(pasted(text, cases())[1])
     == ["Elmton: Cases 2025 to Cases 2026", "Ashby + Elmton: Cases 2025 to Cases 2026"]
 }
 
@@ -13,12 +14,12 @@ const all_rows = "All rows: Cases 2025 to Cases 2026"
 
 test "a town that's named after the direction comes before the total, and neither is clear" {
   text = each("Cases fell in Elmton.", "Cases were down from last year in Elmton.")
-  expect sources(pasted(text, cases(412))[0]) == [elmton, all_rows]
-  expect clear_matches(text, cases(412)).is_empty()
+  expect sources(pasted(text, cases())[0]) == [elmton, all_rows]
+  expect clear_matches(text, cases()).is_empty()
 }
 
 test "the total stays first if its row is named too, or if the sentence names no row" {
-  cells = "{cases(412)}\nTotal,897,855"
+  cells = "{cases()}\nTotal,897,855"
   expect sources(pasted("Cases fell in Elmton.", cells)[0]) == [elmton, all_rows]
   expect sources(pasted("Cases fell in total and in Elmton.", cells)[0]) == [all_rows, elmton]
   expect sources(pasted("Cases fell.", cells)[0]) == [all_rows]
@@ -68,7 +69,7 @@ test "it does so in a long table too, where those months aren't next to each oth
     == "Jobs: May against Feb"
 }
 
-const towns: List<Text> = ["Ashby", "Elmton", "Oakham", "Yewdale"]
+const places: List<Text> = ["Ashby", "Elmton", "Oakham", "Yewdale"]
 
 fn has_moved(from: Int, to: Int, is_up: Bool) -> Bool {
   if is_up { to > from } else { to < from }
@@ -80,17 +81,17 @@ test "each town that moved that way comes before the total and their sum, wherev
   has_three: Bool,
   place: u8,
 ) {
-  rows = List.filled_by(4, at => "{towns[at]},{counts[at][0]},{counts[at][1]}")
+  rows = List.filled_by(4, at => "{places[at]},{counts[at][0]},{counts[at][1]}")
   named = List.filled_by(if has_three { 3 } else { 2 }, at => at)
-  var words = named.map(at => "in {towns[at]}")
+  var words = named.map(at => "in {places[at]}")
   words.insert(place % (named.size + 1), if is_up { "rose" } else { "fell" })
   found = sources(pasted("Cases {words.join(", ")}.", "Town,2025,2026\n{rows.join("\n")}")[0])
     .map(title => "{title.cut(':').0}")
 
-  singles = named.filter(at => has_moved(counts[at][0], counts[at][1], is_up)).map(at => towns[at])
+  singles = named.filter(at => has_moved(counts[at][0], counts[at][1], is_up)).map(at => places[at])
   expect found.first_items(singles.size).sorted() == singles
   (before, after) = (named.sum(at => Int(counts[at][0])), named.sum(at => Int(counts[at][1])))
-  sum = named.map(at => towns[at]).join(" + ")
+  sum = named.map(at => places[at]).join(" + ")
   expect found[singles.size..].filter(name => name != "All rows")
     == if has_moved(before, after, is_up) { [sum] } else { [] }
 }

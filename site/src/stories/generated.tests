@@ -1,16 +1,16 @@
 // Stories that are put together from parts, so that what's true of them is known without reading
 // them. Each goes through the finder, the search and the review, as it does on the page.
-import ../links/fixtures { table_of }
 import ../links/verdict { Link }
+import ../testing/checking { linked, reviewed }
+import ../testing/samples { cases, one_of, table_of }
 import ./bulk
-import ./checking { cases, linked, one_of, reviewed }
 import ./editing
 import ./review { Item }
 import ./story { Story }
 
 // The sentence's last claim, once Ashby's 400 cases have been revised.
 fn last_claim(text: Str, ashby: Int) -> Item {
-  reviewed(linked(text, cases(400)), cases(400), cases(ashby)).last()
+  reviewed(linked(text, cases(ashby: 400)), cases(ashby: 400), cases(ashby: ashby)).last()
     else panic("{text} has a claim")
 }
 
@@ -38,8 +38,11 @@ test "a verb of rising with up to is read as it is with to" (figure: u8, space: 
   verb = each("climbed", "rose", "have risen", "jumped", "soared", "grew", "are climbing", "rises")
   (gap, rest) = (one_of(spaces, space), "{one_of(figures, figure)}, in all.")
   [with_words, without] = ["{verb}{gap}up{gap}to", "{verb} to"].map(words => {
-    reviewed(linked("Ashby's cases {words} {rest}", cases(400)), cases(400), cases(ashby % 600))
-      .map(item => (item.words, item.proposals, item.status, item.corrections))
+    reviewed(
+      linked("Ashby's cases {words} {rest}", cases(ashby: 400)),
+      cases(ashby: 400),
+      cases(ashby: ashby % 600),
+    ).map(item => (item.words, item.proposals, item.status, item.corrections))
   }) else panic("there are two")
 
   expect with_words == without
@@ -97,12 +100,12 @@ test "a corrected sentence says which way the number really went, or is still wr
   (word, gap) = (one_of(verbs, verb), one_of(spaces, space))
   text = one_of(accounts(written, word, gap), shape)
   revised = each(300 + Int(step), 300)
-  var story = linked(text, cases(written))
-  for item in reviewed(story, cases(written), cases(revised)) {
+  var story = linked(text, cases(ashby: written))
+  for item in reviewed(story, cases(ashby: written), cases(ashby: revised)) {
     if item.corrections.first() is some(best) { story.accept(item.index, best) }
   }
 
-  wrong = review.wrong_sentences(reviewed(story, cases(written), cases(revised)))
+  wrong = review.wrong_sentences(reviewed(story, cases(ashby: written), cases(ashby: revised)))
   expect wrong.is_empty() == (revised != 300)
   if revised != 300 {
     expect story.text() == one_of(accounts(revised, word, gap), shape)
@@ -152,13 +155,13 @@ test "accepting all the corrections changes every figure outside a quotation, an
   passages: List<Passage>,
 ) {
   few = passages[..min(passages.size, 4)]
-  original = cases(412)
+  original = cases()
   var story = editing.rewrite(Story(), few.map(it => it.text(412)).join(""), table_of(original))
   for index in 0..story.claims.size {
     if story.claims[index].words != "412" { continue }
     story.decide(index, :confirmed(Link { source: :amount(:cell("Ashby", "Cases 2026")) }))
   }
 
-  bulk.accept_routine_corrections(edit story, table_of(original), table_of(cases(405)))
+  bulk.accept_routine_corrections(edit story, table_of(original), table_of(cases(ashby: 405)))
   expect story.text() == few.map(it => it.text(405)).join("")
 }

@@ -1,11 +1,9 @@
 // A revision that changes no number has nothing to correct, whatever it does to the total rows.
+import ../links/explain
 import ../links/source { Move, Source }
 import ../links/threshold { Threshold }
-import ../links/explain
-import ../links/fixtures
-import ../tables/reader
 import ../tables/table { Rename, Table }
-import ./checking { one_of }
+import ../testing/samples { one_of, revision_of, said, table_of }
 
 const rises = Move { from: "2025", to: "2026", direction: :up }
 
@@ -29,14 +27,16 @@ const sources: List<(Source, Reads)> = [
 ]
 
 // Two rows have one name, and neither is new for that.
-const towns = "Town,2025,2026\nAsh,40,90\nElm,30,50\nOther,5,6\nOther,7,8"
+const ordinary_rows = "Town,2025,2026\nAsh,40,90\nElm,30,50\nOther,5,6\nOther,7,8"
 
 type Fate = kept | in_capitals | dropped | renamed(u8)
 type Extras = List<u8> where it.size <= 2
 
 data Edit { name: u8, fate: Fate, extras: Extras, is_first: Bool }
 
-// "England" has been marked as the total.
+// She has marked this as the total.
+const marks: List<Text> = ["England"]
+
 fn Edit.name_before(self) -> Text { one_of(["Total", "All towns", "England"], @name) }
 
 fn Edit.name_after(self) -> Text? {
@@ -50,23 +50,13 @@ fn Edit.name_after(self) -> Text? {
 
 fn with_rows(lines: [Text], is_first: Bool) -> Text {
   added = lines.map(line => "\n{line}").join("")
-  if is_first { towns.replace("\nAsh", "{added}\nAsh") } else { "{towns}{added}" }
-}
-
-fn read(text: Str) -> Table {
-  reader.read(text, totals: ["England"]) catch e { panic("{e.message()}") }
-}
-
-fn revise(text: Str, original: Table, renames: [Rename]) -> Table {
-  reader.read_revision(text, original, totals: ["England"], renames: renames) catch e {
-    panic("{e.message()}")
-  }
+  if is_first { ordinary_rows.replace("\nAsh", "{added}\nAsh") } else { "{ordinary_rows}{added}" }
 }
 
 // What a source comes to, as the page would show it.
 fn shown(found: Source, from: Table) -> Text? {
   value = found.value(from) catch _ { return none }
-  explain.working(value, fixtures.said("7"))
+  explain.working(value, said("7"))
 }
 
 test "each source comes to what it did or can't be checked, until the total has been named" (
@@ -77,8 +67,8 @@ test "each source comes to what it did or can't be checked, until the total has 
     Set.of(change.extras.map(pick => one_of(["Total excluding Ash", "North total"], pick))).keys()
   own = [after].filter_map(name => "{try name},700,900")
   text = with_rows(own + extras.map(name => "{name},300,400"), change.is_first)
-  original = read(with_rows(["{before},700,900"], change.is_first))
-  revised = revise(text, original, [])
+  first = with_rows(["{before},700,900"], change.is_first)
+  (original, revised) = (table_of(first, totals: marks), revision_of(first, text, totals: marks))
 
   // A revision's only total row is taken at its word.
   is_kept = change.fate is :kept | :in_capitals
@@ -93,13 +83,13 @@ test "each source comes to what it did or can't be checked, until the total has 
     expect shown(found, revised) == if is_stopped { none } else { shown(found, original) }
   }
 
-  named =
-    revise(text, original, [Rename { axis: :row, original: before, revised: after else return }])
+  rename = Rename { axis: :row, original: before, revised: after else return }
+  named = revision_of(first, text, totals: marks, renames: [rename])
   for (found, _) in sources { expect shown(found, named) == shown(found, original) }
 }
 
 test "the sum of a table with several total rows doesn't change with their names" {
-  original = read("{towns}\nNorth total,300,400\nSouth total,200,500")
+  first = "{ordinary_rows}\nNorth total,300,400\nSouth total,200,500"
   (lines, is_stopped) = each(
     ("", false),
     ("North total,300,400", false),
@@ -107,10 +97,9 @@ test "the sum of a table with several total rows doesn't change with their names
     ("North total,300,400\nSouth,200,500", true),
   )
 
-  revised = revise("{towns}\n{lines}", original, [])
-  named = revise("{towns}\n{lines}", original, [
-    Rename { axis: :row, original: "South total", revised: "South" },
-  ])
+  (original, text) = (table_of(first), "{ordinary_rows}\n{lines}")
+  rename = Rename { axis: :row, original: "South total", revised: "South" }
+  (revised, named) = (revision_of(first, text), revision_of(first, text, renames: [rename]))
   for (found, reads) in sources {
     was = shown(found, original)
     expect shown(found, revised) == if is_stopped and reads != :chosen_rows { none } else { was }

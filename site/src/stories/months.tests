@@ -1,8 +1,8 @@
 // The rows that a month or a quarter names, through the search and the review.
-import ../links/fixtures { table_of }
 import ../proposals/proposals
 import ../tables/periods
-import ./checking { clear_matches, jobs, one_of, pasted, sources }
+import ../testing/checking { clear_matches, pasted, sources }
+import ../testing/samples { jobs, one_of, table_of }
 import ./unchecked
 
 const two_years = """

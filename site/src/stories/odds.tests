@@ -1,9 +1,9 @@
 // Shares such as "seven in 10".
 import ../links/explain
-import ../links/fixtures { said }
 import ../links/verdict { Link }
 import ../numbers/ratio { Ratio }
-import ./checking { linked, one_of, reviewed, verdicts }
+import ../testing/checking { linked, reviewed, verdicts }
+import ../testing/samples { one_of, said }
 
 fn poll(yes: Int) -> Text { "Answer,People\nYes,{yes}\nNo,{1000 - yes}" }
 

@@ -1,6 +1,6 @@
-import ../links/fixtures { said, table_of }
 import ../links/source { Source }
-import ./checking { cases, reviewed }
+import ../testing/checking { reviewed }
+import ../testing/samples { cases, said, table_of }
 import ./editing
 import ./story { Mark }
 
@@ -97,12 +97,12 @@ const shortfall = Source.change(:cell("Ashby", "Cases 2026"), :cell("Oakham", "C
 
 test "a repeat waits if the page proposes another source for it than the one that she linked" {
   elmton = Source.amount(:cell("Elmton", "Cases 2026"))
-  expect labels_after_linking("It was 412. Ashby had 412.", elmton, cases(412))
+  expect labels_after_linking("It was 412. Ashby had 412.", elmton, cases())
     == ["Broken", "Proposed"]
 }
 
 test "a repeat waits if the search may have missed a source for it" {
-  cells = "{cases(412)}\nOther,5,412\nOther,6,7"
+  cells = "{cases()}\nOther,5,412\nOther,6,7"
   expect labels_after_linking("Ashby had 412. It was 412.", ashby, cells) == ["Holds", "Proposed"]
 }
 
@@ -125,24 +125,23 @@ test "a repeat gets the tightest rounding at which it holds, whether or not it w
 }
 
 test "a repeat is rounded by the revision, if that's where its figure came from" {
-  (original, revised) = (cases(412), cases(4_230_091))
+  (original, revised) = (cases(), cases(ashby: 4_230_091))
   story = after_linking("It was 4.2 million. It was 4,200,000.", gap, original, revised)
   expect labels(story, original, revised) == ["Holds", "Holds"]
 }
 
 test "a wrong figure's repeats are broken with it" {
-  expect labels_after_linking("The gap is 320. It was 320.", gap, cases(412))
-    == ["Broken", "Broken"]
+  expect labels_after_linking("The gap is 320. It was 320.", gap, cases()) == ["Broken", "Broken"]
 }
 
 test "a repeat with another direction only follows a change that went its way" {
   (lead, rest) =
     (each("It was 321.", "It fell by 321."), "It rose by 321. It was +321. It was 321.")
-  expect labels_after_linking("{lead} A drop of 321. {rest}", shortfall, cases(412))
+  expect labels_after_linking("{lead} A drop of 321. {rest}", shortfall, cases())
     == ["Holds", "Holds", "No source found", "No source found", "Holds"]
-  expect labels_after_linking("It was 321. A drop of 321. {rest}", gap, cases(412))
+  expect labels_after_linking("It was 321. A drop of 321. {rest}", gap, cases())
     == ["Holds", "No source found", "Holds", "Holds", "Holds"]
-  expect labels_after_linking("It was 412. It rose by 412.", ashby, cases(412))
+  expect labels_after_linking("It was 412. It rose by 412.", ashby, cases())
     == ["Holds", "No source found"]
 }
 
@@ -159,7 +158,7 @@ test "a sum is the same source in whichever order she chose its rows" {
     ),
   )
 
-  expect labels_after_linking("It was {figure}. Ashby and Elmton had {figure}.", found, cases(412))
+  expect labels_after_linking("It was {figure}. Ashby and Elmton had {figure}.", found, cases())
     == ["Holds", "Holds"]
 }
 
@@ -170,6 +169,6 @@ test "a sum of other rows, or in another column, is another source" {
     Source.amount(:sum(["Elmton", "Ashby"], "Cases 2025")),
   )
 
-  expect labels_after_linking("It was 764. Ashby and Elmton had 764.", other, cases(412))
+  expect labels_after_linking("It was 764. Ashby and Elmton had 764.", other, cases())
     == ["Broken", "Proposed"]
 }

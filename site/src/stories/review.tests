@@ -1,6 +1,6 @@
 import ../example/example
 import ../links/explain
-import ../links/fixtures { table_of }
+import ../testing/samples { table_of }
 import ./editing
 
 fn reviewed(of: Story, latest: Str) -> List<Item> {

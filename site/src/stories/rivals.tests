@@ -1,7 +1,7 @@
 // A figure that's in two cells has two possible sources, whatever else is in the table.
-import ./checking { one_of, reviewed }
+import ../testing/checking { reviewed }
+import ../testing/samples { one_of, table_of }
 import ./editing
-import ../links/fixtures { table_of }
 import ./story { Story }
 
 fn is_clear(text: Str, cells: Str) -> Bool {

@@ -1,10 +1,8 @@
 // A corrected figure is held to its own precision, and not to that of the words that it replaced.
-import ../links/fixtures { table_of }
+import ../testing/checking { linked, reviewed }
+import ../testing/samples { homes, table_of }
 import ./bulk
-import ./checking { linked, reviewed }
 import ./story { Story }
-
-fn homes(ashby: Int) -> Text { "Town,Homes\nAshby,{ashby}\nElmton,9000000" }
 
 const figures: List<(Text, Int)> = [
   ("about 5,000", 5100), ("nearly 50,000", 48_000), ("more than 3,000", 3400), ("12,000", 12_300),
@@ -21,7 +19,8 @@ test "a correction holds, with the tighter of its old rounding and that of a new
   shift: u8,
 ) {
   (words, written) = figures[pick % figures.size]
-  (original, revised) = (homes(written), homes((20 + Int(drawn)) * 10.pow(shift % 3)))
+  original = homes(written, elmton: 9_000_000)
+  revised = homes((20 + Int(drawn)) * 10.pow(shift % 3), elmton: 9_000_000)
   var story = linked("Ashby has {words} homes.", original)
   old_zeros = zeros(story) else panic("{words} has a source")
   bulk.accept_routine_corrections(edit story, table_of(original), table_of(revised))

@@ -1,10 +1,10 @@
 // Nothing is confirmed for the editor against what its own sentence says.
-import ../links/fixtures { said, table_of }
 import ../links/source { Source }
 import ../proposals/by_hand
 import ../tables/reader
 import ../tables/table { Rename }
-import ./checking { one_of, pasted, reviewed }
+import ../testing/checking { pasted, reviewed }
+import ../testing/samples { one_of, said, table_of }
 import ./editing
 import ./repeats
 import ./story { Story }

@@ -1,20 +1,21 @@
 // The sum of chosen rows, through the search and the review.
 import ../links/explain
 import ../links/source { Source }
-import ./checking { cases, judged, linked, reviewed }
+import ../testing/checking { judged, linked, reviewed }
+import ../testing/samples { cases }
 import ./warnings { Warning }
 
 const northern = Source.amount(:sum(["Ashby", "Oakham"], "Cases 2026"))
 
 test "a sum can't be checked without a number for each of its rows" {
   oakham = each("Oakham,77,*", "Oakham,77,", "Oakham,77,<5", "", "Oakham,77,91\nOakham,1,2")
-  item = judged(northern, "503", cases(412), cases(380).replace("Oakham,77,91", oakham))
+  item = judged(northern, "503", cases(), cases(ashby: 380).replace("Oakham,77,91", oakham))
   expect item.status == :unknown and item.corrections.is_empty()
 }
 
 test "a sum doesn't need the other rows" {
   elmton = each("Elmton,520,*", "Elmton,520,3S2", "")
-  expect judged(northern, "503", cases(412), cases(412).replace("Elmton,520,352", elmton)).status
+  expect judged(northern, "503", cases(), cases().replace("Elmton,520,352", elmton)).status
     == :holds
 }
 
@@ -38,14 +39,14 @@ fn proposed(text: Str, cells: Str) -> List<Text> {
   item.proposals.map(proposal => explain.title(proposal.link.source))
 }
 
-const towns: List<Text> = ["Ashby", "North Ashby", "Elmton", "Oakham"]
+const places: List<Text> = ["Ashby", "North Ashby", "Elmton", "Oakham"]
 
 // Each set of rows has a sum that nothing else in the table comes to.
 const digits = "Town,N\nAshby,11\nNorth Ashby,101\nElmton,1001\nOakham,10001\nTotal,11114"
 
 test "a sum is proposed for exactly the rows that the sentence names, unless that's all" {
   (named, added) = (each(1..16), each(1..16))
-  names = [0, 1, 2, 3].filter(at => (named >> at) & 1 == 1).map(at => towns[at])
+  names = [0, 1, 2, 3].filter(at => (named >> at) & 1 == 1).map(at => places[at])
   sum = [0, 1, 2, 3].sum(at => if (added >> at) & 1 == 1 { 10.pow(at + 1) + 1 } else { 0 })
   found = proposed("Elmton is near. In total, {names.join(" and ")} had {sum}.", digits)
   wanted: List<Text> = if named == added and 2 <= names.size < 4 {
@@ -59,7 +60,7 @@ test "a sum is proposed for exactly the rows that the sentence names, unless tha
 
 test "a sum's change is proposed, however it's put" {
   words = each("rose 33%", "rose by 126", "rose by a third", "came to 1.3 times that", "rose")
-  expect proposed("Ashby and Oakham together {words}.", cases(412))
+  expect proposed("Ashby and Oakham together {words}.", cases())
     .has("Ashby + Oakham: Cases 2025 to Cases 2026")
 }
 

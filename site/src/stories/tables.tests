@@ -2,7 +2,8 @@
 import ../links/explain
 import ../proposals/proposals { Search }
 import ../tables/reader
-import ./checking { one_of, verdicts }
+import ../testing/checking { verdicts }
+import ../testing/samples { one_of }
 import ./editing
 import ./review
 import ./story { Story }

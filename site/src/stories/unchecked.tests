@@ -1,17 +1,14 @@
 import ../proposals/proposals
-import ../tables/reader
 import ../tables/table { Rename }
+import ../testing/samples { revision_of, table_of }
 
 const original = "Town,A,B\nAshby,1,2\nNorth Ashby,3,\nOakham,5,6\nEngland,9,8"
 const text = "Ashby's up\nNorth Ashby won. Oakham lost to Ashby. Oak Vale is new. England is fine."
 
 // The first word of each sentence that names a changed or missing row.
 fn listed(revised: Str, renames: [Rename] = []) -> Text {
-  first = reader.read(original, totals: ["England"]) catch e { panic("{e.message()}") }
-  second = reader.read_revision(revised, first, totals: ["England"], renames: renames) catch e {
-    panic("{e.message()}")
-  }
-
+  first = table_of(original, totals: ["England"])
+  second = revision_of(original, revised, totals: ["England"], renames: renames)
   named = proposals.rows_named(first, text) + proposals.rows_named(second, text)
   about_changes(text, named, first, second).map(span => "{span.of(text).cut(' ').0}").join(" ")
 }

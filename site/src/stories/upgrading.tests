@@ -1,6 +1,6 @@
-import ../links/fixtures { table_of }
+import ../testing/samples { homes, table_of }
 
-const homes = "Town,Homes\nAsh,12000\nElm,11960"
+const original = homes(12_000, elmton: 11_960)
 
 fn linked(town: Str, rounded_zeros: Size) -> Decision {
   :confirmed(Link { source: :amount(:cell(town, "Homes")), rounded_zeros })
@@ -20,7 +20,7 @@ fn marked_story(marked: Str, it: Claim = Claim {}) -> Story {
 }
 
 fn upgraded(marked: Str, it: Claim = Claim {}) -> Story {
-  story = upgrade(marked_story(marked, it: it), table_of(homes))
+  story = upgrade(marked_story(marked, it: it), table_of(original))
   expect story.text() == marked.replace("[", "").replace("]", "")
   story
 }
@@ -37,13 +37,13 @@ test "a saved claim keeps its up to only where a new one would" {
 }
 
 test "zeros that were rounding only for a ceiling's sake become exact" {
-  (town, saved_zeros, zeros) = each(("Ash", 3, 0), ("Elm", 3, 2), ("Elm", 0, 0))
+  (town, saved_zeros, zeros) = each(("Ashby", 3, 0), ("Elmton", 3, 2), ("Elmton", 0, 0))
   story = upgraded("It had [up to 12,000].", it: Claim { decision: linked(town, saved_zeros) })
   expect story.claims[0].decision == linked(town, zeros)
 }
 
 test "any other claim is kept as it was" {
-  it = Claim { decision: linked("Ash", 3), was: "up to 9,000", is_late: true }
+  it = Claim { decision: linked("Ashby", 3), was: "up to 9,000", is_late: true }
   expect upgraded("A total of [up to 12,000].", it: it).claims
     == [Claim { ..it, before: "A total of ", words: "up to 12,000" }]
 }
@@ -55,7 +55,7 @@ test "a corrected claim's first words lose their up to as well" {
 }
 
 test "an up or a down that wasn't a claim becomes one, and is open" {
-  it = Claim { decision: linked("Ash", 0), is_late: true }
+  it = Claim { decision: linked("Ashby", 0), is_late: true }
   story = upgraded("It went [up to 5], down from [9]. It was up from then.", it: it)
   expect story.claims.map(one => (one.words, one.decision is :open, one.is_late)) == [
     ("up", true, true), ("5", false, true), ("down", true, true), ("9", false, true),
@@ -65,7 +65,7 @@ test "an up or a down that wasn't a claim becomes one, and is open" {
 
 test "upgrading a story a second time adds no claim" {
   story = upgraded("It went [up to 5], down from [9].")
-  expect upgrade(story, table_of(homes)).claims == story.claims
+  expect upgrade(story, table_of(original)).claims == story.claims
 }
 
 // Each has what the earlier page marked, and the words of its claims today. Those that end in a "+"
@@ -96,5 +96,5 @@ test "an upgrade leaves each link on its own figure, and each new claim open" (p
     }
   }
 
-  expect upgrade(earlier, table_of(homes)).claims.map(it => (it.words, it.decision)) == wanted
+  expect upgrade(earlier, table_of(original)).claims.map(it => (it.words, it.decision)) == wanted
 }

@@ -1,5 +1,6 @@
 // Words that aren't marked are never corrected, so the bulk action has to leave them true.
-import ./checking { corrected, one_of }
+import ../testing/checking { corrected }
+import ../testing/samples { homes, one_of }
 
 // Ashby's number goes from 300 to the "#", which is also the total's last three digits.
 const layouts: List<Text> = [
@@ -37,8 +38,6 @@ test "a sentence about a move is corrected in bulk just if the number still went
   expect corrected(text, cells.replace("#", "{written}"), cells.replace("#", "{revised}"))
     == if is_same_way { accounts(revised, written > 300)[shape] } else { text }
 }
-
-fn homes(ashby: Int) -> Text { "Town,Homes\nAshby,{ashby}\nElmton,7000" }
 
 test "a count's noun still agrees with it after the bulk action" {
   (written, revised) = (each(1, 2, 352), each(0, 1, 3))

@@ -1,15 +1,16 @@
 // A claim has to take in the whole of the number that was written.
 import ../numbers/ratio { Ratio }
+import ../testing/checking { corrected, verdicts }
+import ../testing/samples { homes, one_of }
 import ../words/finder
 import ../words/wording { Wording }
-import ./checking { corrected, one_of, verdicts }
-
-fn homes(ashby: Int) -> Text { "Town,Homes\nAshby,{ashby}\nElmton,7000\nOakham,9000" }
 
 test "two hundred and forty is one figure, and is judged to its last digit" {
   text = "Two hundred and forty homes are in Ashby."
-  expect verdicts(text, homes(240), homes(160)) == ["Two hundred and forty: Broken"]
-  expect corrected(text, homes(240), homes(310)) == "310 homes are in Ashby."
+  expect verdicts(text, homes(240, oakham: 9000), homes(160, oakham: 9000))
+    == ["Two hundred and forty: Broken"]
+  expect corrected(text, homes(240, oakham: 9000), homes(310, oakham: 9000))
+    == "310 homes are in Ashby."
 }
 
 // The sentence has to have these claims, and no others.

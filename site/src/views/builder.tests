@@ -1,12 +1,12 @@
 import test_tabs { css }
-import ../pages { chosen, open_story, progress }
+import ../testing/pages { chosen, open_story, progress }
 
 with test_tabs
 
-const towns = "Town,2025,2026\nAsh,200,410\nElm,400,352\nOak,150,168"
+const two_years = "Town,2025,2026\nAsh,200,410\nElm,400,352\nOak,150,168"
 
 test "a figure that was mistyped can be linked by hand, and is broken at once" {
-  tab = open_story("Elm had 325.", towns)
+  tab = open_story("Elm had 325.", two_years)
   tab.click("325: No source found")
   tab.click("Link by hand")
   tab.type("Number: row", "Elm")
@@ -17,7 +17,7 @@ test "a figure that was mistyped can be linked by hand, and is broken at once" {
 }
 
 test "a share of any two numbers can be made" {
-  tab = open_story("It came to 22%.", towns)
+  tab = open_story("It came to 22%.", two_years)
   tab.click(css("#claim-0"))
   tab.click("Link by hand")
   tab.type("Part: row", "Oak")
@@ -28,7 +28,7 @@ test "a share of any two numbers can be made" {
 }
 
 test "a bare percentage for a fall is understood as one" {
-  tab = open_story("The change there was 13%.", towns)
+  tab = open_story("The change there was 13%.", two_years)
   tab.click(css("#claim-0"))
   tab.click("Link by hand")
   tab.type("Calculation", "A change or a difference")
@@ -39,7 +39,7 @@ test "a bare percentage for a fall is understood as one" {
 }
 
 test "a rank whose row the story doesn't name can be linked" {
-  tab = open_story("The smallest town did worst. It had the steepest fall.", towns)
+  tab = open_story("The smallest town did worst. It had the steepest fall.", two_years)
   tab.click("steepest fall: No source found")
   tab.click("Link by hand")
   expect tab.texts(css(".outcome span")) == ["Ash has no fall to rank.", "Would be broken"]
@@ -48,7 +48,7 @@ test "a rank whose row the story doesn't name can be linked" {
 }
 
 test "a link that's abandoned leaves the claim open" {
-  tab = open_story("Elm had 325.", towns)
+  tab = open_story("Elm had 325.", two_years)
   tab.click("325: No source found")
   tab.click("Link by hand")
   tab.type("Number: row", "Elm")

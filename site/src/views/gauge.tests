@@ -1,5 +1,8 @@
 import test_tabs { css }
-import ../pages { chosen, link_example, open_story, paste_revision }
+import ../testing/pages {
+  accept, chosen, link_example, link_story, open_story, paste_revision, verdicts,
+}
+import ../testing/samples { cases }
 
 with test_tabs
 
@@ -40,11 +43,11 @@ test "a bound that's still true but far off holds loosely, and has a closer word
 }
 
 test "about 1,000 doesn't hold for 1,450 because it once was about 5,000" {
-  tab = pages.link_story("Ashby had about 5,000 cases in 2026.", pages.cases(ashby: 5100))
-  paste_revision(tab, pages.cases(ashby: 1020))
-  pages.accept(tab, "about 5,000", "about 1,000")
-  expect pages.verdicts(tab) == ["about 1,000: Holds"]
+  tab = link_story("Ashby had about 5,000 cases in 2026.", cases(ashby: 5100))
+  paste_revision(tab, cases(ashby: 1020))
+  accept(tab, "about 5,000", "about 1,000")
+  expect verdicts(tab) == ["about 1,000: Holds"]
   tab.reload()
-  paste_revision(tab, pages.cases(ashby: 1450))
-  expect pages.verdicts(tab) == ["about 1,000: Broken"]
+  paste_revision(tab, cases(ashby: 1450))
+  expect verdicts(tab) == ["about 1,000: Broken"]
 }

@@ -1,5 +1,5 @@
 import test_tabs { css }
-import ../pages { chosen, open_example, progress }
+import ../testing/pages { chosen, open_example, progress }
 
 with test_tabs
 

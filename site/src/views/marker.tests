@@ -1,7 +1,6 @@
 import test_tabs { css, open_blank_tab, open_tab, role, wait }
-import ../pages {
-  cases, chosen, copied_story, link_story, mark, open_story, paste_revision, verdicts,
-}
+import ../testing/pages { chosen, copied_story, mark, open_story, paste_revision, verdicts }
+import ../testing/samples { cases }
 
 with test_tabs
 

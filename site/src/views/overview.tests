@@ -1,6 +1,10 @@
 import test_tabs { css }
 import ../example/example
-import ../pages { chosen, link_example, open_example, open_story, paste_revision, progress }
+import ../testing/pages {
+  accept, chosen, copied_story, link_example, link_story, open_example, open_story, paste_revision,
+  progress,
+}
+import ../testing/samples { cases }
 
 with test_tabs
 
@@ -41,8 +45,8 @@ test "accepting every correction leaves a story that holds" {
   tab = link_example()
   tab.click("Use the example")
   tab.click("Accept 7 corrections")
-  pages.accept(tab, "highest", "third-highest")
-  pages.accept(tab, "fell 18 percent", "rose 3 percent")
+  accept(tab, "highest", "third-highest")
+  accept(tab, "fell 18 percent", "rose 3 percent")
   expect heading(tab) == ["Every linked claim holds"] and progress(tab)[2] == "Nothing to fix"
   expect tab.texts(css(".changes li"))[..2] == ["doubled nearly doubled", "3,727 3,787"]
   tab.click("Copy story")
@@ -118,13 +122,13 @@ test "accepting several corrections leaves a quotation alone" {
 
 test "a quotation in straight single marks is left alone too, and an apostrophe isn't one" {
   quotation = "'It's clear that Ashby had 412 cases,' she said."
-  tab = pages.link_story(
+  tab = link_story(
     "{quotation} The towns' leaders say Elmton had 352. Oakham's count was 91.",
-    pages.cases(),
+    cases(),
   )
-  paste_revision(tab, pages.cases(ashby: 405, elmton: 360, oakham: 95))
+  paste_revision(tab, cases(ashby: 405, elmton: 360, oakham: 95))
   tab.click("Accept 2 corrections")
-  expect pages.copied_story(tab)
+  expect copied_story(tab)
     == "{quotation} The towns' leaders say Elmton had 360. Oakham's count was 95."
   tab.click("412: Broken")
   expect tab.has_text(css(".panel"), "This is inside a quotation.")
@@ -148,8 +152,8 @@ test "the last step isn't ticked until there has been a revision, and all of it 
   tab.click("Use the example")
   expect tab.count(css(".steps .done")) == 2
   tab.click("Accept 7 corrections")
-  pages.accept(tab, "highest", "third-highest")
+  accept(tab, "highest", "third-highest")
   expect tab.count(css(".steps .done")) == 2
-  pages.accept(tab, "fell 18 percent", "rose 3 percent")
+  accept(tab, "fell 18 percent", "rose 3 percent")
   expect tab.count(css(".steps .done")) == 3
 }

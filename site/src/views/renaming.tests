@@ -1,5 +1,5 @@
 import test_tabs { css }
-import ../pages { chosen, open_story, paste_revision, progress }
+import ../testing/pages { chosen, open_story, paste_revision, progress }
 
 with test_tabs
 

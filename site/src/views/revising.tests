@@ -1,5 +1,5 @@
 import test_tabs { becomes_true, css }
-import ../pages { chosen, link_example, open_story, paste_revision, progress }
+import ../testing/pages { chosen, link_example, open_story, paste_revision, progress }
 
 with test_tabs
 

@@ -1,5 +1,6 @@
 import test_tabs { BrowserTab, css, open_tab, role, wait }
-import ../pages { accept, cases, link_story, paste_revision }
+import ../testing/pages { accept, link_story, paste_revision }
+import ../testing/samples { cases }
 
 with test_tabs
 

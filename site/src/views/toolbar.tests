@@ -1,6 +1,6 @@
 import test_tabs { css, open_tab }
 import ../example/example
-import ../pages { chosen, link_example, open_example, open_story, paste_revision, progress }
+import ../testing/pages { chosen, link_example, open_example, open_story, paste_revision, progress }
 
 with test_tabs
 

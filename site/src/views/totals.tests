@@ -1,6 +1,7 @@
 // A total row that isn't named like one.
 import test_tabs { BrowserTab, css }
-import ../pages { cases, choices, link_story, open_story, paste_revision, verdicts }
+import ../testing/pages { choices, link_story, open_story, paste_revision, verdicts }
+import ../testing/samples { cases }
 
 with test_tabs
 

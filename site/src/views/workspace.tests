@@ -1,5 +1,5 @@
 import test_tabs { css, open_blank_tab, wait }
-import ../pages { link_example, open_story, paste_revision }
+import ../testing/pages { link_example, open_example, open_story, paste_revision }
 
 with test_tabs
 
@@ -49,7 +49,7 @@ test "a short window doesn't hide the corrections" {
 }
 
 test "the masthead's buttons fit a narrow window" {
-  tab = pages.open_example()
+  tab = open_example()
   for width in [320, 801, 865] {
     tab.resize(width, 800)
     wait(1s)

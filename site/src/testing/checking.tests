@@ -1,28 +1,15 @@
 // Takes a story through the finder, the search and the review, as the page does.
 import ../links/explain
-import ../links/fixtures { table_of }
 import ../links/source { Source }
 import ../links/verdict { Link }
 import ../proposals/proposals { Search }
-import ../tables/reader
-import ../tables/table { Table }
+import ../stories/bulk
+import ../stories/editing
+import ../stories/marking
+import ../stories/review { Item }
+import ../stories/story { Claim, Story }
 import ../words/sentences { Span }
-import ./bulk
-import ./editing
-import ./marking
-import ./review { Item }
-import ./story { Claim, Story }
-
-pub fn cases(ashby: Int) -> Text {
-  "Town,Cases 2025,Cases 2026\nAshby,300,{ashby}\nElmton,520,352\nOakham,77,91"
-}
-
-// January to May, which are written like "March 2026" unless other names are given.
-pub fn jobs(months: Str = "January 2026,February 2026,March 2026,April 2026,May 2026") -> Text {
-  cells = ["143000,4.0%", "151000,4.1%", "228000,4.2%", "177000,4.2%", "139000,4.3%"]
-  rows = List.filled_by(5, at => "{months.split(',').list()[at]},{cells[at]}")
-  "Month,Jobs added,Unemployment rate\n{rows.join("\n")}"
-}
+import ./samples { revision_of, table_of }
 
 pub fn reviewed(of: Story, original: Str, revised: Str) -> List<Item> {
   (from, all) = (table_of(original), review.mentions(of))
@@ -34,10 +21,6 @@ pub fn reviewed(of: Story, original: Str, revised: Str) -> List<Item> {
     from,
     revision_of(original, revised),
   )
-}
-
-fn revision_of(original: Str, revised: Str) -> Table {
-  reader.read_revision(revised, table_of(original)) catch e { panic("{e.message()}") }
 }
 
 // The claims of a story that has just been pasted.
@@ -105,5 +88,3 @@ pub fn judged(found: Source, words: Str, original: Str, revised: Str) -> Item {
   it = Claim { decision: :confirmed(Link { source: found }) }
   reviewed(Story(words, [(Span { start: 0, end: words.size }, it)]), original, revised)[0]
 }
-
-pub fn one_of(choices: [Text], pick: u8) -> Text { choices[pick % choices.size] }

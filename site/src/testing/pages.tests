@@ -47,11 +47,6 @@ pub fn paste_revision(tab: BrowserTab, cells: Str) {
   tab.click("Check the story")
 }
 
-// A table of three towns, any of whose cells for 2026 can be revised.
-pub fn cases(ashby: Int = 412, elmton: Int = 352, oakham: Int = 91) -> Text {
-  "Town,Cases 2025,Cases 2026\nAshby,300,{ashby}\nElmton,520,{elmton}\nOakham,77,{oakham}"
-}
-
 // Opens a story, and links each claim to its likeliest source.
 pub fn link_story(text: Str, cells: Str) -> BrowserTab {
   tab = open_story(text, cells)
@@ -102,9 +97,6 @@ pub fn finish_mark(tab: BrowserTab, first: Str, last: Str, meaning: Str) {
   tab.type("What they mean", meaning)
   if not tab.is_disabled("Mark these words") { tab.click("Mark these words") }
 }
-
-// A table of three towns and one year.
-pub const towns = "Town,Cases\nAshby,412\nElmton,352\nOakham,91"
 
 // Confirms the clear matches, adds the revision, and accepts in bulk whatever can be.
 pub fn in_bulk(text: Str, original: Str, revised: Str) -> BrowserTab {
