@@ -1,30 +1,29 @@
 import ../links/verdict { Link }
+import ../testing/checking { fresh }
 import ../testing/samples { cases_and_jobless, table_of }
 import ./typeset
 
 const link = Link { source: :row_count }
-
-fn fresh(text: Str) -> Story { rewrite(Story(), text, table_of(cases_and_jobless)) }
 
 fn confirmed(story: Story) -> List<Text> {
   story.claims.filter(it => it.decision is :confirmed(_)).map(it => it.words)
 }
 
 fn all_confirmed(text: Str) -> Story {
-  var story = fresh(text)
+  var story = fresh(text, cases_and_jobless)
   for index in 0..story.claims.size { story.decide(index, :confirmed(link)) }
   story
 }
 
 test "a correction changes its own claim, and not the same figure elsewhere" {
-  var story = fresh("Café  412, and 412.\n\n\t“412” again ")
+  var story = fresh("Café  412, and 412.\n\n\t“412” again ", cases_and_jobless)
   story.accept(1, "1,398")
   expect story.text() == "Café  412, and 1,398.\n\n\t“412” again "
   expect story.spans().map(span => "{span.of(story.text())}") == ["412", "1,398", "412"]
 }
 
 test "a claim remembers its first words, until it has them again" {
-  var story = fresh("It had 412.")
+  var story = fresh("It had 412.", cases_and_jobless)
   story.accept(0, "398")
   story.accept(0, "377")
   expect story.claims[0].was == "412"
@@ -33,7 +32,7 @@ test "a claim remembers its first words, until it has them again" {
 }
 
 test "confirming all at once passes over a claim with several sources, or none" {
-  var story = fresh("It had 5, 6, 7 and 8.")
+  var story = fresh("It had 5, 6, 7 and 8.", cases_and_jobless)
   story.decide(3, :dismissed)
   story.confirm_sole_sources([[link], [link, link], [], [link]], [0, 1, 2, 3])
   expect confirmed(story) == ["5"]
@@ -112,12 +111,13 @@ test "a paragraph that an edit leaves alone keeps each link in its place" (
   // Each claim has a link of its own, so that two can't change places unnoticed.
   own = "Oak had 168. It had 352."
   at = Int(edited) % (paragraphs.size + 1)
-  var story = fresh((paragraphs[..at].list() + [own] + paragraphs[at..].list()).join("\n"))
+  var story =
+    fresh((paragraphs[..at].list() + [own] + paragraphs[at..].list()).join("\n"), cases_and_jobless)
   for index in 0..story.claims.size {
     story.decide(index, :confirmed(Link { ..link, rounded_zeros: index }))
   }
 
-  first = fresh(paragraphs[..at].join("\n")).claims.size
+  first = fresh(paragraphs[..at].join("\n"), cases_and_jobless).claims.size
   var wanted = story.claims.map(it => it.decision)
   wanted.remove_range(first, first + 2)
   if not is_removed { paragraphs.insert(at, "Yew is fine. Sad.") }

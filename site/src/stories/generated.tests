@@ -1,12 +1,10 @@
 // Stories that are put together from parts, so that what's true of them is known without reading
 // them. Each goes through the finder, the search and the review, as it does on the page.
 import ../links/verdict { Link }
-import ../testing/checking { linked, reviewed }
+import ../testing/checking { fresh, linked, reviewed }
 import ../testing/samples { cases, one_of, table_of }
 import ./bulk
-import ./editing
 import ./review { Item }
-import ./story { Story }
 
 // The sentence's last claim, once Ashby's 400 cases have been revised.
 fn last_claim(text: Str, ashby: Int) -> Item {
@@ -156,7 +154,7 @@ test "accepting all the corrections changes every figure outside a quotation, an
 ) {
   few = passages[..min(passages.size, 4)]
   original = cases()
-  var story = editing.rewrite(Story(), few.map(it => it.text(412)).join(""), table_of(original))
+  var story = fresh(few.map(it => it.text(412)).join(""), original)
   for index in 0..story.claims.size {
     if story.claims[index].words != "412" { continue }
     story.decide(index, :confirmed(Link { source: :amount(:cell("Ashby", "Cases 2026")) }))

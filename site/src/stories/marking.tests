@@ -2,7 +2,7 @@ import json
 import ../links/corrections
 import ../links/source { Source }
 import ../links/verdict { Link }
-import ../testing/checking { corrected_story, linked, marked, reviewed, span_of }
+import ../testing/checking { corrected_story, fresh, linked, marked, reviewed, span_of }
 import ../testing/samples { cases, one_of, table_of }
 
 const passed = "Ashby passed 400 cases. Its count rose 37% in a year."
@@ -67,7 +67,7 @@ test "any runs can be marked and then removed, which leaves the story as it was"
   runs: List<(u8, u8)>,
 ) {
   text = "“Ashby’s  412—up 37%—leads,” (nearly\nhalf). Café: -4, 10%-15% or £3m."
-  first = editing.rewrite(Story(), text, table_of(cases()))
+  first = fresh(text, cases())
   words = whole_words.find(text, first.spans())
   var story = copy first
   for (from, length) in runs[..min(runs.size, 8)] {

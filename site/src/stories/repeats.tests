@@ -1,7 +1,6 @@
 import ../links/source { Source }
-import ../testing/checking { reviewed }
-import ../testing/samples { cases, said, table_of }
-import ./editing
+import ../testing/checking { after_linking, reviewed }
+import ../testing/samples { cases }
 import ./story { Mark }
 
 fn are_repeats(one: Str, other: Str) -> Bool {
@@ -68,17 +67,6 @@ test "a small count, a rank and a direction have no repeats" {
 
 test "marked words have no repeats, even if they're a figure" {
   expect repeatable(Claim { words: "412", mark: Mark { meaning: "412" } }) is none
-}
-
-// The story, once its first claim has been linked by hand and its repeats have followed.
-fn after_linking(text: Str, found: Source, original: Str, revised: Str) -> Story {
-  var story = editing.rewrite(Story(), text, table_of(original))
-  items = reviewed(story, original, revised)
-  story.decide(0, :confirmed(by_hand.link(found, said(items[0].words), table_of(original))))
-  count = confirm(edit story, [0], items, table_of(original), table_of(revised))
-  expect count == story.claims.count(it => it.decision is not :open) - 1
-  expect story.text() == text
-  story
 }
 
 fn labels(of: Story, original: Str, revised: Str) -> List<Text> {

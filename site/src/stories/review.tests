@@ -1,27 +1,18 @@
 import ../example/example
 import ../links/explain
+import ../testing/checking { fresh, linked, reviewed }
 import ../testing/samples { table_of }
 import ./editing
 
-fn reviewed(of: Story, latest: Str) -> List<Item> {
-  (original, all) = (table_of(example.original), mentions(of))
-  rows = proposals.rows_named(original, of.text())
-  found = propose(of.text(), all, rows, Search(original, rows), Search(table_of(latest), rows))
-  review(of, all, found, original, table_of(latest))
-}
+fn against(of: Story, latest: Str) -> List<Item> { reviewed(of, example.original, latest) }
 
-fn fresh() -> Story {
-  editing.rewrite(Story(), example.story, table_of(example.original))
-}
+fn pasted_example() -> Story { fresh(example.story, example.original) }
 
-// The editor takes the first proposal for each claim that has one.
-fn linked() -> Story {
-  var story = fresh()
-  for item in reviewed(story, example.original) {
-    story.decide(
-      item.index,
-      if item.proposals.first() is some(best) { :confirmed(best.link) } else { :dismissed },
-    )
+// A claim that has no source is said not to be from the table.
+fn settled_example() -> Story {
+  var story = linked(example.story, example.original)
+  for index in 0..story.claims.size {
+    if story.claims[index].decision is :open { story.decide(index, :dismissed) }
   }
 
   story
@@ -32,7 +23,7 @@ fn words_with(items: [Item], wanted: Status) -> List<Text> {
 }
 
 test "the likeliest source for each of the example's claims is the real one" {
-  titles = reviewed(fresh(), example.original).map(item => {
+  titles = against(pasted_example(), example.original).map(item => {
     "{item.words} | {item.proposals.first().map(best => explain.title(best.link.source)) else "none"}"
   })
 
@@ -61,12 +52,12 @@ test "the likeliest source for each of the example's claims is the real one" {
 }
 
 test "a claim that isn't confirmed gets no verdict from a revision" {
-  expect reviewed(fresh(), example.revised)
+  expect against(pasted_example(), example.revised)
     .all(item => item.status.is_open and item.corrections.is_empty())
 }
 
 test "the revision breaks just the claims that it should" {
-  items = reviewed(linked(), example.revised)
+  items = against(settled_example(), example.revised)
   expect items
       .filter(item => item.status == :broken)
       .map(item => "{item.words} > {item.corrections.join(" / ")}")
@@ -86,28 +77,27 @@ test "the revision breaks just the claims that it should" {
 }
 
 test "once every correction is accepted, every claim holds" {
-  var story = linked()
-  for item in reviewed(story, example.revised) {
+  var story = settled_example()
+  for item in against(story, example.revised) {
     if item.corrections.first() is some(best) { story.accept(item.index, best) }
   }
 
-  items = reviewed(story, example.revised)
+  items = against(story, example.revised)
   expect words_with(items, :holds).size == 19 and next_needing_attention(items, -1) is none
 }
 
 test "a sentence that's written after the revision can take its figures from that" {
   text = "Northgate had 659."
   original = table_of(example.original)
-  expect words_with(reviewed(editing.rewrite(Story(), text, original), example.revised), :unsourced)
-    == ["659"]
+  expect words_with(against(fresh(text, example.original), example.revised), :unsourced) == ["659"]
   late = editing.rewrite(Story(), text, original, is_late: true)
-  expect words_with(reviewed(late, example.revised), :proposed) == ["659"]
+  expect words_with(against(late, example.revised), :proposed) == ["659"]
 }
 
 test "words that may come from a revision aren't a clear match if that's too long to search" {
   (row_count, is_clear) = each((1, true), (10_000, false))
   latest = "District,Filings 2026\nNorthgate,602\n{List.filled_by(row_count, n => "Ward {n},3").join("\n")}"
   late = editing.rewrite(Story(), "Northgate had 602.", table_of(example.original), is_late: true)
-  expect reviewed(late, latest).map(item => (item.status, item.is_clear()))
+  expect against(late, latest).map(item => (item.status, item.is_clear()))
     == [(:proposed, is_clear)]
 }

@@ -1,12 +1,8 @@
 // A figure that's in two cells has two possible sources, whatever else is in the table.
-import ../testing/checking { reviewed }
-import ../testing/samples { one_of, table_of }
-import ./editing
-import ./story { Story }
+import ../testing/checking { pasted }
+import ../testing/samples { one_of }
 
-fn is_clear(text: Str, cells: Str) -> Bool {
-  reviewed(editing.rewrite(Story(), text, table_of(cells)), cells, cells)[0].is_clear()
-}
+fn is_clear(text: Str, cells: Str) -> Bool { pasted(text, cells)[0].is_clear() }
 
 test "a cell is a rival though its heading is repeated, or its column is mostly suppressed" {
   expect is_clear("Ashby had 412.", "Town,A,B\nAshby,412,9\nElm,3,5")

@@ -1,10 +1,9 @@
 // Nothing is confirmed for the editor against what its own sentence says.
 import ../links/source { Source }
-import ../proposals/by_hand
 import ../tables/reader
 import ../tables/table { Rename }
-import ../testing/checking { pasted, reviewed }
-import ../testing/samples { one_of, said, table_of }
+import ../testing/checking { after_linking, pasted, reviewed }
+import ../testing/samples { one_of, table_of }
 import ./editing
 import ./repeats
 import ./story { Story }
@@ -45,13 +44,8 @@ const figures: List<(Text, Source, List<Text>)> = [
 ]
 
 // Which claims are confirmed, once the editor has linked the first to this source.
-fn after_linking(text: Str, found: Source, original: Str) -> List<Bool> {
-  from = table_of(original)
-  var story = editing.rewrite(Story(), text, from)
-  items = reviewed(story, original, original)
-  story.decide(0, :confirmed(by_hand.link(found, said(items[0].words), from)))
-  _ = repeats.confirm(edit story, [0], items, from, from)
-  story.claims.map(it => it.decision is :confirmed(_))
+fn confirmed_with(text: Str, found: Source, original: Str) -> List<Bool> {
+  after_linking(text, found, original, original).claims.map(it => it.decision is :confirmed(_))
 }
 
 test "a repeat follows just if its sentence names no row, or its source isn't only about others" (
@@ -65,7 +59,7 @@ test "a repeat follows just if its sentence names no row, or its source isn't on
   others =
     named.filter(name => name != "it" and not (name == places[4] and found is :share(_, :total(_))))
   follows = others.is_empty() or about.is_empty() or named.any(name => about.has(name))
-  expect after_linking(text, found, cells) == [true, follows]
+  expect confirmed_with(text, found, cells) == [true, follows]
 }
 
 test "naming the total doesn't hold up a row's share of it, nor excuse naming another row" {
@@ -73,7 +67,7 @@ test "naming the total doesn't hold up a row's share of it, nor excuse naming an
     each(("It has 48% of the total.", true), ("Elmton has 48% of the total.", false))
   share = Source.share(:cell("Ashby", "Cases"), :total("Cases"))
   original = "Town,Cases\nAshby,412\nElmton,352\nOakham,91\nTotal,855"
-  expect after_linking("Ashby has 48%. {repeat}", share, original) == [true, follows]
+  expect confirmed_with("Ashby has 48%. {repeat}", share, original) == [true, follows]
 }
 
 test "a row that has been renamed is the same row under either name" {
@@ -110,7 +104,7 @@ test "a number that could be a year is never a clear match or a repeat, and has 
   expect lead.proposals.size == 1 and lead.is_clear() == not (in_range and is_first_bare)
 
   is_same_unit = first.has('$') == second.has('$')
-  expect after_linking(text, lead.proposals[0].link.source, original)
+  expect confirmed_with(text, lead.proposals[0].link.source, original)
     == [true, is_same_unit and not (in_range and (is_first_bare or is_second_bare))]
 }
 
@@ -120,7 +114,7 @@ test "such a number is no year if it has a unit or a hedge" {
   text = "Ashby had {words}.\n\nIt had {words}."
   lead = pasted(text, original)[0]
   expect lead.is_clear()
-    and after_linking(text, lead.proposals[0].link.source, original) == [true, true]
+    and confirmed_with(text, lead.proposals[0].link.source, original) == [true, true]
 }
 
 // What may come between a figure and a year, and whether the year is still that figure's.
@@ -166,13 +160,13 @@ test "a figure is a clear match or a repeat just if no other heading's year come
   sentence = "Ashby had {words}{between} {given}."
   item = pasted(sentence, original)[0]
   expect item.proposals.map(it => it.link.source) == [found] and item.is_clear() != is_ruled_out
-  expect after_linking("It was {words}. {sentence}", found, original)[1] != is_ruled_out
+  expect confirmed_with("It was {words}. {sentence}", found, original)[1] != is_ruled_out
 }
 
 test "a repeat that has no proposal is held to its year too" {
   gap = Source.change(:cell("Oakham", "Cases 2026"), :cell("Ashby", "Cases 2026"))
   year = each(2025, 2026)
-  expect after_linking("The gap is 321. It was 321 in {year}.", gap, cells) == [true, year == 2026]
+  expect confirmed_with("The gap is 321. It was 321 in {year}.", gap, cells) == [true, year == 2026]
 }
 
 test "a year isn't a claim for being a position in a long ranked list" {

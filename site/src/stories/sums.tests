@@ -1,7 +1,6 @@
 // The sum of chosen rows, through the search and the review.
-import ../links/explain
 import ../links/source { Source }
-import ../testing/checking { judged, linked, reviewed }
+import ../testing/checking { judged, linked, reviewed, sources }
 import ../testing/samples { cases }
 import ./warnings { Warning }
 
@@ -35,8 +34,7 @@ test "a sum gets the warning about a turn just if it no longer rose" {
 
 // What's proposed for the story's last claim.
 fn proposed(text: Str, cells: Str) -> List<Text> {
-  item = reviewed(linked(text, cells), cells, cells).last() else panic("{text} has a claim")
-  item.proposals.map(proposal => explain.title(proposal.link.source))
+  sources(reviewed(linked(text, cells), cells, cells).last() else panic("{text} has a claim"))
 }
 
 const places: List<Text> = ["Ashby", "North Ashby", "Elmton", "Oakham"]

@@ -1,11 +1,8 @@
 // However a table is labeled or its numbers are written, they come to the same.
 import ../links/explain
-import ../proposals/proposals { Search }
-import ../tables/reader
-import ../testing/checking { verdicts }
-import ../testing/samples { one_of }
+import ../testing/checking { review_in, verdicts }
+import ../testing/samples { one_of, table_of }
 import ./editing
-import ./review
 import ./story { Story }
 
 const summaries: List<Text> = [
@@ -36,11 +33,9 @@ test "a total and a rank count every place, and no summary" (
 
 // Each claim's sources, with the last row called "Total" whatever its name is.
 fn sources_under(name: Str, cells: Str, text: Str) -> List<List<(Text, Bool, Int)>> {
-  from = reader.read(cells.replace("#", name), totals: [name]) catch e { panic("{e.message()}") }
-  all = review.mentions(editing.rewrite(Story(), text, from))
-  rows = proposals.rows_named(from, text)
-  review.propose(text, all, rows, Search(from, rows), none).map(found => {
-    found.map(
+  from = table_of(cells.replace("#", name), totals: [name])
+  review_in(editing.rewrite(Story(), text, from), from, from).map(item => {
+    item.proposals.map(
       it => (explain.title(it.link.source).replace(name, "Total"), it.is_anchored, it.score)
     )
   })

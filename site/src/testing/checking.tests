@@ -2,30 +2,37 @@
 import ../links/explain
 import ../links/source { Source }
 import ../links/verdict { Link }
+import ../proposals/by_hand
 import ../proposals/proposals { Search }
 import ../stories/bulk
 import ../stories/editing
 import ../stories/marking
+import ../stories/repeats
 import ../stories/review { Item }
 import ../stories/story { Claim, Story }
+import ../tables/table { Table }
 import ../words/sentences { Span }
-import ./samples { revision_of, table_of }
+import ./samples { revision_of, said, table_of }
 
-pub fn reviewed(of: Story, original: Str, revised: Str) -> List<Item> {
-  (from, all) = (table_of(original), review.mentions(of))
-  rows = proposals.rows_named(from, of.text())
-  review.review(
-    of,
-    all,
-    review.propose(of.text(), all, rows, Search(from, rows), none),
-    from,
-    revision_of(original, revised),
-  )
+// This is the one place where the tests do what desk.stet does.
+pub fn review_in(of: Story, original: Table, latest: Table) -> List<Item> {
+  (text, all) = (of.text(), review.mentions(of))
+  rows = Set.of(proposals.rows_named(original, text) + proposals.rows_named(latest, text)).keys()
+  late = if all.any(mention => mention.is_late) { some(Search(latest, rows)) } else { none }
+  proposed = review.propose(text, all, rows, Search(original, rows), late)
+  review.review(of, all, proposed, original, latest)
 }
 
-// The claims of a story that has just been pasted.
+pub fn reviewed(of: Story, original: Str, revised: Str) -> List<Item> {
+  review_in(of, table_of(original), revision_of(original, revised))
+}
+
+// A story that has just been pasted.
+pub fn fresh(text: Str, cells: Str) -> Story { editing.rewrite(Story(), text, table_of(cells)) }
+
+// The claims of such a story.
 pub fn pasted(text: Str, cells: Str) -> List<Item> {
-  reviewed(editing.rewrite(Story(), text, table_of(cells)), cells, cells)
+  reviewed(fresh(text, cells), cells, cells)
 }
 
 pub fn sources(item: Item) -> List<Text> {
@@ -41,11 +48,23 @@ pub fn clear_matches(text: Str, cells: Str) -> List<Text> {
 
 // The editor takes the first proposal for each claim that has one.
 pub fn linked(text: Str, original: Str) -> Story {
-  var story = editing.rewrite(Story(), text, table_of(original))
+  var story = fresh(text, original)
   for item in reviewed(story, original, original) {
     if item.proposals.first() is some(best) { story.decide(item.index, :confirmed(best.link)) }
   }
 
+  story
+}
+
+// The story, once its first claim has been linked by hand and its repeats have followed.
+pub fn after_linking(text: Str, found: Source, original: Str, revised: Str) -> Story {
+  var story = fresh(text, original)
+  (first, latest) = (table_of(original), revision_of(original, revised))
+  items = review_in(story, first, latest)
+  story.decide(0, :confirmed(by_hand.link(found, said(items[0].words), first)))
+  count = repeats.confirm(edit story, [0], items, first, latest)
+  expect count == story.claims.count(it => it.decision is not :open) - 1
+  expect story.text() == text
   story
 }
 

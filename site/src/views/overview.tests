@@ -1,9 +1,6 @@
 import test_tabs { css }
 import ../example/example
-import ../testing/pages {
-  accept, chosen, copied_story, link_example, link_story, open_example, open_story, paste_revision,
-  progress,
-}
+import ../testing/pages { accept, chosen, copied_story, link_example, link_story, open_example, open_story, paste_revision, progress }
 import ../testing/samples { cases }
 
 with test_tabs
