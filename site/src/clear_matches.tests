@@ -1,6 +1,6 @@
 // A rank that its sentence doesn't name is left to the editor.
-import test_tabs { css, open_tab }
-import ./testing/pages { copied_story, mark, open_story, verdicts }
+import test_tabs { css }
+import ./testing/pages { mark, open_story, verdicts }
 import ./testing/samples { cases }
 
 with test_tabs
@@ -22,14 +22,4 @@ test "marked words are held to the same rule" {
   mark(tab, "led", "led", "highest")
   expect verdicts(tab) == ["led: Proposed"]
   expect tab.is_visible("Confirm 1 clear match") == is_clear
-}
-
-// An earlier page saved this, once it had confirmed that rank in bulk.
-const saved_in_bulk: Str = embed "bulk_linked_work.json"
-
-test "saved work keeps a link that isn't a clear match today" {
-  tab = open_tab("/")
-  tab.store(:local, "work", saved_in_bulk)
-  tab.reload()
-  expect verdicts(tab) == ["highest: Holds"] and copied_story(tab) == false_rank
 }

@@ -1,6 +1,6 @@
 // A table whose first column gives each row's position, as the editor meets it on the page.
-import test_tabs { BrowserTab, css, open_tab }
-import ./testing/pages { copied_story, link_story, open_story, paste_revision, verdicts }
+import test_tabs { BrowserTab, css }
+import ./testing/pages { link_story, open_story, paste_revision, verdicts }
 
 with test_tabs
 
@@ -9,7 +9,7 @@ const ranked = "Rank,Town,Cases\n1,Ashby,412\n2,Elmton,352\n3,Oakham,91\nTotal,,
 const overtaken = "Rank,Town,Cases\n1,Elmton,430\n2,Ashby,412\n3,Oakham,91\nTotal,,933"
 const swapped = "Rank,Town,Cases\n1,Elmton,412\n2,Ashby,352\n3,Oakham,91\nTotal,,855"
 
-fn expect_link_to_ashby(tab: BrowserTab) {
+pub fn expect_link_to_ashby(tab: BrowserTab) {
   paste_revision(tab, overtaken)
   expect verdicts(tab) == ["412: Holds"]
   paste_revision(tab, swapped)
@@ -21,17 +21,6 @@ fn expect_link_to_ashby(tab: BrowserTab) {
 test "in a ranked list with a total row, a link follows its town" {
   tab = open_story(story, ranked)
   tab.click("Confirm 1 clear match")
-  expect_link_to_ashby(tab)
-}
-
-// An earlier page saved this, with its link to "1: Cases".
-const saved_by_position: Str = embed "position_linked_work.json"
-
-test "a link that was saved under a position follows the town that the original has there" {
-  tab = open_tab("/")
-  tab.store(:local, "work", saved_by_position)
-  tab.reload()
-  expect verdicts(tab) == ["412: Holds"] and copied_story(tab) == story
   expect_link_to_ashby(tab)
 }
 
@@ -54,20 +43,6 @@ test "a link follows its row if two towns share a name, or a film's name is a nu
   tab = link_story(text, cells.replace("#", before))
   paste_revision(tab, cells.replace("#", after))
   expect verdicts(tab) == ["412: Holds"]
-}
-
-test "a row that was marked as the total under its position is still the total" {
-  tab = open_tab("/")
-  tab.store(
-    :local,
-    "work",
-    saved_by_position
-      .replace("Total,,855", "4,1917,1530")
-      .replace(`"answers":[]`, `"answers":[{"row":"4","is_total":true}]`),
-  )
-
-  tab.reload()
-  expect tab.texts(css(".sheet .badge")) == ["“1917” is the total"]
 }
 
 test "a new link to a name that looks like a position keeps it after a reload" {

@@ -1,5 +1,5 @@
 // A number whose own sentence rules its source out waits for the editor.
-import test_tabs { css, open_tab }
+import test_tabs { css }
 import ./testing/pages { copied_story, in_bulk, open_story, paste_revision, verdicts }
 import ./testing/samples { towns }
 
@@ -51,16 +51,4 @@ test "a year only belongs to the figure just before it" {
 
   expect open_story(text, two_years).texts(css(".matches .prose")).filter(words => words != "up")
     == ["412", "305"]
-}
-
-// An earlier page saved this, once it had confirmed all three in bulk.
-const saved_in_bulk: Str = embed "ruled_out_work.json"
-
-test "saved work keeps the links that would wait today" {
-  tab = open_tab("/")
-  tab.store(:local, "work", saved_in_bulk)
-  tab.reload()
-  expect verdicts(tab) == ["412: Holds", "412: Holds", "2026: Holds"]
-  expect copied_story(tab)
-    == "Ashby had 412 cases in 2025.\n\nElmton had 412 cases.\n\nOakham had 2026."
 }

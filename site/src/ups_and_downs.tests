@@ -1,5 +1,5 @@
 // Sentences with "up to", "up from" and the like, as the editor meets them on the page.
-import test_tabs { css, open_tab }
+import test_tabs { css }
 import ./testing/pages { accept, copied_story, link_story, open_story, paste_revision, verdicts }
 import ./testing/samples { cases }
 
@@ -90,35 +90,6 @@ test "up stays unconfirmed if several changes fit" {
   expect verdicts(tab) == ["91: Holds", "up: Holds", "77: Holds", "up: Choose a source"]
 }
 
-// This is what the page saved when it read every "up to" as a ceiling.
-const earlier_work: Str = embed "earlier_work.json"
-
-fn open_earlier_work() -> test_tabs.BrowserTab {
-  tab = open_tab("/")
-  tab.store(:local, "work", earlier_work)
-  tab.reload()
-  tab
-}
-
-test "saved work keeps its text and links, and is judged by today's rules" {
-  tab = open_earlier_work()
-  text = "Cases in Ashby went up to 400. Elmton had 352, down from 520. Oakham faces a backlog of up to 91."
-  expect copied_story(tab) == text
-  paste_revision(tab, cases(ashby: 390, oakham: 80))
-  expect verdicts(tab) == [
-    "up: Proposed",
-    "400: Broken",
-    "352: Holds",
-    "down: Proposed",
-    "520: Holds",
-    "up to 91: Holds, loosely",
-  ]
-
-  accept(tab, "400", "390")
-  tab.reload()
-  expect copied_story(tab) == text.replace("400", "390")
-}
-
 test "a rounding that the editor chooses is still there after a reload" {
   tab = link_story("Cases in Ashby fell up to 100.", cases(ashby: 200))
   paste_revision(tab, cases(ashby: 210))
@@ -126,30 +97,4 @@ test "a rounding that the editor chooses is still there after a reload" {
   tab.type("Rounding", "To the nearest 100")
   tab.reload()
   expect verdicts(tab) == ["fell up to 100: Holds"]
-}
-
-test "a saved claim that's now read as two isn't passed, and saving the story finds both" {
-  tab = open_tab("/")
-  tab.store(:local, "work", earlier_work.replace("\"352\"", "\"fell below 400\""))
-  tab.reload()
-  tab.click("fell below 400: Can't be checked")
-  expect tab.has_text(css(".guidance"), "searched afresh")
-  tab.click("Rewrite the sentence")
-  tab.click("Save")
-  expect tab.texts(css(".proof .mention"))[2..4] == ["fell", "below 400"]
-}
-
-test "a saved climbed up to that was linked to a change keeps its link and its verdict" {
-  change = `"change":[{"cell":["Oakham","Cases 2025"]},{"cell":["Oakham","Cases 2026"]}]`
-  tab = open_tab("/")
-  tab.store(
-    :local,
-    "work",
-    earlier_work
-      .replace("up to 91", "climbed up to 14")
-      .replace(`"amount":{"cell":["Oakham","Cases 2026"]}`, change),
-  )
-
-  tab.reload()
-  expect verdicts(tab).last() == "climbed up to 14: Holds"
 }

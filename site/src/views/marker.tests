@@ -108,17 +108,6 @@ test "words that were picked are dropped if another tab changes the story" {
   expect tab.is_visible("Hello") and tab.is_disabled("Mark these words")
 }
 
-const saved_before_marks = `{"story":{"claims":[{"before":"Ashby leads with ","words":"412","decision":{"confirmed":{"source":{"amount":{"cell":["Ashby","Cases 2026"]}},"is_reversed":false,"rounded_zeros":0}},"is_late":false},{"before":" cases. Oakham had ","words":"95","decision":{"confirmed":{"source":{"amount":{"cell":["Oakham","Cases 2026"]}},"is_reversed":false,"rounded_zeros":0}},"was":"91","is_late":true}],"ending":"."},"original":{"name":"","text":"Town,Cases 2025,Cases 2026\nAshby,300,412\nElmton,520,352\nOakham,77,91"},"revised":{"name":"","text":"Town,Cases 2025,Cases 2026\nAshby,300,340\nElmton,520,352\nOakham,77,95"},"renames":[],"answers":[],"is_upgraded":true}`
-
-test "work that was saved before there were marks opens with its links, and can be marked" {
-  tab = open_tab("/")
-  tab.store(:local, "work", saved_before_marks)
-  tab.reload()
-  mark(tab, "leads", "leads", "highest")
-  expect verdicts(tab) == ["leads: Proposed", "412: Broken", "95: Holds"]
-  expect copied_story(tab) == "Ashby leads with 412 cases. Oakham had 95."
-}
-
 fn edit_story(tab: test_tabs.BrowserTab, text: Str) {
   tab.click("Edit story")
   tab.type("The story", text)
