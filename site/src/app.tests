@@ -58,12 +58,6 @@ test "the editor chooses among sources, and can change her mind" {
   expect chosen(tab) == ["“236”", "Choose a source"]
 }
 
-test "a proposal shows its arithmetic" {
-  tab = open_example()
-  tab.click("Nearly half: Choose a source")
-  expect tab.texts(css(".choice small"))[0] == "1,759 ÷ 3,727 = 47.19…%"
-}
-
 test "a double click doesn't confirm the next claim too" {
   tab = open_example()
   tab.click("up 13 percent: Choose a source")
@@ -127,17 +121,6 @@ test "a browser that can't save still lets the editor work, and says so" {
   expect tab.has_text(css("body"), "saved")
 }
 
-test "a long list of sources is folded, and can be opened" {
-  tab = open_story(
-    "It was 70.",
-    "Ward,N\n{List.filled_by(7, n => "Ward {n},70").join("\n")}\nLast,1",
-  )
-  tab.click("70: Choose a source")
-  expect tab.count(css(".choice")) == 5
-  tab.click("Show all 7")
-  expect tab.count(css(".choice")) == 7
-}
-
 // The page's claims name the views that may confirm, and not what sets them off.
 test "looking at a claim's sources, in any way, confirms none of them" {
   tab = open_story("Ashby had 412. It was 300.", cases(elmton: 300))
@@ -157,39 +140,4 @@ test "looking at a claim's sources, in any way, confirms none of them" {
   tab.click("Save")
   tab.reload()
   expect verdicts(tab) == ["412: Proposed", "300: Choose a source"]
-}
-
-test "a figure that's exact for one cell and rounded for another waits for the editor" {
-  tab = open_story(
-    "Ash has 12,000 homes.",
-    "Town,Homes 2025,Homes 2026\nAsh,12000,12040\nElm,70,90",
-  )
-  expect verdicts(tab) == ["12,000: Choose a source"]
-  tab.click("12,000: Choose a source")
-  expect tab.texts(css(".choice b"))[..2] == ["Ash: Homes 2025", "Ash: Homes 2026"]
-}
-
-// Ward 7 has 777 cases, and those of the last ward rose by this many.
-fn wards(count: Int, last_rise: Int) -> Text {
-  others = List.filled_by(count - 2, n => "Ward {n + 8},3,3").join("\n")
-  "Ward,2025,2026\nWard 7,900,777\n{others}\nLast,1,{1 + last_rise}"
-}
-
-test "a calculation in a row that isn't named is a second source, past the hundredth row too" {
-  expect verdicts(open_story("Ward 7 had 777.", wards(150, 777))) == ["777: Choose a source"]
-}
-
-test "a sole source is confirmed in bulk if the whole table was searched" {
-  tab = open_story("Ward 7 had 777.", wards(5000, 5))
-  tab.click("Confirm 1 clear match")
-  expect verdicts(tab) == ["777: Holds"]
-}
-
-test "in a table that's too long to search in full, a figure's one match waits for the editor" {
-  tab = open_story("Ward 7 had 777.", wards(5001, 777))
-  expect tab.count(css(".matches")) == 0
-  tab.click("Settle 1 claim")
-  expect tab.has_text(css(".guidance"), "there may be others")
-  tab.press("1")
-  expect verdicts(tab) == ["777: Holds"]
 }

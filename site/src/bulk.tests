@@ -1,6 +1,8 @@
 // Corrections that may spoil the words round them, as the editor meets them on the page.
 import test_tabs { css }
-import ./testing/pages { accept, copied_story, in_bulk, link_story, paste_revision, verdicts }
+import ./testing/pages {
+  accept, copied_story, in_bulk, link_story, open_story, paste_revision, verdicts,
+}
 import ./testing/samples { cases, towns }
 
 with test_tabs
@@ -79,4 +81,29 @@ test "a real rank has the same warning, and she can accept its correction by its
   expect tab.has_text(css(".remedy"), about_ranks)
   tab.click("Accept “second-most”")
   expect copied_story(tab) == "Ashby had the second-most cases."
+}
+
+test "accepting several corrections leaves a quotation alone" {
+  tab = open_story("Ash had 410. Elm had 90. “Ash had 410,” she said.", "Town,N\nAsh,410\nElm,90")
+  tab.click("Confirm 3 clear matches")
+  paste_revision(tab, "Town,N\nAsh,398\nElm,95")
+  tab.click("Accept 2 corrections")
+  tab.click("Copy story")
+  expect tab.copied() == "Ash had 398. Elm had 95. “Ash had 410,” she said."
+  tab.click("Go through them")
+  expect tab.has_text(css(".panel"), "This is inside a quotation.")
+}
+
+test "a quotation in straight single marks is left alone too, and an apostrophe isn't one" {
+  quotation = "'It's clear that Ashby had 412 cases,' she said."
+  tab = link_story(
+    "{quotation} The towns' leaders say Elmton had 352. Oakham's count was 91.",
+    cases(),
+  )
+  paste_revision(tab, cases(ashby: 405, elmton: 360, oakham: 95))
+  tab.click("Accept 2 corrections")
+  expect copied_story(tab)
+    == "{quotation} The towns' leaders say Elmton had 360. Oakham's count was 95."
+  tab.click("412: Broken")
+  expect tab.has_text(css(".panel"), "This is inside a quotation.")
 }

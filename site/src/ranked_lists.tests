@@ -44,9 +44,3 @@ test "a link follows its row if two towns share a name, or a film's name is a nu
   paste_revision(tab, cells.replace("#", after))
   expect verdicts(tab) == ["412: Holds"]
 }
-
-test "a new link to a name that looks like a position keeps it after a reload" {
-  tab = link_story("It made 352.", "Rank,Film,Gross\n1,Barbie,412\n2,1,352\n3,Dune,91")
-  tab.reload()
-  expect verdicts(tab) == ["352: Holds"]
-}

@@ -1,7 +1,7 @@
 // Confirming a figure confirms its repeats, as the editor meets that on the page.
 import test_tabs { BrowserTab, css }
 import ./testing/pages { chosen, copied_story, mark, open_story, paste_revision, verdicts }
-import ./testing/samples { cases }
+import ./testing/samples { cases, towns }
 
 with test_tabs
 
@@ -178,4 +178,19 @@ test "on a phone, the notice doesn't cover the next claim's panel" {
   expect chosen(tab) == ["“91”", "Proposed"]
   (notice, panel) = (tab.bounding_box("Dismiss"), tab.bounding_box(css(".panel")))
   expect notice.y >= 0.0 and notice.y + notice.height <= panel.y
+}
+
+test "a repeat about another town waits, and she can confirm it by itself" {
+  text = "Ashby had 412 cases.\n\nElmton had 412 cases.\n\nPictured: the clinic that saw all 412."
+  tab = open_story(text, towns)
+  tab.click("Confirm 1 clear match")
+  expect verdicts(tab) == ["412: Holds", "412: Proposed", "412: Holds"]
+  expect tab.has_text(css(".toast"), "Also confirmed 1 repeat.")
+  paste_revision(tab, towns.replace("412", "430"))
+  tab.click("Accept 2 corrections")
+  expect tab.texts(css(".panel h2")) == ["1 claim hasn't been checked"]
+  expect copied_story(tab) == text.replace("412", "430").replace("Elmton had 430", "Elmton had 412")
+  tab.click("412: Proposed")
+  tab.click("Confirm Ashby: Cases")
+  expect verdicts(tab)[1] == "412: Broken"
 }

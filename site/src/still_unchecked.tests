@@ -1,6 +1,8 @@
 // The list of sentences that name a changed row, and have nothing in them that's checked.
 import test_tabs { BrowserTab, css }
-import ./testing/pages { copied_story, finish_mark, link_story, open_story, paste_revision, progress, verdicts }
+import ./testing/pages {
+  copied_story, finish_mark, link_story, open_story, paste_revision, progress, verdicts,
+}
 import ./testing/samples { cases }
 
 with test_tabs

@@ -89,12 +89,3 @@ test "up stays unconfirmed if several changes fit" {
   tab.click("Confirm 3 clear matches")
   expect verdicts(tab) == ["91: Holds", "up: Holds", "77: Holds", "up: Choose a source"]
 }
-
-test "a rounding that the editor chooses is still there after a reload" {
-  tab = link_story("Cases in Ashby fell up to 100.", cases(ashby: 200))
-  paste_revision(tab, cases(ashby: 210))
-  tab.click("fell up to 100: Broken")
-  tab.type("Rounding", "To the nearest 100")
-  tab.reload()
-  expect verdicts(tab) == ["fell up to 100: Holds"]
-}

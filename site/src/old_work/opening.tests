@@ -1,7 +1,7 @@
 // Work that an earlier page saved, as the editor meets it on today's.
 import test_tabs { BrowserTab, css, open_tab }
 import ../ranked_lists
-import ../testing/pages { accept, copied_story, mark, paste_revision, verdicts }
+import ../testing/pages { accept, copied_story, link_story, mark, paste_revision, verdicts }
 import ../testing/samples { cases }
 
 with test_tabs
@@ -100,4 +100,20 @@ test "work that was saved before there were marks opens with its links, and can 
   mark(tab, "leads", "leads", "highest")
   expect verdicts(tab) == ["leads: Proposed", "412: Broken", "95: Holds"]
   expect copied_story(tab) == "Ashby leads with 412 cases. Oakham had 95."
+}
+
+// Today's work mustn't be taken for an earlier page's, and mended.
+test "a rounding that the editor chooses is still there after a reload" {
+  tab = link_story("Cases in Ashby fell up to 100.", cases(ashby: 200))
+  paste_revision(tab, cases(ashby: 210))
+  tab.click("fell up to 100: Broken")
+  tab.type("Rounding", "To the nearest 100")
+  tab.reload()
+  expect verdicts(tab) == ["fell up to 100: Holds"]
+}
+
+test "a new link to a name that looks like a position keeps it after a reload" {
+  tab = link_story("It made 352.", "Rank,Film,Gross\n1,Barbie,412\n2,1,352\n3,Dune,91")
+  tab.reload()
+  expect verdicts(tab) == ["352: Holds"]
 }

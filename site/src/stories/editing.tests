@@ -125,3 +125,9 @@ test "a paragraph that an edit leaves alone keeps each link in its place" (
       .map(it => it.decision)
     == wanted
 }
+
+test "a year isn't a claim for being a position in a long ranked list" {
+  rows = List.filled_by(2030, at => "{at + 1},Town {at},{9000 - at}").join("\n")
+  expect rewrite(Story(), "It opened in 2026.", table_of("Rank,Town,Cases\n{rows}")).claims
+    .is_empty()
+}

@@ -168,9 +168,3 @@ test "a repeat that has no proposal is held to its year too" {
   year = each(2025, 2026)
   expect confirmed_with("The gap is 321. It was 321 in {year}.", gap, cells) == [true, year == 2026]
 }
-
-test "a year isn't a claim for being a position in a long ranked list" {
-  rows = List.filled_by(2030, at => "{at + 1},Town {at},{9000 - at}").join("\n")
-  expect editing.rewrite(Story(), "It opened in 2026.", table_of("Rank,Town,Cases\n{rows}")).claims
-    .is_empty()
-}

@@ -31,9 +31,7 @@ pub fn reviewed(of: Story, original: Str, revised: Str) -> List<Item> {
 pub fn fresh(text: Str, cells: Str) -> Story { editing.rewrite(Story(), text, table_of(cells)) }
 
 // The claims of such a story.
-pub fn pasted(text: Str, cells: Str) -> List<Item> {
-  reviewed(fresh(text, cells), cells, cells)
-}
+pub fn pasted(text: Str, cells: Str) -> List<Item> { reviewed(fresh(text, cells), cells, cells) }
 
 pub fn sources(item: Item) -> List<Text> {
   item.proposals.map(proposal => explain.title(proposal.link.source))

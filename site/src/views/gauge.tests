@@ -1,5 +1,7 @@
 import test_tabs { css }
-import ../testing/pages { accept, chosen, link_example, link_story, open_story, paste_revision, verdicts }
+import ../testing/pages {
+  accept, chosen, link_example, link_story, open_story, paste_revision, verdicts,
+}
 import ../testing/samples { cases }
 
 with test_tabs

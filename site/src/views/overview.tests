@@ -1,7 +1,8 @@
 import test_tabs { css }
 import ../example/example
-import ../testing/pages { accept, chosen, copied_story, link_example, link_story, open_example, open_story, paste_revision, progress }
-import ../testing/samples { cases }
+import ../testing/pages {
+  accept, chosen, link_example, open_example, open_story, paste_revision, progress,
+}
 
 with test_tabs
 
@@ -104,31 +105,6 @@ test "the clear matches are listed before they're confirmed" {
   tab.click("Confirm 2 clear matches")
   tab.click("Back to the overview")
   expect tab.count(css(".matches")) == 0 and heading(tab) == ["1 claim to settle"]
-}
-
-test "accepting several corrections leaves a quotation alone" {
-  tab = open_story("Ash had 410. Elm had 90. “Ash had 410,” she said.", "Town,N\nAsh,410\nElm,90")
-  tab.click("Confirm 3 clear matches")
-  paste_revision(tab, "Town,N\nAsh,398\nElm,95")
-  tab.click("Accept 2 corrections")
-  tab.click("Copy story")
-  expect tab.copied() == "Ash had 398. Elm had 95. “Ash had 410,” she said."
-  tab.click("Go through them")
-  expect tab.has_text(css(".panel"), "This is inside a quotation.")
-}
-
-test "a quotation in straight single marks is left alone too, and an apostrophe isn't one" {
-  quotation = "'It's clear that Ashby had 412 cases,' she said."
-  tab = link_story(
-    "{quotation} The towns' leaders say Elmton had 352. Oakham's count was 91.",
-    cases(),
-  )
-  paste_revision(tab, cases(ashby: 405, elmton: 360, oakham: 95))
-  tab.click("Accept 2 corrections")
-  expect copied_story(tab)
-    == "{quotation} The towns' leaders say Elmton had 360. Oakham's count was 95."
-  tab.click("412: Broken")
-  expect tab.has_text(css(".panel"), "This is inside a quotation.")
 }
 
 test "a correction fits its place in the sentence" {

@@ -59,12 +59,6 @@ test "a pasted revision that isn't a table stays in its dialog" {
   expect progress(tab)[1] == "Drop it anywhere"
 }
 
-test "a total row that wasn't updated gets a warning" {
-  tab = open_story("There were 415.", "Town,N\nAsh,410\nElm,5\nTotal,415")
-  paste_revision(tab, "Town,N\nAsh,400\nElm,5\nTotal,415")
-  expect tab.has_text(css(".sheet .alert"), "The total row no longer adds up for N.")
-}
-
 const workbook_file: [u8] = embed "../workbooks/sample.xlsx"
 
 test "the revision can be an Excel workbook, unless it's damaged" {

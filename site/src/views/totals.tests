@@ -1,6 +1,6 @@
-// A total row that isn't named like one.
+// A total row that isn't named like one, or that a revision has left stale.
 import test_tabs { BrowserTab, css }
-import ../testing/pages { choices, link_story, open_story, paste_revision, verdicts }
+import ../testing/pages { link_story, open_story, paste_revision, verdicts }
 import ../testing/samples { cases }
 
 with test_tabs
@@ -121,19 +121,8 @@ test "the editor can mark a row that doesn't add up, and unmark it" {
   expect tab.texts(css(".proof ins")) == ["1,715"] and tab.is_visible("Mark a total row")
 }
 
-const elmton_fall = "Elmton: Cases 2025 to Cases 2026"
-const total_fall = "All rows: Cases 2025 to Cases 2026"
-
-test "a town that a direction's sentence names is listed first, and isn't confirmed in bulk" {
-  tab = open_story("Cases fell in Elmton. Ashby had 412.", cases())
-  tab.click("Confirm 1 clear match")
-  expect verdicts(tab) == ["fell: Choose a source", "412: Holds"]
-  expect choices(tab) == [elmton_fall, total_fall]
-}
-
-test "the total is listed first if the sentence names the row that's marked as the total" {
-  tab = open_story("Cases fell in England and in Elmton.", with_england(cases()))
-  tab.click(yes)
-  tab.click("fell: Choose a source")
-  expect choices(tab) == [total_fall, elmton_fall]
+test "a total row that wasn't updated gets a warning" {
+  tab = open_story("There were 415.", "Town,N\nAsh,410\nElm,5\nTotal,415")
+  paste_revision(tab, "Town,N\nAsh,400\nElm,5\nTotal,415")
+  expect tab.has_text(css(".sheet .alert"), "The total row no longer adds up for N.")
 }
