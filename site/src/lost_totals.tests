@@ -1,6 +1,6 @@
 // A revision that renames or drops the total row, or adds another, as the editor meets it.
 import test_tabs { BrowserTab, css }
-import ./testing/pages { link_story, paste_revision, verdicts }
+import ./testing/pages { link_story, open_story, paste_revision, verdicts }
 import ./testing/samples { towns }
 
 with test_tabs
@@ -71,4 +71,25 @@ test "of several total rows, the one with the original's name is the total" {
 test "a revision's only total row is its total, whatever it's called" {
   tab = revised_to_end_in("Grand total,1600")
   expect tab.texts(css(".proof ins")) == ["1,600", "26%"] and verdicts(tab)[2] == "285: Holds"
+}
+
+test "a total row that's dropped as a town is added has to be pasted again" {
+  text = "The county had 1,530 cases in all. The towns had 285 on average. Ashby had 412."
+  tab = link_story(text, "{towns}\nTotal,1530")
+  paste_revision(tab, "{towns}\nNewby,17")
+  expect verdicts(tab) == ["1,530: Can't be checked", "285: Can't be checked", "412: Holds"]
+  paste_revision(tab, "{towns}\nNewby,17\nTotal,1547")
+  expect tab.texts(css(".proof ins")) == ["1,547", "218"]
+}
+
+test "one of several total rows can be dropped, but a new name for it has to be confirmed" {
+  tab = open_story("The towns had 855 cases in all.", "{towns}\nTotal south,91\nTotal north,764")
+  tab.click("Confirm 1 clear match")
+  paste_revision(tab, "{towns}\nTotal north,764")
+  expect verdicts(tab) == ["855: Holds"]
+  paste_revision(tab, "{towns}\nSouth,91\nTotal north,764")
+  tab.click("855: Can't be checked")
+  expect tab.texts(css(".renaming :is(label, option)")) == ["Is “Total south” now called", "South"]
+  tab.click("Yes, it's the same row")
+  expect verdicts(tab) == ["855: Holds"]
 }

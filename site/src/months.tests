@@ -36,3 +36,16 @@ test "peaked in March is listed as unchecked, and it may slow isn't" {
   expect choices(tab).map(title => title.replace(" 2026", ""))
     == ["March: Jobs added, from the top", "May: Unemployment rate, from the top"]
 }
+
+test "a month's abbreviation makes a date in a story, and names and orders a table's rows" {
+  text = "Cases rose 25% between September and October. By Oct. 12, the clinic was full."
+  cells = "Month,Cases\nNov 2026,450\nOct 2026,500\nSept 2026,400"
+  tab = open_story(text, cells)
+  expect verdicts(tab) == ["rose 25%: Proposed"]
+  expect tab.texts(css(".matches span:last-child")) == ["Cases: Oct 2026 against Sept 2026"]
+  tab.click("Confirm 1 clear match")
+  paste_revision(tab, cells.replace("500", "360"))
+  expect tab.texts(css(".proof ins")) == ["fell 10%"]
+  expect tab.texts(css(".wrong-sentences .reason")) == ["This reverses a direction."]
+  expect tab.count(css(".panel > header > button")) == 0
+}

@@ -194,3 +194,11 @@ test "a repeat about another town waits, and she can confirm it by itself" {
   tab.click("Confirm Ashby: Cases")
   expect verdicts(tab)[1] == "412: Broken"
 }
+
+test "a repeat waits if it names a row that only the revision has" {
+  is_revised = each(false, true)
+  tab = open_story("Ashby had 412 cases.\n\nNewby had 412 cases.", towns)
+  if is_revised { paste_revision(tab, "{towns}\nNewby,17") }
+  confirm(tab, 0, "Ashby: Cases")
+  expect verdicts(tab) == ["412: Holds", if is_revised { "412: Proposed" } else { "412: Holds" }]
+}

@@ -3,7 +3,7 @@ import test_tabs { BrowserTab, css }
 import ./testing/pages {
   copied_story, finish_mark, link_story, open_story, paste_revision, progress, verdicts,
 }
-import ./testing/samples { cases }
+import ./testing/samples { cases, towns }
 
 with test_tabs
 
@@ -42,4 +42,12 @@ test "an open claim keeps its sentence off the list, and a dismissed one doesn't
   expect listed(tab) == ["Oakham waited 11 days.", "Ashby leads."]
   tab.click(css(".unchecked li:last-child button"))
   expect tab.is_focused(css(".word", text: "Ashby"))
+}
+
+test "a row that has gone is listed, and one that's only moved or written afresh isn't" {
+  tab = link_story("Ashby had 412 cases.\n\nOakham stayed calm.", towns)
+  paste_revision(tab, "Town,Cases\nElmton,352.0\nASHBY,412\nNewby,17")
+  expect progress(tab)[1] == "0 cells changed, 1 row added, 1 row gone"
+  expect tab.texts(css(".panel h2")) == ["Every linked claim holds, but 1 sentence is unchecked"]
+  expect listed(tab) == ["Oakham stayed calm."]
 }

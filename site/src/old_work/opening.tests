@@ -74,6 +74,22 @@ test "a row that was marked as the total under its position is still the total" 
   expect tab.texts(css(".sheet .badge")) == ["“1917” is the total"]
 }
 
+// The first page saved this, so its "up to 400" is one claim, and is linked to "1: Cases".
+const ceiling_by_position: Str = embed "../testing/saved_work/ceiling_by_position.json"
+
+test "a ceiling that was saved under a position gets the rounding that its town's cell needs" {
+  tab = open_saved(ceiling_by_position)
+  expect copied_story(tab) == "Cases in Ashby went up to 400."
+  expect verdicts(tab) == ["up: No source found", "400: Holds"]
+  tab.click("400: Holds")
+  expect tab.texts(css(".source b")) == ["Ashby: Cases"]
+  expect tab.texts(css(".precision span")) == ["As written, it holds between 395 and 405."]
+  paste_revision(tab, "Rank,Town,Cases\n1,Elmton,430\n2,Ashby,403\n3,Oakham,91\nTotal,,924")
+  expect verdicts(tab)[1] == "400: Holds"
+  tab.reload()
+  expect verdicts(tab)[1] == "400: Holds"
+}
+
 // An earlier page saved this, once it had confirmed that rank in bulk.
 const rank_of_another_year: Str = embed "../testing/saved_work/rank_of_another_year.json"
 

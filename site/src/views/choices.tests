@@ -38,3 +38,22 @@ test "the total is listed first if the sentence names the row that's marked as t
   tab.click("fell: Choose a source")
   expect choices(tab) == [total_fall, elmton_fall]
 }
+
+test "a sole source that isn't a clear match is given one reason, the first that applies" {
+  (text, more_rows, reason) = each(
+    (
+      "Ashby had 1987 cases in 2025.",
+      "\nElmton,77,91",
+      "there may be others. This table is too large to search in full, or two of its rows or columns have one name.",
+    ),
+    ("Ashby had 1987 cases in 2025.", "", "this number may be a year."),
+    ("Elmton had 1,987 cases in 2025.", "", "the story puts this figure in another year."),
+    ("Elmton had 1,987 cases.", "", "the story doesn't name it here, so that may be chance."),
+  )
+
+  tab = open_story(text, "Town,Cases 2025,Cases 2026\nAshby,305,1987\nElmton,520,352{more_rows}")
+  expect tab.count(css(".matches")) == 0
+  tab.click(css("#claim-0"))
+  expect choices(tab) == ["Ashby: Cases 2026"]
+  expect tab.texts(css(".guidance")) == ["One source matches, but {reason}"]
+}

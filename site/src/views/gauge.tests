@@ -51,3 +51,16 @@ test "about 1,000 doesn't hold for 1,450 because it once was about 5,000" {
   paste_revision(tab, cases(ashby: 1450))
   expect verdicts(tab) == ["about 1,000: Broken"]
 }
+
+test "a round figure that's corrected to an exact number is then held to that" {
+  cells = "Town,Cases\nAshby,12040\nElmton,3520\nOakham,910"
+  tab = open_story("Ashby had 12,000 cases.", cells)
+  tab.click("Confirm 1 clear match")
+  tab.click("12,000: Holds")
+  expect tab.texts(css(".precision span")) == ["As written, it holds between 11,950 and 12,050."]
+  paste_revision(tab, cells.replace("12040", "13000"))
+  accept(tab, "12,000", "13,000")
+  paste_revision(tab, cells.replace("12040", "13040"))
+  tab.click("13,000: Broken")
+  expect tab.texts(css(".offer")) == ["13,040"]
+}
