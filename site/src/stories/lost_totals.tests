@@ -106,3 +106,13 @@ test "the sum of a table with several total rows doesn't change with their names
     expect shown(found, named) == was
   }
 }
+
+test "marking the last of several totals settles the total, though a new row may be another" {
+  original = "{ordinary_rows}\nNorth total,300,400\nSouth total,200,500"
+  revised = "{ordinary_rows}\nNorth total,300,400\nSouth,200,500"
+  latest = revision_of(original, revised, totals: ["North total"])
+  expect shown(:amount(:total("2026")), latest) == "400"
+  for (found, reads) in sources {
+    expect (shown(found, latest) is none) == (reads == :every_row)
+  }
+}

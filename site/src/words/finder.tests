@@ -107,3 +107,13 @@ test "a number that's part of a row's name isn't a claim" {
   hints = Hints { labels: Set.of(["ward 3"].map(label => "{label}")) }
   expect found("Ward 3 had 3, and came second.", hints: hints) == ["3", "came second"]
 }
+
+test "a day isn't a claim beside a month, if that's written as a news story would" {
+  (written, claim_count) =
+    each(("March July Jan Feb Aug Sept Oct Nov Dec", 0), ("Mar Apr Jun Jul Sep", 1))
+  for month in written.words() {
+    for date in ["{month} 12", "{month}. 12", "12 {month}"] {
+      expect find("It shut on {date}", Hints {}).size == claim_count
+    }
+  }
+}
