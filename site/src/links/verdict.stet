@@ -1,5 +1,6 @@
 // Whether a claim's words are true of its source.
 import ../numbers/ratio { Exact, Ratio }
+import ../tables/pairing
 import ../tables/table { Table }
 import ../words/figure { Unit }
 import ../words/quantity { Quantity }
@@ -332,7 +333,7 @@ pub proof fn a_lost_total_stops_its_claims(
 
   claim if original.total_row is some(total)
       and not revised.has(:row, original.rows[total].name)
-      and revised.is_new_row(row, original)
+      and pairing.is_new_row(original, revised, row)
       and (has_term(link.source, term => term is :average(_))
         or link.source is :rank(_, _, _) | :row_count | :move_count(_) | :threshold_count(_))
       and judge_in(revised, said, link) returns found {

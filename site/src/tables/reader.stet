@@ -4,6 +4,7 @@ import ../numbers/ratio { Ratio }
 import ./cell { Content }
 import ./footers { Line }
 import ./names
+import ./pairing
 import ./row_names
 import ./table { Cell, Column, Rename, Row, Table }
 
@@ -51,7 +52,7 @@ pub fn read_revision(
 
   grid = read_grid(text, original.names(:row) + renames.map(rename => rename.revised))
   var revised = read_after(original, grid.lines, totals, renames)
-  gone = revised.gone_rows(original).map(at => original.rows[at].name)
+  gone = pairing.gone_rows(original, revised).map(at => original.rows[at].name)
   found = footers.blanked_rows(grid.below, gone)
   if not found.is_empty() {
     revised = read_after(original, grid.lines + found, totals, renames)

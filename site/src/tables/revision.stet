@@ -1,20 +1,15 @@
-// What a revision did to a table.
+// What a revision did to a table, to show the editor.
+import ./pairing { Counterpart, counterparts }
 import ./table { Table }
 
 // For each cell of the revision, what the original had there, if that was different.
 pub fn former_texts(original: Table, revised: Table) -> List<List<Text?>> {
-  old_rows = Map.of(counterparts(original, revised, :row), pair => pair)
-  old_columns = Map.of(counterparts(original, revised, :column), pair => pair)
+  old_rows = pairing.origins(counterparts(original, revised, :row))
+  old_columns = pairing.origins(counterparts(original, revised, :column))
   List.filled_by(revised.rows.size, row => List.filled_by(revised.columns.size, column => {
     before = original.rows[try old_rows.get(row)].cells[try old_columns.get(column)]
     if are_same(before, revised.rows[row].cells[column]) { none } else { some(before.text) }
   }))
-}
-
-// Pairs of a position in the revision and the one that it had in the original.
-fn counterparts(original: Table, revised: Table, axis: table.Axis) -> List<(Int, Int)> {
-  original.names(axis)
-    .filter_map(name => (try revised.position(axis, name), try original.position(axis, name)))
 }
 
 // How much changed, as in "2 cells changed, 1 row added".
@@ -22,8 +17,8 @@ pub fn summary(original: Table, revised: Table, former: [List<Text?>]) -> Text {
   changed = former.sum(row => row.count(text => text is not none))
   var parts: List<Text> = ["{changed.with_noun("cell", "cells")} changed"]
   for axis in table.Axis.all {
-    added = new_names(original, revised, axis).size
-    gone = original.names(axis).count(name => not revised.has(axis, name))
+    pairs = counterparts(original, revised, axis)
+    (added, gone) = (unpaired(revised, axis, pairs).size, pairs.count(found => found is :gone))
     if added > 0 {
       parts.push("{added.with_noun(axis.name, "{axis.name}s")} added")
     }
@@ -36,28 +31,32 @@ pub fn summary(original: Table, revised: Table, former: [List<Text?>]) -> Text {
   parts.join(", ")
 }
 
-// The revision's rows or columns that answer to none of the original's.
+// The revision's rows or columns that may be one of the original's under a new name.
 pub fn new_names(original: Table, revised: Table, axis: table.Axis) -> List<Text> {
-  taken = Set.of(counterparts(original, revised, axis).map(pair => pair.0))
+  unpaired(revised, axis, counterparts(original, revised, axis))
+}
+
+// The names that a link could use, and that have no sure pair.
+fn unpaired(revised: Table, axis: table.Axis, pairs: [Counterpart]) -> List<Text> {
+  taken = pairing.origins(pairs)
   revised.names(axis).filter(name => revised.position(axis, name) is some(at) and not taken.has(at))
 }
 
 // Which of the wanted rows have gone, or have a cell that's different or gone. One that has been
 // renamed goes by both of its names.
 pub fn changed_rows(original: Table, revised: Table, wanted: Set<Text>) -> List<Text> {
-  columns = revised.positions_of(:column, original.names(:column))
+  columns = counterparts(original, revised, :column)
   var changed = List<Text>()
-  for at, position in revised.positions_of(:row, original.names(:row)) {
+  for at, found in counterparts(original, revised, :row) {
     was = original.rows[at]
-    here = position else {
+    here = found.position() else {
       changed.push(was.name)
       continue
     }
 
     now = revised.rows[here]
     if not wanted.has(was.name) and not wanted.has(now.name) { continue }
-    is_newly_repeated =
-      revised.position(:row, was.name) is none and original.position(:row, was.name) is not none
+    is_newly_repeated = found is :guessed(_) and original.position(:row, was.name) is not none
     if is_newly_repeated or has_changed(was, now, columns) { changed += [was.name, now.name] }
   }
 
@@ -65,9 +64,9 @@ pub fn changed_rows(original: Table, revised: Table, wanted: Set<Text>) -> List<
 }
 
 // `columns` says where each of the original's is in the revision.
-fn has_changed(was: table.Row, now: table.Row, columns: [Int?]) -> Bool {
+fn has_changed(was: table.Row, now: table.Row, columns: [Counterpart]) -> Bool {
   for at, cell in was.cells {
-    is_same = if columns[at] is some(column) {
+    is_same = if columns[at].position() is some(column) {
       are_same(cell, now.cells[column])
     } else {
       cell.entry is :blank

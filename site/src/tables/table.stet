@@ -1,6 +1,7 @@
 // A table whose rows and columns are known by name, so that a link still finds its cells when a
 // revision has put them in another order.
 import ../numbers/ratio { Ratio, exact_sum }
+import ./pairing
 
 pub type Entry = number(Ratio) | blank | words
 
@@ -189,6 +190,11 @@ pub fn Table.position(self, axis: Axis, name: Str) -> Int? {
   @find(axis, name) catch _ { return none }
 }
 
+// Every row or column that goes by this name.
+pub fn Table.positions_of(self, axis: Axis, name: Str) -> [Int] {
+  @positions.get(key(axis, name)) else []
+}
+
 pub fn Table.has(self, axis: Axis, name: Str) -> Bool { @positions.has(key(axis, name)) }
 
 pub fn Table.names(self, axis: Axis) -> List<Text> {
@@ -228,9 +234,9 @@ pub spec fn Table.recalls(self, original: Table) -> Bool {
 pub fn Table.recall(edit self, original: Table) {
   claim @recalls(original)
 
-  rows = @positions_of(:row, original.names(:row))
-  columns = @positions_of(:column, original.names(:column))
-  (gone, new) = (@gone_rows(original), @new_rows(original))
+  rows = pairing.counterparts(original, self, :row).map(found => found.position())
+  columns = pairing.counterparts(original, self, :column).map(found => found.position())
+  (gone, new) = (pairing.gone_rows(original, self), pairing.new_rows(original, self))
   note_possible_renames(edit @rows, new, original, gone, columns)
   for old_row, row in original.rows {
     invariant every done in 0..old_row {
@@ -254,20 +260,13 @@ pub fn Table.recall(edit self, original: Table) {
   for at, edit column in @columns { column.add_up(@rows, at) }
 }
 
-// Whether no row of the original can have become this one.
-pub spec fn Table.is_new_row(self, at: Int, original: Table) -> Bool {
-  0 <= at < @rows.size and every row in original.rows {
-    not @has(:row, row.name) or (@position(:row, row.name) is some(own) and own != at)
-  }
-}
-
 // If the original had a total row, this has one or is known to have lost it, perhaps to a new row.
 pub spec fn Table.recalls_total(self, original: Table) -> Bool {
   total = original.total_row else return true
   @total_row is not none
     or (@lost_total is not none and every at in 0..@rows.size {
       @has(:row, original.rows[total].name)
-        or not @is_new_row(at, original)
+        or not pairing.is_new_row(original, self, at)
         or @hidden_total is not none
     })
 }
@@ -289,37 +288,17 @@ pub fn Table.recall_total(edit self, original: Table, marked: [Text]) {
     }
 
     @lost_total = name
-    if not @has(:row, name) and not @new_rows(original).is_empty() { @hidden_total = name }
+    if not @has(:row, name) and not pairing.new_rows(original, self).is_empty() {
+      @hidden_total = name
+    }
   } else if original.rows.any(row => row.is_total) {
     // One of several doesn't become the whole because the others have gone.
     if @total_row is some(sole) and not chosen.has(sole) { @total_row = none }
-    if @new_rows(original).any(at => not @rows[at].is_summary) {
+    if pairing.new_rows(original, self).any(at => not @rows[at].is_summary) {
       @hidden_total =
         original.rows.first_where(row => row.is_total and not @has(:row, row.name))?.name
     }
   }
-}
-
-// The rows of a revision that answer to none of the original's.
-fn Table.new_rows(self, original: Table) -> List<Int> {
-  claim every at in 0..@rows.size { not @is_new_row(at, original) or result.has(at) }
-
-  kept = Set.of(@positions_of(:row, original.names(:row)).filter_map(at => at))
-  List.filled_by(@rows.size, at => at).filter(at => not kept.has(at))
-}
-
-// The original's ordinary rows that a revision has no row for, or has too few of that name for.
-pub fn Table.gone_rows(self, original: Table) -> List<Int> {
-  var gone = List<Int>(), taken = Set<Int>()
-  for at, position in @positions_of(:row, original.names(:row)) {
-    if position is some(here) and not taken.has(here) {
-      taken.add(here)
-    } else if not original.rows[at].is_summary {
-      gone.push(at)
-    }
-  }
-
-  gone
 }
 
 // Any new row may be one that has gone, under another name such as "Oakham [c]".
@@ -344,28 +323,4 @@ spec fn is_noted(rows: [Row], row: Int?, columns: [Int?], cells: [Cell]) -> Bool
       rows.get(here)?.cells.get(column)?.had_number == true
     }
   }
-}
-
-// Those that share a name are paired off in order. If some have gone, the last stands for them.
-pub fn Table.positions_of(self, axis: Axis, all: [Text]) -> List<Int?> {
-  claim result.size == all.size
-  claim every at, name in all {
-    (@position(axis, name) is none or result[at] == @position(axis, name))
-      and (@has(axis, name) or result[at] is none)
-  }
-
-  var found = List<Int?>(), turns = Map<(Axis, Text), Int>()
-  for name in all {
-    edit turn = turns.get_or_insert(key(axis, name), 0)
-    found.push(
-      if @positions.get(key(axis, name)) is some(namesakes) {
-        namesakes.get(turn) else namesakes.last()
-      } else {
-        none
-      }
-    )
-    turn += 1
-  }
-
-  found
 }
