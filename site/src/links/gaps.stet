@@ -29,7 +29,7 @@ fn columns_read(of: Source, in_table: Table) -> List<List<Text>> {
 
 fn summed(term: Term, in_table: Table) -> List<List<Text>> {
   match term {
-    :total(_) if in_table.total_row is not none or in_table.lost_total is not none => []
+    :total(_) if in_table.total is not :sum => []
     :total(column) | :average(column) => [[column]]
     :cell(_, _) | :across(_, _) | :sum(_, _) => []
   }

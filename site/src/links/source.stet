@@ -101,8 +101,8 @@ spec fn Term.exact(self, in_table: Table) -> Exact? {
     :cell(row, column) =>
       (try number_in(in_table, try in_table.position(:row, row), column)).exact()
     :total(column) => {
-      if in_table.total_row is some(row) { return (try number_in(in_table, row, column)).exact() }
-      if in_table.lost_total is not none { return none }
+      if in_table.total is :row(row) { return (try number_in(in_table, row, column)).exact() }
+      if in_table.total is :lost(_) { return none }
       all = addends(in_table, column)
       if all.size == 0 { none } else { exact_sum(all) }
     }
@@ -206,13 +206,11 @@ pub fn Term.value(self, in_table: Table) -> Ratio fails Problem {
 
   match self {
     :cell(row, column) => number_at(in_table, find(in_table, :row, row), column)
-    :total(column) => match in_table.total_row {
-      some(row) => number_at(in_table, row, column)
-      none => match in_table.lost_total {
-        some(name) if in_table.has(:row, name) => fail Problem.repeated(:row, name)
-        some(name) => fail Problem.missing(:row, name)
-        none => sum_of(in_table, column)
-      }
+    :total(column) => match in_table.total {
+      :row(row) => number_at(in_table, row, column)
+      :sum => sum_of(in_table, column)
+      :lost(name) if in_table.has(:row, name) => fail Problem.repeated(:row, name)
+      :lost(name) => fail Problem.missing(:row, name)
     }
     :average(column) => {
       count = in_table.columns[find(in_table, :column, column)].count

@@ -273,7 +273,7 @@ spec fn uses_every_row(of: Source, in_table: Table, column: Str, other: Str) -> 
 
 spec fn is_sum_of(term: source.Term, in_table: Table, column: Str) -> Bool {
   match term {
-    :total(name) => name == column and in_table.total_row is none
+    :total(name) => name == column and in_table.total_row() is none
     :average(name) => name == column
     else => false
   }
@@ -323,15 +323,15 @@ pub proof fn a_lost_total_stops_its_claims(
   said: Wording,
   link: Link,
 ) {
-  require revised.recalls_total(original) and revised.total_row is none
+  require revised.recalls_total(original) and revised.total_row() is none
 
-  claim if original.total_row is not none
+  claim if original.total_row() is not none
       and has_term(link.source, term => term is :total(_))
       and judge_in(revised, said, link) returns found {
     found is :unknown(_)
   }
 
-  claim if original.total_row is some(total)
+  claim if original.total_row() is some(total)
       and not revised.has(:row, original.rows[total].name)
       and pairing.is_new_row(original, revised, row)
       and (has_term(link.source, term => term is :average(_))

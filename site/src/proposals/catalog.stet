@@ -27,7 +27,7 @@ pub fn catalog(from: Table, shape: Layout, rows: [Text]) -> List<Entry> {
 type Listing = (Source, List<Unit>)
 
 fn cells(from: Table) -> List<Listing> {
-  total = from.total_row.map(at => from.rows[at].name)
+  total = from.total_row().map(at => from.rows[at].name)
   from.columns.filter(column => column.has_numbers()).flat_map(column => {
     terms = from.rows
       .filter(row => not (column.can_add and row.name == total))

@@ -88,7 +88,7 @@ pub spec fn Passage.names_row_of(self, found: Source, from: Table) -> Bool {
   any input in inputs.subjects(found) {
     match input.row {
       some(row) => @find(row) is not none
-      none => from.total_row is some(at)
+      none => from.total_row() is some(at)
         and from.rows.get(at) is some(total)
         and @find(total.name) is not none
     }
@@ -256,6 +256,6 @@ pub fn Focus.passes_over_total(self, candidates: [Source], from: Table) -> Bool 
 }
 
 fn Focus.has_row_of(self, found: Source, from: Table) -> Bool {
-  total = from.total_row.map(at => from.rows[at].name)
+  total = from.total_row().map(at => from.rows[at].name)
   inputs.subjects(found).any(cell => (cell.row else total) is some(row) and @rows.has(row))
 }

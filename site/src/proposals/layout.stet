@@ -168,6 +168,6 @@ fn one_before(name: Str, in_order: [Text]) -> Text? {
 // A column as a whole. Rates have no total unless the table gives one.
 pub fn overall(source: Table, column: Column) -> Term? {
   if column.can_add { return :total(column.name) }
-  summary = source.total_row else source.rows.find_where(row => row.is_summary)
+  summary = source.total_row() else source.rows.find_where(row => row.is_summary)
   :cell(source.rows[try summary].name, column.name)
 }

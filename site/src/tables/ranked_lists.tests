@@ -77,7 +77,7 @@ test "each row of a ranked list goes by its own name, and the total row is still
 
   for from in [original, revised] {
     expect from.rows.count(row => not row.is_summary) == 4
-    expect (from.total_row is none) == (design.footer == :nothing)
+    expect (from.total_row() is none) == (design.footer == :nothing)
   }
 }
 

@@ -26,7 +26,7 @@ test "a sum leaves out summaries and blanks, and is unknown if a cell has a typo
   found = read("Town,A,B\nAsh,5,1\nElm,n/a,2O\nOak,7,3\nTotal,12,24")
   expect found.columns[0].sum?.approximate() == 12.0 and found.columns[0].count == 2
   expect found.columns[1].sum is none
-  expect found.total_row == 3
+  expect found.total_row() == 3
 }
 
 test "rows are named by a name and not a code, and by more columns where names repeat" {
@@ -63,7 +63,7 @@ test "a misplaced comma spoils its own cell, and no other" {
 
 test "a subtotal isn't added in, and all other towns aren't the total" {
   expect read("Town,N\nAsh,5\nElm,3\nSubtotal,8").columns[0].sum?.approximate() == 8.0
-  expect read("Town,N\nAsh,5\nElm,3\nAll other towns,2").total_row is none
+  expect read("Town,N\nAsh,5\nElm,3\nAll other towns,2").total_row() is none
 }
 
 test "a point among decimal commas isn't dropped" {

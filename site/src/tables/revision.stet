@@ -93,6 +93,6 @@ pub fn stale_totals(original: Table, revised: Table) -> List<Text> {
 
 fn adds_up(checked: Table, name: Str) -> Bool? {
   column = try checked.position(:column, name)
-  stated = try checked.rows[try checked.total_row].cells[column].number()
+  stated = try checked.rows[try checked.total_row()].cells[column].number()
   (try checked.columns[column].sum).compare(stated) == 0
 }

@@ -3,6 +3,8 @@
 import ../numbers/ratio { Ratio, exact_sum }
 import ./pairing
 
+part recall
+
 pub type Entry = number(Ratio) | blank | words
 
 pub data Cell {
@@ -103,21 +105,29 @@ pub data Rename { axis: Axis, original: Text, revised: Text }
 
 pub type Unfound = missing(axis: Axis, name: Text) | repeated(axis: Axis, name: Text)
 
+// Where a column's total comes from.
+pub type Total =
+  | row(Int)
+  // The table has no total row, or several, so its ordinary rows are added up.
+  | sum
+  // The original had this one total row, and none of the revision's has taken its place.
+  | lost(name: Text)
+
 pub type Table {
   // These are the headings of the columns that name the rows, which `columns` leaves out.
   pub readonly key_headings: List<Text>,
   pub readonly columns: List<Column>,
   pub readonly rows: List<Row>,
-  pub readonly total_row: Int?,
-  // In a revision, this names the original's total row if no row has taken its place.
-  pub readonly lost_total: Text? = none,
-  // This names it too if a new row may be that total, and so mustn't be counted with the others.
+  pub readonly total: Total,
+  // In a revision, this names a total row of the original that a new row may be, so the ordinary
+  // rows can't be added, ranked or counted. An original may have had several, so this can go with
+  // any kind of `total`.
   pub readonly hidden_total: Text? = none,
   pub readonly has_decimal_commas: Bool,
   positions: Map<(Axis, Text), List<Int>>,
 }
   claim every at, column in @columns { column.adds_up(@rows, at) }
-  claim @total_row is not some(at) or 0 <= at < @rows.size
+  claim @total is not :row(at) or 0 <= at < @rows.size
 
 pub fn Table.new(
   key_headings: List<Text>,
@@ -138,9 +148,16 @@ pub fn Table.new(
   list_names(edit positions, :column, columns.map(column => column.name))
 
   // Several totals are subtotals, and none of them can be trusted to be the whole.
-  is_single = rows.count(row => row.is_total) == 1
-  total_row = if is_single { rows.find_where(row => row.is_total) } else { none }
-  Table { key_headings, columns, rows, total_row, has_decimal_commas, positions }
+  total = if total_rows(rows) is [only] { Total.row(only) } else { :sum }
+  Table { key_headings, columns, rows, total, has_decimal_commas, positions }
+}
+
+fn total_rows(rows: [Row]) -> List<Int> {
+  List.filled_by(rows.size, at => at).filter(at => rows[at].is_total)
+}
+
+pub fn Table.total_row(self) -> Int? {
+  if @total is :row(at) { at } else { none }
 }
 
 // Where a name is among the first `count` names.
@@ -211,116 +228,4 @@ pub fn Table.follow(edit self, rename: Rename) {
   if @has(rename.axis, rename.original) { return }
   found = copy (@positions.get(key(rename.axis, rename.revised)) else return)
   @positions[key(rename.axis, rename.original)] = found
-}
-
-// Whether the cell that goes by these names, if there is one, is known to have had a number.
-pub spec fn Table.recalls_cell(self, row: Str, column: Str) -> Bool {
-  here = @position(:row, row) else return true
-  at = @position(:column, column) else return true
-  @rows.get(here)?.cells.get(at)?.had_number == true
-}
-
-spec fn Table.recalls_row(self, row: Row, columns: [Column]) -> Bool {
-  every at, column in columns {
-    row.cells.get(at)?.entry is not some(:number(_)) or @recalls_cell(row.name, column.name)
-  }
-}
-
-pub spec fn Table.recalls(self, original: Table) -> Bool {
-  every row in original.rows { @recalls_row(row, original.columns) }
-}
-
-// Notes which of a revision's cells had a number in the original.
-pub fn Table.recall(edit self, original: Table) {
-  claim @recalls(original)
-
-  rows = pairing.counterparts(original, self, :row).map(found => found.position())
-  columns = pairing.counterparts(original, self, :column).map(found => found.position())
-  (gone, new) = (pairing.gone_rows(original, self), pairing.new_rows(original, self))
-  note_possible_renames(edit @rows, new, original, gone, columns)
-  for old_row, row in original.rows {
-    invariant every done in 0..old_row {
-      is_noted(@rows, rows[done], columns, original.rows[done].cells)
-    }
-
-    here = rows[old_row] else continue
-    for old_column, cell in row.cells {
-      invariant every done in 0..old_row {
-        is_noted(@rows, rows[done], columns, original.rows[done].cells)
-      }
-
-      invariant is_noted(@rows, here, columns, row.cells[..old_column])
-
-      if cell.entry is :number(_) and columns[old_column] is some(column) {
-        @rows[here].cells[column].had_number = true
-      }
-    }
-  }
-
-  for at, edit column in @columns { column.add_up(@rows, at) }
-}
-
-// If the original had a total row, this has one or is known to have lost it, perhaps to a new row.
-pub spec fn Table.recalls_total(self, original: Table) -> Bool {
-  total = original.total_row else return true
-  @total_row is not none
-    or (@lost_total is not none and every at in 0..@rows.size {
-      @has(:row, original.rows[total].name)
-        or not pairing.is_new_row(original, self, at)
-        or @hidden_total is not none
-    })
-}
-
-// Settles which of a revision's rows is the total. `marked` names those that the editor has marked.
-pub fn Table.recall_total(edit self, original: Table, marked: [Text]) {
-  claim @recalls_total(original)
-  claim not (old self).recalls(original) or @recalls(original)
-
-  totals = List.filled_by(@rows.size, at => at).filter(at => @rows[at].is_total)
-  chosen = totals.filter(at => marked.any(name => name.equals_no_case_ascii(@rows[at].name)))
-  if original.total_row is some(at) {
-    if @total_row is not none { return }
-    name = original.rows[at].name
-    named = totals.filter(row => @position(:row, name) == row)
-    if (if named.is_empty() { chosen } else { named }) is [only] {
-      @total_row = only
-      return
-    }
-
-    @lost_total = name
-    if not @has(:row, name) and not pairing.new_rows(original, self).is_empty() {
-      @hidden_total = name
-    }
-  } else if original.rows.any(row => row.is_total) {
-    // One of several doesn't become the whole because the others have gone.
-    if @total_row is some(sole) and not chosen.has(sole) { @total_row = none }
-    if pairing.new_rows(original, self).any(at => not @rows[at].is_summary) {
-      @hidden_total =
-        original.rows.first_where(row => row.is_total and not @has(:row, row.name))?.name
-    }
-  }
-}
-
-// Any new row may be one that has gone, under another name such as "Oakham [c]".
-fn note_possible_renames(
-  edit revised: [Row],
-  new: [Int],
-  original: Table,
-  gone: [Int],
-  columns: [Int?],
-) {
-  for old_column, position in columns {
-    column = position else continue
-    if not gone.any(at => original.rows[at].cells[old_column].entry is :number(_)) { continue }
-    for at in new { revised[at].cells[column].had_number = true }
-  }
-}
-
-// Whether these cells of the original have been noted in the row that they went to.
-spec fn is_noted(rows: [Row], row: Int?, columns: [Int?], cells: [Cell]) -> Bool {
-  every at, cell in cells {
-    if cell.entry is :number(_) and row is some(here) and columns.get(at) is some(some(column)) {
-      rows.get(here)?.cells.get(column)?.had_number == true
-    }
-  }
 }

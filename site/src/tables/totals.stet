@@ -18,7 +18,7 @@ pub fn question(original: Table, latest: Table, answers: [Answer]) -> Text? {
 
 // The first and the last of three or more ordinary rows, if they're the sum of the others.
 fn suspects(from: Table) -> List<Text> {
-  if from.total_row is not none { return [] }
+  if from.total_row() is not none { return [] }
   ordinary = List.filled_by(from.rows.size, at => at).filter(at => not from.rows[at].is_summary)
   [first, _, .., last] = ordinary else return []
   [first, last].filter(at => is_sum_of_others(from.rows[at], from)).map(at => from.rows[at].name)

@@ -38,6 +38,6 @@ test "the first or last of three or more rows is asked about just if it sums a c
 test "a table that has a total row isn't asked about" {
   text = "Town,N\nAsh,5\nElm,3\nOak,2"
   for from in [read("{text}\nTotal,10"), read("{text}\nWessex,10", totals: ["wessex"])] {
-    expect from.total_row == 3 and question(from, from, []) is none
+    expect from.total_row() == 3 and question(from, from, []) is none
   }
 }

@@ -103,6 +103,6 @@ fn locate(shown: Table, wanted: [Input]) -> List<Lit> {
 }
 
 fn covers(lit: [Lit], shown: Table, row: Int, column: Int) -> Bool {
-  is_counted = shown.total_row == row or shown.rows.get(row)?.is_summary == false
+  is_counted = shown.total_row() == row or shown.rows.get(row)?.is_summary == false
   lit.any(it => it.column == column and (it.row == row or (it.row is none and is_counted)))
 }

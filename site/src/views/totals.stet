@@ -34,7 +34,7 @@ pub view TotalMarks(shown: Table) {
       "Unmark"
     </button>
   }
-  if shown.total_row is none {
+  if shown.total_row() is none {
     if @is_marking {
       <MarkForm rows={shown.names(:row)} on.close={@is_marking = false}/>
     } else {
