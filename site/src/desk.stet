@@ -2,6 +2,7 @@
 import storage
 import extra/undo
 import ./links/verdict { Link }
+import ./proposals/naming
 import ./proposals/proposals { Search }
 import ./stories/marking
 import ./stories/review
@@ -49,7 +50,7 @@ pub live former_texts = if @original is some(first) and @revised is some(second)
 
 live mentions = review.mentions(@story)
 
-live named_rows = Set.of(rows_named(@original) + rows_named(@revised)).keys()
+live named_rows = if @original is some(first) { naming.rows_in(@text, first, @revised) } else { [] }
 live original_search = @original.map(from => Search(from, @named_rows))
 
 // The revision is only searched once there are words that may have been written from it.
@@ -103,8 +104,6 @@ fn read_revision(first: Table) -> Table? {
 fn read_revised(sheet: Str, first: Table) -> Table fails reader.Unreadable {
   reader.read_revision(sheet, first, totals: @marked_totals, renames: @renames)
 }
-
-fn rows_named(from: read Table?) -> List<Text> { proposals.rows_named(from else return [], @text) }
 
 fn change(make_change: fn(edit Work)) {
   var work = copy @current

@@ -6,12 +6,12 @@ import ../tables/names
 import ../tables/table { Table }
 import ../words/quantity { Quantity }
 import ../words/rank { End, Rank }
-import ../words/sentences
 import ../words/trend { Direction }
 import ../words/wording { Wording }
 import ./catalog { Entry }
-import ./context { Context, Passage }
+import ./context { Context }
 import ./layout { Layout }
+import ./naming { Passage }
 
 // In a table that's over both of these, calculations are only tried on the rows that the story
 // names, since trying them all would hold up the page.
@@ -40,12 +40,6 @@ pub type Search {
   // These are the shape's, which take a while to find in a wide table.
   parts_and_wholes: List<(Text, Text)>,
   is_partial: Bool,
-}
-
-pub fn rows_named(from: Table, story: Str) -> List<Text> {
-  // A blank line keeps a headline's last month apart from a year that begins the next line.
-  text = sentences.paragraphs(story).map(paragraph => paragraph.of(story)).join("\n\n")
-  Passage(text).rows_named(Layout.of(from).rows)
 }
 
 pub fn Search.new(from: Table, named: [Text]) -> Search {

@@ -8,7 +8,7 @@ fn proposed(marked: Str, text: Str = cases_and_jobless) -> List<Proposal> {
   sentence =
     sentences.sentences(story).first_where(it => it.has(span.start)) else panic("it's in one")
   from = table_of(text)
-  named = rows_named(from, story)
+  named = naming.rows_in(story, from, none)
   around = Context(story, span, sentence, Span { start: 0, end: story.size }, named)
   Search(from, named).propose(said(span.of(story)), around)
 }

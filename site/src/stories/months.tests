@@ -1,5 +1,5 @@
 // The rows that a month or a quarter names, through the search and the review.
-import ../proposals/proposals
+import ../proposals/naming
 import ../tables/periods
 import ../testing/checking { clear_matches, pasted, sources }
 import ../testing/samples { jobs, one_of, table_of }
@@ -80,7 +80,7 @@ fn is_named(row: Str, phrase: Str) -> Bool {
   is_proposed = not pasted("It was highest in {phrase}.", cells)[0].proposals.is_empty()
   (text, first) = ("It peaked in {phrase}.", table_of(cells))
   revised = table_of(cells.replace("7411", "1"))
-  listed = unchecked.about_changes(text, proposals.rows_named(first, text), first, revised)
+  listed = unchecked.about_changes(text, naming.rows_in(text, first, revised), first, revised)
   expect is_proposed == is_clear and listed.is_empty() != is_clear
   is_clear
 }

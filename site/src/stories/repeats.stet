@@ -3,7 +3,7 @@ import ../links/source { Source }
 import ../links/verdict { Link }
 import ../numbers/ratio { Ratio }
 import ../proposals/by_hand
-import ../proposals/context { Passage }
+import ../proposals/naming { Passage }
 import ../proposals/proposals { Proposal }
 import ../tables/table { Table }
 import ../words/finder
@@ -79,11 +79,8 @@ data Naming { text: Text, rows: List<Text> }
 
 fn Naming.of(story: Story, original: Table, latest: Table) -> Naming {
   text = story.text()
-  Naming { rows: Set.of(nameable(original, text) + nameable(latest, text)).keys(), text }
-}
-
-fn nameable(from: Table, text: Str) -> List<Text> {
-  proposals.rows_named(from, text) + from.rows.filter(row => row.is_summary).map(row => row.name)
+  named = naming.rows_in(text, original, latest)
+  Naming { rows: naming.with_summaries(naming.with_summaries(named, original), latest), text }
 }
 
 // Whether the claim's own sentence speaks against this source.
@@ -95,8 +92,8 @@ fn Naming.rules_out(self, found: Source, item: Item, latest: Table) -> Bool {
 spec fn is_ruled_out(found: Source, item: Item, of: Story, original: Table, latest: Table) -> Bool {
   opaque
 
-  if Naming.of(of, original, latest) returns naming
-      and naming.rules_out(found, item, latest) returns is_against {
+  if Naming.of(of, original, latest) returns known
+      and known.rules_out(found, item, latest) returns is_against {
     is_against
   }
 }
@@ -178,7 +175,7 @@ pub fn confirm(
 
   // It takes a while to find the rows of a long table, and most figures have no repeats.
   if leads.is_empty() or not of.claims.any(it => is_open_repeat(it, leads)) { return 0 }
-  naming = Naming.of(of, original, latest)
+  known = Naming.of(of, original, latest)
   var count = 0
   for index, item in items {
     invariant count == (old of).claims.count(is_open) - of.claims.count(is_open)
@@ -196,7 +193,7 @@ pub fn confirm(
     }
 
     link = sole_link(of.claims[index], item.proposals, leads, original, latest) else continue
-    is_against = naming.rules_out(link.source, item, latest)
+    is_against = known.rules_out(link.source, item, latest)
     prove is_against == is_ruled_out(link.source, item, old of, original, latest)
     if is_against { continue }
     of.decide(index, :confirmed(link))

@@ -4,8 +4,9 @@ import ../links/drafts { Setting }
 import ../links/inputs
 import ../links/source { Source }
 import ../links/verdict { Link, Verdict }
-import ../proposals/context { Context, Passage }
+import ../proposals/context { Context }
 import ../proposals/layout { Layout }
+import ../proposals/naming { Passage }
 import ../proposals/proposals { Proposal, Search }
 import ../tables/names
 import ../tables/table { Table }

@@ -1,5 +1,5 @@
 // The sentences that a revision may have made wrong, though no claim in them is being checked.
-import ../proposals/context { Passage }
+import ../proposals/naming { Passage }
 import ../tables/revision
 import ../tables/table { Table }
 import ../words/sentences { Span }
@@ -8,7 +8,7 @@ import ./review { Item }
 // The sentences that name a changed or missing row, in order. `named` has the ordinary rows that
 // the story names somewhere.
 pub fn about_changes(text: Str, named: [Text], original: Table, revised: Table) -> List<Span> {
-  rows = named.list() + original.rows.filter(row => row.is_summary).map(row => row.name)
+  rows = naming.with_summaries(named, original)
   changed = Set.of(revision.changed_rows(original, revised, Set.of(rows)))
   if changed.is_empty() { return [] }
   sentences.sentences(text).filter(sentence => {

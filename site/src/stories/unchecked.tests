@@ -1,4 +1,3 @@
-import ../proposals/proposals
 import ../tables/table { Rename }
 import ../testing/samples { revision_of, table_of }
 
@@ -9,7 +8,7 @@ const text = "Ashby's up\nNorth Ashby won. Oakham lost to Ashby. Oak Vale is new
 fn listed(revised: Str, renames: [Rename] = []) -> Text {
   first = table_of(original, totals: ["England"])
   second = revision_of(original, revised, totals: ["England"], renames: renames)
-  named = proposals.rows_named(first, text) + proposals.rows_named(second, text)
+  named = naming.rows_in(text, first, second)
   about_changes(text, named, first, second).map(span => "{span.of(text).cut(' ').0}").join(" ")
 }
 

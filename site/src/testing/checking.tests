@@ -3,6 +3,7 @@ import ../links/explain
 import ../links/source { Source }
 import ../links/verdict { Link }
 import ../proposals/by_hand
+import ../proposals/naming
 import ../proposals/proposals { Search }
 import ../stories/bulk
 import ../stories/editing
@@ -17,7 +18,7 @@ import ./samples { revision_of, said, table_of }
 // This is the one place where the tests do what desk.stet does.
 pub fn review_in(of: Story, original: Table, latest: Table) -> List<Item> {
   (text, all) = (of.text(), review.mentions(of))
-  rows = Set.of(proposals.rows_named(original, text) + proposals.rows_named(latest, text)).keys()
+  rows = naming.rows_in(text, original, latest)
   late = if all.any(mention => mention.is_late) { some(Search(latest, rows)) } else { none }
   proposed = review.propose(text, all, rows, Search(original, rows), late)
   review.review(of, all, proposed, original, latest)
