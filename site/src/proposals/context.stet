@@ -7,6 +7,7 @@ import ../tables/table { Table }
 import ../words/sentences { Span }
 import ./layout { Layout }
 import ./naming { Passage, last_named, own_rows }
+import ./years { Years }
 
 pub type Context {
   pub readonly sentence: Passage,
@@ -88,8 +89,7 @@ pub fn Context.score(self, found: Source, from: Table, shape: Layout) -> Int {
 pub type Focus {
   // These include summaries.
   rows: List<Text>,
-  // These are just the years that are in some heading too.
-  years: List<Int>,
+  years: Years,
 }
 
 pub fn Context.focus(self, from: Table) -> Focus {
@@ -97,26 +97,15 @@ pub fn Context.focus(self, from: Table) -> Focus {
     not result.takes_in(found, from) or @sentence.names_row_of(found, from)
   }
 
-  in_headings = heading_years(from)
   Focus {
     rows: @sentence.rows_named_outright(naming.with_summaries(@named, from)),
-    years: names.years_in(@sentence.spaced).filter(year => in_headings.has(year)),
+    years: Years.in_sentence(@sentence.spaced).among(years.in_headings(from)),
   }
-}
-
-pub fn heading_years(from: Table) -> List<Int> {
-  names.years_in((from.key_headings + from.names(:column)).join(" "))
-}
-
-// Whether these cells' headings have years, and none is one of those that were given, if any were.
-pub fn are_in_other_years(cells: [Input], given: [Int]) -> Bool {
-  years = cells.flat_map(cell => names.years_in(cell.column))
-  not given.is_empty() and not years.is_empty() and not years.any(year => given.has(year))
 }
 
 // Whether the sentence names a row of the source, and doesn't put it in another year.
 pub fn Focus.takes_in(self, found: Source, from: Table) -> Bool {
-  @has_row_of(found, from) and not are_in_other_years(inputs.subjects(found), @years)
+  @has_row_of(found, from) and not @years.rule_out(found)
 }
 
 // Whether one of these is about the whole table, and the sentence doesn't name its row.

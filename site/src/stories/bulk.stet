@@ -18,7 +18,7 @@ pub spec fn confirms_only_sole_sources(was: Story, now: Story, items: [Item]) ->
             and only.is_anchored
             and not only.may_have_rivals
             and not item.may_be_year()
-            and not item.is_in_other_year(only.link.source) {
+            and not item.years.rule_out(only.link.source) {
               Claim { ..it, decision: :confirmed(only.link) }
             } else {
               it

@@ -85,7 +85,7 @@ fn Naming.of(story: Story, original: Table, latest: Table) -> Naming {
 
 // Whether the claim's own sentence speaks against this source.
 fn Naming.rules_out(self, found: Source, item: Item, latest: Table) -> Bool {
-  item.is_in_other_year(found)
+  item.years.rule_out(found)
     or Passage(item.sentence.of(@text)).names_only_others(found, @rows, latest)
 }
 

@@ -1,14 +1,12 @@
 // Where each claim of a story stands.
 import ../links/corrections
 import ../links/drafts { Setting }
-import ../links/inputs
-import ../links/source { Source }
 import ../links/verdict { Link, Verdict }
 import ../proposals/context { Context }
 import ../proposals/layout { Layout }
 import ../proposals/naming { Passage }
 import ../proposals/proposals { Proposal, Search }
-import ../tables/names
+import ../proposals/years { Years }
 import ../tables/table { Table }
 import ../words/finder
 import ../words/meanings
@@ -17,7 +15,6 @@ import ../words/scanner { Scanner }
 import ../words/sentences { Span }
 import ../words/style { Style }
 import ../words/trend
-import ../words/whole_words
 import ../words/wording { Wording }
 import ./story { Claim, Decision, Story, is_kept }
 import ./warnings { Warning }
@@ -41,7 +38,8 @@ pub data Mention {
   span: Span,
   sentence: Span,
   paragraph: Span,
-  years_after: List<Int>,
+  // Only a figure has any. The search looks at those of a rank or a direction.
+  years: Years,
   is_late: Bool,
 }
 
@@ -53,8 +51,9 @@ pub fn mentions(of: Story) -> List<Mention> {
 
   text = of.text()
   (all_sentences, all_paragraphs) = (sentences.sentences(text), sentences.paragraphs(text))
+  spans = of.spans()
   var found = List<Mention>()
-  for index, span in of.spans() {
+  for index, span in spans {
     sentence = around(all_sentences, span)
     found.push(Mention {
       words: of.claims[index].words,
@@ -62,7 +61,11 @@ pub fn mentions(of: Story) -> List<Mention> {
       span,
       sentence,
       paragraph: around(all_paragraphs, span),
-      years_after: years_after(text, span, sentence, of.claims.get(index + 1)),
+      years: if of.claims[index].said() is some(:quantity(_)) {
+        Years.after_figure(text, span, sentence, spans.get(index + 1))
+      } else {
+        Years()
+      },
       is_late: of.claims[index].is_late,
     })
   }
@@ -73,18 +76,6 @@ pub fn mentions(of: Story) -> List<Mention> {
 // A saved story that was changed by hand might have a claim that's in no sentence.
 fn around(candidates: [Span], span: Span) -> Span {
   candidates.first_where(outer => outer.has(span.start)) else span
-}
-
-// The years between a claim and the next claim or punctuation. A year is a claim too if some cell
-// happens to have that number, and it still counts.
-fn years_after(text: Str, span: Span, sentence: Span, next: read Claim?) -> List<Int> {
-  var end = max(span.end, sentence.end)
-  if next is some(it) {
-    is_year = wording.parse(it.words) is some(:quantity(said)) and finder.may_be_year(said)
-    end = min(end, span.end + it.before.size + if is_year { it.words.size } else { 0 })
-  }
-
-  names.years_in(whole_words.before_punctuation(text, Span { start: span.end, end }).of(text))
 }
 
 // Each claim's possible sources. They're looked for in the table that the story was written from,
@@ -215,8 +206,8 @@ pub data Item {
   meaning: Text?,
   was: Text?,
   sentence: Span,
-  // These come just after its words, and are in some heading too.
-  years: List<Int>,
+  // These come just after a figure, and are in some heading too.
+  years: Years,
   status: Status,
   link: Link?,
   proposals: List<Proposal>,
@@ -232,11 +223,6 @@ pub fn Item.may_be_year(self) -> Bool {
   @said() is some(:quantity(said)) and finder.may_be_year(said)
 }
 
-// Whether it's a figure that the story puts in another year than any of this source's.
-pub fn Item.is_in_other_year(self, found: Source) -> Bool {
-  context.are_in_other_years(inputs.all(found), @years) and @said() is some(:quantity(_))
-}
-
 // Whether it's known to have just one possible source, in a row that the story names, and nothing
 // in or just after its words speaks against that.
 pub fn Item.is_clear(self) -> Bool {
@@ -244,7 +230,7 @@ pub fn Item.is_clear(self) -> Bool {
     and @proposals[0].is_anchored
     and not @proposals[0].may_have_rivals
     and not @may_be_year()
-    and not @is_in_other_year(@proposals[0].link.source)
+    and not @years.rule_out(@proposals[0].link.source)
 }
 
 // Whether its correction can be accepted with all the others. One in a quotation would put words in
@@ -360,7 +346,7 @@ pub fn review(
   (quoted, shape) = (quotations.find(text), Layout.of(original))
   doubtful = with_wrong_marks(sentences.sentences(text), of, latest)
   style = Style.of(of.claims.filter_map(it => wording.parse(it.was else it.words)))
-  in_headings = context.heading_years(original) + context.heading_years(latest)
+  in_headings = years.in_headings(original) + years.in_headings(latest)
   List.filled_by(of.claims.size, index => {
     it = of.claims[index]
     standing = status(it, proposed[index].size, latest)
@@ -384,7 +370,7 @@ pub fn review(
       meaning: it.mark?.meaning,
       was: it.was,
       sentence: all[index].sentence,
-      years: all[index].years_after.filter(year => in_headings.has(year)),
+      years: all[index].years.among(in_headings),
       status: standing,
       link,
       proposals: proposed[index],

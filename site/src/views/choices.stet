@@ -39,7 +39,7 @@ fn guidance(item: Item) -> Text {
     1 if item.is_clear() => "One source matches."
     1 if item.proposals[0].may_have_rivals => "One source matches, but there may be others. This table is too large to search in full, or two of its rows or columns have one name."
     1 if item.may_be_year() => "One source matches, but this number may be a year."
-    1 if item.is_in_other_year(item.proposals[0].link.source) =>
+    1 if item.years.rule_out(item.proposals[0].link.source) =>
       "One source matches, but the story puts this figure in another year."
     1 => "One source matches, but the story doesn't name it here, so that may be chance."
     else => "{item.proposals.size} sources match. Which one did the story mean?"
