@@ -3,13 +3,13 @@ import ../links/source { Source }
 import ../links/verdict { Link }
 import ../numbers/ratio { Ratio }
 import ../proposals/by_hand
-import ../proposals/naming { Passage }
 import ../proposals/proposals { Proposal }
 import ../tables/table { Table }
 import ../words/finder
 import ../words/quantity { Quantity }
 import ../words/trend { Direction }
 import ../words/wording
+import ./doubts { Prose }
 import ./review { Item }
 import ./story { Claim, Story }
 
@@ -74,26 +74,11 @@ spec fn repeats_one_of(it: Claim, found: Source, of: Story, chosen: [Int]) -> Bo
   }
 }
 
-// A story's text, and the rows of either table that its sentences may name.
-data Naming { text: Text, rows: List<Text> }
-
-fn Naming.of(story: Story, original: Table, latest: Table) -> Naming {
-  text = story.text()
-  named = naming.rows_in(text, original, latest)
-  Naming { rows: naming.with_summaries(naming.with_summaries(named, original), latest), text }
-}
-
-// Whether the claim's own sentence speaks against this source.
-fn Naming.rules_out(self, found: Source, item: Item, latest: Table) -> Bool {
-  item.years.rule_out(found)
-    or Passage(item.sentence.of(@text)).names_only_others(found, @rows, latest)
-}
-
 spec fn is_ruled_out(found: Source, item: Item, of: Story, original: Table, latest: Table) -> Bool {
   opaque
 
-  if Naming.of(of, original, latest) returns known
-      and known.rules_out(found, item, latest) returns is_against {
+  if Prose.of(of, original, latest) returns prose
+      and prose.rules_out_repeat(item, found, latest) returns is_against {
     is_against
   }
 }
@@ -175,7 +160,7 @@ pub fn confirm(
 
   // It takes a while to find the rows of a long table, and most figures have no repeats.
   if leads.is_empty() or not of.claims.any(it => is_open_repeat(it, leads)) { return 0 }
-  known = Naming.of(of, original, latest)
+  prose = Prose.of(of, original, latest)
   var count = 0
   for index, item in items {
     invariant count == (old of).claims.count(is_open) - of.claims.count(is_open)
@@ -193,7 +178,7 @@ pub fn confirm(
     }
 
     link = sole_link(of.claims[index], item.proposals, leads, original, latest) else continue
-    is_against = known.rules_out(link.source, item, latest)
+    is_against = prose.rules_out_repeat(item, link.source, latest)
     prove is_against == is_ruled_out(link.source, item, old of, original, latest)
     if is_against { continue }
     of.decide(index, :confirmed(link))

@@ -16,6 +16,7 @@ import ../words/sentences { Span }
 import ../words/style { Style }
 import ../words/trend
 import ../words/wording { Wording }
+import ./doubts
 import ./story { Claim, Decision, Story, is_kept }
 import ./warnings { Warning }
 
@@ -223,14 +224,9 @@ pub fn Item.may_be_year(self) -> Bool {
   @said() is some(:quantity(said)) and finder.may_be_year(said)
 }
 
-// Whether it's known to have just one possible source, in a row that the story names, and nothing
-// in or just after its words speaks against that.
+// Whether it has just one proposal, and nothing casts doubt on that.
 pub fn Item.is_clear(self) -> Bool {
-  @status == :proposed
-    and @proposals[0].is_anchored
-    and not @proposals[0].may_have_rivals
-    and not @may_be_year()
-    and not @years.rule_out(@proposals[0].link.source)
+  @status == :proposed and doubts.about_sole_source(self) is none
 }
 
 // Whether its correction can be accepted with all the others. One in a quotation would put words in

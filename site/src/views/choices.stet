@@ -4,6 +4,7 @@ import ../links/explain
 import ../links/source { Source }
 import ../links/verdict { Link }
 import ../selection
+import ../stories/doubts
 import ../stories/review { Item }
 import ../tables/table { Table }
 import ../words/meanings
@@ -36,12 +37,10 @@ fn guidance(item: Item) -> Text {
 
   match item.proposals.size {
     0 => "Nothing in the table matches this. It may come from somewhere else, or be a mistake."
-    1 if item.is_clear() => "One source matches."
-    1 if item.proposals[0].may_have_rivals => "One source matches, but there may be others. This table is too large to search in full, or two of its rows or columns have one name."
-    1 if item.may_be_year() => "One source matches, but this number may be a year."
-    1 if item.years.rule_out(item.proposals[0].link.source) =>
-      "One source matches, but the story puts this figure in another year."
-    1 => "One source matches, but the story doesn't name it here, so that may be chance."
+    1 => match doubts.about_sole_source(item) {
+      some(doubt) => "One source matches, but {doubt.reason}"
+      none => "One source matches."
+    }
     else => "{item.proposals.size} sources match. Which one did the story mean?"
   }
 }
