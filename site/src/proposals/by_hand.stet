@@ -1,5 +1,6 @@
 // A source that the editor puts together herself, when none of the proposals is the one.
 import unicode
+import ../links/rounding
 import ../links/source { Measure, Move, Source, Term }
 import ../links/threshold { Side, Threshold }
 import ../links/verdict { Link }
@@ -86,7 +87,7 @@ fn term(pick: Pick) -> Term? {
 
 // Words that give no direction are taken to mean the one in the table that they were written from.
 pub fn link(found: Source, said: Wording, original: Table) -> Link {
-  plain = Link { source: found, rounded_zeros: proposals.usual_zeros(said) }
+  plain = Link { source: found, rounded_zeros: rounding.usual_zeros(said) }
   :quantity(amount) = said else return plain
   if not proposals.can_reverse(said, found) { return plain }
   size = verdict.measure(amount, plain, found.value(original)) catch _ { return plain }

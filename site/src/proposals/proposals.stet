@@ -1,5 +1,6 @@
 // Finds every source that a claim's words are true of.
 import ../links/inputs
+import ../links/rounding { most_zeros, usual_zeros }
 import ../links/source { Measure, Move, Source, Term }
 import ../links/verdict { Link }
 import ../tables/names
@@ -174,24 +175,6 @@ fn precedence(found: Source, around: Context, has_unnamed_total: Bool) -> Int {
     :change(:sum(_, _), _) => -tier
     else => if is_named and has_unnamed_total { tier / 2 } else { 0 }
   }
-}
-
-// A bare figure is exact, and after a hedge its last zeros are rounding. But "about 100" doesn't
-// mean 50 to 150, nor "nearly 40%" 35%, nor "just under 500" 450, so those keep a zero.
-pub fn usual_zeros(said: Wording) -> Size {
-  :quantity(Quantity { amount: :figure(written), hedge, hedge_words, .. }) = said else return 0
-  zeros = written.trailing_zeros()
-  if hedge == :plain or zeros == 0 { return 0 }
-  is_tight = written.unit == :percent or hedge_words.starts_with("just")
-  if is_tight or written.reading(hedge, zeros).count.abs() < 3 { zeros - 1 } else { zeros }
-}
-
-// A bare figure keeps two digits, and a hedged one may keep one, unless that's a 1.
-pub fn most_zeros(said: Wording) -> Size {
-  :quantity(Quantity { amount: :figure(written), hedge, .. }) = said else return 0
-  zeros = written.trailing_zeros()
-  count = written.reading(hedge, zeros).count.abs()
-  if zeros > 0 and count < (if hedge == :plain { 10 } else { 2 }) { zeros - 1 } else { zeros }
 }
 
 // The sources that are worth judging.

@@ -1,4 +1,5 @@
 // A figure that a story gives more than once, and how its repeats are confirmed with it.
+import ../links/rounding
 import ../links/source { Source }
 import ../links/verdict { Link }
 import ../numbers/ratio { Ratio }
@@ -259,12 +260,9 @@ fn Lead.link_for(self, said: Quantity, original: Table, latest: Table) -> Link? 
 
   // A wrong figure's repeats mustn't be rounded until they pass.
   if not @holds_in(true_in) { return usual }
-  for rounded_zeros in usual.rounded_zeros..=proposals.most_zeros(:quantity(said)) {
-    rounded = Link { ..usual, rounded_zeros }
-    if verdict.judge_in(true_in, :quantity(said), rounded) is :holds { return rounded }
-  }
-
-  usual
+  (fewest, most) = (usual.rounded_zeros, rounding.most_zeros(:quantity(said)))
+  rounded_zeros = rounding.tightest(:quantity(said), usual, true_in, fewest, most) else return usual
+  Link { ..usual, rounded_zeros }
 }
 
 fn Lead.holds_in(self, in_table: Table) -> Bool {

@@ -1,6 +1,7 @@
 // Where each claim of a story stands.
 import ../links/corrections
 import ../links/drafts { Setting }
+import ../links/rounding
 import ../links/verdict { Link, Verdict }
 import ../proposals/context { Context }
 import ../proposals/layout { Layout }
@@ -425,19 +426,17 @@ fn tightened(link: Link, words: Str, latest: Table) -> Link {
   // It's only changed to one at which the words hold, and they hold at none that's tighter still.
   claim result == link or would_hold(words, result, latest)
   claim if wording.parse(words) is some(said) and link.source.value(latest) returns value {
-    every rounded_zeros in proposals.usual_zeros(said)..result.rounded_zeros {
+    every rounded_zeros in rounding.usual_zeros(said)..result.rounded_zeros {
       not corrections.is_true(words, Link { ..link, rounded_zeros }, value)
     }
   }
 
   said = wording.parse(words) else return link
-  value = link.source.value(latest) catch _ { return link }
-  for rounded_zeros in proposals.usual_zeros(said)..link.rounded_zeros {
-    tighter = Link { ..link, rounded_zeros }
-    if corrections.is_true(words, tighter, value) { return tighter }
+  (fewest, most) = (rounding.usual_zeros(said), link.rounded_zeros - 1)
+  Link {
+    ..link,
+    rounded_zeros: rounding.tightest(said, link, latest, fewest, most) else return link,
   }
-
-  link
 }
 
 fn setting(text: Str, mention: Mention, style: Style) -> Setting {

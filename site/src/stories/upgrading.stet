@@ -1,6 +1,6 @@
 // Brings a story that an earlier page saved into line with how claims are found today.
+import ../links/rounding
 import ../links/verdict { Link }
-import ../proposals/proposals
 import ../tables/table { Table }
 import ../words/finder
 import ../words/quantity
@@ -108,11 +108,6 @@ fn needed_zeros(words: Str, link: Link, original: Table) -> Size {
   claim result <= link.rounded_zeros
 
   said = wording.parse(words) else return 0
-  for rounded_zeros in 0..=min(link.rounded_zeros, proposals.most_zeros(said)) {
-    if verdict.judge_in(original, said, Link { ..link, rounded_zeros }) is :holds {
-      return rounded_zeros
-    }
-  }
-
-  0
+  rounding.tightest(said, link, original, 0, min(link.rounded_zeros, rounding.most_zeros(said)))
+    else 0
 }
