@@ -5,7 +5,9 @@ import ./links/verdict { Link }
 import ./proposals/naming
 import ./proposals/proposals { Search }
 import ./stories/marking
+import ./stories/placing
 import ./stories/review
+import ./stories/sourcing
 import ./stories/unchecked
 import ./stories/work { Sheet, Work }
 import ./tables/reader
@@ -48,7 +50,7 @@ pub live former_texts = if @original is some(first) and @revised is some(second)
   []
 }
 
-live mentions = review.mentions(@story)
+live mentions = placing.mentions(@story)
 
 live named_rows = if @original is some(first) { naming.rows_in(@text, first, @revised) } else { [] }
 live original_search = @original.map(from => Search(from, @named_rows))
@@ -63,7 +65,7 @@ live revised_search = if @has_late_words {
 }
 
 live proposed = if @original_search is some(search) {
-  review.propose(@text, @mentions, @named_rows, search, @revised_search)
+  sourcing.propose(@text, @mentions, @named_rows, search, @revised_search)
 } else {
   []
 }

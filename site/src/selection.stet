@@ -4,8 +4,8 @@ import widgets/toasts
 import ./desk
 import ./links/source { Source }
 import ./links/verdict { Link }
+import ./stories/attention
 import ./stories/marking
-import ./stories/review
 import ./stories/story { Claim }
 import ./words/sentences { Span }
 
@@ -41,7 +41,7 @@ pub fn step(by: Int) {
 
 // Goes to the next claim that needs the editor, or to the overview if none does.
 pub fn advance() {
-  select(review.next_needing_attention(desk.items, @index else -1))
+  select(attention.next_needing_attention(desk.items, @index else -1))
 }
 
 pub fn relink(link: Link) { desk.confirm(@index else return, link) }

@@ -1,6 +1,7 @@
 // What the editor can do to many claims at once, without looking at each.
 import ../proposals/proposals { Proposal }
 import ../tables/table { Table }
+import ./placing
 import ./review { Item }
 import ./story { Claim, Story, is_kept }
 
@@ -118,7 +119,7 @@ fn judged(of: Story, original: Table, latest: Table) -> List<Item> {
 
   review.review(
     of,
-    review.mentions(of),
+    placing.mentions(of),
     List.filled(of.claims.size, List<Proposal>()),
     original,
     latest,

@@ -3,10 +3,8 @@ import ../links/corrections
 import ../links/drafts { Setting }
 import ../links/rounding
 import ../links/verdict { Link, Verdict }
-import ../proposals/context { Context }
 import ../proposals/layout { Layout }
-import ../proposals/naming { Passage }
-import ../proposals/proposals { Proposal, Search }
+import ../proposals/proposals { Proposal }
 import ../proposals/years { Years }
 import ../tables/table { Table }
 import ../words/finder
@@ -18,6 +16,7 @@ import ../words/style { Style }
 import ../words/trend
 import ../words/wording { Wording }
 import ./doubts
+import ./placing { Mention }
 import ./story { Claim, Decision, Story, is_kept }
 import ./warnings { Warning }
 
@@ -30,126 +29,6 @@ pub table Status | label: Str           | is_open: Bool | is_wrong: Bool {
   broken         | "Broken"             | false         | true
   unknown        | "Can't be checked"   | false         | true
   dismissed      | "Not from the table" | false         | false
-}
-
-// A claim's words and their place. This doesn't change when the editor makes a decision, so the
-// search for sources isn't run again.
-pub data Mention {
-  words: Text,
-  meaning: Text?,
-  span: Span,
-  sentence: Span,
-  paragraph: Span,
-  // Only a figure has any. The search looks at those of a rank or a direction.
-  years: Years,
-  is_late: Bool,
-}
-
-pub fn mentions(of: Story) -> List<Mention> {
-  claim result.size == of.claims.size
-  claim every index, mention in result {
-    of.has_claim_at(index, mention.span) and mention.words == of.claims[index].words
-  }
-
-  text = of.text()
-  (all_sentences, all_paragraphs) = (sentences.sentences(text), sentences.paragraphs(text))
-  spans = of.spans()
-  var found = List<Mention>()
-  for index, span in spans {
-    sentence = around(all_sentences, span)
-    found.push(Mention {
-      words: of.claims[index].words,
-      meaning: of.claims[index].mark?.meaning,
-      span,
-      sentence,
-      paragraph: around(all_paragraphs, span),
-      years: if of.claims[index].said() is some(:quantity(_)) {
-        Years.after_figure(text, span, sentence, spans.get(index + 1))
-      } else {
-        Years()
-      },
-      is_late: of.claims[index].is_late,
-    })
-  }
-
-  found
-}
-
-// A saved story that was changed by hand might have a claim that's in no sentence.
-fn around(candidates: [Span], span: Span) -> Span {
-  candidates.first_where(outer => outer.has(span.start)) else span
-}
-
-// Each claim's possible sources. They're looked for in the table that the story was written from,
-// and in the revision too for words that were written after it came.
-pub fn propose(
-  text: Str,
-  all: [Mention],
-  rows: [Text],
-  original: Search,
-  revised: read Search?,
-) -> List<List<Proposal>> {
-  all.map(mention => propose_for(mention, text, rows, original, revised))
-}
-
-fn propose_for(
-  mention: Mention,
-  text: Str,
-  rows: [Text],
-  original: Search,
-  revised: read Search?,
-) -> List<Proposal> {
-  // So a rank or a direction is never confirmed in bulk unless its sentence names its source's row.
-  spec sentence = Passage(mention.sentence.of(text))
-  claim meanings.said(mention.words, mention.meaning) is not some(meant)
-    or are_fairly_anchored(result, meant, sentence, original, revised)
-
-  said = meanings.said(mention.words, mention.meaning) else return []
-  nearby = Context(text, mention.span, mention.sentence, mention.paragraph, rows)
-  prove identical(nearby.sentence, sentence)
-  sources_of(said, nearby, original, if mention.is_late { revised } else { none })
-}
-
-spec fn are_fairly_anchored(
-  found: [Proposal],
-  said: Wording,
-  sentence: Passage,
-  original: Search,
-  revised: read Search?,
-) -> Bool {
-  every it in found {
-    original.is_fairly_anchored(it, said, sentence)
-      or (revised is some(search) and search.is_fairly_anchored(it, said, sentence))
-  }
-}
-
-spec fn keeps_all(found: [Proposal], search: Search, said: Wording, nearby: Context) -> Bool {
-  (every wanted in search.propose(said, nearby) {
-    any it in found { it.link.source == wanted.link.source }
-  }) and every it in found { it.may_have_rivals or not search.may_miss(said) }
-}
-
-fn sources_of(
-  said: Wording,
-  nearby: Context,
-  original: Search,
-  revised: read Search?,
-) -> List<Proposal> {
-  // No source that either search finds is dropped, and if either was partial, each one says
-  // so.
-  claim keeps_all(result, original, said, nearby)
-  claim if revised is some(search) { keeps_all(result, search, said, nearby) }
-  claim are_fairly_anchored(result, said, nearby.sentence, original, revised)
-
-  var found = original.propose(said, nearby), may_have_rivals = original.may_miss(said)
-  if revised is some(search) {
-    found += search.propose(said, nearby)
-      .filter(late => not found.any(early => early.link.source == late.link.source))
-    found.sort_by(proposal => -proposal.score)
-    if search.may_miss(said) { may_have_rivals = true }
-  }
-
-  found.map(proposal => Proposal { ..proposal, may_have_rivals })
 }
 
 // Whether the editor is told this only of a claim with that verdict, and of every such claim.
@@ -446,21 +325,4 @@ fn setting(text: Str, mention: Mention, style: Style) -> Setting {
     precedes_the: Scanner(text, at: mention.span.end).is_before(["the", "all", "its", "their"]),
     follows_trend: trend.is_just_before(Scanner(text, at: mention.span.start)),
   }
-}
-
-// The sentences that have a broken claim in them.
-pub fn wrong_sentences(items: [Item]) -> List<Span> {
-  claim every item in items { item.status != :broken or result.has(item.sentence) }
-  claim every sentence in result {
-    any item in items { item.status == :broken and item.sentence == sentence }
-  }
-
-  Set.of(items.filter(item => item.status == :broken).map(item => item.sentence)).keys()
-}
-
-// The first claim after this one that needs the editor, going round to the start if need be.
-pub fn next_needing_attention(items: [Item], after: Int) -> Int? {
-  waiting =
-    items.filter(item => item.needs_attention() and item.index != after).map(item => item.index)
-  waiting.first_where(index => index > after) else waiting.first()
 }

@@ -2,6 +2,7 @@ import ../example/example
 import ../links/explain
 import ../testing/checking { fresh, linked, reviewed }
 import ../testing/samples { table_of }
+import ./attention { next_needing_attention, wrong_sentences }
 import ./editing
 
 fn against(of: Story, latest: Str) -> List<Item> { reviewed(of, example.original, latest) }

@@ -7,7 +7,7 @@ import ../words/quantity
 import ../words/scanner { Scanner }
 import ../words/sentences { Span }
 import ../words/wording
-import ./review { Mention }
+import ./placing { Mention }
 import ./story { Claim, Decision, Story, is_kept }
 
 // Whether the story has a claim that ends at this place in the text, and keeps this decision.
@@ -34,7 +34,7 @@ pub fn upgrade(earlier: Story, original: Table) -> Story {
 
   text = earlier.text()
   var found = List<(Span, Claim)>()
-  for index, mention in review.mentions(earlier) {
+  for index, mention in placing.mentions(earlier) {
     invariant found.size == index
     invariant every at, entry in found {
       entry.0.end == earlier.end_of(at) and is_kept(earlier.claims[at].decision, entry.1.decision)

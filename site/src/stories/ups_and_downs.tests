@@ -2,6 +2,7 @@
 // true of them is known without reading them.
 import ../testing/checking { linked, reviewed }
 import ../testing/samples { cases, one_of }
+import ./attention
 import ./review { Item }
 
 // The sentence's last claim, once Ashby's 400 cases have been revised.
@@ -101,7 +102,7 @@ test "a corrected sentence says which way the number really went, or is still wr
     if item.corrections.first() is some(best) { story.accept(item.index, best) }
   }
 
-  wrong = review.wrong_sentences(reviewed(story, cases(ashby: written), cases(ashby: revised)))
+  wrong = attention.wrong_sentences(reviewed(story, cases(ashby: written), cases(ashby: revised)))
   expect wrong.is_empty() == (revised != 300)
   if revised != 300 {
     expect story.text() == one_of(accounts(revised, word, gap), shape)

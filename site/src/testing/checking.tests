@@ -8,8 +8,10 @@ import ../proposals/proposals { Search }
 import ../stories/bulk
 import ../stories/editing
 import ../stories/marking
+import ../stories/placing
 import ../stories/repeats
 import ../stories/review { Item }
+import ../stories/sourcing
 import ../stories/story { Claim, Story }
 import ../tables/table { Table }
 import ../words/sentences { Span }
@@ -17,10 +19,10 @@ import ./samples { revision_of, said, table_of }
 
 // This is the one place where the tests do what desk.stet does.
 pub fn review_in(of: Story, original: Table, latest: Table) -> List<Item> {
-  (text, all) = (of.text(), review.mentions(of))
+  (text, all) = (of.text(), placing.mentions(of))
   rows = naming.rows_in(text, original, latest)
   late = if all.any(mention => mention.is_late) { some(Search(latest, rows)) } else { none }
-  proposed = review.propose(text, all, rows, Search(original, rows), late)
+  proposed = sourcing.propose(text, all, rows, Search(original, rows), late)
   review.review(of, all, proposed, original, latest)
 }
 

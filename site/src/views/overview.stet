@@ -3,6 +3,7 @@
 import ../desk
 import ../links/explain
 import ../selection
+import ../stories/attention
 import ../stories/review { Item, Status }
 import ../stories/typeset
 import ../words/sentences { Span }
@@ -11,7 +12,7 @@ import ./marker
 import ./proof { Marked }
 
 pub view Overview() {
-  live wrong = review.wrong_sentences(desk.items)
+  live wrong = attention.wrong_sentences(desk.items)
   live fixable = desk.items.count(item => item.is_routine())
   live is_asking = desk.total_question is not none
 
@@ -47,7 +48,7 @@ fn headline(items: [Item], is_revised: Bool, is_asking: Bool) -> Text {
   }
 
   if is_asking { return "A row may be the total" }
-  wrong = review.wrong_sentences(items).size
+  wrong = attention.wrong_sentences(items).size
   unchecked = items.count(item => item.status.is_open or item.status == :unknown)
   if wrong > 0 {
     return "{wrong.with_noun("sentence is", "sentences are")} wrong"

@@ -1,6 +1,7 @@
 // The story, marked up as a proofreader would.
 import ../desk
 import ../selection
+import ../stories/attention
 import ../stories/review { Item }
 import ../stories/typeset { Paragraph }
 import ./marker { Words }
@@ -20,7 +21,7 @@ pub view Proof() {
 }
 
 view Sentences(paragraph: Paragraph) {
-  live wrong = review.wrong_sentences(desk.items)
+  live wrong = attention.wrong_sentences(desk.items)
 
   for position, sentence in paragraph.sentences key position {
     {sentence.lead}
