@@ -1,9 +1,12 @@
 // What the editor can do to many claims at once, without looking at each.
 import ../proposals/proposals { Proposal }
 import ../tables/table { Table }
+import ./correcting
+import ./judging
 import ./placing
 import ./review { Item }
 import ./story { Claim, Story, is_kept }
+import ./warnings
 
 // An open claim is confirmed if a full search found it just one source and the story names that,
 // unless it may be a year or is put in another year. Every other claim is left as it was.
@@ -71,13 +74,13 @@ spec fn is_fair_correction(
     and it.mark is none
     and now.mark is none
     and not it.is_rank()
-    and not review.is_in_quotation(was, index)
-    and not review.is_beside_wrong_mark(was, index, latest)
+    and not warnings.is_in_quotation(was, index)
+    and not warnings.is_beside_wrong_mark(was, index, latest)
     and it.decision is :confirmed(link)
-    and review.status(it, 0, latest) == :broken
+    and judging.status(it, 0, latest) == :broken
     and now.decision is :confirmed(tightened)
-    and review.would_hold(now.words, tightened, latest)
-    and review.is_unwarned(it.words, now.words, link, original, latest)
+    and correcting.would_hold(now.words, tightened, latest)
+    and warnings.is_unwarned(it.words, now.words, link, original, latest)
 }
 
 // This judges the story for itself, so that it can't be handed verdicts that are out of date.
@@ -107,7 +110,7 @@ pub fn accept_routine_corrections(edit of: Story, original: Table, latest: Table
 
     // A rank's correction always has a warning, so it isn't routine.
     prove not (old of).claims[index].is_rank()
-    review.accept(edit of, index, item.corrections[0], latest)
+    correcting.accept(edit of, index, item.corrections[0], latest)
     prove is_fair_correction(old of, index, of.claims[index], original, latest)
   }
 }

@@ -6,7 +6,11 @@ import ../proposals/layout { Layout }
 import ../proposals/proposals
 import ../tables/table { Table }
 import ../words/quantity { Amount }
+import ../words/quotations
+import ../words/sentences { Span }
 import ../words/wording { Wording }
+import ./judging
+import ./story { Claim, Story }
 
 pub table Warning | reason: Str {
   reverses        | "This reverses a direction."
@@ -100,4 +104,67 @@ fn lost_move(earlier: Term, later: Term, original: Table, latest: Table) -> Warn
 
 fn number(term: Term, in_table: Table) -> Ratio? {
   term.value(in_table) catch _ { return none }
+}
+
+pub spec fn is_unwarned(
+  words: Str,
+  correction: Str,
+  link: Link?,
+  original: Table,
+  latest: Table,
+) -> Bool {
+  opaque
+
+  claim not result or wording.parse(words) is not some(:rank(_))
+
+  link is some(chosen)
+    and about(words, correction, chosen, original, Layout.of(original), latest).is_empty()
+}
+
+pub spec fn is_in_quotation(of: Story, index: Int) -> Bool {
+  0 <= index < of.claims.size and any quotation in quotations.find(of.text()) {
+    quotation.start <= of.head(index).size < quotation.end
+  }
+}
+
+// Whether the claim's sentence has one of the editor's own that's broken or can't be checked.
+pub spec fn is_beside_wrong_mark(of: Story, index: Int, latest: Table) -> Bool {
+  0 <= index < of.claims.size and any sentence in sentences.sentences(of.text()) {
+    sentence.start <= of.head(index).size < sentence.end and has_wrong_mark(sentence, of, latest)
+  }
+}
+
+spec fn has_wrong_mark(sentence: Span, of: Story, latest: Table) -> Bool {
+  any index, it in of.claims {
+    is_wrong_mark(it, latest) and sentence.start <= of.head(index).size < sentence.end
+  }
+}
+
+fn is_wrong_mark(it: Claim, latest: Table) -> Bool {
+  it.mark is not none and judging.status(it, 0, latest).is_wrong
+}
+
+// Those of these sentences that have such a mark.
+pub fn with_wrong_marks(all: [Span], of: Story, latest: Table) -> List<Span> {
+  claim every sentence in all { result.has(sentence) == has_wrong_mark(sentence, of, latest) }
+  claim every sentence in result { all.has(sentence) }
+
+  var found = List<Span>()
+  for index, span in of.spans() {
+    invariant every sentence in found { all.has(sentence) }
+
+    // It has the sentences of the wrong marks so far.
+    invariant every sentence in all {
+      found.has(sentence) == any done in 0..index {
+        is_wrong_mark(of.claims[done], latest)
+          and sentence.start <= of.head(done).size < sentence.end
+      }
+    }
+
+    if is_wrong_mark(of.claims[index], latest) {
+      found += all.filter(sentence => sentence.has(span.start))
+    }
+  }
+
+  found
 }

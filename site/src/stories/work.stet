@@ -7,6 +7,7 @@ import ../tables/table { Rename, Table }
 import ../tables/totals { Answer }
 import ../words/sentences { Span }
 import ./bulk
+import ./correcting
 import ./editing
 import ./marking
 import ./relinking
@@ -252,7 +253,7 @@ pub fn Work.accept(edit self, index: Int, correction: Str, latest: Table) {
     == (old @story).head(index) + correction.bytes + (old @story).tail(index)
   claim every other, it in @story.claims { other == index or it == (old @story.claims)[other] }
 
-  review.accept(edit @story, index, correction, latest)
+  correcting.accept(edit @story, index, correction, latest)
 }
 
 pub fn Work.accept_routine_corrections(edit self, original: Table, latest: Table) {

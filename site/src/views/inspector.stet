@@ -2,7 +2,8 @@
 import icons { Icon }
 import ../desk
 import ../selection
-import ../stories/review { Item, Status }
+import ../stories/judging { Status }
+import ../stories/review { Item }
 import ./builder { Builder }
 import ./choices { Choices }
 import ./evidence { Evidence }

@@ -4,7 +4,8 @@ import ../desk
 import ../links/explain
 import ../selection
 import ../stories/attention
-import ../stories/review { Item, Status }
+import ../stories/judging { Status }
+import ../stories/review { Item }
 import ../stories/typeset
 import ../words/sentences { Span }
 import ./inspector { StatusBadge }
