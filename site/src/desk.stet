@@ -17,7 +17,7 @@ import ./tables/totals { Answer }
 import ./words/sentences { Span }
 
 live saved = storage.slot("work", Work(), on.outside_change: @history.clear())
-live current = @saved.value.relinked().upgraded()
+live current = @saved.value.opened()
 
 // This is cleared when another tab saves, or Undo would erase that tab's work.
 var history = undo.History<Work>.new(max_steps: 200)

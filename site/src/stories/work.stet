@@ -2,6 +2,8 @@
 // change it by these methods, and the type's claims cover any that's added later.
 import json { Json }
 import ../links/verdict { Link }
+import ../old_work/row_positions
+import ../old_work/ups_and_downs
 import ../tables/reader
 import ../tables/table { Rename, Table }
 import ../tables/totals { Answer }
@@ -10,11 +12,9 @@ import ./bulk
 import ./correcting
 import ./editing
 import ./marking
-import ./relinking
 import ./repeats
 import ./review { Item }
 import ./story { Claim, Story, is_kept }
-import ./upgrading
 
 // A table's text, and the name of the file that it came from.
 pub data Sheet { name: Text = "", text: Text = "" }
@@ -25,9 +25,10 @@ pub type Work {
   pub readonly revised: Sheet = Sheet {},
   pub readonly renames: List<Rename> = [],
   pub readonly answers: List<Answer> = [],
-  // It's false in work that was saved before the rules for "up to" and "up from".
+  // These two names are in saved work, so they stay. This is false if it needs the mend in
+  // old_work/ups_and_downs.stet.
   is_upgraded: Bool = false,
-  // It's false in work that was saved when a position could name a row that had a name of its own.
+  // This is false if it needs the one in old_work/row_positions.stet.
   is_relinked: Bool = false,
   // This is the story as it was when the first revision came.
   early_text: Text = "",
@@ -92,29 +93,31 @@ pub fn Work.new() -> Work {
   Work {}
 }
 
-pub fn Work.relinked(self) -> Work {
-  claim result.story == @story
-    or (not @is_relinked and relinking.changes_only_sources(@story, result.story))
+// Mends what an earlier page saved. Each mend is only made once, and its flag records that.
+pub fn Work.opened(self) -> Work {
+  claim any named: Story {
+    (named == @story or (not @is_relinked and row_positions.changes_only_sources(@story, named)))
+      and (result.story == named
+        or (not @is_upgraded and ups_and_downs.keeps_text_and_links(named, result.story)))
+  }
+
   claim result.original == @original and result.revised == @revised
+  claim not @is_relinked or (result.renames == @renames and result.answers == @answers)
 
-  if @is_relinked { return self }
-  var now = Work { ..self, is_relinked: true }
-  rows = relinking.positions(@original.text, @revised.text) else return now
-  now.story = rows.relink(@story)
-  now.renames = @renames.filter_map(saved => rows.rename(saved))
-  now.answers = @answers.map(saved => Answer { ..saved, row: rows.name_at(saved.row) })
-  now
-}
+  var now = Work { ..self, is_relinked: true, is_upgraded: true }
+  if not @is_relinked {
+    row_positions.mend(
+      edit now.story,
+      edit now.renames,
+      edit now.answers,
+      @original.text,
+      @revised.text,
+    )
+  }
 
-pub fn Work.upgraded(self) -> Work {
-  claim result.story == @story or (not @is_upgraded and upgrading.is_upgrade(@story, result.story))
-  claim result.original == @original and result.revised == @revised and result.renames == @renames
-  claim result.answers == @answers
-
-  if @is_upgraded { return self }
-  var now = Work { ..self, is_upgraded: true }
-  from = reader.read(@original.text) catch _ { return now }
-  now.story = upgrading.upgrade(@story, from)
+  // This has to come second. It picks a figure's rounding by judging its link, and a link that
+  // still went by a position would find no cell, and lose its rounding.
+  if not @is_upgraded { ups_and_downs.mend(edit now.story, @original.text) }
   now
 }
 

@@ -32,12 +32,8 @@ pub fn Unreadable.message(self) -> Text {
 
 // `totals` names the rows that the editor has marked as totals.
 pub fn read(text: Str, totals: [Text] = []) -> Table fails Unreadable {
-  read_like(read_grid(text, []).lines, totals, [], none)
-}
-
-// Reads it as an earlier page did, which let a column such as "Rank" name the rows.
-pub fn read_by_position(text: Str) -> Table fails Unreadable {
-  read_like(read_grid(text, []).lines, [], [], none, allows_positions: true)
+  grid = grid_of(text)
+  grid.named_by(grid.keys(), totals)
 }
 
 // A revision's rows are named by the same columns as the original's, if it still has them. Its
@@ -50,12 +46,12 @@ pub fn read_revision(
 ) -> Table fails Unreadable {
   claim if succeeds { result.recalls(original) and result.recalls_total(original) }
 
-  grid = read_grid(text, original.names(:row) + renames.map(rename => rename.revised))
-  var revised = read_after(original, grid.lines, totals, renames)
+  lines = read_lines(text, original.names(:row) + renames.map(rename => rename.revised))
+  var revised = read_after(original, lines.rows, totals, renames)
   gone = pairing.gone_rows(original, revised).map(at => original.rows[at].name)
-  found = footers.blanked_rows(grid.below, gone)
+  found = footers.blanked_rows(lines.below, gone)
   if not found.is_empty() {
-    revised = read_after(original, grid.lines + found, totals, renames)
+    revised = read_after(original, lines.rows + found, totals, renames)
   }
 
   revised.recall(original)
@@ -71,56 +67,61 @@ fn read_after(original: Table, lines: [Line], totals: [Text], renames: [Rename])
     .filter(it => it.axis == :row and was_total.any(name => name.equals_no_case_ascii(it.original)))
     .map(it => it.revised)
 
-  all_totals = was_total + now_total + totals.list()
-  var revised = read_like(lines, all_totals, original.key_headings, original.has_decimal_commas)
+  grid = Grid.of(lines, original.has_decimal_commas)
+  kept = original.key_headings.filter_map(heading => grid.headings.find(heading))
+  keys = if kept.size == original.key_headings.size > 0 { kept } else { grid.keys() }
+  var revised = grid.named_by(keys, was_total + now_total + totals.list())
   for rename in renames { revised.follow(rename) }
   revised
 }
 
-fn read_like(
-  lines: [Line],
-  totals: [Text],
-  key_headings: [Text],
-  expects_decimal_commas: Bool?,
-  allows_positions: Bool = false,
-) -> Table fails Unreadable {
-  grid = squared(lines)
-  (headings, body) = (grid[0], grid[1..])
+// A table's cells, before any column has been chosen to name the rows. `contents` has what each
+// cell of the body holds.
+pub data Grid {
+  headings: List<Text>,
+  body: List<List<Text>>,
+  contents: List<List<Content>>,
+  has_decimal_commas: Bool,
+}
+
+pub fn grid_of(text: Str) -> Grid fails Unreadable { Grid.of(read_lines(text, []).rows, none) }
+
+fn Grid.of(lines: [Line], expects_decimal_commas: Bool?) -> Grid fails Unreadable {
+  var body = squared(lines)
+  headings = body.remove(0)
   has_decimal_commas =
     cell.uses_decimal_commas(body.flat_map(row => row[1..].list()), expects_decimal_commas)
   contents = body.map(row => row.map(written => cell.read(written, has_decimal_commas)))
-  kept = key_headings.filter_map(heading => headings.find(heading))
-  keys = if kept.size == key_headings.size > 0 {
-    kept
-  } else if allows_positions {
-    row_names.leading_keys(body, contents)
-  } else {
-    row_names.choose_keys(headings, body, contents)
-  }
+  Grid { headings, body, contents, has_decimal_commas }
+}
 
-  var rows = row_names.all(headings, body, keys).map(name => {
+fn Grid.keys(self) -> List<Int> { row_names.choose_keys(@headings, @body, @contents) }
+
+// The table in which the columns at `keys` name the rows.
+pub fn Grid.named_by(self, keys: [Int], totals: [Text]) -> Table fails Unreadable {
+  var rows = row_names.all(@headings, @body, keys).map(name => {
     is_total = names.is_total(name) or totals.any(marked => marked.equals_no_case_ascii(name))
     Row { name, cells: [], is_summary: is_total or names.is_summary(name), is_total }
   })
 
   var columns = List<Column>()
-  for at, heading in headings {
+  for at, heading in @headings {
     if keys.has(at) { continue }
     name: Text = if heading.is_empty() { "Column {at + 1}" } else { heading }
     columns.push(
-      add_column(edit rows, name, body.map(row => row[at]), contents.map(row => row[at]))
+      add_column(edit rows, name, @body.map(row => row[at]), @contents.map(row => row[at]))
     )
   }
 
   if not columns.any(column => column.is_numeric) { fail Unreadable.no_numbers }
-  Table(keys.map(at => headings[at]), columns, rows, has_decimal_commas)
+  Table(keys.map(at => @headings[at]), columns, rows, @has_decimal_commas)
 }
 
-// The first line has the headings. `below` has the notes under the rows, if they're no wider.
-data Grid { lines: List<Line>, below: List<Line> }
+// The first of `rows` has the headings. `below` has the notes under the rows, if they're no wider.
+data Lines { rows: List<Line>, below: List<Line> }
 
 // Leaves out a title above the headings.
-fn read_grid(text: Str, known_rows: [Text]) -> Grid fails Unreadable {
+fn read_lines(text: Str, known_rows: [Text]) -> Lines fails Unreadable {
   if text.size > max_bytes { fail Unreadable.too_large }
   separator = csv.guess_separator(text)
   repaired = csv.repair(text, separator, csv.Leniency { quotes: :allow_bare })
@@ -129,8 +130,8 @@ fn read_grid(text: Str, known_rows: [Text]) -> Grid fails Unreadable {
   lines = filled[(filled.find_where(line => line.width() > 1) else fail Unreadable.empty)..]
   last = footers.last_row(lines, known_rows, separator == ',')
   if last == 0 { fail Unreadable.empty }
-  Grid {
-    lines: lines[..last + 1].list(),
+  Lines {
+    rows: lines[..last + 1].list(),
     below: lines[last + 1..].filter(line => line.width() <= lines[0].cells.size),
   }
 }

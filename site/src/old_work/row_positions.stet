@@ -2,9 +2,26 @@
 // the names that those rows have today.
 import ../links/source { Source, Term }
 import ../links/verdict { Link }
+import ../stories/story { Claim, Story }
 import ../tables/reader
+import ../tables/row_names
 import ../tables/table { Rename, Table }
-import ./story { Claim, Story }
+import ../tables/totals { Answer }
+
+pub fn mend(
+  edit story: Story,
+  edit renames: List<Rename>,
+  edit answers: List<Answer>,
+  original: Str,
+  revised: Str,
+) {
+  claim story == old story or changes_only_sources(old story, story)
+
+  rows = positions(original, revised) else return
+  story = rows.relink(story)
+  renames = renames.filter_map(saved => rows.rename(saved))
+  answers = answers.map(saved => Answer { ..saved, row: rows.name_at(saved.row) })
+}
 
 // One table, as it was read then and as it's read now. Its rows are in the same order in both.
 data Readings { then: Table, now: Table }
@@ -13,16 +30,22 @@ fn Readings.name_at(self, position: Str) -> Text? {
   @now.rows.get(try @then.position(:row, position))?.name
 }
 
-pub type Positions { original: Readings, revised: Readings? }
+type Positions { original: Readings, revised: Readings? }
 
 // It's none unless the original's rows have other names than they had.
-pub fn positions(original: Str, revised: Str) -> Positions? {
-  first = Readings { then: reader.read_by_position(original), now: reader.read(original) } catch _ {
+fn positions(original: Str, revised: Str) -> Positions? {
+  first = Readings { then: read_by_position(original), now: reader.read(original) } catch _ {
     return none
   }
 
   if first.then.key_headings == first.now.key_headings { return none }
   Positions { revised: first.of_revision(revised), original: first }
+}
+
+// That page took the leading columns, even one such as "Rank".
+fn read_by_position(text: Str) -> Table fails reader.Unreadable {
+  grid = reader.grid_of(text)
+  grid.named_by(row_names.leading_keys(grid.body, grid.contents), [])
 }
 
 fn Readings.of_revision(self, text: Str) -> Readings? {
@@ -35,7 +58,7 @@ fn Readings.of_revision(self, text: Str) -> Readings? {
 }
 
 // A position that the original doesn't have can only have been chosen in the revision.
-pub fn Positions.name_at(self, position: Str) -> Text {
+fn Positions.name_at(self, position: Str) -> Text {
   @original.name_at(position) else @revised_name_at(position)
 }
 
@@ -44,7 +67,7 @@ fn Positions.revised_name_at(self, position: Str) -> Text {
 }
 
 // It's none if the row had only moved.
-pub fn Positions.rename(self, saved: Rename) -> Rename? {
+fn Positions.rename(self, saved: Rename) -> Rename? {
   if saved.axis == :column { return saved }
   (original, revised) = (@name_at(saved.original), @revised_name_at(saved.revised))
   if original == revised { none } else { Rename { ..saved, original, revised } }
@@ -65,7 +88,7 @@ spec fn is_relinked(was: Claim, now: Claim) -> Bool {
   }
 }
 
-pub fn Positions.relink(self, earlier: Story) -> Story {
+fn Positions.relink(self, earlier: Story) -> Story {
   claim changes_only_sources(earlier, result)
 
   var story = copy earlier

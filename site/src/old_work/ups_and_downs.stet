@@ -1,14 +1,23 @@
-// Brings a story that an earlier page saved into line with how claims are found today.
+// An earlier page read every "up to" as a ceiling, and had no claim for an "up" or a "down" by
+// itself. This gives what it saved the claims that those words have today.
 import ../links/rounding
 import ../links/verdict { Link }
+import ../stories/placing { Mention }
+import ../stories/story { Claim, Decision, Story, is_kept }
+import ../tables/reader
 import ../tables/table { Table }
 import ../words/finder
 import ../words/quantity
 import ../words/scanner { Scanner }
 import ../words/sentences { Span }
 import ../words/wording
-import ./placing { Mention }
-import ./story { Claim, Decision, Story, is_kept }
+
+pub fn mend(edit story: Story, original: Str) {
+  claim story == old story or keeps_text_and_links(old story, story)
+
+  from = reader.read(original) catch _ { return }
+  story = recut(story, from)
+}
 
 // Whether the story has a claim that ends at this place in the text, and keeps this decision.
 spec fn keeps(story: Story, end: Int, decision: Decision) -> Bool {
@@ -20,7 +29,7 @@ spec fn had(story: Story, end: Int, decision: Decision) -> Bool {
   any at, it in story.claims { story.end_of(at) == end and is_kept(it.decision, decision) }
 }
 
-pub spec fn is_upgrade(earlier: Story, now: Story) -> Bool {
+pub spec fn keeps_text_and_links(earlier: Story, now: Story) -> Bool {
   // The text is the same, each claim keeps its place and its link, and any other claim is open.
   now.characters() == earlier.characters()
     and (every at, it in earlier.claims { keeps(now, earlier.end_of(at), it.decision) })
@@ -29,8 +38,8 @@ pub spec fn is_upgrade(earlier: Story, now: Story) -> Bool {
     }
 }
 
-pub fn upgrade(earlier: Story, original: Table) -> Story {
-  claim is_upgrade(earlier, result)
+fn recut(earlier: Story, original: Table) -> Story {
+  claim keeps_text_and_links(earlier, result)
 
   text = earlier.text()
   var found = List<(Span, Claim)>()

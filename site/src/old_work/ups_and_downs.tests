@@ -19,13 +19,13 @@ fn marked_story(marked: Str, it: Claim = Claim {}) -> Story {
   Story(text, found)
 }
 
-fn upgraded(marked: Str, it: Claim = Claim {}) -> Story {
-  story = upgrade(marked_story(marked, it: it), table_of(original))
+fn mended(marked: Str, it: Claim = Claim {}) -> Story {
+  story = recut(marked_story(marked, it: it), table_of(original))
   expect story.text() == marked.replace("[", "").replace("]", "")
   story
 }
 
-fn claims(marked: Str) -> List<Text> { upgraded(marked).claims.map(it => it.words) }
+fn claims(marked: Str) -> List<Text> { mended(marked).claims.map(it => it.words) }
 
 test "a saved claim keeps its up to only where a new one would" {
   expect claims("[Up to £5] had [an up to 8% rise], and [rose up to 12%], in [at most 3].")
@@ -38,34 +38,34 @@ test "a saved claim keeps its up to only where a new one would" {
 
 test "zeros that were rounding only for a ceiling's sake become exact" {
   (town, saved_zeros, zeros) = each(("Ashby", 3, 0), ("Elmton", 3, 2), ("Elmton", 0, 0))
-  story = upgraded("It had [up to 12,000].", it: Claim { decision: linked(town, saved_zeros) })
+  story = mended("It had [up to 12,000].", it: Claim { decision: linked(town, saved_zeros) })
   expect story.claims[0].decision == linked(town, zeros)
 }
 
 test "any other claim is kept as it was" {
   it = Claim { decision: linked("Ashby", 3), was: "up to 9,000", is_late: true }
-  expect upgraded("A total of [up to 12,000].", it: it).claims
+  expect mended("A total of [up to 12,000].", it: it).claims
     == [Claim { ..it, before: "A total of ", words: "up to 12,000" }]
 }
 
 test "a corrected claim's first words lose their up to as well" {
-  story = upgraded("It had [up to 413].", it: Claim { was: "up to 412", decision: :dismissed })
+  story = mended("It had [up to 413].", it: Claim { was: "up to 412", decision: :dismissed })
   expect story.claims
     == [Claim { before: "It had up to ", words: "413", was: "412", decision: :dismissed }]
 }
 
 test "an up or a down that wasn't a claim becomes one, and is open" {
   it = Claim { decision: linked("Ashby", 0), is_late: true }
-  story = upgraded("It went [up to 5], down from [9]. It was up from then.", it: it)
+  story = mended("It went [up to 5], down from [9]. It was up from then.", it: it)
   expect story.claims.map(one => (one.words, one.decision is :open, one.is_late)) == [
     ("up", true, true), ("5", false, true), ("down", true, true), ("9", false, true),
     ("up", true, false),
   ]
 }
 
-test "upgrading a story a second time adds no claim" {
-  story = upgraded("It went [up to 5], down from [9].")
-  expect upgrade(story, table_of(original)).claims == story.claims
+test "mending a story a second time adds no claim" {
+  story = mended("It went [up to 5], down from [9].")
+  expect recut(story, table_of(original)).claims == story.claims
 }
 
 // Each has what the earlier page marked, and the words of its claims today. Those that end in a "+"
@@ -79,7 +79,7 @@ const passages: List<(Text, Text)> = [
   ("it was down from then. ", "down+"),
 ]
 
-test "an upgrade leaves each link on its own figure, and each new claim open" (picks: List<u8>) {
+test "mending leaves each link on its own figure, and each new claim open" (picks: List<u8>) {
   chosen = picks.map(pick => passages[pick % passages.size])
   var earlier = marked_story(chosen.map(passage => passage.0).join(""))
   for index in 0..earlier.claims.size { earlier.decide(index, linked("Town {index}", 0)) }
@@ -96,5 +96,5 @@ test "an upgrade leaves each link on its own figure, and each new claim open" (p
     }
   }
 
-  expect upgrade(earlier, table_of(original)).claims.map(it => (it.words, it.decision)) == wanted
+  expect recut(earlier, table_of(original)).claims.map(it => (it.words, it.decision)) == wanted
 }
