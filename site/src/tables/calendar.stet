@@ -1,17 +1,13 @@
 // Months and quarters, as a story writes them and as a table names its rows.
+import ../words/months
 import ../words/scanner { Scanner }
 import ../words/sentences { Span }
 import ./names
 
-const months: List<Text> = [
-  "january", "february", "march", "april", "may", "june", "july", "august", "september", "october",
-  "november", "december",
-]
-
 const quarters: List<Text> = ["q1", "q2", "q3", "q4"]
 const ordinals: List<Text> = ["first", "second", "third", "fourth"]
 
-// These count from 0.
+// These count from 1, as a date does.
 type Part = month(Int) | quarter(Int)
 
 // The year of a row such as "Mar-26" has just its last two digits.
@@ -42,14 +38,20 @@ pub fn of_row(name: Str) -> Period? {
     return Period { part, year: try (names.year_in(second) else number) }
   }
 
-  month = if number is some(n) and 1 <= n <= 12 { some(Part.month(n - 1)) } else { none }
+  month = if number is some(n) and 1 <= n <= 12 { some(Part.month(n)) } else { none }
   Period { part: try (part_called(second) else month), year: try names.year_in(first) }
 }
 
 fn part_called(word: Str) -> Part? {
-  if quarters.find(word) is some(at) { return :quarter(at) }
-  short = if word == "sept" { "sep" } else { word }
-  :month(try months.find_where(month => month == word or month[..3] == short))
+  if quarters.find(word) is some(at) { return :quarter(at + 1) }
+  :month(try months.written_any_way(word))
+}
+
+// The number within its year of the month, quarter or half that this word gives.
+pub fn number_in_year(word: Str) -> Int? {
+  if word is "h1" | "h2" { return word[1..].to_int() }
+  (:month(number) | :quarter(number)) = try part_called(word)
+  number
 }
 
 // The months and quarters that a text gives, in order. A span leaves out the year.
@@ -77,10 +79,14 @@ fn read_period(edit scanner: Scanner) -> (Span, Period)? {
 fn read_part(edit scanner: Scanner) -> Part? {
   is_capital = scanner.rest().get(0) is some('A'..='Z')
   word = read_word(edit scanner).lower_ascii()
-  if is_capital and months.find(word) is some(at) { return :month(at) }
-  if quarters.find(word) is some(at) { return :quarter(at) }
+  if is_capital and months.written_in_full(word) is some(number) { return :month(number) }
+  if quarters.find(word) is some(at) { return :quarter(at + 1) }
   at = try ordinals.find(word)
-  if scanner.skip_space_or_hyphen() and scanner.skip_words("quarter") { :quarter(at) } else { none }
+  if scanner.skip_space_or_hyphen() and scanner.skip_words("quarter") {
+    :quarter(at + 1)
+  } else {
+    none
+  }
 }
 
 // A story may follow its table in writing "2026 Q2".

@@ -1,10 +1,11 @@
 // What can be told from the name of a row or a column.
 import unicode
 import ../words/finder
+import ../words/months
 import ../words/scanner { is_word_character }
 
 const period_words: List<Text> = [
-  "mar", "apr", "jun", "jul", "sep", "q1", "q2", "q3", "q4", "h1", "h2", "week", "before", "after",
+  "q1", "q2", "q3", "q4", "h1", "h2", "week", "before", "after",
   "old", "new", "previous", "prior", "earlier", "latest", "current", "last", "this", "then", "now",
   "start", "end",
 ]
@@ -59,7 +60,7 @@ pub fn years_in(text: Str) -> List<Int> {
 pub fn year_in(name: Str) -> Int? { years_in(name).first() }
 
 fn is_period_word(word: Str) -> Bool {
-  year_in(word) is not none or finder.months.has(word) or period_words.has(word)
+  year_in(word) is not none or months.written_any_way(word) is not none or period_words.has(word)
 }
 
 // Whether a row is a time, such as "2025" or "March", so that another row may be its past.

@@ -2,10 +2,6 @@
 import ./calendar
 import ./names
 
-const months: List<Text> = [
-  "jan", "feb", "mar", "apr", "may", "jun", "jul", "aug", "sep", "oct", "nov", "dec",
-]
-
 const earlier_words: List<Text> = ["before", "old", "then"]
 const later_words: List<Text> = ["after", "new", "current", "this", "now"]
 
@@ -87,13 +83,10 @@ fn steps_back(from: Str, to: Str) -> Bool {
 fn place_in_year(name: Str) -> List<Int> {
   words = names.words(name)
   numbers = words.filter_map(word => word.to_int()).filter(number => number != names.year_in(name))
-  if words.filter_map(word => part_of_year(word)).first() is some(part) { return [part] + numbers }
+  if words.filter_map(word => calendar.number_in_year(word)).first() is some(part) {
+    return [part] + numbers
+  }
+
   is_year_first = words.first() is some(word) and names.year_in(word) is not none
   if is_year_first or words.has("week") { numbers } else { [] }
-}
-
-fn part_of_year(word: Str) -> Int? {
-  if word is "q1" | "q2" | "q3" | "q4" | "h1" | "h2" { return word[1..].to_int() }
-  if not names.is_period(word) { return none }
-  months.find(word.first_bytes(3)).map(at => at + 1)
 }

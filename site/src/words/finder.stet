@@ -1,16 +1,12 @@
 // Finds the claims in a sentence, and passes over dates, ages, codes and turns of phrase.
 import ./figure { Figure }
+import ./months
 import ./quantity { Quantity }
 import ./rank { Rank }
 import ./scanner { Scanner, is_word_character }
 import ./sentences { Span }
 import ./trend
 import ./wording { Wording }
-
-pub const months: List<Text> = [
-  "january", "february", "march", "april", "may", "june", "july", "august", "september", "october",
-  "november", "december", "jan", "feb", "aug", "sept", "oct", "nov", "dec",
-]
 
 // After one of these, a fraction is a part of something, unlike the one in "a third year".
 const after_fractions: List<Text> = [
@@ -165,12 +161,12 @@ fn is_figure(written: Figure, before: Scanner, after: Scanner) -> Bool {
 
 fn is_after_month(before: Scanner) -> Bool {
   end = before.text[..before.at].trim_end().trim_suffix(".").size
-  months.has(Scanner(before.text, at: end).previous_word())
+  months.in_dates.has(Scanner(before.text, at: end).previous_word())
 }
 
 // The capital tells "12 May" from "12 may close".
 fn is_before_month(after: Scanner) -> Bool {
-  after.is_before(months) and after.rest().trim_start().get(0) is some('A'..='Z')
+  after.is_before(months.in_dates) and after.rest().trim_start().get(0) is some('A'..='Z')
 }
 
 fn is_rank(place: Rank, before: Scanner) -> Bool {

@@ -1,4 +1,5 @@
 // Where a story's paragraphs and sentences begin and end.
+import ./months
 import ./scanner { Scanner }
 
 // A run of bytes in a text.
@@ -14,10 +15,11 @@ pub fn Span.covers(self, other: Span) -> Bool { @start <= other.start and other.
 
 pub fn Span.moved(self, by: Int) -> Span { Span { start: @start + by, end: @end + by } }
 
-const abbreviations: List<Text> = [
+const short_words: List<Text> = [
   "mr", "mrs", "ms", "dr", "prof", "st", "mt", "gov", "sen", "rep", "gen", "lt", "sgt", "rev", "vs",
-  "jan", "feb", "aug", "sept", "oct", "nov", "dec",
 ]
+
+const abbreviations = short_words + months.news_abbreviations
 
 const closing_marks: List<Text> = ["\"", "'", "”", "’", "»", ")"]
 
