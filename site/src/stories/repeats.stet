@@ -253,7 +253,7 @@ fn Lead.link_for(self, said: Quantity, original: Table, latest: Table) -> Link? 
 
   true_in = if @holds_in(latest) and not @holds_in(original) { latest } else { original }
   usual = by_hand.link(@link.source, :quantity(said), true_in)
-  if way(said) is some(direction) and way(@figure.said) != direction {
+  if stated_direction(said) is some(direction) and stated_direction(@figure.said) != direction {
     size = verdict.measure(said, usual, usual.source.value(true_in)) catch _ { return none }
     if size.sign() <= 0 or not proposals.can_go(usual.source, direction) { return none }
   }
@@ -269,6 +269,7 @@ fn Lead.holds_in(self, in_table: Table) -> Bool {
   verdict.judge_in(in_table, :quantity(@figure.said), @link) is :holds
 }
 
-fn way(said: Quantity) -> Direction? {
+// It may be in a word such as "fell", or in a plus sign.
+fn stated_direction(said: Quantity) -> Direction? {
   if said.amount is :figure(written) and written.sign == "+" { :up } else { said.direction() }
 }

@@ -39,7 +39,7 @@ pub fn about(
 
   var found = List<Warning>()
   if wording.parse(words) is some(was) and wording.parse(correction) is some(now) {
-    (old_way, new_way) = (way(was, link.source), way(now, link.source))
+    (old_way, new_way) = (sign_of_move(was, link.source), sign_of_move(now, link.source))
     if old_way != 0 and new_way != old_way {
       found.push(if new_way == 0 { :levels } else { :reverses })
     }
@@ -66,7 +66,7 @@ pub fn about(
 }
 
 // Returns 1 if the words give a rise, -1 if they give a fall, and 0 if they give neither.
-fn way(said: Wording, of: Source) -> Int {
+fn sign_of_move(said: Wording, of: Source) -> Int {
   match said {
     :rank(_) => 0
     :trend(verb) => if verb.direction == :up { 1 } else { -1 }

@@ -24,7 +24,8 @@ pub fn Line.width(self) -> Int {
 pub fn last_row(lines: [Line], known_rows: [Text], has_commas: Bool) -> Int {
   known = Set.of(known_rows.map(name => name.lower_ascii()))
   plain = lines.find_last_where(line => {
-    (line.width() > 1 and not is_note(line.cells[0])) or known.has(line.cells[0].lower_ascii())
+    (line.width() > 1 and not has_note_prefix(line.cells[0]))
+      or known.has(line.cells[0].lower_ascii())
   }) else 0
 
   starred = lines[plain..].find_last_where(line => {
@@ -34,7 +35,8 @@ pub fn last_row(lines: [Line], known_rows: [Text], has_commas: Bool) -> Int {
   plain + (starred else 0)
 }
 
-fn is_note(text: Str) -> Bool {
+// Such a line is a note even if it has cells beside it, unless it turns out to be a starred row.
+fn has_note_prefix(text: Str) -> Bool {
   ["source:", "sources:", "note:", "notes:", "*"].any(
     start => text.lower_ascii().starts_with(start)
   )
@@ -81,7 +83,7 @@ pub fn blanked_rows(below: [Line], gone: [Text]) -> List<Line> {
     has_only_blanks = line.cells.size > 1 and line.width() == 1
     known.has(unmarked(first))
       or known.has(unmarked(worded else first))
-      or (has_only_blanks and not reads_as_note(first))
+      or (has_only_blanks and could_be_a_name(first))
   })
 }
 
@@ -97,10 +99,10 @@ fn unmarked(name: Str) -> List<Text> {
   names.words(plain)
 }
 
-// A note begins with its mark or its number, or has a label or a verb.
-fn reads_as_note(text: Str) -> Bool {
+// A note begins with its mark or its number, or has a label or a verb, and a name doesn't.
+fn could_be_a_name(text: Str) -> Bool {
   is_bare_number = text.to_int() is not none
-  not (is_bare_number or names.has_letter(text.first_chars(1)))
-    or text.has(':')
-    or names.words(text).any(word => word is "is" | "are" | "was" | "were")
+  (is_bare_number or names.has_letter(text.first_chars(1)))
+    and not text.has(':')
+    and not names.words(text).any(word => word is "is" | "are" | "was" | "were")
 }
