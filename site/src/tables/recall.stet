@@ -89,23 +89,21 @@ pub fn Table.recall_total(edit self, original: Table, marked: [Text]) {
   claim @recalls_total(original)
   claim not (old self).recalls(original) or @recalls(original)
 
-  chosen =
-    total_rows(@rows).filter(at => marked.any(name => name.equals_no_case_ascii(@rows[at].name)))
   if original.total is :row(at) {
-    @follow_sole_total(original, original.rows[at].name, chosen)
+    @follow_sole_total(original, original.rows[at].name, marked)
   } else if original.rows.any(row => row.is_total) {
-    @follow_several_totals(original, chosen)
+    @follow_several_totals(original, marked)
   }
 }
 
 // The total is the revision's only total row, or else the one of that name, or else the one that
-// she has chosen.
-fn Table.follow_sole_total(edit self, original: Table, name: Str, chosen: [Int]) {
+// she has marked.
+fn Table.follow_sole_total(edit self, original: Table, name: Str, marked: [Text]) {
   if @total is :row(_) { return }
   named = @position(:row, name)
   @total = if named is some(at) and @rows[at].is_total {
     :row(at)
-  } else if chosen is [only] {
+  } else if @marked_rows(marked) is [only] {
     :row(only)
   } else {
     :lost(name)
@@ -118,11 +116,15 @@ fn Table.follow_sole_total(edit self, original: Table, name: Str, chosen: [Int])
   }
 }
 
-// One of several doesn't become the whole because the others have gone, unless she has chosen it.
-fn Table.follow_several_totals(edit self, original: Table, chosen: [Int]) {
-  if @total is :row(at) and not chosen.has(at) { @total = :sum }
+// One of several doesn't become the whole because the others have gone, unless she has marked it.
+fn Table.follow_several_totals(edit self, original: Table, marked: [Text]) {
+  if @total is :row(at) and not @marked_rows(marked).has(at) { @total = :sum }
   if pairing.new_rows(original, self).any(at => not @rows[at].is_summary) {
     @hidden_total =
       original.rows.first_where(row => row.is_total and not @has(:row, row.name))?.name
   }
+}
+
+fn Table.marked_rows(self, marked: [Text]) -> List<Int> {
+  total_rows(@rows).filter(at => marked.any(name => name.equals_no_case_ascii(@rows[at].name)))
 }
