@@ -24,6 +24,18 @@ pub fn most_zeros(said: Wording) -> Size {
 
 // The fewest zeros, from `fewest` to `most`, with which the words hold for this link's source.
 pub fn tightest(said: Wording, link: Link, in_table: Table, fewest: Size, most: Int) -> Size? {
+  claim if result is some(rounded_zeros) {
+    fewest <= rounded_zeros <= most
+      and link.source.value(in_table) returns value
+      and verdict.judge(said, Link { ..link, rounded_zeros }, value) is :holds
+  }
+
+  claim if link.source.value(in_table) returns value {
+    every rounded_zeros in fewest..(result else most + 1) {
+      verdict.judge(said, Link { ..link, rounded_zeros }, value) is not :holds
+    }
+  }
+
   value = link.source.value(in_table) catch _ { return none }
   for rounded_zeros in fewest..=most {
     if verdict.judge(said, Link { ..link, rounded_zeros }, value) is :holds { return rounded_zeros }
