@@ -25,11 +25,20 @@ pub const in_dates: List<Text> = Month.all.map(month => "{month.name}") + news_a
 // January is 1.
 pub fn written_in_full(word: Str) -> Int? { Int(try Month.from_name(word)) + 1 }
 
-// The same, for any of its forms.
-pub fn written_any_way(word: Str) -> Int? {
-  Int(
-    try Month.all.first_where(it => word == it.name or word == it.in_tables or word == it.in_news)
-  ) + 1
+// The same, for any of its forms. This is asked of every word in a table's names.
+pub fn written_any_way(word: Str) -> Int? { numbers.get(word) }
+
+const numbers = numbers_by_form()
+
+fn numbers_by_form() -> Map<Text, Int> {
+  var found = Map<Text, Int>()
+  for month in Month.all {
+    for form in [month.name, month.in_tables, month.in_news else month.name] {
+      found[form] = Int(month) + 1
+    }
+  }
+
+  found
 }
 
 expect ["january", "sep", "sept", "december", "marc"].map(word => written_any_way(word))
