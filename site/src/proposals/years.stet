@@ -12,6 +12,8 @@ pub type Years { given: List<Int> = [] }
 
 pub fn Years.new() -> Years { Years {} }
 
+pub fn Years.is_empty(self) -> Bool { @given.is_empty() }
+
 // A rank or a direction goes by every year in its sentence.
 pub fn Years.in_sentence(sentence: Str) -> Years { Years { given: names.years_in(sentence) } }
 
@@ -39,7 +41,7 @@ pub fn Years.among(self, heading_years: [Int]) -> Years {
 
 // Whether there are some, and the source's headings only have other years.
 pub fn Years.rule_out(self, found: Source) -> Bool {
-  if @given.is_empty() { return false }
+  if @is_empty() { return false }
   own = inputs.all(found).flat_map(cell => names.years_in(cell.column))
   not own.is_empty() and not own.any(year => @given.has(year))
 }

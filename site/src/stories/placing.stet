@@ -1,7 +1,7 @@
 // Where each claim is in its story.
 import ../proposals/years { Years }
 import ../words/sentences { Span }
-import ./story { Story }
+import ./story { Claim, Story }
 
 // A claim's words and their place. This doesn't change when the editor makes a decision, so the
 // search for sources isn't run again.
@@ -34,16 +34,20 @@ pub fn mentions(of: Story) -> List<Mention> {
       span,
       sentence,
       paragraph: around(all_paragraphs, span),
-      years: if of.claims[index].said() is some(:quantity(_)) {
-        Years.after_figure(text, span, sentence, spans.get(index + 1))
-      } else {
-        Years()
-      },
+      years: if_figure(
+        of.claims[index],
+        Years.after_figure(text, span, sentence, spans.get(index + 1)),
+      ),
       is_late: of.claims[index].is_late,
     })
   }
 
   found
+}
+
+// Most claims have no year after them, so their words needn't be read.
+fn if_figure(it: Claim, after: Years) -> Years {
+  if after.is_empty() or it.said() is some(:quantity(_)) { after } else { Years() }
 }
 
 // A saved story that was changed by hand might have a claim that's in no sentence.
