@@ -20,14 +20,17 @@ pub fn Years.in_sentence(sentence: Str) -> Years { Years { given: names.years_in
 // A figure only goes by those between it and the next claim or punctuation. A year is a claim too
 // if some cell happens to have that number, and it still counts.
 pub fn Years.after_figure(text: Str, figure: Span, sentence: Span, next_claim: Span?) -> Years {
-  var end = max(figure.end, sentence.end)
-  if next_claim is some(next) {
-    is_year = wording.parse(next.of(text)) is some(:quantity(said)) and finder.may_be_year(said)
-    end = min(end, if is_year { next.end } else { next.start })
+  end = min(max(figure.end, sentence.end), next_claim?.end else text.size)
+  var run = whole_words.before_punctuation(text, Span { start: figure.end, end })
+  if next_claim is some(next) and next.start < run.end and not may_be_year(next.of(text)) {
+    run.end = next.start
   }
 
-  run = whole_words.before_punctuation(text, Span { start: figure.end, end })
   Years { given: names.years_in(run.of(text)) }
+}
+
+fn may_be_year(words: Str) -> Bool {
+  wording.parse(words) is some(:quantity(said)) and finder.may_be_year(said)
 }
 
 pub fn in_headings(from: Table) -> List<Int> {
