@@ -1,9 +1,21 @@
 import test_tabs { becomes_true, css, open_tab, role, wait }
 import ./example/example
-import ./testing/pages { chosen, open_example, open_story, paste_revision, progress, verdicts }
-import ./testing/samples { cases }
+import ./testing/pages {
+  chosen, copied_story, open_example, open_story, paste_revision, progress, verdicts,
+}
+import ./testing/samples { cases, towns }
 
 with test_tabs
+
+test "the walk through in README.md works as shown" {
+  tab = open_story("Ashby had 412 cases, nearly half of the total. Elmton had 352.", towns)
+  expect tab.texts(css(".proof .mention")) == ["412", "nearly half", "352"]
+  tab.click("Confirm 3 clear matches")
+  paste_revision(tab, towns.replace("412", "480"))
+  expect tab.texts(css(".panel h2")) == ["1 sentence is wrong"]
+  tab.click("Accept 2 corrections")
+  expect copied_story(tab) == "Ashby had 480 cases, more than half of the total. Elmton had 352."
+}
 
 test "a pasted story is shown whole, with its claims marked" {
   tab = open_tab("/")
