@@ -182,8 +182,16 @@ pub fn confirm(
     is_against = prose.rules_out_repeat(item, link.source, latest)
     prove is_against == is_ruled_out(link.source, item, old of, original, latest)
     if is_against { continue }
+    prove repeats_one_of((old of).claims[index], link.source, old of, chosen)
+
+    spec before = of.claims
+    spec followed = Claim { ..before[index], decision: :confirmed(link) }
     of.decide(index, :confirmed(link))
     count += 1
+
+    // Just this claim has changed, so one fewer is open. These steps keep the proof short.
+    prove of.claims == before.with_item_at(index, followed)
+    prove of.claims.count(is_open) == before.count(is_open) - 1
   }
 
   count
